@@ -1,0 +1,18 @@
+# Notes
+
+## Open questions
+- **What lies beyond the border?** SPEC.md doesn't say. Here the part of a brush that hangs over
+  the border is ignored, so growing brings nothing in, and shrinking doesn't eat in from the edge.
+  Rules 2 to 4 then hold for every brush. It also means that a selection has no outline along the
+  border. A caller who wants one has to pad the mask with unselected pixels.
+- **Is a pixel a bit or a level?** SPEC.md speaks of minimums and maximums, so it's a byte, and soft
+  selections work too. A mask of just 0 and 255 stays that way.
+
+## Rules that must always hold
+1. Whichever plan is chosen, I get what stamping the whole brush at every pixel would give, even at
+   the borders.
+2. Opening never adds a pixel, and closing never removes one.
+3. Opening twice equals opening once, and the same goes for closing.
+4. My lopsided brush is never mirrored: growing one pixel draws the brush as I drew it, and opening
+   keeps a shape that looks like it.
+5. No mask or brush crashes my program by being empty, thin or far larger than the other.

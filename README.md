@@ -1,0 +1,3 @@
+# morph
+
+Grows, shrinks, opens and closes masks with any brush shape.
