@@ -1,0 +1,77 @@
+// A grid that marks the selected pixels.
+
+// The levels between these two are partly selected, as at the edge of a soft selection.
+pub const unselected: u8 = 0
+pub const selected: u8 = 255
+
+// The pixels are in rows from the top, and each row is from left to right.
+pub type Mask { pub readonly width: Size, pub readonly height: Size, pub readonly pixels: List<u8> }
+  claim @pixels.size == @width * @height
+
+pub Mask is Equal
+
+pub type MaskError = wrong_pixel_count | ragged_row(Size) | unknown_symbol(Char)
+
+pub MaskError is Shown {
+  fn text(self) -> Text {
+    match self {
+      :wrong_pixel_count => "the number of pixels isn't the width times the height"
+      :ragged_row(y) => "row {y} of the drawing isn't as long as row 0"
+      :unknown_symbol(symbol) => "the drawing has '{symbol}', which is neither '#' nor '.'"
+    }
+  }
+}
+
+pub fn Mask.new(width: Size, height: Size, take pixels: List<u8>) -> Mask fails MaskError {
+  claim fails == (pixels.size != width * height)
+
+  if width.checked_mul(height) != pixels.size { fail :wrong_pixel_count }
+  Mask { width, height, pixels }
+}
+
+// Makes a mask by asking for the level at each x and y.
+pub fn Mask.filled_by(width: Size, height: Size, level_at: fn(Int, Int) -> u8) -> Mask {
+  pixels = List.filled_by(width * height, i => level_at(i % width, i / width))
+  Mask { width, height, pixels }
+}
+
+// Reads a drawing with a line for each row, in which '#' is selected and '.' isn't.
+pub fn Mask.parse(drawing: Str) -> Mask fails MaskError {
+  rows = drawing.lines()
+  width = rows.first()?.size else 0
+  var pixels = List<u8>()
+  for y, row in rows {
+    for symbol in row.chars {
+      match symbol {
+        '#' => pixels.push(selected)
+        '.' => pixels.push(unselected)
+        else => fail :unknown_symbol(symbol)
+      }
+    }
+
+    if row.size != width { fail :ragged_row(y) }
+  }
+
+  Mask.new(width, rows.size, pixels)
+}
+
+// Returns a pixel's level, or none if it's outside the mask.
+pub fn Mask.get(self, x: Int, y: Int) -> u8? {
+  if 0 <= x < @width and 0 <= y < @height { @pixels[y * @width + x] } else { none }
+}
+
+// Gives the pixels back without copying them.
+pub fn Mask.into_pixels(take self) -> List<u8> { take @pixels }
+
+// Draws the mask as `parse` reads it, but with '+' for a partly selected pixel.
+pub Mask is Shown {
+  fn text(self) -> Text {
+    var drawing = ""
+    for i, level in @pixels {
+      if i > 0 and i % @width == 0 { drawing.push('\n') }
+      drawing.add(if level == selected { "#" } else if level == unselected { "." } else { "+" })
+    }
+
+    drawing
+  }
+}
