@@ -1,0 +1,83 @@
+// Brushes, and the ways to make one.
+
+import ./mask { Mask, unselected }
+import ./shape { Point, Run, Shape }
+
+// Within this distance of the origin, the number of points in a brush always fits in an Int.
+const max_reach = 1 << 30
+
+pub type Offset = Int where -max_reach <= it <= max_reach
+pub type Length = Int where 0 <= it <= max_reach
+
+// A set of points, each an offset from the brush's origin. The origin is what's placed on a pixel,
+// and it needn't be one of the points.
+pub type Brush { shape: Shape }
+
+pub Brush is Equal
+
+fn Brush.of_shape(take shape: Shape) -> Brush { Brush { shape } }
+
+// Takes (x, y) pairs in any order, and ignores repeats.
+pub fn Brush.of_points(points: [(Offset, Offset)]) -> Brush {
+  Brush.of_shape(Shape.of_points(points.map(((x, y)) => Point { x, y })))
+}
+
+// Takes every pixel that's at least partly selected. The origin may be outside the mask.
+pub fn Brush.of_mask(mask: Mask, origin_x: Offset, origin_y: Offset) -> Brush {
+  var points = List<(Offset, Offset)>()
+  for i, level in mask.pixels {
+    if level != unselected {
+      points.push((i % mask.width - origin_x, i / mask.width - origin_y))
+    }
+  }
+
+  Brush.of_points(points)
+}
+
+// The origin is in the middle. An even side has its extra point to the left or above.
+pub fn Brush.rectangle(width: Length, height: Length) -> Brush {
+  left = -(width / 2)
+  runs = List.filled_by(height, row => Run { y: row - height / 2, left, right: left + width })
+  Brush.of_shape(Shape.new(runs))
+}
+
+// Has the points where x² + y² <= radius².
+pub fn Brush.disc(radius: Length) -> Brush {
+  centered_rows(radius, y => (radius * radius - y * y).isqrt())
+}
+
+// Has the points where |x| + |y| <= radius.
+pub fn Brush.diamond(radius: Length) -> Brush { centered_rows(radius, y => radius - y.abs()) }
+
+// A nearly regular octagon, whose flat sides are `radius` from the origin.
+pub fn Brush.octagon(radius: Length) -> Brush {
+  diagonal = (2 * radius * radius).isqrt()
+  centered_rows(radius, y => min(radius, diagonal - y.abs()))
+}
+
+// A thin line at any angle, including both of its ends.
+pub fn Brush.line(from: (Offset, Offset), to: (Offset, Offset)) -> Brush {
+  (across, down) = (to.0 - from.0, to.1 - from.1)
+  steps = max(across.abs(), down.abs())
+  if steps == 0 { return Brush.of_points([from]) }
+
+  points = List.filled_by(steps + 1, step => Point {
+    x: from.0 + (across * step + steps / 2).floor_div(steps),
+    y: from.1 + (down * step + steps / 2).floor_div(steps),
+  })
+
+  Brush.of_shape(Shape.of_points(points))
+}
+
+fn centered_rows(radius: Length, half_width: fn(Int) -> Int) -> Brush {
+  var runs = List<Run>()
+  for y in -radius..=radius {
+    half = half_width(y)
+    runs.push(Run { y, left: -half, right: half + 1 })
+  }
+
+  Brush.of_shape(Shape.new(runs))
+}
+
+// Returns the points in reading order.
+pub fn Brush.points(self) -> List<Point> { @shape.points() }
