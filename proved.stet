@@ -1,0 +1,118 @@
+// The laws of opening and closing, for every mask and brush. They're proved of the definitions in
+// src/stamping.stet. That the fast code meets those definitions is only tested.
+
+import ./src/mask { Mask }
+import ./src/shape { Point }
+import ./src/stamping {
+  highest_stamp, is_grown, is_inside, is_shrunk, is_within, level, lowest_under,
+}
+
+pub proof fn opening_never_adds(brush: [Point], mask: Mask, shrunk: Mask, opened: Mask) {
+  require is_shrunk(shrunk, mask, brush), is_grown(opened, shrunk, brush)
+  claim is_within(opened, mask)
+
+  prove every y in 0..mask.height {
+    every x in 0..mask.width { level(opened, x, y) <= level(mask, x, y) }
+  } by {
+    stamps_stay_below(brush, brush.size, mask, shrunk, x, y)
+  }
+}
+
+pub proof fn closing_never_removes(brush: [Point], mask: Mask, grown: Mask, closed: Mask) {
+  require is_grown(grown, mask, brush), is_shrunk(closed, grown, brush)
+  claim is_within(mask, closed)
+
+  prove every y in 0..mask.height {
+    every x in 0..mask.width { level(mask, x, y) <= level(closed, x, y) }
+  } by {
+    covered_stay_above(brush, brush.size, mask, grown, x, y)
+  }
+}
+
+pub proof fn opening_twice_is_opening_once(
+  brush: [Point],
+  mask: Mask,
+  shrunk: Mask,
+  once: Mask,
+  shrunk_again: Mask,
+  twice: Mask,
+) {
+  require is_shrunk(shrunk, mask, brush), is_grown(once, shrunk, brush)
+  require is_shrunk(shrunk_again, once, brush), is_grown(twice, shrunk_again, brush)
+  claim is_within(twice, once) and is_within(once, twice)
+
+  opening_never_adds(brush, once, shrunk_again, twice)
+  closing_never_removes(brush, shrunk, once, shrunk_again)
+  prove every y in 0..mask.height {
+    every x in 0..mask.width { level(once, x, y) <= level(twice, x, y) }
+  } by {
+    order_is_kept(brush, shrunk, shrunk_again, x, y)
+  }
+}
+
+pub proof fn closing_twice_is_closing_once(
+  brush: [Point],
+  mask: Mask,
+  grown: Mask,
+  once: Mask,
+  grown_again: Mask,
+  twice: Mask,
+) {
+  require is_grown(grown, mask, brush), is_shrunk(once, grown, brush)
+  require is_grown(grown_again, once, brush), is_shrunk(twice, grown_again, brush)
+  claim is_within(twice, once) and is_within(once, twice)
+
+  closing_never_removes(brush, once, grown_again, twice)
+  opening_never_adds(brush, grown, once, grown_again)
+  prove every y in 0..mask.height {
+    every x in 0..mask.width { level(twice, x, y) <= level(once, x, y) }
+  } by {
+    order_is_kept(brush, grown_again, grown, x, y)
+  }
+}
+
+// A shrunk pixel that stamps (x, y) had (x, y) under its brush, so it's no higher than that was.
+proof fn stamps_stay_below(brush: [Point], count: Int, mask: Mask, shrunk: Mask, x: Int, y: Int) {
+  require 0 <= count <= brush.size, is_inside(mask, x, y), is_shrunk(shrunk, mask, brush)
+  claim highest_stamp(shrunk, brush[..count], x, y) <= level(mask, x, y)
+
+  if count > 0 {
+    point = brush[count - 1]
+    stamps_stay_below(brush, count - 1, mask, shrunk, x, y)
+    each_point_counts(brush, count - 1, mask, x, y)
+    prove if is_inside(mask, x - point.x, y - point.y) {
+      level(shrunk, x - point.x, y - point.y) <= level(mask, x, y)
+    }
+  }
+}
+
+// A grown pixel under the brush at (x, y) was stamped by (x, y), so it's no lower than that was.
+proof fn covered_stay_above(brush: [Point], count: Int, mask: Mask, grown: Mask, x: Int, y: Int) {
+  require 0 <= count <= brush.size, is_inside(mask, x, y), is_grown(grown, mask, brush)
+  claim lowest_under(grown, brush[..count], x, y) >= level(mask, x, y)
+
+  if count > 0 {
+    point = brush[count - 1]
+    covered_stay_above(brush, count - 1, mask, grown, x, y)
+    each_point_counts(brush, count - 1, mask, x, y)
+    prove if is_inside(mask, x + point.x, y + point.y) {
+      level(grown, x + point.x, y + point.y) >= level(mask, x, y)
+    }
+  }
+}
+
+proof fn each_point_counts(brush: [Point], at: Int, mask: Mask, x: Int, y: Int) {
+  require 0 <= at < brush.size, is_inside(mask, x, y)
+  claim highest_stamp(mask, brush, x + brush[at].x, y + brush[at].y) >= level(mask, x, y)
+  claim lowest_under(mask, brush, x - brush[at].x, y - brush[at].y) <= level(mask, x, y)
+
+  if at < brush.size - 1 { each_point_counts(brush[..brush.size - 1], at, mask, x, y) }
+}
+
+proof fn order_is_kept(brush: [Point], part: Mask, whole: Mask, x: Int, y: Int) {
+  require is_within(part, whole)
+  claim highest_stamp(part, brush, x, y) <= highest_stamp(whole, brush, x, y)
+  claim lowest_under(part, brush, x, y) <= lowest_under(whole, brush, x, y)
+
+  if brush.size > 0 { order_is_kept(brush[..brush.size - 1], part, whole, x, y) }
+}
