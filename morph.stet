@@ -3,8 +3,16 @@
 pub module
 
 import ./src/brush as brushes
+import ./src/engine
 import ./src/mask as masks
 import ./src/shape
+import ./src/plan
+
+pub type Tap = plan.Tap
+
+pub type Pass = plan.Pass
+
+pub type Plan = plan.Plan
 
 pub type Mask = masks.Mask
 pub type MaskError = masks.MaskError
@@ -12,3 +20,13 @@ pub type Brush = brushes.Brush
 pub type Offset = brushes.Offset
 pub type Length = brushes.Length
 pub type Point = shape.Point
+
+// Stamps the brush on every selected pixel, as it was drawn. This is also called dilation.
+pub fn grow(mask: Mask, brush: Brush) -> Mask {
+  // The engine gathers pixels. A stamp lands on p + offset, so a pixel gathers from p - offset.
+  engine.run(brush.plan.mirrored(), :highest, mask)
+}
+
+// Keeps the pixels where the brush fits inside the selection. The part of the brush that's over the
+// border is ignored. This is also called erosion.
+pub fn shrink(mask: Mask, brush: Brush) -> Mask { engine.run(brush.plan, :lowest, mask) }

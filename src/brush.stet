@@ -1,6 +1,8 @@
 // Brushes, and the ways to make one.
 
 import ./mask { Mask, unselected }
+import ./plan { Plan }
+import ./planner
 import ./shape { Point, Run, Shape }
 
 // Within this distance of the origin, the number of points in a brush always fits in an Int.
@@ -10,12 +12,13 @@ pub type Offset = Int where -max_reach <= it <= max_reach
 pub type Length = Int where 0 <= it <= max_reach
 
 // A set of points, each an offset from the brush's origin. The origin is what's placed on a pixel,
-// and it needn't be one of the points.
-pub type Brush { shape: Shape }
+// and it needn't be one of the points. A brush is planned as it's made, so keep one to use it
+// again.
+pub type Brush { shape: Shape, pub readonly plan: Plan }
 
 pub Brush is Equal
 
-fn Brush.of_shape(take shape: Shape) -> Brush { Brush { shape } }
+fn Brush.of_shape(take shape: Shape) -> Brush { Brush { plan: planner.cheapest(shape), shape } }
 
 // Takes (x, y) pairs in any order, and ignores repeats.
 pub fn Brush.of_points(points: [(Offset, Offset)]) -> Brush {

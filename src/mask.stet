@@ -60,6 +60,13 @@ pub fn Mask.get(self, x: Int, y: Int) -> u8? {
   if 0 <= x < @width and 0 <= y < @height { @pixels[y * @width + x] } else { none }
 }
 
+// Returns a mask of the same size, whose pixels are set by `write`.
+pub fn with_size_of(mask: Mask, write: fn(edit [u8])) -> Mask {
+  var pixels = List.filled(mask.pixels.size, unselected)
+  write(edit pixels)
+  Mask { width: mask.width, height: mask.height, pixels }
+}
+
 // Gives the pixels back without copying them.
 pub fn Mask.into_pixels(take self) -> List<u8> { take @pixels }
 

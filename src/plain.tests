@@ -1,0 +1,43 @@
+// Slow, obvious versions for the tests to compare with, and masks to try them on.
+
+import random
+import ./mask { Mask }
+import ./shape { Point }
+
+pub fn grow(mask: Mask, brush: [Point]) -> Mask {
+  var pixels = List.filled(mask.pixels.size, u8(0))
+  for i, level in mask.pixels {
+    for point in brush {
+      (x, y) = (i % mask.width + point.x, i / mask.width + point.y)
+      if mask.get(x, y) is none { continue }
+      edit stamped = pixels[y * mask.width + x]
+      stamped = max(stamped, level)
+    }
+  }
+
+  Mask.new(mask.width, mask.height, pixels)
+}
+
+pub fn shrink(mask: Mask, brush: [Point]) -> Mask {
+  Mask.filled_by(mask.width, mask.height, (x, y) => {
+    var lowest: u8 = 255
+    for point in brush {
+      if mask.get(x + point.x, y + point.y) is some(level) { lowest = min(lowest, level) }
+    }
+
+    lowest
+  })
+}
+
+// Scatters random levels on a plain ground. They're often few, because in a busy mask other pixels
+// would cover up for a point that a large brush had lost.
+pub fn speckled(width: Size, height: Size, seed: Int) -> Mask {
+  var rng = random.new(seed)
+  ground = [u8(0), 128, 128, 255][rng.below(4)]
+  rarity = [1, 4, 16, 64][rng.below(4)]
+  Mask.filled_by(width, height, (_, _) => if rng.below(rarity) == 0 {
+    u8(rng.below(256))
+  } else {
+    ground
+  })
+}
