@@ -30,3 +30,20 @@ pub fn grow(mask: Mask, brush: Brush) -> Mask {
 // Keeps the pixels where the brush fits inside the selection. The part of the brush that's over the
 // border is ignored. This is also called erosion.
 pub fn shrink(mask: Mask, brush: Brush) -> Mask { engine.run(brush.plan, :lowest, mask) }
+
+// Shrinks and then grows, which removes the specks and spurs that the brush doesn't fit in.
+pub fn open(mask: Mask, brush: Brush) -> Mask { grow(shrink(mask, brush), brush) }
+
+// Grows and then shrinks, which fills cracks and holes that are smaller than the brush.
+pub fn close(mask: Mask, brush: Brush) -> Mask { shrink(grow(mask, brush), brush) }
+
+// Returns what shrinking would remove.
+pub fn inner_outline(mask: Mask, brush: Brush) -> Mask { masks.subtract(mask, shrink(mask, brush)) }
+
+// Returns what growing would add.
+pub fn outer_outline(mask: Mask, brush: Brush) -> Mask { masks.subtract(grow(mask, brush), mask) }
+
+// Returns a band on both sides of the selection's edge: the grown mask without the shrunk one.
+pub fn outline(mask: Mask, brush: Brush) -> Mask {
+  masks.subtract(grow(mask, brush), shrink(mask, brush))
+}

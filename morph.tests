@@ -64,3 +64,57 @@ test "an empty brush stamps nothing, and fits everywhere" {
   expect grow(drawn("#."), Brush.of_points([])) == drawn("..")
   expect shrink(drawn("#."), Brush.of_points([])) == drawn("##")
 }
+
+fn is_within(part: Mask, whole: Mask) -> Bool {
+  for i, level in part.pixels {
+    if level > whole.pixels[i] { return false }
+  }
+
+  true
+}
+
+test "opening only removes, closing only adds, and neither does more the second time" (
+  width: Side,
+  height: Side,
+  seed: Int,
+  points: List<(Near, Near)>,
+) {
+  (mask, brush) = (speckled(width, height, seed), brush_of(points))
+  (opened, closed) = (open(mask, brush), close(mask, brush))
+  expect is_within(opened, mask) and is_within(mask, closed)
+  expect open(opened, brush) == opened
+  expect close(closed, brush) == closed
+}
+
+test "opening removes a speck, and closing fills a crack" {
+  square = Brush.rectangle(3, 3)
+  expect open(drawn("....... .###... .###.#. .###... ......."), square)
+    == drawn("....... .###... .###... .###... .......")
+  expect close(drawn("##.##... ##.##... #.###..."), square) == drawn("#####... #####... #####...")
+}
+
+test "opening keeps a lopsided brush's shape, and removes its mirror images" {
+  brush = Brush.of_mask(drawn("## #."), each(0, 1), 0)
+  mask = drawn(".............. ..##.##.#...#. ..#...#.##.##. ..............")
+  expect open(mask, brush) == drawn(".............. ..##.......... ..#........... ..............")
+}
+
+test "an even brush doesn't shift what it opens or closes" {
+  mask = drawn("...... ...... ..##.. ..##.. ...... ......")
+  expect open(mask, Brush.rectangle(2, 2)) == mask
+  expect close(mask, Brush.rectangle(2, 2)) == mask
+}
+
+test "outlines lie inside the edge, outside it, or both" {
+  (mask, cross) = (drawn("..... .###. .###. .###. ....."), Brush.diamond(1))
+  expect inner_outline(mask, cross) == drawn("..... .###. .#.#. .###. .....")
+  expect outer_outline(mask, cross) == drawn(".###. #...# #...# #...# .###.")
+  expect outline(mask, cross) == drawn(".###. ##### ##.## ##### .###.")
+}
+
+test "an outline is a difference of levels, which stops at 0 if the brush lacks its origin" {
+  (mask, beside) = (Mask.new(3, 1, [10, 200, 50]), Brush.of_points([(1, 0)]))
+  expect inner_outline(mask, beside).pixels == [0, 150, 0]
+  expect outer_outline(mask, beside).pixels == [0, 0, 150]
+  expect outline(mask, Brush.rectangle(3, 1)).pixels == [190, 190, 150]
+}

@@ -67,6 +67,16 @@ pub fn with_size_of(mask: Mask, write: fn(edit [u8])) -> Mask {
   Mask { width: mask.width, height: mask.height, pixels }
 }
 
+// Takes one selection away from another. A pixel can't be less than unselected, so levels stop
+// at 0.
+pub simd fn subtract(take mask: Mask, other: Mask) -> Mask {
+  require mask.width == other.width, mask.height == other.height
+
+  removed = other.pixels[..mask.pixels.size]
+  for i, edit level in mask.pixels { level = level.saturating_sub(removed[i]) }
+  mask
+}
+
 // Gives the pixels back without copying them.
 pub fn Mask.into_pixels(take self) -> List<u8> { take @pixels }
 
