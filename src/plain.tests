@@ -2,6 +2,7 @@
 
 import random
 import ./mask { Mask }
+import ./plan { Plan }
 import ./shape { Point }
 
 pub fn grow(mask: Mask, brush: [Point]) -> Mask {
@@ -40,4 +41,21 @@ pub fn speckled(width: Size, height: Size, seed: Int) -> Mask {
   } else {
     ground
   })
+}
+
+// Returns the points that a plan stands for, in reading order.
+pub fn points_of(plan: Plan) -> List<Point> {
+  var layers: List<Set<Point>> = [Set.of([Point { x: 0, y: 0 }])]
+  for pass in plan.passes {
+    var points = Set<Point>()
+    for tap in pass.taps {
+      for point in layers[tap.layer] {
+        points.add(Point { x: point.x + tap.x, y: point.y + tap.y })
+      }
+    }
+
+    layers.push(points)
+  }
+
+  layers[plan.passes.size].keys().sorted_by(point => (point.y, point.x))
 }

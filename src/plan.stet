@@ -21,3 +21,23 @@ pub fn Plan.mirrored(self) -> Plan {
 
   Plan { passes }
 }
+
+// Costs are in taps. Starting a pass and storing its row takes about as long as this many.
+pub const pass_cost = 2
+
+// Estimates the work for each pixel. Stamping a whole brush costs its number of points, plus one
+// pass.
+pub fn Plan.cost(self) -> Int { @passes.sum(pass => pass_cost + pass.taps.size) }
+
+// Shows each pass on a line, as in "layer 2 = 1(0,0) 1(0,3)".
+pub Plan is Shown {
+  fn text(self) -> Text {
+    var lines = List<Text>()
+    for i, pass in @passes {
+      taps = pass.taps.map(tap => "{tap.layer}({tap.x},{tap.y})").join(" ")
+      lines.push("layer {i + 1} = {taps}")
+    }
+
+    lines.join("\n")
+  }
+}

@@ -37,3 +37,19 @@ pub fn Shape.points(self) -> List<Point> {
 
   points
 }
+
+pub fn Shape.area(self) -> Int { @runs.sum(run => run.right - run.left) }
+
+// Returns each point p of the shape for which p + (x, y) is in the shape too.
+pub fn Shape.followed_by(self, x: Int, y: Int) -> Shape {
+  var runs = List<Run>(), i = 0, j = 0
+  while i < @runs.size and j < @runs.size {
+    a = @runs[i]
+    b = Run { y: @runs[j].y - y, left: @runs[j].left - x, right: @runs[j].right - x }
+    (left, right) = (max(a.left, b.left), min(a.right, b.right))
+    if a.y == b.y and left < right { runs.push(Run { y: a.y, left, right }) }
+    if (a.y, a.right) < (b.y, b.right) { i += 1 } else { j += 1 }
+  }
+
+  Shape { runs }
+}

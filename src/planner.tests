@@ -1,0 +1,77 @@
+import ./brush { Brush }
+import ./engine
+import ./plain { points_of, speckled }
+import ./shape { Run }
+
+type Near = Int where -6 <= it <= 6
+type Extent = Int where 1 <= it <= 12
+type Count = Int where 1 <= it <= 5
+
+fn expect_exact_plans(shape: Shape) {
+  for plan in candidates(shape) { expect points_of(plan) == shape.points() }
+}
+
+test "every plan is exact for every shape in a 3 by 3 square" {
+  square = Brush.rectangle(3, 3).points()
+  for bits in 0..512 {
+    expect_exact_plans(
+      Shape.of_points(square.filter(p => ((bits >> (p.y * 3 + p.x + 4)) & 1) == 1))
+    )
+  }
+}
+
+test "every plan is exact for a pile of rectangles" (pile: List<(Near, Near, Extent, Extent)>) {
+  var runs = List<Run>()
+  for (left, top, width, height) in pile {
+    for y in top..top + height { runs.push(Run { y, left, right: left + width }) }
+  }
+
+  expect_exact_plans(Shape.new(runs))
+}
+
+test "every plan is exact for points that were swept" (
+  seeds: [(Near, Near); 3],
+  counts: [Count; 4],
+) {
+  var shape = Shape.of_points(seeds.map(((x, y)) => Point { x, y }))
+  for i, (x, y) in [(1, 0), (0, 1), (1, 1), (-1, 1)] {
+    shape = Shape.of_points(shape.points().flat_map(point => {
+      List.filled_by(counts[i], n => Point { x: point.x + n * x, y: point.y + n * y })
+    }))
+  }
+
+  expect_exact_plans(shape)
+}
+
+test "every plan for a ready-made brush gives what stamping does" {
+  size = each(1, 2, 5, 9)
+  brush = each(
+    Brush.disc(size),
+    Brush.diamond(size),
+    Brush.octagon(size),
+    Brush.rectangle(2 * size, size + 1),
+    Brush.line((1, 2), (-3 * size, size)),
+  )
+
+  mask = speckled(14, 11, size)
+  (shrunk, grown) = (plain.shrink(mask, brush.points()), plain.grow(mask, brush.points()))
+  for plan in candidates(Shape.of_points(brush.points())) {
+    expect points_of(plan) == brush.points()
+    expect engine.run(plan, :lowest, mask) == shrunk
+    expect engine.run(plan.mirrored(), :highest, mask) == grown
+    expect brush.plan.cost() <= plan.cost()
+  }
+}
+
+test "a line is built from shorter lines" {
+  plan = Brush.line((0, 0), (10, 0)).plan
+  expect "{plan}" == "layer 1 = 0(0,0) 0(1,0) 0(2,0) 0(3,0)\nlayer 2 = 1(0,0) 1(4,0) 1(7,0)"
+  expect plan.cost() == 11
+}
+
+test "a swept brush's cost grows with the logarithm of its size" {
+  expect Brush.rectangle(1024, 1024).plan.cost() == 60
+  expect Brush.line((0, 0), (-1023, 1023)).plan.cost() == 30
+  expect Brush.diamond(256).plan.cost() == 55
+  expect Brush.octagon(256).plan.cost() < 100
+}
