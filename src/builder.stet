@@ -1,4 +1,4 @@
-// Turns lines and rectangles into passes.
+// Collects the passes of a plan, and builds long lines from short ones.
 //
 // A *stamp* is a list of taps that stands for part of a brush, and hasn't been stored as a layer
 // yet. Its taps may overlap, since taking a pixel twice changes no minimum or maximum.
@@ -11,9 +11,6 @@ const copies_per_pass = 4
 
 // Up to this many copies, one pass is cheaper than two.
 const max_copies = 7
-
-pub const across = Point { x: 1, y: 0 }
-pub const down = Point { x: 0, y: 1 }
 
 pub type Builder { passes: List<Pass> }
 

@@ -1,16 +1,38 @@
 // Chooses the passes for a brush, by splitting it in each way that it knows and comparing costs.
 
-import ./builder { Builder, across, down, shifted, stamp_of }
-import ./plan { Plan }
+import ./builder { Builder, shifted, stamp_of }
+import ./pieces
+import ./plan { Plan, Tap }
+import ./rect { Rect }
 import ./shape { Point, Shape }
-import ./sweeps { Swept }
+import ./sweeps { Line, Swept }
+import ./tiles { TileSet }
+
+const across = Point { x: 1, y: 0 }
+const down = Point { x: 0, y: 1 }
+
+// A low limit on a rectangle's taps makes more tiles, which pays if many rectangles share them.
+const tap_limits = [2, 4, 7]
 
 pub fn cheapest(shape: Shape) -> Plan {
   candidates(shape).min_by(plan => plan.cost()) else panic("every shape has a plan")
 }
 
 // Each of these plans stands for exactly the shape.
-pub fn candidates(shape: Shape) -> List<Plan> { sweeps_of(shape).map(swept => build(swept)) }
+pub fn candidates(shape: Shape) -> List<Plan> {
+  var plans = List<Plan>()
+  for swept in sweeps_of(shape) {
+    var covers: List<List<Rect>> = [pieces.rows(swept.core), pieces.rectangles(swept.core)]
+    covers.dedup()
+    for edit cover in covers {
+      // Small rectangles go first, so that large ones can build on their tiles.
+      cover.sort_by_int(rect => rect.width() * rect.height())
+      for max_taps in tap_limits { plans.push(build(swept.lines, cover, max_taps)) }
+    }
+  }
+
+  plans
+}
 
 // Taking a line out usually helps, but it can leave a core that costs more than it saves.
 fn sweeps_of(shape: Shape) -> List<Swept> {
@@ -24,15 +46,18 @@ fn sweeps_of(shape: Shape) -> List<Swept> {
   choices
 }
 
-fn build(swept: Swept) -> Plan {
-  var passes = Builder.new(), lines = stamp_of(0)
-  for line in swept.lines { lines = passes.repeat(lines, line.step, line.count) }
+// Sweeps the mask along the lines, and then stamps that wherever the rectangles are.
+fn build(lines: [Line], cover: [Rect], max_taps: Int) -> Plan {
+  var passes = Builder.new(), swept = stamp_of(0)
+  for line in lines { swept = passes.repeat(swept, line.step, line.count) }
 
-  // A core of one point only shifts the lines, which takes no pass of its own.
-  if swept.core.area() == 1 {
-    return passes.finish(shifted(lines, swept.core.runs[0].left, swept.core.runs[0].y))
+  // A single point only shifts the lines, which takes no pass of its own.
+  if cover is [only] and only.width() == 1 and only.height() == 1 {
+    return passes.finish(shifted(swept, only.left, only.top))
   }
 
-  base = if swept.lines.is_empty() { 0 } else { passes.store(lines) }
-  passes.finish(swept.core.points().flat_map(point => shifted(stamp_of(base), point.x, point.y)))
+  base = if lines.is_empty() { 0 } else { passes.store(swept) }
+  var tiles = TileSet.new(base, max_taps), stamp = List<Tap>()
+  for rect in cover { stamp.append(tiles.cover(edit passes, rect)) }
+  passes.finish(stamp)
 }

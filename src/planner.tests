@@ -1,6 +1,7 @@
 import ./brush { Brush }
 import ./engine
 import ./plain { points_of, speckled }
+import ./plan { pass_cost }
 import ./shape { Run }
 
 type Near = Int where -6 <= it <= 6
@@ -9,6 +10,7 @@ type Count = Int where 1 <= it <= 5
 
 fn expect_exact_plans(shape: Shape) {
   for plan in candidates(shape) { expect points_of(plan) == shape.points() }
+  expect cheapest(shape).cost() <= shape.area() + pass_cost
 }
 
 test "every plan is exact for every shape in a 3 by 3 square" {
@@ -74,4 +76,18 @@ test "a swept brush's cost grows with the logarithm of its size" {
   expect Brush.line((0, 0), (-1023, 1023)).plan.cost() == 30
   expect Brush.diamond(256).plan.cost() == 55
   expect Brush.octagon(256).plan.cost() < 100
+}
+
+test "a cross is two lines, and a stray point costs one more tap" {
+  arms = Brush.line((-32, 0), (31, 0)).points() + Brush.line((0, -32), (0, 31)).points()
+  cross = Shape.of_points(arms)
+  expect pieces.rectangles(cross).size == 2
+  expect cheapest(cross).cost() == 34
+  expect cheapest(Shape.of_points(arms + [Point { x: 9, y: 9 }])).cost() == 35
+  expect_exact_plans(cross)
+}
+
+test "a disc's cost grows with its radius, and not with its area" {
+  radius = each(100, 1000)
+  expect Brush.disc(radius).plan.cost() < 4 * radius
 }
