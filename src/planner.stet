@@ -1,9 +1,8 @@
 // Chooses the passes for a brush, by splitting it in each way that it knows and comparing costs.
 
 import ./builder { Builder, shifted, stamp_of }
-import ./pieces
+import ./pieces { Cover, covers }
 import ./plan { Plan, Tap }
-import ./rect { Rect }
 import ./shape { Point, Shape }
 import ./sweeps { Line, Swept }
 import ./tiles { TileSet }
@@ -22,11 +21,7 @@ pub fn cheapest(shape: Shape) -> Plan {
 pub fn candidates(shape: Shape) -> List<Plan> {
   var plans = List<Plan>()
   for swept in sweeps_of(shape) {
-    var covers: List<List<Rect>> = [pieces.rows(swept.core), pieces.rectangles(swept.core)]
-    covers.dedup()
-    for edit cover in covers {
-      // Small rectangles go first, so that large ones can build on their tiles.
-      cover.sort_by_int(rect => rect.width() * rect.height())
+    for cover in covers(swept.core) {
       for max_taps in tap_limits { plans.push(build(swept.lines, cover, max_taps)) }
     }
   }
@@ -46,18 +41,26 @@ fn sweeps_of(shape: Shape) -> List<Swept> {
   choices
 }
 
-// Sweeps the mask along the lines, and then stamps that wherever the rectangles are.
-fn build(lines: [Line], cover: [Rect], max_taps: Int) -> Plan {
+// Sweeps the mask along the lines, and then stamps that wherever the pieces are.
+fn build(lines: [Line], cover: Cover, max_taps: Int) -> Plan {
   var passes = Builder.new(), swept = stamp_of(0)
   for line in lines { swept = passes.repeat(swept, line.step, line.count) }
 
   // A single point only shifts the lines, which takes no pass of its own.
-  if cover is [only] and only.width() == 1 and only.height() == 1 {
+  if cover.stairs.is_empty()
+      and cover.rects is [only]
+      and only.width() == 1
+      and only.height() == 1 {
     return passes.finish(shifted(swept, only.left, only.top))
   }
 
   base = if lines.is_empty() { 0 } else { passes.store(swept) }
   var tiles = TileSet.new(base, max_taps), stamp = List<Tap>()
-  for rect in cover { stamp.append(tiles.cover(edit passes, rect)) }
+  for rect in cover.rects { stamp.append(tiles.cover(edit passes, rect)) }
+  for stairs in cover.stairs {
+    first = tiles.cover(edit passes, stairs.first)
+    stamp.append(passes.repeat(first, stairs.line.step, stairs.line.count))
+  }
+
   passes.finish(stamp)
 }

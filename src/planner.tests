@@ -81,7 +81,7 @@ test "a swept brush's cost grows with the logarithm of its size" {
 test "a cross is two lines, and a stray point costs one more tap" {
   arms = Brush.line((-32, 0), (31, 0)).points() + Brush.line((0, -32), (0, 31)).points()
   cross = Shape.of_points(arms)
-  expect pieces.rectangles(cross).size == 2
+  expect covers(cross).map(cover => cover.rects.size) == [64, 2]
   expect cheapest(cross).cost() == 34
   expect cheapest(Shape.of_points(arms + [Point { x: 9, y: 9 }])).cost() == 35
   expect_exact_plans(cross)
@@ -90,4 +90,26 @@ test "a cross is two lines, and a stray point costs one more tap" {
 test "a disc's cost grows with its radius, and not with its area" {
   radius = each(100, 1000)
   expect Brush.disc(radius).plan.cost() < 4 * radius
+}
+
+test "an X is two slanted lines" {
+  arms = Brush.line((-32, -32), (31, 31)).points() + Brush.line((32, -32), (-31, 31)).points()
+  expect cheapest(Shape.of_points(arms)).cost() == 34
+  expect_exact_plans(Shape.of_points(arms))
+}
+
+test "every plan is exact for stairs among other points" (
+  width: Count,
+  height: Count,
+  steps: Extent,
+  goes_left: Bool,
+  others: [(Near, Near); 3],
+) {
+  var runs = others.map(((x, y)) => Run { y, left: x, right: x + 1 })
+  for y in 0..(steps + 4) * height {
+    left = y / height * if goes_left { -width } else { width }
+    runs.push(Run { y, left, right: left + width })
+  }
+
+  expect_exact_plans(Shape.new(runs))
 }
