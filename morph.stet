@@ -24,12 +24,14 @@ pub type Point = shape.Point
 // Stamps the brush on every selected pixel, as it was drawn. This is also called dilation.
 pub fn grow(mask: Mask, brush: Brush) -> Mask {
   // The engine gathers pixels. A stamp lands on p + offset, so a pixel gathers from p - offset.
-  engine.run(brush.plan.mirrored(), :highest, mask)
+  engine.run(brushes.plan_for(brush, mask).mirrored(), :highest, mask)
 }
 
 // Keeps the pixels where the brush fits inside the selection. The part of the brush that's over the
 // border is ignored. This is also called erosion.
-pub fn shrink(mask: Mask, brush: Brush) -> Mask { engine.run(brush.plan, :lowest, mask) }
+pub fn shrink(mask: Mask, brush: Brush) -> Mask {
+  engine.run(brushes.plan_for(brush, mask), :lowest, mask)
+}
 
 // Shrinks and then grows, which removes the specks and spurs that the brush doesn't fit in.
 pub fn open(mask: Mask, brush: Brush) -> Mask { grow(shrink(mask, brush), brush) }

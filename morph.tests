@@ -118,3 +118,23 @@ test "an outline is a difference of levels, which stops at 0 if the brush lacks 
   expect outer_outline(mask, beside).pixels == [0, 0, 150]
   expect outline(mask, Brush.rectangle(3, 1)).pixels == [190, 190, 150]
 }
+
+test "a brush that's far larger than the mask" {
+  (mask, brush) = (Mask.new(2, 2, [9, 7, 5, 8]), Brush.octagon(3000))
+  expect brushes.plan_for(brush, mask) == Brush.rectangle(3, 3).plan
+  expect grow(mask, brush).pixels == [9, 9, 9, 9]
+  expect shrink(mask, brush).pixels == [5, 5, 5, 5]
+}
+
+test "points as far out as they can be" {
+  far = 1 << 30
+  brush = Brush.of_points([(-far, -far), (far, far), (far, -far), (0, far), (2, -1)])
+  expect_stamping(Mask.new(3, 2, [1, 2, 3, 4, 5, 6]), brush)
+  expect grow(drawn("#.. ..."), Brush.rectangle(far, 1)) == drawn("### ...")
+}
+
+test "a mask with no pixels keeps its size" {
+  (width, height) = each((0, 0), (0, 1 << 56), (1 << 56, 0))
+  mask = Mask.new(width, height, [])
+  expect open(mask, Brush.disc(2)) == mask and outline(mask, Brush.disc(2)) == mask
+}

@@ -4,6 +4,7 @@ import ./mask { Mask, unselected }
 import ./plan { Plan }
 import ./planner
 import ./shape { Point, Run, Shape }
+import ./rect
 
 // Within this distance of the origin, the number of points in a brush always fits in an Int.
 const max_reach = 1 << 30
@@ -84,3 +85,18 @@ fn centered_rows(radius: Length, half_width: fn(Int) -> Int) -> Brush {
 
 // Returns the points in reading order.
 pub fn Brush.points(self) -> List<Point> { @shape.points() }
+
+// A point that's a whole mask away from the origin never lands on the mask. A brush that has such
+// points is planned again without them, so that the mask's size limits its layers' time and memory.
+pub fn plan_for(brush: Brush, mask: Mask) -> Plan {
+  reach = rect.Rect {
+    left: 1 - mask.width,
+    top: 1 - mask.height,
+    right: mask.width,
+    bottom: mask.height,
+  }
+
+  bounds = brush.shape.bounds()
+  if bounds.intersection(reach) == bounds { return brush.plan }
+  planner.cheapest(brush.shape.clipped(reach))
+}

@@ -47,9 +47,7 @@ fn with_stairs(rects: [Rect]) -> Cover {
   Cover { stairs, rects: rects.filter(rect => unused.has(rect)) }
 }
 
-fn rows(shape: Shape) -> List<Rect> {
-  shape.runs.map(run => Rect { left: run.left, top: run.y, right: run.right, bottom: run.y + 1 })
-}
+fn rows(shape: Shape) -> List<Rect> { shape.runs.map(run => run.rect()) }
 
 // Stretches each run up and down as far as it stays in the shape.
 fn rectangles(shape: Shape) -> List<Rect> {

@@ -1,10 +1,14 @@
 // Sets of points. They're kept as runs, so a solid shape's size grows only with its height.
 
+import ./rect { Rect, nowhere }
+
 // x goes to the right, and y goes down.
 pub data Point { x: Int, y: Int }
 
 // The points `left..right` of row y.
 pub data Run { y: Int, left: Int, right: Int }
+
+pub fn Run.rect(self) -> Rect { Rect { left: @left, top: @y, right: @right, bottom: @y + 1 } }
 
 // The runs are in reading order. None is empty, and no two touch, so equal sets have equal runs.
 pub type Shape { pub readonly runs: List<Run> }
@@ -52,4 +56,17 @@ pub fn Shape.followed_by(self, x: Int, y: Int) -> Shape {
   }
 
   Shape { runs }
+}
+
+pub fn Shape.bounds(self) -> Rect {
+  var bounds = nowhere
+  for run in @runs { bounds = bounds.hull(run.rect()) }
+  bounds
+}
+
+pub fn Shape.clipped(self, window: Rect) -> Shape {
+  Shape.new(@runs.map(run => {
+    kept = run.rect().intersection(window)
+    Run { y: run.y, left: kept.left, right: kept.right }
+  }))
 }
