@@ -4,7 +4,7 @@ import ./mask { Mask, unselected }
 import ./plan { Plan }
 import ./planner
 import ./shape { Point, Run, Shape }
-import ./rect
+import ./rect { Rect }
 
 // Within this distance of the origin, the number of points in a brush always fits in an Int.
 const max_reach = 1 << 30
@@ -89,7 +89,7 @@ pub fn Brush.points(self) -> List<Point> { @shape.points() }
 // A point that's a whole mask away from the origin never lands on the mask. A brush that has such
 // points is planned again without them, so that the mask's size limits its layers' time and memory.
 pub fn plan_for(brush: Brush, mask: Mask) -> Plan {
-  reach = rect.Rect {
+  reach = Rect {
     left: 1 - mask.width,
     top: 1 - mask.height,
     right: mask.width,

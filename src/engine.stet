@@ -11,6 +11,9 @@ import ./mask { Mask, with_size_of }
 import ./plan { Plan }
 import ./rect { Rect, nowhere }
 
+// About this many pixels are worth the cost of setting up a band and handing it to a core.
+const band_pixels = 1 << 18
+
 // Where a layer is kept, and when its rows are made.
 type Layer {
   support: Rect,  // Outside this, no pixel of the mask reaches the layer, so it's neutral.
@@ -26,24 +29,36 @@ type Layer {
 // Gives each pixel the extreme of the mask's pixels at the plan's offsets from it.
 pub fn run(plan: Plan, extreme: Extreme, mask: Mask) -> Mask {
   if mask.pixels.is_empty() { return mask }
-  with_size_of(mask, (edit out) => {
-    whole = Rect { left: 0, top: 0, right: mask.width, bottom: mask.height }
-    run_tile(plan, extreme, mask, whole, edit out)
+
+  // Neighboring bands both work out a margin as tall as the brush, which mustn't dwarf them.
+  margin = supported_layers(plan, mask)[plan.passes.size].support.height() - mask.height
+  bands = mask.height.ceil_div(max(band_pixels.ceil_div(mask.width), 2 * margin))
+  run_in_bands(plan, extreme, mask, mask.height.ceil_div(bands))
+}
+
+// Each band of `rows` rows can go to its own core.
+fn run_in_bands(plan: Plan, extreme: Extreme, mask: Mask, rows: Size) -> Mask {
+  require rows > 0, mask.width > 0
+
+  with_size_of(mask, (edit pixels) => {
+    pixels.parallel_chunks(rows * mask.width, (start, edit out) => {
+      (top, bottom) = (start / mask.width, (start + out.size) / mask.width)
+      run_band(plan, extreme, mask, Rect { left: 0, top, right: mask.width, bottom }, edit out)
+    })
   })
 }
 
-// Writes one tile of the result. `band` holds the result's whole rows from the tile's top.
-fn run_tile(plan: Plan, extreme: Extreme, mask: Mask, tile: Rect, edit band: [u8]) {
+fn run_band(plan: Plan, extreme: Extreme, mask: Mask, band: Rect, edit out: [u8]) {
   var layers = supported_layers(plan, mask)
-  schedule(plan, tile, edit layers)
+  schedule(plan, band, edit layers)
   var rings = List.filled(place_rings(edit layers), extreme.neutral)
-  var first_step = tile.top, starts = List<Size>()
+  var first_step = band.top, starts = List<Size>()
   for layer in layers {
     if not layer.made.is_empty() { first_step = min(first_step, layer.made.top - layer.lead) }
   }
 
   last = layers[plan.passes.size]
-  for step in first_step..last.made.bottom {
+  for step in first_step..band.bottom {
     load_row(mask, layers[0], step + layers[0].lead, edit rings)
     for i, pass in plan.passes {
       layer = layers[i + 1]
@@ -63,9 +78,9 @@ fn run_tile(plan: Plan, extreme: Extreme, mask: Mask, tile: Rect, edit band: [u8
       combine_rows(extreme, rings[..to], starts, edit rings[to..to + size])
     }
 
-    if step >= tile.top {
-      (from, to) = (last.at(tile.left, step), (step - tile.top) * mask.width + tile.left)
-      band[to..to + tile.width()].copy_from(rings[from..from + tile.width()])
+    if step >= band.top {
+      from = last.at(0, step)
+      out.chunk(step - band.top, mask.width).copy_from(rings[from..from + mask.width])
     }
   }
 }
@@ -94,11 +109,11 @@ fn supported_layers(plan: Plan, mask: Mask) -> List<Layer> {
   layers
 }
 
-// Works back from the tile, to find what each layer has to make. It makes each row as late as it
+// Works back from the band, to find what each layer has to make. It makes each row as late as it
 // can.
-fn schedule(plan: Plan, tile: Rect, edit layers: [Layer]) {
-  layers[plan.passes.size].wanted = tile
-  layers[plan.passes.size].made = tile
+fn schedule(plan: Plan, band: Rect, edit layers: [Layer]) {
+  layers[plan.passes.size].wanted = band
+  layers[plan.passes.size].made = band
   for i, pass in reverse plan.passes {
     reader = layers[i + 1]
     for tap in pass.taps {

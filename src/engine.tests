@@ -32,3 +32,8 @@ test "a pixel that one pass moves over the border is brought back by the next" {
   mask = Mask.new(2, 2, [1, 2, 3, 4])
   expect run(Plan { passes: [out, back] }, each(Extreme.all), mask) == mask
 }
+
+test "bands meet without a seam" (rows: Side, seed: Int, drawn: [List<(u8, Shift, Shift)>; 4]) {
+  (mask, plan) = (speckled(7, 23, seed), plan_of(drawn))
+  expect run_in_bands(plan, :lowest, mask, rows + 1) == plain.shrink(mask, points_of(plan))
+}
