@@ -131,6 +131,7 @@ test "points as far out as they can be" {
   brush = Brush.of_points([(-far, -far), (far, far), (far, -far), (0, far), (2, -1)])
   expect_stamping(Mask.new(3, 2, [1, 2, 3, 4, 5, 6]), brush)
   expect grow(drawn("#.. ..."), Brush.rectangle(far, 1)) == drawn("### ...")
+  expect grow(drawn("##"), Brush.of_mask(drawn("## ##"), -far, -far)) == drawn("..")
 }
 
 test "a mask with no pixels keeps its size" {

@@ -28,14 +28,13 @@ pub fn Brush.of_points(points: [(Offset, Offset)]) -> Brush {
 
 // Takes every pixel that's at least partly selected. The origin may be outside the mask.
 pub fn Brush.of_mask(mask: Mask, origin_x: Offset, origin_y: Offset) -> Brush {
-  var points = List<(Offset, Offset)>()
+  var points = List<Point>()
   for i, level in mask.pixels {
-    if level != unselected {
-      points.push((i % mask.width - origin_x, i / mask.width - origin_y))
-    }
+    if level == unselected { continue }
+    points.push(Point { x: i % mask.width - origin_x, y: i / mask.width - origin_y })
   }
 
-  Brush.of_points(points)
+  Brush.of_shape(Shape.of_points(points))
 }
 
 // The origin is in the middle. An even side has its extra point to the left or above.
