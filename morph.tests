@@ -24,10 +24,11 @@ test "any brush gives what stamping does" (
   expect_stamping(speckled(width, height, seed), brush_of(points))
 }
 
-fn grow_and_shrink(mask: Mask, points: [(Near, Near)]) -> (Mask, Mask) {
-  tested claim is_grown(result.0, mask, brush_of(points).points())
-  tested claim is_shrunk(result.1, mask, brush_of(points).points())
+fn grow_and_shrink(width: Side, height: Side, seed: Int, points: [(Near, Near)]) -> (Mask, Mask) {
+  tested claim is_grown(result.0, speckled(width, height, seed), brush_of(points).points())
+  tested claim is_shrunk(result.1, speckled(width, height, seed), brush_of(points).points())
 
+  mask = speckled(width, height, seed)
   (grow(mask, brush_of(points)), shrink(mask, brush_of(points)))
 }
 
@@ -37,7 +38,7 @@ test "the results meet the definitions that the laws are proved of" (
   seed: Int,
   points: List<(Near, Near)>,
 ) {
-  (grown, shrunk) = grow_and_shrink(speckled(width, height, seed), points)
+  (grown, shrunk) = grow_and_shrink(width, height, seed, points)
   expect grown.width == width and shrunk.height == height
 }
 
