@@ -77,12 +77,8 @@ proof fn stamps_stay_below(brush: [Point], count: Int, mask: Mask, shrunk: Mask,
   claim highest_stamp(shrunk, brush[..count], x, y) <= level(mask, x, y)
 
   if count > 0 {
-    point = brush[count - 1]
     stamps_stay_below(brush, count - 1, mask, shrunk, x, y)
     each_point_counts(brush, count - 1, mask, x, y)
-    prove if is_inside(mask, x - point.x, y - point.y) {
-      level(shrunk, x - point.x, y - point.y) <= level(mask, x, y)
-    }
   }
 }
 
@@ -92,12 +88,8 @@ proof fn covered_stay_above(brush: [Point], count: Int, mask: Mask, grown: Mask,
   claim lowest_under(grown, brush[..count], x, y) >= level(mask, x, y)
 
   if count > 0 {
-    point = brush[count - 1]
     covered_stay_above(brush, count - 1, mask, grown, x, y)
     each_point_counts(brush, count - 1, mask, x, y)
-    prove if is_inside(mask, x + point.x, y + point.y) {
-      level(grown, x + point.x, y + point.y) >= level(mask, x, y)
-    }
   }
 }
 
