@@ -16,3 +16,13 @@
 4. My lopsided brush is never mirrored: growing one pixel draws the brush as I drew it, and opening
    keeps a shape that looks like it.
 5. No mask or brush crashes my program by being empty, thin or far larger than the other.
+
+## Other rules
+- The offsets, sides and radii that make a brush go up to 2^30, so that its points can be counted in
+  an Int. A number outside its range is the caller's mistake, and panics.
+- A brush needn't include its origin, and then growing can drop a pixel, and shrinking can add one.
+- Where no point of the brush lands on the mask, as with an empty brush, growing gives 0 and
+  shrinking gives 255.
+- An outline is a difference of levels, which stops at 0.
+- A brush that reaches farther than the mask is wide or tall is trimmed and planned again for that
+  call, so `brush.plan` isn't the plan that runs. The result is the same.
