@@ -8,12 +8,12 @@ import local/morph { Brush, Mask }
 
 fn main() {
   // For your own pixels, write Mask.new(width, height, bytes).
-  mask = Mask.parse("###.###.....\n###.###..#..\n###.###.....")
+  mask = Mask.parse("###.###......\n###.###...#..\n###.###......")
   brush = Brush.rectangle(3, 3)
 
   mended = morph.close(mask, brush)  // Fills the crack.
   tidy = morph.open(mended, brush)  // Removes the speck.
-  Console.print("{tidy}")  // Prints three rows of #######.....
+  Console.print("{tidy}")  // Prints three rows of #######......
 }
 ```
 

@@ -94,6 +94,15 @@ test "opening removes a speck, and closing fills a crack" {
   expect close(drawn("##.##... ##.##... #.###..."), square) == drawn("#####... #####... #####...")
 }
 
+test "the README's example" {
+  square = Brush.rectangle(3, 3)
+  mended = close(drawn("###.###...... ###.###...#.. ###.###......"), square)
+
+  // Closing also fills the gaps between the speck and the borders above and below it.
+  expect mended == drawn("#######...#.. #######...#.. #######...#..")
+  expect open(mended, square) == drawn("#######...... #######...... #######......")
+}
+
 test "opening keeps a lopsided brush's shape, and removes its mirror images" {
   brush = Brush.of_mask(drawn("## #."), each(0, 1), 0)
   mask = drawn(".............. ..##.##.#...#. ..#...#.##.##. ..............")
