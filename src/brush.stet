@@ -39,6 +39,8 @@ pub fn Brush.of_mask(mask: Mask, origin_x: Offset, origin_y: Offset) -> Brush {
 
 // The origin is in the middle. An even side has its extra point to the left or above.
 pub fn Brush.rectangle(width: Length, height: Length) -> Brush {
+  if width == 0 { return Brush.of_points([]) }
+
   left = -(width / 2)
   runs = List.filled_by(height, row => Run { y: row - height / 2, left, right: left + width })
   Brush.of_shape(Shape.new(runs))

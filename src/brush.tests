@@ -28,6 +28,7 @@ test "the smallest shapes" {
   expect Brush.disc(0) == dot and Brush.diamond(0) == dot and Brush.octagon(0) == dot
   expect Brush.line((0, 0), (0, 0)) == dot
   expect Brush.rectangle(0, 3) == Brush.of_points([])
+  expect Brush.rectangle(0, max_reach) == Brush.of_points([])
   expect Brush.rectangle(3, 0) == Brush.of_points([])
 }
 
