@@ -7,6 +7,8 @@
   border. A caller who wants one has to pad the mask with unselected pixels.
 - **Is a pixel a bit or a level?** SPEC.md speaks of minimums and maximums, so it's a byte, and soft
   selections work too. A mask of just 0 and 255 stays that way.
+- **How large may a brush be?** SPEC.md sets no limit, so memory does. Rule 5 is about using a
+  brush. Making one with hundreds of millions of rows runs out of memory, and isn't refused first.
 
 ## Rules that must always hold
 1. Whichever plan is chosen, I get what stamping the whole brush at every pixel would give, even at

@@ -51,7 +51,7 @@ The planner first sees whether the brush is a smaller shape swept along straight
 
 Each pass takes the minimum or maximum of some shifted rows with SIMD. The passes move down the mask together, so each keeps only the rows that are still needed, and a large mask is shared among the cores.
 
-These are rough times to grow a 6000 by 4000 mask on a Xeon with AVX2. For your own, run `stet build bench/main.stet -o tmp/bench && tmp/bench 6000 4000`.
+These are rough times to grow a 6000 by 4000 mask on a Xeon with AVX2. Another Xeon took up to three times as long. For your own, run `stet build bench/main.stet -o tmp/bench && tmp/bench 6000 4000`.
 
 | Brush | Points | Passes | Planning | One core | Four cores |
 |-|-:|-:|-:|-:|-:|
@@ -62,7 +62,9 @@ These are rough times to grow a 6000 by 4000 mask on a Xeon with AVX2. For your 
 | Disc of radius 500 | 785,349 | 28 | 3 ms | 1,100 ms | 510 ms |
 | Noise, 31 by 31 | 451 | 3 | 0.4 ms | 130 ms | 43 ms |
 
-A disc's time grows with its radius, and an octagon's only with the logarithm, so use an octagon where it's round enough.
+A disc's time grows with its radius, and an octagon's only with the logarithm, so use an octagon where it's round enough. A disc as large as that mask takes tens of seconds.
+
+Making a brush takes time and memory for each of its rows, whatever mask it's used on. A million rows take some seconds and up to 700 MB, so the tallest brushes that the types allow won't fit in memory.
 
 ## What's proved, and what's only tested
 src/stamping.stet defines growing and shrinking as stamping the whole brush at every pixel. **Of that definition,** proved.stet proves for every mask and brush, borders included:
