@@ -1,0 +1,93 @@
+// Makes the kinds of masks that an image program has to tidy.
+
+import morph { Mask }
+import random
+
+type Canvas { width: Size, height: Size, pixels: List<u8> }
+
+// Returns large blobs of level 255, with cracks in them, and specks and pinholes all over.
+pub fn blobs(width: Size, height: Size, pixels_per_speck: Int = 4000) -> Mask {
+  var rng = random.new(1)
+  var canvas = Canvas { width, height, pixels: List.filled(width * height, u8(0)) }
+  for _ in 0..14 {
+    (x, y) = (rng.below(width), rng.below(height))
+    for _ in 0..5 {
+      radius = height / 25 + rng.below(height / 10)
+      canvas.paint(x + rng.below(height / 5), y - rng.below(height / 5), radius, 255)
+    }
+  }
+
+  for _ in 0..width / 100 {
+    var x = rng.below(width), y = rng.below(height)
+    (slope, radius) = (rng.below(5) - 2, rng.below(2))
+    for _ in 0..height / 6 {
+      canvas.paint(x, y, radius, 0)
+      (x, y) = (x + (slope + rng.below(5) - 2).sign(), y + 1)
+    }
+  }
+
+  for _ in 0..width * height / pixels_per_speck {
+    canvas.paint(rng.below(width), rng.below(height), rng.below(4), u8(255 * rng.below(2)))
+  }
+
+  Mask.new(width, height, take canvas.pixels)
+}
+
+// Feathers every edge, so that small specks and thin cracks end up with levels of their own.
+pub fn softened(take mask: Mask) -> Mask {
+  (width, height) = (mask.width, mask.height)
+  var pixels = mask.into_pixels()
+  for step in [1, 2, width, 2 * width] {
+    for i in 0..pixels.size - step { pixels[i] = mean(pixels[i], pixels[i + step]) }
+    for i in reverse step..pixels.size { pixels[i] = mean(pixels[i], pixels[i - step]) }
+  }
+
+  Mask.new(width, height, pixels)
+}
+
+pub fn window(mask: Mask, left: Int, top: Int, width: Size, height: Size) -> Mask {
+  var pixels = List<u8>()
+  pixels.reserve(width * height)
+  for y in top..top + height {
+    pixels.extend(mask.pixels.chunk(y, mask.width)[left..left + width])
+  }
+
+  Mask.new(width, height, pixels)
+}
+
+// Returns a lopsided squiggle of 31 by 31, as if drawn with a pen that swells and thins.
+pub fn hand_drawn() -> Mask {
+  var canvas = Canvas { width: 31, height: 31, pixels: List.filled(31 * 31, u8(0)) }
+  for (x, y, radius) in [
+    (7, 6, 6),
+    (12, 8, 5),
+    (17, 7, 3),
+    (21, 5, 2),
+    (24, 4, 2),
+    (27, 5, 1),
+    (29, 6, 1),
+    (5, 13, 5),
+    (7, 18, 4),
+    (10, 22, 4),
+    (15, 24, 3),
+    (19, 26, 3),
+    (23, 28, 2),
+    (25, 25, 2),
+    (26, 22, 1),
+    (20, 15, 1),
+  ] {
+    canvas.paint(x, y, radius, 255)
+  }
+
+  Mask.new(31, 31, take canvas.pixels)
+}
+
+fn Canvas.paint(edit self, x: Int, y: Int, radius: Int, level: u8) {
+  for row in max(y - radius, 0)..min(y + radius + 1, @height) {
+    half = (radius * radius - (row - y).pow(2)).isqrt()
+    (left, right) = ((x - half).clamp(0, @width), (x + half + 1).clamp(0, @width))
+    @pixels.chunk(row, @width)[left..right].fill(level)
+  }
+}
+
+fn mean(a: u8, b: u8) -> u8 { u8((Int(a) + b) / 2) }
