@@ -5,8 +5,9 @@ pub module
 import ./src/brush as brushes
 import ./src/engine
 import ./src/mask as masks
-import ./src/shape
 import ./src/plan
+import ./src/recipe { Operation }
+import ./src/shape
 
 pub type Tap = plan.Tap
 
@@ -22,30 +23,27 @@ pub type Length = brushes.Length
 pub type Point = shape.Point
 
 // Stamps the brush on every selected pixel, as it was drawn. This is also called dilation.
-pub fn grow(mask: Mask, brush: Brush) -> Mask {
-  // The engine gathers pixels. A stamp lands on p + offset, so a pixel gathers from p - offset.
-  engine.run(brushes.plan_for(brush, mask).mirrored(), :highest, mask)
-}
+pub fn grow(mask: Mask, brush: Brush) -> Mask { apply(:grow, mask, brush) }
 
 // Keeps the pixels where the brush fits inside the selection. The part of the brush that's over the
 // border is ignored. This is also called erosion.
-pub fn shrink(mask: Mask, brush: Brush) -> Mask {
-  engine.run(brushes.plan_for(brush, mask), :lowest, mask)
-}
+pub fn shrink(mask: Mask, brush: Brush) -> Mask { apply(:shrink, mask, brush) }
 
 // Shrinks and then grows, which removes the specks and spurs that the brush doesn't fit in.
-pub fn open(mask: Mask, brush: Brush) -> Mask { grow(shrink(mask, brush), brush) }
+pub fn open(mask: Mask, brush: Brush) -> Mask { apply(:open, mask, brush) }
 
 // Grows and then shrinks, which fills cracks and holes that are smaller than the brush.
-pub fn close(mask: Mask, brush: Brush) -> Mask { shrink(grow(mask, brush), brush) }
+pub fn close(mask: Mask, brush: Brush) -> Mask { apply(:close, mask, brush) }
 
 // Returns what shrinking would remove.
-pub fn inner_outline(mask: Mask, brush: Brush) -> Mask { masks.subtract(mask, shrink(mask, brush)) }
+pub fn inner_outline(mask: Mask, brush: Brush) -> Mask { apply(:inner_outline, mask, brush) }
 
 // Returns what growing would add.
-pub fn outer_outline(mask: Mask, brush: Brush) -> Mask { masks.subtract(grow(mask, brush), mask) }
+pub fn outer_outline(mask: Mask, brush: Brush) -> Mask { apply(:outer_outline, mask, brush) }
 
 // Returns a band on both sides of the selection's edge: the grown mask without the shrunk one.
-pub fn outline(mask: Mask, brush: Brush) -> Mask {
-  masks.subtract(grow(mask, brush), shrink(mask, brush))
+pub fn outline(mask: Mask, brush: Brush) -> Mask { apply(:outline, mask, brush) }
+
+fn apply(operation: Operation, mask: Mask, brush: Brush) -> Mask {
+  engine.apply(operation, brushes.plan_for(brush, mask), mask)
 }

@@ -21,8 +21,9 @@ test "any plan gives what stamping its points does" (
   drawn: [List<(u8, Shift, Shift)>; 4],
 ) {
   (mask, plan) = (speckled(width, height, seed), plan_of(drawn))
-  expect run(plan, :lowest, mask) == plain.shrink(mask, points_of(plan))
-  expect run(plan.mirrored(), :highest, mask) == plain.grow(mask, points_of(plan))
+  for operation in Operation.all {
+    expect apply(operation, plan, mask) == plain.apply(operation, mask, points_of(plan))
+  }
 }
 
 test "a pixel that one pass moves over the border is brought back by the next" {
@@ -30,10 +31,17 @@ test "a pixel that one pass moves over the border is brought back by the next" {
   out = Pass { taps: [Tap { layer: 0, x, y }] }
   back = Pass { taps: [Tap { layer: 1, x: -x, y: -y }] }
   mask = Mask.new(2, 2, [1, 2, 3, 4])
-  expect run(Plan { passes: [out, back] }, each(Extreme.all), mask) == mask
+  expect apply(each(Operation.grow, :shrink), Plan { passes: [out, back] }, mask) == mask
 }
 
-test "bands meet without a seam" (rows: Side, seed: Int, drawn: [List<(u8, Shift, Shift)>; 4]) {
+test "bands and strips meet without a seam" (
+  operation: Operation,
+  rows: Side,
+  columns: Side,
+  seed: Int,
+  drawn: [List<(u8, Shift, Shift)>; 4],
+) {
   (mask, plan) = (speckled(7, 23, seed), plan_of(drawn))
-  expect run_in_bands(plan, :lowest, mask, rows + 1) == plain.shrink(mask, points_of(plan))
+  expect run_in_parts(Recipe.of(operation, plan), mask, rows + 1, columns + 1)
+    == plain.apply(operation, mask, points_of(plan))
 }

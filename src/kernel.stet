@@ -1,49 +1,68 @@
-// The inner loop: the minimum or maximum of shifted rows, with SIMD.
+// The inner loops, which work on rows of pixels with SIMD. Their callers are `simd` functions.
 
-// The neutral level is the one that never changes the result.
-pub table Extreme | neutral: u8 {
-  lowest          | 255
-  highest         | 0
-}
+// Rows are handled in whole vectors, so that there's no scalar tail.
+pub const lanes = 64
 
-const lanes = 32
-const vectors = 4
+// More than this many wouldn't stay in the registers of AVX2.
+const max_vectors = 8
 
-// Rows are handled in whole blocks, so that there's no scalar tail.
-pub const block_size = lanes * vectors
+// Sets each `out[x]` to the highest `from[start + x]` over all the starts.
+pub inline fn combine_rows(from: [u8], starts: [Size], edit out: [u8]) {
+  require out.size % lanes == 0
 
-// Sets each `out[x]` to the extreme of `from[start + x]` over all the starts.
-pub simd fn combine_rows(extreme: Extreme, from: [u8], starts: [Size], edit out: [u8]) {
-  require out.size % block_size == 0
+  var at: Size = 0
+  while out.size - at > max_vectors * lanes {
+    combine_block<6>(from, starts, at, edit out)
+    at += 6 * lanes
+  }
 
-  match extreme {
-    :lowest => fold_rows(from, starts, edit out, Extreme.lowest.neutral, (a, b) => min(a, b))
-    :highest => fold_rows(from, starts, edit out, Extreme.highest.neutral, (a, b) => max(a, b))
+  match (out.size - at) / lanes {
+    0 => {}
+    1 => combine_block<1>(from, starts, at, edit out)
+    2 => combine_block<2>(from, starts, at, edit out)
+    3 => combine_block<3>(from, starts, at, edit out)
+    4 => combine_block<4>(from, starts, at, edit out)
+    5 => combine_block<5>(from, starts, at, edit out)
+    6 => combine_block<6>(from, starts, at, edit out)
+    7 => combine_block<7>(from, starts, at, edit out)
+    else => combine_block<8>(from, starts, at, edit out)
   }
 }
 
 // A block stays in registers while every row is folded into it, so it's only stored once.
-inline fn fold_rows(
-  from: [u8],
-  starts: [Size],
-  edit out: [u8],
-  neutral: u8,
-  pick: fn(u8, u8) -> u8,
-) {
-  var at: Size = 0
-  while at + block_size <= out.size {
-    var best = [[neutral; lanes]; vectors]
-    for start in starts {
-      block = from[start + at..start + at + block_size]
-      for v in 0..vectors {
-        for k in 0..lanes { best[v][k] = pick(best[v][k], block[v * lanes + k]) }
-      }
-    }
-
+inline fn combine_block<vectors>(from: [u8], starts: [Size], at: Size, edit out: [u8]) {
+  var best = [[u8(0); lanes]; vectors]
+  rest = from[at..]
+  for start in starts {
+    block = rest[start..start + vectors * lanes]
     for v in 0..vectors {
-      for k in 0..lanes { out[at + v * lanes + k] = best[v][k] }
+      for k in 0..lanes { best[v][k] = max(best[v][k], block[v * lanes + k]) }
     }
-
-    at += block_size
   }
+
+  edit to = out[at..at + vectors * lanes]
+  for v in 0..vectors {
+    for k in 0..lanes { to[v * lanes + k] = best[v][k] }
+  }
+}
+
+// Sets each `out[x]` to `f(a[x], b[x])`. The last vector may overlap the one before it.
+pub inline fn zip_rows(a: [u8], b: [u8], edit out: [u8], f: fn(u8, u8) -> u8) {
+  require a.size == out.size, b.size == out.size
+
+  if out.size < lanes {
+    for x in 0..out.size { out[x] = f(a[x], b[x]) }
+    return
+  }
+
+  for next in 0..out.size by lanes {
+    at = min(next, out.size - lanes)
+    var row = [u8(0); lanes]
+    for k in 0..lanes { row[k] = f(a[at + k], b[at + k]) }
+    for k in 0..lanes { out[at + k] = row[k] }
+  }
+}
+
+pub inline fn prefetch(pixels: [u8], start: Int, size: Size) {
+  for at in start..start + size by lanes { pixels.prefetch(at) }
 }

@@ -1,5 +1,7 @@
 // A grid that marks the selected pixels.
 
+import ./rect { Rect }
+
 // The levels between these two are partly selected, as at the edge of a soft selection.
 pub const unselected: u8 = 0
 pub const selected: u8 = 255
@@ -60,21 +62,15 @@ pub fn Mask.get(self, x: Int, y: Int) -> u8? {
   if 0 <= x < @width and 0 <= y < @height { @pixels[y * @width + x] } else { none }
 }
 
+pub fn bounds(mask: Mask) -> Rect {
+  Rect { left: 0, top: 0, right: mask.width, bottom: mask.height }
+}
+
 // Returns a mask of the same size, whose pixels are set by `write`.
 pub fn with_size_of(mask: Mask, write: fn(edit [u8])) -> Mask {
   var pixels = List.filled(mask.pixels.size, unselected)
   write(edit pixels)
   Mask { width: mask.width, height: mask.height, pixels }
-}
-
-// Takes one selection away from another. A pixel can't be less than unselected, so levels stop
-// at 0.
-pub simd fn subtract(take mask: Mask, other: Mask) -> Mask {
-  require mask.width == other.width, mask.height == other.height
-
-  removed = other.pixels[..mask.pixels.size]
-  for i, edit level in mask.pixels { level = level.saturating_sub(removed[i]) }
-  mask
 }
 
 // Gives the pixels back without copying them.

@@ -3,6 +3,7 @@
 import random
 import ./mask { Mask }
 import ./plan { Plan }
+import ./recipe { Operation }
 import ./shape { Point }
 
 pub fn grow(mask: Mask, brush: [Point]) -> Mask {
@@ -28,6 +29,23 @@ pub fn shrink(mask: Mask, brush: [Point]) -> Mask {
 
     lowest
   })
+}
+
+pub fn apply(operation: Operation, mask: Mask, brush: [Point]) -> Mask {
+  match operation {
+    :grow => grow(mask, brush)
+    :shrink => shrink(mask, brush)
+    :open => grow(shrink(mask, brush), brush)
+    :close => shrink(grow(mask, brush), brush)
+    :inner_outline => subtract(mask, shrink(mask, brush))
+    :outer_outline => subtract(grow(mask, brush), mask)
+    :outline => subtract(grow(mask, brush), shrink(mask, brush))
+  }
+}
+
+fn subtract(mask: Mask, other: Mask) -> Mask {
+  pixels = List.filled_by(mask.pixels.size, i => mask.pixels[i].saturating_sub(other.pixels[i]))
+  Mask.new(mask.width, mask.height, pixels)
 }
 
 // Scatters random levels on a plain ground. They're often few, because in a busy mask other pixels

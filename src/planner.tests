@@ -59,8 +59,8 @@ test "every plan for a ready-made brush gives what stamping does" {
   (shrunk, grown) = (plain.shrink(mask, brush.points()), plain.grow(mask, brush.points()))
   for plan in candidates(Shape.of_points(brush.points())) {
     expect points_of(plan) == brush.points()
-    expect engine.run(plan, :lowest, mask) == shrunk
-    expect engine.run(plan.mirrored(), :highest, mask) == grown
+    expect engine.apply(:shrink, plan, mask) == shrunk
+    expect engine.apply(:grow, plan, mask) == grown
     expect brush.plan.cost() <= plan.cost()
   }
 }

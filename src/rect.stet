@@ -4,6 +4,7 @@
 pub data Rect { left: Int, top: Int, right: Int, bottom: Int }
 
 pub const nowhere = Rect { left: 0, top: 0, right: 0, bottom: 0 }
+pub const origin = Rect { left: 0, top: 0, right: 1, bottom: 1 }
 
 pub fn Rect.width(self) -> Int { @right - @left }
 pub fn Rect.height(self) -> Int { @bottom - @top }
