@@ -1,9 +1,10 @@
 // Runs a recipe over a mask, in bands that go to different cores, and strips that fit in the cache.
 
 import cpu/simd512
-import ./kernel { combine_rows, lanes, prefetch, zip_rows }
+import ./kernel { lanes, prefetch, zip_rows }
 import ./layout { Layer, Layout }
 import ./mask { Mask, bounds, with_size_of }
+import ./packing { Packing, parts }
 import ./plan { Plan }
 import ./recipe { Operation, Recipe }
 import ./rect { Rect }
@@ -37,8 +38,7 @@ fn run(recipe: Recipe, mask: Mask) -> Mask {
   reach = recipe.reach()
   var bands = 1
   while is_worth_halving(mask, mask.height / bands, bands, reach.height()) { bands *= 2 }
-  strips = mask.width.ceil_div(max(strip_width, 8 * reach.width()))
-  run_in_parts(recipe, mask, mask.height.ceil_div(bands), mask.width.ceil_div(strips))
+  run_in_parts(recipe, mask, mask.height.ceil_div(bands), max(strip_width, 8 * reach.width()))
 }
 
 // The first few bands are worth more waste, since every computer has cores for them.
@@ -52,66 +52,124 @@ fn run_in_parts(recipe: Recipe, mask: Mask, rows: Size, columns: Size) -> Mask {
   with_size_of(mask, (edit pixels) => {
     pixels.parallel_chunks(rows * mask.width, (start, edit out) => {
       (top, bottom) = (start / mask.width, (start + out.size) / mask.width)
-      for left in 0..mask.width by columns {
-        window = Rect { left, top, right: min(left + columns, mask.width), bottom }
-        run_strip(recipe, mask, window, edit out[left..])
-      }
+      run_band(recipe, mask, Rect { left: 0, top, right: mask.width, bottom }, columns, edit out)
     })
   })
 }
 
-// `out` starts at the window's top left pixel.
-simd fn run_strip(recipe: Recipe, mask: Mask, window: Rect, edit out: [u8]) {
+// Works in bits until it meets a soft pixel, and in bytes from there on.
+fn run_band(recipe: Recipe, mask: Mask, band: Rect, columns: Size, edit out: [u8]) {
+  each_strip(band, parts * columns, wide => {
+    packing = Packing.bits(wide.width().ceil_div(parts))
+    top = run_strip(recipe, packing, mask, wide, edit out[wide.left..])
+    if top < band.bottom {
+      each_strip(Rect { ..wide, top }, columns, strip => {
+        start = (top - band.top) * mask.width + strip.left
+        _ = run_strip(recipe, :bytes, mask, strip, edit out[start..])
+      })
+    }
+  })
+}
+
+// Cuts an area into even strips that are at most `columns` wide.
+inline fn each_strip(area: Rect, columns: Size, visit: fn(Rect)) {
+  width = area.width().ceil_div(area.width().ceil_div(columns))
+  for left in area.left..area.right by width {
+    visit(Rect { ..area, left, right: min(left + width, area.right) })
+  }
+}
+
+// `out` starts at the strip's top left pixel. Returns the first row that wasn't made, because of a
+// pixel that didn't fit the packing.
+simd fn run_strip(
+  recipe: Recipe,
+  packing: Packing,
+  mask: Mask,
+  strip: Rect,
+  edit out: [u8],
+) -> Int {
   simd512.enable()
-  Layout { layers, cursors: first_cursors, size } = Layout.new(recipe, bounds(mask), window)
-  var rings = List.filled(size, u8(0)), cursors = first_cursors, first_turn = window.top
+  window = if packing is :bits(part) { Rect { ..strip, right: strip.left + part } } else { strip }
+  Layout { layers, cursors: first_cursors, size } =
+    Layout.new(recipe, packing.packed(bounds(mask)), window)
+  var rings = List.filled(size, u8(0)), cursors = first_cursors, first_turn = strip.top
+  var inside = List<u8>()
   for layer in layers {
-    if not layer.made.is_empty() { first_turn = min(first_turn, layer.made.top - layer.lead) }
+    if layer.made.is_empty() { continue }
+    first_turn = min(first_turn, layer.made.top - layer.lead)
+    if layer.action is :invert {
+      inside = packing.bits_inside(layer.made.left, layer.made.right, mask.width)
+    }
   }
 
   flip: u8 = if recipe.is_inverted { 255 } else { 0 }
-  for turn in first_turn..window.bottom {
+  for turn in first_turn..strip.bottom {
     for layer in layers {
-      make_row(layer, turn + layer.lead, mask, cursors.places, edit rings)
+      if not make_row(layer, turn + layer.lead, packing, mask, inside, cursors.places, edit rings) {
+        return max(turn, strip.top)
+      }
     }
 
-    if turn >= window.top {
-      (from, to) = (cursors.places[cursors.places.size - 1], (turn - window.top) * mask.width)
-      row = rings[from..from + window.width()]
-      zip_rows(row, row, edit out[to..to + row.size], (level, _) => level ^ flip)
-      prefetch(out, to + rows_ahead * mask.width, row.size)
+    if turn >= strip.top {
+      (from, to) = (cursors.places[cursors.places.size - 1], (turn - strip.top) * mask.width)
+      packing.unpack(rings[from..from + window.width()], flip, edit out[to..to + strip.width()])
+      if packing is :bytes { prefetch(out, to + rows_ahead * mask.width, strip.width()) }
     }
 
     cursors.advance()
   }
+
+  strip.bottom
 }
 
-inline fn make_row(layer: Layer, y: Int, mask: Mask, places: [Size], edit rings: [u8]) {
-  if y < layer.made.top { return }
+// Returns false if the row's pixels don't fit the packing.
+inline fn make_row(
+  layer: Layer,
+  y: Int,
+  packing: Packing,
+  mask: Mask,
+  inside: [u8],
+  places: [Size],
+  edit rings: [u8],
+) -> Bool {
+  if y < layer.made.top { return true }
 
   (to, width) = (places[layer.own_cursor], layer.made.width())
   if y >= layer.made.bottom {
     rings[to..to + width].fill(0)
-    return
+    return true
   }
 
   starts = places[layer.first_cursor..layer.own_cursor]
-  match layer.action {
-    :highest => combine_rows(rings[..to], starts, edit rings[to..to + width.round_up(lanes)])
-    :load | :load_inverted => {
-      flip: u8 = if layer.action is :load { 0 } else { 255 }
-      from = y * mask.width + layer.made.left
-      row = mask.pixels[from..from + width]
-      zip_rows(row, row, edit rings[to..to + width], (level, _) => level ^ flip)
-      prefetch(mask.pixels, from + rows_ahead * mask.width, width)
+  rings.edit_split(to, (edit before, edit row) => {
+    match layer.action {
+      :highest => packing.highest(before, starts, edit row[..width.round_up(lanes)])
+      :invert => zip_rows(
+        before[starts[0]..][..width],
+        inside,
+        edit row[..width],
+        (level, kept) => ~level & kept,
+      )
+      :subtract => packing.subtract(
+        before[starts[0]..][..width],
+        before[starts[1]..][..width],
+        edit row[..width],
+      )
+      :load | :load_inverted => {
+        flip: u8 = if layer.action is :load { 0 } else { 255 }
+        if packing is :bytes {
+          prefetch(mask.pixels, (y + rows_ahead) * mask.width + layer.made.left, width)
+        }
+
+        return packing.pack(
+          mask.pixels.chunk(y, mask.width),
+          layer.made.left,
+          flip,
+          edit row[..width],
+        )
+      }
     }
-    :invert => rings.edit_split(to, (edit before, edit rest) => {
-      row = before[starts[0]..starts[0] + width]
-      zip_rows(row, row, edit rest[..width], (level, _) => ~level)
-    })
-    :subtract => rings.edit_split(to, (edit before, edit rest) => {
-      (kept, other) = (before[starts[0]..starts[0] + width], before[starts[1]..starts[1] + width])
-      zip_rows(kept, other, edit rest[..width], (a, b) => a.saturating_sub(~b))
-    })
-  }
+
+    true
+  })
 }

@@ -1,4 +1,4 @@
-import ./plain { points_of, speckled }
+import ./plain { hard_above, points_of, speckled }
 import ./plan { Pass, Tap }
 
 type Side = Int where 0 <= it <= 9
@@ -43,5 +43,17 @@ test "bands and strips meet without a seam" (
 ) {
   (mask, plan) = (speckled(7, 23, seed), plan_of(drawn))
   expect run_in_parts(Recipe.of(operation, plan), mask, rows + 1, columns + 1)
+    == plain.apply(operation, mask, points_of(plan))
+}
+
+test "a mask that starts out hard may turn soft at any row, or never" (
+  operation: Operation,
+  first_soft: Side,
+  columns: Side,
+  seed: Int,
+  drawn: [List<(u8, Shift, Shift)>; 4],
+) {
+  (mask, plan) = (hard_above(2 * first_soft, 21, 12, seed), plan_of(drawn))
+  expect run_in_parts(Recipe.of(operation, plan), mask, 7, columns + 1)
     == plain.apply(operation, mask, points_of(plan))
 }

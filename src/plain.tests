@@ -61,6 +61,15 @@ pub fn speckled(width: Size, height: Size, seed: Int) -> Mask {
   })
 }
 
+// Like `speckled`, but with only the levels 0 and 255 above row `first_soft`.
+pub fn hard_above(first_soft: Int, width: Size, height: Size, seed: Int) -> Mask {
+  soft = speckled(width, height, seed)
+  Mask.filled_by(width, height, (x, y) => {
+    level = soft.pixels[y * width + x]
+    if y >= first_soft { level } else if level > 128 { 255 } else { 0 }
+  })
+}
+
 // Returns the points that a plan stands for, in reading order.
 pub fn points_of(plan: Plan) -> List<Point> {
   var layers: List<Set<Point>> = [Set.of([Point { x: 0, y: 0 }])]
