@@ -3,10 +3,8 @@
 pub module
 
 import ./src/brush as brushes
-import ./src/engine
 import ./src/mask as masks
 import ./src/plan
-import ./src/recipe { Operation }
 import ./src/shape
 
 pub type Tap = plan.Tap
@@ -23,27 +21,27 @@ pub type Length = brushes.Length
 pub type Point = shape.Point
 
 // Stamps the brush on every selected pixel, as it was drawn. This is also called dilation.
-pub fn grow(mask: Mask, brush: Brush) -> Mask { apply(:grow, mask, brush) }
+pub fn grow(mask: Mask, brush: Brush) -> Mask { brushes.apply(:grow, mask, brush) }
 
 // Keeps the pixels where the brush fits inside the selection. The part of the brush that's over the
 // border is ignored. This is also called erosion.
-pub fn shrink(mask: Mask, brush: Brush) -> Mask { apply(:shrink, mask, brush) }
+pub fn shrink(mask: Mask, brush: Brush) -> Mask { brushes.apply(:shrink, mask, brush) }
 
 // Shrinks and then grows, which removes the specks and spurs that the brush doesn't fit in.
-pub fn open(mask: Mask, brush: Brush) -> Mask { apply(:open, mask, brush) }
+pub fn open(mask: Mask, brush: Brush) -> Mask { brushes.apply(:open, mask, brush) }
 
 // Grows and then shrinks, which fills cracks and holes that are smaller than the brush.
-pub fn close(mask: Mask, brush: Brush) -> Mask { apply(:close, mask, brush) }
+pub fn close(mask: Mask, brush: Brush) -> Mask { brushes.apply(:close, mask, brush) }
 
 // Returns what shrinking would remove.
-pub fn inner_outline(mask: Mask, brush: Brush) -> Mask { apply(:inner_outline, mask, brush) }
+pub fn inner_outline(mask: Mask, brush: Brush) -> Mask {
+  brushes.apply(:inner_outline, mask, brush)
+}
 
 // Returns what growing would add.
-pub fn outer_outline(mask: Mask, brush: Brush) -> Mask { apply(:outer_outline, mask, brush) }
+pub fn outer_outline(mask: Mask, brush: Brush) -> Mask {
+  brushes.apply(:outer_outline, mask, brush)
+}
 
 // Returns a band on both sides of the selection's edge: the grown mask without the shrunk one.
-pub fn outline(mask: Mask, brush: Brush) -> Mask { apply(:outline, mask, brush) }
-
-fn apply(operation: Operation, mask: Mask, brush: Brush) -> Mask {
-  engine.apply(operation, brushes.plan_for(brush, mask), mask)
-}
+pub fn outline(mask: Mask, brush: Brush) -> Mask { brushes.apply(:outline, mask, brush) }

@@ -1,3 +1,4 @@
+import ./src/engine
 import ./src/plain { speckled }
 import ./src/stamping { is_grown, is_shrunk }
 
@@ -45,7 +46,9 @@ test "the results meet the definitions that the laws are proved of" (
 test "rows that end around the edge of a vector block" {
   width = each(1, 31, 125, 126, 127, 128, 129, 255, 256, 257)
   brush = each(Brush.disc(2), Brush.of_points([(-130, 0), (1, 1), (127, -1)]))
-  expect_stamping(speckled(width, 4, width), brush)
+  mask = speckled(width, 4, width)
+  expect_stamping(mask, brush)
+  expect engine.apply(:close, brush.plan, mask) == plain.apply(:close, mask, brush.points())
 }
 
 test "growing one pixel draws a lopsided brush as it was drawn, and shrinking finds it again" {
@@ -131,7 +134,7 @@ test "an outline is a difference of levels, which stops at 0 if the brush lacks 
 
 test "a brush that's far larger than the mask" {
   (mask, brush) = (Mask.new(2, 2, [9, 7, 5, 8]), Brush.octagon(3000))
-  expect brushes.plan_for(brush, mask) == Brush.rectangle(3, 3).plan
+  expect brushes.trimmed_for(brush, mask)?.plan == Brush.rectangle(3, 3).plan
   expect grow(mask, brush).pixels == [9, 9, 9, 9]
   expect shrink(mask, brush).pixels == [5, 5, 5, 5]
 }

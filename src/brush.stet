@@ -1,10 +1,13 @@
-// Brushes, and the ways to make one.
+// Brushes, the ways to make one, and the choice of how to apply one.
 
+import ./engine
 import ./mask { Mask, unselected }
 import ./plan { Plan }
 import ./planner
+import ./recipe { Operation }
+import ./rect { Rect, origin }
 import ./shape { Point, Run, Shape }
-import ./rect { Rect }
+import ./small
 
 // Within this distance of the origin, the number of points in a brush always fits in an Int.
 const max_reach = 1 << 30
@@ -15,11 +18,13 @@ pub type Length = Int where 0 <= it <= max_reach
 // A set of points, each an offset from the brush's origin. The origin is what's placed on a pixel,
 // and it needn't be one of the points. A brush is planned as it's made, so keep one to use it
 // again.
-pub type Brush { shape: Shape, pub readonly plan: Plan }
+pub type Brush { shape: Shape, reach: Rect, pub readonly plan: Plan }
 
 pub Brush is Equal
 
-fn Brush.of_shape(take shape: Shape) -> Brush { Brush { plan: planner.cheapest(shape), shape } }
+fn Brush.of_shape(take shape: Shape) -> Brush {
+  Brush { plan: planner.cheapest(shape), reach: shape.bounds().hull(origin), shape }
+}
 
 // Takes (x, y) pairs in any order, and ignores repeats.
 pub fn Brush.of_points(points: [(Offset, Offset)]) -> Brush {
@@ -87,17 +92,27 @@ fn centered_rows(radius: Length, half_width: fn(Int) -> Int) -> Brush {
 // Returns the points in reading order.
 pub fn Brush.points(self) -> List<Point> { @shape.points() }
 
+pub fn apply(operation: Operation, mask: Mask, brush: Brush) -> Mask {
+  if mask.pixels.is_empty() { return mask }
+  if trimmed_for(brush, mask) is some(trimmed) { return trimmed.apply_whole(operation, mask) }
+  brush.apply_whole(operation, mask)
+}
+
+fn Brush.apply_whole(self, operation: Operation, mask: Mask) -> Mask {
+  if small.suits(mask, @reach) { return small.apply(operation, @plan, @reach, mask) }
+  engine.apply(operation, @plan, mask)
+}
+
 // A point that's a whole mask away from the origin never lands on the mask. A brush that has such
 // points is planned again without them, so that the mask's size limits its layers' time and memory.
-pub fn plan_for(brush: Brush, mask: Mask) -> Plan {
-  reach = Rect {
+pub fn trimmed_for(brush: Brush, mask: Mask) -> Brush? {
+  landing = Rect {
     left: 1 - mask.width,
     top: 1 - mask.height,
     right: mask.width,
     bottom: mask.height,
   }
 
-  bounds = brush.shape.bounds()
-  if bounds.intersection(reach) == bounds { return brush.plan }
-  planner.cheapest(brush.shape.clipped(reach))
+  if brush.reach.intersection(landing) == brush.reach { return none }
+  Brush.of_shape(brush.shape.clipped(landing))
 }

@@ -15,9 +15,6 @@ const band_pixels = 1 << 18
 // Rows this wide keep a small brush's rings in the nearest caches.
 const strip_width = 2048
 
-// The hardware doesn't see a narrow strip's next rows coming.
-const rows_ahead = 3
-
 // Writing a mask and reading it back takes about as long as this many taps.
 const mask_cost = 24
 
@@ -113,7 +110,7 @@ simd fn run_strip(
     if turn >= strip.top {
       (from, to) = (cursors.places[cursors.places.size - 1], (turn - strip.top) * mask.width)
       packing.unpack(rings[from..from + window.width()], flip, edit out[to..to + strip.width()])
-      if packing is :bytes { prefetch(out, to + rows_ahead * mask.width, strip.width()) }
+      prefetch(out, to + mask.width, strip.width())
     }
 
     cursors.advance()
@@ -157,10 +154,12 @@ inline fn make_row(
       )
       :load | :load_inverted => {
         flip: u8 = if layer.action is :load { 0 } else { 255 }
-        if packing is :bytes {
-          prefetch(mask.pixels, (y + rows_ahead) * mask.width + layer.made.left, width)
-        }
-
+        next = (y + 1) * mask.width + layer.made.left
+        prefetch(
+          mask.pixels,
+          next,
+          if packing is :bits(part) { min(parts * part, mask.width) } else { width },
+        )
         return packing.pack(
           mask.pixels.chunk(y, mask.width),
           layer.made.left,

@@ -1,18 +1,7 @@
-import ./plain { hard_above, points_of, speckled }
+import ./plain { Shift, hard_above, plan_of, points_of, speckled }
 import ./plan { Pass, Tap }
 
 type Side = Int where 0 <= it <= 9
-type Shift = Int where -6 <= it <= 6
-
-// Makes any plan of four passes, including wasteful ones that no planner would.
-fn plan_of(drawn: [List<(u8, Shift, Shift)>; 4]) -> Plan {
-  var passes = List<Pass>()
-  for i, taps in drawn {
-    passes.push(Pass { taps: taps.map(((back, x, y)) => Tap { layer: i - back % (i + 1), x, y }) })
-  }
-
-  Plan { passes }
-}
 
 test "any plan gives what stamping its points does" (
   width: Side,

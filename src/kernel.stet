@@ -57,16 +57,25 @@ inline fn combine_block<vectors>(
 pub inline fn zip_rows(a: [u8], b: [u8], edit out: [u8], f: fn(u8, u8) -> u8) {
   require a.size == out.size, b.size == out.size
 
-  if out.size < lanes {
+  if out.size >= lanes {
+    each_vector(out.size, at => zip_vector<lanes>(a, b, at, edit out, f))
+  } else if out.size >= 32 {
+    zip_vector<32>(a, b, 0, edit out, f)
+    zip_vector<32>(a, b, out.size - 32, edit out, f)
+  } else if out.size >= 16 {
+    zip_vector<16>(a, b, 0, edit out, f)
+    zip_vector<16>(a, b, out.size - 16, edit out, f)
+  } else {
     for x in 0..out.size { out[x] = f(a[x], b[x]) }
-    return
   }
+}
 
-  each_vector(out.size, at => {
-    var row = [u8(0); lanes]
-    for k in 0..lanes { row[k] = f(a[at + k], b[at + k]) }
-    for k in 0..lanes { out[at + k] = row[k] }
-  })
+inline fn zip_vector<size>(a: [u8], b: [u8], at: Size, edit out: [u8], f: fn(u8, u8) -> u8) {
+  require a.size == out.size, b.size == out.size, at + size <= out.size
+
+  var row = [u8(0); size]
+  for k in 0..size { row[k] = f(a[at + k], b[at + k]) }
+  for k in 0..size { out[at + k] = row[k] }
 }
 
 // Visits the start of each vector in a row. The last one may overlap the one before it.
@@ -82,6 +91,7 @@ pub inline fn each_vector(size: Size, visit: fn(Size)) {
   visit(size - lanes)
 }
 
+// The hardware doesn't see a strip's next row coming.
 pub inline fn prefetch(pixels: [u8], start: Int, size: Size) {
   for at in start..start + size by lanes { pixels.prefetch(at) }
 }

@@ -18,7 +18,7 @@ test "each pixel is the highest of the shifted rows" (
 
 test "rows are zipped up to their last pixel" {
   var rng = random.new(1)
-  size = each(0, 1, 63, 64, 65, 128, 130)
+  size = each(0, 1, 15, 16, 31, 32, 63, 64, 65, 128, 130)
   (a, b) = (rng.bytes(size), rng.bytes(size))
   var out = rng.bytes(size)
   zip_rows(a, b, edit out, (x, y) => x ^ y)

@@ -2,7 +2,7 @@
 
 import random
 import ./mask { Mask }
-import ./plan { Plan }
+import ./plan { Pass, Plan, Tap }
 import ./recipe { Operation }
 import ./shape { Point }
 
@@ -68,6 +68,18 @@ pub fn hard_above(first_soft: Int, width: Size, height: Size, seed: Int) -> Mask
     level = soft.pixels[y * width + x]
     if y >= first_soft { level } else if level > 128 { 255 } else { 0 }
   })
+}
+
+pub type Shift = Int where -6 <= it <= 6
+
+// Makes any plan of four passes, including wasteful ones that no planner would.
+pub fn plan_of(drawn: [List<(u8, Shift, Shift)>; 4]) -> Plan {
+  var passes = List<Pass>()
+  for i, taps in drawn {
+    passes.push(Pass { taps: taps.map(((back, x, y)) => Tap { layer: i - back % (i + 1), x, y }) })
+  }
+
+  Plan { passes }
 }
 
 // Returns the points that a plan stands for, in reading order.
