@@ -70,3 +70,60 @@ pub fn Shape.clipped(self, window: Rect) -> Shape {
     Run { y: run.y, left: kept.left, right: kept.right }
   }))
 }
+
+pub fn Shape.shifted(self, x: Int, y: Int) -> Shape {
+  Shape { runs: @runs.map(run => Run { y: run.y + y, left: run.left + x, right: run.right + x }) }
+}
+
+// Returns the top left corner of each square of this side that fits in the shape.
+pub fn Shape.fitting(self, side: Int) -> Shape {
+  var fits = Shape.new(@runs.map(run => Run { ..run, right: run.right - (side - 1) })), height = 1
+  while height < side {
+    step = min(height, side - height)
+    fits = fits.followed_by(0, step)
+    height += step
+  }
+
+  fits
+}
+
+pub fn Shape.without(self, other: Shape) -> Shape {
+  var runs = List<Run>(), first = 0
+  for run in @runs {
+    while other.runs.get(first) is some(cut) and (cut.y, cut.right) <= (run.y, run.left) {
+      first += 1
+    }
+
+    var left = run.left
+    for cut in other.runs[first..] {
+      if (cut.y, cut.left) >= (run.y, run.right) { break }
+      if left < cut.left { runs.push(Run { y: run.y, left, right: cut.left }) }
+      left = cut.right
+    }
+
+    if left < run.right { runs.push(Run { ..run, left }) }
+  }
+
+  Shape { runs }
+}
+
+// Returns the x of the last point in row y that isn't to the right of x.
+pub fn Shape.last_up_to(self, x: Int, y: Int) -> Int? {
+  run = try @runs.get(@runs.partition_point(run => (run.y, run.left) <= (y, x)) - 1)
+  if run.y == y { min(x, run.right - 1) } else { none }
+}
+
+// Returns the points that are at an end of both their row and their column, in reading order.
+pub fn Shape.corners(self) -> List<Point> {
+  var corners = List<Point>()
+  for run in @runs {
+    for x in [run.left, run.right - 1] {
+      if @last_up_to(x, run.y - 1) != x or @last_up_to(x, run.y + 1) != x {
+        corners.push(Point { x, y: run.y })
+      }
+    }
+  }
+
+  corners.dedup()
+  corners
+}
