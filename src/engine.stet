@@ -3,14 +3,14 @@
 import cpu/simd512
 import ./kernel { lanes, prefetch, zip_rows }
 import ./layout { Layer, Layout }
-import ./mask { Mask, bounds, with_size_of }
+import ./mask { Grid, Mask, grid_of, with_size_of }
 import ./packing { Packing, parts }
 import ./plan { Plan }
 import ./recipe { Operation, Recipe }
 import ./rect { Rect }
 
-// About this many pixels are worth the cost of setting up a band and handing it to a core.
-const band_pixels = 1 << 18
+// About this many taps on single pixels are worth setting up a band and handing it to a core.
+const band_work = 1 << 23
 
 // Rows this wide keep a small brush's rings in the nearest caches.
 const strip_width = 2048
@@ -24,45 +24,70 @@ pub fn apply(operation: Operation, plan: Plan, mask: Mask) -> Mask {
   // With no mask between its halves, the first half has a margin to work out for each core.
   if operation.halves() is some((first, second))
       and plan.cost() * 4 * Recipe.of(first, plan).reach().height() / mask_cost > mask.height {
-    return run(Recipe.of(second, plan), run(Recipe.of(first, plan), mask))
+    return apply(second, plan, apply(first, plan, mask))
   }
 
-  run(Recipe.of(operation, plan), mask)
+  grid = grid_of(mask)
+  with_size_of(mask, (edit out) => run(Recipe.of(operation, plan), grid, grid.bounds(), edit out))
 }
 
-fn run(recipe: Recipe, mask: Mask) -> Mask {
+// Returns the rows of a window on the result, which may go beyond the border.
+pub fn window_of(recipe: Recipe, mask: Grid, window: Rect) -> List<u8> {
+  var out = List.filled(window.width() * window.height(), u8(0))
+  run(recipe, mask, window, edit out)
+  out
+}
+
+fn run(recipe: Recipe, mask: Grid, window: Rect, edit out: [u8]) {
   // Neighbors both work out a margin as large as the brush, which mustn't dwarf them.
   reach = recipe.reach()
+  fewest_rows = band_work / (window.width() * (mask_cost + recipe.cost()))
   var bands = 1
-  while is_worth_halving(mask, mask.height / bands, bands, reach.height()) { bands *= 2 }
-  run_in_parts(recipe, mask, mask.height.ceil_div(bands), max(strip_width, 8 * reach.width()))
+  while window.height() / (2 * bands) > max(fewest_rows, margins_per_band(bands) * reach.height()) {
+    bands *= 2
+  }
+
+  columns = max(strip_width, 8 * reach.width())
+  run_in_parts(recipe, mask, window, window.height().ceil_div(bands), columns, edit out)
 }
 
 // The first few bands are worth more waste, since every computer has cores for them.
-fn is_worth_halving(mask: Mask, rows: Int, bands: Int, margin: Int) -> Bool {
-  rows / 2 * mask.width >= band_pixels and rows / 2 >= margin * if bands < 4 { 1 } else { 12 }
+fn margins_per_band(bands: Int) -> Int {
+  if bands < 4 { 1 } else { 12 }
 }
 
-fn run_in_parts(recipe: Recipe, mask: Mask, rows: Size, columns: Size) -> Mask {
-  require rows > 0, columns > 0, mask.width > 0
+fn run_in_parts(
+  recipe: Recipe,
+  mask: Grid,
+  window: Rect,
+  rows: Size,
+  columns: Size,
+  edit out: [u8],
+) {
+  require rows > 0, columns > 0, not window.is_empty()
 
-  with_size_of(mask, (edit pixels) => {
-    pixels.parallel_chunks(rows * mask.width, (start, edit out) => {
-      (top, bottom) = (start / mask.width, (start + out.size) / mask.width)
-      run_band(recipe, mask, Rect { left: 0, top, right: mask.width, bottom }, columns, edit out)
-    })
+  width = window.width()
+  out.parallel_chunks(rows * width, (start, edit part) => {
+    top = window.top + start / width
+    run_band(
+      recipe,
+      mask,
+      Rect { ..window, top, bottom: top + part.size / width },
+      columns,
+      edit part,
+    )
   })
 }
 
 // Works in bits until it meets a soft pixel, and in bytes from there on.
-fn run_band(recipe: Recipe, mask: Mask, band: Rect, columns: Size, edit out: [u8]) {
+fn run_band(recipe: Recipe, mask: Grid, band: Rect, columns: Size, edit out: [u8]) {
   each_strip(band, parts * columns, wide => {
     packing = Packing.bits(wide.width().ceil_div(parts))
-    top = run_strip(recipe, packing, mask, wide, edit out[wide.left..])
+    top = run_strip(recipe, packing, mask, wide, band.width(), edit out[wide.left - band.left..])
     if top < band.bottom {
       each_strip(Rect { ..wide, top }, columns, strip => {
-        start = (top - band.top) * mask.width + strip.left
-        _ = run_strip(recipe, :bytes, mask, strip, edit out[start..])
+        start = (top - band.top) * band.width() + (strip.left - band.left)
+        _ = run_strip(recipe, :bytes, mask, strip, band.width(), edit out[start..])
       })
     }
   })
@@ -81,14 +106,15 @@ inline fn each_strip(area: Rect, columns: Size, visit: fn(Rect)) {
 simd fn run_strip(
   recipe: Recipe,
   packing: Packing,
-  mask: Mask,
+  mask: Grid,
   strip: Rect,
+  out_stride: Size,
   edit out: [u8],
 ) -> Int {
   simd512.enable()
   window = if packing is :bits(part) { Rect { ..strip, right: strip.left + part } } else { strip }
   Layout { layers, cursors: first_cursors, size } =
-    Layout.new(recipe, packing.packed(bounds(mask)), window)
+    Layout.new(recipe, packing.packed(mask.bounds()), window)
   var rings = List.filled(size, u8(0)), cursors = first_cursors, first_turn = strip.top
   var inside = List<u8>()
   for layer in layers {
@@ -108,9 +134,9 @@ simd fn run_strip(
     }
 
     if turn >= strip.top {
-      (from, to) = (cursors.places[cursors.places.size - 1], (turn - strip.top) * mask.width)
+      (from, to) = (cursors.places[cursors.places.size - 1], (turn - strip.top) * out_stride)
       packing.unpack(rings[from..from + window.width()], flip, edit out[to..to + strip.width()])
-      prefetch(out, to + mask.width, strip.width())
+      prefetch(out, to + out_stride, strip.width())
     }
 
     cursors.advance()
@@ -124,7 +150,7 @@ inline fn make_row(
   layer: Layer,
   y: Int,
   packing: Packing,
-  mask: Mask,
+  mask: Grid,
   inside: [u8],
   places: [Size],
   edit rings: [u8],

@@ -23,6 +23,14 @@ test "a pixel that one pass moves over the border is brought back by the next" {
   expect apply(each(Operation.grow, :shrink), Plan { passes: [out, back] }, mask) == mask
 }
 
+fn in_parts(operation: Operation, plan: Plan, mask: Mask, rows: Size, columns: Size) -> Mask {
+  (recipe, grid) = (Recipe.of(operation, plan), grid_of(mask))
+  with_size_of(
+    mask,
+    (edit out) => run_in_parts(recipe, grid, grid.bounds(), rows, columns, edit out),
+  )
+}
+
 test "bands and strips meet without a seam" (
   operation: Operation,
   rows: Side,
@@ -31,7 +39,7 @@ test "bands and strips meet without a seam" (
   drawn: [List<(u8, Shift, Shift)>; 4],
 ) {
   (mask, plan) = (speckled(7, 23, seed), plan_of(drawn))
-  expect run_in_parts(Recipe.of(operation, plan), mask, rows + 1, columns + 1)
+  expect in_parts(operation, plan, mask, rows + 1, columns + 1)
     == plain.apply(operation, mask, points_of(plan))
 }
 
@@ -43,6 +51,14 @@ test "a mask that starts out hard may turn soft at any row, or never" (
   drawn: [List<(u8, Shift, Shift)>; 4],
 ) {
   (mask, plan) = (hard_above(2 * first_soft, 21, 12, seed), plan_of(drawn))
-  expect run_in_parts(Recipe.of(operation, plan), mask, 7, columns + 1)
+  expect in_parts(operation, plan, mask, 7, columns + 1)
     == plain.apply(operation, mask, points_of(plan))
+}
+
+test "a window beyond the border sees what's stamped there" {
+  mask = Mask.new(2, 1, [255, each(u8(0), 7)])
+  plan = Plan { passes: [Pass { taps: [Tap { layer: 0, x: 1, y: 1 }] }] }
+  window = Rect { left: -2, top: -1, right: 1, bottom: 1 }
+  expect window_of(Recipe.gathering(plan, 0), grid_of(mask), window)
+    == [0, 255, mask.pixels[1], 0, 0, 0]
 }

@@ -62,9 +62,14 @@ pub fn Mask.get(self, x: Int, y: Int) -> u8? {
   if 0 <= x < @width and 0 <= y < @height { @pixels[y * @width + x] } else { none }
 }
 
-pub fn bounds(mask: Mask) -> Rect {
-  Rect { left: 0, top: 0, right: mask.width, bottom: mask.height }
+// Borrowed pixels, in rows like a mask's.
+pub data Grid { width: Size, height: Size, pixels: [u8] }
+
+pub fn grid_of(mask: Mask) -> Grid {
+  Grid { width: mask.width, height: mask.height, pixels: mask.pixels }
 }
+
+pub fn Grid.bounds(self) -> Rect { Rect { left: 0, top: 0, right: @width, bottom: @height } }
 
 // Returns a mask of the same size, whose pixels are set by `write`.
 pub fn with_size_of(mask: Mask, write: fn(edit [u8])) -> Mask {

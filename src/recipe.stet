@@ -3,7 +3,7 @@
 // No step takes a minimum. The lowest level under a brush is found by inverting the mask, taking
 // the highest, and inverting that. So whatever is beyond the border is always 0.
 
-import ./plan { Plan, Tap }
+import ./plan { Plan, Tap, pass_cost }
 import ./rect { Rect, nowhere, origin }
 
 pub type Operation = grow | shrink | open | close | inner_outline | outer_outline | outline
@@ -46,6 +46,15 @@ pub fn Recipe.of(operation: Operation, plan: Plan) -> Recipe {
   recipe
 }
 
+// Takes the highest level at a plan's offsets, after an exclusive or with `flip`.
+pub fn Recipe.gathering(plan: Plan, flip: u8) -> Recipe {
+  require flip is 0 | 255
+
+  var recipe = Recipe {}
+  _ = recipe.apply(plan, recipe.add(if flip == 0 { :load } else { :load_inverted }, []))
+  recipe
+}
+
 // The steps gather pixels. A stamp lands on p + offset, so a pixel gathers from p - offset.
 fn Recipe.grown(edit self, plan: Plan) -> Size { @apply(plan.mirrored(), @add(:load, [])) }
 
@@ -80,3 +89,5 @@ pub fn Recipe.reach(self) -> Rect {
 
   reaches[reaches.size - 1]
 }
+
+pub fn Recipe.cost(self) -> Int { @steps.sum(step => pass_cost + step.taps.size) }
