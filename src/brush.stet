@@ -1,5 +1,6 @@
 // Brushes, the ways to make one, and the choice of how to apply one.
 
+import ./bulky as bulky_plans { BulkyPlan }
 import ./engine
 import ./mask { Mask, unselected }
 import ./plan { Plan }
@@ -12,18 +13,25 @@ import ./small
 // Within this distance of the origin, the number of points in a brush always fits in an Int.
 const max_reach = 1 << 30
 
+// A plan that costs more than this is usually slower than working in blocks.
+const bulky_cost = 300
+
 pub type Offset = Int where -max_reach <= it <= max_reach
 pub type Length = Int where 0 <= it <= max_reach
 
 // A set of points, each an offset from the brush's origin. The origin is what's placed on a pixel,
 // and it needn't be one of the points. A brush is planned as it's made, so keep one to use it
 // again.
-pub type Brush { shape: Shape, reach: Rect, pub readonly plan: Plan }
+pub type Brush { shape: Shape, reach: Rect, bulky: BulkyPlan?, pub readonly plan: Plan }
 
 pub Brush is Equal
 
 fn Brush.of_shape(take shape: Shape) -> Brush {
-  Brush { plan: planner.cheapest(shape), reach: shape.bounds().hull(origin), shape }
+  plan = planner.cheapest(shape)
+
+  // On a mask where nothing can be skipped, each piece of the rim is a tap.
+  bulky = if plan.cost() > bulky_cost { BulkyPlan.of(shape, 2 * plan.cost()) } else { none }
+  Brush { plan, bulky, reach: shape.bounds().hull(origin), shape }
 }
 
 // Takes (x, y) pairs in any order, and ignores repeats.
@@ -100,6 +108,7 @@ pub fn apply(operation: Operation, mask: Mask, brush: Brush) -> Mask {
 
 fn Brush.apply_whole(self, operation: Operation, mask: Mask) -> Mask {
   if small.suits(mask, @reach) { return small.apply(operation, @plan, @reach, mask) }
+  if @bulky is some(plan) { return bulky_plans.apply(operation, plan, mask) }
   engine.apply(operation, @plan, mask)
 }
 

@@ -62,3 +62,9 @@ test "a window beyond the border sees what's stamped there" {
   expect window_of(Recipe.gathering(plan, 0), grid_of(mask), window)
     == [0, 255, mask.pixels[1], 0, 0, 0]
 }
+
+test "a pass with no taps fills a wide row" {
+  mask = Mask.filled_by(5000, 1, (_, _) => 7)
+  plan = Plan { passes: [Pass { taps: [] }] }
+  expect apply(:shrink, plan, mask) == Mask.filled_by(5000, 1, (_, _) => 255)
+}

@@ -39,9 +39,8 @@ inline fn combine_block<vectors>(
   pick: fn(u8, u8) -> u8,
 ) {
   var best = [[u8(0); lanes]; vectors]
-  rest = from[at..]
   for start in starts {
-    block = rest[start..start + vectors * lanes]
+    block = from[start + at..start + at + vectors * lanes]
     for v in 0..vectors {
       for k in 0..lanes { best[v][k] = pick(best[v][k], block[v * lanes + k]) }
     }
