@@ -22,40 +22,45 @@ pub data Layer {
   own_cursor: Size = 0,
 }
 
-// Each cursor is a place in a ring, and moves on by one row in each turn.
-pub type Cursors {
-  pub readonly places: List<Size> = [],
-  strides: List<Size> = [],
-  ends: List<Size> = [],
-  spans: List<Size> = [],
-}
+// `left` is the column at the start of each row.
+pub data Ring { start: Size, rows: Size, stride: Size, left: Int }
+
+// A place that's read or written in each turn: `at` bytes into the row `y + lead` of a layer's
+// ring.
+pub data Cursor { layer: Size, at: Size, lead: Int }
 
 // The rings are in the order of the layers, so a step only reads what's before its own.
-pub data Layout { layers: List<Layer>, cursors: Cursors, size: Size }
+pub data Layout { layers: List<Layer>, rings: List<Ring>, cursors: List<Cursor>, size: Size }
 
-// `left` is the column at the start of each row.
-data Ring { start: Size, rows: Size, stride: Size, left: Int }
+// Where each cursor is in this turn.
+pub type Places {
+  pub readonly now: List<Size>,
+  strides: List<Size>,
+  ends: List<Size>,
+  spans: List<Size>,
+}
 
 // `source` is where the mask is, and `window` is the part of the result to make.
 pub fn Layout.new(recipe: Recipe, source: Rect, window: Rect) -> Layout {
   var layers = supported_layers(recipe, source)
   schedule(recipe, window, edit layers)
-  var rings = List<Ring>(), cursors = Cursors {}, size: Size = 0
+  var rings = List<Ring>(), cursors = List<Cursor>(), size: Size = 0
   for i, edit layer in layers {
     rings.push(layer.ring(size))
-    size += rings[i].rows * rings[i].stride
-    layer.first_cursor = cursors.places.size
+    size += rings[i].size()
+    layer.first_cursor = cursors.size
     if not layer.made.is_empty() {
       for tap in recipe.steps[i].taps {
-        cursors.add(rings[tap.layer], layer.made.left + tap.x, layer.lead + tap.y)
+        at = layer.made.left + tap.x - rings[tap.layer].left
+        cursors.push(Cursor { layer: tap.layer, at, lead: layer.lead + tap.y })
       }
     }
 
-    layer.own_cursor = cursors.places.size
-    cursors.add(rings[i], layer.made.left, layer.lead)
+    layer.own_cursor = cursors.size
+    cursors.push(Cursor { layer: i, at: layer.made.left - rings[i].left, lead: layer.lead })
   }
 
-  Layout { layers, cursors, size }
+  Layout { layers, rings, cursors, size }
 }
 
 // Works forward from the mask, to find how far it reaches into each layer.
@@ -108,17 +113,25 @@ fn Layer.ring(self, start: Size) -> Ring {
   Ring { start, rows: @lead - @trail + 1, stride, left }
 }
 
-fn Cursors.add(edit self, ring: Ring, x: Int, lead: Int) {
-  @places.push(ring.start + lead.floor_mod(ring.rows) * ring.stride + (x - ring.left))
-  @strides.push(ring.stride)
-  @spans.push(ring.rows * ring.stride)
-  @ends.push(ring.start + ring.rows * ring.stride)
+pub fn Places.new(rings: [Ring], cursors: [Cursor]) -> Places {
+  Places {
+    now: cursors.map(cursor => {
+      ring = rings[cursor.layer]
+      ring.start + cursor.lead.floor_mod(ring.rows) * ring.stride + cursor.at
+    }),
+    strides: cursors.map(cursor => rings[cursor.layer].stride),
+    ends: cursors.map(cursor => rings[cursor.layer].start + rings[cursor.layer].size()),
+    spans: cursors.map(cursor => rings[cursor.layer].size()),
+  }
 }
 
-pub inline fn Cursors.advance(edit self) {
-  count = @places.size
+fn Ring.size(self) -> Size { @rows * @stride }
+
+// Moves each cursor on by one row.
+pub inline fn Places.advance(edit self) {
+  count = @now.size
   (strides, ends, spans) = (@strides[..count], @ends[..count], @spans[..count])
-  for i, edit place in @places {
+  for i, edit place in @now {
     next = place + strides[i]
     place = if next >= ends[i] { next - spans[i] } else { next }
   }
