@@ -71,9 +71,16 @@ pub fn grid_of(mask: Mask) -> Grid {
 
 pub fn Grid.bounds(self) -> Rect { Rect { left: 0, top: 0, right: @width, bottom: @height } }
 
+// The runtime clears a list this large on all the cores. One that's a little smaller is cleared by
+// one core, which takes as long as most operations do.
+const shared_clearing = 1 << 21
+
 // Returns a mask of the same size, whose pixels are set by `write`.
 pub fn with_size_of(mask: Mask, write: fn(edit [u8])) -> Mask {
-  var pixels = List.filled(mask.pixels.size, unselected)
+  size = mask.pixels.size
+  is_nearly_shared = shared_clearing * 7 / 8 <= size < shared_clearing
+  var pixels = List.filled(if is_nearly_shared { shared_clearing } else { size }, unselected)
+  pixels.truncate(size)
   write(edit pixels)
   Mask { width: mask.width, height: mask.height, pixels }
 }
