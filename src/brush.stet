@@ -26,9 +26,9 @@ pub type Brush { shape: Shape, reach: Rect, bulky: BulkyPlan?, pub readonly plan
 
 pub Brush is Equal
 
-fn Brush.of_shape(take shape: Shape) -> Brush {
-  plan = planner.cheapest(shape)
+fn Brush.of_shape(take shape: Shape) -> Brush { Brush.with_plan(planner.refined(shape), shape) }
 
+fn Brush.with_plan(take plan: Plan, take shape: Shape) -> Brush {
   // On a mask where nothing can be skipped, each piece of the rim is a tap.
   bulky = if plan.cost() > bulky_cost { BulkyPlan.of(shape, 2 * plan.cost()) } else { none }
   Brush { plan, bulky, reach: shape.bounds().hull(origin), shape }
@@ -123,5 +123,6 @@ pub fn trimmed_for(brush: Brush, mask: Mask) -> Brush? {
   }
 
   if brush.reach.intersection(landing) == brush.reach { return none }
-  Brush.of_shape(brush.shape.clipped(landing))
+  shape = brush.shape.clipped(landing)
+  Brush.with_plan(planner.cheapest(shape), shape)
 }

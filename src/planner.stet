@@ -1,6 +1,7 @@
 // Chooses the passes for a brush, by splitting it in each way that it knows and comparing costs.
 
 import ./builder { Builder, shifted, stamp_of }
+import ./peeling
 import ./pieces { Cover, covers }
 import ./plan { Plan, Tap }
 import ./shape { Point, Shape }
@@ -12,6 +13,19 @@ const down = Point { x: 0, y: 1 }
 
 // A low limit on a rectangle's taps makes more tiles, which pays if many rectangles share them.
 const tap_limits = [2, 4, 7]
+
+// Peeling takes a millisecond or so, and more with each run. It can only help a plan that ends with
+// many pieces.
+const max_runs_to_peel = 200
+const min_taps_to_peel = 16
+
+// Looks harder than `cheapest`, for a plan that will be kept.
+pub fn refined(shape: Shape) -> Plan {
+  plan = cheapest(shape)
+  last = plan.passes[plan.passes.size - 1]
+  if shape.runs.size > max_runs_to_peel or last.taps.size < min_taps_to_peel { return plan }
+  peeling.peeled(shape, plan.cost()) else plan
+}
 
 pub fn cheapest(shape: Shape) -> Plan {
   candidates(shape).min_by(plan => plan.cost()) else panic("every shape has a plan")
