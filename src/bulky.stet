@@ -7,8 +7,8 @@
 import masks { bitmask_x64 }
 import cpu/simd512
 import ./engine
-import ./halves { Blend, Half, run_halves }
-import ./kernel { lanes, prefetch }
+import ./halves { Blend, Half, Stage, run_stages }
+import ./kernel { each_vector, lanes, prefetch }
 import ./mask { Grid, Mask, with_size_of }
 import ./patches { Patches, Pieces, patch_stride, tile_blocks }
 import ./plan { Plan }
@@ -49,27 +49,31 @@ pub fn BulkyPlan.of(shape: Shape, max_pieces: Int) -> BulkyPlan? {
   BulkyPlan { growing, shrinking }
 }
 
-fn BulkyPlan.parts(self, half: Half) -> read Parts {
-  if half is :grow { @growing } else { @shrinking }
-}
-
 pub fn apply(operation: Operation, plan: BulkyPlan, mask: Mask) -> Mask {
   require not mask.pixels.is_empty()
 
-  (width, height) = (mask.width, mask.height)
-  with_size_of(
-    mask,
-    (edit result) => run_halves(
+  with_size_of(mask, (edit result) => {
+    run_stages(
       operation,
       mask.pixels,
       edit result,
-      (half, pixels) => prepare(plan.parts(half), half, Grid { width, height, pixels }),
-      (prepared, blend, edit out) => out.parallel_chunks(block_side * width, (start, edit rows) => {
-        y = start / (block_side * width)
-        write_blocks(plan.parts(prepared.half).rim, prepared, y, width, blend, edit rows)
-      }),
-    ),
-  )
+      (stage, edit out) => run_stage(stage, plan, mask, edit out),
+    )
+  })
+}
+
+fn run_stage(stage: Stage, plan: BulkyPlan, mask: Mask, edit out: [u8]) {
+  parts = if stage.half is :grow { plan.growing } else { plan.shrinking }
+  (width, height) = (mask.width, mask.height)
+  prepared = prepare(parts, stage.half, Grid {
+    width,
+    height,
+    pixels: if stage.reads_result { out } else { mask.pixels[..] },
+  })
+
+  out.parallel_chunks(block_side * width, (start, edit rows) => {
+    write_blocks(parts.rim, prepared, start / (block_side * width), width, stage.blend, edit rows)
+  })
 }
 
 fn prepare(parts: Parts, half: Half, mask: Grid) -> Prepared {
@@ -95,8 +99,21 @@ fn prepare(parts: Parts, half: Half, mask: Grid) -> Prepared {
 simd fn find_peaks(rows: [u8], width: Size, flip: u8, edit peaks: [u8]) {
   simd512.enable()
   var columns = List.filled(peaks.size * block_side, u8(0))
-  for row in rows.chunks(width) {
-    for x, edit peak in columns[..row.size] { peak = max(peak, row[x] ^ flip) }
+  if rows.size == block_side * width and width >= lanes {
+    // Reading all the rows together keeps more of them on their way from memory.
+    each_vector(width, x => {
+      var highest = [u8(0); lanes]
+      for y in 0..block_side {
+        levels = rows[y * width + x..][..lanes]
+        for k in 0..lanes { highest[k] = max(highest[k], levels[k] ^ flip) }
+      }
+
+      for k in 0..lanes { columns[x + k] = highest[k] }
+    })
+  } else {
+    for row in rows.chunks(width) {
+      for x, edit peak in columns[..row.size] { peak = max(peak, row[x] ^ flip) }
+    }
   }
 
   for i, edit peak in peaks {

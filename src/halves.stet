@@ -15,33 +15,35 @@ pub table Half | flip: u8 | direction: Int {
 // How a half's levels are put together with those that the result already has.
 pub type Blend = replace | old_without_new | new_without_old
 
-// `prepare` has to keep all that `write` needs of its pixels, which may be the ones to write over.
-pub inline fn run_halves<Prepared: Owned>(
+// Grows or shrinks either the mask or the result so far, and blends that into the result.
+pub data Stage { half: Half, reads_result: Bool = false, blend: Blend = :replace }
+
+const growing = Stage { half: :grow }
+const shrinking = Stage { half: :shrink }
+const cutting_out = Stage { half: :shrink, blend: :old_without_new }
+
+// If the first stage doesn't replace the result, that has to start as a copy of the mask.
+pub table stages(operation: Operation) -> (Stage, Stage?) {
+  :grow          => (growing, none)
+  :shrink        => (shrinking, none)
+  :open          => (shrinking, Stage { half: :grow, reads_result: true })
+  :close         => (growing, Stage { half: :shrink, reads_result: true })
+  :inner_outline => (cutting_out, none)
+  :outer_outline => (Stage { half: :grow, blend: :new_without_old }, none)
+  :outline       => (growing, cutting_out)
+}
+
+// Calls `run` for each of the operation's stages.
+pub inline fn run_stages(
   operation: Operation,
   pixels: [u8],
   edit out: [u8],
-  prepare: fn(Half, [u8]) -> Prepared,
-  write: fn(Prepared, Blend, edit [u8]),
+  run: fn(Stage, edit [u8]),
 ) {
-  is_one_sided = operation is :inner_outline | :outer_outline
-  if is_one_sided { out.copy_from(pixels) }
-
-  first: Half = if operation is :shrink | :open | :inner_outline { :shrink } else { :grow }
-  blend: Blend = if not is_one_sided {
-    :replace
-  } else if first is :shrink {
-    :old_without_new
-  } else {
-    :new_without_old
-  }
-
-  write(prepare(first, pixels), blend, edit out)
-  match operation {
-    :open => write(prepare(:grow, out), :replace, edit out)
-    :close => write(prepare(:shrink, out), :replace, edit out)
-    :outline => write(prepare(:shrink, pixels), :old_without_new, edit out)
-    :grow | :shrink | :inner_outline | :outer_outline => {}
-  }
+  (first, second) = stages(operation)
+  if first.blend is not :replace { out.copy_from(pixels) }
+  run(first, edit out)
+  if second is some(stage) { run(stage, edit out) }
 }
 
 pub inline fn Blend.write_row(self, row: [u8], flip: u8, edit out: [u8]) {

@@ -4,7 +4,7 @@
 // then one distance along that line, and a pass is one long loop.
 
 import cpu/simd512
-import ./halves { Blend, Half, run_halves }
+import ./halves { Half, Stage, run_stages }
 import ./kernel { combine_rows, lanes, zip_rows }
 import ./mask { Mask, with_size_of }
 import ./plan { Plan }
@@ -17,11 +17,15 @@ const max_pixels = 1 << 15
 // Later passes read a layer from `before` the mask's first pixel until `after` its last.
 data Span { before: Int = 0, after: Int = 0, start: Size = 0, size: Size = 0 }
 
-// Where the mask's rows are in a layer, and where the layers are in one list.
-type Sheet { width: Size, height: Size, stride: Size, spans: List<Span> }
-
-// The result's first pixel is at `start`.
-type Layers { levels: List<u8>, start: Size, flip: u8 }
+// All the layers are in `levels`. `starts` is room for a pass's taps.
+type Sheet {
+  width: Size,
+  height: Size,
+  stride: Size,
+  spans: List<Span>,
+  levels: List<u8>,
+  starts: List<Size> = [],
+}
 
 // `reach` is a rectangle around the brush and its origin.
 pub fn suits(mask: Mask, reach: Rect) -> Bool {
@@ -32,17 +36,13 @@ pub fn suits(mask: Mask, reach: Rect) -> Bool {
 fn gap_for(reach: Rect) -> Size { Size(max(-reach.left, reach.right - 1)) }
 
 pub fn apply(operation: Operation, plan: Plan, reach: Rect, mask: Mask) -> Mask {
-  sheet = Sheet.new(plan, mask, mask.width + gap_for(reach))
-  with_size_of(
-    mask,
-    (edit result) => run_halves(
-      operation,
-      mask.pixels,
-      edit result,
-      (half, pixels) => sheet.run_passes(plan, half, pixels),
-      (layers, blend, edit out) => sheet.write(layers, blend, edit out),
-    ),
-  )
+  var sheet = Sheet.new(plan, mask, mask.width + gap_for(reach))
+  with_size_of(mask, (edit result) => {
+    run_stages(operation, mask.pixels, edit result, (stage, edit out) => {
+      sheet.run_passes(plan, stage.half, if stage.reads_result { out } else { mask.pixels[..] })
+      sheet.write(stage, edit out)
+    })
+  })
 }
 
 fn Sheet.new(plan: Plan, mask: Mask, stride: Size) -> Sheet {
@@ -64,7 +64,7 @@ fn Sheet.new(plan: Plan, mask: Mask, stride: Size) -> Sheet {
     end += span.size + lanes
   }
 
-  Sheet { width: mask.width, height: mask.height, stride, spans }
+  Sheet { width: mask.width, height: mask.height, stride, spans, levels: List.filled(end, u8(0)) }
 }
 
 // Returns where the mask's first pixel is in the layer. Growing reads it the other way round.
@@ -72,36 +72,38 @@ fn Span.origin(self, half: Half) -> Size {
   @start + if half is :shrink { @before } else { @after }
 }
 
-simd fn Sheet.run_passes(self, plan: Plan, half: Half, pixels: [u8]) -> Layers {
+simd fn Sheet.run_passes(edit self, plan: Plan, half: Half, pixels: [u8]) {
   simd512.enable()
-  last = @spans[plan.passes.size]
-  var levels = List.filled(last.start + last.size, u8(0)), starts = List<Size>()
-  (first, flip) = (@spans[0].origin(half), half.flip)
+  (width, stride, first, flip) = (@width, @stride, @spans[0].origin(half), half.flip)
+  edit levels = @levels[..]
+
+  // The other half may have had the rows elsewhere.
+  if @spans[0].before != @spans[0].after { levels[..@spans[0].size].fill(0) }
   for y in 0..@height {
-    (row, to) = (pixels.chunk(y, @width), first + y * @stride)
-    zip_rows(row, row, edit levels[to..to + @width], (level, _) => level ^ flip)
+    (row, to) = (pixels.chunk(y, width), first + y * stride)
+    zip_rows(row, row, edit levels[to..to + width], (level, _) => level ^ flip)
   }
 
   for i, pass in plan.passes {
     span = @spans[i + 1]
     margin = span.origin(half) - span.start
-    starts.clear()
+    @starts.clear()
+    @starts.reserve(pass.taps.size)
     for tap in pass.taps {
-      distance = half.direction * (tap.y * @stride + tap.x)
-      starts.push(@spans[tap.layer].origin(half) + distance - margin)
+      distance = half.direction * (tap.y * stride + tap.x)
+      @starts.push(@spans[tap.layer].origin(half) + distance - margin)
     }
 
     to = span.start
-    combine_rows(levels[..to], starts, edit levels[to..to + span.size], (a, b) => max(a, b))
+    combine_rows(levels[..to], @starts, edit levels[to..to + span.size], (a, b) => max(a, b))
   }
-
-  Layers { levels, start: last.start, flip }
 }
 
-simd fn Sheet.write(self, layers: Layers, blend: Blend, edit out: [u8]) {
+simd fn Sheet.write(self, stage: Stage, edit out: [u8]) {
   simd512.enable()
+  (width, stride, flip) = (@width, @stride, stage.half.flip)
+  levels = @levels[@spans[@spans.size - 1].start..]
   for y in 0..@height {
-    from = layers.start + y * @stride
-    blend.write_row(layers.levels[from..from + @width], layers.flip, edit out.chunk(y, @width))
+    stage.blend.write_row(levels[y * stride..y * stride + width], flip, edit out.chunk(y, width))
   }
 }
