@@ -15,7 +15,7 @@ import ./plan { Plan }
 import ./planner
 import ./recipe { Operation, Recipe }
 import ./rim { block_side, square_side }
-import ./shape { Point, Run, Shape }
+import ./shape { Point, Shape }
 
 // The floors of a vector of blocks are compared at once. Those blocks are a *stretch*.
 const stretch_width = lanes * block_side
@@ -40,10 +40,9 @@ pub fn BulkyPlan.of(shape: Shape, max_pieces: Int) -> BulkyPlan? {
   kinds = [(square_side, split.squares), (1, split.points)].filter(kind => not kind.1.is_empty())
   var growing = Parts { inside: inside.mirrored(), rim: [] }, shrinking = Parts { inside, rim: [] }
   for (side, corners) in kinds {
-    square = planner.cheapest(Shape.new(List.filled_by(side, y => Run { y, left: 0, right: side })))
     opposite = corners.map(corner => Point { x: 1 - side - corner.x, y: 1 - side - corner.y })
-    growing.rim.push(Pieces.new(side, square, opposite))
-    shrinking.rim.push(Pieces.new(side, square, corners))
+    growing.rim.push(Pieces.new(side, opposite))
+    shrinking.rim.push(Pieces.new(side, corners))
   }
 
   BulkyPlan { growing, shrinking }

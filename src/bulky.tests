@@ -1,5 +1,6 @@
 import ./brush { Brush }
 import ./plain { hard_above }
+import ./shape { Run }
 
 type Side = Int where 1 <= it <= 45
 type Near = Int where -20 <= it <= 20
