@@ -22,9 +22,13 @@ pub fn apply(operation: Operation, plan: Plan, mask: Mask) -> Mask {
   // With no mask between its halves, the first half has a margin to work out for each core.
   if operation.halves() is some((first, second))
       and plan.cost() * 4 * Recipe.of(first, plan).reach().height() / mask_cost > mask.height {
-    return apply(second, plan, apply(first, plan, mask))
+    return apply_at_once(second, plan, apply_at_once(first, plan, mask))
   }
 
+  apply_at_once(operation, plan, mask)
+}
+
+fn apply_at_once(operation: Operation, plan: Plan, mask: Mask) -> Mask {
   grid = grid_of(mask)
   with_size_of(mask, (edit out) => run(Recipe.of(operation, plan), grid, grid.bounds(), edit out))
 }
