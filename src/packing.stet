@@ -76,7 +76,11 @@ inline fn add_part(pixels: [u8], flip: u8, bit: u8, edit out: [u8], edit softnes
   })
 }
 
+// `row` is a whole packed row, which has a pixel for all of `out`.
 pub inline fn Packing.unpack(self, row: [u8], flip: u8, edit out: [u8]) {
+  require row.size == if self is :bits(part) { part } else { out.size }
+  require out.size <= parts * row.size
+
   :bits(part) = self else {
     zip_rows(row, row, edit out, (level, _) => level ^ flip)
     return
