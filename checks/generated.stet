@@ -1,30 +1,57 @@
-// Checks an optimized build against a plain version, on generated masks and brushes that are large
-// enough for each of the package's ways of working. The argument is how many to try.
+// Checks an optimized build against a plain version, on lifelike selections, and on generated masks
+// and brushes that are large enough for each of the package's ways of working. The argument is how
+// many of those to try.
 
 import morph { Brush, Mask, Point }
 import random { Rng }
+import ../bench/selections
 
 fn main() {
+  check_selections()
   count = Env.args().first()?.to_int() else 300
   for seed in 0..count {
     var rng = random.new(seed)
     (mask, brush) = (any_mask(edit rng), any_brush(edit rng))
-    points = brush.points()
-    (grown, shrunk) = (grow(mask, points), shrink(mask, points))
-    for (name, found, expected) in [
-      ("grow", morph.grow(mask, brush), grown),
-      ("shrink", morph.shrink(mask, brush), shrunk),
-      ("open", morph.open(mask, brush), grow(shrunk, points)),
-      ("close", morph.close(mask, brush), shrink(grown, points)),
-      ("inner_outline", morph.inner_outline(mask, brush), subtract(mask, shrunk)),
-      ("outer_outline", morph.outer_outline(mask, brush), subtract(grown, mask)),
-      ("outline", morph.outline(mask, brush), subtract(grown, shrunk)),
-    ] {
-      if found != expected { panic("{name} differs from stamping, with seed {seed}") }
-    }
+    check_operations(mask, brush, "seed {seed}")
   }
 
   Console.print("{count} generated cases: ok")
+}
+
+// These are the benchmark's brushes, with a largest disc that's just big enough to go by blocks.
+fn check_selections() {
+  hard = selections.blobs(1000, 600)
+  soft = selections.softened(hard)
+  brushes = [2, 3, 10, 50, 120].map(radius => Brush.disc(radius)) + [
+    Brush.rectangle(3, 3),
+    Brush.rectangle(101, 31),
+    Brush.octagon(25),
+    Brush.line((-30, -11), (30, 12)),
+    Brush.of_mask(selections.hand_drawn(), 12, 17),
+  ]
+
+  for i, brush in brushes {
+    check_operations(hard, brush, "brush {i} on the hard selection")
+    check_operations(soft, brush, "brush {i} on the soft selection")
+  }
+
+  Console.print("selections: ok")
+}
+
+fn check_operations(mask: Mask, brush: Brush, label: Str) {
+  points = brush.points()
+  (grown, shrunk) = (grow(mask, points), shrink(mask, points))
+  for (name, found, expected) in [
+    ("grow", morph.grow(mask, brush), grown),
+    ("shrink", morph.shrink(mask, brush), shrunk),
+    ("open", morph.open(mask, brush), grow(shrunk, points)),
+    ("close", morph.close(mask, brush), shrink(grown, points)),
+    ("inner_outline", morph.inner_outline(mask, brush), subtract(mask, shrunk)),
+    ("outer_outline", morph.outer_outline(mask, brush), subtract(grown, mask)),
+    ("outline", morph.outline(mask, brush), subtract(grown, shrunk)),
+  ] {
+    if found != expected { panic("{name} differs from stamping, with {label}") }
+  }
 }
 
 // Paints boxes of all sizes on a plain ground. Some masks are hard, and some only from the top down

@@ -38,3 +38,8 @@ test "a line has both ends, and is the same from either" (x: i8, y: i8) {
   expect line.points().has(Point { x: 1, y: 2 })
   expect line == Brush.line((x, y), (1, 2))
 }
+
+test "only a brush whose plan is costly goes by blocks" {
+  expect Brush.disc(120).bulky is not none
+  expect Brush.disc(50).bulky is none and Brush.rectangle(300, 300).bulky is none
+}
