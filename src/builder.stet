@@ -4,7 +4,7 @@
 // yet. Its taps may overlap, since taking a pixel twice changes no minimum or maximum.
 
 import ./plan { Pass, Plan, Tap, pass_cost }
-import ./shape { Point }
+import ./shape { Point, Shape }
 
 // Making a line 4 times as long in each pass costs the least for its length.
 const copies_per_pass = 4
@@ -17,6 +17,10 @@ pub type Builder { passes: List<Pass> }
 pub fn Builder.new() -> Builder { Builder { passes: [] } }
 
 pub fn stamp_of(layer: Size) -> List<Tap> { [Tap { layer, x: 0, y: 0 }] }
+
+pub fn taps_on_mask(shape: Shape) -> List<Tap> {
+  shape.points().map(point => Tap { layer: 0, x: point.x, y: point.y })
+}
 
 pub fn shifted(stamp: [Tap], x: Int, y: Int) -> List<Tap> {
   stamp.map(tap => Tap { layer: tap.layer, x: tap.x + x, y: tap.y + y })

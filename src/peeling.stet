@@ -1,8 +1,8 @@
 // Plans a shape as two copies of a smaller one and some leftover points, again and again. That
 // suits round shapes and slanted lines, whose edges run in more directions than sweeps do.
 
-import ./builder { Builder }
-import ./plan { Plan, Tap }
+import ./builder { Builder, taps_on_mask }
+import ./plan { Plan }
 import ./shape { Point, Shape }
 
 // Every step this short is tried, besides those along the shape's edges.
@@ -119,8 +119,4 @@ fn build(peels: [Peel]) -> Plan {
   }
 
   passes.finish(stamp)
-}
-
-fn taps_on_mask(shape: Shape) -> List<Tap> {
-  shape.points().map(point => Tap { layer: 0, x: point.x, y: point.y })
 }

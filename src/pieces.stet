@@ -50,7 +50,7 @@ fn with_stairs(rects: [Rect]) -> Cover {
 fn rows(shape: Shape) -> List<Rect> { shape.runs.map(run => run.rect()) }
 
 // Stretches each run up and down as far as it stays in the shape.
-fn rectangles(shape: Shape) -> List<Rect> {
+pub fn rectangles(shape: Shape) -> List<Rect> {
   runs = shape.runs[..]
   var tops = runs.map(run => run.y), bottoms = runs.map(run => run.y)
   for i, run in runs { tops[i] = farthest_row(runs, run, -1, tops) }

@@ -1,8 +1,8 @@
 // Chooses the passes for a brush, by splitting it in each way that it knows and comparing costs.
 
-import ./builder { Builder, shifted, stamp_of }
+import ./builder { Builder, shifted, stamp_of, taps_on_mask }
 import ./peeling
-import ./pieces { Cover, covers }
+import ./pieces { Cover, covers, rectangles }
 import ./plan { Plan, Tap }
 import ./shape { Point, Shape }
 import ./sweeps { Line, Swept }
@@ -13,6 +13,9 @@ const down = Point { x: 0, y: 1 }
 
 // A low limit on a rectangle's taps makes more tiles, which pays if many rectangles share them.
 const tap_limits = [2, 4, 7]
+
+// A larger shape seldom has so few points outside one rectangle that each can be a tap.
+const max_small_area = 200
 
 // Peeling takes a millisecond or so, and more with each run. It can only help a plan that ends with
 // many pieces.
@@ -40,7 +43,20 @@ pub fn candidates(shape: Shape) -> List<Plan> {
     }
   }
 
+  if around_largest_rect(shape) is some(plan) { plans.push(plan) }
   plans
+}
+
+// Sweeps the largest rectangle at its exact size, and takes every other point from the mask. That
+// suits a small disc, which has too few rectangles to gain by sharing tiles.
+fn around_largest_rect(shape: Shape) -> Plan? {
+  if shape.area() > max_small_area { return none }
+
+  rect = try rectangles(shape).max_by(rect => rect.width() * rect.height())
+  var passes = Builder.new()
+  row = passes.repeat(shifted(stamp_of(0), rect.left, 0), across, rect.width())
+  box = passes.repeat(shifted(row, 0, rect.top), down, rect.height())
+  passes.finish(box + taps_on_mask(shape.without(shape.clipped(rect))))
 }
 
 // Taking a line out usually helps, but it can leave a core that costs more than it saves.

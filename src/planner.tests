@@ -92,6 +92,10 @@ test "a disc's cost grows with its radius, and not with its area" {
   expect Brush.disc(radius).plan.cost() < 4 * radius
 }
 
+test "a small disc is a square and its four tips" {
+  expect Brush.disc(3).plan.passes.map(pass => pass.taps.size) == [5, 5 + 4]
+}
+
 test "an X is two slanted lines" {
   arms = Brush.line((-32, -32), (31, 31)).points() + Brush.line((32, -32), (-31, 31)).points()
   expect cheapest(Shape.of_points(arms)).cost() == 34
