@@ -28,3 +28,5 @@
 - An outline is a difference of levels, which stops at 0.
 - A brush that reaches farther than the mask is wide or tall is trimmed and planned again for that
   call, so `brush.plan` isn't the plan that runs. The result is the same.
+- A large, solid brush with a costly plan is usually applied by blocks, and then `brush.plan` doesn't
+  run either.
