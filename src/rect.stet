@@ -1,10 +1,14 @@
 // Rectangles of pixels.
 
+import ./spot { Spot }
+
 // `right` and `bottom` are just past the last column and row.
 pub data Rect { left: Int, top: Int, right: Int, bottom: Int }
 
 pub const nowhere = Rect { left: 0, top: 0, right: 0, bottom: 0 }
 pub const origin = Rect { left: 0, top: 0, right: 1, bottom: 1 }
+
+pub spec fn Rect.has(self, p: Spot) -> Bool { @left <= p.x < @right and @top <= p.y < @bottom }
 
 pub fn Rect.width(self) -> Int { @right - @left }
 pub fn Rect.height(self) -> Int { @bottom - @top }
