@@ -4,6 +4,8 @@
 // stands for the part of the brush that has been applied to it. For layer 0 that's just the origin,
 // and for any other it's the union of its pass's taps.
 
+import ./spot { Spot }
+
 // An earlier layer, shifted by x and y.
 pub data Tap { layer: Size, x: Int, y: Int }
 
@@ -12,14 +14,66 @@ pub data Pass { taps: List<Tap> }
 
 pub data Plan { passes: List<Pass> }
 
+pub spec fn reads_up_to(taps: [Tap], last: Int) -> Bool {
+  every tap in taps { tap.layer <= last }
+}
+
+// Each pass only reads the layers that were made before it.
+pub spec fn is_ordered(passes: [Pass]) -> Bool {
+  every i in 0..passes.size { reads_up_to(passes[i].taps, i) }
+}
+
+// The part of the brush that a layer stands for has this point.
+pub spec fn layer_has(passes: [Pass], layer: Int, p: Spot) -> Bool {
+  decreases layer
+
+  if layer <= 0 or layer > passes.size { return p.x == 0 and p.y == 0 }
+  any tap in passes[layer - 1].taps {
+    tap.layer < layer and layer_has(passes, tap.layer, p.minus(tap.x, tap.y))
+  }
+}
+
+internal spec fn Plan.has(self, p: Spot) -> Bool { layer_has(@passes, @passes.size, p) }
+
 // Returns the plan for the brush turned half a turn about its origin.
 pub fn Plan.mirrored(self) -> Plan {
-  var passes = @passes
-  for edit pass in passes {
-    for edit tap in pass.taps { (tap.x, tap.y) = (-tap.x, -tap.y) }
+  claim if is_ordered(@passes) { is_ordered(result.passes) }
+  claim every p: Spot { result.has(p) == @has(p.opposite()) }
+
+  passes = @passes.map(pass => Pass {
+    taps: pass.taps.map(tap => Tap { layer: tap.layer, x: -tap.x, y: -tap.y }),
+  })
+
+  prove every p: Spot { layer_has(passes, passes.size, p) == @has(p.opposite()) } by {
+    mirrored_layer(@passes, passes, passes.size, p)
   }
 
   Plan { passes }
+}
+
+proof fn mirrored_layer(passes: [Pass], turned: [Pass], layer: Int, p: Spot) {
+  require turned.size == passes.size
+  require every i in 0..passes.size {
+    turned[i].taps.size == passes[i].taps.size and every k, tap in passes[i].taps {
+      turned[i].taps[k].layer == tap.layer
+        and turned[i].taps[k].x == -tap.x
+        and turned[i].taps[k].y == -tap.y
+    }
+  }
+
+  decreases layer
+  claim layer_has(turned, layer, p) == layer_has(passes, layer, p.opposite())
+
+  if 0 < layer <= passes.size {
+    prove every tap in turned[layer - 1].taps {
+      if tap.layer < layer {
+        layer_has(turned, tap.layer, p.minus(tap.x, tap.y))
+          == layer_has(passes, tap.layer, p.minus(tap.x, tap.y).opposite())
+      }
+    } by {
+      mirrored_layer(passes, turned, tap.layer, p.minus(tap.x, tap.y))
+    }
+  }
 }
 
 // Costs are in taps. Starting a pass and storing its row takes about as long as this many.

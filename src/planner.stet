@@ -84,8 +84,12 @@ fn build(lines: [Line], cover: Cover, max_taps: Int) -> Plan {
     return passes.finish(shifted(swept, only.left, only.top))
   }
 
-  base = if lines.is_empty() { 0 } else { passes.store(swept) }
-  var tiles = TileSet.new(base, max_taps), stamp = List<Tap>()
+  if not lines.is_empty() { _ = passes.store(swept) }
+  passes.finish_with(plan_of_pieces(cover, max_taps))
+}
+
+fn plan_of_pieces(cover: Cover, max_taps: Int) -> Plan {
+  var passes = Builder.new(), tiles = TileSet.new(max_taps), stamp = List<Tap>()
   for rect in cover.rects { stamp.append(tiles.cover(edit passes, rect)) }
   for stairs in cover.stairs {
     first = tiles.cover(edit passes, stairs.first)

@@ -7,3 +7,4 @@ pub spec fn spot(x: Int, y: Int) -> Spot { Spot { x, y } }
 
 pub spec fn Spot.plus(self, x: Int, y: Int) -> Spot { spot(@x + x, @y + y) }
 pub spec fn Spot.minus(self, x: Int, y: Int) -> Spot { spot(@x - x, @y - y) }
+pub spec fn Spot.opposite(self) -> Spot { spot(-@x, -@y) }
