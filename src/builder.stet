@@ -54,6 +54,12 @@ pub fn shifted(stamp: [Tap], x: Int, y: Int) -> List<Tap> {
   stamp.map(tap => Tap { layer: tap.layer, x: tap.x + x, y: tap.y + y })
 }
 
+pub proof fn shifting_moves_points(passes: Builder, stamp: [Tap], x: Int, y: Int) {
+  claim if shifted(stamp, x, y) returns moved {
+    every p: Spot { passes.has(moved, p) == passes.has(stamp, p.minus(x, y)) }
+  }
+}
+
 // Adds a pass, and returns its layer.
 pub fn Builder.store(edit self, take stamp: List<Tap>) -> Size {
   proved require @can_read(stamp)

@@ -2,20 +2,42 @@
 // suits round shapes and slanted lines, whose edges run in more directions than sweeps do.
 
 import ./builder { Builder, taps_on_mask }
-import ./plan { Plan }
+import ./plan { Plan, is_ordered }
 import ./shape { Point, Shape }
+import ./spot { Spot }
 
 // Every step this short is tried, besides those along the shape's edges.
 const short_step = 3
 
-// `outer` is `inner`, another `inner` that's `step` away, and `leftovers` more points.
-data Peel { outer: Shape, step: Point, inner: Shape, leftovers: Int }
+// A shape as `inner`, another `inner` that's `step` away, and the points that are left over.
+data Peel { step: Point, inner: Shape, leftovers: Shape }
+
+spec fn Peel.has(self, p: Spot) -> Bool {
+  @inner.has(p) or @inner.has(p.minus(@step.x, @step.y)) or @leftovers.has(p)
+}
+
+// Each peel is of the inner shape of the one before.
+spec fn are_nested(peels: [Peel]) -> Bool {
+  every i in 1..peels.size {
+    every p: Spot { peels[i].has(p) == peels[i - 1].inner.has(p) }
+  }
+}
 
 // Returns the cheapest plan that it finds, or none if that doesn't cost less than `limit`.
 pub fn peeled(shape: Shape, limit: Int) -> Plan? {
+  claim if result is some(plan) { plan.is_of(shape) }
+
   var peels = List<Peel>(), taps = 0, best: Plan? = none, core = shape
   while best_peel(core) is some(peel) {
-    taps += 2 + peel.leftovers
+    invariant if best is some(plan) { plan.is_of(shape) }
+    invariant are_nested(peels)
+    invariant if peels.size == 0 {
+      core == shape
+    } else {
+      core == peels[peels.size - 1].inner and every p: Spot { peels[0].has(p) == shape.has(p) }
+    }
+
+    taps += 2 + peel.leftovers.area()
     if taps >= limit { break }
 
     core = peel.inner
@@ -30,8 +52,18 @@ pub fn peeled(shape: Shape, limit: Int) -> Plan? {
 }
 
 fn best_peel(shape: Shape) -> Peel? {
+  claim if result is some(peel) {
+    every p: Spot { peel.has(p) == shape.has(p) }
+  }
+
+  step = try best_step(shape)
+  inner = shape.followed_by(step.x, step.y)
+  Peel { step, inner, leftovers: shape.without(inner).without(inner.shifted(step.x, step.y)) }
+}
+
+fn best_step(shape: Shape) -> Point? {
   area = shape.area()
-  var best: (F64, Point, Int)? = none
+  var best: (F64, Point)? = none
   for step in steps_to_try(shape) {
     inner = shape.followed_by(step.x, step.y)
     if inner.runs.is_empty() { continue }
@@ -39,13 +71,10 @@ fn best_peel(shape: Shape) -> Peel? {
     // Each corner of what's left will take about a tap, and each doubling of its area three.
     leftovers = area - 2 * inner.area() + inner.followed_by(step.x, step.y).area()
     estimate = F64(leftovers + edge_steps(inner)) + 3.0 * F64(inner.area()).log2()
-    if best is none or best is some((lowest, _, _)) and estimate < lowest {
-      best = (estimate, step, leftovers)
-    }
+    if best is none or best is some((lowest, _)) and estimate < lowest { best = (estimate, step) }
   }
 
-  (_, step, leftovers) = try best
-  Peel { outer: shape, step, inner: shape.followed_by(step.x, step.y), leftovers }
+  (try best).1
 }
 
 // Counts the places where an edge steps sideways, which is quicker than finding the corners.
@@ -106,16 +135,27 @@ fn turn(a: Point, b: Point, c: Point) -> Int {
 
 // Builds the innermost shape from the mask's pixels, and each other from the one inside it.
 fn build(peels: [Peel]) -> Plan {
+  proved require peels.size > 0, are_nested(peels)
+  claim is_ordered(result.passes), every p: Spot { result.has(p) == peels[0].has(p) }
+
   var passes = Builder.new(), stamp = taps_on_mask(peels[peels.size - 1].inner)
-  for peel in reverse peels {
-    stamp = passes.repeat(stamp, peel.step, 2)
-    if peel.leftovers > 0 {
-      stamp.append(
-        taps_on_mask(
-          peel.outer.without(peel.inner).without(peel.inner.shifted(peel.step.x, peel.step.y))
-        )
-      )
+  for at, peel in reverse peels {
+    invariant passes.can_read(stamp)
+    invariant every p: Spot {
+      passes.has(stamp, p) == if at == 0 { peels[0].has(p) } else { peels[at - 1].inner.has(p) }
     }
+
+    prove every p: Spot { passes.has(stamp, p) == peel.inner.has(p) }
+    prove every p: Spot {
+      passes.line_has(stamp, peel.step, 2, p)
+        == (peel.inner.has(p) or peel.inner.has(p.minus(peel.step.x, peel.step.y)))
+    } by {
+      prove p.minus(0 * peel.step.x, 0 * peel.step.y) == p
+      prove p.minus(1 * peel.step.x, 1 * peel.step.y) == p.minus(peel.step.x, peel.step.y)
+    }
+
+    stamp = passes.repeat(stamp, peel.step, 2) + taps_on_mask(peel.leftovers)
+    prove every p: Spot { passes.has(stamp, p) == peel.has(p) }
   }
 
   passes.finish(stamp)

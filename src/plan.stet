@@ -4,6 +4,7 @@
 // stands for the part of the brush that has been applied to it. For layer 0 that's just the origin,
 // and for any other it's the union of its pass's taps.
 
+import ./shape { Shape }
 import ./spot { Spot }
 
 // An earlier layer, shifted by x and y.
@@ -34,6 +35,11 @@ pub spec fn layer_has(passes: [Pass], layer: Int, p: Spot) -> Bool {
 }
 
 internal spec fn Plan.has(self, p: Spot) -> Bool { layer_has(@passes, @passes.size, p) }
+
+// The plan stands for all of the shape's points, and no others.
+internal spec fn Plan.is_of(self, shape: Shape) -> Bool {
+  is_ordered(@passes) and every p: Spot { @has(p) == shape.has(p) }
+}
 
 // Returns the plan for the brush turned half a turn about its origin.
 pub fn Plan.mirrored(self) -> Plan {
