@@ -4,7 +4,8 @@
 import ./src/mask { Mask }
 import ./src/shape { Point }
 import ./src/stamping {
-  highest_stamp, is_grown, is_inside, is_shrunk, is_within, level, lowest_under,
+  extremes_are_reached, highest_stamp, is_grown, is_inside, is_shrunk, is_within, level,
+  lowest_under,
 }
 
 pub proof fn opening_never_adds(brush: [Point], mask: Mask, shrunk: Mask, opened: Mask) {
@@ -68,6 +69,56 @@ pub proof fn closing_twice_is_closing_once(
     every x in 0..mask.width { level(twice, x, y) <= level(once, x, y) }
   } by {
     order_is_kept(brush, grown_again, grown, x, y)
+  }
+}
+
+// A lopsided brush is never mirrored: a lone pixel at (x, y) grows into the brush as it was drawn.
+pub proof fn a_dot_grows_into_the_brush(brush: [Point], dot: Mask, grown: Mask, x: Int, y: Int) {
+  require is_grown(grown, dot, brush), is_only_pixel(dot, x, y)
+  claim every row in 0..dot.height {
+    every column in 0..dot.width {
+      is_drawn = any point in brush { column == x + point.x and row == y + point.y }
+      level(grown, column, row) == if is_drawn { level(dot, x, y) } else { 0 }
+    }
+  } by {
+    extremes_are_reached(dot, brush, column, row)
+  }
+}
+
+// Opening keeps each copy of the brush as it was drawn, and nothing else. So it removes a mirror
+// image.
+pub proof fn opening_keeps_just_the_copies(
+  brush: [Point],
+  mask: Mask,
+  shrunk: Mask,
+  opened: Mask,
+  x: Int,
+  y: Int,
+) {
+  require is_shrunk(shrunk, mask, brush), is_grown(opened, shrunk, brush), is_inside(mask, x, y)
+  claim (level(opened, x, y) == 255)
+    == any point in brush { has_copy(mask, brush, x - point.x, y - point.y) }
+
+  extremes_are_reached(shrunk, brush, x, y)
+  prove every point in brush {
+    has_copy(mask, brush, x - point.x, y - point.y)
+      == (is_inside(mask, x - point.x, y - point.y)
+        and level(shrunk, x - point.x, y - point.y) == 255)
+  } by {
+    extremes_are_reached(mask, brush, x - point.x, y - point.y)
+  }
+}
+
+spec fn is_only_pixel(mask: Mask, x: Int, y: Int) -> Bool {
+  is_inside(mask, x, y) and every row in 0..mask.height {
+    every column in 0..mask.width { (column, row) == (x, y) or level(mask, column, row) == 0 }
+  }
+}
+
+// With the brush's origin on the pixel at (x, y), all that's under the brush is fully selected.
+spec fn has_copy(mask: Mask, brush: [Point], x: Int, y: Int) -> Bool {
+  is_inside(mask, x, y) and every point in brush {
+    if is_inside(mask, x + point.x, y + point.y) { level(mask, x + point.x, y + point.y) == 255 }
   }
 }
 

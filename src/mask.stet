@@ -62,6 +62,13 @@ pub fn Mask.get(self, x: Int, y: Int) -> u8? {
   if 0 <= x < @width and 0 <= y < @height { @pixels[y * @width + x] } else { none }
 }
 
+// The mask of the same size that has these pixels.
+pub spec fn with_pixels(mask: Mask, pixels: [u8]) -> Mask {
+  require pixels.size == mask.pixels.size
+
+  Mask { width: mask.width, height: mask.height, pixels }
+}
+
 // Borrowed pixels, in rows like a mask's.
 pub data Grid { width: Size, height: Size, pixels: [u8] }
 

@@ -1,7 +1,8 @@
 // What growing and shrinking mean: stamping the whole brush at every pixel. Nothing here is built.
-// The fast code is tested against it, and proved.stet proves its laws.
+// The fast code is held to it, and proved.stet proves its laws.
 
-import ./mask { Mask }
+import ./mask { Mask, with_pixels }
+import ./recipe { Operation }
 import ./shape { Point }
 
 pub spec fn is_inside(mask: Mask, x: Int, y: Int) -> Bool {
@@ -40,6 +41,8 @@ pub spec fn is_shrunk(shrunk: Mask, mask: Mask, brush: [Point]) -> Bool {
 }
 
 pub spec fn highest_stamp(mask: Mask, brush: [Point], x: Int, y: Int) -> Int {
+  claim 0 <= result <= 255
+
   point = brush.last() else return 0
   rest = highest_stamp(mask, brush[..brush.size - 1], x, y)
   if not is_inside(mask, x - point.x, y - point.y) { return rest }
@@ -47,8 +50,112 @@ pub spec fn highest_stamp(mask: Mask, brush: [Point], x: Int, y: Int) -> Int {
 }
 
 pub spec fn lowest_under(mask: Mask, brush: [Point], x: Int, y: Int) -> Int {
+  claim 0 <= result <= 255
+
   point = brush.last() else return 255
   rest = lowest_under(mask, brush[..brush.size - 1], x, y)
   if not is_inside(mask, x + point.x, y + point.y) { return rest }
   min(rest, level(mask, x + point.x, y + point.y))
+}
+
+// What each operation returns.
+pub spec fn stamped(operation: Operation, mask: Mask, brush: [Point]) -> Mask {
+  match operation {
+    :grow => grown_by(mask, brush)
+    :shrink => shrunk_by(mask, brush)
+    :open => grown_by(shrunk_by(mask, brush), brush)
+    :close => shrunk_by(grown_by(mask, brush), brush)
+    :inner_outline => difference(mask, shrunk_by(mask, brush))
+    :outer_outline => difference(grown_by(mask, brush), mask)
+    :outline => difference(grown_by(mask, brush), shrunk_by(mask, brush))
+  }
+}
+
+pub spec fn grown_by(mask: Mask, brush: [Point]) -> Mask {
+  opaque
+
+  claim is_grown(result, mask, brush)
+
+  proof rows_fill(mask.width, mask.height)
+
+  with_pixels(mask, range_list(0, mask.pixels.size).map(at => {
+    u8(highest_stamp(mask, brush, at % mask.width, at / mask.width))
+  }))
+}
+
+pub spec fn shrunk_by(mask: Mask, brush: [Point]) -> Mask {
+  opaque
+
+  claim is_shrunk(result, mask, brush)
+
+  proof rows_fill(mask.width, mask.height)
+
+  with_pixels(mask, range_list(0, mask.pixels.size).map(at => {
+    u8(lowest_under(mask, brush, at % mask.width, at / mask.width))
+  }))
+}
+
+// Takes one mask's levels from another's, stopping at 0.
+pub spec fn difference(mask: Mask, other: Mask) -> Mask {
+  opaque
+
+  require is_same_size(mask, other)
+  claim is_same_size(result, mask)
+  claim every y in 0..mask.height {
+    every x in 0..mask.width {
+      level(result, x, y) == max(level(mask, x, y) - level(other, x, y), 0)
+    }
+  }
+
+  with_pixels(mask, range_list(0, mask.pixels.size)
+    .map(at => { mask.pixels[at].saturating_sub(other.pixels[at]) }))
+}
+
+// Each pixel has an index of its own.
+pub proof fn rows_fill(width: Int, height: Int) {
+  claim every y in 0..height {
+    every x in 0..width {
+      at = y * width + x
+      0 <= at < width * height and at % width == x and at / width == y
+    }
+  }
+}
+
+pub proof fn same_levels_are_equal(a: Mask, b: Mask) {
+  require is_same_size(a, b)
+  require every y in 0..a.height {
+    every x in 0..a.width { level(a, x, y) == level(b, x, y) }
+  }
+
+  claim a == b
+
+  prove every at in 0..a.pixels.size { a.pixels[at] == b.pixels[at] } by {
+    prove 0 <= at / a.width < a.height and 0 <= at % a.width < a.width
+    prove level(a, at % a.width, at / a.width) == level(b, at % a.width, at / a.width)
+  }
+}
+
+// The recursive definitions above, said of the brush's points in any order.
+pub proof fn extremes_are_reached(mask: Mask, brush: [Point], x: Int, y: Int) {
+  spec highest = highest_stamp(mask, brush, x, y)
+  spec lowest = lowest_under(mask, brush, x, y)
+  claim every point in brush {
+    if is_inside(mask, x - point.x, y - point.y) {
+      level(mask, x - point.x, y - point.y) <= highest
+    }
+  }
+
+  claim highest == 0 or any point in brush {
+    is_inside(mask, x - point.x, y - point.y) and level(mask, x - point.x, y - point.y) == highest
+  }
+
+  claim every point in brush {
+    if is_inside(mask, x + point.x, y + point.y) { level(mask, x + point.x, y + point.y) >= lowest }
+  }
+
+  claim lowest == 255 or any point in brush {
+    is_inside(mask, x + point.x, y + point.y) and level(mask, x + point.x, y + point.y) == lowest
+  }
+
+  if brush.size > 0 { extremes_are_reached(mask, brush[..brush.size - 1], x, y) }
 }
