@@ -83,7 +83,7 @@ pub inline fn Tracker.combine_rows(
   flats = Flats { empty: flats.empty | ~all, full: flats.full & all }
   var uneven = ~(flats.empty | flats.full)
   if 4 * uneven.count_ones() > 3 * all.count_ones() {
-    combine_rows(from, starts, edit out, (a, b) => max(a, b))
+    combine_rows(from, starts, edit out, :highest_level)
     @survey(layer, out)
     return
   }

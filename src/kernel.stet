@@ -6,13 +6,65 @@ pub const lanes = 64
 // More than this many wouldn't stay in the registers of AVX2.
 const max_vectors = 8
 
-// Sets each `out[x]` to the highest `from[start + x]` over all the starts. `pick` returns the
-// higher of two.
-pub inline fn combine_rows(from: [u8], starts: [Size], edit out: [u8], pick: fn(u8, u8) -> u8) {
+// A byte is either one level, or eight pixels of a bit each.
+pub type Pick = highest_level | highest_bits
+
+inline fn Pick.of(self, a: u8, b: u8) -> u8 {
+  if self is :highest_level { max(a, b) } else { a | b }
+}
+
+// This only has a meaning inside the slice.
+pub spec fn byte_at(bytes: [u8], at: Int) -> u8 {
+  if 0 <= at < bytes.size { bytes[at] } else { 0 }
+}
+
+pub spec fn is_set(byte: u8, bit: Int) -> Bool { 0 <= bit < 8 and ((byte >> bit) & 1) == 1 }
+
+// The highest `from[start + x]` over all the starts.
+pub spec fn Pick.over(self, from: [u8], starts: [Size], x: Int) -> u8 {
+  claim if self is :highest_level {
+    (every start in starts { byte_at(from, start + x) <= result })
+      and (result == 0 or any start in starts { byte_at(from, start + x) == result })
+  }
+
+  start = starts.last() else return 0
+  (rest, byte) = (@over(from, starts[..starts.size - 1], x), byte_at(from, start + x))
+  if self is :highest_level { max(rest, byte) } else { rest | byte }
+}
+
+pub proof fn each_bit_is_highest(from: [u8], starts: [Size], x: Int, bit: Int) {
+  claim is_set(Pick.highest_bits.over(from, starts, x), bit)
+    == any start in starts { is_set(byte_at(from, start + x), bit) }
+
+  if starts.last() is some(start) {
+    each_bit_is_highest(from, starts[..starts.size - 1], x, bit)
+    bitwise(
+      Pick.highest_bits.over(from, starts[..starts.size - 1], x),
+      byte_at(from, start + x),
+      bit,
+    )
+  } else {
+    bitwise(0, 0, bit)
+  }
+}
+
+pub proof fn bitwise(a: u8, b: u8, bit: Int) {
+  claim is_set(a | b, bit) == (is_set(a, bit) or is_set(b, bit))
+  claim is_set(a & b, bit) == (is_set(a, bit) and is_set(b, bit))
+  claim is_set(a ^ b, bit) == (is_set(a, bit) != is_set(b, bit))
+  claim is_set(~a, bit) == (0 <= bit < 8 and not is_set(a, bit))
+  claim not is_set(0, bit), is_set(255, bit) == (0 <= bit < 8)
+}
+
+pub inline fn combine_rows(from: [u8], starts: [Size], edit out: [u8], pick: Pick) {
   require out.size % lanes == 0
+  claim every x in 0..out.size { out[x] == pick.over(from, starts, x) }
 
   var at: Size = 0
   while out.size - at > max_vectors * lanes {
+    invariant at % lanes == 0, at <= out.size
+    invariant every x in 0..at { out[x] == pick.over(from, starts, x) }
+
     combine_block<6>(from, starts, at, edit out, pick)
     at += 6 * lanes
   }
@@ -31,33 +83,56 @@ pub inline fn combine_rows(from: [u8], starts: [Size], edit out: [u8], pick: fn(
 }
 
 // A block stays in registers while every row is folded into it, so it's only stored once.
-inline fn combine_block<vectors>(
-  from: [u8],
-  starts: [Size],
-  at: Size,
-  edit out: [u8],
-  pick: fn(u8, u8) -> u8,
-) {
+inline fn combine_block<vectors>(from: [u8], starts: [Size], at: Size, edit out: [u8], pick: Pick) {
+  claim every x in 0..out.size {
+    out[x] == if at <= x < at + vectors * lanes { pick.over(from, starts, x) } else { (old out)[x] }
+  }
+
   var best = [[u8(0); lanes]; vectors]
-  for start in starts {
+  for done, start in starts {
+    invariant every w in 0..vectors {
+      every j in 0..lanes {
+        best[w][j] == pick.over(from, starts[..done], at + w * lanes + j)
+      }
+    }
+
+    prove starts[..done + 1][..done] == starts[..done]
     block = from[start + at..start + at + vectors * lanes]
     for v in 0..vectors {
-      for k in 0..lanes { best[v][k] = pick(best[v][k], block[v * lanes + k]) }
+      invariant every w in 0..vectors {
+        every j in 0..lanes {
+          best[w][j]
+            == pick.over(from, starts[..if w < v { done + 1 } else { done }], at + w * lanes + j)
+        }
+      }
+
+      spec before = best
+      for k in 0..lanes { best[v][k] = pick.of(best[v][k], block[v * lanes + k]) }
+      prove every w in 0..vectors { w == v or best[w] == before[w] }
+      prove every j in 0..lanes {
+        best[v][j] == pick.over(from, starts[..done + 1], at + v * lanes + j)
+      }
     }
   }
 
   edit to = out[at..at + vectors * lanes]
   for v in 0..vectors {
+    invariant every x in 0..v * lanes { to[x] == pick.over(from, starts, at + x) }
+
     for k in 0..lanes { to[v * lanes + k] = best[v][k] }
   }
 }
 
-// Sets each `out[x]` to `f(a[x], b[x])`.
 pub inline fn zip_rows(a: [u8], b: [u8], edit out: [u8], f: fn(u8, u8) -> u8) {
   require a.size == out.size, b.size == out.size
+  claim every x in 0..out.size { out[x] == f(a[x], b[x]) }
 
   if out.size >= lanes {
-    each_vector(out.size, at => zip_vector<lanes>(a, b, at, edit out, f))
+    each_vector(out.size, at => {
+      invariant every x in 0..at { out[x] == f(a[x], b[x]) }
+
+      zip_vector<lanes>(a, b, at, edit out, f)
+    })
   } else if out.size >= 32 {
     zip_vector<32>(a, b, 0, edit out, f)
     zip_vector<32>(a, b, out.size - 32, edit out, f)
@@ -71,6 +146,9 @@ pub inline fn zip_rows(a: [u8], b: [u8], edit out: [u8], f: fn(u8, u8) -> u8) {
 
 inline fn zip_vector<size>(a: [u8], b: [u8], at: Size, edit out: [u8], f: fn(u8, u8) -> u8) {
   require a.size == out.size, b.size == out.size, at + size <= out.size
+  claim every x in 0..out.size {
+    out[x] == if at <= x < at + size { f(a[x], b[x]) } else { (old out)[x] }
+  }
 
   var row = [u8(0); size]
   for k in 0..size { row[k] = f(a[at + k], b[at + k]) }
@@ -78,7 +156,7 @@ inline fn zip_vector<size>(a: [u8], b: [u8], at: Size, edit out: [u8], f: fn(u8,
 }
 
 // Visits the start of each vector in a row. The last one may overlap the one before it.
-pub inline fn each_vector(size: Size, visit: fn(Size)) {
+pub inline fn each_vector(size: Size, visit: fn(Int)) {
   require size >= lanes
 
   var at: Size = 0

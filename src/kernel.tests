@@ -10,7 +10,7 @@ test "each pixel is the highest of the shifted rows" (
   var rng = random.new(seed)
   var out = rng.bytes(vectors * lanes)
   from = rng.bytes(out.size + 255)
-  combine_rows(from, shifts.map(shift => Size(shift)), edit out, (a, b) => max(a, b))
+  combine_rows(from, shifts.map(shift => Size(shift)), edit out, :highest_level)
   for x, level in out {
     expect level == (shifts.map(shift => from[x + shift]).max() else 0)
   }

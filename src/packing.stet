@@ -99,8 +99,8 @@ pub inline fn Packing.unpack(self, row: [u8], flip: u8, edit out: [u8]) {
 
 pub inline fn Packing.highest(self, from: [u8], starts: [Size], edit out: [u8]) {
   match self {
-    :bytes => combine_rows(from, starts, edit out, (a, b) => max(a, b))
-    :bits(_) => combine_rows(from, starts, edit out, (a, b) => a | b)
+    :bytes => combine_rows(from, starts, edit out, :highest_level)
+    :bits(_) => combine_rows(from, starts, edit out, :highest_bits)
   }
 }
 

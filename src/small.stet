@@ -95,7 +95,7 @@ simd fn Sheet.run_passes(edit self, plan: Plan, half: Half, pixels: [u8]) {
     }
 
     to = span.start
-    combine_rows(levels[..to], @starts, edit levels[to..to + span.size], (a, b) => max(a, b))
+    combine_rows(levels[..to], @starts, edit levels[to..to + span.size], :highest_level)
   }
 }
 
