@@ -9,6 +9,7 @@ import ./recipe { Operation }
 import ./rect { Rect, origin }
 import ./shape { Point, Run, Shape }
 import ./small
+import ./spot { Spot }
 
 // Within this distance of the origin, the number of points in a brush always fits in an Int.
 const max_reach = 1 << 30
@@ -23,12 +24,19 @@ pub type Length = Int where 0 <= it <= max_reach
 // and it needn't be one of the points. A brush is planned as it's made, so keep one to use it
 // again.
 pub type Brush { shape: Shape, reach: Rect, bulky: BulkyPlan?, pub readonly plan: Plan }
+  claim @plan.is_of(@shape)
+  claim every p: Spot {
+    if @shape.has(p) { @reach.has(p) }
+  }
 
 pub Brush is Equal
 
 fn Brush.of_shape(take shape: Shape) -> Brush { Brush.with_plan(planner.refined(shape), shape) }
 
 fn Brush.with_plan(take plan: Plan, take shape: Shape) -> Brush {
+  proved require plan.is_of(shape)
+  claim result.shape == old shape
+
   // On a mask where nothing can be skipped, each piece of the rim is a tap.
   bulky = if plan.cost() > bulky_cost { BulkyPlan.of(shape, 2 * plan.cost()) } else { none }
   Brush { plan, bulky, reach: shape.bounds().hull(origin), shape }

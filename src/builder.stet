@@ -125,7 +125,7 @@ pub fn Builder.repeat(edit self, take stamp: List<Tap>, step: Point, count: Int)
 
 pub fn Builder.finish(take self, take stamp: List<Tap>) -> Plan {
   proved require @can_read(stamp)
-  claim is_ordered(result.passes)
+  claim result.can_run()
   claim every p: Spot { result.has(p) == (old self).has(old stamp, p) }
 
   _ = @store(stamp)
@@ -134,8 +134,8 @@ pub fn Builder.finish(take self, take stamp: List<Tap>) -> Plan {
 
 // Adds all of a plan's passes, with the latest layer as their layer 0.
 pub fn Builder.finish_with(take self, plan: Plan) -> Plan {
-  proved require is_ordered(plan.passes)
-  claim is_ordered(result.passes)
+  proved require plan.can_run()
+  claim result.can_run()
   claim every p: Spot {
     result.has(p) == any q: Spot {
       plan.has(q) and layer_has(old @passes, old @passes.size, p.minus(q.x, q.y))

@@ -1,8 +1,13 @@
 // Does an operation by growing and shrinking in turn, for the ways of working that can't run a
 // whole recipe at once.
 
-import ./kernel { zip_rows }
+import ./gathering { flipped, gathering_is_stamping, grid_in, half_done, is_gathered }
+import ./kernel { byte_at, zip_rows }
+import ./mask { Mask, with_pixels }
 import ./recipe { Operation }
+import ./shape { Point }
+import ./spot { Spot, spot }
+import ./stamping { difference, level, rows_fill, same_levels_are_equal }
 
 // Both halves take the highest level at some offsets. Shrinking inverts what goes in and comes out,
 // by an exclusive or with `flip`. Growing gathers from p - offset, since a stamp lands on p +
@@ -33,6 +38,77 @@ pub table stages(operation: Operation) -> (Stage, Stage?) {
   :outline       => (growing, cutting_out)
 }
 
+pub spec fn Blend.of(self, before: Int, new: Int) -> Int {
+  match self {
+    :replace => new
+    :old_without_new => max(before - new, 0)
+    :new_without_old => max(new - before, 0)
+  }
+}
+
+pub spec fn Stage.source(self, mask: Mask, so_far: [u8]) -> Mask {
+  require so_far.size == mask.pixels.size
+
+  if @reads_result { with_pixels(mask, so_far) } else { mask }
+}
+
+// What the result is after this stage.
+pub spec fn Stage.applied(self, mask: Mask, so_far: [u8], brush: [Point]) -> Mask {
+  require so_far.size == mask.pixels.size
+
+  new = half_done(@half, @source(mask, so_far), brush)
+  match @blend {
+    :replace => new
+    :old_without_new => difference(with_pixels(mask, so_far), new)
+    :new_without_old => difference(new, with_pixels(mask, so_far))
+  }
+}
+
+// The pixel p of `after` is that of `before`, blended with what p gathers.
+pub spec fn Stage.is_done_at(
+  self,
+  mask: Mask,
+  before: [u8],
+  after: [u8],
+  brush: [Point],
+  p: Spot,
+) -> Bool {
+  require before.size == mask.pixels.size
+
+  at = p.y * mask.width + p.x
+  any value in 0..256 {
+    is_gathered(value, grid_in(@source(mask, before)), @half, brush, p)
+      and byte_at(after, at) == @blend.of(byte_at(before, at), flipped(value, @half.flip))
+  }
+}
+
+pub proof fn stage_is_done(stage: Stage, mask: Mask, before: [u8], after: [u8], brush: [Point]) {
+  require before.size == mask.pixels.size, after.size == mask.pixels.size
+  require every y in 0..mask.height {
+    every x in 0..mask.width { stage.is_done_at(mask, before, after, brush, spot(x, y)) }
+  }
+
+  claim with_pixels(mask, after) == stage.applied(mask, before, brush)
+
+  source = stage.source(mask, before)
+  prove every y in 0..mask.height {
+    every x in 0..mask.width {
+      level(with_pixels(mask, after), x, y) == level(stage.applied(mask, before, brush), x, y)
+    }
+  } by {
+    prove stage.is_done_at(mask, before, after, brush, spot(x, y))
+    prove every value in 0..256 {
+      if is_gathered(value, grid_in(source), stage.half, brush, spot(x, y)) {
+        flipped(value, stage.half.flip) == level(half_done(stage.half, source, brush), x, y)
+      }
+    } by {
+      gathering_is_stamping(value, source, stage.half, brush, spot(x, y))
+    }
+  }
+
+  same_levels_are_equal(with_pixels(mask, after), stage.applied(mask, before, brush))
+}
+
 // Calls `run` for each of the operation's stages.
 pub inline fn run_stages(
   operation: Operation,
@@ -48,6 +124,8 @@ pub inline fn run_stages(
 
 pub inline fn Blend.write_row(self, row: [u8], flip: u8, edit out: [u8]) {
   require row.size == out.size
+  proved require flip is 0 | 255
+  claim every x in 0..out.size { out[x] == @of((old out)[x], flipped(row[x], flip)) }
 
   match self {
     :replace => zip_rows(row, row, edit out, (level, _) => level ^ flip)

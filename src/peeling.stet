@@ -2,7 +2,7 @@
 // suits round shapes and slanted lines, whose edges run in more directions than sweeps do.
 
 import ./builder { Builder, taps_on_mask }
-import ./plan { Plan, is_ordered }
+import ./plan { Plan }
 import ./shape { Point, Shape }
 import ./spot { Spot }
 
@@ -136,7 +136,7 @@ fn turn(a: Point, b: Point, c: Point) -> Int {
 // Builds the innermost shape from the mask's pixels, and each other from the one inside it.
 fn build(peels: [Peel]) -> Plan {
   proved require peels.size > 0, are_nested(peels)
-  claim is_ordered(result.passes), every p: Spot { result.has(p) == peels[0].has(p) }
+  claim result.can_run(), every p: Spot { result.has(p) == peels[0].has(p) }
 
   var passes = Builder.new(), stamp = taps_on_mask(peels[peels.size - 1].inner)
   for at, peel in reverse peels {

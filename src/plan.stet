@@ -36,14 +36,17 @@ pub spec fn layer_has(passes: [Pass], layer: Int, p: Spot) -> Bool {
 
 internal spec fn Plan.has(self, p: Spot) -> Bool { layer_has(@passes, @passes.size, p) }
 
+// There's a last pass to make the result, and no pass reads a layer before it's made.
+internal spec fn Plan.can_run(self) -> Bool { @passes.size > 0 and is_ordered(@passes) }
+
 // The plan stands for all of the shape's points, and no others.
 internal spec fn Plan.is_of(self, shape: Shape) -> Bool {
-  is_ordered(@passes) and every p: Spot { @has(p) == shape.has(p) }
+  @can_run() and every p: Spot { @has(p) == shape.has(p) }
 }
 
 // Returns the plan for the brush turned half a turn about its origin.
 pub fn Plan.mirrored(self) -> Plan {
-  claim if is_ordered(@passes) { is_ordered(result.passes) }
+  claim if @can_run() { result.can_run() }
   claim every p: Spot { result.has(p) == @has(p.opposite()) }
 
   passes = @passes.map(pass => Pass {

@@ -3,7 +3,7 @@
 import ./builder { Builder, shifted, shifting_moves_points, stamp_of, taps_on_mask }
 import ./peeling
 import ./pieces { Cover, covers, in_rects, in_stairs, rectangles }
-import ./plan { Plan, Tap, is_ordered }
+import ./plan { Plan, Tap }
 import ./shape { Point, Shape }
 import ./spot { Spot, spot }
 import ./sweeps { Line, Swept, are_real, in_sweep }
@@ -114,7 +114,7 @@ fn sweeps_of(shape: Shape) -> List<Swept> {
 // Sweeps the mask along the lines, and then stamps that wherever the pieces are.
 fn build(lines: [Line], cover: Cover, max_taps: Int) -> Plan {
   proved require are_real(lines), cover.is_solid()
-  claim is_ordered(result.passes)
+  claim result.can_run()
   claim every p: Spot {
     result.has(p) == any q: Spot { cover.has(q) and in_sweep(lines, p.minus(q.x, q.y)) }
   }
@@ -143,7 +143,7 @@ fn build(lines: [Line], cover: Cover, max_taps: Int) -> Plan {
 
 fn plan_of_pieces(cover: Cover, max_taps: Int) -> Plan {
   proved require cover.is_solid()
-  claim is_ordered(result.passes), every p: Spot { result.has(p) == cover.has(p) }
+  claim result.can_run(), every p: Spot { result.has(p) == cover.has(p) }
 
   var passes = Builder.new(), tiles = TileSet.new(max_taps), stamp = List<Tap>()
   for at, rect in cover.rects {

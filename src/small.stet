@@ -3,13 +3,19 @@
 // The rows are laid end to end, with a gap after each that's as wide as the brush reaches. A tap is
 // then one distance along that line, and a pass is one long loop.
 
+part lemmas/small
+
 import cpu/simd512
-import ./halves { Half, Stage, run_stages }
-import ./kernel { combine_rows, lanes, zip_rows }
-import ./mask { Mask, with_size_of }
-import ./plan { Plan }
+import ./gathering { flipped, found, grid_in, is_gathered, is_on, is_plan_of, level_at }
+import ./halves { Half, Stage, run_stages, stage_is_done }
+import ./kernel { Pick, byte_at, combine_rows, lanes, zip_rows }
+import ./mask { Grid, Mask, with_pixels, with_size_of }
+import ./plan { Plan, Tap, layer_has }
 import ./recipe { Operation }
 import ./rect { Rect }
+import ./shape { Point }
+import ./spot { Spot, spot }
+import ./stamping { stamped }
 
 // Past this many pixels, counting the brush's margins, the layers would crowd the cache.
 const max_pixels = 1 << 15
@@ -36,20 +42,64 @@ pub fn suits(mask: Mask, reach: Rect) -> Bool {
 fn gap_for(reach: Rect) -> Size { Size(max(-reach.left, reach.right - 1)) }
 
 pub fn apply(operation: Operation, plan: Plan, reach: Rect, mask: Mask) -> Mask {
+  proved require plan.can_run(), mask.pixels.size > 0
+  proved require every p: Spot {
+    if plan.has(p) { reach.has(p) }
+  }
+
+  claim every brush: [Point] {
+    if is_plan_of(plan, brush) { result == stamped(operation, mask, brush) }
+  }
+
   var sheet = Sheet.new(plan, mask, mask.width + gap_for(reach))
   with_size_of(mask, (edit result) => {
     run_stages(operation, mask.pixels, edit result, (stage, edit out) => {
-      sheet.run_passes(plan, stage.half, if stage.reads_result { out } else { mask.pixels[..] })
-      sheet.write(stage, edit out)
+      sheet.run_stage(stage, plan, mask, edit out)
     })
   })
 }
 
+fn Sheet.run_stage(edit self, stage: Stage, plan: Plan, mask: Mask, edit out: [u8]) {
+  proved require @is_for(plan, mask), @has_gaps_for(plan), out.size == mask.pixels.size
+  claim @is_for(plan, mask), @has_gaps_for(plan)
+  claim every brush: [Point] {
+    if is_plan_of(plan, brush) {
+      with_pixels(mask, out) == stage.applied(mask, old out, brush)
+    }
+  }
+
+  @run_passes(plan, stage.half, if stage.reads_result { out } else { mask.pixels[..] })
+  @write(stage, edit out)
+  prove every brush: [Point] {
+    if is_plan_of(plan, brush) {
+      with_pixels(mask, out) == stage.applied(mask, old out, brush)
+    }
+  } by {
+    prove every y in 0..mask.height {
+      every x in 0..mask.width { stage.is_done_at(mask, old out, out, brush, spot(x, y)) }
+    } by {
+      value = byte_at(@levels, @spans[@spans.size - 1].start + y * @stride + x)
+      line = Line { grid: grid_in(stage.source(mask, old out)), stride: @stride, half: stage.half }
+      gaps_keep_rows_apart(line, plan, brush, value, spot(x, y))
+    }
+
+    stage_is_done(stage, mask, old out, out, brush)
+  }
+}
+
 fn Sheet.new(plan: Plan, mask: Mask, stride: Size) -> Sheet {
+  proved require plan.can_run(), 0 < mask.width <= stride, mask.height > 0
+  claim result.is_for(plan, mask), result.stride == stride
+
   var spans = List.filled(plan.passes.size + 1, Span {})
   for i, pass in reverse plan.passes {
+    invariant have_margins(spans, plan, stride, i)
+
     reader = spans[i + 1]
-    for tap in pass.taps {
+    for k, tap in pass.taps {
+      invariant have_margins(spans, plan, stride, i + 1), spans[i + 1] == reader
+      invariant every j in 0..k { has_margin(spans, reader, pass.taps[j], stride) }
+
       edit span = spans[tap.layer]
       span.before = max(span.before, reader.before - (tap.y * stride + tap.x))
       span.after = max(span.after, reader.after + (tap.y * stride + tap.x))
@@ -59,7 +109,15 @@ fn Sheet.new(plan: Plan, mask: Mask, stride: Size) -> Sheet {
   // A pass's last vector may read past its source. What it makes of that never reaches the result.
   length = (mask.height - 1) * stride + mask.width
   var end: Size = 0
-  for edit span in spans {
+  spec margins = spans
+  for i, edit span in spans {
+    invariant every j, each in spans {
+      each.before == margins[j].before and each.after == margins[j].after
+    }
+
+    invariant are_apart(spans, i, length), i > 0 or end == 0
+    invariant every j in 0..i { spans[j].start + spans[j].size <= end }
+
     (span.start, span.size) = (end, (span.before + length + span.after).round_up(lanes))
     end += span.size + lanes
   }
@@ -73,6 +131,16 @@ fn Span.origin(self, half: Half) -> Size {
 }
 
 simd fn Sheet.run_passes(edit self, plan: Plan, half: Half, pixels: [u8]) {
+  spec line = Line {
+    grid: Grid { width: old @width, height: old @height, pixels },
+    stride: old @stride,
+    half,
+  }
+
+  proved require @is_ready(plan)
+  claim @is_ready(plan), self == Sheet { ..old self, levels: @levels, starts: @starts }
+  claim line.is_in(@levels, @spans[plan.passes.size], plan, plan.passes.size)
+
   simd512.enable()
   (width, stride, first, flip) = (@width, @stride, @spans[0].origin(half), half.flip)
   edit levels = @levels[..]
@@ -80,30 +148,69 @@ simd fn Sheet.run_passes(edit self, plan: Plan, half: Half, pixels: [u8]) {
   // The other half may have had the rows elsewhere.
   if @spans[0].before != @spans[0].after { levels[..@spans[0].size].fill(0) }
   for y in 0..@height {
+    invariant every at in 0..@spans[0].size {
+      if at - first < y * stride or not line.has_pixel(at - first) {
+        byte_at(levels, at) == line.level(at - first)
+      }
+    }
+
     (row, to) = (pixels.chunk(y, width), first + y * stride)
     zip_rows(row, row, edit levels[to..to + width], (level, _) => level ^ flip)
+    proof row_on_line(line, y)
   }
 
+  prove every at in 0..@spans[0].size { byte_at(levels, at) == line.level(at - first) } by {
+    if at - first >= @height * stride { past_last_row(line, at - first) }
+  }
+
+  prove line.is_in(levels, @spans[0], plan, 0) by { mask_is_layer_0(line, plan) }
   for i, pass in plan.passes {
+    invariant every at in 0..@spans[0].size { byte_at(levels, at) == line.level(at - first) }
+    invariant every layer in 0..i + 1 { line.is_in(levels, @spans[layer], plan, layer) }
+
     span = @spans[i + 1]
     margin = span.origin(half) - span.start
     @starts.clear()
     @starts.reserve(pass.taps.size)
-    for tap in pass.taps {
+    for k, tap in pass.taps {
+      invariant @starts.size == k
+      invariant every j in 0..k { @starts[j] == line.start_of(@spans, span, pass.taps[j]) }
+
       distance = half.direction * (tap.y * stride + tap.x)
       @starts.push(@spans[tap.layer].origin(half) + distance - margin)
     }
 
     to = span.start
+    spec before = levels
     combine_rows(levels[..to], @starts, edit levels[to..to + span.size], :highest_level)
+    prove every at in 0..to { byte_at(levels, at) == byte_at(before, at) }
+    proof pass_makes_layer(line, plan, i, @spans, @starts, before, levels)
   }
 }
 
 simd fn Sheet.write(self, stage: Stage, edit out: [u8]) {
+  spec start = @spans[@spans.size - 1].start
+  proved require @spans.size > 0
+  claim every y in 0..@height {
+    every x in 0..@width {
+      new = flipped(byte_at(@levels, start + y * @stride + x), stage.half.flip)
+      byte_at(out, y * @width + x) == stage.blend.of(byte_at(old out, y * @width + x), new)
+    }
+  }
+
   simd512.enable()
   (width, stride, flip) = (@width, @stride, stage.half.flip)
   levels = @levels[@spans[@spans.size - 1].start..]
   for y in 0..@height {
+    invariant every at in y * width..out.size { out[at] == (old out)[at] }
+    invariant every row in 0..y {
+      every x in 0..width {
+        new = flipped(byte_at(@levels, start + row * stride + x), flip)
+        byte_at(out, row * width + x) == stage.blend.of(byte_at(old out, row * width + x), new)
+      }
+    }
+
+    prove every row in 0..y { row * width + width <= y * width }
     stage.blend.write_row(levels[y * stride..y * stride + width], flip, edit out.chunk(y, width))
   }
 }
