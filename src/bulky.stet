@@ -84,7 +84,7 @@ fn prepare(parts: Parts, half: Half, mask: Grid) -> Prepared {
   })
 
   peaks = Grid { width, height, pixels: highest }
-  floors = engine.window_of(Recipe.gathering(parts.inside, 0), peaks, peaks.bounds())
+  floors = engine.window_of(Recipe.gathering(parts.inside), peaks, peaks.bounds())
   patches = parts.rim.map(pieces => Patches.new(pieces, mask, half.flip, peaks, Grid {
     width,
     height,

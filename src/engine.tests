@@ -59,7 +59,7 @@ test "a window beyond the border sees what's stamped there" {
   mask = Mask.new(2, 1, [255, each(u8(0), 7)])
   plan = Plan { passes: [Pass { taps: [Tap { layer: 0, x: 1, y: 1 }] }] }
   window = Rect { left: -2, top: -1, right: 1, bottom: 1 }
-  expect window_of(Recipe.gathering(plan, 0), grid_of(mask), window)
+  expect window_of(Recipe.gathering(plan), grid_of(mask), window)
     == [0, 255, mask.pixels[1], 0, 0, 0]
 }
 

@@ -62,7 +62,7 @@ pub fn Patches.new(pieces: Pieces, mask: Grid, flip: u8, peaks: Grid, floors: Gr
   // Both the pixel and the piece's corner may be at the far side of their blocks.
   span = (pieces.side + 2 * (block_side - 1)).ceil_div(block_side)
   under = one_pass(List.filled_by(span * span, i => Point { x: i % span, y: i / span }))
-  ceilings = engine.window_of(Recipe.gathering(under, 0), peaks, area)
+  ceilings = engine.window_of(Recipe.gathering(under), peaks, area)
 
   // For each block, this is the lowest floor of those that stamp a piece on it.
   readers = one_pass(pieces.groups.map(group => Point { x: -group.block.x, y: -group.block.y }))
