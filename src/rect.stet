@@ -10,6 +10,16 @@ pub const origin = Rect { left: 0, top: 0, right: 1, bottom: 1 }
 
 pub spec fn Rect.has(self, p: Spot) -> Bool { @left <= p.x < @right and @top <= p.y < @bottom }
 
+pub spec fn Rect.has_area(self) -> Bool { @left < @right and @top < @bottom }
+
+// It has all of the other rectangle, once that's shifted by x and y.
+pub spec fn Rect.holds(self, other: Rect, x: Int, y: Int) -> Bool {
+  @left <= other.left + x
+    and other.right + x <= @right
+    and @top <= other.top + y
+    and other.bottom + y <= @bottom
+}
+
 pub fn Rect.width(self) -> Int { @right - @left }
 pub fn Rect.height(self) -> Int { @bottom - @top }
 pub fn Rect.is_empty(self) -> Bool { @left >= @right or @top >= @bottom }
