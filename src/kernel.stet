@@ -123,6 +123,12 @@ inline fn combine_block<vectors>(from: [u8], starts: [Size], at: Size, edit out:
   }
 }
 
+pub inline fn raise_vector(edit best: [u8; lanes], row: [u8], at: Int) {
+  claim every k in 0..lanes { best[k] == max((old best)[k], byte_at(row, at + k)) }
+
+  for k in 0..lanes { best[k] = max(best[k], row[at + k]) }
+}
+
 pub inline fn zip_rows(a: [u8], b: [u8], edit out: [u8], f: fn(u8, u8) -> u8) {
   require a.size == out.size, b.size == out.size
   claim every x in 0..out.size { out[x] == f(a[x], b[x]) }
