@@ -85,11 +85,10 @@ fn run_in_parts(
 fn run_band(recipe: Recipe, mask: Grid, band: Rect, columns: Size, edit out: [u8]) {
   each_strip(band, parts * columns, wide => {
     packing = Packing.bits(wide.width().ceil_div(parts))
-    top = run_strip(recipe, packing, mask, wide, band.width(), edit out[wide.left - band.left..])
+    top = run_strip(recipe, packing, mask, wide, band, edit out)
     if top < band.bottom {
       each_strip(Rect { ..wide, top }, columns, narrow => {
-        start = (top - band.top) * band.width() + (narrow.left - band.left)
-        _ = run_strip(recipe, :bytes, mask, narrow, band.width(), edit out[start..])
+        _ = run_strip(recipe, :bytes, mask, narrow, band, edit out)
       })
     }
   })

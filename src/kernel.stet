@@ -27,6 +27,8 @@ pub spec fn Pick.over(self, from: [u8], starts: [Size], x: Int) -> u8 {
       and (result == 0 or any start in starts { byte_at(from, start + x) == result })
   }
 
+  claim if every start in starts { byte_at(from, start + x) == 0 } { result == 0 }
+
   start = starts.last() else return 0
   (rest, byte) = (@over(from, starts[..starts.size - 1], x), byte_at(from, start + x))
   if self is :highest_level { max(rest, byte) } else { rest | byte }

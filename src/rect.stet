@@ -20,6 +20,9 @@ pub spec fn Rect.holds(self, other: Rect, x: Int, y: Int) -> Bool {
     and other.bottom + y <= @bottom
 }
 
+// Where a pixel is in a list of the rectangle's rows.
+pub spec fn Rect.index(self, p: Spot) -> Int { (p.y - @top) * (@right - @left) + (p.x - @left) }
+
 pub fn Rect.width(self) -> Int { @right - @left }
 pub fn Rect.height(self) -> Int { @bottom - @top }
 pub fn Rect.is_empty(self) -> Bool { @left >= @right or @top >= @bottom }
