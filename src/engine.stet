@@ -1,11 +1,16 @@
 // Runs a recipe over a mask, in bands that go to different cores, and strips that fit in the cache.
 
+import ./gathering { grid_in, is_plan_of }
+import ./kernel { byte_at }
 import ./mask { Grid, Mask, grid_of, with_size_of }
 import ./packing { Packing, parts }
 import ./plan { Plan }
 import ./recipe { Operation, Recipe }
 import ./rect { Rect }
-import ./strip { run_strip }
+import ./shape { Point }
+import ./spot { Spot, spot }
+import ./stamping { level, same_levels_are_equal, stamped }
+import ./strip { is_written, run_strip }
 
 // About this many taps on single pixels are worth setting up a band and handing it to a core.
 const band_work = 1 << 23
@@ -17,6 +22,11 @@ const strip_width = 3500
 const mask_cost = 24
 
 pub fn apply(operation: Operation, plan: Plan, mask: Mask) -> Mask {
+  proved require plan.can_run()
+  claim every brush: [Point] {
+    if is_plan_of(plan, brush) { result == stamped(operation, mask, brush) }
+  }
+
   if mask.pixels.is_empty() { return mask }
 
   // With no mask between its halves, the first half has a margin to work out for each core.
@@ -29,18 +39,50 @@ pub fn apply(operation: Operation, plan: Plan, mask: Mask) -> Mask {
 }
 
 fn apply_at_once(operation: Operation, plan: Plan, mask: Mask) -> Mask {
-  grid = grid_of(mask)
-  with_size_of(mask, (edit out) => run(Recipe.of(operation, plan), grid, grid.bounds(), edit out))
+  proved require plan.can_run()
+  claim every brush: [Point] {
+    if is_plan_of(plan, brush) { result == stamped(operation, mask, brush) }
+  }
+
+  (recipe, grid) = (Recipe.of(operation, plan), grid_of(mask))
+  done = with_size_of(mask, (edit out) => run(recipe, grid, grid.bounds(), edit out))
+  prove every brush: [Point] {
+    if is_plan_of(plan, brush) { done == stamped(operation, mask, brush) }
+  } by {
+    prove every y in 0..mask.height {
+      every x in 0..mask.width {
+        level(done, x, y) == level(stamped(operation, mask, brush), x, y)
+      }
+    } by {
+      prove is_written(recipe, grid_in(mask), grid.bounds(), done.pixels, spot(x, y))
+    }
+
+    same_levels_are_equal(done, stamped(operation, mask, brush))
+  }
+
+  done
+}
+
+pub spec fn is_all_written(recipe: Recipe, mask: Grid, area: Rect, out: [u8]) -> Bool {
+  every p: Spot {
+    if area.has(p) { is_written(recipe, mask, area, out, p) }
+  }
 }
 
 // Returns the rows of a window on the result, which may go beyond the border.
 pub fn window_of(recipe: Recipe, mask: Grid, window: Rect) -> List<u8> {
+  proved require recipe.can_run()
+  claim is_all_written(recipe, mask, window, result), result.size == window.area()
+
   var out = List.filled(window.width() * window.height(), u8(0))
   run(recipe, mask, window, edit out)
   out
 }
 
 fn run(recipe: Recipe, mask: Grid, window: Rect, edit out: [u8]) {
+  proved require recipe.can_run(), out.size == window.area()
+  claim is_all_written(recipe, mask, window, out)
+
   // Neighbors both work out a margin as large as the brush, which mustn't dwarf them.
   reach = recipe.reach()
   fewest_rows = band_work / (window.width() * (mask_cost + recipe.cost()))
@@ -67,37 +109,89 @@ fn run_in_parts(
   edit out: [u8],
 ) {
   require rows > 0, columns > 0, not window.is_empty()
+  proved require recipe.can_run(), out.size == window.area()
+  claim is_all_written(recipe, mask, window, out)
 
   width = window.width()
+  proof rows_are_in_order(window, window.bottom)
   out.parallel_chunks(rows * width, (start, edit part) => {
-    top = window.top + start / width
-    run_band(
-      recipe,
-      mask,
-      Rect { ..window, top, bottom: top + part.size / width },
-      columns,
-      edit part,
-    )
-  })
-}
+    invariant every p: Spot {
+      if window.has(p) and window.index(p) < start { is_written(recipe, mask, window, out, p) }
+    }
 
-// Works in bits until it meets a soft pixel, and in bytes from there on.
-fn run_band(recipe: Recipe, mask: Grid, band: Rect, columns: Size, edit out: [u8]) {
-  each_strip(band, parts * columns, wide => {
-    packing = Packing.bits(wide.width().ceil_div(parts))
-    top = run_strip(recipe, packing, mask, wide, band, edit out)
-    if top < band.bottom {
-      each_strip(Rect { ..wide, top }, columns, narrow => {
-        _ = run_strip(recipe, :bytes, mask, narrow, band, edit out)
-      })
+    top = window.top + start / width
+    band = Rect { ..window, top, bottom: top + part.size / width }
+    prove part.size > 0, start % width == 0, part.size % width == 0
+    prove part.size / width >= 1,
+      part.size / width * width == part.size,
+      start / width * width == start
+    proof {
+      rows_are_in_order(window, band.top)
+      rows_are_in_order(window, band.bottom)
+    }
+
+    run_band(recipe, mask, band, columns, edit part)
+    prove every p: Spot {
+      if window.has(p) and start <= window.index(p) < start + part.size {
+        byte_at(part, window.index(p) - start) == recipe.result_at(mask, p)
+      }
+    } by {
+      prove band.has(p), band.index(p) == window.index(p) - start
     }
   })
 }
 
-// Cuts an area into even strips that are at most `columns` wide.
-inline fn each_strip(area: Rect, columns: Size, visit: fn(Rect)) {
-  width = area.width().ceil_div(area.width().ceil_div(columns))
-  for left in area.left..area.right by width {
-    visit(Rect { ..area, left, right: min(left + width, area.right) })
+// The pixels above row y are those that come before it in the list.
+pub proof fn rows_are_in_order(area: Rect, y: Int) {
+  claim every p: Spot {
+    if area.has(p) {
+      area.index(p) >= 0 and (p.y < y) == (area.index(p) < area.index(spot(area.left, y)))
+    }
   }
+}
+
+// Works in bits until it meets a soft pixel, and in bytes from there on.
+fn run_band(recipe: Recipe, mask: Grid, band: Rect, columns: Size, edit out: [u8]) {
+  proved require recipe.can_run(), band.has_area()
+  claim is_all_written(recipe, mask, band, out)
+
+  width = even_width(band, parts * columns)
+  for left in band.left..band.right by width {
+    invariant every p: Spot {
+      if band.has(p) and p.x < left { is_written(recipe, mask, band, out, p) }
+    }
+
+    wide = Rect { ..band, left, right: min(left + width, band.right) }
+    top = run_strip(recipe, :bits(wide.width().ceil_div(parts)), mask, wide, band, edit out)
+    if top < band.bottom {
+      run_in_bytes(recipe, mask, Rect { ..wide, top }, band, columns, edit out)
+    }
+  }
+}
+
+fn run_in_bytes(recipe: Recipe, mask: Grid, area: Rect, band: Rect, columns: Size, edit out: [u8]) {
+  proved require recipe.can_run(), area.has_area(), band.holds(area, 0, 0)
+  claim every p: Spot {
+    if band.has(p) and (area.has(p) or is_written(recipe, mask, band, old out, p)) {
+      is_written(recipe, mask, band, out, p)
+    }
+  }
+
+  width = even_width(area, columns)
+  for left in area.left..area.right by width {
+    invariant every p: Spot {
+      if band.has(p)
+          and (area.has(p) and p.x < left or is_written(recipe, mask, band, old out, p)) {
+        is_written(recipe, mask, band, out, p)
+      }
+    }
+
+    narrow = Rect { ..area, left, right: min(left + width, area.right) }
+    _ = run_strip(recipe, :bytes, mask, narrow, band, edit out)
+  }
+}
+
+// Returns the width that cuts an area into even strips, which are at most `columns` wide.
+fn even_width(area: Rect, columns: Size) -> Int {
+  area.width().ceil_div(area.width().ceil_div(columns))
 }

@@ -12,6 +12,8 @@ pub spec fn Rect.has(self, p: Spot) -> Bool { @left <= p.x < @right and @top <= 
 
 pub spec fn Rect.has_area(self) -> Bool { @left < @right and @top < @bottom }
 
+pub spec fn Rect.area(self) -> Int { (@right - @left) * (@bottom - @top) }
+
 // It has all of the other rectangle, once that's shifted by x and y.
 pub spec fn Rect.holds(self, other: Rect, x: Int, y: Int) -> Bool {
   @left <= other.left + x
