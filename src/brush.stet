@@ -25,6 +25,7 @@ pub type Length = Int where 0 <= it <= max_reach
 // again.
 pub type Brush { shape: Shape, reach: Rect, bulky: BulkyPlan?, pub readonly plan: Plan }
   claim @plan.is_of(@shape)
+  claim if @bulky is some(by_blocks) { by_blocks.is_of(@shape) }
   claim every p: Spot {
     if @shape.has(p) { @reach.has(p) }
   }
