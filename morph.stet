@@ -1,4 +1,7 @@
 // Grows, shrinks, opens and closes masks with any brush shape.
+//
+// Each operation is proved to return what stamping the whole brush at every pixel would, as
+// src/stamping.stet defines that.
 
 pub module
 
@@ -6,6 +9,7 @@ import ./src/brush as brushes
 import ./src/mask as masks
 import ./src/plan
 import ./src/shape
+import ./src/stamping { stamped }
 
 pub type Tap = plan.Tap
 
@@ -21,27 +25,51 @@ pub type Length = brushes.Length
 pub type Point = shape.Point
 
 // Stamps the brush on every selected pixel, as it was drawn. This is also called dilation.
-pub fn grow(mask: Mask, brush: Brush) -> Mask { brushes.apply(:grow, mask, brush) }
+pub fn grow(mask: Mask, brush: Brush) -> Mask {
+  claim result == stamped(:grow, mask, brush.points())
+
+  brushes.apply(:grow, mask, brush)
+}
 
 // Keeps the pixels where the brush fits inside the selection. The part of the brush that's over the
 // border is ignored. This is also called erosion.
-pub fn shrink(mask: Mask, brush: Brush) -> Mask { brushes.apply(:shrink, mask, brush) }
+pub fn shrink(mask: Mask, brush: Brush) -> Mask {
+  claim result == stamped(:shrink, mask, brush.points())
+
+  brushes.apply(:shrink, mask, brush)
+}
 
 // Shrinks and then grows, which removes the specks and spurs that the brush doesn't fit in.
-pub fn open(mask: Mask, brush: Brush) -> Mask { brushes.apply(:open, mask, brush) }
+pub fn open(mask: Mask, brush: Brush) -> Mask {
+  claim result == stamped(:open, mask, brush.points())
+
+  brushes.apply(:open, mask, brush)
+}
 
 // Grows and then shrinks, which fills cracks and holes that are smaller than the brush.
-pub fn close(mask: Mask, brush: Brush) -> Mask { brushes.apply(:close, mask, brush) }
+pub fn close(mask: Mask, brush: Brush) -> Mask {
+  claim result == stamped(:close, mask, brush.points())
+
+  brushes.apply(:close, mask, brush)
+}
 
 // Returns what shrinking would remove.
 pub fn inner_outline(mask: Mask, brush: Brush) -> Mask {
+  claim result == stamped(:inner_outline, mask, brush.points())
+
   brushes.apply(:inner_outline, mask, brush)
 }
 
 // Returns what growing would add.
 pub fn outer_outline(mask: Mask, brush: Brush) -> Mask {
+  claim result == stamped(:outer_outline, mask, brush.points())
+
   brushes.apply(:outer_outline, mask, brush)
 }
 
 // Returns a band on both sides of the selection's edge: the grown mask without the shrunk one.
-pub fn outline(mask: Mask, brush: Brush) -> Mask { brushes.apply(:outline, mask, brush) }
+pub fn outline(mask: Mask, brush: Brush) -> Mask {
+  claim result == stamped(:outline, mask, brush.points())
+
+  brushes.apply(:outline, mask, brush)
+}

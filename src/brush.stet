@@ -7,9 +7,10 @@ import ./plan { Plan }
 import ./planner
 import ./recipe { Operation }
 import ./rect { Rect, origin }
-import ./shape { Point, Run, Shape }
+import ./shape { Point, Run, Shape, in_points }
 import ./small
 import ./spot { Spot }
+import ./stamping { can_land, only_points_that_land_count, stamped }
 
 // Within this distance of the origin, the number of points in a brush always fits in an Int.
 const max_reach = 1 << 30
@@ -31,6 +32,13 @@ pub type Brush { shape: Shape, reach: Rect, bulky: BulkyPlan?, pub readonly plan
   }
 
 pub Brush is Equal
+
+internal spec fn Brush.has(self, p: Spot) -> Bool { @shape.has(p) }
+
+// The list has just the brush's points, in any order.
+spec fn Brush.is_listed_by(self, points: [Point]) -> Bool {
+  every p: Spot { in_points(points, p) == @has(p) }
+}
 
 fn Brush.of_shape(take shape: Shape) -> Brush { Brush.with_plan(planner.refined(shape), shape) }
 
@@ -107,15 +115,39 @@ fn centered_rows(radius: Length, half_width: fn(Int) -> Int) -> Brush {
 }
 
 // Returns the points in reading order.
-pub fn Brush.points(self) -> List<Point> { @shape.points() }
+pub fn Brush.points(self) -> List<Point> {
+  claim @is_listed_by(result)
+
+  @shape.points()
+}
 
 pub fn apply(operation: Operation, mask: Mask, brush: Brush) -> Mask {
+  claim every points: [Point] {
+    if brush.is_listed_by(points) { result == stamped(operation, mask, points) }
+  }
+
   if mask.pixels.is_empty() { return mask }
-  if trimmed_for(brush, mask) is some(trimmed) { return trimmed.apply_whole(operation, mask) }
+  if trimmed_for(brush, mask) is some(trimmed) {
+    done = trimmed.apply_whole(operation, mask)
+    prove every points: [Point] {
+      if brush.is_listed_by(points) { done == stamped(operation, mask, points) }
+    } by {
+      prove trimmed.is_listed_by(points.filter(point => can_land(mask, point.x, point.y)))
+      only_points_that_land_count(operation, mask, points)
+    }
+
+    return done
+  }
+
   brush.apply_whole(operation, mask)
 }
 
 fn Brush.apply_whole(self, operation: Operation, mask: Mask) -> Mask {
+  proved require mask.pixels.size > 0
+  claim every points: [Point] {
+    if @is_listed_by(points) { result == stamped(operation, mask, points) }
+  }
+
   if small.suits(mask, @reach) { return small.apply(operation, @plan, @reach, mask) }
   if @bulky is some(plan) { return bulky_plans.apply(operation, plan, mask) }
   engine.apply(operation, @plan, mask)
@@ -124,6 +156,12 @@ fn Brush.apply_whole(self, operation: Operation, mask: Mask) -> Mask {
 // A point that's a whole mask away from the origin never lands on the mask. A brush that has such
 // points is planned again without them, so that the mask's size limits its layers' time and memory.
 pub fn trimmed_for(brush: Brush, mask: Mask) -> Brush? {
+  claim if result is some(trimmed) {
+    every p: Spot {
+      trimmed.has(p) == (brush.has(p) and can_land(mask, p.x, p.y))
+    }
+  }
+
   landing = Rect {
     left: 1 - mask.width,
     top: 1 - mask.height,

@@ -159,3 +159,37 @@ pub proof fn extremes_are_reached(mask: Mask, brush: [Point], x: Int, y: Int) {
 
   if brush.size > 0 { extremes_are_reached(mask, brush[..brush.size - 1], x, y) }
 }
+
+// From some pixel of the mask, a point this far from the origin lands on another.
+pub spec fn can_land(mask: Mask, x: Int, y: Int) -> Bool {
+  -mask.width < x < mask.width and -mask.height < y < mask.height
+}
+
+pub proof fn only_points_that_land_count(operation: Operation, mask: Mask, brush: [Point]) {
+  spec near = brush.filter(point => can_land(mask, point.x, point.y))
+  claim stamped(operation, mask, brush) == stamped(operation, mask, near)
+
+  trimming_keeps_halves(mask, brush, near)
+  trimming_keeps_halves(grown_by(mask, brush), brush, near)
+  trimming_keeps_halves(shrunk_by(mask, brush), brush, near)
+}
+
+proof fn trimming_keeps_halves(mask: Mask, brush: [Point], near: [Point]) {
+  require every point in near { brush.has(point) }
+  require every point in brush { near.has(point) or not can_land(mask, point.x, point.y) }
+  claim grown_by(mask, brush) == grown_by(mask, near),
+    shrunk_by(mask, brush) == shrunk_by(mask, near)
+
+  prove every y in 0..mask.height {
+    every x in 0..mask.width {
+      highest_stamp(mask, brush, x, y) == highest_stamp(mask, near, x, y)
+        and lowest_under(mask, brush, x, y) == lowest_under(mask, near, x, y)
+    }
+  } by {
+    extremes_are_reached(mask, brush, x, y)
+    extremes_are_reached(mask, near, x, y)
+  }
+
+  same_levels_are_equal(grown_by(mask, brush), grown_by(mask, near))
+  same_levels_are_equal(shrunk_by(mask, brush), shrunk_by(mask, near))
+}
