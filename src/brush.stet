@@ -7,10 +7,10 @@ import ./plan { Plan }
 import ./planner
 import ./recipe { Operation }
 import ./rect { Rect, origin }
-import ./shape { Point, Run, Shape, in_points }
+import ./shape { Point, Run, Shape, in_points, in_runs }
 import ./small
-import ./spot { Spot }
-import ./stamping { can_land, only_points_that_land_count, stamped }
+import ./spot { Spot, spot }
+import ./stamping { can_land, is_inside, only_points_that_land_count, rows_fill, stamped }
 
 // Within this distance of the origin, the number of points in a brush always fits in an Int.
 const max_reach = 1 << 30
@@ -40,7 +40,11 @@ spec fn Brush.is_listed_by(self, points: [Point]) -> Bool {
   every p: Spot { in_points(points, p) == @has(p) }
 }
 
-fn Brush.of_shape(take shape: Shape) -> Brush { Brush.with_plan(planner.refined(shape), shape) }
+fn Brush.of_shape(take shape: Shape) -> Brush {
+  claim result.shape == old shape
+
+  Brush.with_plan(planner.refined(shape), shape)
+}
 
 fn Brush.with_plan(take plan: Plan, take shape: Shape) -> Brush {
   proved require plan.is_of(shape)
@@ -53,13 +57,31 @@ fn Brush.with_plan(take plan: Plan, take shape: Shape) -> Brush {
 
 // Takes (x, y) pairs in any order, and ignores repeats.
 pub fn Brush.of_points(points: [(Offset, Offset)]) -> Brush {
+  claim every p: Spot {
+    result.has(p) == any given in points { p == spot(given.0, given.1) }
+  }
+
   Brush.of_shape(Shape.of_points(points.map(((x, y)) => Point { x, y })))
+}
+
+spec fn is_drawn(mask: Mask, p: Spot) -> Bool {
+  is_inside(mask, p.x, p.y) and stamping.level(mask, p.x, p.y) > 0
 }
 
 // Takes every pixel that's at least partly selected. The origin may be outside the mask.
 pub fn Brush.of_mask(mask: Mask, origin_x: Offset, origin_y: Offset) -> Brush {
+  claim every p: Spot { result.has(p) == is_drawn(mask, p.plus(origin_x, origin_y)) }
+
   var points = List<Point>()
+  proof rows_fill(mask.width, mask.height)
   for i, level in mask.pixels {
+    invariant every p: Spot {
+      pixel = p.plus(origin_x, origin_y)
+      in_points(points, p) == (is_drawn(mask, pixel) and pixel.y * mask.width + pixel.x < i)
+    }
+
+    prove is_inside(mask, i % mask.width, i / mask.width),
+      i / mask.width * mask.width + i % mask.width == i
     if level == unselected { continue }
     points.push(Point { x: i % mask.width - origin_x, y: i / mask.width - origin_y })
   }
@@ -69,20 +91,34 @@ pub fn Brush.of_mask(mask: Mask, origin_x: Offset, origin_y: Offset) -> Brush {
 
 // The origin is in the middle. An even side has its extra point to the left or above.
 pub fn Brush.rectangle(width: Length, height: Length) -> Brush {
+  claim every p: Spot {
+    result.has(p) == (0 <= p.x + width / 2 < width and 0 <= p.y + height / 2 < height)
+  }
+
   if width == 0 { return Brush.of_points([]) }
 
   left = -(width / 2)
   runs = List.filled_by(height, row => Run { y: row - height / 2, left, right: left + width })
+  prove every p: Spot {
+    if 0 <= p.y + height / 2 < height { runs[p.y + height / 2].y == p.y }
+  }
+
   Brush.of_shape(Shape.new(runs))
 }
 
 // Has the points where x² + y² <= radius².
 pub fn Brush.disc(radius: Length) -> Brush {
+  claim every p: Spot { result.has(p) == (p.x * p.x + p.y * p.y <= radius * radius) }
+
   centered_rows(radius, y => (radius * radius - y * y).isqrt())
 }
 
 // Has the points where |x| + |y| <= radius.
-pub fn Brush.diamond(radius: Length) -> Brush { centered_rows(radius, y => radius - y.abs()) }
+pub fn Brush.diamond(radius: Length) -> Brush {
+  claim every p: Spot { result.has(p) == (max(p.x, -p.x) + max(p.y, -p.y) <= radius) }
+
+  centered_rows(radius, y => radius - y.abs())
+}
 
 // A nearly regular octagon, whose flat sides are `radius` from the origin.
 pub fn Brush.octagon(radius: Length) -> Brush {
@@ -105,8 +141,16 @@ pub fn Brush.line(from: (Offset, Offset), to: (Offset, Offset)) -> Brush {
 }
 
 fn centered_rows(radius: Length, half_width: fn(Int) -> Int) -> Brush {
+  claim every p: Spot {
+    result.has(p) == (-radius <= p.y <= radius and -half_width(p.y) <= p.x <= half_width(p.y))
+  }
+
   var runs = List<Run>()
-  for y in -radius..=radius {
+  for y in -radius..radius + 1 {
+    invariant every p: Spot {
+      in_runs(runs, p) == (-radius <= p.y < y and -half_width(p.y) <= p.x <= half_width(p.y))
+    }
+
     half = half_width(y)
     runs.push(Run { y, left: -half, right: half + 1 })
   }

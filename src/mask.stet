@@ -26,6 +26,9 @@ pub MaskError is Shown {
 
 pub fn Mask.new(width: Size, height: Size, take pixels: List<u8>) -> Mask fails MaskError {
   claim fails == (pixels.size != width * height)
+  claim if succeeds {
+    result.width == width and result.height == height and result.pixels == old pixels
+  }
 
   if width.checked_mul(height) != pixels.size { fail :wrong_pixel_count }
   Mask { width, height, pixels }
