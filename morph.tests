@@ -1,5 +1,6 @@
 import ./src/engine
 import ./src/plain { speckled }
+import ./src/recipe { Operation }
 import ./src/stamping { is_grown, is_shrunk }
 
 type Side = Int where 0 <= it <= 12
@@ -41,6 +42,19 @@ test "the results meet the definitions that the laws are proved of" (
 ) {
   (grown, shrunk) = grow_and_shrink(width, height, seed, points)
   expect grown.width == width and shrunk.height == height
+}
+
+// The proofs can't see a slip in the definition that the code shares, so it's tested too.
+test "the definition of each operation agrees with the plain version" (
+  operation: Operation,
+  width: Side,
+  height: Side,
+  seed: Int,
+  points: List<(Near, Near)>,
+) {
+  (mask, brush) = (speckled(width, height, seed), points.map(((x, y)) => Point { x, y }))
+  expected = plain.apply(operation, mask, brush)
+  claim stamped(operation, mask, brush) == expected
 }
 
 test "rows that end around the edge of a vector block" {
@@ -145,6 +159,29 @@ test "points as far out as they can be" {
   expect_stamping(Mask.new(3, 2, [1, 2, 3, 4, 5, 6]), brush)
   expect grow(drawn("#.. ..."), Brush.rectangle(far, 1)) == drawn("### ...")
   expect grow(drawn("##"), Brush.of_mask(drawn("## ##"), -far, -far)) == drawn("..")
+}
+
+// The proofs only cover calls that return, so these are about not panicking.
+test "thin masks and awkward brushes go through every operation" {
+  far = 1 << 30
+  (width, height) = each((1, 1), (1, 33_000), (33_000, 1), (17, 2000), (2000, 17), (183, 181))
+  brush = each(
+    Brush.of_points([]),
+    Brush.of_points([(far, -far)]),
+    Brush.of_points([(width - 1, height - 1)]),
+    Brush.of_points([(1 - width, 1 - height), (0, 0), (width - 1, 0)]),
+    Brush.rectangle(far, 1),
+    Brush.rectangle(1, 5000),
+    Brush.line((0, 0), (3000, -2000)),
+    Brush.disc(130),
+  )
+
+  mask = plain.hard_above(height / 2, width, height, width)
+  (grown, shrunk) = (grow(mask, brush), shrink(mask, brush))
+  expect open(mask, brush) == grow(shrunk, brush) and close(mask, brush) == shrink(grown, brush)
+  expect inner_outline(mask, brush) == plain.subtract(mask, shrunk)
+  expect outer_outline(mask, brush) == plain.subtract(grown, mask)
+  expect outline(mask, brush) == plain.subtract(grown, shrunk)
 }
 
 test "a mask with no pixels keeps its size" {

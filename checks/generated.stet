@@ -18,17 +18,30 @@ fn check_operations(case: Case) {
   Case { label, mask, brush } = case
   points = brush.points()
   (grown, shrunk) = (grow(mask, points), shrink(mask, points))
+  (opened, closed) = (morph.open(mask, brush), morph.close(mask, brush))
   for (name, found, expected) in [
     ("grow", morph.grow(mask, brush), grown),
     ("shrink", morph.shrink(mask, brush), shrunk),
-    ("open", morph.open(mask, brush), grow(shrunk, points)),
-    ("close", morph.close(mask, brush), shrink(grown, points)),
+    ("open", opened, grow(shrunk, points)),
+    ("close", closed, shrink(grown, points)),
     ("inner_outline", morph.inner_outline(mask, brush), subtract(mask, shrunk)),
     ("outer_outline", morph.outer_outline(mask, brush), subtract(grown, mask)),
     ("outline", morph.outline(mask, brush), subtract(grown, shrunk)),
   ] {
     if found != expected { panic("{name} differs from stamping, with {label}") }
   }
+
+  if not (is_within(opened, mask) and is_within(mask, closed)) {
+    panic("opening added a pixel or closing removed one, with {label}")
+  }
+
+  if morph.open(opened, brush) != opened or morph.close(closed, brush) != closed {
+    panic("opening or closing did more the second time, with {label}")
+  }
+}
+
+fn is_within(part: Mask, whole: Mask) -> Bool {
+  every i in 0..part.pixels.size { part.pixels[i] <= whole.pixels[i] }
 }
 
 // Stamps the whole mask at each of the brush's points.

@@ -43,7 +43,7 @@ pub fn apply(operation: Operation, mask: Mask, brush: [Point]) -> Mask {
   }
 }
 
-fn subtract(mask: Mask, other: Mask) -> Mask {
+pub fn subtract(mask: Mask, other: Mask) -> Mask {
   pixels = List.filled_by(mask.pixels.size, i => mask.pixels[i].saturating_sub(other.pixels[i]))
   Mask.new(mask.width, mask.height, pixels)
 }
