@@ -73,15 +73,12 @@ pub fn Brush.of_mask(mask: Mask, origin_x: Offset, origin_y: Offset) -> Brush {
   claim every p: Spot { result.has(p) == is_drawn(mask, p.plus(origin_x, origin_y)) }
 
   var points = List<Point>()
-  proof rows_fill(mask.width, mask.height)
   for i, level in mask.pixels {
     invariant every p: Spot {
       pixel = p.plus(origin_x, origin_y)
       in_points(points, p) == (is_drawn(mask, pixel) and pixel.y * mask.width + pixel.x < i)
     }
 
-    prove is_inside(mask, i % mask.width, i / mask.width),
-      i / mask.width * mask.width + i % mask.width == i
     if level == unselected { continue }
     points.push(Point { x: i % mask.width - origin_x, y: i / mask.width - origin_y })
   }
@@ -176,7 +173,6 @@ pub fn apply(operation: Operation, mask: Mask, brush: Brush) -> Mask {
     prove every points: [Point] {
       if brush.is_listed_by(points) { done == stamped(operation, mask, points) }
     } by {
-      prove trimmed.is_listed_by(points.filter(point => can_land(mask, point.x, point.y)))
       only_points_that_land_count(operation, mask, points)
     }
 

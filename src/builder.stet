@@ -68,13 +68,7 @@ pub fn Builder.store(edit self, take stamp: List<Tap>) -> Size {
     layer_has(@passes, result, p) == (old self).has(old stamp, p)
   }
 
-  spec before = @passes
   @passes.push(Pass { taps: stamp })
-  prove every layer in 0..before.size + 1 {
-    every p: Spot { layer_has(@passes, layer, p) == layer_has(before, layer, p) }
-  } by {
-    earlier_layer(before, @passes, layer, p)
-  }
 
   @passes.size
 }
@@ -99,10 +93,6 @@ pub fn Builder.repeat(edit self, take stamp: List<Tap>, step: Point, count: Int)
     starts = tile_starts(length, covered)
     if stamp.size * starts.size > stamp.size + pass_cost + starts.size {
       stamp = stamp_of(@store(stamp))
-    }
-
-    prove every p: Spot {
-      @has(stamp, p) == (old self).line_has(old stamp, step, covered, p)
     }
 
     spec short = stamp
@@ -222,8 +212,6 @@ proof fn joined_layer(first: [Pass], second: [Pass], joined: [Pass], layer: Int,
       joined_layer(first, second, joined, tap.layer, p.minus(tap.x, tap.y))
     }
 
-    prove layer_has(joined, first.size + layer, p)
-      == any tap in taps { is_in_sum(first, second, tap.layer, p.minus(tap.x, tap.y)) }
     prove every tap in taps {
       every q: Spot {
         if layer_has(second, tap.layer, q) { layer_has(second, layer, q.plus(tap.x, tap.y)) }
@@ -251,13 +239,6 @@ proof fn lines_join(
     every i in 0..tile {
       p.minus(start * step.x, start * step.y).minus(i * step.x, i * step.y)
         == p.minus((start + i) * step.x, (start + i) * step.y)
-    }
-  }
-
-  prove every start in starts {
-    every at in start..start + tile {
-      p.minus(start * step.x, start * step.y).minus((at - start) * step.x, (at - start) * step.y)
-        == p.minus(at * step.x, at * step.y)
     }
   }
 }

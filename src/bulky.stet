@@ -68,8 +68,6 @@ pub fn BulkyPlan.of(shape: Shape, max_pieces: Int) -> BulkyPlan? {
     prove blocks_away(turned, p.opposite()) == blocks_away(pixel, p).opposite()
     prove split.has(pixel, p) == shape.has(p),
       split.has(turned, p.opposite()) == shape.has(p.opposite())
-    prove in_squares(split.points, 1, p) == in_points(split.points, p)
-    prove in_squares(split.points, 1, p.opposite()) == in_points(split.points, p.opposite())
   }
 
   BulkyPlan { growing, shrinking }
@@ -227,8 +225,6 @@ fn prepare(parts: Parts, half: Half, mask: Grid) -> Prepared {
       is_floor(byte_at(floors, block_of(p).y * width + block_of(p).x), view, parts.inside, p)
     }
   } by {
-    prove peaks.bounds().has(block_of(p)),
-      peaks.bounds().index(block_of(p)) == block_of(p).y * width + block_of(p).x
     peaks_give_a_floor(
       view,
       peaks,
@@ -259,15 +255,10 @@ fn all_peaks(mask: Grid, flip: u8, width: Size, height: Size) -> List<u8> {
     }
 
     y = start / width
-    prove y * width == start, y < height, row.size == width
     rows = mask.pixels.chunk_up_to(y, block_side * mask.width)
     proof rows_of_a_block(view, y, rows)
     find_peaks(rows, mask.width, flip, edit row)
-    proof {
-      rows_are_in_order(area, y)
-      rows_are_in_order(area, y + 1)
-    }
-
+    proof rows_are_in_order(area, y)
     prove every block: Spot {
       if area.has(block) and start <= area.index(block) < start + width {
         byte_at(row, area.index(block) - start) == peak_of(view, block)
@@ -360,16 +351,12 @@ simd fn write_blocks(
   all_floors = prepared.floors.chunk(y, width.ceil_div(block_side))
   var raises = List<Raise>(), levels = List.filled(block_side * stretch_width, u8(0))
   for x in 0..all_floors.size by lanes {
-    invariant levels.size == block_side * stretch_width
-    invariant prepared.has_written(rim, blend, y, old out, out, 0, x * block_side, x * block_side)
-
     // Nothing can raise the blocks that are past the border, so they need no patches.
     var floors = [u8(255); lanes]
     count = min(lanes, all_floors.size - x)
     floors[..count].copy_from(all_floors[x..x + count])
     find_raises(rim, prepared, floors, Point { x, y }, edit raises)
     for tile in 0..lanes / tile_blocks {
-      invariant levels.size == block_side * stretch_width
       invariant are_raised(levels, floors, rim, prepared.view, spot(x, y), tile)
 
       make_tile(rim, prepared, floors, raises, Point { x, y }, tile, edit levels)
@@ -397,11 +384,7 @@ simd fn write_blocks(
         value = levels[row * stretch_width + (column - left)]
         prove prepared.floor_at(p) == floors[(column - left) / block_side]
         prove is_raised(value, prepared.floor_at(p), rim, prepared.view, p)
-        prove byte_at(out, row * width + column)
-          == blend.of(byte_at(before, row * width + column), flipped(value, prepared.half.flip))
       }
-
-      proof row_is_written(prepared, rim, blend, y, old out, before, out, row, left, right)
     }
   }
 }
@@ -420,8 +403,6 @@ inline fn find_raises(
   if bitmask_x64(k => floors[k] < 255) == 0 { return }
 
   for kind, pieces in rim {
-    invariant are_found(raises, rim, prepared.view, floors, first, kind)
-
     for i, group in pieces.groups {
       invariant are_found(raises, rim, prepared.view, floors, first, kind)
       invariant every j in 0..i { is_found(raises, rim, prepared.view, floors, first, kind, j) }
@@ -429,8 +410,6 @@ inline fn find_raises(
       (x, y) = (first.x + group.block.x, first.y + group.block.y)
       ceilings = prepared.patches[kind].ceilings_at(x, y, lanes) else continue
       blocks = bitmask_x64(k => ceilings[k] > floors[k])
-      prove every k in 0..lanes { has_bit(blocks, k) or ceilings[k] <= floors[k] }
-      proof zero_has_no_bits()
       if blocks != 0 { raises.push(Raise { kind, group: i, blocks }) }
     }
   }
@@ -538,18 +517,7 @@ inline fn stamp_pieces(found: [u8], offsets: [Size], edit best: [[u8; lanes]; bl
     }
   }
 
-  for done, offset in offsets {
-    invariant done == 0 or found.size > 0
-    invariant every row in 0..block_side {
-      every k in 0..lanes {
-        best[row][k] == max(
-          (old best)[row][k],
-          Pick.highest_level.over(found, offsets[..done], row * patch_stride + k),
-        )
-      }
-    }
-
-    prove offsets[..done + 1][..done] == offsets[..done]
+  for offset in offsets {
     rows = found[offset..offset + (block_side - 1) * patch_stride + lanes]
     spec before = best
     for row in 0..block_side {

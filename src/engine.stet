@@ -125,19 +125,8 @@ fn run_in_parts(
     prove part.size / width >= 1,
       part.size / width * width == part.size,
       start / width * width == start
-    proof {
-      rows_are_in_order(window, band.top)
-      rows_are_in_order(window, band.bottom)
-    }
 
     run_band(recipe, mask, band, columns, edit part)
-    prove every p: Spot {
-      if window.has(p) and start <= window.index(p) < start + part.size {
-        byte_at(part, window.index(p) - start) == recipe.result_at(mask, p)
-      }
-    } by {
-      prove band.has(p), band.index(p) == window.index(p) - start
-    }
   })
 }
 

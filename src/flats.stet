@@ -74,13 +74,11 @@ pub inline fn Tracker.survey(edit self, layer: Layer, row: [u8]) {
   claim @has_recorded(old self, layer, row)
 
   var flats = Flats { empty: ~first_bits(row.size / lanes) }
-  proof bitwise(first_bits(row.size / lanes), 0)
   for vector in 0..row.size / lanes {
     invariant flats.describes(row)
 
     var levels = [u8(0); lanes]
     for k in 0..lanes { levels[k] = row[vector * lanes + k] }
-    prove every x in vector * lanes..vector * lanes + lanes { row[x] == levels[x - vector * lanes] }
     flats.note(vector, levels)
   }
 
@@ -114,13 +112,10 @@ pub inline fn Tracker.combine_rows(
       bitwise(flats.full, tap.full)
     }
 
-    prove starts[..i + 1][..i] == starts[..i]
     prove every x in 0..out.size { tap.allows(x / lanes, byte_at(from, starts[i] + x)) }
     flats = Flats { empty: flats.empty & tap.empty, full: flats.full | tap.full }
   }
 
-  prove starts[..starts.size] == starts
-  proof masks_of_a_row(flats, all)
   flats = Flats { empty: flats.empty | ~all, full: flats.full & all }
   var uneven = ~(flats.empty | flats.full)
   prove flats.describes(highest)
@@ -133,7 +128,6 @@ pub inline fn Tracker.combine_rows(
   // The row that was here in the ring is often flat in the same places.
   before = @rows[@places.now[layer.own_cursor]].seen_from(@straddles[layer.own_cursor])
   prove every x in 0..out.size { before.allows(x / lanes, out[x]) }
-  proof masks_to_fill(flats, before, all)
   fill_vectors(flats.empty & ~before.empty & all, 0, edit out)
   fill_vectors(flats.full & ~before.full, 255, edit out)
   while uneven != 0 {
@@ -144,7 +138,6 @@ pub inline fn Tracker.combine_rows(
   }
 
   proof zero_has_no_bits()
-  prove out == highest
 
   @record(layer, flats)
 }
@@ -189,23 +182,13 @@ inline fn combine_batch(
 
     prove starts[..done + 1][..done] == starts[..done]
     row = from[start..start + end]
-    spec before = best
     raise_vector(edit best[0], row, a)
     raise_vector(edit best[1], row, b)
     raise_vector(edit best[2], row, c)
     raise_vector(edit best[3], row, d)
-    prove every i in 0..batch {
-      every k in 0..lanes {
-        best[i][k] == max(before[i][k], byte_at(from, start + vectors[i] * lanes + k))
-      }
-    } by {
-      cases i
-    }
   }
 
-  prove starts[..starts.size] == starts
   for i in 0..batch {
-    invariant flats.describes(highest)
     invariant every x in 0..out.size {
       out[x] == if any j in 0..i { vectors[j] == x / lanes } { highest[x] } else { (old out)[x] }
     }
@@ -225,7 +208,6 @@ inline fn fill_vectors(take vectors: u64, level: u8, edit out: [u8]) {
     out[x] == if has_bit(old vectors, x / lanes) { level } else { (old out)[x] }
   }
 
-  proof zero_has_no_bits()
   while vectors != 0 {
     invariant every v in 0..64 {
       if has_bit(vectors, v) { has_bit(old vectors, v) }
@@ -253,7 +235,6 @@ inline fn Tracker.record(edit self, layer: Layer, flats: Flats) {
   }
 
   first = @straddles[layer.own_cursor].first
-  proof shifting_up(flats, first)
   @rows[@places.now[layer.own_cursor]] = Flats {
     empty: ~(~flats.empty <<% first),
     full: flats.full <<% first,

@@ -51,10 +51,13 @@ pub proof fn gathering_is_stamping(value: Int, mask: Mask, half: Half, brush: [P
   claim flipped(value, half.flip) == level(half_done(half, mask, brush), p.x, p.y)
 
   extremes_are_reached(mask, brush, p.x, p.y)
+
+  // The definition goes by the list's items, and `is_gathered` by the places that they're at.
   prove every point in brush {
     in_points(brush, spot(point.x, point.y))
       and found(grid_in(mask), half, p, spot(point.x, point.y)) <= value
   }
 
+  // With the halves taken one at a time, the search is short.
   cases half
 }

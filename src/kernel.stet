@@ -13,7 +13,7 @@ inline fn Pick.of(self, a: u8, b: u8) -> u8 {
   if self is :highest_level { max(a, b) } else { a | b }
 }
 
-// This only has a meaning inside the slice.
+// Claims read bytes with this, so that they needn't prove each index. Outside the slice it's 0.
 pub spec fn byte_at(bytes: [u8], at: Int) -> u8 {
   if 0 <= at < bytes.size { bytes[at] } else { 0 }
 }
@@ -45,8 +45,6 @@ pub proof fn each_bit_is_highest(from: [u8], starts: [Size], x: Int, bit: Int) {
       byte_at(from, start + x),
       bit,
     )
-  } else {
-    bitwise(0, 0, bit)
   }
 }
 
@@ -92,13 +90,6 @@ inline fn combine_block<vectors>(from: [u8], starts: [Size], at: Size, edit out:
 
   var best = [[u8(0); lanes]; vectors]
   for done, start in starts {
-    invariant every w in 0..vectors {
-      every j in 0..lanes {
-        best[w][j] == pick.over(from, starts[..done], at + w * lanes + j)
-      }
-    }
-
-    prove starts[..done + 1][..done] == starts[..done]
     block = from[start + at..start + at + vectors * lanes]
     for v in 0..vectors {
       invariant every w in 0..vectors {
@@ -108,9 +99,7 @@ inline fn combine_block<vectors>(from: [u8], starts: [Size], at: Size, edit out:
         }
       }
 
-      spec before = best
       for k in 0..lanes { best[v][k] = pick.of(best[v][k], block[v * lanes + k]) }
-      prove every w in 0..vectors { w == v or best[w] == before[w] }
       prove every j in 0..lanes {
         best[v][j] == pick.over(from, starts[..done + 1], at + v * lanes + j)
       }
@@ -119,12 +108,11 @@ inline fn combine_block<vectors>(from: [u8], starts: [Size], at: Size, edit out:
 
   edit to = out[at..at + vectors * lanes]
   for v in 0..vectors {
-    invariant every x in 0..v * lanes { to[x] == pick.over(from, starts, at + x) }
-
     for k in 0..lanes { to[v * lanes + k] = best[v][k] }
   }
 }
 
+// Raises each of `best` to the level that's in the row, from `at` on.
 pub inline fn raise_vector(edit best: [u8; lanes], row: [u8], at: Int) {
   claim every k in 0..lanes { best[k] == max((old best)[k], byte_at(row, at + k)) }
 
@@ -136,11 +124,7 @@ pub inline fn zip_rows(a: [u8], b: [u8], edit out: [u8], f: fn(u8, u8) -> u8) {
   claim every x in 0..out.size { out[x] == f(a[x], b[x]) }
 
   if out.size >= lanes {
-    each_vector(out.size, at => {
-      invariant every x in 0..at { out[x] == f(a[x], b[x]) }
-
-      zip_vector<lanes>(a, b, at, edit out, f)
-    })
+    each_vector(out.size, at => zip_vector<lanes>(a, b, at, edit out, f))
   } else if out.size >= 32 {
     zip_vector<32>(a, b, 0, edit out, f)
     zip_vector<32>(a, b, out.size - 32, edit out, f)

@@ -99,7 +99,6 @@ pub proof fn opening_keeps_just_the_copies(
   claim (level(opened, x, y) == 255)
     == any point in brush { has_copy(mask, brush, x - point.x, y - point.y) }
 
-  extremes_are_reached(shrunk, brush, x, y)
   prove every point in brush {
     has_copy(mask, brush, x - point.x, y - point.y)
       == (is_inside(mask, x - point.x, y - point.y)

@@ -64,10 +64,8 @@ pub fn Layout.new(recipe: Recipe, source: Rect, window: Rect) -> Layout {
 
   var layers = supported_layers(recipe, source)
   schedule(recipe, window, edit layers)
-  spec scheduled = layers
   var rings = List<Ring>(), cursors = List<Cursor>(), size: Size = 0
   for i, edit layer in layers {
-    invariant every j, each in layers { each.is_like(scheduled[j]) }
     invariant rings.size == i, are_apart(rings), are_in_rings(cursors, rings)
     invariant every ring in rings { ring.end() <= size }
     invariant every j in 0..i {
@@ -89,7 +87,6 @@ pub fn Layout.new(recipe: Recipe, source: Rect, window: Rect) -> Layout {
           cursors[earlier.size + j].reads(layer, recipe.steps[i].taps[j], rings)
         }
 
-        prove tap.layer < i, scheduled[tap.layer].serves(scheduled[i], tap)
         at = layer.made.left + tap.x - rings[tap.layer].left
         cursors.push(Cursor { layer: tap.layer, at, lead: layer.lead + tap.y })
       }
@@ -111,12 +108,7 @@ fn supported_layers(recipe: Recipe, source: Rect) -> List<Layer> {
   }
 
   var layers = List<Layer>()
-  for i, step in recipe.steps {
-    invariant layers.size == i, are_supported(layers, recipe, source)
-    invariant every layer in layers {
-      layer.wanted == nowhere and layer.made == nowhere and layer.lead == 0 and layer.trail == 0
-    }
-
+  for step in recipe.steps {
     var support = if step.action is :highest { nowhere } else { source }
     if step.action is :highest {
       for k, tap in step.taps {
@@ -148,17 +140,9 @@ fn schedule(recipe: Recipe, window: Rect, edit layers: [Layer]) {
   layers[layers.size - 1].wanted = window
   layers[layers.size - 1].made = window
   for i, step in reverse recipe.steps {
-    invariant are_scheduled(layers, recipe, window, i)
-    invariant every j, layer in layers {
-      layer.action == (old layers)[j].action and layer.support == (old layers)[j].support
-    }
-
     reader = layers[i]
     for k, tap in step.taps {
       invariant are_scheduled(layers, recipe, window, i + 1), layers[i] == reader
-      invariant every j, layer in layers {
-        layer.action == (old layers)[j].action and layer.support == (old layers)[j].support
-      }
 
       invariant every j in 0..k { layers[step.taps[j].layer].serves(reader, step.taps[j]) }
 
@@ -224,15 +208,6 @@ pub inline fn Places.advance(edit self) {
   count = @now.size
   (strides, ends, spans) = (@strides[..count], @ends[..count], @spans[..count])
   for i, edit place in @now {
-    invariant every j, cursor in @cursors {
-      @now[j]
-        == if j < i {
-          @rings[cursor.layer].row_start(@turns.count + cursor.lead + 1) + cursor.at
-        } else {
-          (old @now)[j]
-        }
-    }
-
     proof next_row(@rings[@cursors[i].layer], @turns.count + @cursors[i].lead)
     next = place + strides[i]
     place = if next >= ends[i] { next - spans[i] } else { next }

@@ -66,15 +66,7 @@ pub fn Packing.bits_inside(self, left: Int, right: Int, width: Size) -> List<u8>
     }
 
     (from, to) = overlap(left + k * part, inside.size, width)
-    spec before = inside
     for edit bits in inside[from..to] { bits |= u8(1) << k }
-    prove every x, bits in inside {
-      every j in 0..parts {
-        is_set(bits, j) == (is_set(before[x], j) or j == k and from <= x < to)
-      }
-    } by {
-      adding_a_bit(before[x], 255, k, j)
-    }
   }
 
   inside
@@ -112,18 +104,7 @@ pub inline fn Packing.pack(self, row: [u8], left: Int, flip: u8, edit out: [u8])
     start = left + k * part
     (from, to) = overlap(start, out.size, row.size)
     if from < to {
-      spec before = out
       add_part(row[start + from..start + to], flip, u8(1) << k, edit out[from..to], edit softness)
-      prove every x in from..to {
-        every j in 0..parts {
-          if row[start + x] is 0 | 255 {
-            is_set(out[x], j)
-              == (is_set(before[x], j) or j == k and flipped(row[start + x], flip) == 255)
-          }
-        }
-      } by {
-        adding_a_bit(before[x], row[start + x] ^ flip, k, j)
-      }
     }
   }
 
@@ -139,11 +120,6 @@ pub inline fn Packing.pack(self, row: [u8], left: Int, flip: u8, edit out: [u8])
 
 spec fn is_hard(softness: [u8]) -> Bool {
   every each in softness { each <= 1 }
-}
-
-proof fn adding_a_bit(byte: u8, level: u8, k: Int, j: Int) {
-  require 0 <= k < parts, level is 0 | 255
-  claim is_set(byte | (level & u8(1 << k)), j) == (is_set(byte, j) or j == k and level == 255)
 }
 
 // Adding 1 wraps the two hard levels to 0 and 1, so any other leaves a higher bit in `softness`.
@@ -166,7 +142,6 @@ inline fn add_part(pixels: [u8], flip: u8, bit: u8, edit out: [u8], edit softnes
     }
 
     for k in 0..lanes { softness[k] |= soft }
-    prove if is_hard(softness) { softness[0] <= 1 and soft <= 1 }
     return
   }
 
@@ -179,15 +154,7 @@ inline fn add_part(pixels: [u8], flip: u8, bit: u8, edit out: [u8], edit softnes
       is_hard(old softness) and every x in 0..at { pixels[x] is 0 | 255 }
     }
 
-    spec before = softness
     for k in 0..lanes { softness[k] |= pixels[at + k] +% 1 }
-    prove every k in 0..lanes {
-      if softness[k] <= 1 { before[k] <= 1 and pixels[at + k] is 0 | 255 }
-    }
-
-    prove every x in at..at + lanes {
-      if softness[x - at] <= 1 { pixels[x] is 0 | 255 }
-    }
 
     for k in 0..lanes { out[at + k] |= (pixels[at + k] ^ flip) & bit }
   })
@@ -206,8 +173,6 @@ pub inline fn Packing.unpack(self, row: [u8], flip: u8, edit out: [u8]) {
   }
 
   for k in 0..parts {
-    invariant every x in 0..min(k * part, out.size) { @is_unpacked(row, flip, x, out[x]) }
-
     (from, to) = (min(k * part, out.size), min((k + 1) * part, out.size))
     (bits, bit) = (row[..to - from], u8(1) << k)
     zip_rows(bits, bits, edit out[from..to], (byte, _) => if ((byte ^ flip) & bit) != 0 {
@@ -216,9 +181,7 @@ pub inline fn Packing.unpack(self, row: [u8], flip: u8, edit out: [u8]) {
       0
     })
 
-    prove every x in from..to { out[x] == flipped(@level(row[x - @offset(k)], k), flip) } by {
-      testing_a_bit(row[x - from], flip, k)
-    }
+    prove every x in from..to { out[x] == flipped(@level(row[x - @offset(k)], k), flip) }
   }
 }
 
@@ -227,11 +190,6 @@ pub spec fn Packing.is_unpacked(self, row: [u8], flip: u8, x: Int, level: Int) -
   any k in 0..@count() {
     0 <= x - @offset(k) < row.size and level == flipped(@level(row[x - @offset(k)], k), flip)
   }
-}
-
-proof fn testing_a_bit(byte: u8, flip: u8, k: Int) {
-  require 0 <= k < parts, flip is 0 | 255
-  claim (((byte ^ flip) & u8(1 << k)) != 0) == (is_set(byte, k) == (flip == 0))
 }
 
 pub inline fn Packing.highest(self, from: [u8], starts: [Size], edit out: [u8]) {
@@ -251,8 +209,6 @@ pub inline fn Packing.subtract(self, kept: [u8], other: [u8], edit out: [u8]) {
     every k in 0..@count() {
       @level(byte, k) == max(@level(kept[x], k) - (255 - @level(other[x], k)), 0)
     }
-  } by {
-    bitwise(kept[x], other[x], k)
   }
 
   match self {

@@ -172,15 +172,6 @@ simd fn make_patch(mask: Grid, flip: u8, side: Int, left: Int, top: Int) -> List
     prove every x in 0..row.size { levels[to + x] == view.at(spot(inside.left + x, y)) } by {
       prove row[x] == byte_at(mask.pixels, y * mask.width + (inside.left + x))
     }
-
-    prove every c in 0..patch_stride {
-      byte_at(levels, (y - top) * patch_stride + c) == view.at(spot(left + c, y))
-    } by {
-      prove byte_at(before, (y - top) * patch_stride + c) == 0
-      if inside.left <= left + c < inside.right {
-        prove levels[to + (left + c - inside.left)] == view.at(spot(left + c, y))
-      }
-    }
   }
 
   prove every r in 0..area.height() {
@@ -194,7 +185,6 @@ simd fn make_patch(mask: Grid, flip: u8, side: Int, left: Int, top: Int) -> List
   var covered = 1
   while covered < side {
     invariant covered is 1 | 4 | 16, covered <= side
-    invariant has_boxes(levels, view, spot(left, top), area.height(), covered, covered)
 
     size = (area.height() - (4 * covered - 1)) * patch_stride
     spec squares = levels
@@ -215,7 +205,6 @@ inline fn stretch_fourfold(edit levels: [u8], size: Int, step: Int) {
   claim is_stretched(levels, old levels, size, step)
 
   for at in 0..size by lanes {
-    invariant is_stretched(levels, old levels, at, step)
     invariant every later in at..levels.size { levels[later] == (old levels)[later] }
 
     var best = [u8(0); lanes]
@@ -274,13 +263,5 @@ pub inline fn Patches.levels_at(self, x: Int, y: Int) -> [u8] {
   at = row / patch_rows * (@area.width() / patch_columns) + column / patch_columns
   patch = @patches[at]
   proof finding_a_patch(@area, column / patch_columns, row / patch_rows)
-  proof tile_in_patch(
-    patch,
-    @view,
-    @side,
-    patch_corner(@area, at),
-    column % patch_columns,
-    row % patch_rows,
-  )
   patch[(row % patch_rows * patch_stride + column % patch_columns) * block_side..]
 }

@@ -29,8 +29,6 @@ pub fn peeled(shape: Shape, limit: Int) -> Plan? {
 
   var peels = List<Peel>(), taps = 0, best: Plan? = none, core = shape
   while best_peel(core) is some(peel) {
-    invariant if best is some(plan) { plan.is_of(shape) }
-    invariant are_nested(peels)
     invariant if peels.size == 0 {
       core == shape
     } else {
@@ -140,18 +138,8 @@ fn build(peels: [Peel]) -> Plan {
 
   var passes = Builder.new(), stamp = taps_on_mask(peels[peels.size - 1].inner)
   for at, peel in reverse peels {
-    invariant passes.can_read(stamp)
     invariant every p: Spot {
       passes.has(stamp, p) == if at == 0 { peels[0].has(p) } else { peels[at - 1].inner.has(p) }
-    }
-
-    prove every p: Spot { passes.has(stamp, p) == peel.inner.has(p) }
-    prove every p: Spot {
-      passes.line_has(stamp, peel.step, 2, p)
-        == (peel.inner.has(p) or peel.inner.has(p.minus(peel.step.x, peel.step.y)))
-    } by {
-      prove p.minus(0 * peel.step.x, 0 * peel.step.y) == p
-      prove p.minus(1 * peel.step.x, 1 * peel.step.y) == p.minus(peel.step.x, peel.step.y)
     }
 
     stamp = passes.repeat(stamp, peel.step, 2) + taps_on_mask(peel.leftovers)

@@ -49,9 +49,6 @@ pub fn covers(shape: Shape) -> List<Cover> {
 
   var found = List<Cover>()
   for rects in [rows(shape), rectangles(shape)] {
-    invariant every cover in found { cover.is_of(shape) }
-
-    prove are_solid(rects), every p: Spot { in_rects(rects, p) == shape.has(p) }
     by_size = rects.sorted_by(rect => (rect.width() * rect.height(), rect.top))
     prove are_solid(by_size), every p: Spot { in_rects(by_size, p) == shape.has(p) }
     found.push_unique(Cover { rects: by_size })
@@ -144,17 +141,9 @@ pub fn rectangles(shape: Shape) -> List<Rect> {
 
   runs = shape.runs[..]
   var tops = runs.map(run => run.y), bottoms = runs.map(run => run.y)
-  for i, run in runs {
-    invariant all_stretch(runs, -1, tops)
+  for i, run in runs { tops[i] = farthest_row(runs, run, -1, tops) }
 
-    tops[i] = farthest_row(runs, run, -1, tops)
-  }
-
-  for i, run in reverse runs {
-    invariant all_stretch(runs, 1, bottoms)
-
-    bottoms[i] = farthest_row(runs, run, 1, bottoms)
-  }
+  for i, run in reverse runs { bottoms[i] = farthest_row(runs, run, 1, bottoms) }
 
   var found = Set<Rect>()
   for i, run in runs {
@@ -183,11 +172,7 @@ fn farthest_row(runs: [Run], run: Run, direction: Int, known: [Int]) -> Int {
   claim stretches(runs, run, direction, result)
 
   var y = run.y
-  while find_containing(runs, Run { ..run, y: y + direction }) is some(i) {
-    invariant stretches(runs, run, direction, y)
-
-    y = known[i]
-  }
+  while find_containing(runs, Run { ..run, y: y + direction }) is some(i) { y = known[i] }
 
   y
 }

@@ -47,13 +47,8 @@ pub fn candidates(shape: Shape) -> List<Plan> {
     invariant every plan in plans { plan.is_of(shape) }
 
     for cover in covers(swept.core) {
-      invariant every plan in plans { plan.is_of(shape) }
-
       for max_taps in tap_limits {
-        invariant every plan in plans { plan.is_of(shape) }
-
         plan = build(swept.lines, cover, max_taps)
-        prove every p: Spot { plan.has(p) == swept.has(p) }
         plans.push(plan)
       }
     }
@@ -82,9 +77,6 @@ fn around_largest_rect(shape: Shape) -> Plan? {
 
   top = shifted(row, 0, rect.top)
   proof shifting_moves_points(passes, row, 0, rect.top)
-  prove every p: Spot {
-    passes.has(top, p) == (p.y == rect.top and rect.left <= p.x < rect.right)
-  }
 
   prove every p: Spot { passes.line_has(top, down, rect.height(), p) == rect.has(p) } by {
     prove p.minus((p.y - rect.top) * down.x, (p.y - rect.top) * down.y) == spot(p.x, rect.top)
@@ -101,7 +93,6 @@ fn sweeps_of(shape: Shape) -> List<Swept> {
   }
 
   whole = Swept { core: shape }
-  prove every p: Spot { whole.has(p) == shape.has(p) }
   straight = whole.along(across).along(down)
 
   // With the diagonals first, an octagon's core is a point. With them last, it would be a cross.

@@ -203,10 +203,7 @@ fn Recipe.apply(edit self, plan: Plan, source: Size) -> Size {
 
   claim result == source + plan.passes.size
 
-  for i, pass in plan.passes {
-    invariant (old @steps).is_prefix_of(@steps), @steps.size == source + 1 + i
-    invariant @has_passes(source, plan, i), @is_inverted == old @is_inverted
-
+  for pass in plan.passes {
     taps = pass.taps.map(tap => Tap { ..tap, layer: source + tap.layer })
     @steps.push(Step { action: :highest, taps })
   }
@@ -242,14 +239,6 @@ fn Recipe.invert(edit self, layer: Size) -> Size {
   }
 
   inverted = @add(:invert, [layer])
-  prove every grid: Grid {
-    every p: Spot {
-      @level_in(grid, inverted, p)
-        == if is_on(grid, p) { 255 - @level_in(grid, layer, p) } else { 0 }
-    }
-  } by {
-    step_levels(self, grid, inverted, p)
-  }
 
   inverted
 }
@@ -265,14 +254,6 @@ fn Recipe.subtract(edit self, kept: Size, other: Size) -> Size {
   }
 
   rest = @add(:subtract, [kept, other])
-  prove every grid: Grid {
-    every p: Spot {
-      @level_in(grid, rest, p)
-        == max(@level_in(grid, kept, p) - (255 - @level_in(grid, other, p)), 0)
-    }
-  } by {
-    step_levels(self, grid, rest, p)
-  }
 
   rest
 }

@@ -59,10 +59,6 @@ pub fn split(shape: Shape, max_pieces: Int) -> Split? {
       (corners.has(square) or squares.has(square)) and at > 0 and square.y <= rest.runs[at - 1].y
     }
 
-    invariant every p: Spot {
-      if in_runs(rest.runs[..at], p) { in_rim(corners, squares, points, p) }
-    }
-
     while corners.get(next_corner) is some(corner) and corner.y <= run.y {
       invariant every square in near {
         (corners.has(square) or squares.has(square)) and square.y <= run.y
@@ -86,7 +82,6 @@ pub fn split(shape: Shape, max_pieces: Int) -> Split? {
         }
       }
 
-      prove rest.has(spot(x, run.y))
       if near.first_where(square => square.x <= x < square.x + square_side) is some(square) {
         x = square.x + square_side
       } else if square_over(fits, x, run.y) is some(square) {
@@ -99,15 +94,6 @@ pub fn split(shape: Shape, max_pieces: Int) -> Split? {
 
       if corners.size + squares.size + points.size > max_pieces { return none }
     }
-  }
-
-  prove every p: Spot {
-    if in_rim(corners, squares, points, p) { shape.has(p) }
-  }
-
-  prove every p: Spot {
-    in_squares(corners + squares, square_side, p)
-      == (in_squares(corners, square_side, p) or in_squares(squares, square_side, p))
   }
 
   Split { inside, squares: corners + squares, points }

@@ -48,7 +48,6 @@ pub fn Shape.new(take parts: List<Run>) -> Shape {
   parts.sort_by(part => (part.y, part.left))
   var runs = List<Run>()
   for at, part in parts {
-    invariant is_tidy(runs)
     invariant every p: Spot { in_runs(runs, p) == in_runs(parts[..at], p) }
     invariant every run in runs {
       every i in at..parts.size { (run.y, run.left) <= (parts[i].y, parts[i].left) }
@@ -75,8 +74,6 @@ pub fn Shape.points(self) -> List<Point> {
 
   var points = List<Point>()
   for i, run in @runs {
-    invariant every p: Spot { in_points(points, p) == in_runs(@runs[..i], p) }
-
     for x in run.left..run.right {
       invariant every p: Spot {
         in_points(points, p) == (in_runs(@runs[..i], p) or run.has(p) and p.x < x)
@@ -97,7 +94,6 @@ pub fn Shape.followed_by(self, x: Int, y: Int) -> Shape {
 
   var runs = List<Run>(), i = 0, j = 0
   while i < @runs.size and j < @runs.size {
-    invariant is_tidy(runs), 0 <= i <= @runs.size, 0 <= j <= @runs.size
     invariant if i < @runs.size and j < @runs.size {
       every run in runs {
         (run.y, run.right) < (@runs[i].y, @runs[i].left)
@@ -126,13 +122,7 @@ pub fn Shape.bounds(self) -> Rect {
   }
 
   var bounds = nowhere
-  for i, run in @runs {
-    invariant every p: Spot {
-      if in_runs(@runs[..i], p) { bounds.has(p) }
-    }
-
-    bounds = bounds.hull(run.rect())
-  }
+  for run in @runs { bounds = bounds.hull(run.rect()) }
 
   bounds
 }
@@ -162,7 +152,6 @@ pub fn Shape.fitting(self, side: Int) -> Shape {
 
   var fits = Shape.new(@runs.map(run => Run { ..run, right: run.right - (side - 1) })), height = 1
   while height < side {
-    invariant height >= 1
     invariant every corner: Spot {
       every p: Spot {
         if fits.has(corner) and 0 <= p.x - corner.x < side and 0 <= p.y - corner.y < height {
@@ -184,11 +173,6 @@ pub fn Shape.without(self, other: Shape) -> Shape {
 
   var runs = List<Run>(), first = 0
   for i, run in @runs {
-    invariant is_tidy(runs), 0 <= first <= other.runs.size
-    invariant every p: Spot {
-      in_runs(runs, p) == (in_runs(@runs[..i], p) and not other.has(p))
-    }
-
     invariant if i < @runs.size {
       (every done in runs { (done.y, done.right) < (@runs[i].y, @runs[i].left) })
         and every k in 0..first {
@@ -197,9 +181,6 @@ pub fn Shape.without(self, other: Shape) -> Shape {
     }
 
     while other.runs.get(first) is some(cut) and (cut.y, cut.right) <= (run.y, run.left) {
-      invariant 0 <= first <= other.runs.size
-      invariant every k in 0..first { (other.runs[k].y, other.runs[k].right) <= (run.y, run.left) }
-
       first += 1
     }
 

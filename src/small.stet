@@ -93,8 +93,6 @@ fn Sheet.new(plan: Plan, mask: Mask, stride: Size) -> Sheet {
 
   var spans = List.filled(plan.passes.size + 1, Span {})
   for i, pass in reverse plan.passes {
-    invariant have_margins(spans, plan, stride, i)
-
     reader = spans[i + 1]
     for k, tap in pass.taps {
       invariant have_margins(spans, plan, stride, i + 1), spans[i + 1] == reader
@@ -109,12 +107,7 @@ fn Sheet.new(plan: Plan, mask: Mask, stride: Size) -> Sheet {
   // A pass's last vector may read past its source. What it makes of that never reaches the result.
   length = (mask.height - 1) * stride + mask.width
   var end: Size = 0
-  spec margins = spans
   for i, edit span in spans {
-    invariant every j, each in spans {
-      each.before == margins[j].before and each.after == margins[j].after
-    }
-
     invariant are_apart(spans, i, length), i > 0 or end == 0
     invariant every j in 0..i { spans[j].start + spans[j].size <= end }
 
@@ -159,22 +152,16 @@ simd fn Sheet.run_passes(edit self, plan: Plan, half: Half, pixels: [u8]) {
     proof row_on_line(line, y)
   }
 
-  prove every at in 0..@spans[0].size { byte_at(levels, at) == line.level(at - first) } by {
-    if at - first >= @height * stride { past_last_row(line, at - first) }
-  }
+  prove every at in 0..@spans[0].size { byte_at(levels, at) == line.level(at - first) }
 
   prove line.is_in(levels, @spans[0], plan, 0) by { mask_is_layer_0(line, plan) }
   for i, pass in plan.passes {
-    invariant every at in 0..@spans[0].size { byte_at(levels, at) == line.level(at - first) }
-    invariant every layer in 0..i + 1 { line.is_in(levels, @spans[layer], plan, layer) }
-
     span = @spans[i + 1]
     margin = span.origin(half) - span.start
     @starts.clear()
     @starts.reserve(pass.taps.size)
     for k, tap in pass.taps {
       invariant @starts.size == k
-      invariant every j in 0..k { @starts[j] == line.start_of(@spans, span, pass.taps[j]) }
 
       distance = half.direction * (tap.y * stride + tap.x)
       @starts.push(@spans[tap.layer].origin(half) + distance - margin)
@@ -183,7 +170,6 @@ simd fn Sheet.run_passes(edit self, plan: Plan, half: Half, pixels: [u8]) {
     to = span.start
     spec before = levels
     combine_rows(levels[..to], @starts, edit levels[to..to + span.size], :highest_level)
-    prove every at in 0..to { byte_at(levels, at) == byte_at(before, at) }
     proof pass_makes_layer(line, plan, i, @spans, @starts, before, levels)
   }
 }
@@ -202,15 +188,6 @@ simd fn Sheet.write(self, stage: Stage, edit out: [u8]) {
   (width, stride, flip) = (@width, @stride, stage.half.flip)
   levels = @levels[@spans[@spans.size - 1].start..]
   for y in 0..@height {
-    invariant every at in y * width..out.size { out[at] == (old out)[at] }
-    invariant every row in 0..y {
-      every x in 0..width {
-        new = flipped(byte_at(@levels, start + row * stride + x), flip)
-        byte_at(out, row * width + x) == stage.blend.of(byte_at(old out, row * width + x), new)
-      }
-    }
-
-    prove every row in 0..y { row * width + width <= y * width }
     stage.blend.write_row(levels[y * stride..y * stride + width], flip, edit out.chunk(y, width))
   }
 }

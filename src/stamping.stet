@@ -130,7 +130,6 @@ pub proof fn same_levels_are_equal(a: Mask, b: Mask) {
   claim a == b
 
   prove every at in 0..a.pixels.size { a.pixels[at] == b.pixels[at] } by {
-    prove 0 <= at / a.width < a.height and 0 <= at % a.width < a.width
     prove level(a, at % a.width, at / a.width) == level(b, at % a.width, at / a.width)
   }
 }
@@ -189,7 +188,4 @@ proof fn trimming_keeps_halves(mask: Mask, brush: [Point], near: [Point]) {
     extremes_are_reached(mask, brush, x, y)
     extremes_are_reached(mask, near, x, y)
   }
-
-  same_levels_are_equal(grown_by(mask, brush), grown_by(mask, near))
-  same_levels_are_equal(shrunk_by(mask, brush), shrunk_by(mask, near))
 }

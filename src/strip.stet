@@ -59,20 +59,14 @@ pub simd fn run_strip(
     else 0
   flip: u8 = if recipe.is_inverted { 255 } else { 0 }
   spec scene = Scene { recipe, mask, packing, layout, source, window, first_turn }
-  prove scene.is_set_up()
   proof all_starts_as_zero(scene, stream)
   for turn in first_turn..strip.bottom {
     invariant scene.is_at(stream, turn, 0)
-    invariant every p: Spot {
-      if band.has(p)
-          and (strip.has(p) and p.y < turn or is_written(recipe, mask, band, old out, p)) {
-        is_written(recipe, mask, band, out, p)
-      }
-    }
 
     next = (turn + lead + 1) * mask.width + strip.left
     to = (turn - band.top) * band.width() + (strip.left - band.left)
     for i, layer in layout.layers {
+      // The layers before this one are a row ahead, so they have all that it reads.
       invariant scene.is_at(stream, turn, i)
 
       size = (strip.width() - i * share).clamp(0, share)

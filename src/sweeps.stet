@@ -45,8 +45,9 @@ pub fn Swept.along(take self, step: Point) -> Swept {
   spec whole = @core
   var count = 1, cut = 1, is_doubling = true
   while cut > 0 {
-    invariant 0 <= cut <= count, count >= 1, @lines == old @lines
     invariant every p: Spot { @core.has(p) == has_chain(whole, p, step, count) }
+
+    // Each chain keeps its head, so sweeping the core brings all of the chain back.
     invariant every p: Spot {
       if heads.has(p) { @core.has(p) }
     }
@@ -94,11 +95,6 @@ proof fn chains_overlap(shape: Shape, p: Spot, step: Point, count: Int, cut: Int
     p.plus(cut * step.x, cut * step.y).plus(i * step.x, i * step.y)
       == p.plus((cut + i) * step.x, (cut + i) * step.y)
   }
-
-  prove every i in cut..cut + count {
-    p.plus(cut * step.x, cut * step.y).plus((i - cut) * step.x, (i - cut) * step.y)
-      == p.plus(i * step.x, i * step.y)
-  }
 }
 
 // A number that's no more than any of the runs' coordinates.
@@ -133,10 +129,7 @@ proof fn walk_back(whole: Shape, core: Shape, step: Point, count: Int, p: Spot) 
     if core.has(head) {
       prove every i in 0..count { whole.has(next.plus(i * step.x, i * step.y)) } by {
         prove next.plus(i * step.x, i * step.y) == head.plus((i + 1) * step.x, (i + 1) * step.y)
-        cases i == count - 1
       }
-
-      prove core.has(next)
     }
   }
 }

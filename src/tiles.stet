@@ -38,14 +38,10 @@ pub fn TileSet.cover(edit self, edit passes: Builder, rect: Rect) -> List<Tap> {
 
   var tile = @tiles[0]
   for other in @tiles {
-    invariant tile.is_in(passes), tile.fits(rect)
-
     if other.fits(rect) and other.count(rect) <= tile.count(rect) { tile = other }
   }
 
   while tile.count(rect) > @max_taps {
-    invariant @is_in(passes), passes.extends(old passes), tile.is_in(passes), tile.fits(rect)
-
     tile = tile.enlarged(edit passes, rect) else break
     @tiles.push(tile)
   }
@@ -65,7 +61,6 @@ fn Tile.stamp(self, rect: Rect) -> List<Tap> {
   var stamp = List<Tap>()
   (tops, lefts) = (tile_starts(rect.height(), @height), tile_starts(rect.width(), @width))
   for row, y in tops {
-    invariant every tap in stamp { tap.layer == @layer }
     invariant every p: Spot {
       @lands_on(stamp, p)
         == (rect.has(p) and any top in tops[..row] { 0 <= p.y - rect.top - top < @height })

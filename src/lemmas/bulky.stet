@@ -203,40 +203,6 @@ spec fn Prepared.has_written(
   }
 }
 
-proof fn row_is_written(
-  prepared: Prepared,
-  rim: [Pieces],
-  blend: Blend,
-  y: Int,
-  first: [u8],
-  before: [u8],
-  after: [u8],
-  row: Int,
-  left: Int,
-  right: Int,
-) {
-  spec width = prepared.view.mask.width
-
-  require 0 <= left <= right <= width, after.size == before.size
-  require prepared.has_written(rim, blend, y, first, before, row, right, left)
-  require every at in 0..after.size { left <= at - row * width < right or after[at] == before[at] }
-  require every x in left..right {
-    prepared.is_blended(
-      rim,
-      blend,
-      spot(x, y * block_side + row),
-      byte_at(before, row * width + x),
-      byte_at(after, row * width + x),
-    )
-  }
-
-  claim prepared.has_written(rim, blend, y, first, after, row + 1, right, left)
-
-  prove every other in 0..after.size / max(width, 1) {
-    other == row or other * width + width <= row * width or row * width + width <= other * width
-  }
-}
-
 proof fn one_more_row(view: View, x: Int, y: Int) {
   require x >= 0, 0 <= y < view.mask.height, view.flip is 0 | 255
 
@@ -249,7 +215,6 @@ proof fn one_more_row(view: View, x: Int, y: Int) {
   claim view.highest_in(spot(x, 0), 1, y + 1) == max(view.highest_in(spot(x, 0), 1, y), Int(level))
 
   boxes_join_down(view, spot(x, 0), 1, y, 1)
-  one_pixel(view, spot(x, y))
 }
 
 // A row of blocks has the same peaks by itself as it has in the mask.
@@ -275,11 +240,6 @@ proof fn rows_of_a_block(view: View, y: Int, rows: [u8]) {
   alone = view_of_rows(rows, width, view.flip)
   prove every p: Spot {
     if 0 <= p.y < block_side { alone.at(p) == view.at(p.plus(0, y * block_side)) }
-  } by {
-    if is_on(alone.mask, p) {
-      prove 0 <= p.y * width + p.x < rows.size,
-        (p.y + y * block_side) * width + p.x == start + (p.y * width + p.x)
-    }
   }
 
   prove every p: Spot {
@@ -291,15 +251,6 @@ proof fn peaks_give_a_floor(view: View, peaks: Grid, inside: Plan, p: Spot, valu
   require are_peaks(peaks, view), is_highest_at(value, peaks, inside, block_of(p))
   claim is_floor(value, view, inside, p)
 
-  prove every q: Spot {
-    if inside.has(blocks_away(p, q)) { view.at(p.plus(q.x, q.y)) <= value }
-  } by {
-    block = block_of(p.plus(q.x, q.y))
-    prove block_of(p).plus(blocks_away(p, q).x, blocks_away(p, q).y) == block
-    prove level_at(peaks, 0, block) <= value,
-      is_in_box(p.plus(q.x, q.y), first_pixel(block), block_side, block_side)
-  }
-
   prove every away: Spot {
     every at: Spot {
       if is_in_box(at, first_pixel(block_of(p).plus(away.x, away.y)), block_side, block_side) {
@@ -307,17 +258,11 @@ proof fn peaks_give_a_floor(view: View, peaks: Grid, inside: Plan, p: Spot, valu
       }
     }
   }
-
-  unfold is_floor(value, view, inside, p)
 }
 
 proof fn no_block_is_raised(raise: Raise, tile: Int) {
   require 0 <= tile < lanes / tile_blocks, u8.wrap(raise.blocks >> (tile * tile_blocks)) == 0
   claim not raise.reaches(tile)
-
-  prove every k in 0..64 { k / tile_blocks != tile or not has_bit(raise.blocks, k) } by {
-    cases tile
-  }
 }
 
 proof fn skipped_pieces_are_below(
@@ -341,19 +286,6 @@ proof fn skipped_pieces_are_below(
   require is_raised_by(raises, tile, value, byte_at(floors, block), rim, view, p)
 
   claim is_raised(value, byte_at(floors, block), rim, view, p)
-
-  prove block_of(p) == spot(first.x + block, first.y)
-  prove every kind, pieces in rim {
-    every i, group in pieces.groups { group.is_below(pieces.side, view, p, value) }
-  } by {
-    prove is_found(raises, rim, view, floors, first, kind, i)
-    if ceiling_of(view, pieces.side, spot(first.x + group.block.x + block, first.y + group.block.y))
-        <= value {
-      ceiling_covers_group(view, pieces.side, group, p, value)
-    }
-  }
-
-  unfold is_raised(value, byte_at(floors, block), rim, view, p)
 }
 
 proof fn pixel_is_done(
@@ -385,7 +317,6 @@ proof fn pixel_is_done(
     }
   } by {
     unfold is_raised(value, prepared.floor_at(p), parts.rim, prepared.view, p)
-    unfold is_floor(prepared.floor_at(p), prepared.view, parts.inside, p)
     prove every q: Spot {
       offset = if stage.half is :grow { q.opposite() } else { q }
       in_points(brush, q) == parts.has(p, offset)

@@ -121,17 +121,11 @@ pub proof fn zeros_are_known(tracker: Tracker, layout: Layout, bytes: [u8]) {
     tracker.expects_zeros(),
     every byte in bytes { byte == 0 }
   claim tracker.knows(layout, bytes)
-
-  zero_has_no_bits()
-  unfold tracker.knows(layout, bytes)
 }
 
 pub proof fn turning_changes_nothing(before: Tracker, after: Tracker, layout: Layout, bytes: [u8]) {
   require before.knows(layout, bytes), after.follows(before)
   claim after.knows(layout, bytes)
-
-  unfold before.knows(layout, bytes)
-  unfold after.knows(layout, bytes)
 }
 
 pub proof fn cursor_is_known(tracker: Tracker, layout: Layout, bytes: [u8], index: Int, x: Int) {
@@ -148,7 +142,6 @@ pub proof fn cursor_is_known(tracker: Tracker, layout: Layout, bytes: [u8], inde
     byte_at(bytes, ring.row_start(tracker.turns() + cursor.lead) + cursor.at + x),
   )
 
-  unfold tracker.knows(layout, bytes)
   prove tracker.knows_byte(
     layout,
     bytes,
@@ -198,49 +191,16 @@ pub proof fn row_is_known(
   prove every j in 0..layout.layers.size {
     every p: Spot { after.knows_byte(layout, bytes, j, p) }
   } by {
-    prove before.knows_byte(layout, old_bytes, j, p)
     prove before.places.now[layer.own_cursor] == before.places.rings[i].row_start(n)
     rows_are_apart(ring, n, p.y)
-    rows_are_apart(before.places.rings[i], n, p.y)
     if j == i and ring.slot(n) == ring.slot(p.y) and 0 <= p.x < ring.stride {
       prove byte_at(bytes, start + p.x) == byte_at(bytes[to..to + size], p.x - cursor.at)
-    } else if 0 <= p.x < layout.rings[j].stride {
-      at = layout.rings[j].row_start(p.y) + p.x
-      prove byte_at(bytes, at) == byte_at(old_bytes, at)
-      prove after.places.rings[j].row_start(p.y) != before.places.rings[i].row_start(n)
     }
   }
-
-  unfold after.knows(layout, bytes)
 }
 
 proof fn bitwise(a: u64, b: u64) {
   claim every v in 0..64 { has_bit(a & b, v) == (has_bit(a, v) and has_bit(b, v)) }
   claim every v in 0..64 { has_bit(a | b, v) == (has_bit(a, v) or has_bit(b, v)) }
   claim every v in 0..64 { has_bit(~a, v) == not has_bit(a, v) }
-}
-
-proof fn masks_of_a_row(flats: Flats, all: u64) {
-  claim every v in 0..64 {
-    (empty, full) = (flats.empty | ~all, flats.full & all)
-    has_bit(empty, v) == (has_bit(flats.empty, v) or not has_bit(all, v))
-      and has_bit(full, v) == (has_bit(flats.full, v) and has_bit(all, v))
-      and has_bit(~(empty | full), v) == not (has_bit(empty, v) or has_bit(full, v))
-  }
-}
-
-proof fn masks_to_fill(flats: Flats, before: Flats, all: u64) {
-  claim every v in 0..64 {
-    has_bit(flats.empty & ~before.empty & all, v)
-        == (has_bit(flats.empty, v) and not has_bit(before.empty, v) and has_bit(all, v))
-      and has_bit(flats.full & ~before.full, v)
-        == (has_bit(flats.full, v) and not has_bit(before.full, v))
-  }
-}
-
-proof fn shifting_up(flats: Flats, first: Lane64) {
-  claim every v in 0..64 {
-    has_bit(~(~flats.empty <<% first), v) == (v < first or has_bit(flats.empty, v - first))
-      and has_bit(flats.full <<% first, v) == has_bit(flats.full, v - first)
-  }
 }

@@ -81,16 +81,6 @@ pub spec fn are_scheduled(layers: [Layer], recipe: Recipe, window: Rect, first: 
     }
 }
 
-// They differ only in their cursors.
-spec fn Layer.is_like(self, other: Layer) -> Bool {
-  @action == other.action
-    and @support == other.support
-    and @wanted == other.wanted
-    and @made == other.made
-    and @lead == other.lead
-    and @trail == other.trail
-}
-
 pub spec fn Ring.suits(self, layer: Layer) -> Bool {
   @rows == layer.lead - layer.trail + 1
     and @rows >= 1
@@ -163,11 +153,6 @@ proof fn next_row(ring: Ring, n: Int) {
   } else {
     ring.row_start(n + 1) == ring.row_start(n) + ring.stride
   }
-
-  prove ring.slot(n + 1) == if ring.slot(n) == ring.rows - 1 { 0 } else { ring.slot(n) + 1 }
-
-  unfold ring.row_start(n)
-  unfold ring.row_start(n + 1)
 }
 
 // Two rows share all of their bytes or none, and those that are kept together share none.
@@ -181,7 +166,4 @@ pub proof fn rows_are_apart(ring: Ring, a: Int, b: Int) {
   }
 
   claim if a < b < a + ring.rows { ring.slot(a) != ring.slot(b) }
-
-  unfold ring.row_start(a)
-  unfold ring.row_start(b)
 }

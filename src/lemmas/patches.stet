@@ -137,8 +137,6 @@ proof fn squares_grow(
     prove every i in 0..4 {
       byte_at(squares, (r + i * side) * patch_stride + c)
         == view.highest_in(corner.plus(c, r + i * side), side, side)
-    } by {
-      cases i
     }
 
     boxes_join_down(view, corner.plus(c, r), side, side, side)
@@ -191,7 +189,6 @@ proof fn square_is_listed(points: [Point], span: Int, q: Spot) {
   require every i, point in points { point.x == i % span and point.y == i / span }
   claim in_points(points, q)
 
-  rows_fill(span, span)
   prove points[q.y * span + q.x].x == q.x and points[q.y * span + q.x].y == q.y
 }
 
@@ -202,25 +199,6 @@ proof fn finding_a_patch(area: Rect, column: Int, row: Int) {
 
   claim patch_corner(area, row * across + column)
     == first_pixel(spot(area.left + column * patch_columns, area.top + row * patch_rows))
-
-  prove (row * across + column) % across == column, (row * across + column) / across == row
-}
-
-proof fn tile_in_patch(patch: [u8], view: View, side: Int, corner: Spot, column: Int, row: Int) {
-  require is_side(side), 0 <= column < patch_columns, 0 <= row < patch_rows
-
-  spec start = (row * patch_stride + column) * block_side
-  claim every r in 0..2 * block_side - 1 {
-    every c in 0..lanes + block_side - 1 {
-      if is_patch(patch, view, side, corner) {
-        byte_at(patch, start + r * patch_stride + c)
-          == view.highest_in(corner.plus(column * block_side + c, row * block_side + r), side, side)
-      }
-    }
-  } by {
-    prove start + r * patch_stride + c
-      == (row * block_side + r) * patch_stride + (column * block_side + c)
-  }
 }
 
 // From any pixel of a block, a group finds no more than the ceiling that's at its offset.
@@ -252,9 +230,6 @@ pub proof fn stamping_a_group(
   prove every offset in group.offsets {
     byte_at(levels, offset + (row * patch_stride + k))
       == view.highest_in(p.plus(group.corner(offset).x, group.corner(offset).y), side, side)
-  } by {
-    prove offset + (row * patch_stride + k)
-      == (offset / patch_stride + row) * patch_stride + (offset % patch_stride + k)
   }
 
   prove every offset in group.offsets {

@@ -116,8 +116,6 @@ pub proof fn step_levels(recipe: Recipe, grid: Grid, layer: Int, p: Spot) {
     :subtract => taps.size < 2
       or value == max(recipe.tapped(grid, taps[0], p) - (255 - recipe.tapped(grid, taps[1], p)), 0)
   }
-
-  unfold recipe.level_in(grid, layer, p)
 }
 
 proof fn layers_are_kept(before: Recipe, after: Recipe) {
@@ -145,9 +143,6 @@ proof fn layer_is_kept(before: Recipe, after: Recipe, grid: Grid, layer: Int, p:
   } by {
     layer_is_kept(before, after, grid, tap.layer, p.plus(tap.x, tap.y))
   }
-
-  unfold before.level_in(grid, layer, p)
-  unfold after.level_in(grid, layer, p)
 }
 
 proof fn passes_spread(recipe: Recipe, grid: Grid, source: Int, plan: Plan, layer: Int, p: Spot) {
@@ -157,12 +152,9 @@ proof fn passes_spread(recipe: Recipe, grid: Grid, source: Int, plan: Plan, laye
   decreases layer
   claim recipe.spreads(grid, source, plan, layer, p)
 
-  if layer == 0 {
-    prove layer_has(plan.passes, 0, spot(0, 0)) and p.plus(0, 0) == p
-  } else {
+  if layer > 0 {
     taps = plan.passes[layer - 1].taps
     value = recipe.level_in(grid, source + layer, p)
-    step_levels(recipe, grid, source + layer, p)
     prove every k, tap in taps {
       recipe.tapped(grid, recipe.steps[source + layer].taps[k], p)
         == recipe.level_in(grid, source + tap.layer, p.plus(tap.x, tap.y))
@@ -212,7 +204,6 @@ proof fn passes_do_half(
         == flipped(level(half_done(half, input, brush), p.x, p.y), half.flip)
     }
   } by {
-    prove recipe.spreads(grid_in(mask), source, offsets, offsets.passes.size, p)
     prove every q: Spot {
       offset = if half is :grow { q.opposite() } else { q }
       in_points(brush, q) == offsets.has(offset)

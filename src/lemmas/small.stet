@@ -104,16 +104,10 @@ proof fn row_on_line(line: Line, y: Int) {
   }
 }
 
-proof fn past_last_row(line: Line, at: Int) {
-  require at >= line.grid.height * line.stride
-  claim not line.has_pixel(at)
-}
-
 proof fn mask_is_layer_0(line: Line, plan: Plan) {
   claim every p: Spot { line.gives(line.level(p.x), plan, 0, p.x) }
 
   prove layer_has(plan.passes, 0, spot(0, 0))
-  prove every p: Spot { line.toward(p.x, spot(0, 0)) == p.x }
 }
 
 proof fn pass_makes_layer(
@@ -146,19 +140,6 @@ proof fn pass_makes_layer(
     line.gives(byte_at(after, at), plan, i + 1, at - span.start - line.margin(span))
   } by {
     x = at - span.start
-    prove every k, tap in plan.passes[i].taps {
-      line.gives(
-        byte_at(from, starts[k] + x),
-        plan,
-        tap.layer,
-        line.toward(x - line.margin(span), spot(tap.x, tap.y)),
-      )
-    } by {
-      prove tap.layer <= i,
-        has_margin(spans, span, tap, line.stride),
-        line.is_in(before, spans[tap.layer], plan, tap.layer)
-      prove byte_at(from, starts[k] + x) == byte_at(before, starts[k] + x)
-    }
 
     highest_of_taps(line, plan, i, from, starts, x, x - line.margin(span))
   }
@@ -219,10 +200,5 @@ proof fn gaps_keep_rows_apart(line: Line, plan: Plan, brush: [Point], value: Int
     if plan.has(q) {
       line.level(line.toward(p.y * line.stride + p.x, q)) == found(line.grid, line.half, p, q)
     }
-  } by {
-    target = if line.half is :grow { p.minus(q.x, q.y) } else { p.plus(q.x, q.y) }
-    prove line.toward(p.y * line.stride + p.x, q) == target.y * line.stride + target.x
-    row_on_line(line, target.y)
-    row_on_line(line, target.y - 1)
   }
 }

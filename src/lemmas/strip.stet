@@ -231,11 +231,6 @@ proof fn tap_facts(scene: Scene, stream: Stream, turn: Int, i: Int, k: Int) {
     spot(layer.made.left + tap.x, turn + layer.lead + tap.y),
   )
   claim stream.starts(layer)[k] + written(layer) <= stream.target(layer)
-
-  layer_facts(scene, i)
-  layer_facts(scene, tap.layer)
-  own_place(scene, stream, turn, i)
-  prove scene.layout.rings[tap.layer].end() <= scene.layout.rings[i].start
 }
 
 proof fn own_place(scene: Scene, stream: Stream, turn: Int, i: Int) {
@@ -246,14 +241,6 @@ proof fn own_place(scene: Scene, stream: Stream, turn: Int, i: Int) {
   spec layer = scene.layout.layers[i]
   claim stream.target(layer)
     == scene.place(scene.layout.rings[i], spot(layer.made.left, turn + layer.lead))
-
-  layer_facts(scene, i)
-}
-
-proof fn zero_has_no_level(packing: Packing) {
-  claim every k in 0..packing.count() {
-    packing.level(0, k) == 0 and 0 <= packing.offset(k) <= packing.offset(parts - 1)
-  }
 }
 
 proof fn nothing_is_outside_the_support(scene: Scene, i: Int, p: Spot) {
@@ -263,8 +250,6 @@ proof fn nothing_is_outside_the_support(scene: Scene, i: Int, p: Spot) {
   decreases i
   claim scene.stands_for(0, i, p)
 
-  layer_facts(scene, i)
-  zero_has_no_level(scene.packing)
   if scene.layout.layers[i].action is :highest {
     prove every tap in scene.recipe.steps[i].taps {
       scene.stands_for(0, tap.layer, p.plus(tap.x, tap.y))
@@ -278,16 +263,7 @@ proof fn nothing_is_outside_the_support(scene: Scene, i: Int, p: Spot) {
   } by {
     q = p.plus(scene.packing.offset(k), 0)
     step_levels(scene.recipe, scene.mask, i, q)
-    if scene.layout.layers[i].action is :highest {
-      prove every tap in scene.recipe.steps[i].taps {
-        scene.recipe.tapped(scene.mask, tap, q) == 0
-      } by {
-        unfold scene.stands_for(0, tap.layer, p.plus(tap.x, tap.y))
-      }
-    }
   }
-
-  unfold scene.stands_for(0, i, p)
 }
 
 proof fn what_is_not_made_is_zero(scene: Scene, i: Int, p: Spot) {
@@ -303,7 +279,6 @@ proof fn what_is_not_made_is_zero(scene: Scene, i: Int, p: Spot) {
 
   claim if layer.wanted.has(p) and p.x >= layer.made.right { scene.is_blank(i, p.x) }
 
-  layer_facts(scene, i)
   if layer.wanted.has(p) and not layer.made.has(p) { nothing_is_outside_the_support(scene, i, p) }
 }
 
@@ -311,7 +286,6 @@ proof fn all_starts_as_zero(scene: Scene, stream: Stream) {
   require scene.is_set_up(), stream.is_new(scene.layout, scene.packing, scene.mask.width)
   claim scene.is_at(stream, scene.first_turn, 0)
 
-  if stream.flats is some(flats) { zeros_are_known(flats, scene.layout, stream.rings) }
   prove every i, layer in scene.layout.layers {
     scene.has_rows(stream.rings, i, scene.first_turn + layer.lead)
   } by {
@@ -320,11 +294,7 @@ proof fn all_starts_as_zero(scene: Scene, stream: Stream) {
     } by {
       what_is_not_made_is_zero(scene, i, p)
     }
-
-    unfold scene.has_rows(stream.rings, i, scene.first_turn + layer.lead)
   }
-
-  unfold scene.is_at(stream, scene.first_turn, 0)
 }
 
 proof fn next_turn(scene: Scene, before: Stream, after: Stream, turn: Int) {
@@ -338,13 +308,6 @@ proof fn next_turn(scene: Scene, before: Stream, after: Stream, turn: Int) {
   }
 
   claim scene.is_at(after, turn + 1, 0)
-
-  unfold scene.is_at(before, turn, scene.layout.layers.size)
-  if before.flats is some(earlier) and after.flats is some(flats) {
-    turning_changes_nothing(earlier, flats, scene.layout, before.rings)
-  }
-
-  unfold scene.is_at(after, turn + 1, 0)
 }
 
 proof fn row_can_be_made(scene: Scene, stream: Stream, turn: Int, i: Int) {
@@ -354,9 +317,6 @@ proof fn row_can_be_made(scene: Scene, stream: Stream, turn: Int, i: Int) {
   claim stream.packing == scene.packing, stream.follows(scene.layout, turn - scene.first_turn)
   claim stream.can_make(layer, turn + layer.lead)
 
-  unfold scene.is_at(stream, turn, i)
-  layer_facts(scene, i)
-  own_place(scene, stream, turn, i)
   (to, starts) = (stream.target(layer), stream.starts(layer))
   if stream.flats is some(flats)
       and layer.action is :highest
@@ -398,16 +358,9 @@ proof fn tap_is_read(scene: Scene, stream: Stream, turn: Int, i: Int, k: Int, x:
   claim if p.x < layer.made.right { scene.stands_for(byte, tap.layer, p.plus(tap.x, tap.y)) }
   claim if layer.action is :highest and scene.is_blank(i, p.x) { byte == 0 }
 
-  unfold scene.is_at(stream, turn, i)
   tap_facts(scene, stream, turn, i, k)
-  layer_facts(scene, i)
-  layer_facts(scene, tap.layer)
   next = turn + scene.layout.layers[tap.layer].lead + 1
-  prove scene.has_rows(stream.rings, tap.layer, next)
-  unfold scene.has_rows(stream.rings, tap.layer, next)
   prove scene.has_byte(stream.rings, tap.layer, next, p.plus(tap.x, tap.y))
-  prove byte
-    == byte_at(stream.rings, scene.place(scene.layout.rings[tap.layer], p.plus(tap.x, tap.y)))
 }
 
 proof fn highest_stands_for(scene: Scene, from: [u8], starts: [Size], x: Int, i: Int, p: Spot) {
@@ -440,11 +393,7 @@ proof fn highest_stands_for(scene: Scene, from: [u8], starts: [Size], x: Int, i:
         p.plus(taps[j].x, taps[j].y),
       )
     }
-
-    cases scene.packing is :bytes
   }
-
-  unfold scene.stands_for(byte, i, p)
 }
 
 // Each byte that's written is right, and is 0 if its column has to be.
@@ -462,12 +411,9 @@ proof fn byte_is_made(scene: Scene, stream: Stream, turn: Int, i: Int, x: Int, b
   claim if scene.is_blank(i, p.x) or p.y >= layer.made.bottom { byte == 0 }
 
   unfold scene.is_at(stream, turn, i)
-  layer_facts(scene, i)
-  own_place(scene, stream, turn, i)
   (taps, starts) = (scene.recipe.steps[i].taps, stream.starts(layer))
   from = stream.rings[..stream.target(layer)]
   if p.y < layer.made.bottom {
-    prove starts.size == taps.size
     prove every k, tap in taps {
       (p.x >= layer.made.right
           or scene.stands_for(byte_at(from, starts[k] + x), tap.layer, p.plus(tap.x, tap.y)))
@@ -480,10 +426,7 @@ proof fn byte_is_made(scene: Scene, stream: Stream, turn: Int, i: Int, x: Int, b
 
     if layer.action is :highest {
       if p.x < layer.made.right { highest_stands_for(scene, from, starts, x, i, p) }
-    } else if p.x >= layer.made.right {
-      unfold scene.has_rows(stream.rings, i, p.y)
-      prove scene.has_byte(stream.rings, i, p.y, p)
-    } else {
+    } else if p.x < layer.made.right {
       other_step_stands_for(scene, stream, i, x, p, byte)
     }
   }
@@ -508,34 +451,21 @@ proof fn other_step_stands_for(scene: Scene, stream: Stream, i: Int, x: Int, p: 
 
   claim scene.stands_for(byte, i, p)
 
-  layer_facts(scene, i)
   prove every k in 0..scene.packing.count() {
     scene.packing.level(byte, k)
       == scene.recipe.level_in(scene.mask, i, p.plus(scene.packing.offset(k), 0))
   } by {
     q = p.plus(scene.packing.offset(k), 0)
-    step_levels(scene.recipe, scene.mask, i, q)
     prove every j in 0..taps.size {
       scene.recipe.tapped(scene.mask, taps[j], q)
         == scene.packing.level(byte_at(from, stream.starts(layer)[j] + x), k)
-    } by {
-      unfold scene.stands_for(
-        byte_at(from, stream.starts(layer)[j] + x),
-        taps[j].layer,
-        p.plus(taps[j].x, taps[j].y),
-      )
     }
 
     if layer.action is :invert {
       first = byte_at(from, stream.starts(layer)[0] + x)
-      prove layer.support == scene.source, scene.source.has(p)
-      bitwise(first, 0, k)
-      bitwise(~first, byte_at(stream.inside, x), k)
       prove ~first & 255 == 255 - first
     }
   }
-
-  unfold scene.stands_for(byte, i, p)
 }
 
 // Making a row keeps the rest of the rings as they were.
@@ -564,30 +494,18 @@ proof fn byte_is_kept(
   )
 
   next = turn + scene.layout.layers[j].lead + if j < i { 1 } else { 0 }
-  prove scene.has_rows(before.rings, j, next),
-      before.follows(scene.layout, turn - scene.first_turn) by {
-    unfold scene.is_at(before, turn, i)
-  }
 
-  prove scene.has_byte(before.rings, j, next, p) by { unfold scene.has_rows(before.rings, j, next) }
+  prove scene.has_byte(before.rings, j, next, p)
   layer_facts(scene, i)
-  layer_facts(scene, j)
   own_place(scene, before, turn, i)
   ring = scene.layout.rings[j]
   (at, to) = (scene.place(ring, p), before.target(layer))
   if 0 <= p.x - ring.left < ring.stride {
-    if j != i {
-      prove ring.end() <= scene.layout.rings[i].start or scene.layout.rings[i].end() <= ring.start
-      prove byte_at(after.rings, at) == byte_at(before.rings, at)
-    } else {
+    if j == i {
       what_is_not_made_is_zero(scene, i, p)
       rows_are_apart(ring, p.y - scene.first_turn, y - scene.first_turn)
       if y >= layer.made.top and to <= at < to + written(layer) {
-        prove at - to == p.x - layer.made.left
-        prove before.would_write(layer, y, scene.mask, at - to, after.rings[to + (at - to)])
         byte_is_made(scene, before, turn, i, at - to, byte_at(after.rings, at))
-      } else {
-        prove byte_at(after.rings, at) == byte_at(before.rings, at)
       }
     }
   }
@@ -609,28 +527,21 @@ proof fn row_is_made(scene: Scene, before: Stream, after: Stream, turn: Int, i: 
     prove every p: Spot { scene.has_byte(after.rings, j, next, p) } by {
       byte_is_kept(scene, before, after, turn, i, j, p)
     }
-
-    unfold scene.has_rows(after.rings, j, next)
   }
 
-  unfold scene.is_at(before, turn, i)
   y = turn + layer.lead
   if y >= layer.made.top and before.flats is some(earlier) and after.flats is some(flats) {
-    layer_facts(scene, i)
     own_place(scene, before, turn, i)
     ring = scene.layout.rings[i]
     (start, to) = (ring.row_start(y - scene.first_turn), before.target(layer))
     prove every at in start..start + ring.stride {
       to <= at < to + written(layer) or byte_at(before.rings, at) == 0
     } by {
-      unfold scene.has_rows(before.rings, i, y)
       prove scene.has_byte(before.rings, i, y, spot(ring.left + at - start, y))
     }
 
     row_is_known(earlier, flats, scene.layout, i, before.rings, after.rings, written(layer))
   }
-
-  unfold scene.is_at(after, turn, i + 1)
 }
 
 proof fn last_row_is_the_result(
@@ -658,10 +569,6 @@ proof fn last_row_is_the_result(
   claim level == scene.recipe.result_at(scene.mask, spot(scene.window.left + x, turn))
 
   last = scene.layout.layers.size - 1
-  unfold scene.is_at(stream, turn, scene.layout.layers.size)
-  own_place(scene, stream, turn, last)
-  layer_facts(scene, last)
-  unfold scene.has_rows(stream.rings, last, turn + 1)
   prove every k in 0..scene.packing.count() {
     at = x - scene.packing.offset(k)
     if 0 <= at < to - from {
@@ -671,7 +578,6 @@ proof fn last_row_is_the_result(
   } by {
     p = spot(scene.window.left + x - scene.packing.offset(k), turn)
     prove scene.has_byte(stream.rings, last, turn + 1, p)
-    unfold scene.stands_for(byte_at(stream.rings, from + x - scene.packing.offset(k)), last, p)
   }
 }
 
@@ -703,9 +609,7 @@ proof fn writing_a_row(
       is_written(recipe, mask, band, after, p)
     }
   } by {
-    if p.y == y {
-      prove band.index(p) == to + (p.x - strip.left)
-    } else {
+    if p.y != y {
       prove band.index(p) < to or band.index(p) >= to + strip.right - strip.left
     }
   }
