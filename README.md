@@ -75,15 +75,34 @@ The time depends on the mask too. On a smooth slope of levels, a large disc can 
 Making a brush takes time and memory for each of its rows, whatever mask it's used on. A million rows take some seconds and up to 700 MB, so the tallest brushes that the types allow won't fit in memory.
 
 ## What's proved, and what's only tested
-src/stamping.stet defines growing and shrinking as stamping the whole brush at every pixel. **Of that definition,** proved.stet proves for every mask and brush, borders included:
-- Opening never adds a pixel, and closing never removes one.
-- Opening twice equals opening once, and closing twice equals closing once.
+src/stamping.stet defines all seven operations by stamping the whole brush at every pixel. These are **proved for every mask and brush, borders included:**
+- Each of the seven operations returns exactly what that definition gives for `brush.points()`, whichever plan and shortcuts it takes (morph.stet).
+- Opening never adds a pixel, and closing never removes one. Doing either twice equals doing it once (proved.stet).
+- A brush is never mirrored. Growing a lone pixel draws the brush as it was drawn. Shrinking leaves a pixel fully selected just where the brush fits that way round, and opening just where it's part of such a copy (proved.stet).
+- A brush from `of_points`, `of_mask`, `rectangle`, `disc` or `diamond` has exactly the points that it was asked for, and `points()` lists those. Every brush's `plan` stands for exactly its points (src/brush.stet).
+- A mask has width times height pixels. `Mask.new` keeps the pixels that it's given, and refuses just the lists of any other length. `get` reads the same levels that these rules speak of.
 
-It's also proved that a mask has width times height pixels, and that `Mask.new` refuses just the lists of any other length.
+**Where the proofs stop.**
+- They're about calls that return. That a call doesn't panic or run forever is only tested. Indexes, overflow and the ranges of arguments are checked at run time wherever they aren't proved, so a slip there would be a panic and not a wrong mask.
+- They take the compiler and its standard library on trust, including that vector instructions and several cores give a plain loop's result.
+- They speak of `brush.points()`, so they leave out a brush with more points than a list can hold, which is 2^48.
+- They say nothing about time or memory, or that the chosen plan is the cheapest.
 
-**That the planner, the fast passes and the shortcuts meet the definition is only tested.**
-- Each kind of plan, and a large brush's split into blocks and a rim, is compared with its brush point by point on generated shapes. Plans of lines and rectangles are also tried on every shape that fits in 3 by 3.
-- Results are compared with the definition and with a plain version on generated masks and brushes, and the laws above are tried on them. test/generated.sh compares all seven operations of an optimized build with stamping, on selections and generated cases that are large enough for the shortcuts. test/large.sh does that for growing and shrinking, at up to 24 megapixels.
-- Examples show that lopsided brushes aren't mirrored. They also cover outlines, the ready-made shapes, and empty, thin and oversized masks and brushes.
+**These are only tested.**
+- Empty, thin and oversized masks and brushes go through every operation without a panic.
+- The shapes of `Brush.octagon` and `Brush.line`, the order of `points()`, `Mask.parse`, `Mask.filled_by`, how masks and plans are printed, and what some plans cost.
+- The definition agrees with a plain version that's written separately, and the operations with drawn examples.
+- An optimized build, with real vectors and threads, agrees with stamping. test/generated.sh compares all seven operations and tries the laws, on selections and generated cases. checks/cases.tests watches those cases being opened, and fails if a change of tuning stops them reaching a shortcut. test/large.sh compares growing and shrinking at up to 24 megapixels.
 
-Indexes, overflow and the ranges of arguments are checked at run time wherever they aren't proved.
+### Finding your way in the proofs
+Each module's claims are at the top of its functions, and its longer lemmas are in src/lemmas/. No tuning constant of the planner, or for choosing among the shortcuts, is part of a proof. `stet doc FILE --code` prints a module without its proofs.
+
+| What's shown | Where, in src/ |
+|-|-|
+| Each plan has exactly the brush's points | shape, sweeps, pieces, builder, tiles, peeling, planner |
+| So does a split into blocks and a rim, and trimming only drops points that can't land | rim, brush, stamping |
+| Taking the highest level at those points gives what stamping does | gathering, recipe, halves |
+| A pass takes the maximum of its shifted rows, even if they're packed or skipped | kernel, packing, flats |
+| Rings keep each row until it's read, and strips and bands cover the mask | layout, strip, engine |
+| The small path and the blocks give the same | small, view, patches, bulky |
+| The laws follow from the definition | laws |
