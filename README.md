@@ -95,7 +95,7 @@ src/stamping.stet defines all seven operations by stamping the whole brush at ev
 - An optimized build, with real vectors and threads, agrees with stamping. test/generated.sh compares all seven operations and tries the laws, on selections and generated cases. checks/cases.tests watches those cases being opened, and fails if a change of tuning stops them reaching a shortcut. test/large.sh compares growing and shrinking at up to 24 megapixels.
 
 ### Finding your way in the proofs
-Each module's claims are at the top of its functions, and its longer lemmas are in src/lemmas/. No tuning constant of the planner, or for choosing among the shortcuts, is part of a proof. `stet doc FILE --code` prints a module without its proofs.
+Each module's claims are at the top of its functions, and its longer lemmas are in src/lemmas/. The costs and thresholds that choose a plan or a shortcut can be tuned without touching a proof. `stet doc FILE --code` prints a module without its proofs.
 
 | What's shown | Where, in src/ |
 |-|-|
