@@ -9,14 +9,38 @@ import tasks { Limits }
 const rows_kept = 32
 
 data OverBudget { label: Text }
+data Pattern { cell_width: Int, cell_height: Int, slant: Int, period: Int }
 
 fn main() {
   check_use("a checkered brush", drawn(1000, 1000, (x, y) => (x + y) % 2 == 0), 1000)
+  for seed in 0..60 { check_use("texture {seed}", any_texture(seed, 300), 300) }
   Console.print("using brushes: ok")
 }
 
 fn drawn(width: Size, height: Size, has: fn(Int, Int) -> Bool) -> Brush {
   Brush.of_mask(Mask.filled_by(width, height, (x, y) => u8(Int(has(x, y)))), 0, 0)
+}
+
+// Draws stripes or checks at some slope, or two such patterns over each other. It may be round, and
+// have pinholes or be mostly holes.
+fn any_texture(seed: Int, side: Size) -> Brush {
+  var rng = random.new(seed)
+  patterns = List.filled_by(1 + rng.below(2), _ => Pattern {
+    cell_width: 1 + rng.below(3),
+    cell_height: 1 + rng.below(3),
+    slant: [-1, 1, -1, 1, 0, 2][rng.below(6)],
+    period: 2 + rng.below(5),
+  })
+
+  (is_round, holes_in_1000) = (rng.below(2) == 0, [0, 0, 1, 20, 900][rng.below(5)])
+  drawn(side, side, (x, y) => {
+    is_inside = not is_round or (2 * x - side).pow(2) + (2 * y - side).pow(2) <= side * side
+    is_inside and patterns.any(pattern => pattern.has(x, y)) and rng.below(1000) >= holes_in_1000
+  })
+}
+
+fn Pattern.has(self, x: Int, y: Int) -> Bool {
+  (x / @cell_width + @slant * (y / @cell_height)) % @period == 0
 }
 
 // The brush fits in a square of this side. The mask is soft, so its rows aren't packed.
