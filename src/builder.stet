@@ -73,8 +73,19 @@ pub fn Builder.store(edit self, take stamp: List<Tap>) -> Size {
   @passes.size
 }
 
+// Returns a layer for the stamp, and only adds a pass if there's none like it.
+fn Builder.layer_for(edit self, take stamp: List<Tap>) -> Size {
+  proved require @can_read(stamp)
+  claim @extends(old self), result <= @passes.size
+  claim every p: Spot {
+    layer_has(@passes, result, p) == (old self).has(old stamp, p)
+  }
+
+  if @passes.find_where(pass => pass.taps == stamp) is some(i) { i + 1 } else { @store(stamp) }
+}
+
 // Returns a stamp for a line of `count` copies of `stamp`, each one `step` after the last. That
-// takes about log(count) passes.
+// takes about log(count) passes, which lines with the same stamp and step share.
 pub fn Builder.repeat(edit self, take stamp: List<Tap>, step: Point, count: Int) -> List<Tap> {
   proved require @can_read(stamp), count >= 1
   claim @extends(old self), @can_read(result)
@@ -92,7 +103,7 @@ pub fn Builder.repeat(edit self, take stamp: List<Tap>, step: Point, count: Int)
     length = if count.ceil_div(covered) <= max_copies { count } else { covered * copies_per_pass }
     starts = tile_starts(length, covered)
     if stamp.size * starts.size > stamp.size + pass_cost + starts.size {
-      stamp = stamp_of(@store(stamp))
+      stamp = stamp_of(@layer_for(stamp))
     }
 
     spec short = stamp

@@ -2,7 +2,7 @@
 
 import ./builder { Builder, shifted, shifting_moves_points, stamp_of, taps_on_mask }
 import ./peeling
-import ./pieces { Cover, covers, in_rects, in_stairs, rectangles }
+import ./pieces { Cover, Stairs, covers, in_rects, in_stairs, rectangles }
 import ./plan { Plan, Tap }
 import ./shape { Point, Shape }
 import ./spot { Spot, spot }
@@ -150,9 +150,23 @@ fn plan_of_pieces(cover: Cover, max_taps: Int) -> Plan {
       passes.has(stamp, p) == (in_rects(cover.rects, p) or in_stairs(cover.stairs[..at], p))
     }
 
-    first = tiles.cover(edit passes, stairs.first)
-    stamp.append(passes.repeat(first, stairs.line.step, stairs.line.count))
+    stamp.append(cover_stairs(edit passes, edit tiles, stairs))
   }
 
   passes.finish(stamp)
+}
+
+// Builds the stairs at the origin and then moves them, so that parallel ones share their layers.
+// Each layer keeps rows of the mask, and a hatched brush has hundreds of stairs.
+fn cover_stairs(edit passes: Builder, edit tiles: TileSet, stairs: Stairs) -> List<Tap> {
+  proved require tiles.is_in(passes), stairs.first.has_area(), stairs.line.count >= 1
+  claim tiles.is_in(passes), passes.extends(old passes), passes.can_read(result)
+  claim every p: Spot { passes.has(result, p) == stairs.has(p) }
+
+  (x, y) = (stairs.first.left, stairs.first.top)
+  first = tiles.cover(edit passes, stairs.first.shifted(-x, -y))
+  line = passes.repeat(first, stairs.line.step, stairs.line.count)
+  proof shifting_moves_points(passes, line, x, y)
+
+  shifted(line, x, y)
 }

@@ -117,3 +117,10 @@ test "every plan is exact for stairs among other points" (
 
   expect_exact_plans(Shape.new(runs))
 }
+
+test "parallel slanted lines share their passes" {
+  hatching = List.filled_by(50, i => 3 * i).flat_map(x => Brush.line((x, 0), (x + 63, 63)).points())
+  shape = Shape.of_points(hatching + [Point { x: -9, y: 0 }])
+  expect cheapest(shape).passes.size == 3
+  expect points_of(cheapest(shape)) == shape.points()
+}
