@@ -8,6 +8,12 @@ import tasks { Limits }
 // A call may keep this many rows of the mask for each row of the brush.
 const rows_kept = 32
 
+// Making a brush may take this much for each unbroken run of points in a row, and for a few more.
+const bytes_per_run = 2000
+const spare_runs = 500
+
+const far = 1 << 30
+
 data OverBudget { label: Text }
 data Pattern { cell_width: Int, cell_height: Int, slant: Int, period: Int }
 
@@ -15,6 +21,9 @@ fn main() {
   check_use("a checkered brush", drawn(1000, 1000, (x, y) => (x + y) % 2 == 0), 1000)
   for seed in 0..60 { check_use("texture {seed}", any_texture(seed, 300), 300) }
   Console.print("using brushes: ok")
+
+  check_making("the longest flat line", 1, () => Brush.line((-far, 0), (far, 0)))
+  Console.print("making brushes: ok")
 }
 
 fn drawn(width: Size, height: Size, has: fn(Int, Int) -> Bool) -> Brush {
@@ -55,4 +64,9 @@ fn check_use(label: Str, brush: Brush, side: Size) {
   }
 
   if grown != morph.grow(mask, brush) { panic("one core and several gave different masks") }
+}
+
+fn check_making(label: Str, runs: Size, make: concurrent fn() -> Brush) {
+  limits = Limits { memory: bytes_per_run * (runs + spare_runs) }
+  _ = tasks.isolated(limits: limits, make) catch _ { fail OverBudget { label } }
 }
