@@ -23,6 +23,7 @@ fn main() {
   Console.print("using brushes: ok")
 
   check_making("the longest flat line", 1, () => Brush.line((-far, 0), (far, 0)))
+  for seed in 0..20 { check_every_maker(seed) }
   Console.print("making brushes: ok")
 }
 
@@ -64,6 +65,20 @@ fn check_use(label: Str, brush: Brush, side: Size) {
   }
 
   if grown != morph.grow(mask, brush) { panic("one core and several gave different masks") }
+}
+
+// Makes a solid brush in each way that isn't given a list of points.
+fn check_every_maker(seed: Int) {
+  var rng = random.new(seed)
+  (width, rows) = (far >> rng.below(12), 1 + rng.below(300))
+  (start, end) = (rng.below(width), -rng.below(width))
+  wedge = Mask.filled_by(10_000, rows, (x, y) => u8(Int(x >= 30 * y)))
+  check_making("drawing {seed}", rows, () => Brush.of_mask(wedge, 0, 0))
+  check_making("line {seed}", rows, () => Brush.line((start, 0), (end, rows - 1)))
+  check_making("rectangle {seed}", rows, () => Brush.rectangle(width, rows))
+  check_making("disc {seed}", 20 * rows, () => Brush.disc(10 * rows))
+  check_making("diamond {seed}", 20 * rows, () => Brush.diamond(10 * rows))
+  check_making("octagon {seed}", 20 * rows, () => Brush.octagon(10 * rows))
 }
 
 fn check_making(label: Str, runs: Size, make: concurrent fn() -> Brush) {
