@@ -7,10 +7,11 @@ import ./plan { Plan }
 import ./planner
 import ./recipe { Operation }
 import ./rect { Rect, origin }
-import ./shape { Point, Run, Shape, in_points, in_runs }
+import ./shape { Point, Run, Shape, add_point, in_points, in_runs }
 import ./small
 import ./spot { Spot, spot }
 import ./stamping { can_land, is_inside, only_points_that_land_count, rows_fill, stamped }
+import ./thin_line { is_on_line }
 
 // Within this distance of the origin, the number of points in a brush always fits in an Int.
 const max_reach = 1 << 30
@@ -72,18 +73,18 @@ spec fn is_drawn(mask: Mask, p: Spot) -> Bool {
 pub fn Brush.of_mask(mask: Mask, origin_x: Offset, origin_y: Offset) -> Brush {
   claim every p: Spot { result.has(p) == is_drawn(mask, p.plus(origin_x, origin_y)) }
 
-  var points = List<Point>()
+  var runs = List<Run>()
   for i, level in mask.pixels {
     invariant every p: Spot {
       pixel = p.plus(origin_x, origin_y)
-      in_points(points, p) == (is_drawn(mask, pixel) and pixel.y * mask.width + pixel.x < i)
+      in_runs(runs, p) == (is_drawn(mask, pixel) and pixel.y * mask.width + pixel.x < i)
     }
 
     if level == unselected { continue }
-    points.push(Point { x: i % mask.width - origin_x, y: i / mask.width - origin_y })
+    add_point(edit runs, i % mask.width - origin_x, i / mask.width - origin_y)
   }
 
-  Brush.of_shape(Shape.of_points(points))
+  Brush.of_shape(Shape.new(runs))
 }
 
 // The origin is in the middle. An even side has its extra point to the left or above.
@@ -125,16 +126,11 @@ pub fn Brush.octagon(radius: Length) -> Brush {
 
 // A thin line at any angle, including both of its ends.
 pub fn Brush.line(from: (Offset, Offset), to: (Offset, Offset)) -> Brush {
-  (across, down) = (to.0 - from.0, to.1 - from.1)
-  steps = max(across.abs(), down.abs())
-  if steps == 0 { return Brush.of_points([from]) }
+  claim every p: Spot {
+    result.has(p) == is_on_line(spot(to.0 - from.0, to.1 - from.1), p.minus(from.0, from.1))
+  }
 
-  points = List.filled_by(steps + 1, step => Point {
-    x: from.0 + (across * step + steps / 2).floor_div(steps),
-    y: from.1 + (down * step + steps / 2).floor_div(steps),
-  })
-
-  Brush.of_shape(Shape.of_points(points))
+  Brush.of_shape(thin_line.shape_of(to.0 - from.0, to.1 - from.1).shifted(from.0, from.1))
 }
 
 fn centered_rows(radius: Length, half_width: fn(Int) -> Int) -> Brush {

@@ -39,6 +39,20 @@ test "a line has both ends, and is the same from either" (x: i8, y: i8) {
   expect line == Brush.line((x, y), (1, 2))
 }
 
+test "a line has the nearest point to each of its steps" (across: i8, down: i8) {
+  steps = max(max(Int(across).abs(), Int(down).abs()), 1)
+  expect Brush.line((0, 0), (across, down)) == Brush.of_points(List.filled_by(steps + 1, i => {
+    (x, y) = (2 * i * across + steps, 2 * i * down + steps)
+    (Offset(x.floor_div(2 * steps)), Offset(y.floor_div(2 * steps)))
+  }))
+}
+
+test "the longest flat lines" {
+  expect Brush.line((-max_reach / 2, 0), (max_reach / 2 - 1, 0)) == Brush.rectangle(max_reach, 1)
+  expect Brush.line((max_reach, -1), (-max_reach, 0)).shape.runs
+    == [Run { y: -1, left: 1, right: max_reach + 1 }, Run { y: 0, left: -max_reach, right: 1 }]
+}
+
 test "only a brush whose plan is costly goes by blocks" {
   expect Brush.disc(120).bulky is not none
   expect Brush.disc(50).bulky is none and Brush.rectangle(300, 300).bulky is none

@@ -63,6 +63,19 @@ pub fn Shape.new(take parts: List<Run>) -> Shape {
   Shape { runs }
 }
 
+// Lengthens the last run if the point comes just after it, and otherwise starts another.
+pub fn add_point(edit runs: List<Run>, x: Int, y: Int) {
+  claim every p: Spot {
+    in_runs(runs, p) == (in_runs(old runs, p) or p == spot(x, y))
+  }
+
+  if edit runs.last() is some(last) and last.y == y and last.left <= x and last.right == x {
+    last.right += 1
+  } else {
+    runs.push(Run { y, left: x, right: x + 1 })
+  }
+}
+
 pub fn Shape.of_points(points: [Point]) -> Shape {
   claim every p: Spot { result.has(p) == in_points(points, p) }
 
