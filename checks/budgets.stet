@@ -10,6 +10,7 @@ const rows_kept = 32
 
 // Making a brush may take this much for each unbroken run of points in a row, and for a few more.
 const bytes_per_run = 2000
+const time_per_run = 100us
 const spare_runs = 500
 
 const far = 1 << 30
@@ -24,6 +25,10 @@ fn main() {
 
   check_making("the longest flat line", 1, () => Brush.line((-far, 0), (far, 0)))
   for seed in 0..20 { check_every_maker(seed) }
+  check_drawing("a wide wave", Mask.filled_by(300_000, 70, (x, y) => {
+    u8(Int(F64(y) > 15.0 + 14.0 * (F64(x) / 9.0).sin()))
+  }))
+
   Console.print("making brushes: ok")
 }
 
@@ -72,8 +77,7 @@ fn check_every_maker(seed: Int) {
   var rng = random.new(seed)
   (width, rows) = (far >> rng.below(12), 1 + rng.below(300))
   (start, end) = (rng.below(width), -rng.below(width))
-  wedge = Mask.filled_by(10_000, rows, (x, y) => u8(Int(x >= 30 * y)))
-  check_making("drawing {seed}", rows, () => Brush.of_mask(wedge, 0, 0))
+  check_drawing("wedge {seed}", Mask.filled_by(10_000, rows, (x, y) => u8(Int(x >= 30 * y))))
   check_making("line {seed}", rows, () => Brush.line((start, 0), (end, rows - 1)))
   check_making("rectangle {seed}", rows, () => Brush.rectangle(width, rows))
   check_making("disc {seed}", 20 * rows, () => Brush.disc(10 * rows))
@@ -81,7 +85,17 @@ fn check_every_maker(seed: Int) {
   check_making("octagon {seed}", 20 * rows, () => Brush.octagon(10 * rows))
 }
 
+fn check_drawing(label: Str, drawing: Mask) {
+  var runs: Size = 0
+  for i, level in drawing.pixels {
+    if level > 0 and (i % drawing.width == 0 or drawing.pixels[i - 1] == 0) { runs += 1 }
+  }
+
+  check_making(label, runs, () => Brush.of_mask(drawing, 0, 0))
+}
+
 fn check_making(label: Str, runs: Size, make: concurrent fn() -> Brush) {
-  limits = Limits { memory: bytes_per_run * (runs + spare_runs) }
+  allowed = runs + spare_runs
+  limits = Limits { memory: bytes_per_run * allowed, cpu: :total(time_per_run * allowed + 1s) }
   _ = tasks.isolated(limits: limits, make) catch _ { fail OverBudget { label } }
 }
