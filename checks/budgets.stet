@@ -15,6 +15,8 @@ const spare_runs = 500
 
 const far = 1 << 30
 
+type Edge = top | bottom | left | right
+
 data OverBudget { label: Text }
 data Pattern { cell_width: Int, cell_height: Int, slant: Int, period: Int }
 
@@ -29,6 +31,7 @@ fn main() {
     u8(Int(F64(y) > 15.0 + 14.0 * (F64(x) / 9.0).sin()))
   }))
 
+  for edge in Edge.all { check_drawing("a ragged {edge.name}", ragged(edge, 300_000)) }
   Console.print("making brushes: ok")
 }
 
@@ -83,6 +86,22 @@ fn check_every_maker(seed: Int) {
   check_making("disc {seed}", 20 * rows, () => Brush.disc(10 * rows))
   check_making("diamond {seed}", 20 * rows, () => Brush.diamond(10 * rows))
   check_making("octagon {seed}", 20 * rows, () => Brush.octagon(10 * rows))
+}
+
+// Draws a long, solid bar, with one edge that wanders at random.
+fn ragged(edge: Edge, length: Size) -> Mask {
+  var rng = random.new(Int(edge)), depth = 0, depths = List<Int>()
+  for _ in 0..length {
+    depth = (depth + rng.below(5) - 2).clamp(0, 30)
+    depths.push(depth)
+  }
+
+  match edge {
+    :top => Mask.filled_by(length, 70, (x, y) => u8(Int(y >= depths[x])))
+    :bottom => Mask.filled_by(length, 70, (x, y) => u8(Int(y < 70 - depths[x])))
+    :left => Mask.filled_by(70, length, (x, y) => u8(Int(x >= depths[y])))
+    :right => Mask.filled_by(70, length, (x, y) => u8(Int(x < 70 - depths[y])))
+  }
 }
 
 fn check_drawing(label: Str, drawing: Mask) {
