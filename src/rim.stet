@@ -51,29 +51,28 @@ pub fn split(shape: Shape, max_pieces: Int) -> Split? {
   // Only one square can reach a corner, so those come first. They cover most of a round rim.
   fits = shape.fitting(square_side)
   corners = fits.corners()
-  var squares = List<Point>(), points = List<Point>(), near = List<Point>(), next_corner = 0
+  var squares = List<Point>(), points = List<Point>(), lowest = Map<Int, Point>(), next_corner = 0
   rest = shape.without(always_covered(inside))
   for at, run in rest.runs {
     invariant are_in(squares, fits), are_in(points, shape)
-    invariant every square in near {
-      (corners.has(square) or squares.has(square)) and at > 0 and square.y <= rest.runs[at - 1].y
+    invariant every column, square in lowest {
+      is_placed(corners, squares, square, column) and at > 0 and square.y <= rest.runs[at - 1].y
     }
 
     while corners.get(next_corner) is some(corner) and corner.y <= run.y {
-      invariant every square in near {
-        (corners.has(square) or squares.has(square)) and square.y <= run.y
+      invariant every column, square in lowest {
+        is_placed(corners, squares, square, column) and square.y <= run.y
       }
 
-      near.push(corner)
+      note_square(edit lowest, corner)
       next_corner += 1
     }
 
-    near.retain(square => square.y + square_side > run.y)
     var x = run.left
     while x < run.right {
       invariant x >= run.left, are_in(squares, fits), are_in(points, shape)
-      invariant every square in near {
-        (corners.has(square) or squares.has(square)) and 0 <= run.y - square.y < square_side
+      invariant every column, square in lowest {
+        is_placed(corners, squares, square, column) and square.y <= run.y
       }
 
       invariant every p: Spot {
@@ -82,10 +81,10 @@ pub fn split(shape: Shape, max_pieces: Int) -> Split? {
         }
       }
 
-      if near.first_where(square => square.x <= x < square.x + square_side) is some(square) {
+      if lowest.get(x) is some(square) and run.y < square.y + square_side {
         x = square.x + square_side
       } else if square_over(fits, x, run.y) is some(square) {
-        near.push(square)
+        note_square(edit lowest, square)
         squares.push(square)
       } else {
         points.push(Point { x, y: run.y })
@@ -97,6 +96,23 @@ pub fn split(shape: Shape, max_pieces: Int) -> Split? {
   }
 
   Split { inside, squares: corners + squares, points }
+}
+
+// `lowest` has the lowest square so far in each column.
+fn note_square(edit lowest: Map<Int, Point>, square: Point) {
+  claim every column, noted in lowest {
+    (old lowest).get(column) == noted or noted == square and 0 <= column - square.x < square_side
+  }
+
+  for column in square.x..square.x + square_side {
+    edit noted = lowest.get_or_insert(column, square)
+    if noted.y < square.y { noted = square }
+  }
+}
+
+// The square is one of the rim's, and it's over this column.
+spec fn is_placed(corners: [Point], squares: [Point], square: Point, column: Int) -> Bool {
+  (corners.has(square) or squares.has(square)) and 0 <= column - square.x < square_side
 }
 
 spec fn in_rim(corners: [Point], squares: [Point], points: [Point], p: Spot) -> Bool {
