@@ -120,7 +120,18 @@ pub fn Brush.diamond(radius: Length) -> Brush {
 
 // A nearly regular octagon, whose flat sides are `radius` from the origin.
 pub fn Brush.octagon(radius: Length) -> Brush {
+  // Its slanted sides are that far too.
+  claim every p: Spot {
+    (x, y) = (max(p.x, -p.x), max(p.y, -p.y))
+    result.has(p) == (x <= radius and y <= radius and (x + y) * (x + y) <= 2 * radius * radius)
+  }
+
   diagonal = (2 * radius * radius).isqrt()
+  prove every p: Spot {
+    distance = max(p.x, -p.x) + max(p.y, -p.y)
+    (distance <= diagonal) == (distance * distance <= 2 * radius * radius)
+  }
+
   centered_rows(radius, y => min(radius, diagonal - y.abs()))
 }
 

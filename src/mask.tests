@@ -26,6 +26,20 @@ test "a drawing is read and shown" {
   expect Mask.parse("") == Mask.new(0, 0, [])
 }
 
+type Side = Int where 1 <= it <= 9
+
+test "any hard mask is read back as it was shown, whatever ends its lines" (
+  width: Side,
+  height: Side,
+  bits: [Bool; 81],
+) {
+  mask =
+    Mask.filled_by(width, height, (x, y) => if bits[9 * y + x] { selected } else { unselected })
+  expect mask.get(width - 1, 0) == if bits[width - 1] { selected } else { unselected }
+  ending = each("\n", "\r\n")
+  expect Mask.parse("{mask}".replace("\n", ending) + each("", ending)) == mask
+}
+
 test "a bad drawing is refused" {
   expect Mask.parse("##\n#") fails :ragged_row(1)
   expect Mask.parse("#x") fails :unknown_symbol('x')
