@@ -258,7 +258,6 @@ fn all_peaks(mask: Grid, flip: u8, width: Size, height: Size) -> List<u8> {
     rows = mask.pixels.chunk_up_to(y, block_side * mask.width)
     proof rows_of_a_block(view, y, rows)
     find_peaks(rows, mask.width, flip, edit row)
-    proof rows_are_in_order(area, y)
     prove every block: Spot {
       if area.has(block) and start <= area.index(block) < start + width {
         byte_at(row, area.index(block) - start) == peak_of(view, block)

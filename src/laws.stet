@@ -103,8 +103,6 @@ pub proof fn opening_keeps_just_the_copies(
     has_copy(mask, brush, x - point.x, y - point.y)
       == (is_inside(mask, x - point.x, y - point.y)
         and level(shrunk, x - point.x, y - point.y) == 255)
-  } by {
-    extremes_are_reached(mask, brush, x - point.x, y - point.y)
   }
 }
 

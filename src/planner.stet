@@ -138,6 +138,7 @@ fn plan_of_pieces(cover: Cover, max_taps: Int) -> Plan {
 
   var passes = Builder.new(), tiles = TileSet.new(max_taps), stamp = List<Tap>()
   for at, rect in cover.rects {
+    // The stamp stands for just the pieces so far, here and in the next loop.
     invariant tiles.is_in(passes), passes.can_read(stamp)
     invariant every p: Spot { passes.has(stamp, p) == in_rects(cover.rects[..at], p) }
 

@@ -54,16 +54,11 @@ pub fn split(shape: Shape, max_pieces: Int) -> Split? {
   var squares = List<Point>(), points = List<Point>(), lowest = Map<Int, Point>(), next_corner = 0
   rest = shape.without(always_covered(inside))
   for at, run in rest.runs {
-    invariant are_in(squares, fits), are_in(points, shape)
     invariant every column, square in lowest {
       is_placed(corners, squares, square, column) and at > 0 and square.y <= rest.runs[at - 1].y
     }
 
     while corners.get(next_corner) is some(corner) and corner.y <= run.y {
-      invariant every column, square in lowest {
-        is_placed(corners, squares, square, column) and square.y <= run.y
-      }
-
       note_square(edit lowest, corner)
       next_corner += 1
     }

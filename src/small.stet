@@ -152,9 +152,7 @@ simd fn Sheet.run_passes(edit self, plan: Plan, half: Half, pixels: [u8]) {
     proof row_on_line(line, y)
   }
 
-  prove every at in 0..@spans[0].size { byte_at(levels, at) == line.level(at - first) }
-
-  prove line.is_in(levels, @spans[0], plan, 0) by { mask_is_layer_0(line, plan) }
+  prove line.is_in(levels, @spans[0], plan, 0)
   for i, pass in plan.passes {
     span = @spans[i + 1]
     margin = span.origin(half) - span.start

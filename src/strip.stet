@@ -61,6 +61,7 @@ pub simd fn run_strip(
   spec scene = Scene { recipe, mask, packing, layout, source, window, first_turn }
   proof all_starts_as_zero(scene, stream)
   for turn in first_turn..strip.bottom {
+    // Each ring holds the rows that this turn will read.
     invariant scene.is_at(stream, turn, 0)
 
     next = (turn + lead + 1) * mask.width + strip.left

@@ -45,8 +45,6 @@ fn run_of(across: Int, down: Int, y: Int) -> Run {
   proved require min(0, down) <= y <= max(0, down)
   claim every p: Spot {
     result.has(p) == (p.y == y and is_on_line(spot(across, down), p))
-  } by {
-    unfold is_on_line(spot(across, down), p)
   }
 
   (width, height) = (across.abs(), down.abs())

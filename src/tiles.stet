@@ -68,7 +68,6 @@ fn Tile.stamp(self, rect: Rect) -> List<Tap> {
 
     spec above = stamp
     for column, x in lefts {
-      invariant every tap in stamp { tap.layer == @layer }
       invariant every p: Spot {
         @lands_on(stamp, p)
           == (@lands_on(above, p)

@@ -155,10 +155,6 @@ proof fn passes_spread(recipe: Recipe, grid: Grid, source: Int, plan: Plan, laye
   if layer > 0 {
     taps = plan.passes[layer - 1].taps
     value = recipe.level_in(grid, source + layer, p)
-    prove every k, tap in taps {
-      recipe.tapped(grid, recipe.steps[source + layer].taps[k], p)
-        == recipe.level_in(grid, source + tap.layer, p.plus(tap.x, tap.y))
-    }
 
     prove every tap in taps {
       recipe.spreads(grid, source, plan, tap.layer, p.plus(tap.x, tap.y))

@@ -104,12 +104,6 @@ proof fn row_on_line(line: Line, y: Int) {
   }
 }
 
-proof fn mask_is_layer_0(line: Line, plan: Plan) {
-  claim every p: Spot { line.gives(line.level(p.x), plan, 0, p.x) }
-
-  prove layer_has(plan.passes, 0, spot(0, 0))
-}
-
 proof fn pass_makes_layer(
   line: Line,
   plan: Plan,

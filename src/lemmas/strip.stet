@@ -334,7 +334,6 @@ proof fn row_can_be_made(scene: Scene, stream: Stream, turn: Int, i: Int) {
       }
     } by {
       tap_facts(scene, stream, turn, i, k)
-      layer_facts(scene, scene.recipe.steps[i].taps[k].layer)
       cursor_is_known(flats, scene.layout, stream.rings, layer.first_cursor + k, x)
     }
   }
@@ -607,10 +606,6 @@ proof fn writing_a_row(
         and (p.y == y and strip.left <= p.x < strip.right
           or is_written(recipe, mask, band, before, p)) {
       is_written(recipe, mask, band, after, p)
-    }
-  } by {
-    if p.y != y {
-      prove band.index(p) < to or band.index(p) >= to + strip.right - strip.left
     }
   }
 }
