@@ -8,7 +8,12 @@
 - **Is a pixel a bit or a level?** SPEC.md speaks of minimums and maximums, so it's a byte, and soft
   selections work too. A mask of just 0 and 255 stays that way.
 - **How large may a brush be?** SPEC.md sets no limit, so memory does. Rule 5 is about using a
-  brush. Making one with hundreds of millions of rows runs out of memory, and isn't refused first.
+  brush. Making one with tens of millions of rows, such as `Brush.disc(1 << 30)`, runs out of memory
+  and ends the program. The alternative is a limit on a brush's height, which the owner would have to
+  choose.
+- **Should a plan be chosen for its memory too?** The planner only compares time. Slanted lines of a
+  hundred kinds, scattered over a brush of 2000 by 2000, take 2.3 GB to outline a soft mask of 6000
+  by 4000. A plan with more taps would keep fewer rows, and be slower.
 
 ## Rules that must always hold
 1. Whichever plan is chosen, I get what stamping the whole brush at every pixel would give, even at
@@ -18,6 +23,8 @@
 4. My lopsided brush is never mirrored: growing one pixel draws the brush as I drew it, and opening
    keeps a shape that looks like it.
 5. No mask or brush crashes my program by being empty, thin or far larger than the other.
+6. Making a brush takes time and memory in proportion to its runs of points, and not to its width.
+   `of_mask` and `of_points` also have to read all that they're given.
 
 ## Other rules
 - The offsets, sides and radii that make a brush go up to 2^30, so that its points can be counted in

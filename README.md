@@ -41,7 +41,7 @@ A brush is a set of points around an origin, with x to the right and y down. It'
 | Call | Shape |
 |-|-|
 | `Brush.rectangle(width, height)` | Centered. An even side has its extra point to the left or above. |
-| `Brush.disc(radius)`, `Brush.diamond(radius)`, `Brush.octagon(radius)` | Centered, and `2 * radius + 1` across. |
+| `Brush.disc(radius)`, `Brush.diamond(radius)`, `Brush.octagon(radius)` | Centered, and `2 * radius + 1` across. Up to radius 2, all three are the same. |
 | `Brush.line((0, 0), (9, -4))` | A thin line, including both ends. |
 | `Brush.of_points([(0, 0), (2, 1)])` | Any points. |
 | `Brush.of_mask(mask, origin_x, origin_y)` | The pixels of a mask that aren't 0. |
@@ -70,16 +70,18 @@ These are rough times for a 6000 by 4000 selection of blobs with specks and crac
 
 With a disc of radius 3, opening a frame of 1920 by 1080 takes under 1 ms, and a cut-out of 64 by 64 about 4 µs. In all these cases a call needs a few MB besides the mask and its result, except that the largest disc needs about one more mask's worth on soft edges.
 
-The time depends on the mask too. On a smooth slope of levels, a large disc can take three times as long. bench/unusual.stet times such masks, and bench/main.stet times more brushes on noise. An octagon's time grows only with the logarithm of its radius, so use one where it's round enough.
+The time depends on the mask too. On a smooth slope of levels, a large disc can take three times as long. bench/unusual.stet times such masks, and bench/main.stet times more brushes on noise. An octagon's passes grow only with the logarithm of its radius, so use one where it's round enough.
 
-Making a brush takes time and memory for each of its rows, whatever mask it's used on. A million rows take some seconds and up to 700 MB, so the tallest brushes that the types allow won't fit in memory.
+A large brush that's thin or textured takes far longer. On a soft mask of that size, growing by a checkered brush of 500 by 500 takes about a second and 100 MB, and by a line 5000 long at an odd angle, 4 seconds. Each core keeps rows of the mask, usually fewer than 32 for each row of the brush. A brush with slanted lines of a hundred different slopes and thicknesses can need more than twice that.
+
+Making a brush takes time and memory for each unbroken run of points in its rows, whatever mask it's used on. A million runs take some seconds and up to 800 MB, so the tallest brushes that the types allow won't fit in memory.
 
 ## What's proved, and what's only tested
 src/stamping.stet defines all seven operations by stamping the whole brush at every pixel. These are **proved for every mask and brush, borders included:**
 - Each of the seven operations returns exactly what that definition gives for `brush.points()`, whichever plan and shortcuts it takes (morph.stet).
 - Opening never adds a pixel, and closing never removes one. Doing either twice equals doing it once (proved.stet).
 - A brush is never mirrored. Growing a lone pixel draws the brush as it was drawn. Shrinking leaves a pixel fully selected just where the brush fits that way round, and opening just where it's part of such a copy (proved.stet).
-- A brush from `of_points`, `of_mask`, `rectangle`, `disc` or `diamond` has exactly the points that it was asked for, and `points()` lists those. Every brush's `plan` stands for exactly its points (src/brush.stet).
+- However a brush is made, it has exactly the points that it was asked for, and `points()` lists those. A line has the point nearest to the true line in each column, or in each row if it's steep. An octagon has the points within a regular one. Every brush's `plan` stands for exactly its points (src/brush.stet).
 - A mask has width times height pixels. `Mask.new` keeps the pixels that it's given, and refuses just the lists of any other length. `get` reads the same levels that these rules speak of.
 
 **Where the proofs stop.**
@@ -90,7 +92,8 @@ src/stamping.stet defines all seven operations by stamping the whole brush at ev
 
 **These are only tested.**
 - Empty, thin and oversized masks and brushes go through every operation without a panic.
-- The shapes of `Brush.octagon` and `Brush.line`, the order of `points()`, `Mask.parse`, `Mask.filled_by`, how masks and plans are printed, and what some plans cost.
+- Wide, ragged and textured brushes are made and used within limits on memory, and made within a limit on time (test/budgets.sh).
+- The order of `points()`, `Mask.parse`, `Mask.filled_by`, how masks and plans are printed, and what some plans cost.
 - The definition agrees with a plain version that's written separately, and the operations with drawn examples.
 - An optimized build, with real vectors and threads, agrees with stamping. test/generated.sh compares all seven operations and tries the laws, on selections and generated cases. checks/cases.tests watches those cases being opened, and fails if a change of tuning stops them reaching a shortcut. test/large.sh compares growing and shrinking at up to 24 megapixels.
 
@@ -99,6 +102,7 @@ Each module's claims are at the top of its functions, and its longer lemmas are 
 
 | What's shown | Where, in src/ |
 |-|-|
+| Each brush has the points that were asked for | brush, thin_line, shape |
 | Each plan has exactly the brush's points | shape, sweeps, pieces, builder, tiles, peeling, planner |
 | So does a split into blocks and a rim, and trimming only drops points that can't land | rim, brush, stamping |
 | Taking the highest level at those points gives what stamping does | gathering, recipe, halves |
