@@ -92,7 +92,7 @@ src/stamping.stet defines all seven operations by stamping the whole brush at ev
 
 **These are only tested.**
 - Empty, thin and oversized masks and brushes go through every operation without a panic.
-- Wide, ragged and textured brushes are made and used within limits on memory, and made within a limit on time (test/budgets.sh).
+- Textured brushes grow a mask within a limit on memory. Wide and ragged ones are made within limits on memory and time (test/budgets.sh).
 - The order of `points()`, `Mask.parse`, `Mask.filled_by`, how masks and plans are printed, and what some plans cost.
 - The definition agrees with a plain version that's written separately, and the operations with drawn examples.
 - An optimized build, with real vectors and threads, agrees with stamping. test/generated.sh compares all seven operations and tries the laws, on selections and generated cases. checks/cases.tests watches those cases being opened, and fails if a change of tuning stops them reaching a shortcut. test/large.sh compares growing and shrinking at up to 24 megapixels.
