@@ -1,19 +1,7 @@
 # Notes
 
 ## Open questions
-- **What lies beyond the border?** SPEC.md doesn't say. Here the part of a brush that hangs over
-  the border is ignored, so growing brings nothing in, and shrinking doesn't eat in from the edge.
-  Rules 2 to 4 then hold for every brush. It also means that a selection has no outline along the
-  border. A caller who wants one has to pad the mask with unselected pixels.
-- **Is a pixel a bit or a level?** SPEC.md speaks of minimums and maximums, so it's a byte, and soft
-  selections work too. A mask of just 0 and 255 stays that way.
-- **How large may a brush be?** SPEC.md sets no limit, so memory does. Rule 5 is about using a
-  brush. Making one with tens of millions of rows, such as `Brush.disc(1 << 30)`, runs out of memory
-  and ends the program. The alternative is a limit on a brush's height, which the owner would have to
-  choose.
-- **Should a plan be chosen for its memory too?** The planner only compares time. Slanted lines of a
-  hundred kinds, scattered over a brush of 2000 by 2000, take 2.3 GB to outline a soft mask of 6000
-  by 4000. A plan with more taps would keep fewer rows, and be slower.
+None.
 
 ## Rules that must always hold
 1. Whichever plan is chosen, I get what stamping the whole brush at every pixel would give, even at
@@ -25,8 +13,19 @@
 5. No mask or brush crashes my program by being empty, thin or far larger than the other.
 6. Making a brush takes time and memory in proportion to its runs of points, and not to its width.
    `of_mask` and `of_points` also have to read all that they're given.
+7. Spreading gives exactly what growing again and again inside the limit would give, so it never
+   passes the limit and never stops short.
+8. A piece is kept whole or dropped whole, and a hole is filled whole or left alone, at every level.
+   Dropping never adds a pixel, and filling never removes one.
+9. Dropping or filling twice equals doing it once.
 
 ## Other rules
+- The part of a brush that hangs over the border is ignored. So a selection has no outline along the
+  border, and a caller who wants one has to pad the mask with unselected pixels.
+- A pixel is a byte. A mask of just 0 and 255 stays that way.
+- Only memory limits a brush's height. Rule 5 is about using a brush: making one with tens of
+  millions of rows, such as `Brush.disc(1 << 30)`, runs out of memory and ends the program.
+- Plans are chosen for time alone, however much memory they take.
 - The offsets, sides and radii that make a brush go up to 2^30, so that its points can be counted in
   an Int. A number outside its range is the caller's mistake, and panics.
 - A brush needn't include its origin, and then growing can drop a pixel, and shrinking can add one.
@@ -37,3 +36,10 @@
   call, so `brush.plan` isn't the plan that runs. The result is the same.
 - A large, solid brush with a costly plan is usually applied by blocks, and then `brush.plan` doesn't
   run either.
+- Spreading refuses a seed and a limit of different widths or heights, even if neither has a pixel.
+- Specks and small holes are judged by opening and closing just as they are. So a piece on the border
+  can be smaller than the brush and stay, and a brush with gaps can keep two specks that it spans. An
+  empty brush drops every piece, and fills every hole.
+- The time to spread, drop or fill has a bound that doesn't depend on how far a path winds. With a
+  brush of 3 by 3 on a mask of 6000 by 4000, it's well under a second for an ordinary hard
+  selection, and some seconds at most for a spiral, a maze or soft noise.
