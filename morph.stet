@@ -24,6 +24,13 @@ pub type Offset = brushes.Offset
 pub type Length = brushes.Length
 pub type Point = shape.Point
 
+// The seed and the limit that were given to `spread` differ in width or height.
+pub data DifferentSizes {}
+
+pub DifferentSizes is Shown {
+  fn text(self) -> Text { "the seed and the limit differ in width or height" }
+}
+
 // Stamps the brush on every selected pixel, as it was drawn. This is also called dilation.
 pub fn grow(mask: Mask, brush: Brush) -> Mask {
   claim result == stamped(:grow, mask, brush.points())
@@ -72,4 +79,12 @@ pub fn outline(mask: Mask, brush: Brush) -> Mask {
   claim result == stamped(:outline, mask, brush.points())
 
   brushes.apply(:outline, mask, brush)
+}
+
+// Starts from the pixels that are selected in both masks, and grows them again and again inside the
+// limit, until nothing changes. A pixel stays once it's reached, even if the brush lacks its
+// origin. This is also called reconstruction.
+pub fn spread(seed: Mask, limit: Mask, brush: Brush) -> Mask fails DifferentSizes {
+  if seed.width != limit.width or seed.height != limit.height { fail DifferentSizes {} }
+  brushes.spread(seed, limit, brush)
 }

@@ -185,7 +185,58 @@ test "thin masks and awkward brushes go through every operation" {
 }
 
 test "a mask with no pixels keeps its size" {
-  (width, height) = each((0, 0), (0, 1 << 56), (1 << 56, 0))
+  (width, height) = each((0, 0), (0, 5), (0, 1 << 56), (1 << 56, 0))
   mask = Mask.new(width, height, [])
   expect open(mask, Brush.disc(2)) == mask and outline(mask, Brush.disc(2)) == mask
+  expect spread(mask, mask, Brush.disc(2)) == mask
+}
+
+test "spreading jumps gaps, and only goes the way that the brush was drawn" {
+  (seed, limit) = (drawn("...#....#.."), drawn("######.#.##"))
+  expect spread(seed, limit, brush_of([(1, 0)])) == drawn("...###.....")
+  expect spread(seed, limit, brush_of([(-1, 0), (1, 0)])) == drawn("######.....")
+  expect spread(seed, limit, brush_of([(1, 0), (2, 0)])) == drawn("...###.#.##")
+  expect spread(seed, limit, brush_of([])) == drawn("...#.......")
+}
+
+test "a soft seed spreads as high as the lowest limit on its way" {
+  seed = Mask.new(6, 1, [0, 200, 0, 0, 0, 0])
+  limit = Mask.new(6, 1, [255, 255, 90, 255, 0, 255])
+  expect spread(seed, limit, Brush.rectangle(3, 3)).pixels == [200, 200, 90, 90, 0, 0]
+}
+
+test "spreading doesn't wrap from one row to the next" {
+  sideways = brush_of([(-1, 0), (1, 0)])
+  expect spread(drawn("... .#. ..."), drawn("### ### ###"), sideways) == drawn("... ### ...")
+}
+
+test "a seed and a limit of different sizes are refused" {
+  (seed, limit) = each(
+    (drawn("### ###"), drawn("## ## ##")),
+    (drawn("##"), drawn("## ##")),
+    (drawn("##"), drawn("#")),
+    (Mask.new(0, 5, []), Mask.new(0, 4, [])),
+  )
+
+  expect spread(seed, limit, Brush.disc(1)) fails DifferentSizes {}
+}
+
+test "spreading gives what growing again and again inside the limit does" (
+  width: Side,
+  height: Side,
+  seed: Int,
+  points: List<(Near, Near)>,
+) {
+  (start, limit) = (speckled(width, height, seed), plain.noise(width, height, seed / 2))
+  brush = brush_of(points)
+  expect spread(start, limit, brush) == plain.spread(start, limit, brush.points())
+}
+
+test "one pixel spreads rightly by every brush of 3 by 3" {
+  for bits in 0..512 {
+    brush = Brush.of_mask(Mask.filled_by(3, 3, (x, y) => u8((bits >> (3 * y + x)) & 1)), 1, 1)
+    dot = Mask.filled_by(7, 5, (x, y) => u8(255 * Int(7 * y + x == bits % 35)))
+    limit = plain.noise(7, 5, bits)
+    expect spread(dot, limit, brush) == plain.spread(dot, limit, brush.points())
+  }
 }

@@ -2,6 +2,7 @@
 
 import ./bulky as bulky_plans { BulkyPlan }
 import ./engine
+import ./flood
 import ./mask { Mask, unselected }
 import ./plan { Plan }
 import ./planner
@@ -198,6 +199,17 @@ fn Brush.apply_whole(self, operation: Operation, mask: Mask) -> Mask {
   if small.suits(mask, @reach) { return small.apply(operation, @plan, @reach, mask) }
   if @bulky is some(plan) { return bulky_plans.apply(operation, plan, mask) }
   engine.apply(operation, @plan, mask)
+}
+
+// The masks have to be the same size.
+pub fn spread(take seed: Mask, limit: Mask, brush: Brush) -> Mask {
+  if limit.pixels.is_empty() { return limit }
+  if trimmed_for(brush, limit) is some(trimmed) { return trimmed.spread_whole(seed, limit) }
+  brush.spread_whole(seed, limit)
+}
+
+fn Brush.spread_whole(self, take seed: Mask, limit: Mask) -> Mask {
+  flood.flooded(seed.intersection(limit), limit, @shape)
 }
 
 // A point that's a whole mask away from the origin never lands on the mask. A brush that has such

@@ -95,6 +95,21 @@ pub fn with_size_of(mask: Mask, write: fn(edit [u8])) -> Mask {
   Mask { width: mask.width, height: mask.height, pixels }
 }
 
+// Returns the mask after `write` has changed its pixels in place.
+pub fn Mask.rewritten(take self, write: fn(edit [u8])) -> Mask {
+  write(edit @pixels[..])
+  self
+}
+
+// Takes the lower of the two levels at each pixel.
+pub simd fn Mask.intersection(take self, other: Mask) -> Mask {
+  require @pixels.size == other.pixels.size
+
+  for at, edit level in @pixels { level = min(level, other.pixels[at]) }
+
+  self
+}
+
 // Gives the pixels back without copying them.
 pub fn Mask.into_pixels(take self) -> List<u8> { take @pixels }
 

@@ -48,6 +48,35 @@ pub fn subtract(mask: Mask, other: Mask) -> Mask {
   Mask.new(mask.width, mask.height, pixels)
 }
 
+// Grows again and again inside the limit.
+pub fn spread(seed: Mask, limit: Mask, brush: [Point]) -> Mask {
+  var reached = zipped(seed, limit, (a, b) => min(a, b))
+  loop {
+    inside = zipped(grow(reached, brush), limit, (a, b) => min(a, b))
+    next = zipped(reached, inside, (a, b) => max(a, b))
+    if next == reached { return reached }
+    reached = next
+  }
+}
+
+fn zipped(a: Mask, b: Mask, level_of: fn(u8, u8) -> u8) -> Mask {
+  Mask.new(
+    a.width,
+    a.height,
+    List.filled_by(a.pixels.size, i => level_of(a.pixels[i], b.pixels[i])),
+  )
+}
+
+// Has the levels in equal shares. With just a few, it has pieces and holes of all sizes at each.
+pub fn noise(width: Size, height: Size, seed: Int) -> Mask {
+  var rng = random.new(seed)
+  levels = List.filled_by([2, 3, 5, 40][rng.below(4)], _ => {
+    u8(if rng.below(2) == 0 { 255 * rng.below(2) } else { rng.below(256) })
+  })
+
+  Mask.filled_by(width, height, (_, _) => levels[rng.below(levels.size)])
+}
+
 // Scatters random levels on a plain ground. They're often few, because in a busy mask other pixels
 // would cover up for a point that a large brush had lost.
 pub fn speckled(width: Size, height: Size, seed: Int) -> Mask {
