@@ -1,4 +1,5 @@
 import ./src/engine
+import ./src/flood
 import ./src/plain { speckled }
 import ./src/recipe { Operation }
 import ./src/stamping { is_grown, is_shrunk }
@@ -239,4 +240,23 @@ test "one pixel spreads rightly by every brush of 3 by 3" {
     limit = plain.noise(7, 5, bits)
     expect spread(dot, limit, brush) == plain.spread(dot, limit, brush.points())
   }
+}
+
+test "a large brush spreads along a short path by growing, and ends a long one with a flood" {
+  (length, is_flooded) = each((20, false), (400, true))
+  brush = Brush.of_mask(Mask.filled_by(8, 9, (_, _) => 1), 2, 4)
+  seed = Mask.filled_by(410, 5, (x, y) => u8(if x == 0 { 60 * y } else { 0 }))
+
+  // The brush reaches five to the right, which is just too little for the gap.
+  limit = Mask.filled_by(410, 5, (x, _) => u8(if 0 <= x - length < 5 { 0 } else { 250 - x / 10 }))
+  rounds = flood.cost_in_rounds(limit, shape.Shape.of_points(brush.points()))
+  expect rounds > 0 and (rounds < length / 5) == is_flooded
+  expect spread(seed, limit, brush)
+    == Mask.filled_by(410, 5, (x, _) => u8(if x < length { min(240, 250 - x / 10) } else { 0 }))
+}
+
+test "a dense brush spreads as growing does" (width: Side, height: Side, seed: Int, origin: Near) {
+  brush = Brush.of_mask(plain.noise(11, 11, seed / 3), origin, 5)
+  (start, limit) = (speckled(width + 20, height, seed), plain.noise(width + 20, height, seed / 2))
+  expect spread(start, limit, brush) == plain.spread(start, limit, brush.points())
 }

@@ -208,8 +208,18 @@ pub fn spread(take seed: Mask, limit: Mask, brush: Brush) -> Mask {
   brush.spread_whole(seed, limit)
 }
 
+// A flood takes time for each point of the brush, while growing by a large one is cheap and often
+// ends in a few rounds. But a winding path can need millions, so they stop once they've cost about
+// as much as a flood may.
 fn Brush.spread_whole(self, take seed: Mask, limit: Mask) -> Mask {
-  flood.flooded(seed.intersection(limit), limit, @shape)
+  var reached = seed.intersection(limit)
+  for _ in 0..flood.cost_in_rounds(limit, @shape) {
+    next = @apply_whole(:grow, reached).intersection(limit).union(reached)
+    if next == reached { return reached }
+    reached = next
+  }
+
+  flood.flooded(reached, limit, @shape)
 }
 
 // A point that's a whole mask away from the origin never lands on the mask. A brush that has such

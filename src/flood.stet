@@ -12,6 +12,10 @@ import ./shape { Run, Shape }
 const prefetch_distance = 2048
 const prefetch_size = 512
 
+// Flooding a plain mask by this many points takes about as long as growing it once. On noise, where
+// each pixel is a run of its own, so does a single point.
+const points_per_round = 64
+
 // The work on one level. If the brush has the point beside its origin, the level flows along a row.
 data Flood { limit: Grid, brush: [Run], level: u8, flows_left: Bool, flows_right: Bool }
 
@@ -27,6 +31,17 @@ pub fn flooded(take start: Mask, limit: Mask, brush: Shape) -> Mask {
       level = next_level(pixels, level)
     }
   })
+}
+
+// Returns about how many times a mask could be grown in the time that a flood may take. It's 0 for
+// a small brush.
+pub simd fn cost_in_rounds(limit: Mask, brush: Shape) -> Int {
+  if brush.area() < points_per_round { return 0 }
+
+  var runs = 1
+  for at in 1..limit.pixels.size { runs += Int(limit.pixels[at] != limit.pixels[at - 1]) }
+
+  brush.area() / points_per_round * (1 + points_per_round * runs / limit.pixels.size)
 }
 
 // Returns the highest level below this one that a pixel has, or else 0.

@@ -110,6 +110,15 @@ pub simd fn Mask.intersection(take self, other: Mask) -> Mask {
   self
 }
 
+// Takes the higher of the two levels at each pixel.
+pub simd fn Mask.union(take self, other: Mask) -> Mask {
+  require @pixels.size == other.pixels.size
+
+  for at, edit level in @pixels { level = max(level, other.pixels[at]) }
+
+  self
+}
+
 // Gives the pixels back without copying them.
 pub fn Mask.into_pixels(take self) -> List<u8> { take @pixels }
 
