@@ -6,6 +6,7 @@
 pub module
 
 import ./src/brush as brushes
+import ./src/cleaning
 import ./src/mask as masks
 import ./src/plan
 import ./src/shape
@@ -23,6 +24,7 @@ pub type Brush = brushes.Brush
 pub type Offset = brushes.Offset
 pub type Length = brushes.Length
 pub type Point = shape.Point
+pub type Touch = cleaning.Touch
 
 // The seed and the limit that were given to `spread` differ in width or height.
 pub data DifferentSizes {}
@@ -87,4 +89,9 @@ pub fn outline(mask: Mask, brush: Brush) -> Mask {
 pub fn spread(seed: Mask, limit: Mask, brush: Brush) -> Mask fails DifferentSizes {
   if seed.width != limit.width or seed.height != limit.height { fail DifferentSizes {} }
   brushes.spread(seed, limit, brush)
+}
+
+// Keeps, whole, each selected piece of which opening would leave any pixel, and drops the others.
+pub fn drop_specks(mask: Mask, brush: Brush, touch: Touch) -> Mask {
+  cleaning.drop_specks(mask, brush, touch)
 }

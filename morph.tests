@@ -190,6 +190,7 @@ test "a mask with no pixels keeps its size" {
   mask = Mask.new(width, height, [])
   expect open(mask, Brush.disc(2)) == mask and outline(mask, Brush.disc(2)) == mask
   expect spread(mask, mask, Brush.disc(2)) == mask
+  expect drop_specks(mask, Brush.disc(2), :sides) == mask
 }
 
 test "spreading jumps gaps, and only goes the way that the brush was drawn" {
@@ -259,4 +260,38 @@ test "a dense brush spreads as growing does" (width: Side, height: Side, seed: I
   brush = Brush.of_mask(plain.noise(11, 11, seed / 3), origin, 5)
   (start, limit) = (speckled(width + 20, height, seed), plain.noise(width + 20, height, seed / 2))
   expect spread(start, limit, brush) == plain.spread(start, limit, brush.points())
+}
+
+test "dropping specks keeps the thin parts of a piece, and what touches them" {
+  mask = drawn(".......... .###....#. .#####.... .###..#... ..........")
+  expect drop_specks(mask, Brush.rectangle(3, 3), :sides_and_corners)
+    == drawn(".......... .###...... .#####.... .###..#... ..........")
+  expect drop_specks(mask, Brush.rectangle(3, 3), :sides)
+    == drawn(".......... .###...... .#####.... .###...... ..........")
+}
+
+test "a kept piece keeps its soft edge, and a bright speck on a dim piece is dropped" {
+  mask = Mask.new(15, 1, [0, 60, 255, 255, 255, 60, 0, 255, 0, 40, 40, 40, 200, 40, 0])
+  expect drop_specks(mask, Brush.rectangle(3, 1), each(Touch.all)).pixels
+    == [0, 60, 255, 255, 255, 60, 0, 0, 0, 40, 40, 40, 40, 40, 0]
+}
+
+// A wide brush seldom fits anywhere, so the cleaning tests use small ones.
+type Close = Int where -2 <= it <= 2
+
+fn small_brush(points: [(Close, Close)]) -> Brush {
+  Brush.of_points(points.map(((x, y)) => (Offset(x), Offset(y))))
+}
+
+test "specks are dropped whole at every level, and no more the second time" (
+  width: Side,
+  height: Side,
+  seed: Int,
+  points: List<(Close, Close)>,
+  touch: Touch,
+) {
+  (mask, brush) = (plain.noise(width, height, seed), small_brush(points))
+  dropped = drop_specks(mask, brush, touch)
+  expect dropped == plain.drop_specks(mask, brush.points(), touch)
+  expect is_within(dropped, mask) and drop_specks(dropped, brush, touch) == dropped
 }

@@ -1,6 +1,7 @@
 // Slow, obvious versions for the tests to compare with, and masks to try them on.
 
 import random
+import ./cleaning { Touch }
 import ./mask { Mask }
 import ./plan { Pass, Plan, Tap }
 import ./recipe { Operation }
@@ -57,6 +58,66 @@ pub fn spread(seed: Mask, limit: Mask, brush: [Point]) -> Mask {
     if next == reached { return reached }
     reached = next
   }
+}
+
+pub fn drop_specks(mask: Mask, brush: [Point], touch: Touch) -> Mask {
+  level_by_level(mask, hard => {
+    opened = apply(:open, hard, brush)
+    specks = pieces(hard, 255, touch is :sides_and_corners)
+      .filter(piece => piece.all(pixel => opened.get(pixel.x, pixel.y) == 0))
+
+    painted(hard, specks, 0)
+  })
+}
+
+// Cleans the pixels at or above each level by themselves, and stacks the results.
+fn level_by_level(mask: Mask, clean: fn(Mask) -> Mask) -> Mask {
+  var stacked = Mask.filled_by(mask.width, mask.height, (_, _) => 0)
+
+  // Any other level selects the same pixels as the next of these does.
+  for level in Set.of(mask.pixels + [255]).keys().sorted() {
+    hard = zipped(mask, mask, (pixel, _) => if pixel >= level { 255 } else { 0 })
+    stacked = zipped(stacked, clean(hard), (below, pixel) => if pixel > 0 { level } else { below })
+  }
+
+  stacked
+}
+
+// Sorts the pixels of one level into those that are joined by touching.
+fn pieces(mask: Mask, level: u8, do_corners_touch: Bool) -> List<List<Point>> {
+  var found = List<List<Point>>(), seen = List.filled(mask.pixels.size, false)
+  for first in 0..mask.pixels.size {
+    if seen[first] or mask.pixels[first] != level { continue }
+
+    seen[first] = true
+    var piece: List<Point> = [Point { x: first % mask.width, y: first / mask.width }], done = 0
+    while done < piece.size {
+      from = piece[done]
+      done += 1
+      for y in from.y - 1..=from.y + 1 {
+        for x in from.x - 1..=from.x + 1 {
+          touches = do_corners_touch or x == from.x or y == from.y
+          if touches and mask.get(x, y) == level and not seen[y * mask.width + x] {
+            seen[y * mask.width + x] = true
+            piece.push(Point { x, y })
+          }
+        }
+      }
+    }
+
+    found.push(piece)
+  }
+
+  found
+}
+
+fn painted(mask: Mask, parts: [List<Point>], level: u8) -> Mask {
+  var pixels = copy mask.pixels
+  for part in parts {
+    for pixel in part { pixels[pixel.y * mask.width + pixel.x] = level }
+  }
+
+  Mask.new(mask.width, mask.height, pixels)
 }
 
 fn zipped(a: Mask, b: Mask, level_of: fn(u8, u8) -> u8) -> Mask {
