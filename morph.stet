@@ -95,3 +95,11 @@ pub fn spread(seed: Mask, limit: Mask, brush: Brush) -> Mask fails DifferentSize
 pub fn drop_specks(mask: Mask, brush: Brush, touch: Touch) -> Mask {
   cleaning.drop_specks(mask, brush, touch)
 }
+
+// Fills every hole, which is an unselected piece with no pixel in the first or last row or column.
+pub fn fill_holes(mask: Mask, touch: Touch) -> Mask { cleaning.fill_holes(mask, touch) }
+
+// Fills each hole that closing would fill completely, and leaves the others as they were.
+pub fn fill_small_holes(mask: Mask, brush: Brush, touch: Touch) -> Mask {
+  cleaning.fill_small_holes(mask, brush, touch)
+}

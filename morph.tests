@@ -191,6 +191,7 @@ test "a mask with no pixels keeps its size" {
   expect open(mask, Brush.disc(2)) == mask and outline(mask, Brush.disc(2)) == mask
   expect spread(mask, mask, Brush.disc(2)) == mask
   expect drop_specks(mask, Brush.disc(2), :sides) == mask
+  expect fill_holes(mask, :sides) == mask and fill_small_holes(mask, Brush.disc(2), :sides) == mask
 }
 
 test "spreading jumps gaps, and only goes the way that the brush was drawn" {
@@ -294,4 +295,68 @@ test "specks are dropped whole at every level, and no more the second time" (
   dropped = drop_specks(mask, brush, touch)
   expect dropped == plain.drop_specks(mask, brush.points(), touch)
   expect is_within(dropped, mask) and drop_specks(dropped, brush, touch) == dropped
+}
+
+test "a diagonal ring only encloses its inside if corners touch" {
+  mask = drawn(".#..#.# #.#.#.# .#..###")
+  expect fill_holes(mask, :sides_and_corners) == drawn(".#..#.# ###.#.# .#..###")
+  expect fill_holes(mask, :sides) == mask
+}
+
+test "a soft hole is filled up to the lowest level on its rim" {
+  mask = Mask.new(3, 3, [255, 255, 255, 255, 10, 120, 255, 255, 255])
+  expect fill_holes(mask, each(Touch.all)).pixels == [255, 255, 255, 255, 120, 120, 255, 255, 255]
+}
+
+test "a large hole keeps its notch, and a notch in the border isn't a hole" {
+  mask = drawn("#########.# #...####### #....##.### #...####### ###########")
+  expect fill_small_holes(mask, Brush.rectangle(3, 3), :sides_and_corners)
+    == drawn("#########.# #...####### #....###### #...####### ###########")
+  expect fill_holes(mask, :sides_and_corners)
+    == drawn("#########.# ########### ########### ########### ###########")
+}
+
+test "holes are filled whole at every level, and no more the second time" (
+  width: Side,
+  height: Side,
+  seed: Int,
+  points: List<(Close, Close)>,
+  touch: Touch,
+) {
+  (mask, brush) = (plain.noise(width, height, seed), small_brush(points))
+  (all_filled, small_filled) = (fill_holes(mask, touch), fill_small_holes(mask, brush, touch))
+  expect all_filled == plain.fill_holes(mask, touch)
+  expect small_filled == plain.fill_small_holes(mask, brush.points(), touch)
+  expect is_within(mask, small_filled) and is_within(small_filled, all_filled)
+  expect fill_holes(all_filled, touch) == all_filled
+  expect fill_small_holes(small_filled, brush, touch) == small_filled
+}
+
+test "an empty brush drops every piece, and fills every hole" {
+  (mask, brush) = (drawn("####. #..#. ####."), Brush.of_points([]))
+  expect drop_specks(mask, brush, :sides) == drawn("..... ..... .....")
+  expect fill_small_holes(mask, brush, :sides) == drawn("####. ####. ####.")
+}
+
+test "thin masks and awkward brushes are spread and cleaned" {
+  far = 1 << 30
+  (width, height) = each((1, 1), (1, 40), (40, 1), (2, 20), (20, 2), (9, 8))
+  brush = each(
+    Brush.of_points([]),
+    Brush.of_points([(far, -far)]),
+    Brush.of_points([(1 - width, 1 - height), (width - 1, 0), (0, height - 1)]),
+    Brush.rectangle(far, 1),
+    Brush.rectangle(1, 5000),
+    Brush.line((0, 0), (3000, -2000)),
+    Brush.disc(130),
+  )
+
+  // The plain version can't list a billion points, and only these can land.
+  points = (brushes.trimmed_for(brush, speckled(width, height, 0)) else brush).points()
+  (seed, mask) = (speckled(width, height, 1), plain.hard_above(height / 2, width, height, 3))
+  expect spread(seed, mask, brush) == plain.spread(seed, mask, points)
+  touch = each(Touch.all)
+  expect drop_specks(mask, brush, touch) == plain.drop_specks(mask, points, touch)
+  expect fill_holes(mask, touch) == plain.fill_holes(mask, touch)
+  expect fill_small_holes(mask, brush, touch) == plain.fill_small_holes(mask, points, touch)
 }

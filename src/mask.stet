@@ -119,6 +119,12 @@ pub simd fn Mask.union(take self, other: Mask) -> Mask {
   self
 }
 
+pub simd fn Mask.inverted(take self) -> Mask {
+  for edit level in @pixels { level = selected - level }
+
+  self
+}
+
 // Gives the pixels back without copying them.
 pub fn Mask.into_pixels(take self) -> List<u8> { take @pixels }
 

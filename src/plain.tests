@@ -70,6 +70,25 @@ pub fn drop_specks(mask: Mask, brush: [Point], touch: Touch) -> Mask {
   })
 }
 
+pub fn fill_holes(mask: Mask, touch: Touch) -> Mask {
+  level_by_level(mask, hard => painted(hard, holes(hard, touch), 255))
+}
+
+pub fn fill_small_holes(mask: Mask, brush: [Point], touch: Touch) -> Mask {
+  level_by_level(mask, hard => {
+    closed = apply(:close, hard, brush)
+    small =
+      holes(hard, touch).filter(hole => hole.all(pixel => closed.get(pixel.x, pixel.y) == 255))
+    painted(hard, small, 255)
+  })
+}
+
+fn holes(hard: Mask, touch: Touch) -> List<List<Point>> {
+  pieces(hard, 0, touch is :sides).filter(piece => {
+    piece.all(pixel => 0 < pixel.x < hard.width - 1 and 0 < pixel.y < hard.height - 1)
+  })
+}
+
 // Cleans the pixels at or above each level by themselves, and stacks the results.
 fn level_by_level(mask: Mask, clean: fn(Mask) -> Mask) -> Mask {
   var stacked = Mask.filled_by(mask.width, mask.height, (_, _) => 0)
