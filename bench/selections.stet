@@ -33,6 +33,52 @@ pub fn blobs(width: Size, height: Size, pixels_per_speck: Int = 4000) -> Mask {
   Mask.new(width, height, take canvas.pixels)
 }
 
+// Returns one path, a pixel wide, that winds from the top left corner to the middle. Its laps are
+// `pitch` apart.
+pub fn spiral(width: Size, height: Size, pitch: Size = 2) -> Mask {
+  Mask.filled_by(width, height, (x, y) => {
+    // Each lap's left side stops short, and the next lap's top reaches back to meet it.
+    depth = min(min(y, width - 1 - x), min(height - 1 - y, if y < x + pitch { y } else { x }))
+    u8(255 * Int(depth % pitch == 0))
+  })
+}
+
+// Returns passages a pixel wide, with just one way between any two places. (0, 0) is in a passage.
+pub fn maze(width: Size, height: Size) -> Mask {
+  var rng = random.new(2), pixels = List.filled(width * height, u8(0)), trail: List<Int> = [0]
+  pixels[0] = 255
+  while trail.last() is some(at) {
+    (x, y) = (at % width, at / width)
+    var steps = [0; 4], count = 0
+    for (is_inside, step) in [
+      (x > 1, -1),
+      (x < width - 2, 1),
+      (y > 1, -width),
+      (y < height - 2, width),
+    ] {
+      if is_inside and pixels[at + 2 * step] == 0 {
+        steps[count] = step
+        count += 1
+      }
+    }
+
+    if count == 0 {
+      trail.truncate(trail.size - 1)
+    } else {
+      step = steps[rng.below(count)]
+      (pixels[at + step], pixels[at + 2 * step]) = (255, 255)
+      trail.push(at + 2 * step)
+    }
+  }
+
+  Mask.new(width, height, pixels)
+}
+
+pub fn noise(width: Size, height: Size) -> Mask {
+  var rng = random.new(4)
+  Mask.new(width, height, rng.bytes(width * height))
+}
+
 // Feathers every edge, so that small specks and thin cracks end up with levels of their own.
 pub fn softened(take mask: Mask) -> Mask {
   (width, height) = (mask.width, mask.height)

@@ -1,0 +1,39 @@
+// Times spreading and cleaning on masks of 6000 by 4000. The argument is the radius of a disc to
+// use in place of a square of 3 by 3.
+
+import morph { Brush, Mask }
+import ./selections
+
+const width = 6000
+const height = 4000
+
+fn main() {
+  brush = Env.args().first()?.to_int().map(radius => Brush.disc(radius)) else Brush.rectangle(3, 3)
+  blobs = selections.blobs(width, height)
+
+  // Spreading upward is the slower way.
+  seed = Mask.filled_by(width, height, (_, y) => u8(255 * Int(y >= height * 9 / 10)))
+  for (name, mask) in [
+    ("blobs", blobs),
+    ("soft blobs", selections.softened(blobs)),
+    ("spiral", selections.spiral(width, height)),
+    ("maze", selections.maze(width, height)),
+    ("noise", selections.noise(width, height)),
+  ] {
+    times = [
+      timed("spread", () => morph.spread(seed, mask, brush)),
+      timed("drop_specks", () => morph.drop_specks(mask, brush, :sides_and_corners)),
+      timed("fill_holes", () => morph.fill_holes(mask, :sides_and_corners)),
+      timed("fill_small_holes", () => morph.fill_small_holes(mask, brush, :sides_and_corners)),
+    ]
+
+    Console.print("{name.pad_end(10)}  {times.join("  ")}")
+  }
+}
+
+fn timed(name: Str, work: fn() -> Mask fails morph.DifferentSizes) -> Text {
+  start = Clock.monotonic()
+  mask = work()
+  time = "{(Clock.monotonic() - start).ms()}".pad_start(5)
+  "{name} {time} ms ({100 * mask.pixels.count(level => level > 0) / mask.pixels.size}%)"
+}

@@ -1,0 +1,150 @@
+// Checks spreading and cleaning in an optimized build, against a plain search of a level at a time.
+// On masks of 6000 by 4000, it also holds them to budgets of time and memory.
+
+import morph { Brush, Mask, Point, Touch }
+import random
+import tasks { Limits }
+import ../bench/selections
+import ./cases
+
+// A call may take this many masks' worth of memory, counting its result.
+const masks_kept = 4
+
+const square = [-1, 0, 1].flat_map(y => [-1, 0, 1].map(x => Point { x, y }))
+
+type Operation = spread | drop_specks | fill_holes | fill_small_holes
+
+data Case { label: Text, seed: Mask, mask: Mask, brush: Brush, touch: Touch = :sides_and_corners }
+data OverBudget { label: Text, operation: Operation }
+
+fn main() {
+  for seed in 0..200 { check_generated(seed) }
+  Console.print("generated cases: ok")
+
+  // The times are about ten times what the slowest operation takes.
+  (width, height) = (6000, 4000)
+  check_large("blobs", selections.blobs(width, height), 1s)
+  check_large("a spiral", selections.spiral(width, height), 5s)
+  check_large("a maze", selections.maze(width, height), 6s)
+  check_large("noise", selections.noise(width, height), 25s)
+  check_large_brushes(width, height)
+}
+
+fn check_generated(number: Int) {
+  var rng = random.new(number)
+  mask = cases.generated(number).mask
+  side = 1 + rng.below(14)
+  drawing = Mask.filled_by(side, 1 + rng.below(side), (_, _) => u8(rng.below(4)))
+  case = Case {
+    label: "seed {number}",
+    seed: Mask.filled_by(mask.width, mask.height, (_, _) => {
+      u8(if rng.below(2000) == 0 { rng.below(256) } else { 0 })
+    }),
+    mask,
+    brush: Brush.of_mask(drawing, rng.below(side + 2) - 1, rng.below(drawing.height + 2) - 1),
+    touch: Touch.all[rng.below(2)],
+  }
+
+  for operation in Operation.all {
+    found = case.run(operation)
+    for level in [1, 1 + rng.below(255), 255] { case.check_level(operation, found, u8(level)) }
+  }
+}
+
+fn check_large(label: Str, mask: Mask, time: Duration) {
+  seed = Mask.filled_by(mask.width, mask.height, (_, y) => u8(255 * Int(y >= mask.height - 2)))
+  case = Case { label, seed, mask, brush: Brush.rectangle(3, 3) }
+
+  // On noise, the pieces at this level are just joining up, and so wind the most.
+  for operation in Operation.all {
+    case.check_level(operation, case.run_within(operation, time), 150)
+  }
+
+  Console.print("{label}: ok")
+}
+
+// Growing alone would take minutes on the first, and flooding alone hours on the second.
+fn check_large_brushes(width: Size, height: Size) {
+  for (label, mask, brush) in [
+    ("a disc in a wide spiral", selections.spiral(width, height, pitch: 12), Brush.disc(10)),
+    ("a huge disc on noise", selections.noise(width, height), Brush.disc(2000)),
+  ] {
+    first = mask.pixels.find(255)
+    seed = Mask.filled_by(width, height, (x, y) => u8(255 * Int(first == y * width + x)))
+    found = Case { label, seed, mask, brush }.run_within(:spread, 15s)
+    if found != mask { panic("{label} didn't spread everywhere") }
+
+    Console.print("{label}: ok")
+  }
+}
+
+fn Case.run(self, operation: Operation) -> Mask {
+  match operation {
+    :spread => morph.spread(@seed, @mask, @brush)
+    :drop_specks => morph.drop_specks(@mask, @brush, @touch)
+    :fill_holes => morph.fill_holes(@mask, @touch)
+    :fill_small_holes => morph.fill_small_holes(@mask, @brush, @touch)
+  }
+}
+
+fn Case.run_within(self, operation: Operation, time: Duration) -> Mask {
+  limits = Limits { memory: masks_kept * @mask.pixels.size, cpu: :total(time) }
+  tasks.isolated(limits: limits, () => @run(operation)) catch _ {
+    fail OverBudget { label: @label, operation }
+  }
+}
+
+fn Case.check_level(self, operation: Operation, found: Mask, level: u8) {
+  (width, height) = (@mask.width, @mask.height)
+  hard = Mask.new(width, height, @mask.pixels.map(pixel => u8(255 * Int(pixel >= level))))
+  is_filling = operation is :fill_holes | :fill_small_holes
+  starts = match operation {
+    :spread => @seed.pixels.map(pixel => pixel >= level)
+    :drop_specks => morph.open(hard, @brush).pixels.map(pixel => pixel > 0)
+    :fill_holes => List.filled_by(width * height, at => is_on_border(hard, at))
+    :fill_small_holes => {
+      closed = morph.close(hard, @brush)
+      List.filled_by(width * height, at => is_on_border(hard, at) or closed.pixels[at] == 0)
+    }
+  }
+
+  do_corners_touch = (@touch is :sides_and_corners) != is_filling
+  steps = if operation is :spread {
+    @brush.points()
+  } else {
+    square.filter(step => do_corners_touch or step.x == 0 or step.y == 0)
+  }
+
+  for at, is_reached in reached(hard, if is_filling { 0 } else { 255 }, starts, steps) {
+    if (found.pixels[at] >= level) != (is_reached != is_filling) {
+      panic("{operation.name} is wrong at level {level}, with {@label}")
+    }
+  }
+}
+
+fn is_on_border(mask: Mask, at: Int) -> Bool {
+  (x, y) = (at % mask.width, at / mask.width)
+  x == 0 or y == 0 or x == mask.width - 1 or y == mask.height - 1
+}
+
+// Finds where the steps lead from the starts, on pixels of just one level.
+fn reached(mask: Mask, level: u8, starts: [Bool], steps: [Point]) -> List<Bool> {
+  var seen = List.filled(starts.size, false), waiting = List<Int>()
+  for first, is_start in starts {
+    if not is_start or seen[first] or mask.pixels[first] != level { continue }
+
+    seen[first] = true
+    waiting.push(first)
+    while waiting.pop() is some(at) {
+      for step in steps {
+        (x, y) = (at % mask.width + step.x, at / mask.width + step.y)
+        if mask.get(x, y) == level and not seen[y * mask.width + x] {
+          seen[y * mask.width + x] = true
+          waiting.push(y * mask.width + x)
+        }
+      }
+    }
+  }
+
+  seen
+}
