@@ -10,6 +10,7 @@ import ./src/cleaning
 import ./src/mask as masks
 import ./src/plan
 import ./src/shape
+import ./src/spreading { spread_by }
 import ./src/stamping { stamped }
 
 pub type Tap = plan.Tap
@@ -87,6 +88,9 @@ pub fn outline(mask: Mask, brush: Brush) -> Mask {
 // limit, until nothing changes. A pixel stays once it's reached, even if the brush lacks its
 // origin. This is also called reconstruction.
 pub fn spread(seed: Mask, limit: Mask, brush: Brush) -> Mask fails DifferentSizes {
+  claim fails == (seed.width != limit.width or seed.height != limit.height)
+  claim if succeeds { result == spread_by(seed, limit, brush.points()) }
+
   if seed.width != limit.width or seed.height != limit.height { fail DifferentSizes {} }
   brushes.spread(seed, limit, brush)
 }

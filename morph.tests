@@ -235,6 +235,18 @@ test "spreading gives what growing again and again inside the limit does" (
   expect spread(start, limit, brush) == plain.spread(start, limit, brush.points())
 }
 
+test "the definition of spreading agrees with the plain version" (
+  width: Side,
+  height: Side,
+  seed: Int,
+  points: List<(Near, Near)>,
+) {
+  (start, limit) = (speckled(width, height, seed), plain.noise(width, height, seed / 2))
+  brush = points.map(((x, y)) => Point { x, y })
+  expected = plain.spread(start, limit, brush)
+  claim spread_by(start, limit, brush) == expected
+}
+
 test "one pixel spreads rightly by every brush of 3 by 3" {
   for bits in 0..512 {
     brush = Brush.of_mask(Mask.filled_by(3, 3, (x, y) => u8((bits >> (3 * y + x)) & 1)), 1, 1)

@@ -1,11 +1,12 @@
 // The rules that a caller relies on, proved of the public calls for every mask and brush. `points`
 // is the brush's points. That a call does return, and doesn't panic, is only tested.
 
-import ./morph { Brush, Mask, Point, close, grow, open, shrink }
+import ./morph { Brush, Mask, Point, close, grow, open, shrink, spread }
 import ./src/laws { has_copy, is_only_pixel }
+import ./src/spreading { lower_of, no_round_is_left, rounds_keep_to_the_limit, rounds_settle }
 import ./src/stamping {
-  extremes_are_reached, grown_by, is_inside, is_within, level, same_levels_are_equal, shrunk_by,
-  stamped,
+  extremes_are_reached, grown_by, is_inside, is_same_size, is_within, level, same_levels_are_equal,
+  shrunk_by, stamped,
 }
 
 pub proof fn opening_never_adds(mask: Mask, brush: Brush, points: [Point]) {
@@ -106,6 +107,29 @@ pub proof fn opening_keeps_just_the_copies(
 
   shrunk = shrunk_by(mask, points)
   laws.opening_keeps_just_the_copies(points, mask, shrunk, grown_by(shrunk, points), x, y)
+}
+
+// Spreading keeps what it starts from, and never passes the limit.
+pub proof fn spreading_stays_in_bounds(seed: Mask, limit: Mask, brush: Brush, points: [Point]) {
+  require brush.points() returns _, brush.points() == points
+  claim if spread(seed, limit, brush) returns reached {
+    is_within(lower_of(seed, limit), reached) and is_within(reached, limit)
+  }
+
+  if is_same_size(seed, limit) {
+    rounds_settle(lower_of(seed, limit), limit, points)
+    rounds_keep_to_the_limit(lower_of(seed, limit), limit, points)
+  }
+}
+
+// Growing once more would add nothing inside the limit.
+pub proof fn spreading_never_stops_short(seed: Mask, limit: Mask, brush: Brush, points: [Point]) {
+  require brush.points() returns _, brush.points() == points
+  claim if spread(seed, limit, brush) returns reached and grow(reached, brush) returns grown {
+    is_within(lower_of(grown, limit), reached)
+  }
+
+  if is_same_size(seed, limit) { no_round_is_left(lower_of(seed, limit), limit, points) }
 }
 
 // The level that these rules speak of is the one that a caller reads.

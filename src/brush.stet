@@ -11,7 +11,10 @@ import ./rect { Rect, origin }
 import ./shape { Point, Run, Shape, add_point, in_points, in_runs }
 import ./small
 import ./spot { Spot, spot }
-import ./stamping { can_land, is_inside, only_points_that_land_count, rows_fill, stamped }
+import ./spreading { after_round, lower_of, only_points_that_land_spread, settled, spread_by }
+import ./stamping {
+  can_land, is_inside, is_same_size, only_points_that_land_count, rows_fill, stamped,
+}
 import ./thin_line { is_on_line }
 
 // Within this distance of the origin, the number of points in a brush always fits in an Int.
@@ -171,6 +174,7 @@ pub fn Brush.points(self) -> List<Point> {
 }
 
 pub fn apply(operation: Operation, mask: Mask, brush: Brush) -> Mask {
+  claim is_same_size(result, mask)
   claim every points: [Point] {
     if brush.is_listed_by(points) { result == stamped(operation, mask, points) }
   }
@@ -192,6 +196,7 @@ pub fn apply(operation: Operation, mask: Mask, brush: Brush) -> Mask {
 
 fn Brush.apply_whole(self, operation: Operation, mask: Mask) -> Mask {
   proved require mask.pixels.size > 0
+  claim is_same_size(result, mask)
   claim every points: [Point] {
     if @is_listed_by(points) { result == stamped(operation, mask, points) }
   }
@@ -201,10 +206,26 @@ fn Brush.apply_whole(self, operation: Operation, mask: Mask) -> Mask {
   engine.apply(operation, @plan, mask)
 }
 
-// The masks have to be the same size.
 pub fn spread(take seed: Mask, limit: Mask, brush: Brush) -> Mask {
+  proved require is_same_size(seed, limit)
+  claim every points: [Point] {
+    if brush.is_listed_by(points) { result == spread_by(old seed, limit, points) }
+  }
+
   if limit.pixels.is_empty() { return limit }
-  if trimmed_for(brush, limit) is some(trimmed) { return trimmed.spread_whole(seed, limit) }
+  if trimmed_for(brush, limit) is some(trimmed) {
+    spec start = lower_of(seed, limit)
+    done = trimmed.spread_whole(seed, limit)
+    prove every points: [Point] {
+      if brush.is_listed_by(points) { done == settled(start, limit, points) }
+    } by {
+      only_points_that_land_spread(start, limit, points)
+      prove trimmed.is_listed_by(points.filter(point => can_land(limit, point.x, point.y)))
+    }
+
+    return done
+  }
+
   brush.spread_whole(seed, limit)
 }
 
@@ -212,9 +233,27 @@ pub fn spread(take seed: Mask, limit: Mask, brush: Brush) -> Mask {
 // ends in a few rounds. But a winding path can need millions, so they stop once they've cost about
 // as much as a flood may.
 fn Brush.spread_whole(self, take seed: Mask, limit: Mask) -> Mask {
+  proved require is_same_size(seed, limit), limit.pixels.size > 0
+  claim every points: [Point] {
+    if @is_listed_by(points) { result == spread_by(old seed, limit, points) }
+  }
+
+  spec start = lower_of(seed, limit)
   var reached = seed.intersection(limit)
+  prove reached == start
   for _ in 0..flood.cost_in_rounds(limit, @shape) {
+    invariant is_same_size(reached, limit)
+    invariant every points: [Point] {
+      if @is_listed_by(points) {
+        settled(reached, limit, points) == settled(start, limit, points)
+      }
+    }
+
     next = @apply_whole(:grow, reached).intersection(limit).union(reached)
+    prove every points: [Point] {
+      if @is_listed_by(points) { next == after_round(reached, limit, points) }
+    }
+
     if next == reached { return reached }
     reached = next
   }

@@ -2,6 +2,7 @@
 
 import ./brush as brushes { Brush }
 import ./mask { Mask, selected, with_size_of }
+import ./stamping { is_same_size }
 
 // How selected pixels touch. Unselected ones touch in the other way, so a thin diagonal ring that
 // holds together also encloses its inside.
@@ -36,6 +37,8 @@ pub fn fill_small_holes(mask: Mask, brush: Brush, touch: Touch) -> Mask {
 
 // Fills each hole in which `spared` selects no pixel.
 fn fill_except(mask: Mask, take spared: Mask, touch: Touch) -> Mask {
+  proved require is_same_size(spared, mask)
+
   if mask.pixels.is_empty() { return mask }
   brushes.spread(with_border(spared), mask.inverted(), touch.other().brush()).inverted()
 }

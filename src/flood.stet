@@ -4,9 +4,14 @@
 // For each one, a scan goes through the mask and stamps the brush on the pixels that have it. A
 // pixel that's raised to that level behind the scan waits in a queue. The scan comes to the others.
 
-import ./kernel { prefetch }
+part lemmas/flood
+
+import ./kernel { byte_at, prefetch }
 import ./mask { Grid, Mask, grid_of, selected }
-import ./shape { Run, Shape }
+import ./shape { Point, Run, Shape, in_points }
+import ./spot { Spot, spot }
+import ./spreading { settled }
+import ./stamping { is_same_size }
 
 // On noise, most of the time would go in waiting for the row below the scan.
 const prefetch_distance = 2048
@@ -19,18 +24,43 @@ const points_per_round = 64
 // The work on one level. If the brush has the point beside its origin, the level flows along a row.
 data Flood { limit: Grid, brush: [Run], level: u8, flows_left: Bool, flows_right: Bool }
 
-// `start` has to be within the limit.
 pub fn flooded(take start: Mask, limit: Mask, brush: Shape) -> Mask {
-  (flows_left, flows_right) = (brush.last_up_to(-1, 0) == -1, brush.last_up_to(1, 0) == 1)
-  start.rewritten((edit pixels) => {
-    var level = selected
-    while level > 0 {
-      Flood { limit: grid_of(limit), brush: brush.runs, level, flows_left, flows_right }.scan(
-        edit pixels
-      )
-      level = next_level(pixels, level)
+  proved require is_same_size(start, limit)
+  claim every points: [Point] {
+    if every p: Spot { in_points(points, p) == brush.has(p) } {
+      result == settled(old start, limit, points)
     }
-  })
+  }
+
+  spec before = start
+  done = start.rewritten((edit pixels) => flood_levels(grid_of(limit), brush, edit pixels))
+  prove every points: [Point] {
+    if every p: Spot { in_points(points, p) == brush.has(p) } {
+      done == settled(before, limit, points)
+    }
+  } by {
+    flooding_is_settling(before, done, limit, brush.runs, points)
+  }
+
+  done
+}
+
+fn flood_levels(limit: Grid, brush: Shape, edit pixels: [u8]) {
+  proved require limit.pixels.size == limit.width * limit.height, pixels.size == limit.pixels.size
+  claim is_done_above(0, limit, brush.runs, pixels)
+  claim is_needed_rise(limit, brush.runs, old pixels, pixels)
+
+  (flows_left, flows_right) = (brush.last_up_to(-1, 0) == -1, brush.last_up_to(1, 0) == 1)
+  var level = selected
+  while level > 0 {
+    invariant is_done_above(level, limit, brush.runs, pixels)
+    invariant is_needed_rise(limit, brush.runs, old pixels, pixels)
+
+    spec before = pixels
+    Flood { limit, brush: brush.runs, level, flows_left, flows_right }.scan(edit pixels)
+    proof rises_join(limit, brush.runs, old pixels, before, pixels)
+    level = next_level(pixels, level)
+  }
 }
 
 // Returns about how many times a mask could be grown in the time that a flood may take. It's 0 for
@@ -46,6 +76,8 @@ pub simd fn cost_in_rounds(limit: Mask, brush: Shape) -> Int {
 
 // Returns the highest level below this one that a pixel has, or else 0.
 simd fn next_level(pixels: [u8], level: u8) -> u8 {
+  claim every pixel in pixels { pixel <= result or pixel >= level }
+
   // In a soft mask, this search usually ends early.
   if pixels.find(level - 1) is not none { return level - 1 }
 
@@ -58,9 +90,16 @@ simd fn next_level(pixels: [u8], level: u8) -> u8 {
 }
 
 simd fn Flood.scan(self, edit pixels: [u8]) {
+  proved require @is_valid(pixels), is_done_above(@level, @limit, @brush, pixels)
+  claim is_done_above(@level - 1, @limit, @brush, pixels)
+  claim is_needed_rise(@limit, @brush, old pixels, pixels)
+
   width = @limit.width
   var scanned: Size = 0, queue = Deque<Run>()
   while pixels[scanned..].find(@level) is some(skipped) {
+    invariant queue.items().size == 0, @is_done_or_queued(pixels, scanned, [])
+    invariant is_needed_rise(@limit, @brush, old pixels, pixels)
+
     at = scanned + skipped
     prefetch(pixels, at + width + prefetch_distance, prefetch_size)
     prefetch(@limit.pixels, at + width + prefetch_distance, prefetch_size)
@@ -68,37 +107,84 @@ simd fn Flood.scan(self, edit pixels: [u8]) {
     (y, left) = (at / width, at % width)
     row = pixels.chunk(y, width)
     var right = left + 1
-    while right < width and row[right] == @level { right += 1 }
+    while right < width and row[right] == @level {
+      invariant left < right <= width, every x in left..right { row[x] == @level }
+
+      right += 1
+    }
 
     scanned = y * width + right
     queue.push_back(Run { y, left, right })
+    prove every i in at..scanned { pixels[i] == @level } by { prove row[i - y * width] == @level }
+    prove queue.items() == [Run { y, left, right }]
     while queue.pop_front() is some(run) {
-      @stamp(@widen(run, edit pixels), scanned, edit pixels, edit queue)
+      invariant @is_done_or_queued(pixels, scanned, queue.items())
+      invariant is_needed_rise(@limit, @brush, old pixels, pixels)
+
+      spec before = pixels
+      wide = @widen(run, edit pixels)
+      spec (widened, waiting) = (pixels, queue.items())
+      @stamp(wide, scanned, edit pixels, edit queue)
+      proof rises_join(@limit, @brush, before, widened, pixels)
+      proof rises_join(@limit, @brush, old pixels, before, pixels)
+      proof run_is_done(self, scanned, run, wide, waiting, queue.items(), before, widened, pixels)
     }
   }
 }
 
 // Stamping alone would do this too, but a pixel at a time.
 inline fn Flood.widen(self, run: Run, edit pixels: [u8]) -> Run {
+  proved require @is_valid(pixels), @is_full(pixels, run)
+  claim result.y == run.y, result.left <= run.left, run.right <= result.right, @fits(result)
+  claim every i in 0..pixels.size {
+    pixels[i] == if @covers(result, i) and not @covers(run, i) { @level } else { (old pixels)[i] }
+  }
+
+  claim is_needed_rise(@limit, @brush, old pixels, pixels)
+
   edit row = pixels.chunk(run.y, @limit.width)
   limits = @limit.pixels.chunk(run.y, @limit.width)
+  spec before = row
   var left = run.left, right = run.right
   while @flows_left and left > 0 and @can_fill(row[left - 1], limits[left - 1]) {
+    invariant 0 <= left <= run.left, left == run.left or @flows_left
+    invariant every x in left..run.left { @can_fill(before[x], limits[x]) }
+    invariant every x in 0..row.size {
+      row[x] == if left <= x < run.left { @level } else { before[x] }
+    }
+
     left -= 1
     row[left] = @level
   }
 
   while @flows_right and right < row.size and @can_fill(row[right], limits[right]) {
+    invariant run.right <= right <= row.size, right == run.right or @flows_right
+    invariant every x in run.right..right { @can_fill(before[x], limits[x]) }
+    invariant every x in 0..row.size {
+      row[x] == if left <= x < run.left or run.right <= x < right { @level } else { before[x] }
+    }
+
     row[right] = @level
     right += 1
   }
 
-  Run { y: run.y, left, right }
+  wide = Run { y: run.y, left, right }
+  proof widening_is_needed(self, run, wide, old pixels, pixels)
+  wide
 }
 
 // Stamps the brush on all of a run's pixels at once.
 inline fn Flood.stamp(self, run: Run, scanned: Size, edit pixels: [u8], edit queue: Deque<Run>) {
-  for part in @brush {
+  proved require @is_valid(pixels), @is_full(pixels, run)
+  claim @is_step(scanned, old pixels, pixels, old queue.items(), queue.items())
+  claim every i in 0..pixels.size {
+    if @covers(run, i) { is_stamped(@limit, @brush, pixels, i, @level) }
+  }
+
+  for done, part in @brush {
+    invariant @is_step(scanned, old pixels, pixels, old queue.items(), queue.items())
+    invariant every k in 0..done { @is_raised(pixels, run, @brush[k]) }
+
     covered = Run {
       y: run.y + part.y,
       left: max(run.left + part.left, 0),
@@ -106,20 +192,48 @@ inline fn Flood.stamp(self, run: Run, scanned: Size, edit pixels: [u8], edit que
     }
 
     if 0 <= covered.y < @limit.height and covered.left < covered.right {
+      spec (before, waiting) = (pixels, queue.items())
       if covered.y * @limit.width + covered.left < scanned { @enqueue(covered, pixels, edit queue) }
 
       @raise(covered, edit pixels)
+      proof raising_is_needed(self, run, part, before, pixels)
+      proof raising_is_a_step(self, scanned, covered, before, pixels, waiting, queue.items())
+      proof steps_join(
+        self,
+        scanned,
+        old pixels,
+        before,
+        pixels,
+        old queue.items(),
+        waiting,
+        queue.items(),
+      )
     }
   }
+
+  proof raised_parts_stamp(self, run, pixels)
 }
 
 // Queues the pixels that raising this run will bring to the level.
 inline fn Flood.enqueue(self, run: Run, pixels: [u8], edit queue: Deque<Run>) {
+  proved require @is_valid(pixels), @fits(run)
+  claim @has_queued(run, run.right, pixels, old queue.items(), queue.items())
+
   (row, limits) = (pixels.chunk(run.y, @limit.width), @limit.pixels.chunk(run.y, @limit.width))
   var x = run.left
   while x < run.right {
+    invariant run.left <= x,
+      @has_queued(run, min(x, run.right), pixels, old queue.items(), queue.items())
+
     left = x
-    while x < run.right and @can_fill(row[x], limits[x]) { x += 1 }
+    while x < run.right and @can_fill(row[x], limits[x]) {
+      invariant left <= x <= run.right
+      invariant every i in run.y * @limit.width + left..run.y * @limit.width + x {
+        @is_fillable(pixels, i)
+      }
+
+      x += 1
+    }
 
     if left < x { queue.push_back(Run { y: run.y, left, right: x }) }
     x += 1
@@ -127,6 +241,9 @@ inline fn Flood.enqueue(self, run: Run, pixels: [u8], edit queue: Deque<Run>) {
 }
 
 inline fn Flood.raise(self, run: Run, edit pixels: [u8]) {
+  proved require @is_valid(pixels), @fits(run)
+  claim @is_raising(run, old pixels, pixels)
+
   (start, end) = (run.y * @limit.width + run.left, run.y * @limit.width + run.right)
   limits = @limit.pixels[start..end]
   for i, edit pixel in pixels[start..end] { pixel = max(pixel, min(@level, limits[i])) }

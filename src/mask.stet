@@ -104,6 +104,10 @@ pub fn Mask.rewritten(take self, write: fn(edit [u8])) -> Mask {
 // Takes the lower of the two levels at each pixel.
 pub simd fn Mask.intersection(take self, other: Mask) -> Mask {
   require @pixels.size == other.pixels.size
+  claim result.width == old @width, result.height == old @height
+  claim every at in 0..other.pixels.size {
+    result.pixels[at] == min((old @pixels)[at], other.pixels[at])
+  }
 
   for at, edit level in @pixels { level = min(level, other.pixels[at]) }
 
@@ -113,6 +117,10 @@ pub simd fn Mask.intersection(take self, other: Mask) -> Mask {
 // Takes the higher of the two levels at each pixel.
 pub simd fn Mask.union(take self, other: Mask) -> Mask {
   require @pixels.size == other.pixels.size
+  claim result.width == old @width, result.height == old @height
+  claim every at in 0..other.pixels.size {
+    result.pixels[at] == max((old @pixels)[at], other.pixels[at])
+  }
 
   for at, edit level in @pixels { level = max(level, other.pixels[at]) }
 
