@@ -1,11 +1,12 @@
-// Grows, shrinks, opens and closes masks with any brush shape.
+// Grows, shrinks, opens and closes masks with any brush shape, and cleans them without reshaping.
 //
-// Each operation is proved to return what stamping the whole brush at every pixel would, as
-// src/stamping.stet defines that.
+// Each operation is proved to return what its plain definition gives. Those are in
+// src/stamping.stet, src/spreading.stet and src/cleaned.stet.
 
 pub module
 
 import ./src/brush as brushes
+import ./src/cleaned { without_holes, without_small_holes, without_specks }
 import ./src/cleaning
 import ./src/mask as masks
 import ./src/plan
@@ -97,13 +98,21 @@ pub fn spread(seed: Mask, limit: Mask, brush: Brush) -> Mask fails DifferentSize
 
 // Keeps, whole, each selected piece of which opening would leave any pixel, and drops the others.
 pub fn drop_specks(mask: Mask, brush: Brush, touch: Touch) -> Mask {
+  claim result == without_specks(mask, brush.points(), touch)
+
   cleaning.drop_specks(mask, brush, touch)
 }
 
 // Fills every hole, which is an unselected piece with no pixel in the first or last row or column.
-pub fn fill_holes(mask: Mask, touch: Touch) -> Mask { cleaning.fill_holes(mask, touch) }
+pub fn fill_holes(mask: Mask, touch: Touch) -> Mask {
+  claim result == without_holes(mask, touch)
+
+  cleaning.fill_holes(mask, touch)
+}
 
 // Fills each hole that closing would fill completely, and leaves the others as they were.
 pub fn fill_small_holes(mask: Mask, brush: Brush, touch: Touch) -> Mask {
+  claim result == without_small_holes(mask, brush.points(), touch)
+
   cleaning.fill_small_holes(mask, brush, touch)
 }

@@ -372,3 +372,18 @@ test "thin masks and awkward brushes are spread and cleaned" {
   expect fill_holes(mask, touch) == plain.fill_holes(mask, touch)
   expect fill_small_holes(mask, brush, touch) == plain.fill_small_holes(mask, points, touch)
 }
+
+test "the definitions of dropping and filling agree with the plain versions" (
+  width: Side,
+  height: Side,
+  seed: Int,
+  points: List<(Close, Close)>,
+  touch: Touch,
+) {
+  (mask, brush) = (plain.noise(width, height, seed), small_brush(points).points())
+  (dropped, filled) = (plain.drop_specks(mask, brush, touch), plain.fill_holes(mask, touch))
+  small_filled = plain.fill_small_holes(mask, brush, touch)
+  claim without_specks(mask, brush, touch) == dropped
+  claim without_holes(mask, touch) == filled
+  claim without_small_holes(mask, brush, touch) == small_filled
+}

@@ -41,7 +41,7 @@ pub Brush is Equal
 internal spec fn Brush.has(self, p: Spot) -> Bool { @shape.has(p) }
 
 // The list has just the brush's points, in any order.
-spec fn Brush.is_listed_by(self, points: [Point]) -> Bool {
+internal spec fn Brush.is_listed_by(self, points: [Point]) -> Bool {
   every p: Spot { in_points(points, p) == @has(p) }
 }
 

@@ -128,6 +128,9 @@ pub simd fn Mask.union(take self, other: Mask) -> Mask {
 }
 
 pub simd fn Mask.inverted(take self) -> Mask {
+  claim result.width == old @width, result.height == old @height
+  claim every at in 0..result.pixels.size { result.pixels[at] == 255 - (old @pixels)[at] }
+
   for edit level in @pixels { level = selected - level }
 
   self

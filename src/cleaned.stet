@@ -1,0 +1,86 @@
+// What dropping and filling return, in terms of spreading. Nothing here is built. proved.stet shows
+// what that does to each piece and hole.
+
+import ./cleaning { Touch }
+import ./mask { Mask, with_pixels }
+import ./shape { Point }
+import ./spreading { spread_by }
+import ./stamping { is_same_size, level, rows_fill, stamped }
+
+pub spec fn without_specks(mask: Mask, brush: [Point], touch: Touch) -> Mask {
+  spread_by(stamped(:open, mask, brush), mask, neighbors(touch))
+}
+
+pub spec fn without_holes(mask: Mask, touch: Touch) -> Mask {
+  filled_except(mask, blank_like(mask), touch)
+}
+
+pub spec fn without_small_holes(mask: Mask, brush: [Point], touch: Touch) -> Mask {
+  filled_except(mask, inverse_of(stamped(:close, mask, brush)), touch)
+}
+
+// What's unselected stays so where it can be reached from the border, or from `spared`.
+pub spec fn filled_except(mask: Mask, spared: Mask, touch: Touch) -> Mask {
+  require is_same_size(spared, mask)
+
+  inverse_of(spread_by(bordered(spared), inverse_of(mask), gap_neighbors(touch)))
+}
+
+// Where the selected pixels that touch one are, along with that one itself.
+pub spec fn neighbors(touch: Touch) -> [Point] {
+  if touch is :sides { by_sides() } else { by_sides() + by_corners() }
+}
+
+// The same for unselected pixels.
+pub spec fn gap_neighbors(touch: Touch) -> [Point] {
+  if touch is :sides { by_sides() + by_corners() } else { by_sides() }
+}
+
+spec fn by_sides() -> [Point] {
+  [point(0, 0), point(-1, 0), point(1, 0), point(0, -1), point(0, 1)]
+}
+
+spec fn by_corners() -> [Point] { [point(-1, -1), point(1, -1), point(-1, 1), point(1, 1)] }
+
+spec fn point(x: Int, y: Int) -> Point {
+  require -1 <= x <= 1, -1 <= y <= 1
+
+  Point { x, y }
+}
+
+pub spec fn is_on_border(mask: Mask, x: Int, y: Int) -> Bool {
+  x == 0 or y == 0 or x == mask.width - 1 or y == mask.height - 1
+}
+
+pub spec fn bordered(mask: Mask) -> Mask {
+  opaque
+
+  claim is_same_size(result, mask)
+  claim every y in 0..mask.height {
+    every x in 0..mask.width {
+      level(result, x, y) == if is_on_border(mask, x, y) { 255 } else { level(mask, x, y) }
+    }
+  }
+
+  proof rows_fill(mask.width, mask.height)
+
+  with_pixels(mask, range_list(0, mask.pixels.size).map(at => {
+    if is_on_border(mask, at % mask.width, at / mask.width) { 255 } else { mask.pixels[at] }
+  }))
+}
+
+pub spec fn inverse_of(mask: Mask) -> Mask {
+  opaque
+
+  claim is_same_size(result, mask)
+  claim every at in 0..mask.pixels.size { result.pixels[at] == 255 - mask.pixels[at] }
+  claim every y in 0..mask.height {
+    every x in 0..mask.width { level(result, x, y) == 255 - level(mask, x, y) }
+  }
+
+  proof rows_fill(mask.width, mask.height)
+
+  with_pixels(mask, mask.pixels.map(pixel => 255 - pixel))
+}
+
+pub spec fn blank_like(mask: Mask) -> Mask { with_pixels(mask, repeated_byte(0, mask.pixels.size)) }
