@@ -1,8 +1,15 @@
 // The rules that a caller relies on, proved of the public calls for every mask and brush. `points`
 // is the brush's points. That a call does return, and doesn't panic, is only tested.
 
-import ./morph { Brush, Mask, Point, close, grow, open, shrink, spread }
+import ./morph {
+  Brush, Mask, Point, Touch, close, drop_specks, fill_holes, fill_small_holes, grow, open, shrink,
+  spread,
+}
+import ./src/cleaned { blank_like, cut_at, gaps_at, inverse_of, is_on_border, pieces_at }
+import ./src/cleaning_laws
+import ./src/joining { Layer, reaches, spreading_follows_paths }
 import ./src/laws { has_copy, is_only_pixel }
+import ./src/spot { Spot }
 import ./src/spreading { lower_of, no_round_is_left, rounds_keep_to_the_limit, rounds_settle }
 import ./src/stamping {
   extremes_are_reached, grown_by, is_inside, is_same_size, is_within, level, same_levels_are_equal,
@@ -130,6 +137,142 @@ pub proof fn spreading_never_stops_short(seed: Mask, limit: Mask, brush: Brush, 
   }
 
   if is_same_size(seed, limit) { no_round_is_left(lower_of(seed, limit), limit, points) }
+}
+
+// At each level, spreading selects just the pixels that the brush can step to from the seed,
+// without leaving the limit. So it works level by level.
+pub proof fn spreading_reaches_just_the_paths(
+  seed: Mask,
+  limit: Mask,
+  brush: Brush,
+  points: [Point],
+  threshold: Int,
+) {
+  require brush.points() returns _, brush.points() == points, 1 <= threshold <= 255
+
+  spec layer = Layer { mask: limit, threshold, steps: points }
+  claim if spread(seed, limit, brush) returns reached {
+    every p: Spot { reaches(reached, p, threshold) == layer.is_fed(seed, p) }
+  }
+
+  if is_same_size(seed, limit) { spreading_follows_paths(seed, layer) }
+}
+
+// At each level, a pixel is kept just if opening that level would leave a pixel of its piece.
+pub proof fn just_the_specks_are_dropped(
+  mask: Mask,
+  brush: Brush,
+  points: [Point],
+  touch: Touch,
+  threshold: Int,
+) {
+  require brush.points() returns _, brush.points() == points, 1 <= threshold <= 255
+
+  spec opened = stamped(:open, cut_at(mask, threshold), points)
+  claim if drop_specks(mask, brush, touch) returns dropped {
+    every p: Spot {
+      reaches(dropped, p, threshold) == any q: Spot {
+        pieces_at(mask, threshold, touch).joins(q, p) and level(opened, q.x, q.y) > 0
+      }
+    }
+  }
+
+  cleaning_laws.dropping_by_pieces(mask, points, touch, threshold)
+}
+
+// At each level, a pixel stays unselected just if its piece has a pixel on the border.
+pub proof fn just_the_holes_are_filled(mask: Mask, touch: Touch, threshold: Int) {
+  require 1 <= threshold <= 255
+  claim if fill_holes(mask, touch) returns filled {
+    every p: Spot {
+      if is_inside(mask, p.x, p.y) {
+        (level(filled, p.x, p.y) < threshold) == any q: Spot {
+          gaps_at(mask, threshold, touch).joins(q, p) and is_on_border(mask, q.x, q.y)
+        }
+      }
+    }
+  }
+
+  cleaning_laws.filling_by_holes(mask, blank_like(mask), touch, threshold)
+}
+
+// Here it also stays unselected if closing that level would leave a pixel of its hole.
+pub proof fn just_the_small_holes_are_filled(
+  mask: Mask,
+  brush: Brush,
+  points: [Point],
+  touch: Touch,
+  threshold: Int,
+) {
+  require brush.points() returns _, brush.points() == points, 1 <= threshold <= 255
+
+  spec closed = stamped(:close, cut_at(mask, threshold), points)
+  claim if fill_small_holes(mask, brush, touch) returns filled {
+    every p: Spot {
+      if is_inside(mask, p.x, p.y) {
+        (level(filled, p.x, p.y) < threshold) == any q: Spot {
+          gaps_at(mask, threshold, touch).joins(q, p)
+            and (is_on_border(mask, q.x, q.y) or level(closed, q.x, q.y) == 0)
+        }
+      }
+    }
+  }
+
+  cleaning_laws.filling_by_small_holes(mask, points, touch, threshold)
+}
+
+// Any two pixels of a piece are both kept or both dropped, and those of a hole are both filled or
+// both left.
+pub proof fn pieces_and_holes_stay_whole(
+  mask: Mask,
+  brush: Brush,
+  points: [Point],
+  touch: Touch,
+  threshold: Int,
+  a: Spot,
+  b: Spot,
+) {
+  require brush.points() returns _, brush.points() == points
+
+  spec share_a_piece = pieces_at(mask, threshold, touch).joins(a, b)
+  spec share_a_gap = gaps_at(mask, threshold, touch).joins(a, b)
+  claim if share_a_piece and drop_specks(mask, brush, touch) returns dropped {
+    reaches(dropped, a, threshold) == reaches(dropped, b, threshold)
+  }
+
+  claim if share_a_gap and fill_holes(mask, touch) returns filled {
+    reaches(filled, a, threshold) == reaches(filled, b, threshold)
+  }
+
+  claim if share_a_gap and fill_small_holes(mask, brush, touch) returns filled {
+    reaches(filled, a, threshold) == reaches(filled, b, threshold)
+  }
+
+  if share_a_piece {
+    cleaning_laws.pieces_stay_whole(mask, points, touch, threshold, a, b)
+  }
+
+  if share_a_gap {
+    unclosed = inverse_of(stamped(:close, mask, points))
+    cleaning_laws.holes_stay_whole(mask, blank_like(mask), touch, threshold, a, b)
+    cleaning_laws.holes_stay_whole(mask, unclosed, touch, threshold, a, b)
+  }
+}
+
+pub proof fn dropping_never_adds(mask: Mask, brush: Brush, points: [Point], touch: Touch) {
+  require brush.points() returns _, brush.points() == points
+  claim if drop_specks(mask, brush, touch) returns dropped { is_within(dropped, mask) }
+
+  cleaning_laws.dropping_never_adds(mask, points, touch)
+}
+
+pub proof fn filling_never_removes(mask: Mask, brush: Brush, points: [Point], touch: Touch) {
+  require brush.points() returns _, brush.points() == points
+  claim if fill_holes(mask, touch) returns filled { is_within(mask, filled) }
+  claim if fill_small_holes(mask, brush, touch) returns filled { is_within(mask, filled) }
+
+  cleaning_laws.filling_never_removes(mask, blank_like(mask), touch)
+  cleaning_laws.filling_never_removes(mask, inverse_of(stamped(:close, mask, points)), touch)
 }
 
 // The level that these rules speak of is the one that a caller reads.

@@ -2,6 +2,7 @@
 // what that does to each piece and hole.
 
 import ./cleaning { Touch }
+import ./joining { Layer }
 import ./mask { Mask, with_pixels }
 import ./shape { Point }
 import ./spreading { spread_by }
@@ -84,3 +85,32 @@ pub spec fn inverse_of(mask: Mask) -> Mask {
 }
 
 pub spec fn blank_like(mask: Mask) -> Mask { with_pixels(mask, repeated_byte(0, mask.pixels.size)) }
+
+// The selected pixels at a level, and how they touch.
+pub spec fn pieces_at(mask: Mask, threshold: Int, touch: Touch) -> Layer {
+  Layer { mask, threshold, steps: neighbors(touch) }
+}
+
+// The other pixels, which are below that level, and how they touch.
+pub spec fn gaps_at(mask: Mask, threshold: Int, touch: Touch) -> Layer {
+  Layer { mask: inverse_of(mask), threshold: 256 - threshold, steps: gap_neighbors(touch) }
+}
+
+// The hard mask of the pixels that are at or above a level.
+pub spec fn cut_at(mask: Mask, threshold: Int) -> Mask {
+  opaque
+
+  claim is_cut(result, mask, threshold)
+
+  proof rows_fill(mask.width, mask.height)
+
+  with_pixels(mask, mask.pixels.map(pixel => if pixel >= threshold { 255 } else { 0 }))
+}
+
+pub spec fn is_cut(hard: Mask, mask: Mask, threshold: Int) -> Bool {
+  is_same_size(hard, mask) and every y in 0..mask.height {
+    every x in 0..mask.width {
+      level(hard, x, y) == if level(mask, x, y) >= threshold { 255 } else { 0 }
+    }
+  }
+}

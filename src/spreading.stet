@@ -64,14 +64,14 @@ pub spec fn higher_of(a: Mask, b: Mask) -> Mask {
 }
 
 // How far all the levels are from 255. Each round takes some, so the rounds end.
-spec fn room_in(pixels: [u8]) -> Int {
+pub spec fn room_in(pixels: [u8]) -> Int {
   claim result >= 0
 
   last = pixels.last() else return 0
   room_in(pixels[..pixels.size - 1]) + 255 - last
 }
 
-proof fn rising_takes_room(before: [u8], after: [u8]) {
+pub proof fn rising_takes_room(before: [u8], after: [u8]) {
   require before.size == after.size, every at in 0..before.size { before[at] <= after[at] }
   claim room_in(after) < room_in(before) or after == before
 

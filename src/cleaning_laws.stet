@@ -1,0 +1,139 @@
+// The laws of dropping and filling, for every mask and brush. proved.stet carries them over to the
+// public calls.
+
+import ./cleaned {
+  blank_like, bordered, cut_at, filled_except, gap_neighbors, gaps_at, inverse_of, is_cut,
+  is_on_border, neighbors, pieces_at, without_holes, without_small_holes, without_specks,
+}
+import ./cleaning { Touch }
+import ./joining { is_two_way, reaches, settled_fills_paths, spreading_follows_paths }
+import ./mask { Mask }
+import ./shape { Point }
+import ./spot { Spot }
+import ./spreading { lower_of, rounds_keep_to_the_limit, rounds_settle, spread_by }
+import ./stamping {
+  extremes_are_reached, grown_by, is_inside, is_same_size, is_within, level, shrunk_by, stamped,
+}
+
+// Growing and shrinking work level by level.
+proof fn halves_keep_cuts(hard: Mask, mask: Mask, brush: [Point], threshold: Int) {
+  require 1 <= threshold <= 255, is_cut(hard, mask, threshold)
+  claim is_cut(grown_by(hard, brush), grown_by(mask, brush), threshold)
+  claim is_cut(shrunk_by(hard, brush), shrunk_by(mask, brush), threshold)
+
+  prove every y in 0..mask.height {
+    every x in 0..mask.width {
+      is_grown = level(grown_by(mask, brush), x, y) >= threshold
+      is_kept = level(shrunk_by(mask, brush), x, y) >= threshold
+      level(grown_by(hard, brush), x, y) == (if is_grown { 255 } else { 0 })
+        and level(shrunk_by(hard, brush), x, y) == (if is_kept { 255 } else { 0 })
+    }
+  } by {
+    extremes_are_reached(hard, brush, x, y)
+    extremes_are_reached(mask, brush, x, y)
+  }
+}
+
+pub proof fn dropping_by_pieces(mask: Mask, brush: [Point], touch: Touch, threshold: Int) {
+  require 1 <= threshold <= 255
+
+  spec opened = stamped(:open, cut_at(mask, threshold), brush)
+  claim every p: Spot {
+    reaches(without_specks(mask, brush, touch), p, threshold) == any q: Spot {
+      pieces_at(mask, threshold, touch).joins(q, p) and level(opened, q.x, q.y) > 0
+    }
+  }
+
+  hard = cut_at(mask, threshold)
+  halves_keep_cuts(hard, mask, brush, threshold)
+  halves_keep_cuts(shrunk_by(hard, brush), shrunk_by(mask, brush), brush, threshold)
+  spreading_follows_paths(stamped(:open, mask, brush), pieces_at(mask, threshold, touch))
+}
+
+pub proof fn filling_by_holes(mask: Mask, spared: Mask, touch: Touch, threshold: Int) {
+  require 1 <= threshold <= 255, is_same_size(spared, mask)
+  claim every p: Spot {
+    if is_inside(mask, p.x, p.y) {
+      (level(filled_except(mask, spared, touch), p.x, p.y) < threshold) == any q: Spot {
+        gaps_at(mask, threshold, touch).joins(q, p)
+          and (is_on_border(mask, q.x, q.y) or level(spared, q.x, q.y) >= 256 - threshold)
+      }
+    }
+  }
+
+  spreading_follows_paths(bordered(spared), gaps_at(mask, threshold, touch))
+}
+
+pub proof fn filling_by_small_holes(mask: Mask, brush: [Point], touch: Touch, threshold: Int) {
+  require 1 <= threshold <= 255
+
+  spec closed = stamped(:close, cut_at(mask, threshold), brush)
+  claim every p: Spot {
+    if is_inside(mask, p.x, p.y) {
+      (level(without_small_holes(mask, brush, touch), p.x, p.y) < threshold) == any q: Spot {
+        gaps_at(mask, threshold, touch).joins(q, p)
+          and (is_on_border(mask, q.x, q.y) or level(closed, q.x, q.y) == 0)
+      }
+    }
+  }
+
+  hard = cut_at(mask, threshold)
+  halves_keep_cuts(hard, mask, brush, threshold)
+  halves_keep_cuts(grown_by(hard, brush), grown_by(mask, brush), brush, threshold)
+  filling_by_holes(mask, inverse_of(stamped(:close, mask, brush)), touch, threshold)
+}
+
+proof fn touching_is_two_way(touch: Touch) {
+  claim is_two_way(neighbors(touch)), is_two_way(gap_neighbors(touch))
+}
+
+pub proof fn pieces_stay_whole(
+  mask: Mask,
+  brush: [Point],
+  touch: Touch,
+  threshold: Int,
+  a: Spot,
+  b: Spot,
+) {
+  require pieces_at(mask, threshold, touch).joins(a, b)
+
+  spec dropped = without_specks(mask, brush, touch)
+  claim reaches(dropped, a, threshold) == reaches(dropped, b, threshold)
+
+  touching_is_two_way(touch)
+  rounds_settle(lower_of(stamped(:open, mask, brush), mask), mask, neighbors(touch))
+  settled_fills_paths(dropped, pieces_at(mask, threshold, touch), a, b)
+}
+
+pub proof fn holes_stay_whole(
+  mask: Mask,
+  spared: Mask,
+  touch: Touch,
+  threshold: Int,
+  a: Spot,
+  b: Spot,
+) {
+  require is_same_size(spared, mask), gaps_at(mask, threshold, touch).joins(a, b)
+
+  spec filled = filled_except(mask, spared, touch)
+  claim reaches(filled, a, threshold) == reaches(filled, b, threshold)
+
+  gaps = gaps_at(mask, threshold, touch)
+  touching_is_two_way(touch)
+  rounds_settle(lower_of(bordered(spared), gaps.mask), gaps.mask, gaps.steps)
+  settled_fills_paths(spread_by(bordered(spared), gaps.mask, gaps.steps), gaps, a, b)
+}
+
+pub proof fn dropping_never_adds(mask: Mask, brush: [Point], touch: Touch) {
+  claim is_within(without_specks(mask, brush, touch), mask)
+
+  rounds_keep_to_the_limit(lower_of(stamped(:open, mask, brush), mask), mask, neighbors(touch))
+}
+
+pub proof fn filling_never_removes(mask: Mask, spared: Mask, touch: Touch) {
+  require is_same_size(spared, mask)
+  claim is_within(mask, filled_except(mask, spared, touch))
+
+  gaps = inverse_of(mask)
+  rounds_keep_to_the_limit(lower_of(bordered(spared), gaps), gaps, gap_neighbors(touch))
+}
