@@ -5,7 +5,9 @@ import ./morph {
   Brush, Mask, Point, Touch, close, drop_specks, fill_holes, fill_small_holes, grow, open, shrink,
   spread,
 }
-import ./src/cleaned { blank_like, cut_at, gaps_at, inverse_of, is_on_border, pieces_at }
+import ./src/cleaned {
+  blank_like, cut_at, gaps_at, inverse_of, is_on_border, pieces_at, without_holes,
+}
 import ./src/cleaning_laws
 import ./src/joining { Layer, reaches, spreading_follows_paths }
 import ./src/laws { has_copy, is_only_pixel }
@@ -273,6 +275,41 @@ pub proof fn filling_never_removes(mask: Mask, brush: Brush, points: [Point], to
 
   cleaning_laws.filling_never_removes(mask, blank_like(mask), touch)
   cleaning_laws.filling_never_removes(mask, inverse_of(stamped(:close, mask, points)), touch)
+}
+
+pub proof fn dropping_twice_is_dropping_once(
+  mask: Mask,
+  brush: Brush,
+  points: [Point],
+  touch: Touch,
+) {
+  require brush.points() returns _, brush.points() == points
+  claim if drop_specks(mask, brush, touch) returns once
+      and drop_specks(once, brush, touch) returns twice {
+    twice == once
+  }
+
+  cleaning_laws.dropping_twice(mask, points, touch)
+}
+
+pub proof fn filling_twice_is_filling_once(
+  mask: Mask,
+  brush: Brush,
+  points: [Point],
+  touch: Touch,
+) {
+  require brush.points() returns _, brush.points() == points
+  claim if fill_holes(mask, touch) returns once and fill_holes(once, touch) returns twice {
+    twice == once
+  }
+
+  claim if fill_small_holes(mask, brush, touch) returns once
+      and fill_small_holes(once, brush, touch) returns twice {
+    twice == once
+  }
+
+  cleaning_laws.filling_twice(mask, blank_like(mask), blank_like(without_holes(mask, touch)), touch)
+  cleaning_laws.filling_small_holes_twice(mask, points, touch)
 }
 
 // The level that these rules speak of is the one that a caller reads.

@@ -7,10 +7,11 @@ import ./cleaned {
 }
 import ./cleaning { Touch }
 import ./joining { is_two_way, reaches, settled_fills_paths, spreading_follows_paths }
+import ./laws { closing_never_removes, halves_keep_order, opening_never_adds }
 import ./mask { Mask }
 import ./shape { Point }
 import ./spot { Spot }
-import ./spreading { lower_of, rounds_keep_to_the_limit, rounds_settle, spread_by }
+import ./spreading { lower_of, rounds_keep_to_the_limit, rounds_settle, spread_by, spreading_again }
 import ./stamping {
   extremes_are_reached, grown_by, is_inside, is_same_size, is_within, level, shrunk_by, stamped,
 }
@@ -136,4 +137,45 @@ pub proof fn filling_never_removes(mask: Mask, spared: Mask, touch: Touch) {
 
   gaps = inverse_of(mask)
   rounds_keep_to_the_limit(lower_of(bordered(spared), gaps), gaps, gap_neighbors(touch))
+}
+
+// What opening left is still there after dropping, so opening again leaves it too.
+pub proof fn dropping_twice(mask: Mask, brush: [Point], touch: Touch) {
+  spec once = without_specks(mask, brush, touch)
+  claim without_specks(once, brush, touch) == once
+
+  shrunk = shrunk_by(mask, brush)
+  opened = grown_by(shrunk, brush)
+  opening_never_adds(brush, mask, shrunk, opened)
+  rounds_settle(lower_of(opened, mask), mask, neighbors(touch))
+  halves_keep_order(brush, opened, once)
+  closing_never_removes(brush, shrunk, opened, shrunk_by(opened, brush))
+  halves_keep_order(brush, shrunk, shrunk_by(once, brush))
+  spreading_again(opened, mask, neighbors(touch), stamped(:open, once, brush))
+}
+
+pub proof fn filling_twice(mask: Mask, spared: Mask, next_spared: Mask, touch: Touch) {
+  require is_same_size(spared, mask), is_within(spared, next_spared)
+
+  spec once = filled_except(mask, spared, touch)
+  claim filled_except(once, next_spared, touch) == once
+
+  prove inverse_of(once) == spread_by(bordered(spared), inverse_of(mask), gap_neighbors(touch))
+  spreading_again(bordered(spared), inverse_of(mask), gap_neighbors(touch), bordered(next_spared))
+}
+
+// Only what closing fills was filled, so closing again fills no more.
+pub proof fn filling_small_holes_twice(mask: Mask, brush: [Point], touch: Touch) {
+  spec once = without_small_holes(mask, brush, touch)
+  claim without_small_holes(once, brush, touch) == once
+
+  grown = grown_by(mask, brush)
+  closed = shrunk_by(grown, brush)
+  (spared, gaps) = (inverse_of(closed), inverse_of(mask))
+  closing_never_removes(brush, mask, grown, closed)
+  rounds_settle(lower_of(bordered(spared), gaps), gaps, gap_neighbors(touch))
+  halves_keep_order(brush, once, closed)
+  opening_never_adds(brush, grown, closed, grown_by(closed, brush))
+  halves_keep_order(brush, grown_by(once, brush), grown)
+  filling_twice(mask, spared, inverse_of(stamped(:close, once, brush)), touch)
 }

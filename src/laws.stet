@@ -4,8 +4,8 @@
 import ./mask { Mask }
 import ./shape { Point }
 import ./stamping {
-  extremes_are_reached, highest_stamp, is_grown, is_inside, is_shrunk, is_within, level,
-  lowest_under,
+  extremes_are_reached, grown_by, highest_stamp, is_grown, is_inside, is_shrunk, is_within, level,
+  lowest_under, shrunk_by,
 }
 
 pub proof fn opening_never_adds(brush: [Point], mask: Mask, shrunk: Mask, opened: Mask) {
@@ -69,6 +69,22 @@ pub proof fn closing_twice_is_closing_once(
     every x in 0..mask.width { level(twice, x, y) <= level(once, x, y) }
   } by {
     order_is_kept(brush, grown_again, grown, x, y)
+  }
+}
+
+// A larger selection never grows or shrinks into a smaller one.
+pub proof fn halves_keep_order(brush: [Point], part: Mask, whole: Mask) {
+  require is_within(part, whole)
+  claim is_within(grown_by(part, brush), grown_by(whole, brush))
+  claim is_within(shrunk_by(part, brush), shrunk_by(whole, brush))
+
+  prove every y in 0..part.height {
+    every x in 0..part.width {
+      highest_stamp(part, brush, x, y) <= highest_stamp(whole, brush, x, y)
+        and lowest_under(part, brush, x, y) <= lowest_under(whole, brush, x, y)
+    }
+  } by {
+    order_is_kept(brush, part, whole, x, y)
   }
 }
 

@@ -166,6 +166,22 @@ pub proof fn rounds_keep_to_the_limit(mask: Mask, limit: Mask, brush: [Point]) {
   rounds_stay_within(mask, limit, brush, limit)
 }
 
+// With what was reached as the limit, any seed that has the first one's start reaches it all again.
+pub proof fn spreading_again(seed: Mask, limit: Mask, brush: [Point], next_seed: Mask) {
+  require is_same_size(seed, limit), is_within(lower_of(seed, limit), next_seed)
+
+  spec once = spread_by(seed, limit, brush)
+  claim spread_by(next_seed, once, brush) == once
+
+  (start, next_start) = (lower_of(seed, limit), lower_of(next_seed, once))
+  twice = settled(next_start, once, brush)
+  rounds_settle(start, limit, brush)
+  rounds_settle(next_start, once, brush)
+  rounds_keep_to_the_limit(next_start, once, brush)
+  rounds_stay_within(start, limit, brush, twice)
+  same_levels_are_equal(twice, once)
+}
+
 proof fn round_by_pixel(mask: Mask, limit: Mask, brush: [Point]) {
   require is_same_size(mask, limit)
   claim every y in 0..mask.height {
