@@ -220,7 +220,6 @@ pub fn spread(take seed: Mask, limit: Mask, brush: Brush) -> Mask {
       if brush.is_listed_by(points) { done == settled(start, limit, points) }
     } by {
       only_points_that_land_spread(start, limit, points)
-      prove trimmed.is_listed_by(points.filter(point => can_land(limit, point.x, point.y)))
     }
 
     return done

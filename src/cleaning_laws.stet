@@ -84,10 +84,6 @@ pub proof fn filling_by_small_holes(mask: Mask, brush: [Point], touch: Touch, th
   filling_by_holes(mask, inverse_of(stamped(:close, mask, brush)), touch, threshold)
 }
 
-proof fn touching_is_two_way(touch: Touch) {
-  claim is_two_way(neighbors(touch)), is_two_way(gap_neighbors(touch))
-}
-
 pub proof fn pieces_stay_whole(
   mask: Mask,
   brush: [Point],
@@ -101,7 +97,6 @@ pub proof fn pieces_stay_whole(
   spec dropped = without_specks(mask, brush, touch)
   claim reaches(dropped, a, threshold) == reaches(dropped, b, threshold)
 
-  touching_is_two_way(touch)
   rounds_settle(lower_of(stamped(:open, mask, brush), mask), mask, neighbors(touch))
   settled_fills_paths(dropped, pieces_at(mask, threshold, touch), a, b)
 }
@@ -120,7 +115,6 @@ pub proof fn holes_stay_whole(
   claim reaches(filled, a, threshold) == reaches(filled, b, threshold)
 
   gaps = gaps_at(mask, threshold, touch)
-  touching_is_two_way(touch)
   rounds_settle(lower_of(bordered(spared), gaps.mask), gaps.mask, gaps.steps)
   settled_fills_paths(spread_by(bordered(spared), gaps.mask, gaps.steps), gaps, a, b)
 }

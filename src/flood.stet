@@ -53,12 +53,10 @@ fn flood_levels(limit: Grid, brush: Shape, edit pixels: [u8]) {
   (flows_left, flows_right) = (brush.last_up_to(-1, 0) == -1, brush.last_up_to(1, 0) == 1)
   var level = selected
   while level > 0 {
+    // The higher levels are finished, and no later scan undoes that.
     invariant is_done_above(level, limit, brush.runs, pixels)
-    invariant is_needed_rise(limit, brush.runs, old pixels, pixels)
 
-    spec before = pixels
     Flood { limit, brush: brush.runs, level, flows_left, flows_right }.scan(edit pixels)
-    proof rises_join(limit, brush.runs, old pixels, before, pixels)
     level = next_level(pixels, level)
   }
 }
@@ -98,7 +96,6 @@ simd fn Flood.scan(self, edit pixels: [u8]) {
   var scanned: Size = 0, queue = Deque<Run>()
   while pixels[scanned..].find(@level) is some(skipped) {
     invariant queue.items().size == 0, @is_done_or_queued(pixels, scanned, [])
-    invariant is_needed_rise(@limit, @brush, old pixels, pixels)
 
     at = scanned + skipped
     prefetch(pixels, at + width + prefetch_distance, prefetch_size)
@@ -115,18 +112,13 @@ simd fn Flood.scan(self, edit pixels: [u8]) {
 
     scanned = y * width + right
     queue.push_back(Run { y, left, right })
-    prove every i in at..scanned { pixels[i] == @level } by { prove row[i - y * width] == @level }
-    prove queue.items() == [Run { y, left, right }]
     while queue.pop_front() is some(run) {
       invariant @is_done_or_queued(pixels, scanned, queue.items())
-      invariant is_needed_rise(@limit, @brush, old pixels, pixels)
 
       spec before = pixels
       wide = @widen(run, edit pixels)
       spec (widened, waiting) = (pixels, queue.items())
       @stamp(wide, scanned, edit pixels, edit queue)
-      proof rises_join(@limit, @brush, before, widened, pixels)
-      proof rises_join(@limit, @brush, old pixels, before, pixels)
       proof run_is_done(self, scanned, run, wide, waiting, queue.items(), before, widened, pixels)
     }
   }
@@ -144,26 +136,13 @@ inline fn Flood.widen(self, run: Run, edit pixels: [u8]) -> Run {
 
   edit row = pixels.chunk(run.y, @limit.width)
   limits = @limit.pixels.chunk(run.y, @limit.width)
-  spec before = row
   var left = run.left, right = run.right
   while @flows_left and left > 0 and @can_fill(row[left - 1], limits[left - 1]) {
-    invariant 0 <= left <= run.left, left == run.left or @flows_left
-    invariant every x in left..run.left { @can_fill(before[x], limits[x]) }
-    invariant every x in 0..row.size {
-      row[x] == if left <= x < run.left { @level } else { before[x] }
-    }
-
     left -= 1
     row[left] = @level
   }
 
   while @flows_right and right < row.size and @can_fill(row[right], limits[right]) {
-    invariant run.right <= right <= row.size, right == run.right or @flows_right
-    invariant every x in run.right..right { @can_fill(before[x], limits[x]) }
-    invariant every x in 0..row.size {
-      row[x] == if left <= x < run.left or run.right <= x < right { @level } else { before[x] }
-    }
-
     row[right] = @level
     right += 1
   }
@@ -198,16 +177,6 @@ inline fn Flood.stamp(self, run: Run, scanned: Size, edit pixels: [u8], edit que
       @raise(covered, edit pixels)
       proof raising_is_needed(self, run, part, before, pixels)
       proof raising_is_a_step(self, scanned, covered, before, pixels, waiting, queue.items())
-      proof steps_join(
-        self,
-        scanned,
-        old pixels,
-        before,
-        pixels,
-        old queue.items(),
-        waiting,
-        queue.items(),
-      )
     }
   }
 
@@ -227,7 +196,6 @@ inline fn Flood.enqueue(self, run: Run, pixels: [u8], edit queue: Deque<Run>) {
 
     left = x
     while x < run.right and @can_fill(row[x], limits[x]) {
-      invariant left <= x <= run.right
       invariant every i in run.y * @limit.width + left..run.y * @limit.width + x {
         @is_fillable(pixels, i)
       }

@@ -58,7 +58,6 @@ pub proof fn spreading_follows_paths(seed: Mask, layer: Layer) {
     if reaches(start, p, layer.threshold) { layer.is_fed(seed, p) }
   } by {
     prove layer.leads(Path { spots: [p] }, p, p)
-    prove layer.joins(p, p)
   }
 
   rounds_follow_paths(seed, layer, start)
@@ -156,7 +155,6 @@ proof fn path_is_filled(done: Mask, layer: Layer, path: [Spot], at: Int) {
   if at > 0 {
     path_is_filled(done, layer, path, at - 1)
     step_is_filled(done, layer, path[at - 1], path[at])
-    if is_two_way(layer.steps) { step_is_filled(done, layer, path[at], path[at - 1]) }
   }
 }
 

@@ -100,7 +100,6 @@ pub proof fn rounds_settle(mask: Mask, limit: Mask, brush: [Point]) {
   decreases room_in(mask.pixels)
 
   next = after_round(mask, limit, brush)
-  round_by_pixel(mask, limit, brush)
   if next != mask {
     rising_takes_room(mask.pixels, next.pixels)
     rounds_settle(next, limit, brush)
@@ -140,7 +139,6 @@ pub proof fn rounds_stay_within(mask: Mask, limit: Mask, brush: [Point], bound: 
   decreases room_in(mask.pixels)
 
   next = after_round(mask, limit, brush)
-  round_by_pixel(mask, limit, brush)
   if next != mask {
     prove every y in 0..mask.height {
       every x in 0..mask.width { level(next, x, y) <= level(bound, x, y) }
@@ -180,16 +178,6 @@ pub proof fn spreading_again(seed: Mask, limit: Mask, brush: [Point], next_seed:
   rounds_keep_to_the_limit(next_start, once, brush)
   rounds_stay_within(start, limit, brush, twice)
   same_levels_are_equal(twice, once)
-}
-
-proof fn round_by_pixel(mask: Mask, limit: Mask, brush: [Point]) {
-  require is_same_size(mask, limit)
-  claim every y in 0..mask.height {
-    every x in 0..mask.width {
-      level(after_round(mask, limit, brush), x, y)
-        == max(level(mask, x, y), min(level(grown_by(mask, brush), x, y), level(limit, x, y)))
-    }
-  }
 }
 
 pub proof fn only_points_that_land_spread(mask: Mask, limit: Mask, brush: [Point]) {

@@ -47,11 +47,6 @@ spec fn is_needed_rise(limit: Grid, brush: [Run], before: [u8], after: [u8]) -> 
   }
 }
 
-proof fn rises_join(limit: Grid, brush: [Run], first: [u8], second: [u8], third: [u8]) {
-  require is_needed_rise(limit, brush, first, second), is_needed_rise(limit, brush, second, third)
-  claim is_needed_rise(limit, brush, first, third)
-}
-
 spec fn Flood.is_valid(self, pixels: [u8]) -> Bool {
   @level > 0
     and @limit.pixels.size == @limit.width * @limit.height
@@ -112,23 +107,6 @@ spec fn Flood.is_step(
         after[i] < @level or after[i] == @level and (i >= scanned or @is_queued(queue, i))
       }
     }
-}
-
-proof fn steps_join(
-  flood: Flood,
-  scanned: Int,
-  first: [u8],
-  second: [u8],
-  third: [u8],
-  first_queue: [Run],
-  second_queue: [Run],
-  third_queue: [Run],
-) {
-  require flood.is_step(scanned, first, second, first_queue, second_queue)
-  require flood.is_step(scanned, second, third, second_queue, third_queue)
-  claim flood.is_step(scanned, first, third, first_queue, third_queue)
-
-  rises_join(flood.limit, flood.brush, first, second, third)
 }
 
 // The queue has gained just the run's fillable pixels, up to the column `end`.
@@ -198,8 +176,6 @@ proof fn leads_by_place(limit: Grid, brush: [Run], from: Spot, to: Spot) {
   spec (i, j) = (from.y * limit.width + from.x, to.y * limit.width + to.x)
   claim 0 <= i < limit.pixels.size, 0 <= j < limit.pixels.size
   claim leads(limit, brush, i, j) == in_runs(brush, to.minus(from.x, from.y))
-
-  rows_fill(limit.width, limit.height)
 }
 
 // Where the pixel with this index is.
@@ -219,21 +195,6 @@ proof fn raised_parts_stamp(flood: Flood, run: Run, pixels: [u8]) {
   claim every i in 0..pixels.size {
     if flood.covers(run, i) { is_stamped(flood.limit, flood.brush, pixels, i, flood.level) }
   }
-
-  prove every i in 0..pixels.size {
-    every to in 0..pixels.size {
-      if flood.covers(run, i) and leads(flood.limit, flood.brush, i, to) {
-        any part in flood.brush { flood.lands(run, part, to) }
-      }
-    }
-  } by {
-    leads_by_place(
-      flood.limit,
-      flood.brush,
-      spot(i - run.y * flood.limit.width, run.y),
-      place_of(flood.limit, to),
-    )
-  }
 }
 
 // A finished mask that has the level on a run has it wherever the run's stamp lands.
@@ -245,8 +206,6 @@ proof fn bound_is_raised(flood: Flood, run: Run, part: Run, bound: [u8], to: Int
   target = spot(to - (run.y + part.y) * flood.limit.width, run.y + part.y)
   source = spot(min(run.right - 1, target.x - part.left), run.y)
   leads_by_place(flood.limit, flood.brush, source, target)
-  prove part.has(target.minus(source.x, source.y))
-  prove bound[source.y * flood.limit.width + source.x] >= flood.level
 }
 
 proof fn raising_is_needed(flood: Flood, run: Run, part: Run, before: [u8], after: [u8]) {
@@ -290,7 +249,6 @@ proof fn level_flows(flood: Flood, run: Run, wide: Run, bound: [u8], x: Int) {
   decreases max(max(run.left - x, x - run.right + 1), 0)
 
   nearer = if x < run.left { x + 1 } else if x >= run.right { x - 1 } else { x }
-  leads_by_place(flood.limit, flood.brush, spot(nearer, run.y), spot(x, run.y))
   if nearer != x { level_flows(flood, run, wide, bound, nearer) }
 }
 
@@ -340,15 +298,6 @@ proof fn run_is_done(
   }
 
   claim flood.is_done_or_queued(after, scanned, queue)
-
-  prove is_below(before, after)
-  prove every k in 0..waiting.size {
-    queue[k] == ([run] + waiting)[k + 1] and flood.is_full(before, queue[k])
-  }
-
-  prove every i in 0..after.size {
-    if flood.is_queued([run] + waiting, i) { flood.covers(wide, i) or flood.is_queued(queue, i) }
-  }
 }
 
 proof fn done_is_settled(mask: Mask, limit: Mask, brush: [Run], points: [Point]) {
@@ -369,7 +318,6 @@ proof fn done_is_settled(mask: Mask, limit: Mask, brush: [Run], points: [Point])
       }
     } by {
       leads_by_place(grid, brush, p, p.plus(point.x, point.y))
-      prove in_points(points, spot(point.x, point.y))
     }
   }
 
@@ -381,9 +329,6 @@ proof fn done_is_settled(mask: Mask, limit: Mask, brush: [Run], points: [Point])
     } by {
       (from, to) = (place_of(grid, i), place_of(grid, j))
       leads_by_place(grid, brush, from, to)
-      prove in_points(points, to.minus(from.x, from.y))
-      prove stamping.level(mask, to.x, to.y)
-        >= min(stamping.level(mask, from.x, from.y), stamping.level(limit, to.x, to.y))
     }
   }
 }
@@ -412,15 +357,14 @@ proof fn flooding_is_settling(start: Mask, done: Mask, limit: Mask, brush: [Run]
 
   claim done == settled(start, limit, points)
 
+  // The rounds' result is a finished mask above the start, so the flood hasn't passed it.
   goal = settled(start, limit, points)
   rounds_settle(start, limit, points)
   done_is_settled(goal, limit, brush, points)
   below_is_within(start, goal)
-  prove is_below(done.pixels, goal.pixels)
-  below_is_within(done, goal)
 
+  // The flood's result is settled, so the rounds don't pass it either.
   done_is_settled(done, limit, brush, points)
-  below_is_within(start, done)
   rounds_stay_within(start, limit, points, done)
   same_levels_are_equal(done, goal)
 }
