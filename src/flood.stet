@@ -2,7 +2,7 @@
 //
 // The levels are done in turn from the highest, so a pixel is raised straight to its final level.
 // For each one, a scan goes through the mask and stamps the brush on the pixels that have it. A
-// pixel that's raised to that level behind the scan waits in a queue. The scan comes to the others.
+// pixel that's raised to that level behind the scan waits on a stack. The scan comes to the others.
 
 part lemmas/flood
 
@@ -93,9 +93,9 @@ simd fn Flood.scan(self, edit pixels: [u8]) {
   claim is_needed_rise(@limit, @brush, old pixels, pixels)
 
   width = @limit.width
-  var scanned: Size = 0, queue = Deque<Run>()
+  var scanned: Size = 0, stack = List<Run>()
   while pixels[scanned..].find(@level) is some(skipped) {
-    invariant queue.items().size == 0, @is_done_or_queued(pixels, scanned, [])
+    invariant stack.size == 0, @is_done_or_stacked(pixels, scanned, [])
 
     at = scanned + skipped
     prefetch(pixels, at + width + prefetch_distance, prefetch_size)
@@ -111,15 +111,24 @@ simd fn Flood.scan(self, edit pixels: [u8]) {
     }
 
     scanned = y * width + right
-    queue.push_back(Run { y, left, right })
-    while queue.pop_front() is some(run) {
-      invariant @is_done_or_queued(pixels, scanned, queue.items())
+    stack.push(Run { y, left, right })
+    while stack.pop() is some(last) {
+      invariant @is_done_or_stacked(pixels, scanned, stack)
+
+      // A brush with a gap in a row pushes a run in parts, which would multiply from row to row.
+      var run = copy last
+      while stack.last() is some(next) and next.y == run.y and next.right == run.left {
+        invariant @is_done_or_stacked(pixels, scanned, stack + [run])
+
+        run.left = next.left
+        stack.pop()
+      }
 
       spec before = pixels
       wide = @widen(run, edit pixels)
-      spec (widened, waiting) = (pixels, queue.items())
-      @stamp(wide, scanned, edit pixels, edit queue)
-      proof run_is_done(self, scanned, run, wide, waiting, queue.items(), before, widened, pixels)
+      spec (widened, waiting) = (pixels, stack)
+      @stamp(wide, scanned, edit pixels, edit stack)
+      proof run_is_done(self, scanned, run, wide, waiting, stack, before, widened, pixels)
     }
   }
 }
@@ -153,15 +162,15 @@ inline fn Flood.widen(self, run: Run, edit pixels: [u8]) -> Run {
 }
 
 // Stamps the brush on all of a run's pixels at once.
-inline fn Flood.stamp(self, run: Run, scanned: Size, edit pixels: [u8], edit queue: Deque<Run>) {
+inline fn Flood.stamp(self, run: Run, scanned: Size, edit pixels: [u8], edit stack: List<Run>) {
   proved require @is_valid(pixels), @is_full(pixels, run)
-  claim @is_step(scanned, old pixels, pixels, old queue.items(), queue.items())
+  claim @is_step(scanned, old pixels, pixels, old stack, stack)
   claim every i in 0..pixels.size {
     if @covers(run, i) { is_stamped(@limit, @brush, pixels, i, @level) }
   }
 
   for done, part in @brush {
-    invariant @is_step(scanned, old pixels, pixels, old queue.items(), queue.items())
+    invariant @is_step(scanned, old pixels, pixels, old stack, stack)
     invariant every k in 0..done { @is_raised(pixels, run, @brush[k]) }
 
     covered = Run {
@@ -171,28 +180,29 @@ inline fn Flood.stamp(self, run: Run, scanned: Size, edit pixels: [u8], edit que
     }
 
     if 0 <= covered.y < @limit.height and covered.left < covered.right {
-      spec (before, waiting) = (pixels, queue.items())
-      if covered.y * @limit.width + covered.left < scanned { @enqueue(covered, pixels, edit queue) }
+      spec (before, waiting) = (pixels, stack)
+      if covered.y * @limit.width + covered.left < scanned {
+        @push_fillable(covered, pixels, edit stack)
+      }
 
       @raise(covered, edit pixels)
       proof raising_is_needed(self, run, part, before, pixels)
-      proof raising_is_a_step(self, scanned, covered, before, pixels, waiting, queue.items())
+      proof raising_is_a_step(self, scanned, covered, before, pixels, waiting, stack)
     }
   }
 
   proof raised_parts_stamp(self, run, pixels)
 }
 
-// Queues the pixels that raising this run will bring to the level.
-inline fn Flood.enqueue(self, run: Run, pixels: [u8], edit queue: Deque<Run>) {
+// Pushes the pixels that raising this run will bring to the level.
+inline fn Flood.push_fillable(self, run: Run, pixels: [u8], edit stack: List<Run>) {
   proved require @is_valid(pixels), @fits(run)
-  claim @has_queued(run, run.right, pixels, old queue.items(), queue.items())
+  claim @has_pushed(run, run.right, pixels, old stack, stack)
 
   (row, limits) = (pixels.chunk(run.y, @limit.width), @limit.pixels.chunk(run.y, @limit.width))
   var x = run.left
   while x < run.right {
-    invariant run.left <= x,
-      @has_queued(run, min(x, run.right), pixels, old queue.items(), queue.items())
+    invariant run.left <= x, @has_pushed(run, min(x, run.right), pixels, old stack, stack)
 
     left = x
     while x < run.right and @can_fill(row[x], limits[x]) {
@@ -203,7 +213,7 @@ inline fn Flood.enqueue(self, run: Run, pixels: [u8], edit queue: Deque<Run>) {
       x += 1
     }
 
-    if left < x { queue.push_back(Run { y: run.y, left, right: x }) }
+    if left < x { stack.push(Run { y: run.y, left, right: x }) }
     x += 1
   }
 }

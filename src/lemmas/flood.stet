@@ -64,8 +64,8 @@ spec fn Flood.covers(self, run: Run, i: Int) -> Bool {
   run.y * @limit.width + run.left <= i < run.y * @limit.width + run.right
 }
 
-spec fn Flood.is_queued(self, queue: [Run], i: Int) -> Bool {
-  any run in queue { @covers(run, i) }
+spec fn Flood.is_stacked(self, stack: [Run], i: Int) -> Bool {
+  any run in stack { @covers(run, i) }
 }
 
 // All of the run has reached the level.
@@ -80,53 +80,54 @@ spec fn Flood.is_fillable(self, pixels: [u8], i: Int) -> Bool {
 }
 
 // What holds all through a scan.
-spec fn Flood.is_done_or_queued(self, pixels: [u8], scanned: Int, queue: [Run]) -> Bool {
+spec fn Flood.is_done_or_stacked(self, pixels: [u8], scanned: Int, stack: [Run]) -> Bool {
   is_done_above(@level, @limit, @brush, pixels)
-    and (every run in queue { @is_full(pixels, run) })
+    and (every run in stack { @is_full(pixels, run) })
     and every i in 0..pixels.size {
       if i < scanned and pixels[i] == @level {
-        is_stamped(@limit, @brush, pixels, i, @level) or @is_queued(queue, i)
+        is_stamped(@limit, @brush, pixels, i, @level) or @is_stacked(stack, i)
       }
     }
 }
 
-// Pixels have risen no higher than the level, and those that reached it behind the scan are queued.
+// Pixels have risen no higher than the level, and those that reached it behind the scan are
+// stacked.
 spec fn Flood.is_step(
   self,
   scanned: Int,
   before: [u8],
   after: [u8],
   waiting: [Run],
-  queue: [Run],
+  stack: [Run],
 ) -> Bool {
   is_needed_rise(@limit, @brush, before, after)
-    and waiting.is_prefix_of(queue)
-    and (every k in waiting.size..queue.size { @is_full(after, queue[k]) })
+    and waiting.is_prefix_of(stack)
+    and (every k in waiting.size..stack.size { @is_full(after, stack[k]) })
     and every i in 0..after.size {
       if after[i] != before[i] {
-        after[i] < @level or after[i] == @level and (i >= scanned or @is_queued(queue, i))
+        after[i] < @level or after[i] == @level and (i >= scanned or @is_stacked(stack, i))
       }
     }
 }
 
-// The queue has gained just the run's fillable pixels, up to the column `end`.
-spec fn Flood.has_queued(
+// The stack has gained just the run's fillable pixels, up to the column `end`.
+spec fn Flood.has_pushed(
   self,
   run: Run,
   end: Int,
   pixels: [u8],
   waiting: [Run],
-  queue: [Run],
+  stack: [Run],
 ) -> Bool {
   start = run.y * @limit.width
-  waiting.is_prefix_of(queue)
-    and (every k in waiting.size..queue.size {
-      @fits(queue[k]) and every i in 0..pixels.size {
-        if @covers(queue[k], i) { @covers(run, i) and @is_fillable(pixels, i) }
+  waiting.is_prefix_of(stack)
+    and (every k in waiting.size..stack.size {
+      @fits(stack[k]) and every i in 0..pixels.size {
+        if @covers(stack[k], i) { @covers(run, i) and @is_fillable(pixels, i) }
       }
     })
     and every i in start + run.left..start + end {
-      if @is_fillable(pixels, i) { @is_queued(queue, i) }
+      if @is_fillable(pixels, i) { @is_stacked(stack, i) }
     }
 }
 
@@ -144,14 +145,14 @@ proof fn raising_is_a_step(
   before: [u8],
   after: [u8],
   waiting: [Run],
-  queue: [Run],
+  stack: [Run],
 ) {
   require flood.is_raising(run, before, after)
   require is_needed_rise(flood.limit, flood.brush, before, after)
-  require flood.has_queued(run, run.right, before, waiting, queue)
-    or queue == waiting and run.y * flood.limit.width + run.left >= scanned
+  require flood.has_pushed(run, run.right, before, waiting, stack)
+    or stack == waiting and run.y * flood.limit.width + run.left >= scanned
 
-  claim flood.is_step(scanned, before, after, waiting, queue)
+  claim flood.is_step(scanned, before, after, waiting, stack)
 }
 
 // One of the brush's runs, stamped on all of `run`, lands on the pixel `to`.
@@ -274,30 +275,30 @@ proof fn widening_is_needed(flood: Flood, run: Run, wide: Run, before: [u8], aft
   }
 }
 
-// A run that's taken from the queue, widened and stamped needn't wait any more.
+// A run that's taken from the stack, widened and stamped needn't wait any more.
 proof fn run_is_done(
   flood: Flood,
   scanned: Int,
   run: Run,
   wide: Run,
   waiting: [Run],
-  queue: [Run],
+  stack: [Run],
   before: [u8],
   widened: [u8],
   after: [u8],
 ) {
-  require flood.is_done_or_queued(before, scanned, [run] + waiting), is_below(before, widened)
+  require flood.is_done_or_stacked(before, scanned, waiting + [run]), is_below(before, widened)
   require wide.y == run.y, wide.left <= run.left, run.right <= wide.right
   require every i in 0..before.size {
     widened[i] == before[i] or flood.covers(wide, i) and widened[i] == flood.level
   }
 
-  require flood.is_step(scanned, widened, after, waiting, queue)
+  require flood.is_step(scanned, widened, after, waiting, stack)
   require every i in 0..after.size {
     if flood.covers(wide, i) { is_stamped(flood.limit, flood.brush, after, i, flood.level) }
   }
 
-  claim flood.is_done_or_queued(after, scanned, queue)
+  claim flood.is_done_or_stacked(after, scanned, stack)
 }
 
 proof fn done_is_settled(mask: Mask, limit: Mask, brush: [Run], points: [Point]) {
