@@ -1,5 +1,5 @@
 # morph
-A Stet package that grows, shrinks, opens, closes and outlines masks with any brush shape. It breaks a large brush into a few cheap passes, which give the same result as stamping the whole brush at every pixel.
+A Stet package that grows, shrinks, opens, closes and outlines masks with any brush shape. It breaks a large brush into a few cheap passes, which give the same result as stamping the whole brush at every pixel. It also drops specks and fills holes without reshaping the rest.
 
 Add it with `stet add DIR local/morph`, where DIR is this folder.
 
@@ -35,6 +35,40 @@ Each of these takes a mask and a brush, and returns a new mask of the same size.
 
 The part of a brush that hangs over the border is ignored. So shrinking doesn't eat in from the border, and closing fills a narrow gap between the selection and the border.
 
+## Cleaning without reshaping
+Opening removes every thin part along with the specks, and closing blunts corners. These calls keep or change only whole pieces. Each returns a new mask of the same size.
+
+| Call | What it does |
+|-|-|
+| `drop_specks(mask, brush, touch)` | Keeps each selected piece of which opening would leave any pixel, and drops the others. |
+| `fill_holes(mask, touch)` | Fills every hole, whatever its size. |
+| `fill_small_holes(mask, brush, touch)` | Fills each hole that closing would fill completely, and leaves the others. |
+| `spread(seed, limit, brush)` | Starts from what both masks select, and grows it again and again inside the limit, until nothing changes. It fails with `DifferentSizes` if their widths or heights differ. |
+
+```stet
+import local/morph { Brush, Mask }
+
+fn main() {
+  mask = Mask.parse("#####.......#\n#####........\n#####.....#..\n###.######...\n#####........")
+  brush = Brush.rectangle(3, 3)
+
+  kept = morph.drop_specks(mask, brush, :sides_and_corners)  // Drops the top right pixel.
+  clean = morph.fill_small_holes(kept, brush, :sides_and_corners)  // Fills the pinhole.
+  Console.print("{clean}")
+  // #####........
+  // #####........
+  // #####.....#..
+  // ##########...
+  // #####........
+}
+```
+
+`touch` says whether selected pixels touch by their `:sides`, or by their `:sides_and_corners`. Unselected pixels touch in the other way, so a thin diagonal ring that holds together also encloses its inside. A piece is all the pixels that are joined by touching, and a hole is an unselected piece with no pixel in the first or last row or column.
+
+In spreading, a pixel stays once it's reached, even if the brush lacks its origin. A wide brush can jump a gap in the limit, and a lopsided one spreads only the way that it was drawn.
+
+Soft masks are treated level by level: the result's pixels at or above a level are what the call gives for the inputs' pixels at or above it. So a kept shape keeps its soft edge.
+
 ## Brushes
 A brush is a set of points around an origin, with x to the right and y down. It's planned as it's made, so keep it if you'll use it again.
 
@@ -54,6 +88,8 @@ Each pass takes the maximum of some shifted rows with SIMD, and shrinking does t
 - In soft rows, stretches that are all 0 or all 255 are skipped.
 - A large, solid brush that has a costly plan, such as a disc of radius 120, is applied to blocks of 8 by 8 pixels. Its rim is stamped only where it could change the result.
 - A small mask is worked on as one long row, which takes less setting up.
+
+Spreading floods the mask a level at a time, from the highest, and stamps the brush on runs of pixels. Each pixel is raised straight to its final level, so the time doesn't depend on how far a path winds. A brush of 64 points or more is first tried by growing, for at most about as long as the flood could take. Dropping spreads the opened mask inside the original, and filling spreads from the border through what's unselected.
 
 ## Speed and memory
 These are rough times for a 6000 by 4000 selection of blobs with specks and cracks, on four cores of a Xeon with AVX-512. With only AVX2 they're about a quarter longer, and on one core about three times as long. For your own, run `stet build bench/load.stet -o tmp/load && tmp/load`.
@@ -76,11 +112,28 @@ A large brush that's thin or textured takes far longer. On a soft mask of that s
 
 Making a brush takes time and memory for each unbroken run of points in its rows, whatever mask it's used on. A million runs take some seconds and up to 800 MB, so the tallest brushes that the types allow won't fit in memory.
 
+### Spreading and cleaning
+These are rough times for masks of 6000 by 4000 and a square of 3 by 3. A flood runs on one core. For your own, run `stet build bench/cleaning.stet -o tmp/cleaning && tmp/cleaning`.
+
+| Mask | `spread` | `drop_specks` | `fill_holes`, `fill_small_holes` |
+|-|-:|-:|-:|
+| Blobs, hard edges | 0.1 s | 0.1 s | 0.1 s |
+| Blobs, soft edges | 0.4 s | 0.5 s | 0.5 s |
+| A spiral, a pixel wide | 0.4 s | 0.01 s, as all is dropped | 0.3 s |
+| A maze, a pixel wide | 0.7 s | 0.01 s, as all is dropped | 0.6 s |
+| Soft noise | 2.5 s | 2.5 s | 2.5 s |
+
+A brush of 3 by 3 that lacks some points can take half a second to spread over a hard selection. For dropping and filling, a larger brush only adds the time to open or close. Spreading by one is slower, and most of all at middling sizes. On noise, a disc of radius 12 takes 30 seconds, one of radius 50 a few, and one of radius 300 half a second. Twenty widely scattered points take 10 to 20 seconds.
+
+Besides its result, filling needs one more mask's worth of memory, and spreading by a large brush one or two. A flood also keeps 24 bytes for each run of pixels that's waiting. That's under 2 MB in the table's cases, but about 100 MB on a checkerboard of single pixels, and 200 MB with those scattered points.
+
 ## What's proved, and what's only tested
-src/stamping.stet defines all seven operations by stamping the whole brush at every pixel. These are **proved for every mask and brush, borders included:**
-- Each of the seven operations returns exactly what that definition gives for `brush.points()`, whichever plan and shortcuts it takes (morph.stet).
+src/stamping.stet defines growing, shrinking, opening, closing and the three outlines by stamping the whole brush at every pixel. src/spreading.stet defines spreading as rounds of growing, and src/cleaned.stet defines dropping and filling by that. These are **proved for every mask and brush, borders included:**
+- Each of the eleven operations returns exactly what its definition gives for `brush.points()`, whichever plan and shortcuts it takes. `spread` refuses just the masks whose widths or heights differ (morph.stet).
 - Opening never adds a pixel, and closing never removes one. Doing either twice equals doing it once (proved.stet).
 - A brush is never mirrored. Growing a lone pixel draws the brush as it was drawn. Shrinking leaves a pixel fully selected just where the brush fits that way round, and opening just where it's part of such a copy (proved.stet).
+- Spreading keeps what it starts from, never passes the limit, and leaves nothing inside the limit for another round to add. At each level, it selects just the pixels that the brush can step to from the seed, inside the limit (proved.stet).
+- At each level, dropping keeps just the pieces of which opening that level would leave a pixel. Filling fills just the holes, or just those that closing that level would fill completely. A piece or a hole is never split. Dropping never adds a pixel, filling never removes one, and doing either twice equals doing it once (proved.stet).
 - However a brush is made, it has exactly the points that it was asked for, and `points()` lists those. A line has the point nearest to the true line in each column, or in each row if it's steep. An octagon has the points within a regular one. Every brush's `plan` stands for exactly its points (src/brush.stet).
 - A mask has width times height pixels. `Mask.new` keeps the pixels that it's given, and refuses just the lists of any other length. `get` reads the same levels that these rules speak of.
 
@@ -93,9 +146,10 @@ src/stamping.stet defines all seven operations by stamping the whole brush at ev
 **These are only tested.**
 - Empty, thin and oversized masks and brushes go through every operation without a panic.
 - Textured brushes grow a mask within a limit on memory. Wide and ragged ones are made within limits on memory and time (test/budgets.sh).
+- Spreading and cleaning stay within limits on time and memory at 6000 by 4000, on blobs, a spiral, a maze and noise, and so does spreading by two large discs (test/cleaning.sh).
 - The order of `points()`, `Mask.parse`, `Mask.filled_by`, how masks and plans are printed, and what some plans cost.
-- The definition agrees with a plain version that's written separately, and the operations with drawn examples.
-- An optimized build, with real vectors and threads, agrees with stamping. test/generated.sh compares all seven operations and tries the laws, on selections and generated cases. checks/cases.tests watches those cases being opened, and fails if a change of tuning stops them reaching a shortcut. test/large.sh compares growing and shrinking at up to 24 megapixels.
+- The definitions agree with plain versions that are written separately, and the operations with drawn examples.
+- An optimized build, with real vectors and threads, agrees with stamping. test/generated.sh compares the seven stamping operations and tries the laws, on selections and generated cases. checks/cases.tests watches those cases being opened, and fails if a change of tuning stops them reaching a shortcut. test/large.sh compares growing and shrinking at up to 24 megapixels. test/cleaning.sh compares spreading and cleaning with a plain search, at three levels of generated masks and one level of the large ones.
 
 ### Finding your way in the proofs
 Each module's claims are at the top of its functions, and its longer lemmas are in src/lemmas/. The costs and thresholds that choose a plan or a shortcut can be tuned without touching a proof. `stet doc FILE --code` prints a module without its proofs.
@@ -110,3 +164,5 @@ Each module's claims are at the top of its functions, and its longer lemmas are 
 | Rings keep each row until it's read, and strips and bands cover the mask | layout, strip, engine |
 | The small path and the blocks give the same | small, view, patches, bulky |
 | The laws follow from the definition | laws |
+| Rounds of growing end at the least mask that they can't add to, and so does a flood | spreading, flood |
+| Spreading follows paths, and so keeps pieces and holes whole | joining, cleaning_laws |

@@ -387,3 +387,12 @@ test "the definitions of dropping and filling agree with the plain versions" (
   claim without_holes(mask, touch) == filled
   claim without_small_holes(mask, brush, touch) == small_filled
 }
+
+test "the README's example of cleaning" {
+  mask = drawn("#####.......# #####........ #####.....#.. ###.######... #####........")
+  square = Brush.rectangle(3, 3)
+  kept = drop_specks(mask, square, :sides_and_corners)
+  expect kept == drawn("#####........ #####........ #####.....#.. ###.######... #####........")
+  expect fill_small_holes(kept, square, :sides_and_corners)
+    == drawn("#####........ #####........ #####.....#.. ##########... #####........")
+}
