@@ -96,13 +96,13 @@ pub fn with_size_of(mask: Mask, write: fn(edit [u8])) -> Mask {
 }
 
 // Returns the mask after `write` has changed its pixels in place.
-pub fn Mask.rewritten(take self, write: fn(edit [u8])) -> Mask {
+internal fn Mask.rewritten(take self, write: fn(edit [u8])) -> Mask {
   write(edit @pixels[..])
   self
 }
 
 // Takes the lower of the two levels at each pixel.
-pub simd fn Mask.intersection(take self, other: Mask) -> Mask {
+internal simd fn Mask.intersection(take self, other: Mask) -> Mask {
   require @pixels.size == other.pixels.size
   claim result.width == old @width, result.height == old @height
   claim every at in 0..other.pixels.size {
@@ -115,7 +115,7 @@ pub simd fn Mask.intersection(take self, other: Mask) -> Mask {
 }
 
 // Takes the higher of the two levels at each pixel.
-pub simd fn Mask.union(take self, other: Mask) -> Mask {
+internal simd fn Mask.union(take self, other: Mask) -> Mask {
   require @pixels.size == other.pixels.size
   claim result.width == old @width, result.height == old @height
   claim every at in 0..other.pixels.size {
@@ -127,7 +127,7 @@ pub simd fn Mask.union(take self, other: Mask) -> Mask {
   self
 }
 
-pub simd fn Mask.inverted(take self) -> Mask {
+internal simd fn Mask.inverted(take self) -> Mask {
   claim result.width == old @width, result.height == old @height
   claim every at in 0..result.pixels.size { result.pixels[at] == 255 - (old @pixels)[at] }
 
