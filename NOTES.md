@@ -1,7 +1,13 @@
 # Notes
 
 ## Open questions
-None.
+1. With the outside unselected, may closing remove pixels along the border? The ticket says that
+   closing is still growing and then shrinking, and that shrinking gives 0 wherever the brush hangs
+   over. That would close `#####` by a rectangle of 3 by 1 into `.###.`, against rule 2, which the
+   ticket doesn't name. For now rule 2 wins: where the brush hangs over, closing leaves each pixel as
+   it was. That differs from the ticket's words only at the pixels that they would lower.
+2. Should it also fill cracks and holes there? Padding, closing and cropping would, since it lets
+   the selection grow past the border. For now it doesn't, as the ticket's growing stops at the border.
 
 ## Rules that must always hold
 1. Whichever plan is chosen, I get what stamping the whole brush at every pixel would give, even at
@@ -18,10 +24,18 @@ None.
 8. A piece is kept whole or dropped whole, and a hole is filled whole or left alone, at every level.
    Dropping never adds a pixel, and filling never removes one.
 9. Dropping or filling twice equals doing it once.
+10. With the outside unselected, shrinking leaves a pixel fully selected just where the whole brush,
+    as I drew it, lies inside both the mask and the selection. The rules above hold with that choice
+    too.
+11. A program that doesn't make that choice builds unchanged, and gets the same answers at the same
+    speed as before there was one.
 
 ## Other rules
-- The part of a brush that hangs over the border is ignored. So a selection has no outline along the
-  border, and a caller who wants one has to pad the mask with unselected pixels.
+- The part of a brush that hangs over the border is ignored, unless the caller chooses that the
+  outside is unselected. Then shrinking gives 0 wherever any point of the brush is outside, even one
+  that's too far out ever to land on the mask.
+- Opening, closing, the outlines, dropping specks and filling small holes follow that choice. Growing
+  and the outer outline accept it, and come out the same. It costs little more time and memory.
 - A pixel is a byte. A mask of just 0 and 255 stays that way.
 - Only memory limits a brush's height. Rule 5 is about using a brush: making one with tens of
   millions of rows, such as `Brush.disc(1 << 30)`, runs out of memory and ends the program.
@@ -30,16 +44,17 @@ None.
   an Int. A number outside its range is the caller's mistake, and panics.
 - A brush needn't include its origin, and then growing can drop a pixel, and shrinking can add one.
 - Where no point of the brush lands on the mask, as with an empty brush, growing gives 0 and
-  shrinking gives 255.
+  shrinking gives 255. With the outside unselected, only an empty brush gives that 255.
 - An outline is a difference of levels, which stops at 0.
 - A brush that reaches farther than the mask is wide or tall is trimmed and planned again for that
   call, so `brush.plan` isn't the plan that runs. The result is the same.
 - A large, solid brush with a costly plan is usually applied by blocks, and then `brush.plan` doesn't
   run either.
 - Spreading refuses a seed and a limit of different widths or heights, even if neither has a pixel.
-- Specks and small holes are judged by opening and closing just as they are. So a piece on the border
-  can be smaller than the brush and stay, and a brush with gaps can keep two specks that it spans. An
-  empty brush drops every piece, and fills every hole.
+- Specks and small holes are judged by opening and closing just as they are. So with the outside
+  ignored, a piece on the border can be smaller than the brush and stay. With it unselected, a hole
+  stays if the brush hangs over the border from any of its pixels. A brush with gaps can keep two
+  specks that it spans. An empty brush drops every piece, and fills every hole.
 - The time to spread, drop or fill has a bound that doesn't depend on how far a path winds. With a
   brush of 3 by 3 on a mask of 6000 by 4000, it's well under a second for an ordinary hard
   selection, and some seconds at most for a spiral, a maze or soft noise.
