@@ -8,6 +8,7 @@ pub module
 import ./src/brush as brushes
 import ./src/cleaned { without_holes, without_small_holes, without_specks }
 import ./src/cleaning
+import ./src/margin
 import ./src/mask as masks
 import ./src/plan
 import ./src/shape
@@ -28,6 +29,11 @@ pub type Length = brushes.Length
 pub type Point = shape.Point
 pub type Touch = cleaning.Touch
 
+// What's beyond the mask's border. If it's `:ignored`, so is the part of a brush that hangs over,
+// which suits a tile of a larger picture. If it's `:unselected`, it's at level 0, which suits a
+// cut-out whose border is its real edge.
+pub type Outside = margin.Outside
+
 // The seed and the limit that were given to `spread` differ in width or height.
 pub data DifferentSizes {}
 
@@ -35,54 +41,55 @@ pub DifferentSizes is Shown {
   fn text(self) -> Text { "the seed and the limit differ in width or height" }
 }
 
-// Stamps the brush on every selected pixel, as it was drawn. This is also called dilation.
-pub fn grow(mask: Mask, brush: Brush) -> Mask {
-  claim result == stamped(:grow, mask, brush.points())
+// Stamps the brush on every selected pixel, as it was drawn. The outside has nothing to add, so
+// `outside` makes no difference. This is also called dilation.
+pub fn grow(mask: Mask, brush: Brush, outside: Outside = :ignored) -> Mask {
+  claim result == stamped(:grow, mask, brush.points(), outside)
 
-  brushes.apply(:grow, mask, brush)
+  brushes.apply(:grow, mask, brush, outside)
 }
 
-// Keeps the pixels where the brush fits inside the selection. The part of the brush that's over the
-// border is ignored. This is also called erosion.
-pub fn shrink(mask: Mask, brush: Brush) -> Mask {
-  claim result == stamped(:shrink, mask, brush.points())
+// Keeps the pixels where the brush fits inside the selection. If the outside is unselected, it
+// doesn't fit where any of it is over the border. This is also called erosion.
+pub fn shrink(mask: Mask, brush: Brush, outside: Outside = :ignored) -> Mask {
+  claim result == stamped(:shrink, mask, brush.points(), outside)
 
-  brushes.apply(:shrink, mask, brush)
+  brushes.apply(:shrink, mask, brush, outside)
 }
 
 // Shrinks and then grows, which removes the specks and spurs that the brush doesn't fit in.
 pub fn open(mask: Mask, brush: Brush) -> Mask {
-  claim result == stamped(:open, mask, brush.points())
+  claim result == stamped(:open, mask, brush.points(), :ignored)
 
-  brushes.apply(:open, mask, brush)
+  brushes.apply(:open, mask, brush, :ignored)
 }
 
 // Grows and then shrinks, which fills cracks and holes that are smaller than the brush.
 pub fn close(mask: Mask, brush: Brush) -> Mask {
-  claim result == stamped(:close, mask, brush.points())
+  claim result == stamped(:close, mask, brush.points(), :ignored)
 
-  brushes.apply(:close, mask, brush)
+  brushes.apply(:close, mask, brush, :ignored)
 }
 
 // Returns what shrinking would remove.
-pub fn inner_outline(mask: Mask, brush: Brush) -> Mask {
-  claim result == stamped(:inner_outline, mask, brush.points())
+pub fn inner_outline(mask: Mask, brush: Brush, outside: Outside = :ignored) -> Mask {
+  claim result == stamped(:inner_outline, mask, brush.points(), outside)
 
-  brushes.apply(:inner_outline, mask, brush)
+  brushes.apply(:inner_outline, mask, brush, outside)
 }
 
-// Returns what growing would add.
-pub fn outer_outline(mask: Mask, brush: Brush) -> Mask {
-  claim result == stamped(:outer_outline, mask, brush.points())
+// Returns what growing would add, to which `outside` makes no difference.
+pub fn outer_outline(mask: Mask, brush: Brush, outside: Outside = :ignored) -> Mask {
+  claim result == stamped(:outer_outline, mask, brush.points(), outside)
 
-  brushes.apply(:outer_outline, mask, brush)
+  brushes.apply(:outer_outline, mask, brush, outside)
 }
 
 // Returns a band on both sides of the selection's edge: the grown mask without the shrunk one.
 pub fn outline(mask: Mask, brush: Brush) -> Mask {
-  claim result == stamped(:outline, mask, brush.points())
+  claim result == stamped(:outline, mask, brush.points(), :ignored)
 
-  brushes.apply(:outline, mask, brush)
+  brushes.apply(:outline, mask, brush, :ignored)
 }
 
 // Starts from the pixels that are selected in both masks, and grows them again and again inside the

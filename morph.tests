@@ -16,6 +16,8 @@ fn brush_of(points: [(Near, Near)]) -> Brush {
 fn expect_stamping(mask: Mask, brush: Brush) {
   expect grow(mask, brush) == plain.grow(mask, brush.points())
   expect shrink(mask, brush) == plain.shrink(mask, brush.points())
+  expect grow(mask, brush, :unselected) == plain.grow(mask, brush.points())
+  expect shrink(mask, brush, :unselected) == plain.shrink(mask, brush.points(), :unselected)
 }
 
 test "any brush gives what stamping does" (
@@ -29,7 +31,12 @@ test "any brush gives what stamping does" (
 
 fn grow_and_shrink(width: Side, height: Side, seed: Int, points: [(Near, Near)]) -> (Mask, Mask) {
   tested claim is_grown(result.0, speckled(width, height, seed), brush_of(points).points())
-  tested claim is_shrunk(result.1, speckled(width, height, seed), brush_of(points).points())
+  tested claim is_shrunk(
+    result.1,
+    speckled(width, height, seed),
+    brush_of(points).points(),
+    :ignored,
+  )
 
   mask = speckled(width, height, seed)
   (grow(mask, brush_of(points)), shrink(mask, brush_of(points)))
@@ -55,7 +62,7 @@ test "the definition of each operation agrees with the plain version" (
 ) {
   (mask, brush) = (speckled(width, height, seed), points.map(((x, y)) => Point { x, y }))
   expected = plain.apply(operation, mask, brush)
-  claim stamped(operation, mask, brush) == expected
+  claim stamped(operation, mask, brush, :ignored) == expected
 }
 
 test "rows that end around the edge of a vector block" {
@@ -395,4 +402,49 @@ test "the README's example of cleaning" {
   expect kept == drawn("#####........ #####........ #####.....#.. ###.######... #####........")
   expect fill_small_holes(kept, square, :sides_and_corners)
     == drawn("#####........ #####........ #####.....#.. ##########... #####........")
+}
+
+test "with the outside unselected, shrinking eats in from the border" {
+  (mask, square) = (drawn("##### ##### ##### #####"), Brush.rectangle(3, 3))
+  blank = drawn("..... ..... ..... .....")
+  expect shrink(mask, square, :unselected) == drawn("..... .###. .###. .....")
+  expect inner_outline(mask, square, :unselected) == drawn("##### #...# #...# #####")
+  expect outer_outline(mask, square, :unselected) == blank
+  expect shrink(mask, square) == mask
+  expect inner_outline(mask, square) == blank and outer_outline(mask, square) == blank
+}
+
+test "an unselected outside is at level 0 beside a soft mask" {
+  (mask, brush) = (Mask.new(5, 1, [200, 255, 255, 90, 255]), Brush.rectangle(3, 1))
+  expect shrink(mask, brush, :unselected).pixels == [0, 200, 90, 90, 0]
+  expect inner_outline(mask, brush, :unselected).pixels == [200, 55, 165, 0, 255]
+  expect shrink(mask, brush).pixels == [200, 200, 90, 90, 90]
+}
+
+test "a lopsided brush only hangs over the side that it was drawn toward" {
+  brush = brush_of([(0, 0), (1, 0), (2, 0)])
+  expect shrink(drawn("#####"), brush, :unselected) == drawn("###..")
+  expect grow(drawn("..#.."), brush, :unselected) == drawn("..###")
+}
+
+test "a point that can never land on the mask is still outside it" {
+  (mask, blank) = (drawn("### ###"), drawn("... ..."))
+  brush = each(
+    Brush.rectangle(1001, 1001),
+    Brush.of_points([(0, 0), (3, 0)]),
+    Brush.of_points([(0, 0), (0, -(1 << 30))]),
+  )
+
+  expect shrink(mask, brush, :unselected) == blank
+  expect inner_outline(mask, brush, :unselected) == mask
+}
+
+test "an empty brush has no point to fall outside" {
+  expect shrink(drawn("#.# ..."), Brush.of_points([]), :unselected) == drawn("### ###")
+}
+
+test "a call that leaves the choice out can still be passed and stored as a function" {
+  (mask, brush) = (drawn("###"), Brush.disc(1))
+  tools: List<fn(Mask, Brush) -> Mask> = [grow, shrink, open, close]
+  for tool in tools { expect tool(mask, brush) == mask }
 }

@@ -22,7 +22,7 @@ pub proof fn opening_never_adds(mask: Mask, brush: Brush, points: [Point]) {
   require brush.points() returns _, brush.points() == points
   claim if open(mask, brush) returns opened { is_within(opened, mask) }
 
-  shrunk = shrunk_by(mask, points)
+  shrunk = shrunk_by(mask, points, :ignored)
   laws.opening_never_adds(points, mask, shrunk, grown_by(shrunk, points))
 }
 
@@ -31,21 +31,21 @@ pub proof fn closing_never_removes(mask: Mask, brush: Brush, points: [Point]) {
   claim if close(mask, brush) returns closed { is_within(mask, closed) }
 
   grown = grown_by(mask, points)
-  laws.closing_never_removes(points, mask, grown, shrunk_by(grown, points))
+  laws.closing_never_removes(points, mask, grown, shrunk_by(grown, points, :ignored))
 }
 
 pub proof fn opening_twice_is_opening_once(mask: Mask, brush: Brush, points: [Point]) {
   require brush.points() returns _, brush.points() == points
   claim if open(mask, brush) returns once and open(once, brush) returns twice { twice == once }
 
-  first = stamped(:open, mask, points)
-  second = stamped(:open, first, points)
+  first = stamped(:open, mask, points, :ignored)
+  second = stamped(:open, first, points, :ignored)
   laws.opening_twice_is_opening_once(
     points,
     mask,
-    shrunk_by(mask, points),
+    shrunk_by(mask, points, :ignored),
     first,
-    shrunk_by(first, points),
+    shrunk_by(first, points, :ignored),
     second,
   )
   same_levels_are_equal(second, first)
@@ -55,8 +55,8 @@ pub proof fn closing_twice_is_closing_once(mask: Mask, brush: Brush, points: [Po
   require brush.points() returns _, brush.points() == points
   claim if close(mask, brush) returns once and close(once, brush) returns twice { twice == once }
 
-  first = stamped(:close, mask, points)
-  second = stamped(:close, first, points)
+  first = stamped(:close, mask, points, :ignored)
+  second = stamped(:close, first, points, :ignored)
   laws.closing_twice_is_closing_once(
     points,
     mask,
@@ -114,7 +114,7 @@ pub proof fn opening_keeps_just_the_copies(
       == any point in points { has_copy(mask, points, x - point.x, y - point.y) }
   }
 
-  shrunk = shrunk_by(mask, points)
+  shrunk = shrunk_by(mask, points, :ignored)
   laws.opening_keeps_just_the_copies(points, mask, shrunk, grown_by(shrunk, points), x, y)
 }
 
@@ -170,7 +170,7 @@ pub proof fn just_the_specks_are_dropped(
 ) {
   require brush.points() returns _, brush.points() == points, 1 <= threshold <= 255
 
-  spec opened = stamped(:open, cut_at(mask, threshold), points)
+  spec opened = stamped(:open, cut_at(mask, threshold), points, :ignored)
   claim if drop_specks(mask, brush, touch) returns dropped {
     every p: Spot {
       reaches(dropped, p, threshold) == any q: Spot {
@@ -208,7 +208,7 @@ pub proof fn just_the_small_holes_are_filled(
 ) {
   require brush.points() returns _, brush.points() == points, 1 <= threshold <= 255
 
-  spec closed = stamped(:close, cut_at(mask, threshold), points)
+  spec closed = stamped(:close, cut_at(mask, threshold), points, :ignored)
   claim if fill_small_holes(mask, brush, touch) returns filled {
     every p: Spot {
       if is_inside(mask, p.x, p.y) {
@@ -255,7 +255,7 @@ pub proof fn pieces_and_holes_stay_whole(
   }
 
   if share_a_gap {
-    unclosed = inverse_of(stamped(:close, mask, points))
+    unclosed = inverse_of(stamped(:close, mask, points, :ignored))
     cleaning_laws.holes_stay_whole(mask, blank_like(mask), touch, threshold, a, b)
     cleaning_laws.holes_stay_whole(mask, unclosed, touch, threshold, a, b)
   }
@@ -274,7 +274,11 @@ pub proof fn filling_never_removes(mask: Mask, brush: Brush, points: [Point], to
   claim if fill_small_holes(mask, brush, touch) returns filled { is_within(mask, filled) }
 
   cleaning_laws.filling_never_removes(mask, blank_like(mask), touch)
-  cleaning_laws.filling_never_removes(mask, inverse_of(stamped(:close, mask, points)), touch)
+  cleaning_laws.filling_never_removes(
+    mask,
+    inverse_of(stamped(:close, mask, points, :ignored)),
+    touch,
+  )
 }
 
 pub proof fn dropping_twice_is_dropping_once(

@@ -3,6 +3,7 @@
 import ./bulky as bulky_plans { BulkyPlan }
 import ./engine
 import ./flood
+import ./margin { Margin, Outside }
 import ./mask { Mask, unselected }
 import ./plan { Plan }
 import ./planner
@@ -173,17 +174,34 @@ pub fn Brush.points(self) -> List<Point> {
   @shape.points()
 }
 
-pub fn apply(operation: Operation, mask: Mask, brush: Brush) -> Mask {
+pub fn apply(operation: Operation, mask: Mask, brush: Brush, outside: Outside) -> Mask {
   claim is_same_size(result, mask)
   claim every points: [Point] {
-    if brush.is_listed_by(points) { result == stamped(operation, mask, points) }
+    if brush.is_listed_by(points) { result == stamped(operation, mask, points, outside) }
   }
 
   if mask.pixels.is_empty() { return mask }
+
+  // This goes by the whole brush, since the points that trimming drops hang over the border too.
+  margin = Margin.of(brush.reach, outside)
+  apply_trimmed(operation, mask, brush).rewritten((edit out) => match operation {
+    :shrink => margin.clear(mask, edit out)
+    :inner_outline => margin.restore(mask, edit out)
+    :grow | :open | :close | :outer_outline | :outline => {}
+  })
+}
+
+fn apply_trimmed(operation: Operation, mask: Mask, brush: Brush) -> Mask {
+  proved require mask.pixels.size > 0
+  claim is_same_size(result, mask)
+  claim every points: [Point] {
+    if brush.is_listed_by(points) { result == stamped(operation, mask, points, :ignored) }
+  }
+
   if trimmed_for(brush, mask) is some(trimmed) {
     done = trimmed.apply_whole(operation, mask)
     prove every points: [Point] {
-      if brush.is_listed_by(points) { done == stamped(operation, mask, points) }
+      if brush.is_listed_by(points) { done == stamped(operation, mask, points, :ignored) }
     } by {
       only_points_that_land_count(operation, mask, points)
     }
@@ -198,7 +216,7 @@ fn Brush.apply_whole(self, operation: Operation, mask: Mask) -> Mask {
   proved require mask.pixels.size > 0
   claim is_same_size(result, mask)
   claim every points: [Point] {
-    if @is_listed_by(points) { result == stamped(operation, mask, points) }
+    if @is_listed_by(points) { result == stamped(operation, mask, points, :ignored) }
   }
 
   if small.suits(mask, @reach) { return small.apply(operation, @plan, @reach, mask) }

@@ -96,7 +96,7 @@ pub fn apply(operation: Operation, plan: BulkyPlan, mask: Mask) -> Mask {
   require not mask.pixels.is_empty()
   proved require plan.is_valid()
   claim every brush: [Point] {
-    if plan.is_for(brush) { result == stamped(operation, mask, brush) }
+    if plan.is_for(brush) { result == stamped(operation, mask, brush, :ignored) }
   }
 
   with_size_of(mask, (edit result) => {

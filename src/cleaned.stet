@@ -9,7 +9,7 @@ import ./spreading { spread_by }
 import ./stamping { is_same_size, level, rows_fill, stamped }
 
 pub spec fn without_specks(mask: Mask, brush: [Point], touch: Touch) -> Mask {
-  spread_by(stamped(:open, mask, brush), mask, neighbors(touch))
+  spread_by(stamped(:open, mask, brush, :ignored), mask, neighbors(touch))
 }
 
 pub spec fn without_holes(mask: Mask, touch: Touch) -> Mask {
@@ -17,7 +17,7 @@ pub spec fn without_holes(mask: Mask, touch: Touch) -> Mask {
 }
 
 pub spec fn without_small_holes(mask: Mask, brush: [Point], touch: Touch) -> Mask {
-  filled_except(mask, inverse_of(stamped(:close, mask, brush)), touch)
+  filled_except(mask, inverse_of(stamped(:close, mask, brush, :ignored)), touch)
 }
 
 // What's unselected stays so where it can be reached from the border, or from `spared`.

@@ -38,7 +38,7 @@ pub fn drop_specks(mask: Mask, brush: Brush, touch: Touch) -> Mask {
     if brush.is_listed_by(points) { result == without_specks(mask, points, touch) }
   }
 
-  brushes.spread(brushes.apply(:open, mask, brush), mask, touch.brush())
+  brushes.spread(brushes.apply(:open, mask, brush, :ignored), mask, touch.brush())
 }
 
 pub fn fill_holes(mask: Mask, touch: Touch) -> Mask {
@@ -52,7 +52,7 @@ pub fn fill_small_holes(mask: Mask, brush: Brush, touch: Touch) -> Mask {
     if brush.is_listed_by(points) { result == without_small_holes(mask, points, touch) }
   }
 
-  fill_except(mask, brushes.apply(:close, mask, brush).inverted(), touch)
+  fill_except(mask, brushes.apply(:close, mask, brush, :ignored).inverted(), touch)
 }
 
 // Fills each hole in which `spared` selects no pixel.

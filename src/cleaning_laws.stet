@@ -20,14 +20,14 @@ import ./stamping {
 proof fn halves_keep_cuts(hard: Mask, mask: Mask, brush: [Point], threshold: Int) {
   require 1 <= threshold <= 255, is_cut(hard, mask, threshold)
   claim is_cut(grown_by(hard, brush), grown_by(mask, brush), threshold)
-  claim is_cut(shrunk_by(hard, brush), shrunk_by(mask, brush), threshold)
+  claim is_cut(shrunk_by(hard, brush, :ignored), shrunk_by(mask, brush, :ignored), threshold)
 
   prove every y in 0..mask.height {
     every x in 0..mask.width {
       is_grown = level(grown_by(mask, brush), x, y) >= threshold
-      is_kept = level(shrunk_by(mask, brush), x, y) >= threshold
+      is_kept = level(shrunk_by(mask, brush, :ignored), x, y) >= threshold
       level(grown_by(hard, brush), x, y) == (if is_grown { 255 } else { 0 })
-        and level(shrunk_by(hard, brush), x, y) == (if is_kept { 255 } else { 0 })
+        and level(shrunk_by(hard, brush, :ignored), x, y) == (if is_kept { 255 } else { 0 })
     }
   } by {
     extremes_are_reached(hard, brush, x, y)
@@ -38,7 +38,7 @@ proof fn halves_keep_cuts(hard: Mask, mask: Mask, brush: [Point], threshold: Int
 pub proof fn dropping_by_pieces(mask: Mask, brush: [Point], touch: Touch, threshold: Int) {
   require 1 <= threshold <= 255
 
-  spec opened = stamped(:open, cut_at(mask, threshold), brush)
+  spec opened = stamped(:open, cut_at(mask, threshold), brush, :ignored)
   claim every p: Spot {
     reaches(without_specks(mask, brush, touch), p, threshold) == any q: Spot {
       pieces_at(mask, threshold, touch).joins(q, p) and level(opened, q.x, q.y) > 0
@@ -47,8 +47,13 @@ pub proof fn dropping_by_pieces(mask: Mask, brush: [Point], touch: Touch, thresh
 
   hard = cut_at(mask, threshold)
   halves_keep_cuts(hard, mask, brush, threshold)
-  halves_keep_cuts(shrunk_by(hard, brush), shrunk_by(mask, brush), brush, threshold)
-  spreading_follows_paths(stamped(:open, mask, brush), pieces_at(mask, threshold, touch))
+  halves_keep_cuts(
+    shrunk_by(hard, brush, :ignored),
+    shrunk_by(mask, brush, :ignored),
+    brush,
+    threshold,
+  )
+  spreading_follows_paths(stamped(:open, mask, brush, :ignored), pieces_at(mask, threshold, touch))
 }
 
 pub proof fn filling_by_holes(mask: Mask, spared: Mask, touch: Touch, threshold: Int) {
@@ -68,7 +73,7 @@ pub proof fn filling_by_holes(mask: Mask, spared: Mask, touch: Touch, threshold:
 pub proof fn filling_by_small_holes(mask: Mask, brush: [Point], touch: Touch, threshold: Int) {
   require 1 <= threshold <= 255
 
-  spec closed = stamped(:close, cut_at(mask, threshold), brush)
+  spec closed = stamped(:close, cut_at(mask, threshold), brush, :ignored)
   claim every p: Spot {
     if is_inside(mask, p.x, p.y) {
       (level(without_small_holes(mask, brush, touch), p.x, p.y) < threshold) == any q: Spot {
@@ -81,7 +86,7 @@ pub proof fn filling_by_small_holes(mask: Mask, brush: [Point], touch: Touch, th
   hard = cut_at(mask, threshold)
   halves_keep_cuts(hard, mask, brush, threshold)
   halves_keep_cuts(grown_by(hard, brush), grown_by(mask, brush), brush, threshold)
-  filling_by_holes(mask, inverse_of(stamped(:close, mask, brush)), touch, threshold)
+  filling_by_holes(mask, inverse_of(stamped(:close, mask, brush, :ignored)), touch, threshold)
 }
 
 pub proof fn pieces_stay_whole(
@@ -97,7 +102,7 @@ pub proof fn pieces_stay_whole(
   spec dropped = without_specks(mask, brush, touch)
   claim reaches(dropped, a, threshold) == reaches(dropped, b, threshold)
 
-  rounds_settle(lower_of(stamped(:open, mask, brush), mask), mask, neighbors(touch))
+  rounds_settle(lower_of(stamped(:open, mask, brush, :ignored), mask), mask, neighbors(touch))
   settled_fills_paths(dropped, pieces_at(mask, threshold, touch), a, b)
 }
 
@@ -122,7 +127,11 @@ pub proof fn holes_stay_whole(
 pub proof fn dropping_never_adds(mask: Mask, brush: [Point], touch: Touch) {
   claim is_within(without_specks(mask, brush, touch), mask)
 
-  rounds_keep_to_the_limit(lower_of(stamped(:open, mask, brush), mask), mask, neighbors(touch))
+  rounds_keep_to_the_limit(
+    lower_of(stamped(:open, mask, brush, :ignored), mask),
+    mask,
+    neighbors(touch),
+  )
 }
 
 pub proof fn filling_never_removes(mask: Mask, spared: Mask, touch: Touch) {
@@ -138,14 +147,14 @@ pub proof fn dropping_twice(mask: Mask, brush: [Point], touch: Touch) {
   spec once = without_specks(mask, brush, touch)
   claim without_specks(once, brush, touch) == once
 
-  shrunk = shrunk_by(mask, brush)
+  shrunk = shrunk_by(mask, brush, :ignored)
   opened = grown_by(shrunk, brush)
   opening_never_adds(brush, mask, shrunk, opened)
   rounds_settle(lower_of(opened, mask), mask, neighbors(touch))
   halves_keep_order(brush, opened, once)
-  closing_never_removes(brush, shrunk, opened, shrunk_by(opened, brush))
-  halves_keep_order(brush, shrunk, shrunk_by(once, brush))
-  spreading_again(opened, mask, neighbors(touch), stamped(:open, once, brush))
+  closing_never_removes(brush, shrunk, opened, shrunk_by(opened, brush, :ignored))
+  halves_keep_order(brush, shrunk, shrunk_by(once, brush, :ignored))
+  spreading_again(opened, mask, neighbors(touch), stamped(:open, once, brush, :ignored))
 }
 
 pub proof fn filling_twice(mask: Mask, spared: Mask, next_spared: Mask, touch: Touch) {
@@ -164,12 +173,12 @@ pub proof fn filling_small_holes_twice(mask: Mask, brush: [Point], touch: Touch)
   claim without_small_holes(once, brush, touch) == once
 
   grown = grown_by(mask, brush)
-  closed = shrunk_by(grown, brush)
+  closed = shrunk_by(grown, brush, :ignored)
   (spared, gaps) = (inverse_of(closed), inverse_of(mask))
   closing_never_removes(brush, mask, grown, closed)
   rounds_settle(lower_of(bordered(spared), gaps), gaps, gap_neighbors(touch))
   halves_keep_order(brush, once, closed)
   opening_never_adds(brush, grown, closed, grown_by(closed, brush))
   halves_keep_order(brush, grown_by(once, brush), grown)
-  filling_twice(mask, spared, inverse_of(stamped(:close, once, brush)), touch)
+  filling_twice(mask, spared, inverse_of(stamped(:close, once, brush, :ignored)), touch)
 }

@@ -24,7 +24,7 @@ const mask_cost = 24
 pub fn apply(operation: Operation, plan: Plan, mask: Mask) -> Mask {
   proved require plan.can_run()
   claim every brush: [Point] {
-    if is_plan_of(plan, brush) { result == stamped(operation, mask, brush) }
+    if is_plan_of(plan, brush) { result == stamped(operation, mask, brush, :ignored) }
   }
 
   if mask.pixels.is_empty() { return mask }
@@ -41,23 +41,23 @@ pub fn apply(operation: Operation, plan: Plan, mask: Mask) -> Mask {
 fn apply_at_once(operation: Operation, plan: Plan, mask: Mask) -> Mask {
   proved require plan.can_run()
   claim every brush: [Point] {
-    if is_plan_of(plan, brush) { result == stamped(operation, mask, brush) }
+    if is_plan_of(plan, brush) { result == stamped(operation, mask, brush, :ignored) }
   }
 
   (recipe, grid) = (Recipe.of(operation, plan), grid_of(mask))
   done = with_size_of(mask, (edit out) => run(recipe, grid, grid.bounds(), edit out))
   prove every brush: [Point] {
-    if is_plan_of(plan, brush) { done == stamped(operation, mask, brush) }
+    if is_plan_of(plan, brush) { done == stamped(operation, mask, brush, :ignored) }
   } by {
     prove every y in 0..mask.height {
       every x in 0..mask.width {
-        level(done, x, y) == level(stamped(operation, mask, brush), x, y)
+        level(done, x, y) == level(stamped(operation, mask, brush, :ignored), x, y)
       }
     } by {
       prove is_written(recipe, grid_in(mask), grid.bounds(), done.pixels, spot(x, y))
     }
 
-    same_levels_are_equal(done, stamped(operation, mask, brush))
+    same_levels_are_equal(done, stamped(operation, mask, brush, :ignored))
   }
 
   done

@@ -43,7 +43,7 @@ pub spec fn is_plan_of(plan: Plan, brush: [Point]) -> Bool {
 }
 
 pub spec fn half_done(half: Half, mask: Mask, brush: [Point]) -> Mask {
-  if half is :grow { grown_by(mask, brush) } else { shrunk_by(mask, brush) }
+  if half is :grow { grown_by(mask, brush) } else { shrunk_by(mask, brush, :ignored) }
 }
 
 pub proof fn gathering_is_stamping(value: Int, mask: Mask, half: Half, brush: [Point], p: Spot) {

@@ -9,7 +9,7 @@ import ./stamping {
 }
 
 pub proof fn opening_never_adds(brush: [Point], mask: Mask, shrunk: Mask, opened: Mask) {
-  require is_shrunk(shrunk, mask, brush), is_grown(opened, shrunk, brush)
+  require is_shrunk(shrunk, mask, brush, :ignored), is_grown(opened, shrunk, brush)
   claim is_within(opened, mask)
 
   prove every y in 0..mask.height {
@@ -20,7 +20,7 @@ pub proof fn opening_never_adds(brush: [Point], mask: Mask, shrunk: Mask, opened
 }
 
 pub proof fn closing_never_removes(brush: [Point], mask: Mask, grown: Mask, closed: Mask) {
-  require is_grown(grown, mask, brush), is_shrunk(closed, grown, brush)
+  require is_grown(grown, mask, brush), is_shrunk(closed, grown, brush, :ignored)
   claim is_within(mask, closed)
 
   prove every y in 0..mask.height {
@@ -38,8 +38,8 @@ pub proof fn opening_twice_is_opening_once(
   shrunk_again: Mask,
   twice: Mask,
 ) {
-  require is_shrunk(shrunk, mask, brush), is_grown(once, shrunk, brush)
-  require is_shrunk(shrunk_again, once, brush), is_grown(twice, shrunk_again, brush)
+  require is_shrunk(shrunk, mask, brush, :ignored), is_grown(once, shrunk, brush)
+  require is_shrunk(shrunk_again, once, brush, :ignored), is_grown(twice, shrunk_again, brush)
   claim is_within(twice, once) and is_within(once, twice)
 
   opening_never_adds(brush, once, shrunk_again, twice)
@@ -59,8 +59,8 @@ pub proof fn closing_twice_is_closing_once(
   grown_again: Mask,
   twice: Mask,
 ) {
-  require is_grown(grown, mask, brush), is_shrunk(once, grown, brush)
-  require is_grown(grown_again, once, brush), is_shrunk(twice, grown_again, brush)
+  require is_grown(grown, mask, brush), is_shrunk(once, grown, brush, :ignored)
+  require is_grown(grown_again, once, brush), is_shrunk(twice, grown_again, brush, :ignored)
   claim is_within(twice, once) and is_within(once, twice)
 
   closing_never_removes(brush, once, grown_again, twice)
@@ -76,7 +76,7 @@ pub proof fn closing_twice_is_closing_once(
 pub proof fn halves_keep_order(brush: [Point], part: Mask, whole: Mask) {
   require is_within(part, whole)
   claim is_within(grown_by(part, brush), grown_by(whole, brush))
-  claim is_within(shrunk_by(part, brush), shrunk_by(whole, brush))
+  claim is_within(shrunk_by(part, brush, :ignored), shrunk_by(whole, brush, :ignored))
 
   prove every y in 0..part.height {
     every x in 0..part.width {
@@ -111,7 +111,9 @@ pub proof fn opening_keeps_just_the_copies(
   x: Int,
   y: Int,
 ) {
-  require is_shrunk(shrunk, mask, brush), is_grown(opened, shrunk, brush), is_inside(mask, x, y)
+  require is_shrunk(shrunk, mask, brush, :ignored),
+    is_grown(opened, shrunk, brush),
+    is_inside(mask, x, y)
   claim (level(opened, x, y) == 255)
     == any point in brush { has_copy(mask, brush, x - point.x, y - point.y) }
 
@@ -138,7 +140,7 @@ pub spec fn has_copy(mask: Mask, brush: [Point], x: Int, y: Int) -> Bool {
 
 // A shrunk pixel that stamps (x, y) had (x, y) under its brush, so it's no higher than that was.
 proof fn stamps_stay_below(brush: [Point], count: Int, mask: Mask, shrunk: Mask, x: Int, y: Int) {
-  require 0 <= count <= brush.size, is_inside(mask, x, y), is_shrunk(shrunk, mask, brush)
+  require 0 <= count <= brush.size, is_inside(mask, x, y), is_shrunk(shrunk, mask, brush, :ignored)
   claim highest_stamp(shrunk, brush[..count], x, y) <= level(mask, x, y)
 
   if count > 0 {

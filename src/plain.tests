@@ -2,6 +2,7 @@
 
 import random
 import ./cleaning { Touch }
+import ./margin { Outside }
 import ./mask { Mask }
 import ./plan { Pass, Plan, Tap }
 import ./recipe { Operation }
@@ -21,11 +22,15 @@ pub fn grow(mask: Mask, brush: [Point]) -> Mask {
   Mask.new(mask.width, mask.height, pixels)
 }
 
-pub fn shrink(mask: Mask, brush: [Point]) -> Mask {
+pub fn shrink(mask: Mask, brush: [Point], outside: Outside = :ignored) -> Mask {
   Mask.filled_by(mask.width, mask.height, (x, y) => {
     var lowest: u8 = 255
     for point in brush {
-      if mask.get(x + point.x, y + point.y) is some(level) { lowest = min(lowest, level) }
+      if mask.get(x + point.x, y + point.y) is some(level) {
+        lowest = min(lowest, level)
+      } else if outside is :unselected {
+        lowest = 0
+      }
     }
 
     lowest

@@ -105,7 +105,8 @@ pub fn Recipe.of(operation: Operation, plan: Plan) -> Recipe {
     every brush: [Point] {
       every p: Spot {
         if is_plan_of(plan, brush) and is_on(grid_in(mask), p) {
-          result.result_at(grid_in(mask), p) == level(stamped(operation, mask, brush), p.x, p.y)
+          result.result_at(grid_in(mask), p)
+            == level(stamped(operation, mask, brush, :ignored), p.x, p.y)
         }
       }
     }

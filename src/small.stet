@@ -48,7 +48,7 @@ pub fn apply(operation: Operation, plan: Plan, reach: Rect, mask: Mask) -> Mask 
   }
 
   claim every brush: [Point] {
-    if is_plan_of(plan, brush) { result == stamped(operation, mask, brush) }
+    if is_plan_of(plan, brush) { result == stamped(operation, mask, brush, :ignored) }
   }
 
   var sheet = Sheet.new(plan, mask, mask.width + gap_for(reach))

@@ -1,6 +1,7 @@
 // What growing and shrinking mean: stamping the whole brush at every pixel. Nothing here is built.
 // The fast code is held to it, and proved.stet proves its laws.
 
+import ./margin { Outside }
 import ./mask { Mask, with_pixels }
 import ./recipe { Operation }
 import ./shape { Point }
@@ -33,11 +34,22 @@ pub spec fn is_grown(grown: Mask, mask: Mask, brush: [Point]) -> Bool {
 }
 
 // With the brush placed on a pixel, that pixel of `shrunk` has the lowest level under the brush, or
-// 255 if all of the brush is outside.
-pub spec fn is_shrunk(shrunk: Mask, mask: Mask, brush: [Point]) -> Bool {
+// 255 if there's none.
+pub spec fn is_shrunk(shrunk: Mask, mask: Mask, brush: [Point], outside: Outside) -> Bool {
   is_same_size(shrunk, mask) and every y in 0..mask.height {
-    every x in 0..mask.width { level(shrunk, x, y) == lowest_under(mask, brush, x, y) }
+    every x in 0..mask.width {
+      level(shrunk, x, y) == shrunk_level(mask, brush, x, y, outside)
+    }
   }
+}
+
+pub spec fn shrunk_level(mask: Mask, brush: [Point], x: Int, y: Int, outside: Outside) -> Int {
+  if meets_outside(mask, brush, x, y, outside) { 0 } else { lowest_under(mask, brush, x, y) }
+}
+
+// With its origin at (x, y), the brush has a point on an outside that counts as unselected.
+pub spec fn meets_outside(mask: Mask, brush: [Point], x: Int, y: Int, outside: Outside) -> Bool {
+  outside is :unselected and any point in brush { not is_inside(mask, x + point.x, y + point.y) }
 }
 
 pub spec fn highest_stamp(mask: Mask, brush: [Point], x: Int, y: Int) -> Int {
@@ -49,6 +61,7 @@ pub spec fn highest_stamp(mask: Mask, brush: [Point], x: Int, y: Int) -> Int {
   max(rest, level(mask, x - point.x, y - point.y))
 }
 
+// This leaves out the points that are over the border.
 pub spec fn lowest_under(mask: Mask, brush: [Point], x: Int, y: Int) -> Int {
   claim 0 <= result <= 255
 
@@ -59,15 +72,15 @@ pub spec fn lowest_under(mask: Mask, brush: [Point], x: Int, y: Int) -> Int {
 }
 
 // What each operation returns.
-pub spec fn stamped(operation: Operation, mask: Mask, brush: [Point]) -> Mask {
+pub spec fn stamped(operation: Operation, mask: Mask, brush: [Point], outside: Outside) -> Mask {
   match operation {
     :grow => grown_by(mask, brush)
-    :shrink => shrunk_by(mask, brush)
-    :open => grown_by(shrunk_by(mask, brush), brush)
-    :close => shrunk_by(grown_by(mask, brush), brush)
-    :inner_outline => difference(mask, shrunk_by(mask, brush))
+    :shrink => shrunk_by(mask, brush, outside)
+    :open => grown_by(shrunk_by(mask, brush, :ignored), brush)
+    :close => shrunk_by(grown_by(mask, brush), brush, :ignored)
+    :inner_outline => difference(mask, shrunk_by(mask, brush, outside))
     :outer_outline => difference(grown_by(mask, brush), mask)
-    :outline => difference(grown_by(mask, brush), shrunk_by(mask, brush))
+    :outline => difference(grown_by(mask, brush), shrunk_by(mask, brush, :ignored))
   }
 }
 
@@ -83,15 +96,15 @@ pub spec fn grown_by(mask: Mask, brush: [Point]) -> Mask {
   }))
 }
 
-pub spec fn shrunk_by(mask: Mask, brush: [Point]) -> Mask {
+pub spec fn shrunk_by(mask: Mask, brush: [Point], outside: Outside) -> Mask {
   opaque
 
-  claim is_shrunk(result, mask, brush)
+  claim is_shrunk(result, mask, brush, outside)
 
   proof rows_fill(mask.width, mask.height)
 
   with_pixels(mask, range_list(0, mask.pixels.size).map(at => {
-    u8(lowest_under(mask, brush, at % mask.width, at / mask.width))
+    u8(shrunk_level(mask, brush, at % mask.width, at / mask.width, outside))
   }))
 }
 
@@ -166,18 +179,18 @@ pub spec fn can_land(mask: Mask, x: Int, y: Int) -> Bool {
 
 pub proof fn only_points_that_land_count(operation: Operation, mask: Mask, brush: [Point]) {
   spec near = brush.filter(point => can_land(mask, point.x, point.y))
-  claim stamped(operation, mask, brush) == stamped(operation, mask, near)
+  claim stamped(operation, mask, brush, :ignored) == stamped(operation, mask, near, :ignored)
 
   trimming_keeps_halves(mask, brush, near)
   trimming_keeps_halves(grown_by(mask, brush), brush, near)
-  trimming_keeps_halves(shrunk_by(mask, brush), brush, near)
+  trimming_keeps_halves(shrunk_by(mask, brush, :ignored), brush, near)
 }
 
 proof fn trimming_keeps_halves(mask: Mask, brush: [Point], near: [Point]) {
   require every point in near { brush.has(point) }
   require every point in brush { near.has(point) or not can_land(mask, point.x, point.y) }
   claim grown_by(mask, brush) == grown_by(mask, near),
-    shrunk_by(mask, brush) == shrunk_by(mask, near)
+    shrunk_by(mask, brush, :ignored) == shrunk_by(mask, near, :ignored)
 
   prove every y in 0..mask.height {
     every x in 0..mask.width {
