@@ -64,11 +64,12 @@ pub fn open(mask: Mask, brush: Brush) -> Mask {
   brushes.apply(:open, mask, brush, :ignored)
 }
 
-// Grows and then shrinks, which fills cracks and holes that are smaller than the brush.
-pub fn close(mask: Mask, brush: Brush) -> Mask {
-  claim result == stamped(:close, mask, brush.points(), :ignored)
+// Grows and then shrinks, which fills cracks and holes that are smaller than the brush. It never
+// removes a pixel, so if the outside is unselected, it changes nothing where the brush hangs over.
+pub fn close(mask: Mask, brush: Brush, outside: Outside = :ignored) -> Mask {
+  claim result == stamped(:close, mask, brush.points(), outside)
 
-  brushes.apply(:close, mask, brush, :ignored)
+  brushes.apply(:close, mask, brush, outside)
 }
 
 // Returns what shrinking would remove.
@@ -118,8 +119,13 @@ pub fn fill_holes(mask: Mask, touch: Touch) -> Mask {
 }
 
 // Fills each hole that closing would fill completely, and leaves the others as they were.
-pub fn fill_small_holes(mask: Mask, brush: Brush, touch: Touch) -> Mask {
-  claim result == without_small_holes(mask, brush.points(), touch)
+pub fn fill_small_holes(
+  mask: Mask,
+  brush: Brush,
+  touch: Touch,
+  outside: Outside = :ignored,
+) -> Mask {
+  claim result == without_small_holes(mask, brush.points(), touch, outside)
 
-  cleaning.fill_small_holes(mask, brush, touch)
+  cleaning.fill_small_holes(mask, brush, touch, outside)
 }

@@ -343,12 +343,15 @@ test "holes are filled whole at every level, and no more the second time" (
   touch: Touch,
 ) {
   (mask, brush) = (plain.noise(width, height, seed), small_brush(points))
-  (all_filled, small_filled) = (fill_holes(mask, touch), fill_small_holes(mask, brush, touch))
+  all_filled = fill_holes(mask, touch)
   expect all_filled == plain.fill_holes(mask, touch)
-  expect small_filled == plain.fill_small_holes(mask, brush.points(), touch)
-  expect is_within(mask, small_filled) and is_within(small_filled, all_filled)
   expect fill_holes(all_filled, touch) == all_filled
-  expect fill_small_holes(small_filled, brush, touch) == small_filled
+  for outside in Outside.all {
+    small_filled = fill_small_holes(mask, brush, touch, outside)
+    expect small_filled == plain.fill_small_holes(mask, brush.points(), touch, outside)
+    expect is_within(mask, small_filled) and is_within(small_filled, all_filled)
+    expect fill_small_holes(small_filled, brush, touch, outside) == small_filled
+  }
 }
 
 test "an empty brush drops every piece, and fills every hole" {
@@ -377,7 +380,8 @@ test "thin masks and awkward brushes are spread and cleaned" {
   touch = each(Touch.all)
   expect drop_specks(mask, brush, touch) == plain.drop_specks(mask, points, touch)
   expect fill_holes(mask, touch) == plain.fill_holes(mask, touch)
-  expect fill_small_holes(mask, brush, touch) == plain.fill_small_holes(mask, points, touch)
+  expect fill_small_holes(mask, brush, touch)
+    == plain.fill_small_holes(mask, points, touch, :ignored)
 }
 
 test "the definitions of dropping and filling agree with the plain versions" (
@@ -386,13 +390,14 @@ test "the definitions of dropping and filling agree with the plain versions" (
   seed: Int,
   points: List<(Close, Close)>,
   touch: Touch,
+  outside: Outside,
 ) {
   (mask, brush) = (plain.noise(width, height, seed), small_brush(points).points())
   (dropped, filled) = (plain.drop_specks(mask, brush, touch), plain.fill_holes(mask, touch))
-  small_filled = plain.fill_small_holes(mask, brush, touch)
+  small_filled = plain.fill_small_holes(mask, brush, touch, outside)
   claim without_specks(mask, brush, touch) == dropped
   claim without_holes(mask, touch) == filled
-  claim without_small_holes(mask, brush, touch) == small_filled
+  claim without_small_holes(mask, brush, touch, outside) == small_filled
 }
 
 test "the README's example of cleaning" {
@@ -447,4 +452,41 @@ test "a call that leaves the choice out can still be passed and stored as a func
   (mask, brush) = (drawn("###"), Brush.disc(1))
   tools: List<fn(Mask, Brush) -> Mask> = [grow, shrink, open, close]
   for tool in tools { expect tool(mask, brush) == mask }
+}
+
+test "with the outside unselected, closing doesn't pull a selection out to the border" {
+  (mask, brush) = (drawn(".#.#...."), Brush.rectangle(3, 1))
+  expect close(mask, brush, :unselected) == drawn(".###....")
+  expect close(mask, brush) == drawn("####....")
+}
+
+test "nor does it remove the pixels on the border, though shrinking would" {
+  brush = Brush.rectangle(3, 1)
+  expect close(drawn("#####"), brush, :unselected) == drawn("#####")
+  expect close(Mask.new(4, 1, [90, 0, 200, 40]), brush, :unselected).pixels == [90, 90, 200, 40]
+  expect close(drawn("#.# .#."), Brush.rectangle(1001, 1001), :unselected) == drawn("#.# .#.")
+}
+
+test "it leaves the ends of a crack that runs to the border" {
+  expect close(drawn("##.## ##.## ##.##"), Brush.rectangle(3, 3), :unselected)
+    == drawn("##.## ##### ##.##")
+}
+
+test "it only differs from growing and then shrinking where that would lower a pixel" (
+  width: Side,
+  height: Side,
+  seed: Int,
+  points: List<(Close, Close)>,
+) {
+  (mask, brush) = (plain.noise(width, height, seed), small_brush(points))
+  closed = close(mask, brush, :unselected)
+  in_turn = shrink(grow(mask, brush), brush, :unselected)
+  for i, level in mask.pixels { expect closed.pixels[i] == max(in_turn.pixels[i], level) }
+  expect close(closed, brush, :unselected) == closed
+}
+
+test "with the outside unselected, a hole stays if the brush hangs over from it" {
+  (mask, brush) = (drawn("####### #.#.### #######"), Brush.rectangle(5, 1))
+  expect fill_small_holes(mask, brush, :sides, :unselected) == drawn("####### #.##### #######")
+  expect fill_small_holes(mask, brush, :sides) == drawn("####### ####### #######")
 }

@@ -186,8 +186,8 @@ pub fn apply(operation: Operation, mask: Mask, brush: Brush, outside: Outside) -
   margin = Margin.of(brush.reach, outside)
   apply_trimmed(operation, mask, brush).rewritten((edit out) => match operation {
     :shrink => margin.clear(mask, edit out)
-    :inner_outline => margin.restore(mask, edit out)
-    :grow | :open | :close | :outer_outline | :outline => {}
+    :close | :inner_outline => margin.restore(mask, edit out)
+    :grow | :open | :outer_outline | :outline => {}
   })
 }
 

@@ -3,6 +3,7 @@
 
 import ./cleaning { Touch }
 import ./joining { Layer }
+import ./margin { Outside }
 import ./mask { Mask, with_pixels }
 import ./shape { Point }
 import ./spreading { spread_by }
@@ -16,8 +17,13 @@ pub spec fn without_holes(mask: Mask, touch: Touch) -> Mask {
   filled_except(mask, blank_like(mask), touch)
 }
 
-pub spec fn without_small_holes(mask: Mask, brush: [Point], touch: Touch) -> Mask {
-  filled_except(mask, inverse_of(stamped(:close, mask, brush, :ignored)), touch)
+pub spec fn without_small_holes(
+  mask: Mask,
+  brush: [Point],
+  touch: Touch,
+  outside: Outside,
+) -> Mask {
+  filled_except(mask, inverse_of(stamped(:close, mask, brush, outside)), touch)
 }
 
 // What's unselected stays so where it can be reached from the border, or from `spared`.

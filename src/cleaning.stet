@@ -6,6 +6,7 @@ import ./cleaned {
   without_holes, without_small_holes, without_specks,
 }
 import ./kernel { byte_at }
+import ./margin { Outside }
 import ./mask { Mask, selected, with_size_of }
 import ./shape { Point }
 import ./stamping { is_same_size, level, same_levels_are_equal }
@@ -47,12 +48,12 @@ pub fn fill_holes(mask: Mask, touch: Touch) -> Mask {
   fill_except(mask, with_size_of(mask, (edit _) => {}), touch)
 }
 
-pub fn fill_small_holes(mask: Mask, brush: Brush, touch: Touch) -> Mask {
+pub fn fill_small_holes(mask: Mask, brush: Brush, touch: Touch, outside: Outside) -> Mask {
   claim every points: [Point] {
-    if brush.is_listed_by(points) { result == without_small_holes(mask, points, touch) }
+    if brush.is_listed_by(points) { result == without_small_holes(mask, points, touch, outside) }
   }
 
-  fill_except(mask, brushes.apply(:close, mask, brush, :ignored).inverted(), touch)
+  fill_except(mask, brushes.apply(:close, mask, brush, outside).inverted(), touch)
 }
 
 // Fills each hole in which `spared` selects no pixel.

@@ -76,10 +76,11 @@ pub proof fn filling_by_small_holes(mask: Mask, brush: [Point], touch: Touch, th
   spec closed = stamped(:close, cut_at(mask, threshold), brush, :ignored)
   claim every p: Spot {
     if is_inside(mask, p.x, p.y) {
-      (level(without_small_holes(mask, brush, touch), p.x, p.y) < threshold) == any q: Spot {
-        gaps_at(mask, threshold, touch).joins(q, p)
-          and (is_on_border(mask, q.x, q.y) or level(closed, q.x, q.y) == 0)
-      }
+      (level(without_small_holes(mask, brush, touch, :ignored), p.x, p.y) < threshold)
+        == any q: Spot {
+          gaps_at(mask, threshold, touch).joins(q, p)
+            and (is_on_border(mask, q.x, q.y) or level(closed, q.x, q.y) == 0)
+        }
     }
   }
 
@@ -169,8 +170,8 @@ pub proof fn filling_twice(mask: Mask, spared: Mask, next_spared: Mask, touch: T
 
 // Only what closing fills was filled, so closing again fills no more.
 pub proof fn filling_small_holes_twice(mask: Mask, brush: [Point], touch: Touch) {
-  spec once = without_small_holes(mask, brush, touch)
-  claim without_small_holes(once, brush, touch) == once
+  spec once = without_small_holes(mask, brush, touch, :ignored)
+  claim without_small_holes(once, brush, touch, :ignored) == once
 
   grown = grown_by(mask, brush)
   closed = shrunk_by(grown, brush, :ignored)

@@ -37,13 +37,19 @@ pub fn shrink(mask: Mask, brush: [Point], outside: Outside = :ignored) -> Mask {
   })
 }
 
-pub fn apply(operation: Operation, mask: Mask, brush: [Point]) -> Mask {
+pub fn apply(
+  operation: Operation,
+  mask: Mask,
+  brush: [Point],
+  outside: Outside = :ignored,
+) -> Mask {
   match operation {
     :grow => grow(mask, brush)
-    :shrink => shrink(mask, brush)
+    :shrink => shrink(mask, brush, outside)
     :open => grow(shrink(mask, brush), brush)
-    :close => shrink(grow(mask, brush), brush)
-    :inner_outline => subtract(mask, shrink(mask, brush))
+    :close if outside is :ignored => shrink(grow(mask, brush), brush)
+    :close => zipped(shrink(grow(mask, brush), brush, outside), mask, (a, b) => max(a, b))
+    :inner_outline => subtract(mask, shrink(mask, brush, outside))
     :outer_outline => subtract(grow(mask, brush), mask)
     :outline => subtract(grow(mask, brush), shrink(mask, brush))
   }
@@ -79,9 +85,9 @@ pub fn fill_holes(mask: Mask, touch: Touch) -> Mask {
   level_by_level(mask, hard => painted(hard, holes(hard, touch), 255))
 }
 
-pub fn fill_small_holes(mask: Mask, brush: [Point], touch: Touch) -> Mask {
+pub fn fill_small_holes(mask: Mask, brush: [Point], touch: Touch, outside: Outside) -> Mask {
   level_by_level(mask, hard => {
-    closed = apply(:close, hard, brush)
+    closed = shrink(grow(hard, brush), brush, outside)
     small =
       holes(hard, touch).filter(hole => hole.all(pixel => closed.get(pixel.x, pixel.y) == 255))
     painted(hard, small, 255)

@@ -5,6 +5,7 @@ import ./margin { Outside }
 import ./mask { Mask, with_pixels }
 import ./recipe { Operation }
 import ./shape { Point }
+import ./spot { Spot }
 
 pub spec fn is_inside(mask: Mask, x: Int, y: Int) -> Bool {
   0 <= x < mask.width and 0 <= y < mask.height
@@ -77,11 +78,18 @@ pub spec fn stamped(operation: Operation, mask: Mask, brush: [Point], outside: O
     :grow => grown_by(mask, brush)
     :shrink => shrunk_by(mask, brush, outside)
     :open => grown_by(shrunk_by(mask, brush, :ignored), brush)
-    :close => shrunk_by(grown_by(mask, brush), brush, :ignored)
+    :close => closed_by(mask, brush, outside)
     :inner_outline => difference(mask, shrunk_by(mask, brush, outside))
     :outer_outline => difference(grown_by(mask, brush), mask)
     :outline => difference(grown_by(mask, brush), shrunk_by(mask, brush, :ignored))
   }
+}
+
+// Shrinking from an unselected outside clears the pixels along the border, but closing never
+// removes a pixel. So those keep their levels.
+pub spec fn closed_by(mask: Mask, brush: [Point], outside: Outside) -> Mask {
+  closed = shrunk_by(grown_by(mask, brush), brush, outside)
+  if outside is :ignored { closed } else { higher_of(closed, mask) }
 }
 
 pub spec fn grown_by(mask: Mask, brush: [Point]) -> Mask {
@@ -122,6 +130,19 @@ pub spec fn difference(mask: Mask, other: Mask) -> Mask {
 
   with_pixels(mask, range_list(0, mask.pixels.size)
     .map(at => { mask.pixels[at].saturating_sub(other.pixels[at]) }))
+}
+
+pub spec fn higher_of(a: Mask, b: Mask) -> Mask {
+  opaque
+
+  require is_same_size(a, b)
+  claim is_same_size(result, a)
+  claim every at in 0..a.pixels.size { result.pixels[at] == max(a.pixels[at], b.pixels[at]) }
+  claim every p: Spot {
+    level(result, p.x, p.y) == max(level(a, p.x, p.y), level(b, p.x, p.y))
+  }
+
+  with_pixels(a, range_list(0, a.pixels.size).map(at => max(a.pixels[at], b.pixels[at])))
 }
 
 // Each pixel has an index of its own.
