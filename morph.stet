@@ -58,10 +58,10 @@ pub fn shrink(mask: Mask, brush: Brush, outside: Outside = :ignored) -> Mask {
 }
 
 // Shrinks and then grows, which removes the specks and spurs that the brush doesn't fit in.
-pub fn open(mask: Mask, brush: Brush) -> Mask {
-  claim result == stamped(:open, mask, brush.points(), :ignored)
+pub fn open(mask: Mask, brush: Brush, outside: Outside = :ignored) -> Mask {
+  claim result == stamped(:open, mask, brush.points(), outside)
 
-  brushes.apply(:open, mask, brush, :ignored)
+  brushes.apply(:open, mask, brush, outside)
 }
 
 // Grows and then shrinks, which fills cracks and holes that are smaller than the brush. It never
@@ -87,10 +87,10 @@ pub fn outer_outline(mask: Mask, brush: Brush, outside: Outside = :ignored) -> M
 }
 
 // Returns a band on both sides of the selection's edge: the grown mask without the shrunk one.
-pub fn outline(mask: Mask, brush: Brush) -> Mask {
-  claim result == stamped(:outline, mask, brush.points(), :ignored)
+pub fn outline(mask: Mask, brush: Brush, outside: Outside = :ignored) -> Mask {
+  claim result == stamped(:outline, mask, brush.points(), outside)
 
-  brushes.apply(:outline, mask, brush, :ignored)
+  brushes.apply(:outline, mask, brush, outside)
 }
 
 // Starts from the pixels that are selected in both masks, and grows them again and again inside the

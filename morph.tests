@@ -59,10 +59,11 @@ test "the definition of each operation agrees with the plain version" (
   height: Side,
   seed: Int,
   points: List<(Near, Near)>,
+  outside: Outside,
 ) {
   (mask, brush) = (speckled(width, height, seed), points.map(((x, y)) => Point { x, y }))
-  expected = plain.apply(operation, mask, brush)
-  claim stamped(operation, mask, brush, :ignored) == expected
+  expected = plain.apply(operation, mask, brush, outside)
+  claim stamped(operation, mask, brush, outside) == expected
 }
 
 test "rows that end around the edge of a vector block" {
@@ -171,6 +172,7 @@ test "points as far out as they can be" {
 
 // The proofs only cover calls that return, so these are about not panicking.
 test "thin masks and awkward brushes go through every operation" {
+  set_time_limit(120s)
   far = 1 << 30
   (width, height) = each((1, 1), (1, 33_000), (33_000, 1), (17, 2000), (2000, 17), (183, 181))
   brush = each(
@@ -190,6 +192,12 @@ test "thin masks and awkward brushes go through every operation" {
   expect inner_outline(mask, brush) == plain.subtract(mask, shrunk)
   expect outer_outline(mask, brush) == plain.subtract(grown, mask)
   expect outline(mask, brush) == plain.subtract(grown, shrunk)
+
+  eaten = shrink(mask, brush, :unselected)
+  expect open(mask, brush, :unselected) == grow(eaten, brush)
+  expect is_within(mask, close(mask, brush, :unselected))
+  expect inner_outline(mask, brush, :unselected) == plain.subtract(mask, eaten)
+  expect outline(mask, brush, :unselected) == plain.subtract(grown, eaten)
 }
 
 test "a mask with no pixels keeps its size" {
@@ -414,9 +422,11 @@ test "with the outside unselected, shrinking eats in from the border" {
   blank = drawn("..... ..... ..... .....")
   expect shrink(mask, square, :unselected) == drawn("..... .###. .###. .....")
   expect inner_outline(mask, square, :unselected) == drawn("##### #...# #...# #####")
+  expect outline(mask, square, :unselected) == drawn("##### #...# #...# #####")
   expect outer_outline(mask, square, :unselected) == blank
   expect shrink(mask, square) == mask
   expect inner_outline(mask, square) == blank and outer_outline(mask, square) == blank
+  expect outline(mask, square) == blank
 }
 
 test "an unselected outside is at level 0 beside a soft mask" {
@@ -440,8 +450,9 @@ test "a point that can never land on the mask is still outside it" {
     Brush.of_points([(0, 0), (0, -(1 << 30))]),
   )
 
-  expect shrink(mask, brush, :unselected) == blank
+  expect shrink(mask, brush, :unselected) == blank and open(mask, brush, :unselected) == blank
   expect inner_outline(mask, brush, :unselected) == mask
+    and outline(mask, brush, :unselected) == mask
 }
 
 test "an empty brush has no point to fall outside" {
@@ -489,4 +500,26 @@ test "with the outside unselected, a hole stays if the brush hangs over from it"
   (mask, brush) = (drawn("####### #.#.### #######"), Brush.rectangle(5, 1))
   expect fill_small_holes(mask, brush, :sides, :unselected) == drawn("####### #.##### #######")
   expect fill_small_holes(mask, brush, :sides) == drawn("####### ####### #######")
+}
+
+test "with the outside unselected, each operation gives what stamping does" (
+  width: Side,
+  height: Side,
+  seed: Int,
+  points: List<(Close, Close)>,
+) {
+  (mask, brush) = (speckled(width, height, seed), small_brush(points))
+  for operation in Operation.all {
+    expect brushes.apply(operation, mask, brush, :unselected)
+      == plain.apply(operation, mask, brush.points(), :unselected)
+  }
+
+  opened = open(mask, brush, :unselected)
+  expect is_within(opened, mask) and open(opened, brush, :unselected) == opened
+}
+
+test "with the outside unselected, a speck in a corner doesn't survive" {
+  (mask, square) = (drawn("##..###.. ##..##### ....###.."), Brush.rectangle(3, 3))
+  expect open(mask, square, :unselected) == drawn("....###.. ....###.. ....###..")
+  expect open(mask, square) == drawn("##..###.. ##..###.. ....###..")
 }

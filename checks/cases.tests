@@ -23,7 +23,7 @@ fn open_every_case() {
 
   // Bands meet, while both halves run at once.
   tested claim any engine.run_band(recipe, _, band) returned _ {
-    band.top > 0 and any step in recipe.steps { step.action is :invert }
+    band.top > 0 and any step in recipe.steps { step.action is :invert(_) }
   }
 
   // Strips meet, in bits and in bytes.

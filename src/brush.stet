@@ -3,7 +3,7 @@
 import ./bulky as bulky_plans { BulkyPlan }
 import ./engine
 import ./flood
-import ./margin { Margin, Outside }
+import ./margin { Margin, Outside, no_margin }
 import ./mask { Mask, unselected }
 import ./plan { Plan }
 import ./planner
@@ -184,24 +184,24 @@ pub fn apply(operation: Operation, mask: Mask, brush: Brush, outside: Outside) -
 
   // This goes by the whole brush, since the points that trimming drops hang over the border too.
   margin = Margin.of(brush.reach, outside)
-  apply_trimmed(operation, mask, brush).rewritten((edit out) => match operation {
+  apply_trimmed(operation, mask, brush, margin).rewritten((edit out) => match operation {
     :shrink => margin.clear(mask, edit out)
     :close | :inner_outline => margin.restore(mask, edit out)
     :grow | :open | :outer_outline | :outline => {}
   })
 }
 
-fn apply_trimmed(operation: Operation, mask: Mask, brush: Brush) -> Mask {
+fn apply_trimmed(operation: Operation, mask: Mask, brush: Brush, margin: Margin) -> Mask {
   proved require mask.pixels.size > 0
   claim is_same_size(result, mask)
   claim every points: [Point] {
-    if brush.is_listed_by(points) { result == stamped(operation, mask, points, :ignored) }
+    if brush.is_listed_by(points) { result == margin.applied(operation, mask, points) }
   }
 
   if trimmed_for(brush, mask) is some(trimmed) {
-    done = trimmed.apply_whole(operation, mask)
+    done = trimmed.apply_whole(operation, mask, margin)
     prove every points: [Point] {
-      if brush.is_listed_by(points) { done == stamped(operation, mask, points, :ignored) }
+      if brush.is_listed_by(points) { done == margin.applied(operation, mask, points) }
     } by {
       only_points_that_land_count(operation, mask, points)
     }
@@ -209,19 +209,19 @@ fn apply_trimmed(operation: Operation, mask: Mask, brush: Brush) -> Mask {
     return done
   }
 
-  brush.apply_whole(operation, mask)
+  brush.apply_whole(operation, mask, margin)
 }
 
-fn Brush.apply_whole(self, operation: Operation, mask: Mask) -> Mask {
+fn Brush.apply_whole(self, operation: Operation, mask: Mask, margin: Margin) -> Mask {
   proved require mask.pixels.size > 0
   claim is_same_size(result, mask)
   claim every points: [Point] {
-    if @is_listed_by(points) { result == stamped(operation, mask, points, :ignored) }
+    if @is_listed_by(points) { result == margin.applied(operation, mask, points) }
   }
 
-  if small.suits(mask, @reach) { return small.apply(operation, @plan, @reach, mask) }
-  if @bulky is some(plan) { return bulky_plans.apply(operation, plan, mask) }
-  engine.apply(operation, @plan, mask)
+  if small.suits(mask, @reach) { return small.apply(operation, @plan, @reach, mask, margin) }
+  if @bulky is some(plan) { return bulky_plans.apply(operation, plan, mask, margin) }
+  engine.apply(operation, @plan, mask, margin)
 }
 
 pub fn spread(take seed: Mask, limit: Mask, brush: Brush) -> Mask {
@@ -266,7 +266,7 @@ fn Brush.spread_whole(self, take seed: Mask, limit: Mask) -> Mask {
       }
     }
 
-    next = @apply_whole(:grow, reached).intersection(limit).union(reached)
+    next = @apply_whole(:grow, reached, no_margin).intersection(limit).union(reached)
     prove every points: [Point] {
       if @is_listed_by(points) { next == after_round(reached, limit, points) }
     }

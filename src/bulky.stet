@@ -11,6 +11,7 @@ import cpu/simd512
 import ./engine
 import ./halves { Blend, Half, Stage, run_stages, stage_is_done }
 import ./kernel { byte_at, each_vector, lanes, prefetch, raise_vector }
+import ./margin { Margin }
 import ./mask { Grid, Mask, with_pixels, with_size_of }
 import ./patches { Patches, Pieces, are_peaks, patch_stride, tile_blocks }
 import ./plan { Plan }
@@ -19,7 +20,6 @@ import ./recipe { Operation, Recipe }
 import ./rim { block_side, square_side }
 import ./shape { Point, Shape, in_points }
 import ./spot { Spot, spot }
-import ./stamping { stamped }
 import ./view { View }
 
 // The floors of a vector of blocks are compared at once. Those blocks are a *stretch*.
@@ -92,17 +92,18 @@ fn Parts.add_pieces(edit self, side: Int, corners: [Point]) {
   if not corners.is_empty() { @rim.push(Pieces.new(side, corners)) }
 }
 
-pub fn apply(operation: Operation, plan: BulkyPlan, mask: Mask) -> Mask {
+pub fn apply(operation: Operation, plan: BulkyPlan, mask: Mask, margin: Margin) -> Mask {
   require not mask.pixels.is_empty()
   proved require plan.is_valid()
   claim every brush: [Point] {
-    if plan.is_for(brush) { result == stamped(operation, mask, brush, :ignored) }
+    if plan.is_for(brush) { result == margin.applied(operation, mask, brush) }
   }
 
   with_size_of(mask, (edit result) => {
     run_stages(
       operation,
-      mask.pixels,
+      mask,
+      margin,
       edit result,
       (stage, edit out) => run_stage(stage, plan, mask, edit out),
     )

@@ -24,8 +24,10 @@ test "a pile of rectangles gives what the engine does" (
   }
 
   (mask, shape) = (hard_above(seed % 50, width, height, seed), Shape.new(runs))
-  expect apply(operation, plan_for(shape), mask)
-    == engine.apply(operation, planner.cheapest(shape), mask)
+  (by_blocks, plan) = (plan_for(shape), planner.cheapest(shape))
+  for margin in plain.margins(seed) {
+    expect apply(operation, by_blocks, mask, margin) == engine.apply(operation, plan, mask, margin)
+  }
 }
 
 test "a lopsided brush is stamped across the seams of stretches and patches" {
@@ -35,6 +37,6 @@ test "a lopsided brush is stamped across the seams of stretches and patches" {
     Mask.filled_by(530, 41, (x, y) => if (x * 7 + y * 31) % 499 == 0 { u8(x % 256) } else { 0 })
   shape = Shape.of_points(points)
   operation = each(Operation.grow, :close)
-  expect apply(operation, plan_for(shape), mask)
+  expect apply(operation, plan_for(shape), mask, Margin {})
     == engine.apply(operation, planner.cheapest(shape), mask)
 }

@@ -2,6 +2,7 @@
 
 import ./gathering { grid_in, is_plan_of }
 import ./kernel { byte_at }
+import ./margin { Margin, no_margin }
 import ./mask { Grid, Mask, grid_of, with_size_of }
 import ./packing { Packing, parts }
 import ./plan { Plan }
@@ -9,7 +10,7 @@ import ./recipe { Operation, Recipe }
 import ./rect { Rect }
 import ./shape { Point }
 import ./spot { Spot, spot }
-import ./stamping { level, same_levels_are_equal, stamped }
+import ./stamping { level, same_levels_are_equal }
 import ./strip { is_written, run_strip }
 
 // About this many taps on single pixels are worth setting up a band and handing it to a core.
@@ -21,43 +22,47 @@ const strip_width = 3500
 // Writing a mask and reading it back takes about as long as this many taps.
 const mask_cost = 24
 
-pub fn apply(operation: Operation, plan: Plan, mask: Mask) -> Mask {
+pub fn apply(operation: Operation, plan: Plan, mask: Mask, margin: Margin = no_margin) -> Mask {
   proved require plan.can_run()
   claim every brush: [Point] {
-    if is_plan_of(plan, brush) { result == stamped(operation, mask, brush, :ignored) }
+    if is_plan_of(plan, brush) { result == margin.applied(operation, mask, brush) }
   }
 
   if mask.pixels.is_empty() { return mask }
 
-  // With no mask between its halves, the first half has a margin to work out for each core.
+  // With no mask between its halves, the first half has an overlap to work out for each core.
   if operation.halves() is some((first, second))
       and plan.cost() * 4 * Recipe.of(first, plan).reach().height() / mask_cost > mask.height {
-    return apply_at_once(second, plan, apply_at_once(first, plan, mask))
+    midway = apply_at_once(first, plan, mask, margin).rewritten((edit out) => {
+      if first is :shrink { margin.clear(mask, edit out) }
+    })
+
+    return apply_at_once(second, plan, midway, margin)
   }
 
-  apply_at_once(operation, plan, mask)
+  apply_at_once(operation, plan, mask, margin)
 }
 
-fn apply_at_once(operation: Operation, plan: Plan, mask: Mask) -> Mask {
+fn apply_at_once(operation: Operation, plan: Plan, mask: Mask, margin: Margin) -> Mask {
   proved require plan.can_run()
   claim every brush: [Point] {
-    if is_plan_of(plan, brush) { result == stamped(operation, mask, brush, :ignored) }
+    if is_plan_of(plan, brush) { result == margin.applied(operation, mask, brush) }
   }
 
-  (recipe, grid) = (Recipe.of(operation, plan), grid_of(mask))
+  (recipe, grid) = (Recipe.of(operation, plan, margin), grid_of(mask))
   done = with_size_of(mask, (edit out) => run(recipe, grid, grid.bounds(), edit out))
   prove every brush: [Point] {
-    if is_plan_of(plan, brush) { done == stamped(operation, mask, brush, :ignored) }
+    if is_plan_of(plan, brush) { done == margin.applied(operation, mask, brush) }
   } by {
     prove every y in 0..mask.height {
       every x in 0..mask.width {
-        level(done, x, y) == level(stamped(operation, mask, brush, :ignored), x, y)
+        level(done, x, y) == level(margin.applied(operation, mask, brush), x, y)
       }
     } by {
       prove is_written(recipe, grid_in(mask), grid.bounds(), done.pixels, spot(x, y))
     }
 
-    same_levels_are_equal(done, stamped(operation, mask, brush, :ignored))
+    same_levels_are_equal(done, margin.applied(operation, mask, brush))
   }
 
   done

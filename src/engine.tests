@@ -11,7 +11,10 @@ test "any plan gives what stamping its points does" (
 ) {
   (mask, plan) = (speckled(width, height, seed), plan_of(drawn))
   for operation in Operation.all {
-    expect apply(operation, plan, mask) == plain.apply(operation, mask, points_of(plan))
+    for margin in plain.margins(seed) {
+      expect apply(operation, plan, mask, margin)
+        == plain.with_margin(operation, mask, points_of(plan), margin)
+    }
   }
 }
 
@@ -23,8 +26,15 @@ test "a pixel that one pass moves over the border is brought back by the next" {
   expect apply(each(Operation.grow, :shrink), Plan { passes: [out, back] }, mask) == mask
 }
 
-fn in_parts(operation: Operation, plan: Plan, mask: Mask, rows: Size, columns: Size) -> Mask {
-  (recipe, grid) = (Recipe.of(operation, plan), grid_of(mask))
+fn in_parts(
+  operation: Operation,
+  plan: Plan,
+  mask: Mask,
+  margin: Margin,
+  rows: Size,
+  columns: Size,
+) -> Mask {
+  (recipe, grid) = (Recipe.of(operation, plan, margin), grid_of(mask))
   with_size_of(
     mask,
     (edit out) => run_in_parts(recipe, grid, grid.bounds(), rows, columns, edit out),
@@ -39,8 +49,10 @@ test "bands and strips meet without a seam" (
   drawn: [List<(u8, Shift, Shift)>; 4],
 ) {
   (mask, plan) = (speckled(7, 23, seed), plan_of(drawn))
-  expect in_parts(operation, plan, mask, rows + 1, columns + 1)
-    == plain.apply(operation, mask, points_of(plan))
+  for margin in plain.margins(seed) {
+    expect in_parts(operation, plan, mask, margin, rows + 1, columns + 1)
+      == plain.with_margin(operation, mask, points_of(plan), margin)
+  }
 }
 
 test "a mask that starts out hard may turn soft at any row, or never" (
@@ -51,8 +63,10 @@ test "a mask that starts out hard may turn soft at any row, or never" (
   drawn: [List<(u8, Shift, Shift)>; 4],
 ) {
   (mask, plan) = (hard_above(2 * first_soft, 21, 12, seed), plan_of(drawn))
-  expect in_parts(operation, plan, mask, 7, columns + 1)
-    == plain.apply(operation, mask, points_of(plan))
+  for margin in plain.margins(seed) {
+    expect in_parts(operation, plan, mask, margin, 7, columns + 1)
+      == plain.with_margin(operation, mask, points_of(plan), margin)
+  }
 }
 
 test "a window beyond the border sees what's stamped there" {

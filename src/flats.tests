@@ -35,7 +35,10 @@ test "skipping flat vectors gives what stamping does" (
   second: [(Shift, Step); 2],
 ) {
   (mask, plan) = (runs_of_levels(770, 5, seed), plan_of(first, second))
-  expect engine.apply(operation, plan, mask) == plain.apply(operation, mask, points_of(plan))
+  for margin in plain.margins(seed) {
+    expect engine.apply(operation, plan, mask, margin)
+      == plain.with_margin(operation, mask, points_of(plan), margin)
+  }
 }
 
 test "rows are only tracked if they're neither short nor too long" {

@@ -3,6 +3,7 @@
 
 import ./gathering { flipped, gathering_is_stamping, grid_in, half_done, is_gathered }
 import ./kernel { byte_at, zip_rows }
+import ./margin { Margin }
 import ./mask { Mask, with_pixels }
 import ./recipe { Operation }
 import ./shape { Point }
@@ -25,7 +26,7 @@ pub data Stage { half: Half, reads_result: Bool = false, blend: Blend = :replace
 
 const growing = Stage { half: :grow }
 const shrinking = Stage { half: :shrink }
-const cutting_out = Stage { half: :shrink, blend: :old_without_new }
+const growing_around = Stage { half: :grow, blend: :new_without_old }
 
 // If the first stage doesn't replace the result, that has to start as a copy of the mask.
 pub table stages(operation: Operation) -> (Stage, Stage?) {
@@ -33,9 +34,9 @@ pub table stages(operation: Operation) -> (Stage, Stage?) {
   :shrink        => (shrinking, none)
   :open          => (shrinking, Stage { half: :grow, reads_result: true })
   :close         => (growing, Stage { half: :shrink, reads_result: true })
-  :inner_outline => (cutting_out, none)
-  :outer_outline => (Stage { half: :grow, blend: :new_without_old }, none)
-  :outline       => (growing, cutting_out)
+  :inner_outline => (Stage { half: :shrink, blend: :old_without_new }, none)
+  :outer_outline => (growing_around, none)
+  :outline       => (shrinking, growing_around)
 }
 
 pub spec fn Blend.of(self, before: Int, new: Int) -> Int {
@@ -109,17 +110,22 @@ pub proof fn stage_is_done(stage: Stage, mask: Mask, before: [u8], after: [u8], 
   same_levels_are_equal(with_pixels(mask, after), stage.applied(mask, before, brush))
 }
 
-// Calls `run` for each of the operation's stages.
+// Calls `run` for each of the operation's stages, and clears the margin of what's shrunk on the
+// way.
 pub inline fn run_stages(
   operation: Operation,
-  pixels: [u8],
+  mask: Mask,
+  margin: Margin,
   edit out: [u8],
   run: fn(Stage, edit [u8]),
 ) {
   (first, second) = stages(operation)
-  if first.blend is not :replace { out.copy_from(pixels) }
+  if first.blend is not :replace { out.copy_from(mask.pixels) }
   run(first, edit out)
-  if second is some(stage) { run(stage, edit out) }
+  if second is some(stage) {
+    if first.half is :shrink { margin.clear(mask, edit out) }
+    run(stage, edit out)
+  }
 }
 
 pub inline fn Blend.write_row(self, row: [u8], flip: u8, edit out: [u8]) {

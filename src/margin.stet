@@ -2,9 +2,12 @@
 // shrinking gives 0 there, and everywhere else it gives what it does if the outside is ignored.
 
 import ./kernel { byte_at }
-import ./mask { Mask }
+import ./mask { Mask, with_pixels }
+import ./recipe { Operation }
 import ./rect { Rect }
+import ./shape { Point }
 import ./spot { Spot, spot }
+import ./stamping { difference, grown_by, is_same_size, level, rows_fill, shrunk_by, stamped }
 
 // What's beyond the mask's border. It's either left out of account, or at level 0.
 pub type Outside = ignored | unselected
@@ -23,6 +26,37 @@ pub fn Margin.of(reach: Rect, outside: Outside) -> Margin {
 // The pixel is on a mask of this size, and isn't in its margin.
 pub spec fn Margin.surrounds(self, width: Int, height: Int, p: Spot) -> Bool {
   @left <= p.x < width - @right and @top <= p.y < height - @bottom
+}
+
+pub spec fn Margin.cleared(self, mask: Mask) -> Mask {
+  opaque
+
+  claim is_same_size(result, mask)
+  claim every y in 0..mask.height {
+    every x in 0..mask.width {
+      level(result, x, y)
+        == if @surrounds(mask.width, mask.height, spot(x, y)) { level(mask, x, y) } else { 0 }
+    }
+  }
+
+  proof rows_fill(mask.width, mask.height)
+
+  with_pixels(mask, range_list(0, mask.pixels.size).map(at => {
+    p = spot(at % mask.width, at / mask.width)
+    if @surrounds(mask.width, mask.height, p) { mask.pixels[at] } else { 0 }
+  }))
+}
+
+// What each way of applying a brush returns. Opening and the outline both shrink and grow, so they
+// have to clear the margin midway. For the others, it's set right afterward.
+pub spec fn Margin.applied(self, operation: Operation, mask: Mask, brush: [Point]) -> Mask {
+  shrunk = @cleared(shrunk_by(mask, brush, :ignored))
+  match operation {
+    :open => grown_by(shrunk, brush)
+    :outline => difference(grown_by(mask, brush), shrunk)
+    :grow | :shrink | :close | :inner_outline | :outer_outline =>
+      stamped(operation, mask, brush, :ignored)
+  }
 }
 
 // Unselects the margin of `out`, which is as large as the mask.

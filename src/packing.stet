@@ -50,14 +50,19 @@ pub fn Packing.bits_inside(self, left: Int, right: Int, width: Size) -> List<u8>
   claim result.size == right - left
   claim every x, bits in result {
     if self is :bytes {
-      bits == 255
+      bits == if 0 <= left + x < width { 255 } else { 0 }
     } else {
       every k in 0..parts { is_set(bits, k) == (0 <= left + x + @offset(k) < width) }
     }
   }
 
-  :bits(part) = self else return List.filled(right - left, u8(255))
   var inside = List.filled(right - left, u8(0))
+  :bits(part) = self else {
+    (from, to) = overlap(left, inside.size, width)
+    inside[from..to].fill(255)
+    return inside
+  }
+
   for k in 0..parts {
     invariant every x, bits in inside {
       every j in 0..parts {
@@ -201,19 +206,20 @@ pub inline fn Packing.highest(self, from: [u8], starts: [Size], edit out: [u8]) 
   }
 }
 
-// Takes the inverse of `other` away from `kept`. A pixel can't be less than unselected, so levels
-// stop at 0.
-pub inline fn Packing.subtract(self, kept: [u8], other: [u8], edit out: [u8]) {
+// Takes the flipped levels of `other` away from `kept`. A pixel can't be less than unselected, so
+// levels stop at 0.
+pub inline fn Packing.subtract(self, kept: [u8], other: [u8], flip: u8, edit out: [u8]) {
+  proved require flip is 0 | 255
   claim kept.size == out.size, other.size == out.size
   claim every x, byte in out {
     every k in 0..@count() {
-      @level(byte, k) == max(@level(kept[x], k) - (255 - @level(other[x], k)), 0)
+      @level(byte, k) == max(@level(kept[x], k) - flipped(@level(other[x], k), flip), 0)
     }
   }
 
   match self {
-    :bytes => zip_rows(kept, other, edit out, (a, b) => a.saturating_sub(~b))
-    :bits(_) => zip_rows(kept, other, edit out, (a, b) => a & b)
+    :bytes => zip_rows(kept, other, edit out, (a, b) => a.saturating_sub(b ^ flip))
+    :bits(_) => zip_rows(kept, other, edit out, (a, b) => a & ~(b ^ flip))
   }
 }
 

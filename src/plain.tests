@@ -2,7 +2,7 @@
 
 import random
 import ./cleaning { Touch }
-import ./margin { Outside }
+import ./margin { Margin, Outside }
 import ./mask { Mask }
 import ./plan { Pass, Plan, Tap }
 import ./recipe { Operation }
@@ -46,13 +46,37 @@ pub fn apply(
   match operation {
     :grow => grow(mask, brush)
     :shrink => shrink(mask, brush, outside)
-    :open => grow(shrink(mask, brush), brush)
+    :open => grow(shrink(mask, brush, outside), brush)
     :close if outside is :ignored => shrink(grow(mask, brush), brush)
     :close => zipped(shrink(grow(mask, brush), brush, outside), mask, (a, b) => max(a, b))
     :inner_outline => subtract(mask, shrink(mask, brush, outside))
     :outer_outline => subtract(grow(mask, brush), mask)
-    :outline => subtract(grow(mask, brush), shrink(mask, brush))
+    :outline => subtract(grow(mask, brush), shrink(mask, brush, outside))
   }
+}
+
+// What the engine and the other ways of working return, which is without the margin of what opening
+// and the outline shrink.
+pub fn with_margin(operation: Operation, mask: Mask, brush: [Point], margin: Margin) -> Mask {
+  if operation is not :open | :outline { return apply(operation, mask, brush) }
+
+  shrunk = shrink(mask, brush)
+  cleared = Mask.filled_by(mask.width, mask.height, (x, y) => {
+    is_kept =
+      margin.left <= x < mask.width - margin.right and margin.top <= y < mask.height - margin.bottom
+    if is_kept { shrunk.pixels[y * mask.width + x] } else { 0 }
+  })
+
+  if operation is :open { grow(cleared, brush) } else { subtract(grow(mask, brush), cleared) }
+}
+
+// No margin, and one that may have any sides.
+pub fn margins(seed: Int) -> [Margin; 2] {
+  var rng = random.new(seed)
+  [
+    Margin {},
+    Margin { left: rng.below(4), top: rng.below(3), right: rng.below(4), bottom: rng.below(3) },
+  ]
 }
 
 pub fn subtract(mask: Mask, other: Mask) -> Mask {

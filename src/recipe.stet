@@ -7,12 +7,13 @@ part lemmas/recipe
 
 import ./gathering { flipped, grid_in, half_done, is_on, is_plan_of, level_at }
 import ./halves { Half }
+import ./margin { Margin, no_margin }
 import ./mask { Grid, Mask }
 import ./plan { Plan, Tap, pass_cost, reads_up_to }
 import ./rect { Rect, nowhere, origin }
 import ./shape { Point }
 import ./spot { Spot }
-import ./stamping { level, stamped }
+import ./stamping { level }
 
 pub type Operation = grow | shrink | open | close | inner_outline | outer_outline | outline
 
@@ -25,12 +26,14 @@ pub fn Operation.halves(self) -> (Operation, Operation)? {
   }
 }
 
+pub type Flip = u8 where it is 0 | 255
+
 pub type Action =
   | load  // The mask.
   | load_inverted
-  | highest   // The highest of the taps.
-  | invert    // The one tap inverted, and cut off at the mask's border.
-  | subtract  // The first tap without the inverse of the second.
+  | highest         // The highest of the taps.
+  | invert(Margin)  // The one tap inverted, and cut off at that margin inside the mask's border.
+  | subtract(Flip)  // The first tap without the second, once that's flipped.
 
 // Each step makes a layer from earlier ones.
 pub data Step { action: Action, taps: List<Tap> = [] }
@@ -53,8 +56,16 @@ pub spec fn Recipe.level_in(self, grid: Grid, layer: Int, p: Spot) -> Int {
     :load => level_at(grid, 0, p)
     :load_inverted => level_at(grid, 255, p)
     :highest => highest_of(levels)
-    :invert => if is_on(grid, p) and levels.size > 0 { 255 - levels[0] } else { 0 }
-    :subtract => if levels.size > 1 { max(levels[0] - (255 - levels[1]), 0) } else { 0 }
+    :invert(margin) => if margin.surrounds(grid.width, grid.height, p) and levels.size > 0 {
+      255 - levels[0]
+    } else {
+      0
+    }
+    :subtract(flip) => if levels.size > 1 {
+      max(levels[0] - flipped(levels[1], flip), 0)
+    } else {
+      0
+    }
   }
 }
 
@@ -89,16 +100,16 @@ pub spec fn Recipe.result_at(self, grid: Grid, p: Spot) -> Int {
 // and only one layer is cut off at its border.
 pub spec fn Recipe.can_run(self) -> Bool {
   @steps.size > 0
-    and @steps[@steps.size - 1].action is :highest | :subtract
+    and @steps[@steps.size - 1].action is :highest | :subtract(_)
     and every i, step in @steps {
       reads_up_to(step.taps, i - 1)
-        and (step.action is not :subtract or step.taps.size == 2 and i == @steps.size - 1)
-        and (step.action is not :invert
-          or step.taps.size == 1 and every j in 0..i { @steps[j].action is not :invert })
+        and (step.action is not :subtract(_) or step.taps.size == 2 and i == @steps.size - 1)
+        and (step.action is not :invert(_)
+          or step.taps.size == 1 and every j in 0..i { @steps[j].action is not :invert(_) })
     }
 }
 
-pub fn Recipe.of(operation: Operation, plan: Plan) -> Recipe {
+pub fn Recipe.of(operation: Operation, plan: Plan, margin: Margin = no_margin) -> Recipe {
   proved require plan.can_run()
   claim result.can_run()
   claim every mask: Mask {
@@ -106,7 +117,7 @@ pub fn Recipe.of(operation: Operation, plan: Plan) -> Recipe {
       every p: Spot {
         if is_plan_of(plan, brush) and is_on(grid_in(mask), p) {
           result.result_at(grid_in(mask), p)
-            == level(stamped(operation, mask, brush, :ignored), p.x, p.y)
+            == level(margin.applied(operation, mask, brush), p.x, p.y)
         }
       }
     }
@@ -116,11 +127,14 @@ pub fn Recipe.of(operation: Operation, plan: Plan) -> Recipe {
   match operation {
     :grow => _ = recipe.grown(plan)
     :shrink => _ = recipe.shrunk(plan)
-    :open => _ = recipe.apply_half(:grow, plan, recipe.invert(recipe.shrunk(plan)))
-    :close => _ = recipe.apply_half(:shrink, plan, recipe.invert(recipe.grown(plan)))
-    :inner_outline => _ = recipe.subtract(recipe.load(0), recipe.shrunk(plan))
-    :outer_outline => _ = recipe.subtract(recipe.grown(plan), recipe.load(255))
-    :outline => _ = recipe.subtract(recipe.grown(plan), recipe.shrunk(plan))
+    :open => _ = recipe.apply_half(:grow, plan, recipe.invert(recipe.shrunk(plan), margin))
+    :close => _ = recipe.apply_half(:shrink, plan, recipe.invert(recipe.grown(plan), no_margin))
+    :inner_outline => _ = recipe.subtract(recipe.load(0), recipe.shrunk(plan), 255)
+    :outer_outline => _ = recipe.subtract(recipe.grown(plan), recipe.load(255), 255)
+    :outline if margin == no_margin =>
+      _ = recipe.subtract(recipe.grown(plan), recipe.shrunk(plan), 255)
+    :outline =>
+      _ = recipe.subtract(recipe.grown(plan), recipe.invert(recipe.shrunk(plan), margin), 0)
   }
 
   recipe
@@ -229,32 +243,36 @@ fn Recipe.load(edit self, flip: u8) -> Size {
   @add(if flip == 0 { :load } else { :load_inverted }, [])
 }
 
-fn Recipe.invert(edit self, layer: Size) -> Size {
+fn Recipe.invert(edit self, layer: Size, margin: Margin) -> Size {
   proved require layer < @steps.size
-  claim @adds_step(old self, :invert, 1), result == @steps.size - 1
+  claim @adds_step(old self, :invert(margin), 1), result == @steps.size - 1
   claim every mask: Mask {
     every made: Mask {
-      (if (old self).makes(layer, mask, made, 0) { @shows(result, mask, made, 255) })
-        and (if (old self).makes(layer, mask, made, 255) { @shows(result, mask, made, 0) })
+      (if (old self).makes(layer, mask, made, 0) and margin == no_margin {
+        @shows(result, mask, made, 255)
+      })
+        and (if (old self).makes(layer, mask, made, 255) {
+          @shows(result, mask, margin.cleared(made), 0)
+        })
     }
   }
 
-  inverted = @add(:invert, [layer])
+  inverted = @add(:invert(margin), [layer])
 
   inverted
 }
 
-fn Recipe.subtract(edit self, kept: Size, other: Size) -> Size {
+fn Recipe.subtract(edit self, kept: Size, other: Size, flip: Flip) -> Size {
   proved require kept < @steps.size, other < @steps.size
-  claim @adds_step(old self, :subtract, 2), result == @steps.size - 1
+  claim @adds_step(old self, :subtract(flip), 2), result == @steps.size - 1
   claim every grid: Grid {
     every p: Spot {
       @level_in(grid, result, p)
-        == max(@level_in(grid, kept, p) - (255 - @level_in(grid, other, p)), 0)
+        == max(@level_in(grid, kept, p) - flipped(@level_in(grid, other, p), flip), 0)
     }
   }
 
-  rest = @add(:subtract, [kept, other])
+  rest = @add(:subtract(flip), [kept, other])
 
   rest
 }

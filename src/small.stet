@@ -9,13 +9,13 @@ import cpu/simd512
 import ./gathering { flipped, found, grid_in, is_gathered, is_on, is_plan_of, level_at }
 import ./halves { Half, Stage, run_stages, stage_is_done }
 import ./kernel { Pick, byte_at, combine_rows, lanes, zip_rows }
+import ./margin { Margin }
 import ./mask { Grid, Mask, with_pixels, with_size_of }
 import ./plan { Plan, Tap, layer_has }
 import ./recipe { Operation }
 import ./rect { Rect }
 import ./shape { Point }
 import ./spot { Spot, spot }
-import ./stamping { stamped }
 
 // Past this many pixels, counting the brush's margins, the layers would crowd the cache.
 const max_pixels = 1 << 15
@@ -41,19 +41,19 @@ pub fn suits(mask: Mask, reach: Rect) -> Bool {
 
 fn gap_for(reach: Rect) -> Size { Size(max(-reach.left, reach.right - 1)) }
 
-pub fn apply(operation: Operation, plan: Plan, reach: Rect, mask: Mask) -> Mask {
+pub fn apply(operation: Operation, plan: Plan, reach: Rect, mask: Mask, margin: Margin) -> Mask {
   proved require plan.can_run(), mask.pixels.size > 0
   proved require every p: Spot {
     if plan.has(p) { reach.has(p) }
   }
 
   claim every brush: [Point] {
-    if is_plan_of(plan, brush) { result == stamped(operation, mask, brush, :ignored) }
+    if is_plan_of(plan, brush) { result == margin.applied(operation, mask, brush) }
   }
 
   var sheet = Sheet.new(plan, mask, mask.width + gap_for(reach))
   with_size_of(mask, (edit result) => {
-    run_stages(operation, mask.pixels, edit result, (stage, edit out) => {
+    run_stages(operation, mask, margin, edit result, (stage, edit out) => {
       sheet.run_stage(stage, plan, mask, edit out)
     })
   })

@@ -13,7 +13,10 @@ test "any plan gives what stamping its points does" (
   (mask, plan) = (speckled(width, height, seed), plan_of(drawn))
   reach = Shape.of_points(points_of(plan)).bounds().hull(origin)
   for operation in Operation.all {
-    expect apply(operation, plan, reach, mask) == plain.apply(operation, mask, points_of(plan))
+    for margin in plain.margins(seed) {
+      expect apply(operation, plan, reach, mask, margin)
+        == plain.with_margin(operation, mask, points_of(plan), margin)
+    }
   }
 }
 

@@ -77,11 +77,11 @@ pub spec fn stamped(operation: Operation, mask: Mask, brush: [Point], outside: O
   match operation {
     :grow => grown_by(mask, brush)
     :shrink => shrunk_by(mask, brush, outside)
-    :open => grown_by(shrunk_by(mask, brush, :ignored), brush)
+    :open => grown_by(shrunk_by(mask, brush, outside), brush)
     :close => closed_by(mask, brush, outside)
     :inner_outline => difference(mask, shrunk_by(mask, brush, outside))
     :outer_outline => difference(grown_by(mask, brush), mask)
-    :outline => difference(grown_by(mask, brush), shrunk_by(mask, brush, :ignored))
+    :outline => difference(grown_by(mask, brush), shrunk_by(mask, brush, outside))
   }
 }
 

@@ -12,7 +12,7 @@ import ./recipe { Recipe }
 import ./rect { Rect }
 import ./spot { Spot, spot }
 
-// `inside` has the bits of the inverting layer's row that aren't beyond the border.
+// `inside` has the bits of the inverting layer's row that aren't cut off.
 type Stream { packing: Packing, rings: List<u8>, places: Places, inside: List<u8>, flats: Tracker? }
 
 // The pixel p of `area` has the recipe's result in `out`, which holds that area's rows.
@@ -110,13 +110,14 @@ fn Stream.new(layout: Layout, packing: Packing, width: Size) -> Stream {
   proved require layout.has_rings()
   claim result.is_new(layout, packing, width)
 
-  inverting = layout.layers.first_where(layer => layer.action is :invert)
+  inverting = layout.layers.first_where(layer => layer.action is :invert(_))
   Stream {
     packing,
     rings: List.filled(layout.size, u8(0)),
     places: Places.new(layout.rings, layout.cursors),
-    inside: if inverting is some(layer) {
-      packing.bits_inside(layer.made.left, layer.made.right, width)
+    inside: if inverting is some(layer) and layer.action is :invert(margin) {
+      columns = layer.made.shifted(-margin.left, 0)
+      packing.bits_inside(columns.left, columns.right, max(width - margin.left - margin.right, 0))
     } else {
       []
     },
@@ -146,12 +147,14 @@ inline fn Stream.make_row(edit self, layer: Layer, y: Int, mask: Grid) -> Bool {
 
         return true
       }
-      :subtract => {
+      :subtract(flip) => {
         (kept, other) = (before[starts[0]..][..width], before[starts[1]..][..width])
-        @packing.subtract(kept, other, edit vectors[..width])
+        @packing.subtract(kept, other, flip, edit vectors[..width])
         return true
       }
-      :invert => {
+      :invert(margin) if not (margin.top <= y < mask.height - margin.bottom) =>
+        vectors[..width].fill(0)
+      :invert(_) => {
         row = before[starts[0]..][..width]
         zip_rows(row, @inside, edit vectors[..width], (level, kept) => ~level & kept)
       }

@@ -101,7 +101,7 @@ spec fn Tracker.knows_byte(self, layout: Layout, bytes: [u8], layer: Int, p: Spo
     return false
   }
 
-  layout.layers[layer].action is :subtract
+  layout.layers[layer].action is :subtract(_)
     or not (0 <= p.x < layout.rings[layer].stride)
     or @flats_at(@places.rings[layer].row_start(p.y))
       .allows(p.x / lanes, byte_at(bytes, layout.rings[layer].row_start(p.y) + p.x))
@@ -134,7 +134,7 @@ pub proof fn cursor_is_known(tracker: Tracker, layout: Layout, bytes: [u8], inde
   spec cursor = layout.cursors[index]
   spec ring = layout.rings[cursor.layer]
 
-  require layout.layers[cursor.layer].action is not :subtract, 0 <= x < ring.stride - cursor.at
+  require layout.layers[cursor.layer].action is not :subtract(_), 0 <= x < ring.stride - cursor.at
 
   claim tracker.allows(
     index,
@@ -182,7 +182,7 @@ pub proof fn row_is_known(
   }
 
   require after.has_recorded(before, layer, bytes[to..to + size])
-    or layer.action is :subtract and identical(after, before)
+    or layer.action is :subtract(_) and identical(after, before)
 
   claim after.knows(layout, bytes), after.turns() == before.turns()
 

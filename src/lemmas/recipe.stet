@@ -111,10 +111,16 @@ pub proof fn step_levels(recipe: Recipe, grid: Grid, layer: Int, p: Spot) {
     :load_inverted => value == level_at(grid, 255, p)
     :highest => (every tap in taps { recipe.tapped(grid, tap, p) <= value })
       and (value == 0 or any tap in taps { recipe.tapped(grid, tap, p) == value })
-    :invert => taps.size == 0
-      or value == if is_on(grid, p) { 255 - recipe.tapped(grid, taps[0], p) } else { 0 }
-    :subtract => taps.size < 2
-      or value == max(recipe.tapped(grid, taps[0], p) - (255 - recipe.tapped(grid, taps[1], p)), 0)
+    :invert(margin) => taps.size == 0
+      or value
+        == if margin.surrounds(grid.width, grid.height, p) {
+          255 - recipe.tapped(grid, taps[0], p)
+        } else {
+          0
+        }
+    :subtract(flip) => taps.size < 2
+      or value
+        == max(recipe.tapped(grid, taps[0], p) - flipped(recipe.tapped(grid, taps[1], p), flip), 0)
   }
 }
 

@@ -80,12 +80,14 @@ spec fn Scene.has_rows(self, bytes: [u8], i: Int, next: Int) -> Bool {
 }
 
 spec fn Stream.has_inside(self, layer: Layer, width: Int) -> Bool {
+  :invert(margin) = layer.action else return true
   @inside.size == layer.made.right - layer.made.left and every x, bits in @inside {
     if @packing is :bytes {
-      bits == 255
+      bits == if margin.left <= layer.made.left + x < width - margin.right { 255 } else { 0 }
     } else {
       every k in 0..parts {
-        is_set(bits, k) == (0 <= layer.made.left + x + @packing.offset(k) < width)
+        is_set(bits, k)
+          == (margin.left <= layer.made.left + x + @packing.offset(k) < width - margin.right)
       }
     }
   }
@@ -104,9 +106,7 @@ spec fn Stream.is_new(self, layout: Layout, packing: Packing, width: Int) -> Boo
     and (every byte in @rings { byte == 0 })
     and (@flats is none or @flats is some(flats) and flats.is_for(layout) and flats.expects_zeros())
     and every i, layer in layout.layers {
-      layer.action is not :invert
-        or @has_inside(layer, width)
-        or any j in 0..i { layout.layers[j].action is :invert }
+      @has_inside(layer, width) or any j in 0..i { layout.layers[j].action is :invert(_) }
     }
 }
 
@@ -118,7 +118,7 @@ spec fn Scene.is_at(self, stream: Stream, turn: Int, done: Int) -> Bool {
     and stream.follows(@layout, turn - @first_turn)
     and (stream.flats is none or stream.flats is some(flats) and flats.knows(@layout, stream.rings))
     and every i, layer in @layout.layers {
-      (layer.action is not :invert or stream.has_inside(layer, @mask.width))
+      stream.has_inside(layer, @mask.width)
         and @has_rows(stream.rings, i, turn + layer.lead + if i < done { 1 } else { 0 })
     }
 }
@@ -157,12 +157,16 @@ spec fn Stream.would_write(self, layer: Layer, y: Int, mask: Grid, x: Int, byte:
     byte_at(@rings[..to], (starts.get(0) else 0) + x),
     byte_at(@rings[..to], (starts.get(1) else 0) + x),
   )
-  if layer.action is :invert { return byte == ~first & byte_at(@inside, x) }
-  if layer.action is not :subtract and not (0 <= y < mask.height) { return true }
+  if layer.action is :invert(margin) {
+    if not (margin.top <= y < mask.height - margin.bottom) { return byte == 0 }
+    return byte == ~first & byte_at(@inside, x)
+  }
+
+  if layer.action is not :subtract(_) and not (0 <= y < mask.height) { return true }
   every k in 0..@packing.count() {
     @packing.level(byte, k)
-      == if layer.action is :subtract {
-        max(@packing.level(first, k) - (255 - @packing.level(second, k)), 0)
+      == if layer.action is :subtract(flip) {
+        max(@packing.level(first, k) - flipped(@packing.level(second, k), flip), 0)
       } else {
         level_at(
           mask,
@@ -187,7 +191,7 @@ spec fn Stream.has_made(self, before: Stream, layer: Layer, y: Int, mask: Grid) 
     and if before.flats is some(earlier) {
       @flats is some(flats)
         and (flats.has_recorded(earlier, layer, @rings[to..to + size])
-          or layer.action is :subtract and identical(flats, earlier))
+          or layer.action is :subtract(_) and identical(flats, earlier))
     } else {
       @flats is none
     }
@@ -206,9 +210,9 @@ proof fn layer_facts(scene: Scene, i: Int) {
   claim 0 <= layer.made.right - layer.made.left <= written(layer), written(layer) % lanes == 0
   claim ring.left <= layer.made.left, layer.made.left + written(layer) <= ring.left + ring.stride
   claim if i < scene.layout.layers.size - 1 {
-    layer.makes_what_it_can() and layer.action is not :subtract
+    layer.makes_what_it_can() and layer.action is not :subtract(_)
   } else {
-    layer.made == layer.wanted and layer.action is :highest | :subtract
+    layer.made == layer.wanted and layer.action is :highest | :subtract(_)
   }
 }
 
@@ -440,7 +444,7 @@ proof fn other_step_stands_for(scene: Scene, stream: Stream, i: Int, x: Int, p: 
   require layer.action is not :highest, layer.made.has(p), p.x == layer.made.left + x
   require stream.would_write(layer, p.y, scene.mask, x, byte),
     stream.starts(layer).size == taps.size
-  require layer.action is not :invert or stream.has_inside(layer, scene.mask.width)
+  require stream.has_inside(layer, scene.mask.width)
 
   spec from = stream.rings[..stream.target(layer)]
 
@@ -460,7 +464,7 @@ proof fn other_step_stands_for(scene: Scene, stream: Stream, i: Int, x: Int, p: 
         == scene.packing.level(byte_at(from, stream.starts(layer)[j] + x), k)
     }
 
-    if layer.action is :invert {
+    if layer.action is :invert(_) {
       first = byte_at(from, stream.starts(layer)[0] + x)
       prove ~first & 255 == 255 - first
     }
