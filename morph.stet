@@ -105,10 +105,10 @@ pub fn spread(seed: Mask, limit: Mask, brush: Brush) -> Mask fails DifferentSize
 }
 
 // Keeps, whole, each selected piece of which opening would leave any pixel, and drops the others.
-pub fn drop_specks(mask: Mask, brush: Brush, touch: Touch) -> Mask {
-  claim result == without_specks(mask, brush.points(), touch)
+pub fn drop_specks(mask: Mask, brush: Brush, touch: Touch, outside: Outside = :ignored) -> Mask {
+  claim result == without_specks(mask, brush.points(), touch, outside)
 
-  cleaning.drop_specks(mask, brush, touch)
+  cleaning.drop_specks(mask, brush, touch, outside)
 }
 
 // Fills every hole, which is an unselected piece with no pixel in the first or last row or column.

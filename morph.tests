@@ -207,6 +207,20 @@ test "a mask with no pixels keeps its size" {
   expect spread(mask, mask, Brush.disc(2)) == mask
   expect drop_specks(mask, Brush.disc(2), :sides) == mask
   expect fill_holes(mask, :sides) == mask and fill_small_holes(mask, Brush.disc(2), :sides) == mask
+
+  calls: List<fn(Mask, Brush, Outside) -> Mask> = [
+    grow,
+    shrink,
+    open,
+    close,
+    inner_outline,
+    outer_outline,
+    outline,
+    drop_specks(_, _, :sides, _),
+    fill_small_holes(_, _, :sides, _),
+  ]
+
+  for call in calls { expect call(mask, Brush.disc(2), :unselected) == mask }
 }
 
 test "spreading jumps gaps, and only goes the way that the brush was drawn" {
@@ -319,9 +333,11 @@ test "specks are dropped whole at every level, and no more the second time" (
   touch: Touch,
 ) {
   (mask, brush) = (plain.noise(width, height, seed), small_brush(points))
-  dropped = drop_specks(mask, brush, touch)
-  expect dropped == plain.drop_specks(mask, brush.points(), touch)
-  expect is_within(dropped, mask) and drop_specks(dropped, brush, touch) == dropped
+  for outside in Outside.all {
+    dropped = drop_specks(mask, brush, touch, outside)
+    expect dropped == plain.drop_specks(mask, brush.points(), touch, outside)
+    expect is_within(dropped, mask) and drop_specks(dropped, brush, touch, outside) == dropped
+  }
 }
 
 test "a diagonal ring only encloses its inside if corners touch" {
@@ -386,7 +402,7 @@ test "thin masks and awkward brushes are spread and cleaned" {
   (seed, mask) = (speckled(width, height, 1), plain.hard_above(height / 2, width, height, 3))
   expect spread(seed, mask, brush) == plain.spread(seed, mask, points)
   touch = each(Touch.all)
-  expect drop_specks(mask, brush, touch) == plain.drop_specks(mask, points, touch)
+  expect drop_specks(mask, brush, touch) == plain.drop_specks(mask, points, touch, :ignored)
   expect fill_holes(mask, touch) == plain.fill_holes(mask, touch)
   expect fill_small_holes(mask, brush, touch)
     == plain.fill_small_holes(mask, points, touch, :ignored)
@@ -401,9 +417,10 @@ test "the definitions of dropping and filling agree with the plain versions" (
   outside: Outside,
 ) {
   (mask, brush) = (plain.noise(width, height, seed), small_brush(points).points())
-  (dropped, filled) = (plain.drop_specks(mask, brush, touch), plain.fill_holes(mask, touch))
+  (dropped, filled) =
+    (plain.drop_specks(mask, brush, touch, outside), plain.fill_holes(mask, touch))
   small_filled = plain.fill_small_holes(mask, brush, touch, outside)
-  claim without_specks(mask, brush, touch) == dropped
+  claim without_specks(mask, brush, touch, outside) == dropped
   claim without_holes(mask, touch) == filled
   claim without_small_holes(mask, brush, touch, outside) == small_filled
 }
@@ -451,6 +468,7 @@ test "a point that can never land on the mask is still outside it" {
   )
 
   expect shrink(mask, brush, :unselected) == blank and open(mask, brush, :unselected) == blank
+  expect drop_specks(mask, brush, :sides, :unselected) == blank
   expect inner_outline(mask, brush, :unselected) == mask
     and outline(mask, brush, :unselected) == mask
 }
@@ -522,4 +540,8 @@ test "with the outside unselected, a speck in a corner doesn't survive" {
   (mask, square) = (drawn("##..###.. ##..##### ....###.."), Brush.rectangle(3, 3))
   expect open(mask, square, :unselected) == drawn("....###.. ....###.. ....###..")
   expect open(mask, square) == drawn("##..###.. ##..###.. ....###..")
+
+  touch = each(Touch.all)
+  expect drop_specks(mask, square, touch, :unselected) == drawn("....###.. ....##### ....###..")
+  expect drop_specks(mask, square, touch) == mask
 }

@@ -9,8 +9,8 @@ import ./shape { Point }
 import ./spreading { spread_by }
 import ./stamping { is_same_size, level, rows_fill, stamped }
 
-pub spec fn without_specks(mask: Mask, brush: [Point], touch: Touch) -> Mask {
-  spread_by(stamped(:open, mask, brush, :ignored), mask, neighbors(touch))
+pub spec fn without_specks(mask: Mask, brush: [Point], touch: Touch, outside: Outside) -> Mask {
+  spread_by(stamped(:open, mask, brush, outside), mask, neighbors(touch))
 }
 
 pub spec fn without_holes(mask: Mask, touch: Touch) -> Mask {

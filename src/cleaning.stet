@@ -34,12 +34,12 @@ fn Touch.brush(self) -> Brush {
   }
 }
 
-pub fn drop_specks(mask: Mask, brush: Brush, touch: Touch) -> Mask {
+pub fn drop_specks(mask: Mask, brush: Brush, touch: Touch, outside: Outside) -> Mask {
   claim every points: [Point] {
-    if brush.is_listed_by(points) { result == without_specks(mask, points, touch) }
+    if brush.is_listed_by(points) { result == without_specks(mask, points, touch, outside) }
   }
 
-  brushes.spread(brushes.apply(:open, mask, brush, :ignored), mask, touch.brush())
+  brushes.spread(brushes.apply(:open, mask, brush, outside), mask, touch.brush())
 }
 
 pub fn fill_holes(mask: Mask, touch: Touch) -> Mask {

@@ -40,7 +40,7 @@ pub proof fn dropping_by_pieces(mask: Mask, brush: [Point], touch: Touch, thresh
 
   spec opened = stamped(:open, cut_at(mask, threshold), brush, :ignored)
   claim every p: Spot {
-    reaches(without_specks(mask, brush, touch), p, threshold) == any q: Spot {
+    reaches(without_specks(mask, brush, touch, :ignored), p, threshold) == any q: Spot {
       pieces_at(mask, threshold, touch).joins(q, p) and level(opened, q.x, q.y) > 0
     }
   }
@@ -100,7 +100,7 @@ pub proof fn pieces_stay_whole(
 ) {
   require pieces_at(mask, threshold, touch).joins(a, b)
 
-  spec dropped = without_specks(mask, brush, touch)
+  spec dropped = without_specks(mask, brush, touch, :ignored)
   claim reaches(dropped, a, threshold) == reaches(dropped, b, threshold)
 
   rounds_settle(lower_of(stamped(:open, mask, brush, :ignored), mask), mask, neighbors(touch))
@@ -126,7 +126,7 @@ pub proof fn holes_stay_whole(
 }
 
 pub proof fn dropping_never_adds(mask: Mask, brush: [Point], touch: Touch) {
-  claim is_within(without_specks(mask, brush, touch), mask)
+  claim is_within(without_specks(mask, brush, touch, :ignored), mask)
 
   rounds_keep_to_the_limit(
     lower_of(stamped(:open, mask, brush, :ignored), mask),
@@ -145,8 +145,8 @@ pub proof fn filling_never_removes(mask: Mask, spared: Mask, touch: Touch) {
 
 // What opening left is still there after dropping, so opening again leaves it too.
 pub proof fn dropping_twice(mask: Mask, brush: [Point], touch: Touch) {
-  spec once = without_specks(mask, brush, touch)
-  claim without_specks(once, brush, touch) == once
+  spec once = without_specks(mask, brush, touch, :ignored)
+  claim without_specks(once, brush, touch, :ignored) == once
 
   shrunk = shrunk_by(mask, brush, :ignored)
   opened = grown_by(shrunk, brush)

@@ -95,9 +95,9 @@ pub fn spread(seed: Mask, limit: Mask, brush: [Point]) -> Mask {
   }
 }
 
-pub fn drop_specks(mask: Mask, brush: [Point], touch: Touch) -> Mask {
+pub fn drop_specks(mask: Mask, brush: [Point], touch: Touch, outside: Outside) -> Mask {
   level_by_level(mask, hard => {
-    opened = apply(:open, hard, brush)
+    opened = apply(:open, hard, brush, outside)
     specks = pieces(hard, 255, touch is :sides_and_corners)
       .filter(piece => piece.all(pixel => opened.get(pixel.x, pixel.y) == 0))
 
