@@ -1,8 +1,8 @@
 // Times the masks that an image program tidies in heavy use. The arguments name the parts to run,
-// and with none it runs them all. Each part has a checksum of its results, so that two builds can
-// be compared.
+// and with none it runs them all. With `unselected` too, that's how the outside is treated. Each
+// part has a checksum of its results, so that two builds can be compared.
 
-import morph { Brush, Mask }
+import morph { Brush, Mask, Outside }
 import random
 import ./selections
 
@@ -17,16 +17,18 @@ const brush_names: List<Text> = [
 type Tally { time: Duration = 0s, checksum: u64 = 0 }
 
 fn main() {
+  outside: Outside = if Env.args().any(arg => arg == "unselected") { :unselected } else { :ignored }
+  parts = Env.args().filter(arg => arg != "unselected")
   var total = 0s
   for part in ["hard", "soft", "frames", "cut-outs"] {
-    if not Env.args().is_empty() and not Env.args().any(arg => arg == part) { continue }
+    if not parts.is_empty() and not parts.any(arg => arg == part) { continue }
 
     var tally = Tally {}
     match part {
-      "hard" => tidy_large(selections.blobs(6000, 4000), edit tally)
-      "soft" => tidy_large(selections.softened(selections.blobs(6000, 4000)), edit tally)
-      "frames" => tidy_frames(edit tally)
-      else => tidy_cut_outs(edit tally)
+      "hard" => tidy_large(selections.blobs(6000, 4000), outside, edit tally)
+      "soft" => tidy_large(selections.softened(selections.blobs(6000, 4000)), outside, edit tally)
+      "frames" => tidy_frames(outside, edit tally)
+      else => tidy_cut_outs(outside, edit tally)
     }
 
     Console.print("{part}: {tally.time.ms()} ms, checksum {tally.checksum}")
@@ -36,7 +38,7 @@ fn main() {
   Console.print("in all: {total.ms()} ms")
 }
 
-fn tidy_large(mask: Mask, edit tally: Tally) {
+fn tidy_large(mask: Mask, outside: Outside, edit tally: Tally) {
   for name in brush_names {
     start = Clock.monotonic()
     brush = brush_named(name)
@@ -46,11 +48,11 @@ fn tidy_large(mask: Mask, edit tally: Tally) {
     for operation in Operation.all {
       before = tally.time
       tally.add(() => match operation {
-        :grow => morph.grow(mask, brush)
-        :shrink => morph.shrink(mask, brush)
-        :open => morph.open(mask, brush)
-        :close => morph.close(mask, brush)
-        :outline => morph.outline(mask, brush)
+        :grow => morph.grow(mask, brush, outside)
+        :shrink => morph.shrink(mask, brush, outside)
+        :open => morph.open(mask, brush, outside)
+        :close => morph.close(mask, brush, outside)
+        :outline => morph.outline(mask, brush, outside)
       })
 
       line.add("  {operation.name} {in_ms(tally.time - before)}")
@@ -60,21 +62,23 @@ fn tidy_large(mask: Mask, edit tally: Tally) {
   }
 }
 
-fn tidy_frames(edit tally: Tally) {
+fn tidy_frames(outside: Outside, edit tally: Tally) {
   disc = Brush.disc(3)
   each_window(
     300,
     _ => (1920, 1080),
-    frame => { tally.add(() => morph.close(morph.open(frame, disc), disc)) },
+    frame => {
+      tally.add(() => morph.close(morph.open(frame, disc, outside), disc, outside))
+    },
   )
 }
 
-fn tidy_cut_outs(edit tally: Tally) {
+fn tidy_cut_outs(outside: Outside, edit tally: Tally) {
   disc = Brush.disc(3)
   each_window(
     50_000,
     i => (56 + i % 17, 56 + i / 17 % 17),
-    cut_out => { tally.add(() => morph.open(cut_out, disc)) },
+    cut_out => { tally.add(() => morph.open(cut_out, disc, outside)) },
   )
 }
 

@@ -1,9 +1,10 @@
-// Checks that awkward brushes take memory and time in proportion to their size. The proofs say
-// nothing about either.
+// Checks that awkward brushes take memory and time in proportion to their size, and that an
+// unselected outside takes no more memory. The proofs say nothing about either.
 
-import morph { Brush, Mask }
+import morph { Brush, Mask, Outside }
 import random
 import tasks { Limits }
+import ../bench/selections
 
 // A call may keep this many rows of the mask for each row of the brush.
 const rows_kept = 32
@@ -33,6 +34,38 @@ fn main() {
 
   for edge in Edge.all { check_drawing("a ragged {edge.name}", ragged(edge, 300_000)) }
   Console.print("making brushes: ok")
+
+  hard = selections.blobs(6000, 4000)
+  for mask in [selections.softened(hard), hard] {
+    check_outside("a square", mask, Brush.rectangle(3, 3))
+    check_outside("a disc", mask, Brush.disc(10))
+    check_outside("a long bar", mask, Brush.rectangle(3001, 3))
+  }
+
+  check_outside("a disc that goes by blocks", hard, Brush.disc(300))
+  Console.print("either outside: ok")
+}
+
+// There's room for the result, but not for a padded copy or a mask between the halves.
+fn check_outside(label: Str, mask: Mask, brush: Brush) {
+  calls: List<fn(Mask, Brush, Outside) -> Mask> = [
+    morph.grow,
+    morph.shrink,
+    morph.open,
+    morph.close,
+    morph.inner_outline,
+    morph.outer_outline,
+    morph.outline,
+  ]
+
+  limits = Limits { memory: mask.pixels.size * 3 / 2 }
+  for call in calls {
+    for outside in Outside.all {
+      _ = tasks.isolated(limits: limits, () => call(mask, brush, outside)) catch _ {
+        fail OverBudget { label: "{label} with the outside {outside.name}" }
+      }
+    }
+  }
 }
 
 fn drawn(width: Size, height: Size, has: fn(Int, Int) -> Bool) -> Brush {

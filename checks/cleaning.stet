@@ -1,7 +1,7 @@
 // Checks spreading and cleaning in an optimized build, against a plain search of a level at a time.
 // On masks of 6000 by 4000, it also holds them to budgets of time and memory.
 
-import morph { Brush, Mask, Point, Touch }
+import morph { Brush, Mask, Outside, Point, Touch }
 import random
 import tasks { Limits }
 import ../bench/selections
@@ -14,7 +14,15 @@ const square = [-1, 0, 1].flat_map(y => [-1, 0, 1].map(x => Point { x, y }))
 
 type Operation = spread | drop_specks | fill_holes | fill_small_holes
 
-data Case { label: Text, seed: Mask, mask: Mask, brush: Brush, touch: Touch = :sides_and_corners }
+data Case {
+  label: Text,
+  seed: Mask,
+  mask: Mask,
+  brush: Brush,
+  touch: Touch = :sides_and_corners,
+  outside: Outside = :ignored,
+}
+
 data OverBudget { label: Text, operation: Operation }
 
 fn main() {
@@ -24,6 +32,7 @@ fn main() {
   // The times are about ten times what the slowest operation takes.
   (width, height) = (6000, 4000)
   check_large("blobs", selections.blobs(width, height), 1s)
+  check_large("a cut-out of blobs", selections.blobs(width, height), 1s, :unselected)
   check_large("a spiral", selections.spiral(width, height), 5s)
   check_large("a maze", selections.maze(width, height), 6s)
   check_large("noise", selections.noise(width, height), 25s)
@@ -49,11 +58,17 @@ fn check_generated(number: Int) {
     found = case.run(operation)
     for level in [1, 1 + rng.below(255), 255] { case.check_level(operation, found, u8(level)) }
   }
+
+  cut_out = Case { ..case, outside: :unselected }
+  for operation in [Operation.drop_specks, :fill_small_holes] {
+    found = cut_out.run(operation)
+    cut_out.check_level(operation, found, u8(1 + rng.below(255)))
+  }
 }
 
-fn check_large(label: Str, mask: Mask, time: Duration) {
+fn check_large(label: Str, mask: Mask, time: Duration, outside: Outside = :ignored) {
   seed = Mask.filled_by(mask.width, mask.height, (_, y) => u8(255 * Int(y >= mask.height - 2)))
-  case = Case { label, seed, mask, brush: Brush.rectangle(3, 3) }
+  case = Case { label, seed, mask, brush: Brush.rectangle(3, 3), outside }
 
   // On noise, the pieces at this level are just joining up, and so wind the most.
   for operation in Operation.all {
@@ -81,9 +96,9 @@ fn check_large_brushes(width: Size, height: Size) {
 fn Case.run(self, operation: Operation) -> Mask {
   match operation {
     :spread => morph.spread(@seed, @mask, @brush)
-    :drop_specks => morph.drop_specks(@mask, @brush, @touch)
+    :drop_specks => morph.drop_specks(@mask, @brush, @touch, @outside)
     :fill_holes => morph.fill_holes(@mask, @touch)
-    :fill_small_holes => morph.fill_small_holes(@mask, @brush, @touch)
+    :fill_small_holes => morph.fill_small_holes(@mask, @brush, @touch, @outside)
   }
 }
 
@@ -100,10 +115,10 @@ fn Case.check_level(self, operation: Operation, found: Mask, level: u8) {
   is_filling = operation is :fill_holes | :fill_small_holes
   starts = match operation {
     :spread => @seed.pixels.map(pixel => pixel >= level)
-    :drop_specks => morph.open(hard, @brush).pixels.map(pixel => pixel > 0)
+    :drop_specks => morph.open(hard, @brush, @outside).pixels.map(pixel => pixel > 0)
     :fill_holes => List.filled_by(width * height, at => is_on_border(hard, at))
     :fill_small_holes => {
-      closed = morph.close(hard, @brush)
+      closed = morph.close(hard, @brush, @outside)
       List.filled_by(width * height, at => is_on_border(hard, at) or closed.pixels[at] == 0)
     }
   }
@@ -117,7 +132,9 @@ fn Case.check_level(self, operation: Operation, found: Mask, level: u8) {
 
   for at, is_reached in reached(hard, if is_filling { 0 } else { 255 }, starts, steps) {
     if (found.pixels[at] >= level) != (is_reached != is_filling) {
-      panic("{operation.name} is wrong at level {level}, with {@label}")
+      panic(
+        "{operation.name} is wrong at level {level}, with {@label} and the outside {@outside.name}"
+      )
     }
   }
 }

@@ -2,7 +2,7 @@
 // and brushes that are large enough for each of the package's ways of working. The argument is how
 // many of those to try.
 
-import morph { Mask, Point }
+import morph { Mask, Outside, Point }
 import ./cases { Case }
 
 fn main() {
@@ -15,18 +15,29 @@ fn main() {
 }
 
 fn check_operations(case: Case) {
-  Case { label, mask, brush } = case
-  points = brush.points()
-  (grown, shrunk) = (grow(mask, points), shrink(mask, points))
-  (opened, closed) = (morph.open(mask, brush), morph.close(mask, brush))
+  points = case.brush.points()
+  (grown, shrunk) = (grow(case.mask, points), shrink(case.mask, points))
+  closed = shrink(grown, points)
+  check_with(case, :ignored, grown, shrunk, closed)
+
+  // Closing never removes a pixel, even where shrinking from an unselected outside would.
+  kept = higher(where_it_fits(closed, points), case.mask)
+  check_with(case, :unselected, grown, where_it_fits(shrunk, points), kept)
+}
+
+// The last three masks are what stamping gives.
+fn check_with(case: Case, outside: Outside, grown: Mask, shrunk: Mask, stamped_closed: Mask) {
+  Case { mask, brush, .. } = case
+  label = "{case.label} and the outside {outside.name}"
+  (opened, closed) = (morph.open(mask, brush, outside), morph.close(mask, brush, outside))
   for (name, found, expected) in [
-    ("grow", morph.grow(mask, brush), grown),
-    ("shrink", morph.shrink(mask, brush), shrunk),
-    ("open", opened, grow(shrunk, points)),
-    ("close", closed, shrink(grown, points)),
-    ("inner_outline", morph.inner_outline(mask, brush), subtract(mask, shrunk)),
-    ("outer_outline", morph.outer_outline(mask, brush), subtract(grown, mask)),
-    ("outline", morph.outline(mask, brush), subtract(grown, shrunk)),
+    ("grow", morph.grow(mask, brush, outside), grown),
+    ("shrink", morph.shrink(mask, brush, outside), shrunk),
+    ("open", opened, grow(shrunk, brush.points())),
+    ("close", closed, stamped_closed),
+    ("inner_outline", morph.inner_outline(mask, brush, outside), subtract(mask, shrunk)),
+    ("outer_outline", morph.outer_outline(mask, brush, outside), subtract(grown, mask)),
+    ("outline", morph.outline(mask, brush, outside), subtract(grown, shrunk)),
   ] {
     if found != expected { panic("{name} differs from stamping, with {label}") }
   }
@@ -35,7 +46,7 @@ fn check_operations(case: Case) {
     panic("opening added a pixel or closing removed one, with {label}")
   }
 
-  if morph.open(opened, brush) != opened or morph.close(closed, brush) != closed {
+  if morph.open(opened, brush, outside) != opened or morph.close(closed, brush, outside) != closed {
     panic("opening or closing did more the second time, with {label}")
   }
 }
@@ -81,4 +92,22 @@ simd fn shrink(mask: Mask, brush: [Point]) -> Mask {
 fn subtract(mask: Mask, other: Mask) -> Mask {
   pixels = List.filled_by(mask.pixels.size, i => mask.pixels[i].saturating_sub(other.pixels[i]))
   Mask.new(mask.width, mask.height, pixels)
+}
+
+fn higher(mask: Mask, other: Mask) -> Mask {
+  pixels = List.filled_by(mask.pixels.size, i => max(mask.pixels[i], other.pixels[i]))
+  Mask.new(mask.width, mask.height, pixels)
+}
+
+// Unselects each column and each row from which a point of the brush is outside the mask.
+fn where_it_fits(mask: Mask, brush: [Point]) -> Mask {
+  (width, height) = (mask.width, mask.height)
+  (xs, ys) = (Set.of(brush.map(point => point.x)), Set.of(brush.map(point => point.y)))
+  columns = List.filled_by(width, x => xs.all(across => 0 <= x + across < width))
+  rows = List.filled_by(height, y => ys.all(down => 0 <= y + down < height))
+  Mask.filled_by(width, height, (x, y) => if columns[x] and rows[y] {
+    mask.pixels[y * width + x]
+  } else {
+    0
+  })
 }
