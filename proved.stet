@@ -1,12 +1,13 @@
-// The rules that a caller relies on, proved of the public calls for every mask and brush. `points`
-// is the brush's points. That a call does return, and doesn't panic, is only tested.
+// The rules that a caller relies on, proved of the public calls for every mask, brush and outside.
+// `points` is the brush's points. That a call does return, and doesn't panic, is only tested.
 
 import ./morph {
-  Brush, Mask, Point, Touch, close, drop_specks, fill_holes, fill_small_holes, grow, open, shrink,
-  spread,
+  Brush, Mask, Outside, Point, Touch, close, drop_specks, fill_holes, fill_small_holes, grow,
+  inner_outline, open, outer_outline, outline, shrink, spread,
 }
 import ./src/cleaned {
   blank_like, cut_at, gaps_at, inverse_of, is_on_border, pieces_at, without_holes,
+  without_small_holes, without_specks,
 }
 import ./src/cleaning_laws
 import ./src/joining { Layer, reaches, spreading_follows_paths }
@@ -18,60 +19,72 @@ import ./src/stamping {
   shrunk_by, stamped,
 }
 
-pub proof fn opening_never_adds(mask: Mask, brush: Brush, points: [Point]) {
+pub proof fn opening_never_adds(mask: Mask, brush: Brush, points: [Point], outside: Outside) {
   require brush.points() returns _, brush.points() == points
-  claim if open(mask, brush) returns opened { is_within(opened, mask) }
+  claim if open(mask, brush, outside) returns opened { is_within(opened, mask) }
 
-  shrunk = shrunk_by(mask, points, :ignored)
-  laws.opening_never_adds(points, mask, shrunk, grown_by(shrunk, points))
+  shrunk = shrunk_by(mask, points, outside)
+  laws.opening_never_adds(points, mask, shrunk, grown_by(shrunk, points), outside)
 }
 
-pub proof fn closing_never_removes(mask: Mask, brush: Brush, points: [Point]) {
+pub proof fn closing_never_removes(mask: Mask, brush: Brush, points: [Point], outside: Outside) {
   require brush.points() returns _, brush.points() == points
-  claim if close(mask, brush) returns closed { is_within(mask, closed) }
+  claim if close(mask, brush, outside) returns closed { is_within(mask, closed) }
 
-  grown = grown_by(mask, points)
-  laws.closing_never_removes(points, mask, grown, shrunk_by(grown, points, :ignored))
+  laws.closing_keeps_the_margin(points, mask, outside)
 }
 
-pub proof fn opening_twice_is_opening_once(mask: Mask, brush: Brush, points: [Point]) {
+pub proof fn opening_twice_is_opening_once(
+  mask: Mask,
+  brush: Brush,
+  points: [Point],
+  outside: Outside,
+) {
   require brush.points() returns _, brush.points() == points
-  claim if open(mask, brush) returns once and open(once, brush) returns twice { twice == once }
+  claim if open(mask, brush, outside) returns once and open(once, brush, outside) returns twice {
+    twice == once
+  }
 
-  first = stamped(:open, mask, points, :ignored)
-  second = stamped(:open, first, points, :ignored)
+  first = stamped(:open, mask, points, outside)
+  second = stamped(:open, first, points, outside)
   laws.opening_twice_is_opening_once(
     points,
     mask,
-    shrunk_by(mask, points, :ignored),
+    shrunk_by(mask, points, outside),
     first,
-    shrunk_by(first, points, :ignored),
+    shrunk_by(first, points, outside),
     second,
+    outside,
   )
   same_levels_are_equal(second, first)
 }
 
-pub proof fn closing_twice_is_closing_once(mask: Mask, brush: Brush, points: [Point]) {
+pub proof fn closing_twice_is_closing_once(
+  mask: Mask,
+  brush: Brush,
+  points: [Point],
+  outside: Outside,
+) {
   require brush.points() returns _, brush.points() == points
-  claim if close(mask, brush) returns once and close(once, brush) returns twice { twice == once }
+  claim if close(mask, brush, outside) returns once and close(once, brush, outside) returns twice {
+    twice == once
+  }
 
-  first = stamped(:close, mask, points, :ignored)
-  second = stamped(:close, first, points, :ignored)
-  laws.closing_twice_is_closing_once(
-    points,
-    mask,
-    grown_by(mask, points),
-    first,
-    grown_by(first, points),
-    second,
-  )
-  same_levels_are_equal(second, first)
+  laws.closing_keeps_the_margin(points, mask, outside)
+  laws.closing_again(points, mask, stamped(:close, mask, points, outside), outside)
 }
 
 // A lopsided brush is never mirrored: a lone pixel at (x, y) grows into the brush as it was drawn.
-pub proof fn a_dot_grows_into_the_brush(dot: Mask, brush: Brush, points: [Point], x: Int, y: Int) {
+pub proof fn a_dot_grows_into_the_brush(
+  dot: Mask,
+  brush: Brush,
+  points: [Point],
+  x: Int,
+  y: Int,
+  outside: Outside,
+) {
   require brush.points() returns _, brush.points() == points, is_only_pixel(dot, x, y)
-  claim if grow(dot, brush) returns grown {
+  claim if grow(dot, brush, outside) returns grown {
     every row in 0..dot.height {
       every column in 0..dot.width {
         is_drawn = any point in points { column == x + point.x and row == y + point.y }
@@ -90,18 +103,19 @@ pub proof fn shrinking_finds_just_the_copies(
   points: [Point],
   x: Int,
   y: Int,
+  outside: Outside,
 ) {
   require brush.points() returns _, brush.points() == points, is_inside(mask, x, y)
-  claim if shrink(mask, brush) returns shrunk {
-    (level(shrunk, x, y) == 255) == has_copy(mask, points, x, y)
+  claim if shrink(mask, brush, outside) returns shrunk {
+    (level(shrunk, x, y) == 255) == has_copy(mask, points, x, y, outside)
   }
 
   extremes_are_reached(mask, points, x, y)
 }
 
-// Opening leaves a pixel fully selected just if it's part of such a copy, so it removes a mirror
-// image.
-pub proof fn opening_keeps_just_the_copies(
+// With the outside unselected, that's just where all of the brush is inside both the mask and the
+// selection. Where any of it is outside the mask, nothing is left at all.
+pub proof fn a_cut_out_shrinks_from_its_border(
   mask: Mask,
   brush: Brush,
   points: [Point],
@@ -109,13 +123,85 @@ pub proof fn opening_keeps_just_the_copies(
   y: Int,
 ) {
   require brush.points() returns _, brush.points() == points, is_inside(mask, x, y)
-  claim if open(mask, brush) returns opened {
-    (level(opened, x, y) == 255)
-      == any point in points { has_copy(mask, points, x - point.x, y - point.y) }
+
+  spec is_on_mask = every point in points { is_inside(mask, x + point.x, y + point.y) }
+  spec is_selected = every point in points { level(mask, x + point.x, y + point.y) == 255 }
+  claim if shrink(mask, brush, :unselected) returns shrunk {
+    (level(shrunk, x, y) == 255) == (is_on_mask and is_selected)
+      and (is_on_mask or level(shrunk, x, y) == 0)
   }
 
-  shrunk = shrunk_by(mask, points, :ignored)
-  laws.opening_keeps_just_the_copies(points, mask, shrunk, grown_by(shrunk, points), x, y)
+  extremes_are_reached(mask, points, x, y)
+}
+
+// There, closing leaves a pixel as it was. Everywhere else, it's growing and then shrinking.
+pub proof fn a_cut_out_closes_inside_its_border(
+  mask: Mask,
+  brush: Brush,
+  points: [Point],
+  x: Int,
+  y: Int,
+) {
+  require brush.points() returns _, brush.points() == points, is_inside(mask, x, y)
+
+  spec is_on_mask = every point in points { is_inside(mask, x + point.x, y + point.y) }
+  claim if close(mask, brush, :unselected) returns closed
+      and grow(mask, brush) returns grown
+      and shrink(grown, brush, :unselected) returns in_turn {
+    level(closed, x, y) == level(if is_on_mask { in_turn } else { mask }, x, y)
+  }
+
+  laws.closing_keeps_the_margin(points, mask, :unselected)
+}
+
+// A call that doesn't make the choice ignores the outside.
+pub proof fn the_outside_is_ignored_by_default(
+  mask: Mask,
+  brush: Brush,
+  points: [Point],
+  touch: Touch,
+) {
+  require brush.points() returns _, brush.points() == points
+  claim if grow(mask, brush) returns done { done == stamped(:grow, mask, points, :ignored) }
+  claim if shrink(mask, brush) returns done { done == stamped(:shrink, mask, points, :ignored) }
+  claim if open(mask, brush) returns done { done == stamped(:open, mask, points, :ignored) }
+  claim if close(mask, brush) returns done { done == stamped(:close, mask, points, :ignored) }
+  claim if inner_outline(mask, brush) returns done {
+    done == stamped(:inner_outline, mask, points, :ignored)
+  }
+
+  claim if outer_outline(mask, brush) returns done {
+    done == stamped(:outer_outline, mask, points, :ignored)
+  }
+
+  claim if outline(mask, brush) returns done { done == stamped(:outline, mask, points, :ignored) }
+  claim if drop_specks(mask, brush, touch) returns done {
+    done == without_specks(mask, points, touch, :ignored)
+  }
+
+  claim if fill_small_holes(mask, brush, touch) returns done {
+    done == without_small_holes(mask, points, touch, :ignored)
+  }
+}
+
+// Opening leaves a pixel fully selected just if it's part of a copy of the brush, so it removes a
+// mirror image.
+pub proof fn opening_keeps_just_the_copies(
+  mask: Mask,
+  brush: Brush,
+  points: [Point],
+  x: Int,
+  y: Int,
+  outside: Outside,
+) {
+  require brush.points() returns _, brush.points() == points, is_inside(mask, x, y)
+  claim if open(mask, brush, outside) returns opened {
+    (level(opened, x, y) == 255)
+      == any point in points { has_copy(mask, points, x - point.x, y - point.y, outside) }
+  }
+
+  shrunk = shrunk_by(mask, points, outside)
+  laws.opening_keeps_just_the_copies(points, mask, shrunk, grown_by(shrunk, points), x, y, outside)
 }
 
 // Spreading keeps what it starts from, and never passes the limit.
@@ -167,11 +253,12 @@ pub proof fn just_the_specks_are_dropped(
   points: [Point],
   touch: Touch,
   threshold: Int,
+  outside: Outside,
 ) {
   require brush.points() returns _, brush.points() == points, 1 <= threshold <= 255
 
-  spec opened = stamped(:open, cut_at(mask, threshold), points, :ignored)
-  claim if drop_specks(mask, brush, touch) returns dropped {
+  spec opened = stamped(:open, cut_at(mask, threshold), points, outside)
+  claim if drop_specks(mask, brush, touch, outside) returns dropped {
     every p: Spot {
       reaches(dropped, p, threshold) == any q: Spot {
         pieces_at(mask, threshold, touch).joins(q, p) and level(opened, q.x, q.y) > 0
@@ -179,7 +266,7 @@ pub proof fn just_the_specks_are_dropped(
     }
   }
 
-  cleaning_laws.dropping_by_pieces(mask, points, touch, threshold)
+  cleaning_laws.dropping_by_pieces(mask, points, touch, threshold, outside)
 }
 
 // At each level, a pixel stays unselected just if its piece has a pixel on the border.
@@ -205,11 +292,12 @@ pub proof fn just_the_small_holes_are_filled(
   points: [Point],
   touch: Touch,
   threshold: Int,
+  outside: Outside,
 ) {
   require brush.points() returns _, brush.points() == points, 1 <= threshold <= 255
 
-  spec closed = stamped(:close, cut_at(mask, threshold), points, :ignored)
-  claim if fill_small_holes(mask, brush, touch) returns filled {
+  spec closed = stamped(:close, cut_at(mask, threshold), points, outside)
+  claim if fill_small_holes(mask, brush, touch, outside) returns filled {
     every p: Spot {
       if is_inside(mask, p.x, p.y) {
         (level(filled, p.x, p.y) < threshold) == any q: Spot {
@@ -220,7 +308,7 @@ pub proof fn just_the_small_holes_are_filled(
     }
   }
 
-  cleaning_laws.filling_by_small_holes(mask, points, touch, threshold)
+  cleaning_laws.filling_by_small_holes(mask, points, touch, threshold, outside)
 }
 
 // Any two pixels of a piece are both kept or both dropped, and those of a hole are both filled or
@@ -233,12 +321,13 @@ pub proof fn pieces_and_holes_stay_whole(
   threshold: Int,
   a: Spot,
   b: Spot,
+  outside: Outside,
 ) {
   require brush.points() returns _, brush.points() == points
 
   spec share_a_piece = pieces_at(mask, threshold, touch).joins(a, b)
   spec share_a_gap = gaps_at(mask, threshold, touch).joins(a, b)
-  claim if share_a_piece and drop_specks(mask, brush, touch) returns dropped {
+  claim if share_a_piece and drop_specks(mask, brush, touch, outside) returns dropped {
     reaches(dropped, a, threshold) == reaches(dropped, b, threshold)
   }
 
@@ -246,37 +335,49 @@ pub proof fn pieces_and_holes_stay_whole(
     reaches(filled, a, threshold) == reaches(filled, b, threshold)
   }
 
-  claim if share_a_gap and fill_small_holes(mask, brush, touch) returns filled {
+  claim if share_a_gap and fill_small_holes(mask, brush, touch, outside) returns filled {
     reaches(filled, a, threshold) == reaches(filled, b, threshold)
   }
 
   if share_a_piece {
-    cleaning_laws.pieces_stay_whole(mask, points, touch, threshold, a, b)
+    cleaning_laws.pieces_stay_whole(mask, points, touch, threshold, a, b, outside)
   }
 
   if share_a_gap {
-    unclosed = inverse_of(stamped(:close, mask, points, :ignored))
+    unclosed = inverse_of(stamped(:close, mask, points, outside))
     cleaning_laws.holes_stay_whole(mask, blank_like(mask), touch, threshold, a, b)
     cleaning_laws.holes_stay_whole(mask, unclosed, touch, threshold, a, b)
   }
 }
 
-pub proof fn dropping_never_adds(mask: Mask, brush: Brush, points: [Point], touch: Touch) {
+pub proof fn dropping_never_adds(
+  mask: Mask,
+  brush: Brush,
+  points: [Point],
+  touch: Touch,
+  outside: Outside,
+) {
   require brush.points() returns _, brush.points() == points
-  claim if drop_specks(mask, brush, touch) returns dropped { is_within(dropped, mask) }
+  claim if drop_specks(mask, brush, touch, outside) returns dropped { is_within(dropped, mask) }
 
-  cleaning_laws.dropping_never_adds(mask, points, touch)
+  cleaning_laws.dropping_never_adds(mask, points, touch, outside)
 }
 
-pub proof fn filling_never_removes(mask: Mask, brush: Brush, points: [Point], touch: Touch) {
+pub proof fn filling_never_removes(
+  mask: Mask,
+  brush: Brush,
+  points: [Point],
+  touch: Touch,
+  outside: Outside,
+) {
   require brush.points() returns _, brush.points() == points
   claim if fill_holes(mask, touch) returns filled { is_within(mask, filled) }
-  claim if fill_small_holes(mask, brush, touch) returns filled { is_within(mask, filled) }
+  claim if fill_small_holes(mask, brush, touch, outside) returns filled { is_within(mask, filled) }
 
   cleaning_laws.filling_never_removes(mask, blank_like(mask), touch)
   cleaning_laws.filling_never_removes(
     mask,
-    inverse_of(stamped(:close, mask, points, :ignored)),
+    inverse_of(stamped(:close, mask, points, outside)),
     touch,
   )
 }
@@ -286,14 +387,15 @@ pub proof fn dropping_twice_is_dropping_once(
   brush: Brush,
   points: [Point],
   touch: Touch,
+  outside: Outside,
 ) {
   require brush.points() returns _, brush.points() == points
-  claim if drop_specks(mask, brush, touch) returns once
-      and drop_specks(once, brush, touch) returns twice {
+  claim if drop_specks(mask, brush, touch, outside) returns once
+      and drop_specks(once, brush, touch, outside) returns twice {
     twice == once
   }
 
-  cleaning_laws.dropping_twice(mask, points, touch)
+  cleaning_laws.dropping_twice(mask, points, touch, outside)
 }
 
 pub proof fn filling_twice_is_filling_once(
@@ -301,19 +403,20 @@ pub proof fn filling_twice_is_filling_once(
   brush: Brush,
   points: [Point],
   touch: Touch,
+  outside: Outside,
 ) {
   require brush.points() returns _, brush.points() == points
   claim if fill_holes(mask, touch) returns once and fill_holes(once, touch) returns twice {
     twice == once
   }
 
-  claim if fill_small_holes(mask, brush, touch) returns once
-      and fill_small_holes(once, brush, touch) returns twice {
+  claim if fill_small_holes(mask, brush, touch, outside) returns once
+      and fill_small_holes(once, brush, touch, outside) returns twice {
     twice == once
   }
 
   cleaning_laws.filling_twice(mask, blank_like(mask), blank_like(without_holes(mask, touch)), touch)
-  cleaning_laws.filling_small_holes_twice(mask, points, touch)
+  cleaning_laws.filling_small_holes_twice(mask, points, touch, outside)
 }
 
 // The level that these rules speak of is the one that a caller reads.

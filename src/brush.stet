@@ -3,7 +3,10 @@
 import ./bulky as bulky_plans { BulkyPlan }
 import ./engine
 import ./flood
-import ./margin { Margin, Outside, no_margin }
+import ./margin {
+  Margin, Outside, finishing_is_stamping, margin_is_where_it_hangs_over, no_margin,
+  trimming_keeps_the_result,
+}
 import ./mask { Mask, unselected }
 import ./plan { Plan }
 import ./planner
@@ -13,9 +16,7 @@ import ./shape { Point, Run, Shape, add_point, in_points, in_runs }
 import ./small
 import ./spot { Spot, spot }
 import ./spreading { after_round, lower_of, only_points_that_land_spread, settled, spread_by }
-import ./stamping {
-  can_land, is_inside, is_same_size, only_points_that_land_count, rows_fill, stamped,
-}
+import ./stamping { can_land, is_inside, is_same_size, rows_fill, stamped }
 import ./thin_line { is_on_line }
 
 // Within this distance of the origin, the number of points in a brush always fits in an Int.
@@ -36,6 +37,8 @@ pub type Brush { shape: Shape, reach: Rect, bulky: BulkyPlan?, pub readonly plan
   claim every p: Spot {
     if @shape.has(p) { @reach.has(p) }
   }
+
+  claim @reach.has(spot(0, 0)), @shape.reaches_sides(@reach)
 
 pub Brush is Equal
 
@@ -184,11 +187,15 @@ pub fn apply(operation: Operation, mask: Mask, brush: Brush, outside: Outside) -
 
   // This goes by the whole brush, since the points that trimming drops hang over the border too.
   margin = Margin.of(brush.reach, outside)
-  apply_trimmed(operation, mask, brush, margin).rewritten((edit out) => match operation {
-    :shrink => margin.clear(mask, edit out)
-    :close | :inner_outline => margin.restore(mask, edit out)
-    :grow | :open | :outer_outline | :outline => {}
-  })
+  done = margin.finish(operation, mask, apply_trimmed(operation, mask, brush, margin))
+  prove every points: [Point] {
+    if brush.is_listed_by(points) { done == stamped(operation, mask, points, outside) }
+  } by {
+    margin_is_where_it_hangs_over(margin, brush.shape, brush.reach, mask, points, outside)
+    finishing_is_stamping(margin, operation, mask, points, outside)
+  }
+
+  done
 }
 
 fn apply_trimmed(operation: Operation, mask: Mask, brush: Brush, margin: Margin) -> Mask {
@@ -203,7 +210,7 @@ fn apply_trimmed(operation: Operation, mask: Mask, brush: Brush, margin: Margin)
     prove every points: [Point] {
       if brush.is_listed_by(points) { done == margin.applied(operation, mask, points) }
     } by {
-      only_points_that_land_count(operation, mask, points)
+      trimming_keeps_the_result(margin, operation, mask, points)
     }
 
     return done

@@ -7,7 +7,11 @@ import ./cleaned {
 }
 import ./cleaning { Touch }
 import ./joining { is_two_way, reaches, settled_fills_paths, spreading_follows_paths }
-import ./laws { closing_never_removes, halves_keep_order, opening_never_adds }
+import ./laws {
+  closing_again, closing_keeps_the_margin, closing_never_removes, halves_keep_order,
+  opening_never_adds,
+}
+import ./margin { Outside }
 import ./mask { Mask }
 import ./shape { Point }
 import ./spot { Spot }
@@ -17,17 +21,23 @@ import ./stamping {
 }
 
 // Growing and shrinking work level by level.
-proof fn halves_keep_cuts(hard: Mask, mask: Mask, brush: [Point], threshold: Int) {
+proof fn halves_keep_cuts(
+  hard: Mask,
+  mask: Mask,
+  brush: [Point],
+  threshold: Int,
+  outside: Outside,
+) {
   require 1 <= threshold <= 255, is_cut(hard, mask, threshold)
   claim is_cut(grown_by(hard, brush), grown_by(mask, brush), threshold)
-  claim is_cut(shrunk_by(hard, brush, :ignored), shrunk_by(mask, brush, :ignored), threshold)
+  claim is_cut(shrunk_by(hard, brush, outside), shrunk_by(mask, brush, outside), threshold)
 
   prove every y in 0..mask.height {
     every x in 0..mask.width {
       is_grown = level(grown_by(mask, brush), x, y) >= threshold
-      is_kept = level(shrunk_by(mask, brush, :ignored), x, y) >= threshold
+      is_kept = level(shrunk_by(mask, brush, outside), x, y) >= threshold
       level(grown_by(hard, brush), x, y) == (if is_grown { 255 } else { 0 })
-        and level(shrunk_by(hard, brush, :ignored), x, y) == (if is_kept { 255 } else { 0 })
+        and level(shrunk_by(hard, brush, outside), x, y) == (if is_kept { 255 } else { 0 })
     }
   } by {
     extremes_are_reached(hard, brush, x, y)
@@ -35,25 +45,32 @@ proof fn halves_keep_cuts(hard: Mask, mask: Mask, brush: [Point], threshold: Int
   }
 }
 
-pub proof fn dropping_by_pieces(mask: Mask, brush: [Point], touch: Touch, threshold: Int) {
+pub proof fn dropping_by_pieces(
+  mask: Mask,
+  brush: [Point],
+  touch: Touch,
+  threshold: Int,
+  outside: Outside,
+) {
   require 1 <= threshold <= 255
 
-  spec opened = stamped(:open, cut_at(mask, threshold), brush, :ignored)
+  spec opened = stamped(:open, cut_at(mask, threshold), brush, outside)
   claim every p: Spot {
-    reaches(without_specks(mask, brush, touch, :ignored), p, threshold) == any q: Spot {
+    reaches(without_specks(mask, brush, touch, outside), p, threshold) == any q: Spot {
       pieces_at(mask, threshold, touch).joins(q, p) and level(opened, q.x, q.y) > 0
     }
   }
 
   hard = cut_at(mask, threshold)
-  halves_keep_cuts(hard, mask, brush, threshold)
+  halves_keep_cuts(hard, mask, brush, threshold, outside)
   halves_keep_cuts(
-    shrunk_by(hard, brush, :ignored),
-    shrunk_by(mask, brush, :ignored),
+    shrunk_by(hard, brush, outside),
+    shrunk_by(mask, brush, outside),
     brush,
     threshold,
+    outside,
   )
-  spreading_follows_paths(stamped(:open, mask, brush, :ignored), pieces_at(mask, threshold, touch))
+  spreading_follows_paths(stamped(:open, mask, brush, outside), pieces_at(mask, threshold, touch))
 }
 
 pub proof fn filling_by_holes(mask: Mask, spared: Mask, touch: Touch, threshold: Int) {
@@ -70,13 +87,19 @@ pub proof fn filling_by_holes(mask: Mask, spared: Mask, touch: Touch, threshold:
   spreading_follows_paths(bordered(spared), gaps_at(mask, threshold, touch))
 }
 
-pub proof fn filling_by_small_holes(mask: Mask, brush: [Point], touch: Touch, threshold: Int) {
+pub proof fn filling_by_small_holes(
+  mask: Mask,
+  brush: [Point],
+  touch: Touch,
+  threshold: Int,
+  outside: Outside,
+) {
   require 1 <= threshold <= 255
 
-  spec closed = stamped(:close, cut_at(mask, threshold), brush, :ignored)
+  spec closed = stamped(:close, cut_at(mask, threshold), brush, outside)
   claim every p: Spot {
     if is_inside(mask, p.x, p.y) {
-      (level(without_small_holes(mask, brush, touch, :ignored), p.x, p.y) < threshold)
+      (level(without_small_holes(mask, brush, touch, outside), p.x, p.y) < threshold)
         == any q: Spot {
           gaps_at(mask, threshold, touch).joins(q, p)
             and (is_on_border(mask, q.x, q.y) or level(closed, q.x, q.y) == 0)
@@ -85,9 +108,9 @@ pub proof fn filling_by_small_holes(mask: Mask, brush: [Point], touch: Touch, th
   }
 
   hard = cut_at(mask, threshold)
-  halves_keep_cuts(hard, mask, brush, threshold)
-  halves_keep_cuts(grown_by(hard, brush), grown_by(mask, brush), brush, threshold)
-  filling_by_holes(mask, inverse_of(stamped(:close, mask, brush, :ignored)), touch, threshold)
+  halves_keep_cuts(hard, mask, brush, threshold, outside)
+  halves_keep_cuts(grown_by(hard, brush), grown_by(mask, brush), brush, threshold, outside)
+  filling_by_holes(mask, inverse_of(stamped(:close, mask, brush, outside)), touch, threshold)
 }
 
 pub proof fn pieces_stay_whole(
@@ -97,13 +120,14 @@ pub proof fn pieces_stay_whole(
   threshold: Int,
   a: Spot,
   b: Spot,
+  outside: Outside,
 ) {
   require pieces_at(mask, threshold, touch).joins(a, b)
 
-  spec dropped = without_specks(mask, brush, touch, :ignored)
+  spec dropped = without_specks(mask, brush, touch, outside)
   claim reaches(dropped, a, threshold) == reaches(dropped, b, threshold)
 
-  rounds_settle(lower_of(stamped(:open, mask, brush, :ignored), mask), mask, neighbors(touch))
+  rounds_settle(lower_of(stamped(:open, mask, brush, outside), mask), mask, neighbors(touch))
   settled_fills_paths(dropped, pieces_at(mask, threshold, touch), a, b)
 }
 
@@ -125,11 +149,11 @@ pub proof fn holes_stay_whole(
   settled_fills_paths(spread_by(bordered(spared), gaps.mask, gaps.steps), gaps, a, b)
 }
 
-pub proof fn dropping_never_adds(mask: Mask, brush: [Point], touch: Touch) {
-  claim is_within(without_specks(mask, brush, touch, :ignored), mask)
+pub proof fn dropping_never_adds(mask: Mask, brush: [Point], touch: Touch, outside: Outside) {
+  claim is_within(without_specks(mask, brush, touch, outside), mask)
 
   rounds_keep_to_the_limit(
-    lower_of(stamped(:open, mask, brush, :ignored), mask),
+    lower_of(stamped(:open, mask, brush, outside), mask),
     mask,
     neighbors(touch),
   )
@@ -144,18 +168,19 @@ pub proof fn filling_never_removes(mask: Mask, spared: Mask, touch: Touch) {
 }
 
 // What opening left is still there after dropping, so opening again leaves it too.
-pub proof fn dropping_twice(mask: Mask, brush: [Point], touch: Touch) {
-  spec once = without_specks(mask, brush, touch, :ignored)
-  claim without_specks(once, brush, touch, :ignored) == once
+pub proof fn dropping_twice(mask: Mask, brush: [Point], touch: Touch, outside: Outside) {
+  spec once = without_specks(mask, brush, touch, outside)
+  claim without_specks(once, brush, touch, outside) == once
 
-  shrunk = shrunk_by(mask, brush, :ignored)
+  shrunk = shrunk_by(mask, brush, outside)
   opened = grown_by(shrunk, brush)
-  opening_never_adds(brush, mask, shrunk, opened)
+  opening_never_adds(brush, mask, shrunk, opened, outside)
   rounds_settle(lower_of(opened, mask), mask, neighbors(touch))
-  halves_keep_order(brush, opened, once)
+  halves_keep_order(brush, opened, once, outside)
   closing_never_removes(brush, shrunk, opened, shrunk_by(opened, brush, :ignored))
-  halves_keep_order(brush, shrunk, shrunk_by(once, brush, :ignored))
-  spreading_again(opened, mask, neighbors(touch), stamped(:open, once, brush, :ignored))
+  prove is_within(shrunk, shrunk_by(opened, brush, outside))
+  halves_keep_order(brush, shrunk, shrunk_by(once, brush, outside), outside)
+  spreading_again(opened, mask, neighbors(touch), stamped(:open, once, brush, outside))
 }
 
 pub proof fn filling_twice(mask: Mask, spared: Mask, next_spared: Mask, touch: Touch) {
@@ -169,17 +194,14 @@ pub proof fn filling_twice(mask: Mask, spared: Mask, next_spared: Mask, touch: T
 }
 
 // Only what closing fills was filled, so closing again fills no more.
-pub proof fn filling_small_holes_twice(mask: Mask, brush: [Point], touch: Touch) {
-  spec once = without_small_holes(mask, brush, touch, :ignored)
-  claim without_small_holes(once, brush, touch, :ignored) == once
+pub proof fn filling_small_holes_twice(mask: Mask, brush: [Point], touch: Touch, outside: Outside) {
+  spec once = without_small_holes(mask, brush, touch, outside)
+  claim without_small_holes(once, brush, touch, outside) == once
 
-  grown = grown_by(mask, brush)
-  closed = shrunk_by(grown, brush, :ignored)
-  (spared, gaps) = (inverse_of(closed), inverse_of(mask))
-  closing_never_removes(brush, mask, grown, closed)
+  (spared, gaps) = (inverse_of(stamped(:close, mask, brush, outside)), inverse_of(mask))
+  closing_keeps_the_margin(brush, mask, outside)
+  filling_never_removes(mask, spared, touch)
   rounds_settle(lower_of(bordered(spared), gaps), gaps, gap_neighbors(touch))
-  halves_keep_order(brush, once, closed)
-  opening_never_adds(brush, grown, closed, grown_by(closed, brush))
-  halves_keep_order(brush, grown_by(once, brush), grown)
-  filling_twice(mask, spared, inverse_of(stamped(:close, once, brush, :ignored)), touch)
+  closing_again(brush, mask, once, outside)
+  filling_twice(mask, spared, spared, touch)
 }

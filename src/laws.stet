@@ -1,21 +1,28 @@
 // The laws of stamping, for every mask and brush. proved.stet carries them over to the public
 // calls.
 
+import ./margin { Outside }
 import ./mask { Mask }
 import ./shape { Point }
 import ./stamping {
-  extremes_are_reached, grown_by, highest_stamp, is_grown, is_inside, is_shrunk, is_within, level,
-  lowest_under, shrunk_by,
+  closed_by, extremes_are_reached, grown_by, highest_stamp, is_grown, is_inside, is_shrunk,
+  is_within, level, lowest_under, meets_outside, same_levels_are_equal, shrunk_by,
 }
 
-pub proof fn opening_never_adds(brush: [Point], mask: Mask, shrunk: Mask, opened: Mask) {
-  require is_shrunk(shrunk, mask, brush, :ignored), is_grown(opened, shrunk, brush)
+pub proof fn opening_never_adds(
+  brush: [Point],
+  mask: Mask,
+  shrunk: Mask,
+  opened: Mask,
+  outside: Outside,
+) {
+  require is_shrunk(shrunk, mask, brush, outside), is_grown(opened, shrunk, brush)
   claim is_within(opened, mask)
 
   prove every y in 0..mask.height {
     every x in 0..mask.width { level(opened, x, y) <= level(mask, x, y) }
   } by {
-    stamps_stay_below(brush, brush.size, mask, shrunk, x, y)
+    stamps_stay_below(brush, brush.size, mask, shrunk, x, y, outside)
   }
 }
 
@@ -37,13 +44,15 @@ pub proof fn opening_twice_is_opening_once(
   once: Mask,
   shrunk_again: Mask,
   twice: Mask,
+  outside: Outside,
 ) {
-  require is_shrunk(shrunk, mask, brush, :ignored), is_grown(once, shrunk, brush)
-  require is_shrunk(shrunk_again, once, brush, :ignored), is_grown(twice, shrunk_again, brush)
+  require is_shrunk(shrunk, mask, brush, outside), is_grown(once, shrunk, brush)
+  require is_shrunk(shrunk_again, once, brush, outside), is_grown(twice, shrunk_again, brush)
   claim is_within(twice, once) and is_within(once, twice)
 
-  opening_never_adds(brush, once, shrunk_again, twice)
-  closing_never_removes(brush, shrunk, once, shrunk_again)
+  opening_never_adds(brush, once, shrunk_again, twice, outside)
+  closing_never_removes(brush, shrunk, once, shrunk_by(once, brush, :ignored))
+  prove is_within(shrunk, shrunk_again)
   prove every y in 0..mask.height {
     every x in 0..mask.width { level(once, x, y) <= level(twice, x, y) }
   } by {
@@ -51,32 +60,44 @@ pub proof fn opening_twice_is_opening_once(
   }
 }
 
-pub proof fn closing_twice_is_closing_once(
-  brush: [Point],
-  mask: Mask,
-  grown: Mask,
-  once: Mask,
-  grown_again: Mask,
-  twice: Mask,
-) {
-  require is_grown(grown, mask, brush), is_shrunk(once, grown, brush, :ignored)
-  require is_grown(grown_again, once, brush), is_shrunk(twice, grown_again, brush, :ignored)
-  claim is_within(twice, once) and is_within(once, twice)
-
-  closing_never_removes(brush, once, grown_again, twice)
-  opening_never_adds(brush, grown, once, grown_again)
-  prove every y in 0..mask.height {
-    every x in 0..mask.width { level(twice, x, y) <= level(once, x, y) }
-  } by {
-    order_is_kept(brush, grown_again, grown, x, y)
+// Closing changes nothing where the brush meets an unselected outside, and elsewhere the choice
+// makes no difference.
+pub proof fn closing_keeps_the_margin(brush: [Point], mask: Mask, outside: Outside) {
+  spec closed = closed_by(mask, brush, outside)
+  claim is_within(mask, closed), is_within(closed, closed_by(mask, brush, :ignored))
+  claim every y in 0..mask.height {
+    every x in 0..mask.width {
+      level(closed, x, y)
+        == if meets_outside(mask, brush, x, y, outside) {
+          level(mask, x, y)
+        } else {
+          level(closed_by(mask, brush, :ignored), x, y)
+        }
+    }
   }
+
+  closing_never_removes(brush, mask, grown_by(mask, brush), closed_by(mask, brush, :ignored))
+}
+
+// Adding any part of what closing would add doesn't change what closing gives.
+pub proof fn closing_again(brush: [Point], mask: Mask, fuller: Mask, outside: Outside) {
+  require is_within(mask, fuller), is_within(fuller, closed_by(mask, brush, outside))
+  claim closed_by(fuller, brush, outside) == closed_by(mask, brush, outside)
+
+  (grown, closed) = (grown_by(mask, brush), closed_by(mask, brush, :ignored))
+  closing_keeps_the_margin(brush, mask, outside)
+  halves_keep_order(brush, mask, fuller, :ignored)
+  halves_keep_order(brush, fuller, closed, :ignored)
+  opening_never_adds(brush, grown, closed, grown_by(closed, brush), :ignored)
+  same_levels_are_equal(grown_by(fuller, brush), grown)
+  same_levels_are_equal(closed_by(fuller, brush, outside), closed_by(mask, brush, outside))
 }
 
 // A larger selection never grows or shrinks into a smaller one.
-pub proof fn halves_keep_order(brush: [Point], part: Mask, whole: Mask) {
+pub proof fn halves_keep_order(brush: [Point], part: Mask, whole: Mask, outside: Outside) {
   require is_within(part, whole)
   claim is_within(grown_by(part, brush), grown_by(whole, brush))
-  claim is_within(shrunk_by(part, brush, :ignored), shrunk_by(whole, brush, :ignored))
+  claim is_within(shrunk_by(part, brush, outside), shrunk_by(whole, brush, outside))
 
   prove every y in 0..part.height {
     every x in 0..part.width {
@@ -110,15 +131,16 @@ pub proof fn opening_keeps_just_the_copies(
   opened: Mask,
   x: Int,
   y: Int,
+  outside: Outside,
 ) {
-  require is_shrunk(shrunk, mask, brush, :ignored),
+  require is_shrunk(shrunk, mask, brush, outside),
     is_grown(opened, shrunk, brush),
     is_inside(mask, x, y)
   claim (level(opened, x, y) == 255)
-    == any point in brush { has_copy(mask, brush, x - point.x, y - point.y) }
+    == any point in brush { has_copy(mask, brush, x - point.x, y - point.y, outside) }
 
   prove every point in brush {
-    has_copy(mask, brush, x - point.x, y - point.y)
+    has_copy(mask, brush, x - point.x, y - point.y, outside)
       == (is_inside(mask, x - point.x, y - point.y)
         and level(shrunk, x - point.x, y - point.y) == 255)
   }
@@ -132,19 +154,31 @@ pub spec fn is_only_pixel(mask: Mask, x: Int, y: Int) -> Bool {
 }
 
 // With the brush's origin on the pixel at (x, y), all that's under the brush is fully selected.
-pub spec fn has_copy(mask: Mask, brush: [Point], x: Int, y: Int) -> Bool {
+pub spec fn has_copy(mask: Mask, brush: [Point], x: Int, y: Int, outside: Outside) -> Bool {
   is_inside(mask, x, y) and every point in brush {
-    if is_inside(mask, x + point.x, y + point.y) { level(mask, x + point.x, y + point.y) == 255 }
+    if is_inside(mask, x + point.x, y + point.y) {
+      level(mask, x + point.x, y + point.y) == 255
+    } else {
+      outside is :ignored
+    }
   }
 }
 
 // A shrunk pixel that stamps (x, y) had (x, y) under its brush, so it's no higher than that was.
-proof fn stamps_stay_below(brush: [Point], count: Int, mask: Mask, shrunk: Mask, x: Int, y: Int) {
-  require 0 <= count <= brush.size, is_inside(mask, x, y), is_shrunk(shrunk, mask, brush, :ignored)
+proof fn stamps_stay_below(
+  brush: [Point],
+  count: Int,
+  mask: Mask,
+  shrunk: Mask,
+  x: Int,
+  y: Int,
+  outside: Outside,
+) {
+  require 0 <= count <= brush.size, is_inside(mask, x, y), is_shrunk(shrunk, mask, brush, outside)
   claim highest_stamp(shrunk, brush[..count], x, y) <= level(mask, x, y)
 
   if count > 0 {
-    stamps_stay_below(brush, count - 1, mask, shrunk, x, y)
+    stamps_stay_below(brush, count - 1, mask, shrunk, x, y, outside)
     each_point_counts(brush, count - 1, mask, x, y)
   }
 }

@@ -129,13 +129,28 @@ pub fn Shape.followed_by(self, x: Int, y: Int) -> Shape {
   Shape { runs }
 }
 
+// The rectangle only goes past the origin as far as some point does, on each of its sides.
+pub spec fn Shape.reaches_sides(self, rect: Rect) -> Bool {
+  (rect.left >= 0 or any p: Spot { @has(p) and p.x == rect.left })
+    and (rect.top >= 0 or any p: Spot { @has(p) and p.y == rect.top })
+    and (rect.right <= 1 or any p: Spot { @has(p) and p.x == rect.right - 1 })
+    and (rect.bottom <= 1 or any p: Spot { @has(p) and p.y == rect.bottom - 1 })
+}
+
 pub fn Shape.bounds(self) -> Rect {
   claim every p: Spot {
     if @has(p) { result.has(p) }
   }
 
+  claim @reaches_sides(result)
+
   var bounds = nowhere
-  for run in @runs { bounds = bounds.hull(run.rect()) }
+  for run in @runs {
+    invariant @reaches_sides(bounds)
+
+    prove @has(spot(run.left, run.y)), @has(spot(run.right - 1, run.y))
+    bounds = bounds.hull(run.rect())
+  }
 
   bounds
 }

@@ -198,18 +198,8 @@ pub spec fn can_land(mask: Mask, x: Int, y: Int) -> Bool {
   -mask.width < x < mask.width and -mask.height < y < mask.height
 }
 
-pub proof fn only_points_that_land_count(operation: Operation, mask: Mask, brush: [Point]) {
+pub proof fn only_points_that_land_count(mask: Mask, brush: [Point]) {
   spec near = brush.filter(point => can_land(mask, point.x, point.y))
-  claim stamped(operation, mask, brush, :ignored) == stamped(operation, mask, near, :ignored)
-
-  trimming_keeps_halves(mask, brush, near)
-  trimming_keeps_halves(grown_by(mask, brush), brush, near)
-  trimming_keeps_halves(shrunk_by(mask, brush, :ignored), brush, near)
-}
-
-proof fn trimming_keeps_halves(mask: Mask, brush: [Point], near: [Point]) {
-  require every point in near { brush.has(point) }
-  require every point in brush { near.has(point) or not can_land(mask, point.x, point.y) }
   claim grown_by(mask, brush) == grown_by(mask, near),
     shrunk_by(mask, brush, :ignored) == shrunk_by(mask, near, :ignored)
 

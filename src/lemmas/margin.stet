@@ -1,0 +1,175 @@
+// Why clearing or restoring a margin gives what stamping does with the outside unselected.
+
+part of margin
+
+import ../laws { closing_never_removes }
+import ../shape { Shape, in_points }
+import ../stamping { can_land, meets_outside, only_points_that_land_count }
+
+// The pixel is on a mask of this size, and isn't in its margin.
+pub spec fn Margin.surrounds(self, width: Int, height: Int, p: Spot) -> Bool {
+  @left <= p.x < width - @right and @top <= p.y < height - @bottom
+}
+
+pub spec fn Margin.cleared(self, mask: Mask) -> Mask {
+  opaque
+
+  claim is_same_size(result, mask)
+  claim every y in 0..mask.height {
+    every x in 0..mask.width {
+      level(result, x, y)
+        == if @surrounds(mask.width, mask.height, spot(x, y)) { level(mask, x, y) } else { 0 }
+    }
+  }
+
+  proof rows_fill(mask.width, mask.height)
+
+  with_pixels(mask, range_list(0, mask.pixels.size).map(at => {
+    p = spot(at % mask.width, at / mask.width)
+    if @surrounds(mask.width, mask.height, p) { mask.pixels[at] } else { 0 }
+  }))
+}
+
+// What each way of applying a brush returns. Opening and the outline both shrink and grow, so they
+// have to clear the margin midway. For the others, it's set right afterward.
+pub spec fn Margin.applied(self, operation: Operation, mask: Mask, brush: [Point]) -> Mask {
+  shrunk = @cleared(shrunk_by(mask, brush, :ignored))
+  match operation {
+    :open => grown_by(shrunk, brush)
+    :outline => difference(grown_by(mask, brush), shrunk)
+    :grow | :shrink | :close | :inner_outline | :outer_outline =>
+      stamped(operation, mask, brush, :ignored)
+  }
+}
+
+// This is `done`, but with the mask's own levels in the margin.
+spec fn Margin.restored(self, mask: Mask, done: Mask) -> Mask {
+  opaque
+
+  require is_same_size(done, mask)
+  claim is_same_size(result, mask)
+  claim every y in 0..mask.height {
+    every x in 0..mask.width {
+      level(result, x, y)
+        == level(if @surrounds(mask.width, mask.height, spot(x, y)) { done } else { mask }, x, y)
+    }
+  }
+
+  proof rows_fill(mask.width, mask.height)
+
+  with_pixels(mask, range_list(0, mask.pixels.size).map(at => {
+    p = spot(at % mask.width, at / mask.width)
+    if @surrounds(mask.width, mask.height, p) { done.pixels[at] } else { mask.pixels[at] }
+  }))
+}
+
+pub spec fn Margin.finished(self, operation: Operation, mask: Mask, done: Mask) -> Mask {
+  require is_same_size(done, mask)
+
+  match operation {
+    :shrink => @cleared(done)
+    :close | :inner_outline => @restored(mask, done)
+    :grow | :open | :outer_outline | :outline => done
+  }
+}
+
+pub spec fn Margin.is_of(self, reach: Rect, outside: Outside) -> Bool {
+  if outside is :ignored { return self == no_margin }
+  @left == -reach.left
+    and @top == -reach.top
+    and @right == reach.right - 1
+    and @bottom == reach.bottom - 1
+}
+
+// The margin has just the pixels from which the brush meets an unselected outside.
+pub spec fn Margin.is_for(self, mask: Mask, brush: [Point], outside: Outside) -> Bool {
+  every y in 0..mask.height {
+    every x in 0..mask.width {
+      @surrounds(mask.width, mask.height, spot(x, y)) != meets_outside(mask, brush, x, y, outside)
+    }
+  }
+}
+
+spec fn Fill.level_at(self, mask: Mask, at: Int) -> Int {
+  if self is :blank { 0 } else { byte_at(mask.pixels, at) }
+}
+
+// The margin's pixels before `end` are filled, and all others are as they were.
+spec fn Margin.is_written(
+  self,
+  mask: Mask,
+  fill: Fill,
+  before: [u8],
+  after: [u8],
+  end: Int,
+) -> Bool {
+  every y in 0..mask.height {
+    every x in 0..mask.width {
+      at = y * mask.width + x
+      is_kept = at >= end or @surrounds(mask.width, mask.height, spot(x, y))
+      byte_at(after, at) == if is_kept { Int(byte_at(before, at)) } else { fill.level_at(mask, at) }
+    }
+  }
+}
+
+pub proof fn margin_is_where_it_hangs_over(
+  margin: Margin,
+  shape: Shape,
+  reach: Rect,
+  mask: Mask,
+  brush: [Point],
+  outside: Outside,
+) {
+  require margin.is_of(reach, outside), shape.reaches_sides(reach)
+  require every p: Spot { in_points(brush, p) == shape.has(p) }
+  require every p: Spot {
+    if shape.has(p) { reach.has(p) }
+  }
+
+  claim margin.is_for(mask, brush, outside)
+
+  prove every point in brush {
+    in_points(brush, spot(point.x, point.y)) and reach.has(spot(point.x, point.y))
+  }
+}
+
+pub proof fn finishing_is_stamping(
+  margin: Margin,
+  operation: Operation,
+  mask: Mask,
+  brush: [Point],
+  outside: Outside,
+) {
+  require margin.is_for(mask, brush, outside)
+
+  spec done = margin.finished(operation, mask, margin.applied(operation, mask, brush))
+  claim done == stamped(operation, mask, brush, outside)
+
+  same_levels_are_equal(
+    margin.cleared(shrunk_by(mask, brush, :ignored)),
+    shrunk_by(mask, brush, outside),
+  )
+  grown = grown_by(mask, brush)
+  closing_never_removes(brush, mask, grown, shrunk_by(grown, brush, :ignored))
+  if operation is :close {
+    same_levels_are_equal(done, stamped(:close, mask, brush, outside))
+  }
+
+  if operation is :inner_outline {
+    same_levels_are_equal(done, stamped(:inner_outline, mask, brush, outside))
+  }
+}
+
+pub proof fn trimming_keeps_the_result(
+  margin: Margin,
+  operation: Operation,
+  mask: Mask,
+  brush: [Point],
+) {
+  spec near = brush.filter(point => can_land(mask, point.x, point.y))
+  claim margin.applied(operation, mask, brush) == margin.applied(operation, mask, near)
+
+  only_points_that_land_count(mask, brush)
+  only_points_that_land_count(grown_by(mask, brush), brush)
+  only_points_that_land_count(margin.cleared(shrunk_by(mask, brush, :ignored)), brush)
+}
