@@ -52,7 +52,6 @@ pub proof fn opening_twice_is_opening_once(
 
   opening_never_adds(brush, once, shrunk_again, twice, outside)
   closing_never_removes(brush, shrunk, once, shrunk_by(once, brush, :ignored))
-  prove is_within(shrunk, shrunk_again)
   prove every y in 0..mask.height {
     every x in 0..mask.width { level(once, x, y) <= level(twice, x, y) }
   } by {

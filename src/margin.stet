@@ -59,7 +59,6 @@ fn Margin.restore(self, mask: Mask, edit out: [u8]) {
   claim with_pixels(mask, out) == @restored(mask, with_pixels(mask, old out))
 
   @overwrite(mask, :original, edit out)
-  proof same_levels_are_equal(with_pixels(mask, out), @restored(mask, with_pixels(mask, old out)))
 }
 
 // The end of one row and the start of the next are written as one run.

@@ -146,8 +146,6 @@ pub fn Shape.bounds(self) -> Rect {
 
   var bounds = nowhere
   for run in @runs {
-    invariant @reaches_sides(bounds)
-
     prove @has(spot(run.left, run.y)), @has(spot(run.right - 1, run.y))
     bounds = bounds.hull(run.rect())
   }
