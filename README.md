@@ -33,7 +33,36 @@ Each of these takes a mask and a brush, and returns a new mask of the same size.
 | `inner_outline`, `outer_outline` | Returns what shrinking would remove, or what growing would add. |
 | `outline` | Returns the grown mask without the shrunk one. |
 
-The part of a brush that hangs over the border is ignored. So shrinking doesn't eat in from the border, and closing fills a narrow gap between the selection and the border.
+## Beyond the border
+By default, the part of a brush that hangs over the border is ignored. So shrinking doesn't eat in from the border, no outline runs along it, and closing fills a narrow gap between the selection and the border. That suits a tile of a larger picture, where the selection may go on.
+
+For a cut-out, whose border is its real edge, pass `:unselected` as the last argument. Everything beyond the border then counts as level 0.
+
+```stet
+import local/morph { Brush, Mask }
+
+fn main() {
+  all = Mask.parse("#####\n#####\n#####\n#####")
+  edge = morph.outline(all, Brush.rectangle(3, 3), :unselected)  // Without it, this is blank.
+  Console.print("{edge}")
+  // #####
+  // #...#
+  // #...#
+  // #####
+}
+```
+
+The argument is a `morph.Outside`, which is `:ignored` or `:unselected`. Every call that takes a mask and a brush accepts it, except `spread`.
+
+| Call | With `:unselected` |
+|-|-|
+| `shrink` | Gives 0 wherever any point of the brush is outside the mask. An empty brush still gives 255. |
+| `open`, `drop_specks` | The brush has to fit inside the mask too, so a speck in a corner goes. |
+| `close`, `fill_small_holes` | Change nothing where the brush hangs over, so a selection isn't pulled out to the border. |
+| `inner_outline`, `outline` | Run along the border where the selection meets it. |
+| `grow`, `outer_outline` | Come out the same. |
+
+Closing never removes a pixel, so here it isn't quite `grow` and then `shrink`, which would clear the pixels along the border. It leaves those as they were. That includes the end of a crack that runs to the border, and a hole that's too near it for the brush.
 
 ## Cleaning without reshaping
 Opening removes every thin part along with the specks, and closing blunts corners. These calls keep or change only whole pieces. Each returns a new mask of the same size.
@@ -89,6 +118,8 @@ Each pass takes the maximum of some shifted rows with SIMD, and shrinking does t
 - A large, solid brush that has a costly plan, such as a disc of radius 120, is applied to blocks of 8 by 8 pixels. Its rim is stamped only where it could change the result.
 - A small mask is worked on as one long row, which takes less setting up.
 
+An unselected outside only changes shrinking in a margin, as wide as the brush reaches on each side. So the same passes run, and that margin is cleared. Nothing is padded or cropped.
+
 Spreading floods the mask a level at a time, from the highest, and stamps the brush on runs of pixels. Each pixel is raised straight to its final level, so the time doesn't depend on how far a path winds. A brush of 64 points or more is first tried by growing, for at most about as long as the flood could take. Dropping spreads the opened mask inside the original, and filling spreads from the border through what's unselected.
 
 ## Speed and memory
@@ -105,6 +136,8 @@ These are rough times for a 6000 by 4000 selection of blobs with specks and crac
 | Disc of radius 300 | 4 ms | 8 ms | 13 ms | 16 ms | 27 ms |
 
 With a disc of radius 3, opening a frame of 1920 by 1080 takes under 1 ms, and a cut-out of 64 by 64 about 4 µs. In all these cases a call needs a few MB besides the mask and its result, except that the largest disc needs about one more mask's worth on soft edges.
+
+Treating the outside as unselected takes no more memory to speak of. It adds about a tenth to the time at most, or up to a third with a brush that's hundreds of pixels across. To time it, run `tmp/load unselected`.
 
 The time depends on the mask too. On a smooth slope of levels, a large disc can take three times as long. bench/unusual.stet times such masks, and bench/main.stet times more brushes on noise. An octagon's passes grow only with the logarithm of its radius, so use one where it's round enough.
 
@@ -128,10 +161,11 @@ A brush of 3 by 3 that lacks some points can take half a second to spread over a
 Besides its result, filling needs one more mask's worth of memory, and spreading by a large brush one or two. A flood also keeps 24 bytes for each run of pixels that's waiting. That's under 2 MB in the table's cases, but about 100 MB on a checkerboard of single pixels, and 200 MB with those scattered points.
 
 ## What's proved, and what's only tested
-src/stamping.stet defines growing, shrinking, opening, closing and the three outlines by stamping the whole brush at every pixel. src/spreading.stet defines spreading as rounds of growing, and src/cleaned.stet defines dropping and filling by that. These are **proved for every mask and brush, borders included:**
+src/stamping.stet defines growing, shrinking, opening, closing and the three outlines by stamping the whole brush at every pixel. src/spreading.stet defines spreading as rounds of growing, and src/cleaned.stet defines dropping and filling by that. These are **proved for every mask and brush, borders included, and with the outside ignored or unselected:**
 - Each of the eleven operations returns exactly what its definition gives for `brush.points()`, whichever plan and shortcuts it takes. `spread` refuses just the masks whose widths or heights differ (morph.stet).
 - Opening never adds a pixel, and closing never removes one. Doing either twice equals doing it once (proved.stet).
 - A brush is never mirrored. Growing a lone pixel draws the brush as it was drawn. Shrinking leaves a pixel fully selected just where the brush fits that way round, and opening just where it's part of such a copy (proved.stet).
+- With the outside unselected, shrinking leaves a pixel fully selected just where the whole brush is inside both the mask and the selection. Wherever any of the brush is outside the mask, shrinking gives 0 and closing changes nothing. Elsewhere, closing is growing and then shrinking. A call that leaves the choice out ignores the outside (proved.stet).
 - Spreading keeps what it starts from, never passes the limit, and leaves nothing inside the limit for another round to add. At each level, it selects just the pixels that the brush can step to from the seed, inside the limit (proved.stet).
 - At each level, dropping keeps just the pieces of which opening that level would leave a pixel. Filling fills just the holes, or just those that closing that level would fill completely. A piece or a hole is never split. Dropping never adds a pixel, filling never removes one, and doing either twice equals doing it once (proved.stet).
 - However a brush is made, it has exactly the points that it was asked for, and `points()` lists those. A line has the point nearest to the true line in each column, or in each row if it's steep. An octagon has the points within a regular one. Every brush's `plan` stands for exactly its points (src/brush.stet).
@@ -146,10 +180,11 @@ src/stamping.stet defines growing, shrinking, opening, closing and the three out
 **These are only tested.**
 - Empty, thin and oversized masks and brushes go through every operation without a panic.
 - Textured brushes grow a mask within a limit on memory. Wide and ragged ones are made within limits on memory and time (test/budgets.sh).
+- With either outside, the seven stamping operations need less than half a mask besides their result, for a few brushes at 6000 by 4000 (test/budgets.sh). The time that the choice adds is only measured, by bench/load.stet.
 - Spreading and cleaning stay within limits on time and memory at 6000 by 4000, on blobs, a spiral, a maze and noise, and so does spreading by two large discs (test/cleaning.sh).
 - The order of `points()`, `Mask.parse`, `Mask.filled_by`, how masks and plans are printed, and what some plans cost.
 - The definitions agree with plain versions that are written separately, and the operations with drawn examples.
-- An optimized build, with real vectors and threads, agrees with stamping. test/generated.sh compares the seven stamping operations and tries the laws, on selections and generated cases. checks/cases.tests watches those cases being opened, and fails if a change of tuning stops them reaching a shortcut. test/large.sh compares growing and shrinking at up to 24 megapixels. test/cleaning.sh compares spreading and cleaning with a plain search, at three levels of generated masks and one level of the large ones.
+- An optimized build, with real vectors and threads, agrees with stamping. test/generated.sh compares the seven stamping operations and tries the laws, with either outside, on selections and generated cases. checks/cases.tests watches those cases being opened, and fails if a change of tuning stops them reaching a shortcut. test/large.sh compares growing and shrinking at up to 24 megapixels. test/cleaning.sh compares spreading and cleaning with a plain search, at three levels of generated masks and one level of the large ones. With the outside unselected, it compares one level of the generated masks and of the large blobs.
 
 ### Finding your way in the proofs
 Each module's claims are at the top of its functions, and its longer lemmas are in src/lemmas/. The costs and thresholds that choose a plan or a shortcut can be tuned without touching a proof. `stet doc FILE --code` prints a module without its proofs.
@@ -163,6 +198,7 @@ Each module's claims are at the top of its functions, and its longer lemmas are 
 | A pass takes the maximum of its shifted rows, even if they're packed or skipped | kernel, packing, flats |
 | Rings keep each row until it's read, and strips and bands cover the mask | layout, strip, engine |
 | The small path and the blocks give the same | small, view, patches, bulky |
+| The margin is just where the brush hangs over, and setting it right gives what stamping does | margin, shape |
 | The laws follow from the definition | laws |
 | Rounds of growing end at the least mask that they can't add to, and so does a flood | spreading, flood |
 | Spreading follows paths, and so keeps pieces and holes whole | joining, cleaning_laws |
