@@ -137,7 +137,7 @@ These are rough times for a 6000 by 4000 selection of blobs with specks and crac
 
 With a disc of radius 3, opening a frame of 1920 by 1080 takes under 1 ms, and a cut-out of 64 by 64 about 4 µs. In all these cases a call needs a few MB besides the mask and its result, except that the largest disc needs about one more mask's worth on soft edges.
 
-Treating the outside as unselected takes no more memory to speak of. It adds about a tenth to the time at most, or up to a third with a brush that's hundreds of pixels across. To time it, run `tmp/load unselected`.
+Treating the outside as unselected takes no more memory to speak of. It adds up to about a fifth to the time, or about a third with a brush that's hundreds of pixels across. To time it, run `tmp/load unselected`.
 
 The time depends on the mask too. On a smooth slope of levels, a large disc can take three times as long. bench/unusual.stet times such masks, and bench/main.stet times more brushes on noise. An octagon's passes grow only with the logarithm of its radius, so use one where it's round enough.
 
