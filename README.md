@@ -164,10 +164,10 @@ Besides its result, filling needs one more mask's worth of memory, and spreading
 src/stamping.stet defines growing, shrinking, opening, closing and the three outlines by stamping the whole brush at every pixel. src/spreading.stet defines spreading as rounds of growing, and src/cleaned.stet defines dropping and filling by that. These are **proved for every mask and brush, borders included, and with the outside ignored or unselected:**
 - Each of the eleven operations returns exactly what its definition gives for `brush.points()`, whichever plan and shortcuts it takes. `spread` refuses just the masks whose widths or heights differ (morph.stet).
 - Opening never adds a pixel, and closing never removes one. Doing either twice equals doing it once (proved.stet).
-- A brush is never mirrored. Growing a lone pixel draws the brush as it was drawn. Shrinking leaves a pixel fully selected just where the brush fits that way round, and opening just where it's part of such a copy (proved.stet).
+- A brush is never mirrored. Growing a lone pixel draws the brush as it was drawn. Shrinking leaves a pixel fully selected just where the brush, placed there as it was drawn, fits in the selection. Opening leaves fully selected just the pixels that those placings cover. The origin has to be on the mask, so a brush that lacks its origin can erase a copy of itself near the border (proved.stet).
 - With the outside unselected, shrinking leaves a pixel fully selected just where the whole brush is inside both the mask and the selection. Wherever any of the brush is outside the mask, shrinking gives 0 and closing changes nothing. Elsewhere, closing is growing and then shrinking. A call that leaves the choice out ignores the outside (proved.stet).
 - Spreading keeps what it starts from, never passes the limit, and leaves nothing inside the limit for another round to add. At each level, it selects just the pixels that the brush can step to from the seed, inside the limit (proved.stet).
-- At each level, dropping keeps just the pieces of which opening that level would leave a pixel. Filling fills just the holes, or just those that closing that level would fill completely. A piece or a hole is never split. Dropping never adds a pixel, filling never removes one, and doing either twice equals doing it once (proved.stet).
+- At each level, `drop_specks` keeps just the pieces of which opening would leave a pixel. `fill_holes` fills just the holes, and `fill_small_holes` just those that closing would fill completely. A piece or a hole is never split. Dropping never adds a pixel, filling never removes one, and doing either twice equals doing it once (proved.stet).
 - However a brush is made, it has exactly the points that it was asked for, and `points()` lists those. A line has the point nearest to the true line in each column, or in each row if it's steep. An octagon has the points within a regular one. Every brush's `plan` stands for exactly its points (src/brush.stet).
 - A mask has width times height pixels. `Mask.new` keeps the pixels that it's given, and refuses just the lists of any other length. `get` reads the same levels that these rules speak of.
 
@@ -176,13 +176,15 @@ src/stamping.stet defines growing, shrinking, opening, closing and the three out
 - They take the compiler and its standard library on trust, including that vector instructions and several cores give a plain loop's result.
 - They speak of `brush.points()`, so they leave out a brush with more points than a list can hold, which is 2^48.
 - They say nothing about time or memory, or that the chosen plan is the cheapest.
+- They cover the answers of a program that leaves out the choice of outside, but not that it builds as it did before there was one.
 
 **These are only tested.**
 - Empty, thin and oversized masks and brushes go through every operation without a panic.
 - Textured brushes grow a mask within a limit on memory. Wide and ragged ones are made within limits on memory and time (test/budgets.sh).
 - With either outside, the seven stamping operations need less than half a mask besides their result, for a few brushes at 6000 by 4000 (test/budgets.sh). The time that the choice adds is only measured, by bench/load.stet.
-- Spreading and cleaning stay within limits on time and memory at 6000 by 4000, on blobs, a spiral, a maze and noise, and so does spreading by two large discs (test/cleaning.sh).
-- The order of `points()`, `Mask.parse`, `Mask.filled_by`, how masks and plans are printed, and what some plans cost.
+- Spreading and cleaning stay within limits on time and memory at 6000 by 4000, on blobs, a spiral, a maze and noise, and so does spreading by two large discs (test/cleaning.sh). Spreading by a large brush that's thin or has gaps isn't covered, and can take minutes.
+- `points()` lists each point once, in reading order.
+- What `Mask.parse` and `Mask.filled_by` return, how masks and plans are printed, and what some plans cost.
 - The definitions agree with plain versions that are written separately, and the operations with drawn examples.
 - An optimized build, with real vectors and threads, agrees with stamping. test/generated.sh compares the seven stamping operations and tries the laws, with either outside, on selections and generated cases. checks/cases.tests watches those cases being opened, and fails if a change of tuning stops them reaching a shortcut. test/large.sh compares growing and shrinking at up to 24 megapixels. test/cleaning.sh compares spreading and cleaning with a plain search, at three levels of generated masks and one level of the large ones. With the outside unselected, it compares one level of the generated masks and of the large blobs.
 
