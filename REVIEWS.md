@@ -61,3 +61,68 @@ These follow from the definitions or are documented, but could hurt a user.
    I gave it, and a caller gets no failure. That matters if a user types the radius.
 5. **Some documented calls are slow.** At 6000 by 4000, spreading over noise by a disc of radius 12
    took 37 s, and growing a soft mask by a slanted line 5000 long took 4 s.
+
+## 2027-01-07, second review, at 249f402
+I found two more bugs, and neither gives a wrong mask. The code is the same as in the first review, so
+its two bugs are still open.
+
+**What I tried.** I used the package from a separate project: building, proving and releasing it,
+making brushes and masks as constants, and calling it from tasks and parallel loops. The answers were
+the same on one, three and four cores, under valgrind and in a JavaScript build. In 20,000 generated
+cases, `spread` and `fill_holes` agreed with a plain search, with empty and thin masks and points up to
+2^30 away. I timed masks from 1 by 24,000,000 to 24,000,000 by 1, cleaning on dithered masks, discs,
+octagons and diamonds larger than the mask, ten kinds of drawn brush, and spreading by discs along
+winding paths. The plans of octagons and diamonds stay cheap at every radius below 1500.
+
+### Bug 3: a program that uses a brush can't be released
+1. Make a project with `stet new . tool`, and remove its src/rules.stet, src/main.tests and test/.
+2. Run `stet add DIR local/morph`, as README.md says.
+3. Put README.md's first example in src/main.stet, and run `stet release`.
+
+It should write out/main. SPEC.md asks for a package that other programs import, and a release is the
+only build that's meant for shipping. With stet 20270105-b000e3838, it writes nothing, and ends with:
+```
+release: FAILED: 2 claims aren't proved (deps/local.morph/src/builder.stet:58, deps/local.morph/src/bulky.stet:208).
+```
+The caller has no claim or `must` line of its own. Adding `--thorough` doesn't help, and the caller's
+`stet prove` fails in the same way. So does releasing a program that only calls `fill_holes`. One that
+only prints `Brush.rectangle(3, 3).plan` fails at the first of those lines, and one that only parses
+and prints a mask is released. The example fails at 607b444 too, so the ticket didn't cause this.
+
+The gate doesn't see it. In the package's own folder, `stet prove --thorough` passes, and so does
+`stet release --no-tests`, of the package or of demo/main.stet. In the caller's, `stet prove deps`
+passes, and `stet build` makes a program that prints the right mask. I didn't settle whether the
+package or the toolchain is at fault.
+
+### Bug 4: spreading by a disc along a winding path takes minutes if the background has faint grain
+The limit is a line that snakes down the mask, on a background of levels 0 to 3, as a scan might have.
+```stet
+var rng = random.new(1)
+limit = Mask.filled_by(6000, 4000, (x, y) => {
+  side = if y / 60 % 2 == 0 { 5999 } else { 0 }
+  if y % 60 == 0 or x == side { 255 } else { u8(rng.below(4)) }
+})
+seed = Mask.filled_by(6000, 4000, (x, y) => u8(255 * Int(x == 0 and y == 0)))
+reached = morph.spread(seed, limit, Brush.disc(50))
+```
+It gives the right mask, which is all of the limit, but takes six minutes. The last column below has
+40 in place of 60.
+
+| Limit | Disc of radius 50 | Disc of radius 30 |
+|-|-:|-:|
+| As above | 349 to 360 s | 107 s |
+| The same rows, all joined at the left (`side = 0`) | 4 to 5 s | 7 to 8 s |
+| The same snake, on a background of 0 | 2.2 s | 0.9 s |
+| As above, in two calls | 2.5 s | 1.2 s |
+
+The two calls spread inside the snake without its grain, and then from there inside the real limit.
+They give the same mask, so seconds would do. README.md says that "the time doesn't depend on how far
+a path winds", and that on noise a disc of radius 50 takes a few seconds. Here winding makes it over 70
+times as long. Unlike in bug 1, the brush is solid and round, so README.md's warning about thin or
+gapped brushes doesn't cover it.
+
+### For the owner to decide
+1. **A large, textured brush can take over a minute on a smooth mask.** README.md says "far longer",
+   but its worst figure is 4 seconds. Take a starburst of 1000 by 1000, with the points where
+   `sin(40 * atan2(y, x)) > 0`. At 6000 by 4000, growing a left-to-right ramp by it took 34 s, against
+   3 s for hard blobs, and opening a curved slope of levels took 77 s.
