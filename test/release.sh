@@ -14,3 +14,13 @@ stet release
 test "$(out/main)" = "#######......
 #######......
 #######......"
+
+# A release only proves what its program reaches, so this one has to make every call.
+for call in $(cd "$package" && sed -n -e 's/^pub fn \([a-z_]*\)(.*/\1/p' morph.stet &&
+    sed -n -E 's/^pub fn (Mask|Brush|Plan)\.([a-z_]*)\(.*/\2/p' src/*.stet); do
+  grep -q "\.$call(" "$package/checks/caller.stet" || { echo "checks/caller.stet lacks $call"; exit 1; }
+done
+
+sed 's|^import morph|import local/morph|' "$package/checks/caller.stet" > src/main.stet
+stet release
+out/main > /dev/null
