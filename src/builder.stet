@@ -51,13 +51,11 @@ pub fn taps_on_mask(shape: Shape) -> List<Tap> {
 }
 
 pub fn shifted(stamp: [Tap], x: Int, y: Int) -> List<Tap> {
-  stamp.map(tap => Tap { layer: tap.layer, x: tap.x + x, y: tap.y + y })
-}
-
-pub proof fn shifting_moves_points(passes: Builder, stamp: [Tap], x: Int, y: Int) {
-  claim if shifted(stamp, x, y) returns moved {
-    every p: Spot { passes.has(moved, p) == passes.has(stamp, p.minus(x, y)) }
+  claim every passes: Builder {
+    every p: Spot { passes.has(result, p) == passes.has(stamp, p.minus(x, y)) }
   }
+
+  stamp.map(tap => Tap { layer: tap.layer, x: tap.x + x, y: tap.y + y })
 }
 
 // Adds a pass, and returns its layer.

@@ -215,11 +215,21 @@ fn prepare(parts: Parts, half: Half, mask: Grid) -> Prepared {
   highest = all_peaks(mask, half.flip, width, height)
   peaks = Grid { width, height, pixels: highest }
   floors = engine.window_of(Recipe.gathering(parts.inside), peaks, peaks.bounds())
-  patches = parts.rim.map(pieces => Patches.new(pieces, mask, half.flip, peaks, Grid {
-    width,
-    height,
-    pixels: floors,
-  }))
+
+  // With `map`, this isn't proved in a caller's release, though it is here.
+  var patches = List<Patches>()
+  for kind, pieces in parts.rim {
+    invariant patches.size == kind
+    invariant every i in 0..kind {
+      patches[i].view == view and patches[i].side == parts.rim[i].side
+    }
+
+    patches.push(Patches.new(pieces, mask, half.flip, peaks, Grid {
+      width,
+      height,
+      pixels: floors,
+    }))
+  }
 
   prove every p: Spot {
     if is_on(mask, p) {

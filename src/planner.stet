@@ -1,6 +1,6 @@
 // Chooses the passes for a brush, by splitting it in each way that it knows and comparing costs.
 
-import ./builder { Builder, shifted, shifting_moves_points, stamp_of, taps_on_mask }
+import ./builder { Builder, shifted, stamp_of, taps_on_mask }
 import ./peeling
 import ./pieces { Cover, Stairs, covers, in_rects, in_stairs, rectangles }
 import ./plan { Plan, Tap }
@@ -76,7 +76,6 @@ fn around_largest_rect(shape: Shape) -> Plan? {
   }
 
   top = shifted(row, 0, rect.top)
-  proof shifting_moves_points(passes, row, 0, rect.top)
 
   prove every p: Spot { passes.line_has(top, down, rect.height(), p) == rect.has(p) } by {
     prove p.minus((p.y - rect.top) * down.x, (p.y - rect.top) * down.y) == spot(p.x, rect.top)
@@ -167,7 +166,6 @@ fn cover_stairs(edit passes: Builder, edit tiles: TileSet, stairs: Stairs) -> Li
   (x, y) = (stairs.first.left, stairs.first.top)
   first = tiles.cover(edit passes, stairs.first.shifted(-x, -y))
   line = passes.repeat(first, stairs.line.step, stairs.line.count)
-  proof shifting_moves_points(passes, line, x, y)
 
   shifted(line, x, y)
 }
