@@ -28,7 +28,10 @@
     as I drew it, lies inside both the mask and the selection. The rules above hold with that choice
     too.
 11. A program that doesn't make that choice builds unchanged, and gets the same answers at the same
-    speed as before there was one.
+    speed as before there was one. The one limit is a call that's stored by its name alone, with no
+    type written out, as in `[morph.grow, morph.shrink]`. That takes the choice too, so it has to be
+    written as `morph.grow(_, _)`.
+12. A program that imports the package as README.md shows can be released.
 
 ## Other rules
 - The part of a brush that hangs over the border is ignored, unless the caller chooses that the

@@ -64,6 +64,20 @@ The argument is a `morph.Outside`, which is `:ignored` or `:unselected`. Every c
 
 Closing never removes a pixel, so here it isn't quite `grow` and then `shrink`, which would clear the pixels along the border. It leaves those as they were. That includes the end of a crack that runs to the border, and a hole that's too near it for the brush.
 
+### Storing a call
+A call that's stored by its name alone, as in `[morph.grow, morph.shrink]` or `f = morph.open`, takes all of its arguments, including the choice. To leave the choice out, write a `_` for each of the others. Writing out the type, as in `List<fn(Mask, Brush) -> Mask>`, works too. A program from before there was a choice needs one of these changes if it stores a call in that way.
+
+```stet
+import local/morph { Brush, Mask }
+
+fn main() {
+  (mask, brush) = (Mask.parse("..###.."), Brush.rectangle(3, 1))
+  for call in [morph.grow(_, _), morph.shrink(_, _)] { Console.print("{call(mask, brush)}") }
+  // .#####.
+  // ...#...
+}
+```
+
 ## Cleaning without reshaping
 Opening removes every thin part along with the specks, and closing blunts corners. These calls keep or change only whole pieces. Each returns a new mask of the same size.
 

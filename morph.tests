@@ -483,6 +483,32 @@ test "a call that leaves the choice out can still be passed and stored as a func
   for tool in tools { expect tool(mask, brush) == mask }
 }
 
+test "the README's loop over calls, whose type isn't written out" {
+  (mask, brush) = (drawn("..###.."), Brush.rectangle(3, 1))
+  var printed = List<Text>()
+  for call in [grow(_, _), shrink(_, _)] { printed.push("{call(mask, brush)}") }
+  expect printed == [".#####.", "...#..."]
+}
+
+test "every call that takes the choice can be stored without it in that way" {
+  (mask, brush) = (drawn("##.#... ##.#..."), Brush.rectangle(3, 1))
+  for (call, operation) in [
+    (grow(_, _), Operation.grow),
+    (shrink(_, _), Operation.shrink),
+    (open(_, _), Operation.open),
+    (close(_, _), Operation.close),
+    (inner_outline(_, _), Operation.inner_outline),
+    (outer_outline(_, _), Operation.outer_outline),
+    (outline(_, _), Operation.outline),
+  ] {
+    expect call(mask, brush) == plain.apply(operation, mask, brush.points(), :ignored)
+  }
+
+  (drop, fill) = (drop_specks(_, _, _), fill_small_holes(_, _, _))
+  expect drop(mask, brush, :sides) == plain.drop_specks(mask, brush.points(), :sides, :ignored)
+  expect fill(mask, brush, :sides) == plain.fill_small_holes(mask, brush.points(), :sides, :ignored)
+}
+
 test "with the outside unselected, closing doesn't pull a selection out to the border" {
   (mask, brush) = (drawn(".#.#...."), Brush.rectangle(3, 1))
   expect close(mask, brush, :unselected) == drawn(".###....")
