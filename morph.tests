@@ -540,6 +540,38 @@ test "it only differs from growing and then shrinking where that would lower a p
   expect close(closed, brush, :unselected) == closed
 }
 
+test "with the outside unselected, closing mends right up to the border" {
+  expect close(drawn("###.### ###.### ###.### ###.###"), Brush.rectangle(3, 3), :unselected)
+    == drawn("####### ####### ####### #######")
+  expect close(Mask.new(6, 1, [200, 40, 90, 0, 120, 0]), Brush.rectangle(5, 1), :unselected).pixels
+    == [200, 120, 120, 120, 120, 0]
+  expect close(drawn("###.#"), brush_of([(0, 0), (1, 0), (2, 0)]), :unselected) == drawn("#####")
+}
+
+test "a pinhole near the border is filled by a square of any size" {
+  side = each(3, 5, 7, 21)
+  square = Brush.rectangle(side, side)
+  mask = Mask.filled_by(9, 9, (x, y) => u8(255 * Int((x, y) != (2, 2))))
+  full = Mask.filled_by(9, 9, (_, _) => 255)
+  expect close(mask, square, :unselected) == full
+  expect fill_small_holes(mask, square, each(Touch.all), :unselected) == full
+}
+
+test "a cut-out is closed by a brush that's far larger than it" {
+  (mask, side) = (drawn("#.# ..."), each(11, 1001))
+  expect close(mask, Brush.rectangle(side, side), :unselected) == drawn("### ...")
+  expect close(mask, Brush.of_points([(0, 0), (1 << 30, 0)]), :unselected) == mask
+}
+
+test "a brush that's drawn away from its origin keeps a copy of itself in a cut-out" {
+  (mask, blank) = (drawn("###....."), drawn("........"))
+  brush = brush_of([(2, 0), (3, 0), (4, 0)])
+  expect open(mask, brush, :unselected) == mask
+  expect drop_specks(mask, brush, :sides, :unselected) == mask
+  expect open(mask, brush) == blank and drop_specks(mask, brush, :sides) == blank
+  expect close(blank, brush, :unselected) == blank
+}
+
 test "with the outside unselected, a hole stays if the brush hangs over from it" {
   (mask, brush) = (drawn("####### #.#.### #######"), Brush.rectangle(5, 1))
   expect fill_small_holes(mask, brush, :sides, :unselected) == drawn("####### #.##### #######")
