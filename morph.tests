@@ -519,25 +519,28 @@ test "nor does it remove the pixels on the border, though shrinking would" {
   brush = Brush.rectangle(3, 1)
   expect close(drawn("#####"), brush, :unselected) == drawn("#####")
   expect close(Mask.new(4, 1, [90, 0, 200, 40]), brush, :unselected).pixels == [90, 90, 200, 40]
-  expect close(drawn("#.# .#."), Brush.rectangle(1001, 1001), :unselected) == drawn("#.# .#.")
+  expect close(drawn("#.# .#."), Brush.rectangle(1001, 1001), :unselected) == drawn("### .#.")
 }
 
-test "it leaves the ends of a crack that runs to the border" {
-  expect close(drawn("##.## ##.## ##.##"), Brush.rectangle(3, 3), :unselected)
-    == drawn("##.## ##### ##.##")
-}
-
-test "it only differs from growing and then shrinking where that would lower a pixel" (
+test "a cut-out opens and closes as on a blank canvas, wherever the brush's origin is" (
   width: Side,
   height: Side,
   seed: Int,
   points: List<(Close, Close)>,
+  x: Offset,
+  y: Offset,
 ) {
   (mask, brush) = (plain.noise(width, height, seed), small_brush(points))
-  closed = close(mask, brush, :unselected)
-  in_turn = shrink(grow(mask, brush), brush, :unselected)
-  for i, level in mask.pixels { expect closed.pixels[i] == max(in_turn.pixels[i], level) }
-  expect close(closed, brush, :unselected) == closed
+  moved = Brush.of_mask(
+    Mask.filled_by(5, 5, (column, row) => u8(Int(points.any(p => p == (column - 2, row - 2))))),
+    x,
+    y,
+  )
+
+  (opened, closed) = (open(mask, moved, :unselected), close(mask, moved, :unselected))
+  expect opened == plain.apply(:open, mask, brush.points(), :unselected)
+  expect closed == plain.apply(:close, mask, brush.points(), :unselected)
+  expect is_within(mask, closed) and close(closed, moved, :unselected) == closed
 }
 
 test "with the outside unselected, closing mends right up to the border" {
@@ -572,10 +575,10 @@ test "a brush that's drawn away from its origin keeps a copy of itself in a cut-
   expect close(blank, brush, :unselected) == blank
 }
 
-test "with the outside unselected, a hole stays if the brush hangs over from it" {
+test "a hole is filled even if the brush hangs over the border from it" {
   (mask, brush) = (drawn("####### #.#.### #######"), Brush.rectangle(5, 1))
-  expect fill_small_holes(mask, brush, :sides, :unselected) == drawn("####### #.##### #######")
-  expect fill_small_holes(mask, brush, :sides) == drawn("####### ####### #######")
+  expect fill_small_holes(mask, brush, :sides, each(Outside.all))
+    == drawn("####### ####### #######")
 }
 
 test "with the outside unselected, each operation gives what stamping does" (

@@ -5,6 +5,8 @@
 import morph { Mask, Outside, Point }
 import ./cases { Case }
 
+data Stamped { grown: Mask, shrunk: Mask, opened: Mask, closed: Mask }
+
 fn main() {
   for case in cases.lifelike() { check_operations(case) }
   Console.print("selections: ok")
@@ -17,24 +19,31 @@ fn main() {
 fn check_operations(case: Case) {
   points = case.brush.points()
   (grown, shrunk) = (grow(case.mask, points), shrink(case.mask, points))
-  closed = shrink(grown, points)
-  check_with(case, :ignored, grown, shrunk, closed)
+  check_with(case, :ignored, Stamped {
+    grown,
+    shrunk,
+    opened: grow(shrunk, points),
+    closed: shrink(grown, points),
+  })
 
-  // Closing never removes a pixel, even where shrinking from an unselected outside would.
-  kept = higher(where_it_fits(closed, points), case.mask)
-  check_with(case, :unselected, grown, where_it_fits(shrunk, points), kept)
+  check_with(case, :unselected, Stamped {
+    grown,
+    shrunk: where_it_fits(shrunk, points),
+    opened: open_on_canvas(case.mask, points),
+    closed: close_on_canvas(case.mask, points),
+  })
 }
 
-// The last three masks are what stamping gives.
-fn check_with(case: Case, outside: Outside, grown: Mask, shrunk: Mask, stamped_closed: Mask) {
+fn check_with(case: Case, outside: Outside, stamped: Stamped) {
+  Stamped { grown, shrunk, .. } = stamped
   Case { mask, brush, .. } = case
   label = "{case.label} and the outside {outside.name}"
   (opened, closed) = (morph.open(mask, brush, outside), morph.close(mask, brush, outside))
   for (name, found, expected) in [
     ("grow", morph.grow(mask, brush, outside), grown),
     ("shrink", morph.shrink(mask, brush, outside), shrunk),
-    ("open", opened, grow(shrunk, brush.points())),
-    ("close", closed, stamped_closed),
+    ("open", opened, stamped.opened),
+    ("close", closed, stamped.closed),
     ("inner_outline", morph.inner_outline(mask, brush, outside), subtract(mask, shrunk)),
     ("outer_outline", morph.outer_outline(mask, brush, outside), subtract(grown, mask)),
     ("outline", morph.outline(mask, brush, outside), subtract(grown, shrunk)),
@@ -94,9 +103,36 @@ fn subtract(mask: Mask, other: Mask) -> Mask {
   Mask.new(mask.width, mask.height, pixels)
 }
 
-fn higher(mask: Mask, other: Mask) -> Mask {
-  pixels = List.filled_by(mask.pixels.size, i => max(mask.pixels[i], other.pixels[i]))
-  Mask.new(mask.width, mask.height, pixels)
+// A copy of the brush that's in the selection has its first point on the mask, wherever its origin is.
+fn open_on_canvas(mask: Mask, brush: [Point]) -> Mask {
+  points = brush.map(point => Point { x: point.x - brush[0].x, y: point.y - brush[0].y })
+  grow(where_it_fits(shrink(mask, points), points), points)
+}
+
+// Grows onto a canvas that has room for every stamp, and shrinks from there back onto the mask.
+simd fn close_on_canvas(mask: Mask, brush: [Point]) -> Mask {
+  (width, height) = (mask.width, mask.height)
+  pad = brush.map(point => max(point.x.abs(), point.y.abs())).max() else 0
+  stride = width + 2 * pad
+  var canvas = List.filled(stride * (height + 2 * pad), u8(0))
+  for point in brush {
+    for y in 0..height {
+      from = mask.pixels.chunk(y, width)
+      for x, edit level in canvas.chunk(pad + y + point.y, stride)[pad + point.x..][..width] {
+        level = max(level, from[x])
+      }
+    }
+  }
+
+  var pixels = List.filled(width * height, u8(255))
+  for point in brush {
+    for y in 0..height {
+      under = canvas.chunk(pad + y + point.y, stride)[pad + point.x..][..width]
+      for x, edit level in pixels.chunk(y, width) { level = min(level, under[x]) }
+    }
+  }
+
+  Mask.new(width, height, pixels)
 }
 
 // Unselects each column and each row from which a point of the brush is outside the mask.

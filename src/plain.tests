@@ -46,13 +46,29 @@ pub fn apply(
   match operation {
     :grow => grow(mask, brush)
     :shrink => shrink(mask, brush, outside)
-    :open => grow(shrink(mask, brush, outside), brush)
-    :close if outside is :ignored => shrink(grow(mask, brush), brush)
-    :close => zipped(shrink(grow(mask, brush), brush, outside), mask, (a, b) => max(a, b))
+    :open | :close if outside is :unselected => on_canvas(operation, mask, brush)
+    :open => grow(shrink(mask, brush), brush)
+    :close => shrink(grow(mask, brush), brush)
     :inner_outline => subtract(mask, shrink(mask, brush, outside))
     :outer_outline => subtract(grow(mask, brush), mask)
     :outline => subtract(grow(mask, brush), shrink(mask, brush, outside))
   }
+}
+
+// Lays the mask on a blank canvas that's too large for its edge to matter, and crops back.
+fn on_canvas(operation: Operation, mask: Mask, brush: [Point]) -> Mask {
+  pad = 2 * (brush.map(point => max(point.x.abs(), point.y.abs())).max() else 0)
+  canvas = Mask.filled_by(mask.width + 2 * pad, mask.height + 2 * pad, (x, y) => {
+    mask.get(x - pad, y - pad) else 0
+  })
+
+  done = if operation is :open {
+    grow(shrink(canvas, brush), brush)
+  } else {
+    shrink(grow(canvas, brush), brush)
+  }
+
+  Mask.filled_by(mask.width, mask.height, (x, y) => done.pixels[(y + pad) * done.width + x + pad])
 }
 
 // What the engine and the other ways of working return, which is without the margin of what opening
@@ -111,7 +127,7 @@ pub fn fill_holes(mask: Mask, touch: Touch) -> Mask {
 
 pub fn fill_small_holes(mask: Mask, brush: [Point], touch: Touch, outside: Outside) -> Mask {
   level_by_level(mask, hard => {
-    closed = shrink(grow(hard, brush), brush, outside)
+    closed = apply(:close, hard, brush, outside)
     small =
       holes(hard, touch).filter(hole => hole.all(pixel => closed.get(pixel.x, pixel.y) == 255))
     painted(hard, small, 255)

@@ -77,7 +77,7 @@ pub spec fn stamped(operation: Operation, mask: Mask, brush: [Point], outside: O
   match operation {
     :grow => grown_by(mask, brush)
     :shrink => shrunk_by(mask, brush, outside)
-    :open => grown_by(shrunk_by(mask, brush, outside), brush)
+    :open => opened_by(mask, brush, outside)
     :close => closed_by(mask, brush, outside)
     :inner_outline => difference(mask, shrunk_by(mask, brush, outside))
     :outer_outline => difference(grown_by(mask, brush), mask)
@@ -85,11 +85,75 @@ pub spec fn stamped(operation: Operation, mask: Mask, brush: [Point], outside: O
   }
 }
 
-// Shrinking from an unselected outside clears the pixels along the border, but closing never
-// removes a pixel. So those keep their levels.
+// An unselected outside is an endless blank canvas, so nothing is cut off between the two halves.
+pub spec fn opened_by(mask: Mask, brush: [Point], outside: Outside) -> Mask {
+  if outside is :unselected { return opened_on_canvas(mask, brush) }
+  grown_by(shrunk_by(mask, brush, :ignored), brush)
+}
+
 pub spec fn closed_by(mask: Mask, brush: [Point], outside: Outside) -> Mask {
-  closed = shrunk_by(grown_by(mask, brush), brush, outside)
-  if outside is :ignored { closed } else { higher_of(closed, mask) }
+  if outside is :ignored { return shrunk_by(grown_by(mask, brush), brush, :ignored) }
+  if is_too_large(mask, brush) { mask } else { closed_on_canvas(mask, brush) }
+}
+
+// The mask, enlarged by the brush's width and height, passes both 100 million pixels and four times
+// its own area.
+pub spec fn is_too_large(mask: Mask, brush: [Point]) -> Bool {
+  (width, height) = (span_of(brush.map(point => point.x)), span_of(brush.map(point => point.y)))
+  enlarged = (mask.width + width) * (mask.height + height)
+  enlarged > 100_000_000 and enlarged > 4 * mask.width * mask.height
+}
+
+pub spec fn span_of(places: [Int]) -> Int {
+  if places.min() is some(first) and places.max() is some(last) { last - first + 1 } else { 0 }
+}
+
+// `shrunk_level` and `highest_stamp` give the canvas's levels at any place, on the mask or off it.
+// These do the second half from there, with the points in `rest`.
+pub spec fn opened_level(mask: Mask, brush: [Point], rest: [Point], x: Int, y: Int) -> Int {
+  claim 0 <= result <= 255
+
+  point = rest.last() else return 0
+  shrunk = shrunk_level(mask, brush, x - point.x, y - point.y, :unselected)
+  max(opened_level(mask, brush, rest[..rest.size - 1], x, y), shrunk)
+}
+
+pub spec fn closed_level(mask: Mask, brush: [Point], rest: [Point], x: Int, y: Int) -> Int {
+  claim 0 <= result <= 255
+
+  point = rest.last() else return 255
+  grown = highest_stamp(mask, brush, x + point.x, y + point.y)
+  min(closed_level(mask, brush, rest[..rest.size - 1], x, y), grown)
+}
+
+pub spec fn opened_on_canvas(mask: Mask, brush: [Point]) -> Mask {
+  opaque
+
+  claim is_same_size(result, mask)
+  claim every y in 0..mask.height {
+    every x in 0..mask.width { level(result, x, y) == opened_level(mask, brush, brush, x, y) }
+  }
+
+  proof rows_fill(mask.width, mask.height)
+
+  with_pixels(mask, range_list(0, mask.pixels.size).map(at => {
+    u8(opened_level(mask, brush, brush, at % mask.width, at / mask.width))
+  }))
+}
+
+pub spec fn closed_on_canvas(mask: Mask, brush: [Point]) -> Mask {
+  opaque
+
+  claim is_same_size(result, mask)
+  claim every y in 0..mask.height {
+    every x in 0..mask.width { level(result, x, y) == closed_level(mask, brush, brush, x, y) }
+  }
+
+  proof rows_fill(mask.width, mask.height)
+
+  with_pixels(mask, range_list(0, mask.pixels.size).map(at => {
+    u8(closed_level(mask, brush, brush, at % mask.width, at / mask.width))
+  }))
 }
 
 pub spec fn grown_by(mask: Mask, brush: [Point]) -> Mask {
