@@ -170,6 +170,13 @@ test "points as far out as they can be" {
   expect grow(drawn("##"), Brush.of_mask(drawn("## ##"), -far, -far)) == drawn("..")
 }
 
+// Where the brush has its origin, this is shrinking and then growing. A brush of one point changes
+// nothing, wherever that is.
+fn opened_on_canvas(mask: Mask, brush: Brush) -> Mask {
+  is_one_point = brush.plan.passes is [only] and only.taps.size == 1
+  if is_one_point { mask } else { grow(shrink(mask, brush, :unselected), brush) }
+}
+
 // The proofs only cover calls that return, so these are about not panicking.
 test "thin masks and awkward brushes go through every operation" {
   set_time_limit(120s)
@@ -194,7 +201,7 @@ test "thin masks and awkward brushes go through every operation" {
   expect outline(mask, brush) == plain.subtract(grown, shrunk)
 
   eaten = shrink(mask, brush, :unselected)
-  expect open(mask, brush, :unselected) == grow(eaten, brush)
+  expect open(mask, brush, :unselected) == opened_on_canvas(mask, brush)
   expect is_within(mask, close(mask, brush, :unselected))
   expect inner_outline(mask, brush, :unselected) == plain.subtract(mask, eaten)
   expect outline(mask, brush, :unselected) == plain.subtract(grown, eaten)

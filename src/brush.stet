@@ -1,6 +1,7 @@
 // Brushes, the ways to make one, and the choice of how to apply one.
 
 import ./bulky as bulky_plans { BulkyPlan }
+import ./canvas
 import ./engine
 import ./flood
 import ./margin {
@@ -31,7 +32,7 @@ pub type Length = Int where 0 <= it <= max_reach
 // A set of points, each an offset from the brush's origin. The origin is what's placed on a pixel,
 // and it needn't be one of the points. A brush is planned as it's made, so keep one to use it
 // again.
-pub type Brush { shape: Shape, reach: Rect, bulky: BulkyPlan?, pub readonly plan: Plan }
+pub type Brush { shape: Shape, internal readonly reach: Rect, bulky: BulkyPlan?, pub readonly plan: Plan }
   claim @plan.is_of(@shape)
   claim if @bulky is some(by_blocks) { by_blocks.is_of(@shape) }
   claim every p: Spot {
@@ -177,6 +178,15 @@ pub fn Brush.points(self) -> List<Point> {
   @shape.points()
 }
 
+// Returns the brush moved to have a point at its origin, or none if it has one there or is empty.
+pub fn moved_to_origin(brush: Brush) -> Brush? {
+  first = try brush.shape.runs.first()
+  if brush.shape.last_up_to(0, 0) == 0 { return none }
+
+  plan = brush.plan.with_origin(Point { x: first.left, y: first.y })
+  Brush.with_plan(plan, brush.shape.shifted(-first.left, -first.y))
+}
+
 pub fn apply(operation: Operation, mask: Mask, brush: Brush, outside: Outside) -> Mask {
   claim is_same_size(result, mask)
   claim every points: [Point] {
@@ -184,6 +194,7 @@ pub fn apply(operation: Operation, mask: Mask, brush: Brush, outside: Outside) -
   }
 
   if mask.pixels.is_empty() { return mask }
+  if outside is :unselected and operation is :open { return canvas.opened(mask, brush) }
 
   // This goes by the whole brush, since the points that trimming drops hang over the border too.
   margin = Margin.of(brush.reach, outside)
@@ -198,7 +209,7 @@ pub fn apply(operation: Operation, mask: Mask, brush: Brush, outside: Outside) -
   done
 }
 
-fn apply_trimmed(operation: Operation, mask: Mask, brush: Brush, margin: Margin) -> Mask {
+pub fn apply_trimmed(operation: Operation, mask: Mask, brush: Brush, margin: Margin) -> Mask {
   proved require mask.pixels.size > 0
   claim is_same_size(result, mask)
   claim every points: [Point] {

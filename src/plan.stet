@@ -4,7 +4,7 @@
 // stands for the part of the brush that has been applied to it. For layer 0 that's just the origin,
 // and for any other it's the union of its pass's taps.
 
-import ./shape { Shape }
+import ./shape { Point, Shape }
 import ./spot { Spot }
 
 // An earlier layer, shifted by x and y.
@@ -83,6 +83,31 @@ proof fn mirrored_layer(passes: [Pass], turned: [Pass], layer: Int, p: Spot) {
       mirrored_layer(passes, turned, tap.layer, p.minus(tap.x, tap.y))
     }
   }
+}
+
+// Returns the plan for the same brush with its origin at this point. Each layer is moved to have its
+// own origin as a point too, since one that's far from there could take that much more room.
+internal fn Plan.with_origin(self, origin: Point) -> Plan {
+  proved require @can_run()
+  claim result.can_run()
+  claim every p: Spot { result.has(p) == @has(p.plus(origin.x, origin.y)) }
+
+  var origins = List.filled(@passes.size + 1, Point { x: 0, y: 0 })
+  for i, pass in @passes {
+    tap = pass.taps.first() else continue
+    origins[i + 1] = Point { x: origins[tap.layer].x + tap.x, y: origins[tap.layer].y + tap.y }
+  }
+
+  origins[@passes.size] = origin
+  passes = List.filled_by(@passes.size, i => Pass {
+    taps: @passes[i].taps.map(tap => Tap {
+      layer: tap.layer,
+      x: tap.x + origins[tap.layer].x - origins[i + 1].x,
+      y: tap.y + origins[tap.layer].y - origins[i + 1].y,
+    }),
+  })
+
+  Plan { passes }
 }
 
 // Costs are in taps. Starting a pass and storing its row takes about as long as this many.

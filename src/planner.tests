@@ -124,3 +124,13 @@ test "parallel slanted lines share their passes" {
   expect cheapest(shape).passes.size == 3
   expect points_of(cheapest(shape)) == shape.points()
 }
+
+test "any plan can be given another origin" (
+  drawn: [List<(u8, plain.Shift, plain.Shift)>; 4],
+  x: Near,
+  y: Near,
+) {
+  plan = plain.plan_of(drawn)
+  expect points_of(plan.with_origin(Point { x, y }))
+    == points_of(plan).map(point => Point { x: point.x - x, y: point.y - y })
+}
