@@ -202,9 +202,11 @@ test "thin masks and awkward brushes go through every operation" {
 
   eaten = shrink(mask, brush, :unselected)
   expect open(mask, brush, :unselected) == opened_on_canvas(mask, brush)
-  expect is_within(mask, close(mask, brush, :unselected))
   expect inner_outline(mask, brush, :unselected) == plain.subtract(mask, eaten)
   expect outline(mask, brush, :unselected) == plain.subtract(grown, eaten)
+
+  // The long line's canvas takes minutes in a test's build, so checks/large.stet closes by that.
+  if brush.plan.cost() < 1000 { expect is_within(mask, close(mask, brush, :unselected)) }
 }
 
 test "a mask with no pixels keeps its size" {
@@ -571,6 +573,14 @@ test "a cut-out is closed by a brush that's far larger than it" {
   (mask, side) = (drawn("#.# ..."), each(11, 1001))
   expect close(mask, Brush.rectangle(side, side), :unselected) == drawn("### ...")
   expect close(mask, Brush.of_points([(0, 0), (1 << 30, 0)]), :unselected) == mask
+}
+
+test "a sparse brush closes a cut-out at once, however large a canvas it spans" {
+  far = 24_000_000
+  pairs = Brush.of_points([(0, 0), (0, 1), (0, far - 1), (0, far)])
+  expect close(drawn("# . # . ."), pairs, :unselected) == drawn("# # # . .")
+  expect close(drawn("#... .... ..#."), Brush.line((0, 0), (5000, 5000)), :unselected)
+    == drawn("#... .#.. ..#.")
 }
 
 test "a brush that's drawn away from its origin keeps a copy of itself in a cut-out" {

@@ -103,7 +103,8 @@ fn subtract(mask: Mask, other: Mask) -> Mask {
   Mask.new(mask.width, mask.height, pixels)
 }
 
-// A copy of the brush that's in the selection has its first point on the mask, wherever its origin is.
+// A copy of the brush that's in the selection has its first point on the mask, wherever its origin
+// is.
 fn open_on_canvas(mask: Mask, brush: [Point]) -> Mask {
   points = brush.map(point => Point { x: point.x - brush[0].x, y: point.y - brush[0].y })
   grow(where_it_fits(shrink(mask, points), points), points)

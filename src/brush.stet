@@ -32,7 +32,12 @@ pub type Length = Int where 0 <= it <= max_reach
 // A set of points, each an offset from the brush's origin. The origin is what's placed on a pixel,
 // and it needn't be one of the points. A brush is planned as it's made, so keep one to use it
 // again.
-pub type Brush { shape: Shape, internal readonly reach: Rect, bulky: BulkyPlan?, pub readonly plan: Plan }
+pub type Brush {
+  internal readonly shape: Shape,
+  internal readonly reach: Rect,
+  internal readonly bulky: BulkyPlan?,
+  pub readonly plan: Plan,
+}
   claim @plan.is_of(@shape)
   claim if @bulky is some(by_blocks) { by_blocks.is_of(@shape) }
   claim every p: Spot {
@@ -195,6 +200,7 @@ pub fn apply(operation: Operation, mask: Mask, brush: Brush, outside: Outside) -
 
   if mask.pixels.is_empty() { return mask }
   if outside is :unselected and operation is :open { return canvas.opened(mask, brush) }
+  if outside is :unselected and operation is :close { return canvas.closed(mask, brush) }
 
   // This goes by the whole brush, since the points that trimming drops hang over the border too.
   margin = Margin.of(brush.reach, outside)
@@ -305,14 +311,21 @@ pub fn trimmed_for(brush: Brush, mask: Mask) -> Brush? {
     }
   }
 
-  landing = Rect {
-    left: 1 - mask.width,
-    top: 1 - mask.height,
-    right: mask.width,
-    bottom: mask.height,
+  if brush.reach.intersection(landing_on(mask)) == brush.reach { return none }
+  trimmed_around(brush, Point { x: 0, y: 0 }, mask)
+}
+
+// Moves the brush's origin to this place, and keeps the points that can then land on the mask.
+pub fn trimmed_around(brush: Brush, place: Point, mask: Mask) -> Brush {
+  claim every p: Spot {
+    result.has(p) == (brush.has(p.plus(place.x, place.y)) and can_land(mask, p.x, p.y))
   }
 
-  if brush.reach.intersection(landing) == brush.reach { return none }
-  shape = brush.shape.clipped(landing)
+  near = brush.shape.clipped(landing_on(mask).shifted(place.x, place.y))
+  shape = near.shifted(-place.x, -place.y)
   Brush.with_plan(planner.cheapest(shape), shape)
+}
+
+fn landing_on(mask: Mask) -> Rect {
+  Rect { left: 1 - mask.width, top: 1 - mask.height, right: mask.width, bottom: mask.height }
 }

@@ -12,7 +12,7 @@ import ./engine
 import ./halves { Blend, Half, Stage, run_stages, stage_is_done }
 import ./kernel { byte_at, each_vector, lanes, prefetch, raise_vector }
 import ./margin { Margin }
-import ./mask { Grid, Mask, with_pixels, with_size_of }
+import ./mask { Grid, Mask, grid_of, with_pixels, with_size_of }
 import ./patches { Patches, Pieces, are_peaks, patch_stride, tile_blocks }
 import ./plan { Plan }
 import ./planner
@@ -140,6 +140,13 @@ fn run_stage(stage: Stage, plan: BulkyPlan, mask: Mask, edit out: [u8]) {
 
     stage_is_done(stage, mask, old out, out, brush)
   }
+}
+
+// Grows or shrinks a mask in its own memory.
+pub fn apply_in_place(half: Half, plan: BulkyPlan, take mask: Mask) -> Mask {
+  parts = if half is :grow { plan.growing } else { plan.shrinking }
+  (width, prepared) = (mask.width, prepare(parts, half, grid_of(mask)))
+  mask.rewritten((edit out) => write_stage(parts.rim, prepared, width, :replace, edit out))
 }
 
 fn write_stage(rim: [Pieces], prepared: Prepared, width: Size, blend: Blend, edit out: [u8]) {

@@ -28,6 +28,9 @@ test "a pile of rectangles gives what the engine does" (
   for margin in plain.margins(seed) {
     expect apply(operation, by_blocks, mask, margin) == engine.apply(operation, plan, mask, margin)
   }
+
+  expect apply_in_place(:grow, by_blocks, mask) == engine.apply(:grow, plan, mask)
+  expect apply_in_place(:shrink, by_blocks, mask) == engine.apply(:shrink, plan, mask)
 }
 
 test "a lopsided brush is stamped across the seams of stretches and patches" {

@@ -20,7 +20,7 @@ const band_work = 1 << 23
 const strip_width = 3500
 
 // Writing a mask and reading it back takes about as long as this many taps.
-const mask_cost = 24
+pub const mask_cost = 24
 
 pub fn apply(operation: Operation, plan: Plan, mask: Mask, margin: Margin = no_margin) -> Mask {
   proved require plan.can_run()
@@ -66,6 +66,14 @@ fn apply_at_once(operation: Operation, plan: Plan, mask: Mask, margin: Margin) -
   }
 
   done
+}
+
+// Closes the mask as if it lay on a blank canvas. `reach` is a rectangle around the plan's points.
+pub fn close_on_canvas(plan: Plan, reach: Rect, mask: Mask) -> Mask {
+  proved require plan.can_run()
+
+  (recipe, grid) = (Recipe.closing_on_canvas(plan, reach), grid_of(mask))
+  with_size_of(mask, (edit out) => run(recipe, grid, grid.bounds(), edit out))
 }
 
 pub spec fn is_all_written(recipe: Recipe, mask: Grid, area: Rect, out: [u8]) -> Bool {

@@ -82,3 +82,23 @@ test "a pass with no taps fills a wide row" {
   plan = Plan { passes: [Pass { taps: [] }] }
   expect apply(:shrink, plan, mask) == Mask.filled_by(5000, 1, (_, _) => 255)
 }
+
+test "any plan closes a mask on a canvas as stamping its points does" (
+  first_soft: Side,
+  rows: Side,
+  columns: Side,
+  seed: Int,
+  drawn: [List<(u8, Shift, Shift)>; 2],
+) {
+  same = [(u8(0), Shift(0), Shift(0))]
+  (mask, plan) = (hard_above(first_soft, 19, 8, seed), plan_of([drawn[0], drawn[1], same, same]))
+  (points, grid) = (points_of(plan), grid_of(mask))
+  reach = shape.Shape.of_points(points).bounds()
+  expected = plain.apply(:close, mask, points, :unselected)
+  expect close_on_canvas(plan, reach, mask) == expected
+
+  recipe = Recipe.closing_on_canvas(plan, reach)
+  expect expected == with_size_of(mask, (edit out) => {
+    run_in_parts(recipe, grid, grid.bounds(), rows + 1, columns + 1, edit out)
+  })
+}

@@ -109,7 +109,7 @@ fn supported_layers(recipe: Recipe, source: Rect) -> List<Layer> {
 
   var layers = List<Layer>()
   for step in recipe.steps {
-    var support = if step.action is :highest { nowhere } else { source }
+    var support = if step.action is :highest { nowhere } else { own_support(step.action, source) }
     if step.action is :highest {
       for k, tap in step.taps {
         invariant every j in 0..k { layers[step.taps[j].layer].reaches(support, step.taps[j]) }
@@ -122,6 +122,17 @@ fn supported_layers(recipe: Recipe, source: Rect) -> List<Layer> {
   }
 
   layers
+}
+
+// Any other layer is cut off at the mask's border, or wherever its inset says.
+fn own_support(action: Action, source: Rect) -> Rect {
+  :invert(inset) = action else return source
+  Rect {
+    left: source.left + inset.left,
+    top: source.top + inset.top,
+    right: source.right - inset.right,
+    bottom: source.bottom - inset.bottom,
+  }
 }
 
 // Works back from the window, to find what each layer has to make. It makes each row as late as it

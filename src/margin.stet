@@ -33,15 +33,15 @@ pub fn Margin.of(reach: Rect, outside: Outside) -> Margin {
 }
 
 // Sets the margin right, once a brush has been applied. Shrinking gives 0 there, so the inner
-// outline is all of the mask. So is closing, which never removes a pixel.
+// outline is all of the mask.
 pub fn Margin.finish(self, operation: Operation, mask: Mask, take done: Mask) -> Mask {
   proved require is_same_size(done, mask)
   claim result == @finished(operation, mask, old done)
 
   done.rewritten((edit out) => match operation {
     :shrink => @clear(mask, edit out)
-    :close | :inner_outline => @restore(mask, edit out)
-    :grow | :open | :outer_outline | :outline => {}
+    :inner_outline => @restore(mask, edit out)
+    :grow | :open | :close | :outer_outline | :outline => {}
   })
 }
 

@@ -101,6 +101,33 @@ internal fn Mask.rewritten(take self, write: fn(edit [u8])) -> Mask {
   self
 }
 
+// Returns a part of the endless blank canvas that the mask lies on.
+internal fn Mask.window(self, area: Rect) -> Mask {
+  proved require area.has_area()
+
+  width = area.width()
+  var pixels = List.filled(width * area.height(), unselected)
+  common = area.intersection(grid_of(self).bounds())
+  for y in common.top..common.bottom {
+    to = (y - area.top) * width + (common.left - area.left)
+    pixels[to..to + common.width()].copy_from(@pixels.chunk(y, @width)[common.left..common.right])
+  }
+
+  Mask { width, height: area.height(), pixels }
+}
+
+// Keeps just a part of the mask, in the same memory.
+internal fn Mask.cropped(take self, area: Rect) -> Mask {
+  (stride, width, height) = (@width, area.width(), area.height())
+  var pixels = take @pixels
+  for y in 0..height {
+    pixels.copy_items((area.top + y) * stride + area.left, y * width, width)
+  }
+
+  pixels.truncate(width * height)
+  Mask { width, height, pixels }
+}
+
 // Takes the lower of the two levels at each pixel.
 internal simd fn Mask.intersection(take self, other: Mask) -> Mask {
   require @pixels.size == other.pixels.size

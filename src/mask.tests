@@ -44,3 +44,11 @@ test "a bad drawing is refused" {
   expect Mask.parse("##\n#") fails :ragged_row(1)
   expect Mask.parse("#x") fails :unknown_symbol('x')
 }
+
+test "a window is blank beyond the border, and cropping it gives the mask back" {
+  mask = Mask.new(2, 2, [1, 2, 3, 4])
+  padded = mask.window(Rect { left: -1, top: 0, right: 3, bottom: 3 })
+  expect padded == Mask.new(4, 3, [0, 1, 2, 0, 0, 3, 4, 0, 0, 0, 0, 0])
+  expect padded.cropped(Rect { left: 1, top: 0, right: 3, bottom: 2 }) == mask
+  expect mask.window(Rect { left: 1, top: 1, right: 3, bottom: 2 }).pixels == [4, 0]
+}

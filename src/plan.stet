@@ -85,8 +85,8 @@ proof fn mirrored_layer(passes: [Pass], turned: [Pass], layer: Int, p: Spot) {
   }
 }
 
-// Returns the plan for the same brush with its origin at this point. Each layer is moved to have its
-// own origin as a point too, since one that's far from there could take that much more room.
+// Returns the plan for the same brush with its origin at this point. Each layer is moved to have
+// its own origin as a point too, since one that's far from there could take that much more room.
 internal fn Plan.with_origin(self, origin: Point) -> Plan {
   proved require @can_run()
   claim result.can_run()

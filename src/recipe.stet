@@ -28,11 +28,19 @@ pub fn Operation.halves(self) -> (Operation, Operation)? {
 
 pub type Flip = u8 where it is 0 | 255
 
+// How far inside each side of the mask's border a layer is cut off. If that's negative, it's
+// beyond.
+pub data Inset { left: Int, top: Int, right: Int, bottom: Int }
+
+pub spec fn Inset.surrounds(self, width: Int, height: Int, p: Spot) -> Bool {
+  @left <= p.x < width - @right and @top <= p.y < height - @bottom
+}
+
 pub type Action =
   | load  // The mask.
   | load_inverted
   | highest         // The highest of the taps.
-  | invert(Margin)  // The one tap inverted, and cut off at that margin inside the mask's border.
+  | invert(Inset)   // The one tap inverted, and cut off there.
   | subtract(Flip)  // The first tap without the second, once that's flipped.
 
 // Each step makes a layer from earlier ones.
@@ -56,7 +64,7 @@ pub spec fn Recipe.level_in(self, grid: Grid, layer: Int, p: Spot) -> Int {
     :load => level_at(grid, 0, p)
     :load_inverted => level_at(grid, 255, p)
     :highest => highest_of(levels)
-    :invert(margin) => if margin.surrounds(grid.width, grid.height, p) and levels.size > 0 {
+    :invert(inset) => if inset.surrounds(grid.width, grid.height, p) and levels.size > 0 {
       255 - levels[0]
     } else {
       0
@@ -97,7 +105,7 @@ pub spec fn Recipe.result_at(self, grid: Grid, p: Spot) -> Int {
 }
 
 // This is what the engine takes for granted. Only the last layer is made beyond the mask's reach,
-// and only one layer is cut off at its border.
+// and only one layer is cut off.
 pub spec fn Recipe.can_run(self) -> Bool {
   @steps.size > 0
     and @steps[@steps.size - 1].action is :highest | :subtract(_)
@@ -137,6 +145,25 @@ pub fn Recipe.of(operation: Operation, plan: Plan, margin: Margin = no_margin) -
       _ = recipe.subtract(recipe.grown(plan), recipe.invert(recipe.shrunk(plan), margin), 0)
   }
 
+  recipe
+}
+
+// Closes the mask on a blank canvas. What's grown goes on past the border, as far as shrinking
+// reads it. `reach` is a rectangle around the plan's points.
+pub fn Recipe.closing_on_canvas(plan: Plan, reach: Rect) -> Recipe {
+  proved require plan.can_run()
+  claim result.can_run()
+
+  var recipe = Recipe { is_inverted: true }
+  beyond = Inset {
+    left: reach.left,
+    top: reach.top,
+    right: 1 - reach.right,
+    bottom: 1 - reach.bottom,
+  }
+
+  grown = recipe.apply(plan.mirrored(), recipe.load(0))
+  _ = recipe.apply(plan, recipe.add(:invert(beyond), [grown]))
   recipe
 }
 
@@ -245,7 +272,7 @@ fn Recipe.load(edit self, flip: u8) -> Size {
 
 fn Recipe.invert(edit self, layer: Size, margin: Margin) -> Size {
   proved require layer < @steps.size
-  claim @adds_step(old self, :invert(margin), 1), result == @steps.size - 1
+  claim @adds_step(old self, :invert(inset_of(margin)), 1), result == @steps.size - 1
   claim every mask: Mask {
     every made: Mask {
       (if (old self).makes(layer, mask, made, 0) and margin == no_margin {
@@ -257,9 +284,11 @@ fn Recipe.invert(edit self, layer: Size, margin: Margin) -> Size {
     }
   }
 
-  inverted = @add(:invert(margin), [layer])
+  @add(:invert(inset_of(margin)), [layer])
+}
 
-  inverted
+fn inset_of(margin: Margin) -> Inset {
+  Inset { left: margin.left, top: margin.top, right: margin.right, bottom: margin.bottom }
 }
 
 fn Recipe.subtract(edit self, kept: Size, other: Size, flip: Flip) -> Size {

@@ -156,7 +156,9 @@ pub fn Shape.bounds(self) -> Rect {
 pub fn Shape.clipped(self, window: Rect) -> Shape {
   claim every p: Spot { result.has(p) == (@has(p) and window.has(p)) }
 
-  Shape.new(@runs.map(run => {
+  first = @runs.partition_point(run => run.y < window.top)
+  end = max(first, @runs.partition_point(run => run.y < window.bottom))
+  Shape.new(@runs[first..end].map(run => {
     kept = run.rect().intersection(window)
     Run { y: run.y, left: kept.left, right: kept.right }
   }))

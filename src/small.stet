@@ -18,7 +18,7 @@ import ./shape { Point }
 import ./spot { Spot, spot }
 
 // Past this many pixels, counting the brush's margins, the layers would crowd the cache.
-const max_pixels = 1 << 15
+pub const max_pixels = 1 << 15
 
 // Later passes read a layer from `before` the mask's first pixel until `after` its last.
 data Span { before: Int = 0, after: Int = 0, start: Size = 0, size: Size = 0 }

@@ -131,7 +131,9 @@ pub spec fn opened_on_canvas(mask: Mask, brush: [Point]) -> Mask {
 
   claim is_same_size(result, mask)
   claim every y in 0..mask.height {
-    every x in 0..mask.width { level(result, x, y) == opened_level(mask, brush, brush, x, y) }
+    every x in 0..mask.width {
+      level(result, x, y) == opened_level(mask, brush, brush, x, y)
+    }
   }
 
   proof rows_fill(mask.width, mask.height)
@@ -146,7 +148,9 @@ pub spec fn closed_on_canvas(mask: Mask, brush: [Point]) -> Mask {
 
   claim is_same_size(result, mask)
   claim every y in 0..mask.height {
-    every x in 0..mask.width { level(result, x, y) == closed_level(mask, brush, brush, x, y) }
+    every x in 0..mask.width {
+      level(result, x, y) == closed_level(mask, brush, brush, x, y)
+    }
   }
 
   proof rows_fill(mask.width, mask.height)

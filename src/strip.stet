@@ -115,9 +115,9 @@ fn Stream.new(layout: Layout, packing: Packing, width: Size) -> Stream {
     packing,
     rings: List.filled(layout.size, u8(0)),
     places: Places.new(layout.rings, layout.cursors),
-    inside: if inverting is some(layer) and layer.action is :invert(margin) {
-      columns = layer.made.shifted(-margin.left, 0)
-      packing.bits_inside(columns.left, columns.right, max(width - margin.left - margin.right, 0))
+    inside: if inverting is some(layer) and layer.action is :invert(inset) {
+      columns = layer.made.shifted(-inset.left, 0)
+      packing.bits_inside(columns.left, columns.right, max(width - inset.left - inset.right, 0))
     } else {
       []
     },
@@ -152,7 +152,7 @@ inline fn Stream.make_row(edit self, layer: Layer, y: Int, mask: Grid) -> Bool {
         @packing.subtract(kept, other, flip, edit vectors[..width])
         return true
       }
-      :invert(margin) if not (margin.top <= y < mask.height - margin.bottom) =>
+      :invert(inset) if not (inset.top <= y < mask.height - inset.bottom) =>
         vectors[..width].fill(0)
       :invert(_) => {
         row = before[starts[0]..][..width]

@@ -36,6 +36,11 @@ pub spec fn are_supported(layers: [Layer], recipe: Recipe, source: Rect) -> Bool
         every tap in recipe.steps[i].taps {
           tap.layer < i and layers[tap.layer].reaches(layer.support, tap)
         }
+      } else if layer.action is :invert(inset) {
+        layer.support.left == source.left + inset.left
+          and layer.support.top == source.top + inset.top
+          and layer.support.right == source.right - inset.right
+          and layer.support.bottom == source.bottom - inset.bottom
       } else {
         layer.support == source
       }

@@ -68,8 +68,8 @@ pub spec fn Margin.finished(self, operation: Operation, mask: Mask, done: Mask) 
 
   match operation {
     :shrink => @cleared(done)
-    :close | :inner_outline => @restored(mask, done)
-    :grow | :open | :outer_outline | :outline => done
+    :inner_outline => @restored(mask, done)
+    :grow | :open | :close | :outer_outline | :outline => done
   }
 }
 

@@ -111,9 +111,9 @@ pub proof fn step_levels(recipe: Recipe, grid: Grid, layer: Int, p: Spot) {
     :load_inverted => value == level_at(grid, 255, p)
     :highest => (every tap in taps { recipe.tapped(grid, tap, p) <= value })
       and (value == 0 or any tap in taps { recipe.tapped(grid, tap, p) == value })
-    :invert(margin) => taps.size == 0
+    :invert(inset) => taps.size == 0
       or value
-        == if margin.surrounds(grid.width, grid.height, p) {
+        == if inset.surrounds(grid.width, grid.height, p) {
           255 - recipe.tapped(grid, taps[0], p)
         } else {
           0

@@ -80,14 +80,14 @@ spec fn Scene.has_rows(self, bytes: [u8], i: Int, next: Int) -> Bool {
 }
 
 spec fn Stream.has_inside(self, layer: Layer, width: Int) -> Bool {
-  :invert(margin) = layer.action else return true
+  :invert(inset) = layer.action else return true
   @inside.size == layer.made.right - layer.made.left and every x, bits in @inside {
     if @packing is :bytes {
-      bits == if margin.left <= layer.made.left + x < width - margin.right { 255 } else { 0 }
+      bits == if inset.left <= layer.made.left + x < width - inset.right { 255 } else { 0 }
     } else {
       every k in 0..parts {
         is_set(bits, k)
-          == (margin.left <= layer.made.left + x + @packing.offset(k) < width - margin.right)
+          == (inset.left <= layer.made.left + x + @packing.offset(k) < width - inset.right)
       }
     }
   }
@@ -157,8 +157,8 @@ spec fn Stream.would_write(self, layer: Layer, y: Int, mask: Grid, x: Int, byte:
     byte_at(@rings[..to], (starts.get(0) else 0) + x),
     byte_at(@rings[..to], (starts.get(1) else 0) + x),
   )
-  if layer.action is :invert(margin) {
-    if not (margin.top <= y < mask.height - margin.bottom) { return byte == 0 }
+  if layer.action is :invert(inset) {
+    if not (inset.top <= y < mask.height - inset.bottom) { return byte == 0 }
     return byte == ~first & byte_at(@inside, x)
   }
 
