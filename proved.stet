@@ -15,23 +15,22 @@ import ./src/laws { has_copy, is_only_pixel }
 import ./src/spot { Spot }
 import ./src/spreading { lower_of, no_round_is_left, rounds_keep_to_the_limit, rounds_settle }
 import ./src/stamping {
-  extremes_are_reached, grown_by, is_inside, is_same_size, is_within, level, same_levels_are_equal,
-  shrunk_by, stamped,
+  extremes_are_reached, grown_by, highest_stamp, is_too_large, span_of, is_inside, is_same_size,
+  is_within, level, same_levels_are_equal, shrunk_by, stamped,
 }
 
 pub proof fn opening_never_adds(mask: Mask, brush: Brush, points: [Point], outside: Outside) {
   require brush.points() returns _, brush.points() == points
   claim if open(mask, brush, outside) returns opened { is_within(opened, mask) }
 
-  shrunk = shrunk_by(mask, points, outside)
-  laws.opening_never_adds(points, mask, shrunk, grown_by(shrunk, points), outside)
+  laws.opening_never_adds(points, mask, outside)
 }
 
 pub proof fn closing_never_removes(mask: Mask, brush: Brush, points: [Point], outside: Outside) {
   require brush.points() returns _, brush.points() == points
   claim if close(mask, brush, outside) returns closed { is_within(mask, closed) }
 
-  laws.closing_keeps_the_margin(points, mask, outside)
+  laws.closing_never_removes(points, mask, outside)
 }
 
 pub proof fn opening_twice_is_opening_once(
@@ -45,18 +44,8 @@ pub proof fn opening_twice_is_opening_once(
     twice == once
   }
 
-  first = stamped(:open, mask, points, outside)
-  second = stamped(:open, first, points, outside)
-  laws.opening_twice_is_opening_once(
-    points,
-    mask,
-    shrunk_by(mask, points, outside),
-    first,
-    shrunk_by(first, points, outside),
-    second,
-    outside,
-  )
-  same_levels_are_equal(second, first)
+  laws.opening_never_adds(points, mask, outside)
+  laws.opening_again(points, mask, stamped(:open, mask, points, outside), outside)
 }
 
 pub proof fn closing_twice_is_closing_once(
@@ -70,7 +59,7 @@ pub proof fn closing_twice_is_closing_once(
     twice == once
   }
 
-  laws.closing_keeps_the_margin(points, mask, outside)
+  laws.closing_never_removes(points, mask, outside)
   laws.closing_again(points, mask, stamped(:close, mask, points, outside), outside)
 }
 
@@ -134,24 +123,39 @@ pub proof fn a_cut_out_shrinks_from_its_border(
   extremes_are_reached(mask, points, x, y)
 }
 
-// There, closing leaves a pixel as it was. Everywhere else, it's growing and then shrinking.
-pub proof fn a_cut_out_closes_inside_its_border(
+// Closing a cut-out gives a pixel a level just if every placing of the brush that covers it, turned
+// half a turn, also covers a pixel of that level. So the border makes no difference.
+pub proof fn a_cut_out_is_mended_up_to_its_border(
   mask: Mask,
   brush: Brush,
   points: [Point],
-  x: Int,
-  y: Int,
+  p: Spot,
+  threshold: Int,
 ) {
-  require brush.points() returns _, brush.points() == points, is_inside(mask, x, y)
+  require brush.points() returns _, brush.points() == points, not is_too_large(mask, points)
+  require is_inside(mask, p.x, p.y), 1 <= threshold <= 255
 
-  spec is_on_mask = every point in points { is_inside(mask, x + point.x, y + point.y) }
-  claim if close(mask, brush, :unselected) returns closed
-      and grow(mask, brush) returns grown
-      and shrink(grown, brush, :unselected) returns in_turn {
-    level(closed, x, y) == level(if is_on_mask { in_turn } else { mask }, x, y)
+  spec is_hemmed_in = every a in points {
+    any b in points { reaches(mask, p.plus(a.x - b.x, a.y - b.y), threshold) }
   }
 
-  laws.closing_keeps_the_margin(points, mask, :unselected)
+  claim if close(mask, brush, :unselected) returns closed {
+    reaches(closed, p, threshold) == is_hemmed_in
+  }
+
+  prove every a in points {
+    (highest_stamp(mask, points, p.x + a.x, p.y + a.y) >= threshold)
+      == any b in points { reaches(mask, p.plus(a.x - b.x, a.y - b.y), threshold) }
+  } by {
+    extremes_are_reached(mask, points, p.x + a.x, p.y + a.y)
+  }
+}
+
+// A brush that's no wider and no taller than the mask is never past the limit on closing.
+pub proof fn a_brush_that_fits_is_not_too_large(mask: Mask, points: [Point]) {
+  require span_of(points.map(point => point.x)) <= mask.width
+  require span_of(points.map(point => point.y)) <= mask.height
+  claim not is_too_large(mask, points)
 }
 
 // A call that doesn't make the choice ignores the outside.
@@ -185,7 +189,7 @@ pub proof fn the_outside_is_ignored_by_default(
 }
 
 // Opening leaves a pixel fully selected just if it's part of a copy of the brush, so it removes a
-// mirror image.
+// mirror image. If the outside is ignored, a copy only counts if its origin is on the mask.
 pub proof fn opening_keeps_just_the_copies(
   mask: Mask,
   brush: Brush,
@@ -200,8 +204,7 @@ pub proof fn opening_keeps_just_the_copies(
       == any point in points { has_copy(mask, points, x - point.x, y - point.y, outside) }
   }
 
-  shrunk = shrunk_by(mask, points, outside)
-  laws.opening_keeps_just_the_copies(points, mask, shrunk, grown_by(shrunk, points), x, y, outside)
+  laws.opening_keeps_just_the_copies(points, mask, x, y, outside)
 }
 
 // Spreading keeps what it starts from, and never passes the limit.

@@ -183,13 +183,11 @@ pub fn Brush.points(self) -> List<Point> {
   @shape.points()
 }
 
-// Returns the brush moved to have a point at its origin, or none if it has one there or is empty.
-pub fn moved_to_origin(brush: Brush) -> Brush? {
-  first = try brush.shape.runs.first()
-  if brush.shape.last_up_to(0, 0) == 0 { return none }
+// Returns the same shape with its origin at this place.
+pub fn with_origin(brush: Brush, place: Point) -> Brush {
+  claim every p: Spot { result.has(p) == brush.has(p.plus(place.x, place.y)) }
 
-  plan = brush.plan.with_origin(Point { x: first.left, y: first.y })
-  Brush.with_plan(plan, brush.shape.shifted(-first.left, -first.y))
+  Brush.with_plan(brush.plan.with_origin(place), brush.shape.shifted(-place.x, -place.y))
 }
 
 pub fn apply(operation: Operation, mask: Mask, brush: Brush, outside: Outside) -> Mask {

@@ -9,6 +9,7 @@ part lemmas/bulky
 import masks { bitmask_x64 }
 import cpu/simd512
 import ./engine
+import ./gathering { half_done }
 import ./halves { Blend, Half, Stage, run_stages, stage_is_done }
 import ./kernel { byte_at, each_vector, lanes, prefetch, raise_vector }
 import ./margin { Margin }
@@ -20,6 +21,7 @@ import ./recipe { Operation, Recipe }
 import ./rim { block_side, square_side }
 import ./shape { Point, Shape, in_points }
 import ./spot { Spot, spot }
+import ./stamping { is_same_size }
 import ./view { View }
 
 // The floors of a vector of blocks are compared at once. Those blocks are a *stretch*.
@@ -144,9 +146,31 @@ fn run_stage(stage: Stage, plan: BulkyPlan, mask: Mask, edit out: [u8]) {
 
 // Grows or shrinks a mask in its own memory.
 pub fn apply_in_place(half: Half, plan: BulkyPlan, take mask: Mask) -> Mask {
+  proved require plan.is_valid(), mask.pixels.size > 0
+  claim is_same_size(result, old mask)
+  claim every brush: [Point] {
+    if plan.is_for(brush) { result == half_done(half, old mask, brush) }
+  }
+
+  spec (before, stage) = (mask, Stage { half })
   parts = if half is :grow { plan.growing } else { plan.shrinking }
   (width, prepared) = (mask.width, prepare(parts, half, grid_of(mask)))
-  mask.rewritten((edit out) => write_stage(parts.rim, prepared, width, :replace, edit out))
+  done = mask.rewritten((edit out) => write_stage(parts.rim, prepared, width, :replace, edit out))
+  prove every brush: [Point] {
+    if plan.is_for(brush) { done == half_done(half, before, brush) }
+  } by {
+    prove every y in 0..before.height {
+      every x in 0..width {
+        stage.is_done_at(before, before.pixels, done.pixels, brush, spot(x, y))
+      }
+    } by {
+      pixel_is_done(stage, parts, prepared, before, before.pixels, done.pixels, brush, spot(x, y))
+    }
+
+    stage_is_done(stage, before, before.pixels, done.pixels, brush)
+  }
+
+  done
 }
 
 fn write_stage(rim: [Pieces], prepared: Prepared, width: Size, blend: Blend, edit out: [u8]) {

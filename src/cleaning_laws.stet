@@ -7,41 +7,107 @@ import ./cleaned {
 }
 import ./cleaning { Touch }
 import ./joining { is_two_way, reaches, settled_fills_paths, spreading_follows_paths }
-import ./laws {
-  closing_again, closing_keeps_the_margin, closing_never_removes, halves_keep_order,
-  opening_never_adds,
-}
+import ./laws { closing_again, closing_never_removes, opening_again, opening_never_adds }
 import ./margin { Outside }
 import ./mask { Mask }
 import ./shape { Point }
-import ./spot { Spot }
+import ./spot { Spot, spot }
 import ./spreading { lower_of, rounds_keep_to_the_limit, rounds_settle, spread_by, spreading_again }
 import ./stamping {
-  extremes_are_reached, grown_by, is_inside, is_same_size, is_within, level, shrunk_by, stamped,
+  closed_level, extremes_are_reached, grown_by, highest_stamp, opened_level, shrunk_level,
+  is_inside, is_same_size, is_within, level, shrunk_by, stamped,
 }
 
-// Growing and shrinking work level by level.
-proof fn halves_keep_cuts(
-  hard: Mask,
-  mask: Mask,
-  brush: [Point],
-  threshold: Int,
-  outside: Outside,
-) {
+spec fn cut(value: Int, threshold: Int) -> Int {
+  if value >= threshold { 255 } else { 0 }
+}
+
+// Growing and shrinking work level by level, at any place on the canvas.
+proof fn levels_keep_cuts(hard: Mask, mask: Mask, brush: [Point], threshold: Int, x: Int, y: Int) {
+  require 1 <= threshold <= 255, is_cut(hard, mask, threshold)
+  claim highest_stamp(hard, brush, x, y) == cut(highest_stamp(mask, brush, x, y), threshold)
+  claim every outside: Outside {
+    shrunk_level(hard, brush, x, y, outside)
+      == cut(shrunk_level(mask, brush, x, y, outside), threshold)
+  }
+
+  extremes_are_reached(hard, brush, x, y)
+  extremes_are_reached(mask, brush, x, y)
+}
+
+proof fn halves_keep_cuts(hard: Mask, mask: Mask, brush: [Point], threshold: Int) {
   require 1 <= threshold <= 255, is_cut(hard, mask, threshold)
   claim is_cut(grown_by(hard, brush), grown_by(mask, brush), threshold)
-  claim is_cut(shrunk_by(hard, brush, outside), shrunk_by(mask, brush, outside), threshold)
+  claim is_cut(shrunk_by(hard, brush, :ignored), shrunk_by(mask, brush, :ignored), threshold)
 
   prove every y in 0..mask.height {
     every x in 0..mask.width {
-      is_grown = level(grown_by(mask, brush), x, y) >= threshold
-      is_kept = level(shrunk_by(mask, brush, outside), x, y) >= threshold
-      level(grown_by(hard, brush), x, y) == (if is_grown { 255 } else { 0 })
-        and level(shrunk_by(hard, brush, outside), x, y) == (if is_kept { 255 } else { 0 })
+      level(grown_by(hard, brush), x, y) == cut(level(grown_by(mask, brush), x, y), threshold)
+        and level(shrunk_by(hard, brush, :ignored), x, y)
+          == cut(level(shrunk_by(mask, brush, :ignored), x, y), threshold)
     }
   } by {
-    extremes_are_reached(hard, brush, x, y)
-    extremes_are_reached(mask, brush, x, y)
+    levels_keep_cuts(hard, mask, brush, threshold, x, y)
+  }
+}
+
+proof fn canvas_keeps_cuts(
+  hard: Mask,
+  mask: Mask,
+  brush: [Point],
+  rest: [Point],
+  threshold: Int,
+  p: Spot,
+) {
+  require 1 <= threshold <= 255, is_cut(hard, mask, threshold)
+  claim opened_level(hard, brush, rest, p.x, p.y)
+    == cut(opened_level(mask, brush, rest, p.x, p.y), threshold)
+  claim closed_level(hard, brush, rest, p.x, p.y)
+    == cut(closed_level(mask, brush, rest, p.x, p.y), threshold)
+
+  if rest.last() is some(point) {
+    canvas_keeps_cuts(hard, mask, brush, rest[..rest.size - 1], threshold, p)
+    levels_keep_cuts(hard, mask, brush, threshold, p.x - point.x, p.y - point.y)
+    levels_keep_cuts(hard, mask, brush, threshold, p.x + point.x, p.y + point.y)
+  }
+}
+
+// So do opening and closing.
+proof fn operations_keep_cuts(mask: Mask, brush: [Point], threshold: Int, outside: Outside) {
+  require 1 <= threshold <= 255
+
+  spec hard = cut_at(mask, threshold)
+  claim is_cut(
+    stamped(:open, hard, brush, outside),
+    stamped(:open, mask, brush, outside),
+    threshold,
+  )
+  claim is_cut(
+    stamped(:close, hard, brush, outside),
+    stamped(:close, mask, brush, outside),
+    threshold,
+  )
+
+  if outside is :ignored {
+    halves_keep_cuts(hard, mask, brush, threshold)
+    halves_keep_cuts(grown_by(hard, brush), grown_by(mask, brush), brush, threshold)
+    halves_keep_cuts(
+      shrunk_by(hard, brush, :ignored),
+      shrunk_by(mask, brush, :ignored),
+      brush,
+      threshold,
+    )
+  } else {
+    prove every y in 0..mask.height {
+      every x in 0..mask.width {
+        opened_level(hard, brush, brush, x, y)
+            == cut(opened_level(mask, brush, brush, x, y), threshold)
+          and closed_level(hard, brush, brush, x, y)
+            == cut(closed_level(mask, brush, brush, x, y), threshold)
+      }
+    } by {
+      canvas_keeps_cuts(hard, mask, brush, brush, threshold, spot(x, y))
+    }
   }
 }
 
@@ -61,15 +127,7 @@ pub proof fn dropping_by_pieces(
     }
   }
 
-  hard = cut_at(mask, threshold)
-  halves_keep_cuts(hard, mask, brush, threshold, outside)
-  halves_keep_cuts(
-    shrunk_by(hard, brush, outside),
-    shrunk_by(mask, brush, outside),
-    brush,
-    threshold,
-    outside,
-  )
+  operations_keep_cuts(mask, brush, threshold, outside)
   spreading_follows_paths(stamped(:open, mask, brush, outside), pieces_at(mask, threshold, touch))
 }
 
@@ -107,9 +165,7 @@ pub proof fn filling_by_small_holes(
     }
   }
 
-  hard = cut_at(mask, threshold)
-  halves_keep_cuts(hard, mask, brush, threshold, outside)
-  halves_keep_cuts(grown_by(hard, brush), grown_by(mask, brush), brush, threshold, outside)
+  operations_keep_cuts(mask, brush, threshold, outside)
   filling_by_holes(mask, inverse_of(stamped(:close, mask, brush, outside)), touch, threshold)
 }
 
@@ -172,14 +228,11 @@ pub proof fn dropping_twice(mask: Mask, brush: [Point], touch: Touch, outside: O
   spec once = without_specks(mask, brush, touch, outside)
   claim without_specks(once, brush, touch, outside) == once
 
-  shrunk = shrunk_by(mask, brush, outside)
-  opened = grown_by(shrunk, brush)
-  opening_never_adds(brush, mask, shrunk, opened, outside)
+  opened = stamped(:open, mask, brush, outside)
+  opening_never_adds(brush, mask, outside)
   rounds_settle(lower_of(opened, mask), mask, neighbors(touch))
-  halves_keep_order(brush, opened, once, outside)
-  closing_never_removes(brush, shrunk, opened, shrunk_by(opened, brush, :ignored))
-  prove is_within(shrunk, shrunk_by(opened, brush, outside))
-  halves_keep_order(brush, shrunk, shrunk_by(once, brush, outside), outside)
+  dropping_never_adds(mask, brush, touch, outside)
+  opening_again(brush, mask, once, outside)
   spreading_again(opened, mask, neighbors(touch), stamped(:open, once, brush, outside))
 }
 
@@ -199,7 +252,7 @@ pub proof fn filling_small_holes_twice(mask: Mask, brush: [Point], touch: Touch,
   claim without_small_holes(once, brush, touch, outside) == once
 
   (spared, gaps) = (inverse_of(stamped(:close, mask, brush, outside)), inverse_of(mask))
-  closing_keeps_the_margin(brush, mask, outside)
+  closing_never_removes(brush, mask, outside)
   filling_never_removes(mask, spared, touch)
   rounds_settle(lower_of(bordered(spared), gaps), gaps, gap_neighbors(touch))
   closing_again(brush, mask, once, outside)

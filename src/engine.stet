@@ -10,7 +10,7 @@ import ./recipe { Operation, Recipe }
 import ./rect { Rect }
 import ./shape { Point }
 import ./spot { Spot, spot }
-import ./stamping { level, same_levels_are_equal }
+import ./stamping { closed_on_canvas, level, same_levels_are_equal }
 import ./strip { is_written, run_strip }
 
 // About this many taps on single pixels are worth setting up a band and handing it to a core.
@@ -71,9 +71,31 @@ fn apply_at_once(operation: Operation, plan: Plan, mask: Mask, margin: Margin) -
 // Closes the mask as if it lay on a blank canvas. `reach` is a rectangle around the plan's points.
 pub fn close_on_canvas(plan: Plan, reach: Rect, mask: Mask) -> Mask {
   proved require plan.can_run()
+  proved require every p: Spot {
+    if plan.has(p) { reach.has(p) }
+  }
+
+  claim every brush: [Point] {
+    if is_plan_of(plan, brush) { result == closed_on_canvas(mask, brush) }
+  }
 
   (recipe, grid) = (Recipe.closing_on_canvas(plan, reach), grid_of(mask))
-  with_size_of(mask, (edit out) => run(recipe, grid, grid.bounds(), edit out))
+  done = with_size_of(mask, (edit out) => run(recipe, grid, grid.bounds(), edit out))
+  prove every brush: [Point] {
+    if is_plan_of(plan, brush) { done == closed_on_canvas(mask, brush) }
+  } by {
+    prove every y in 0..mask.height {
+      every x in 0..mask.width {
+        level(done, x, y) == level(closed_on_canvas(mask, brush), x, y)
+      }
+    } by {
+      prove is_written(recipe, grid_in(mask), grid.bounds(), done.pixels, spot(x, y))
+    }
+
+    same_levels_are_equal(done, closed_on_canvas(mask, brush))
+  }
+
+  done
 }
 
 pub spec fn is_all_written(recipe: Recipe, mask: Grid, area: Rect, out: [u8]) -> Bool {

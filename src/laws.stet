@@ -1,81 +1,55 @@
 // The laws of stamping, for every mask and brush. proved.stet carries them over to the public
 // calls.
 
+part lemmas/laws
+
 import ./margin { Outside }
 import ./mask { Mask }
 import ./shape { Point }
 import ./stamping {
   closed_by, extremes_are_reached, grown_by, highest_stamp, is_grown, is_inside, is_shrunk,
-  is_within, level, lowest_under, meets_outside, same_levels_are_equal, shrunk_by,
+  is_too_large, is_within, level, lowest_under, opened_by, same_levels_are_equal, shrunk_by,
+  shrunk_level,
 }
 
-pub proof fn opening_never_adds(
-  brush: [Point],
-  mask: Mask,
-  shrunk: Mask,
-  opened: Mask,
-  outside: Outside,
-) {
-  require is_shrunk(shrunk, mask, brush, outside), is_grown(opened, shrunk, brush)
+pub proof fn opening_never_adds(brush: [Point], mask: Mask, outside: Outside) {
+  spec opened = opened_by(mask, brush, outside)
   claim is_within(opened, mask)
 
   prove every y in 0..mask.height {
     every x in 0..mask.width { level(opened, x, y) <= level(mask, x, y) }
   } by {
-    stamps_stay_below(brush, brush.size, mask, shrunk, x, y, outside)
+    stamps_stay_below(brush, brush.size, mask, shrunk_by(mask, brush, :ignored), x, y)
+    canvas_keeps_order(brush, mask, x, y)
   }
 }
 
-pub proof fn closing_never_removes(brush: [Point], mask: Mask, grown: Mask, closed: Mask) {
-  require is_grown(grown, mask, brush), is_shrunk(closed, grown, brush, :ignored)
+pub proof fn closing_never_removes(brush: [Point], mask: Mask, outside: Outside) {
+  spec closed = closed_by(mask, brush, outside)
   claim is_within(mask, closed)
 
   prove every y in 0..mask.height {
     every x in 0..mask.width { level(mask, x, y) <= level(closed, x, y) }
   } by {
-    covered_stay_above(brush, brush.size, mask, grown, x, y)
+    covered_stay_above(brush, brush.size, mask, grown_by(mask, brush), x, y)
+    canvas_keeps_order(brush, mask, x, y)
   }
 }
 
-pub proof fn opening_twice_is_opening_once(
-  brush: [Point],
-  mask: Mask,
-  shrunk: Mask,
-  once: Mask,
-  shrunk_again: Mask,
-  twice: Mask,
-  outside: Outside,
-) {
-  require is_shrunk(shrunk, mask, brush, outside), is_grown(once, shrunk, brush)
-  require is_shrunk(shrunk_again, once, brush, outside), is_grown(twice, shrunk_again, brush)
-  claim is_within(twice, once) and is_within(once, twice)
+// Removing any part of what opening would remove doesn't change what opening gives.
+pub proof fn opening_again(brush: [Point], mask: Mask, part: Mask, outside: Outside) {
+  require is_within(opened_by(mask, brush, outside), part), is_within(part, mask)
+  claim opened_by(part, brush, outside) == opened_by(mask, brush, outside)
 
-  opening_never_adds(brush, once, shrunk_again, twice, outside)
-  closing_never_removes(brush, shrunk, once, shrunk_by(once, brush, :ignored))
-  prove every y in 0..mask.height {
-    every x in 0..mask.width { level(once, x, y) <= level(twice, x, y) }
-  } by {
-    order_is_kept(brush, shrunk, shrunk_again, x, y)
+  if outside is :unselected {
+    opening_again_on_canvas(brush, mask, part)
+  } else {
+    shrunk = shrunk_by(mask, brush, :ignored)
+    halves_keep_order(brush, part, mask)
+    halves_keep_order(brush, grown_by(shrunk, brush), part)
+    closing_never_removes(brush, shrunk, :ignored)
+    same_levels_are_equal(shrunk_by(part, brush, :ignored), shrunk)
   }
-}
-
-// Closing changes nothing where the brush meets an unselected outside, and elsewhere the choice
-// makes no difference.
-pub proof fn closing_keeps_the_margin(brush: [Point], mask: Mask, outside: Outside) {
-  spec closed = closed_by(mask, brush, outside)
-  claim is_within(mask, closed), is_within(closed, closed_by(mask, brush, :ignored))
-  claim every y in 0..mask.height {
-    every x in 0..mask.width {
-      level(closed, x, y)
-        == if meets_outside(mask, brush, x, y, outside) {
-          level(mask, x, y)
-        } else {
-          level(closed_by(mask, brush, :ignored), x, y)
-        }
-    }
-  }
-
-  closing_never_removes(brush, mask, grown_by(mask, brush), closed_by(mask, brush, :ignored))
 }
 
 // Adding any part of what closing would add doesn't change what closing gives.
@@ -83,20 +57,24 @@ pub proof fn closing_again(brush: [Point], mask: Mask, fuller: Mask, outside: Ou
   require is_within(mask, fuller), is_within(fuller, closed_by(mask, brush, outside))
   claim closed_by(fuller, brush, outside) == closed_by(mask, brush, outside)
 
-  (grown, closed) = (grown_by(mask, brush), closed_by(mask, brush, :ignored))
-  closing_keeps_the_margin(brush, mask, outside)
-  halves_keep_order(brush, mask, fuller, :ignored)
-  halves_keep_order(brush, fuller, closed, :ignored)
-  opening_never_adds(brush, grown, closed, grown_by(closed, brush), :ignored)
-  same_levels_are_equal(grown_by(fuller, brush), grown)
-  same_levels_are_equal(closed_by(fuller, brush, outside), closed_by(mask, brush, outside))
+  if outside is :ignored {
+    grown = grown_by(mask, brush)
+    halves_keep_order(brush, mask, fuller)
+    halves_keep_order(brush, fuller, shrunk_by(grown, brush, :ignored))
+    opening_never_adds(brush, grown, :ignored)
+    same_levels_are_equal(grown_by(fuller, brush), grown)
+  } else if is_too_large(mask, brush) {
+    same_levels_are_equal(fuller, mask)
+  } else {
+    closing_again_on_canvas(brush, mask, fuller)
+  }
 }
 
 // A larger selection never grows or shrinks into a smaller one.
-pub proof fn halves_keep_order(brush: [Point], part: Mask, whole: Mask, outside: Outside) {
+proof fn halves_keep_order(brush: [Point], part: Mask, whole: Mask) {
   require is_within(part, whole)
   claim is_within(grown_by(part, brush), grown_by(whole, brush))
-  claim is_within(shrunk_by(part, brush, outside), shrunk_by(whole, brush, outside))
+  claim is_within(shrunk_by(part, brush, :ignored), shrunk_by(whole, brush, :ignored))
 
   prove every y in 0..part.height {
     every x in 0..part.width {
@@ -126,23 +104,24 @@ pub proof fn a_dot_grows_into_the_brush(brush: [Point], dot: Mask, grown: Mask, 
 pub proof fn opening_keeps_just_the_copies(
   brush: [Point],
   mask: Mask,
-  shrunk: Mask,
-  opened: Mask,
   x: Int,
   y: Int,
   outside: Outside,
 ) {
-  require is_shrunk(shrunk, mask, brush, outside),
-    is_grown(opened, shrunk, brush),
-    is_inside(mask, x, y)
-  claim (level(opened, x, y) == 255)
+  require is_inside(mask, x, y)
+  claim (level(opened_by(mask, brush, outside), x, y) == 255)
     == any point in brush { has_copy(mask, brush, x - point.x, y - point.y, outside) }
 
   prove every point in brush {
     has_copy(mask, brush, x - point.x, y - point.y, outside)
-      == (is_inside(mask, x - point.x, y - point.y)
-        and level(shrunk, x - point.x, y - point.y) == 255)
+      == ((outside is :unselected or is_inside(mask, x - point.x, y - point.y))
+        and shrunk_level(mask, brush, x - point.x, y - point.y, outside) == 255)
+  } by {
+    extremes_are_reached(mask, brush, x - point.x, y - point.y)
   }
+
+  extremes_are_reached(shrunk_by(mask, brush, :ignored), brush, x, y)
+  cases outside
 }
 
 // No other pixel is selected at all.
@@ -152,9 +131,10 @@ pub spec fn is_only_pixel(mask: Mask, x: Int, y: Int) -> Bool {
   }
 }
 
-// With the brush's origin on the pixel at (x, y), all that's under the brush is fully selected.
+// With the brush's origin at (x, y), all that's under the brush is fully selected. If the outside
+// is ignored, that origin has to be on the mask.
 pub spec fn has_copy(mask: Mask, brush: [Point], x: Int, y: Int, outside: Outside) -> Bool {
-  is_inside(mask, x, y) and every point in brush {
+  (outside is :unselected or is_inside(mask, x, y)) and every point in brush {
     if is_inside(mask, x + point.x, y + point.y) {
       level(mask, x + point.x, y + point.y) == 255
     } else {
@@ -164,20 +144,12 @@ pub spec fn has_copy(mask: Mask, brush: [Point], x: Int, y: Int, outside: Outsid
 }
 
 // A shrunk pixel that stamps (x, y) had (x, y) under its brush, so it's no higher than that was.
-proof fn stamps_stay_below(
-  brush: [Point],
-  count: Int,
-  mask: Mask,
-  shrunk: Mask,
-  x: Int,
-  y: Int,
-  outside: Outside,
-) {
-  require 0 <= count <= brush.size, is_inside(mask, x, y), is_shrunk(shrunk, mask, brush, outside)
+proof fn stamps_stay_below(brush: [Point], count: Int, mask: Mask, shrunk: Mask, x: Int, y: Int) {
+  require 0 <= count <= brush.size, is_inside(mask, x, y), is_shrunk(shrunk, mask, brush, :ignored)
   claim highest_stamp(shrunk, brush[..count], x, y) <= level(mask, x, y)
 
   if count > 0 {
-    stamps_stay_below(brush, count - 1, mask, shrunk, x, y, outside)
+    stamps_stay_below(brush, count - 1, mask, shrunk, x, y)
     each_point_counts(brush, count - 1, mask, x, y)
   }
 }

@@ -1,6 +1,8 @@
 // A grid that marks the selected pixels.
 
+import ./kernel { byte_at }
 import ./rect { Rect }
+import ./stamping { canvas_level }
 
 // The levels between these two are partly selected, as at the edge of a soft selection.
 pub const unselected: u8 = 0
@@ -104,24 +106,57 @@ internal fn Mask.rewritten(take self, write: fn(edit [u8])) -> Mask {
 // Returns a part of the endless blank canvas that the mask lies on.
 internal fn Mask.window(self, area: Rect) -> Mask {
   proved require area.has_area()
+  claim is_window(result, self, area)
 
-  width = area.width()
-  var pixels = List.filled(width * area.height(), unselected)
+  (width, height) = (area.width(), area.height())
+  var pixels = List.filled(width * height, unselected)
   common = area.intersection(grid_of(self).bounds())
   for y in common.top..common.bottom {
-    to = (y - area.top) * width + (common.left - area.left)
-    pixels[to..to + common.width()].copy_from(@pixels.chunk(y, @width)[common.left..common.right])
+    invariant pixels.size == width * height
+    invariant every row in 0..height {
+      every x in 0..width {
+        byte_at(pixels, row * width + x)
+          == if area.top + row < y { canvas_level(self, area.left + x, area.top + row) } else { 0 }
+      }
+    }
+
+    edit to = pixels.chunk(y - area.top, width)[common.left - area.left..common.right - area.left]
+    to.copy_from(@pixels.chunk(y, @width)[common.left..common.right])
   }
 
-  Mask { width, height: area.height(), pixels }
+  Mask { width, height, pixels }
+}
+
+pub spec fn is_window(window: Mask, mask: Mask, area: Rect) -> Bool {
+  window.width == area.right - area.left
+    and window.height == area.bottom - area.top
+    and every y in 0..window.height {
+      every x in 0..window.width {
+        stamping.level(window, x, y) == canvas_level(mask, area.left + x, area.top + y)
+      }
+    }
 }
 
 // Keeps just a part of the mask, in the same memory.
 internal fn Mask.cropped(take self, area: Rect) -> Mask {
+  proved require 0 <= area.left < area.right <= @width, 0 <= area.top < area.bottom <= @height
+  claim is_window(result, old self, area)
+
+  spec before = self
   (stride, width, height) = (@width, area.width(), area.height())
   var pixels = take @pixels
   for y in 0..height {
-    pixels.copy_items((area.top + y) * stride + area.left, y * width, width)
+    invariant pixels.size == before.pixels.size
+    invariant every at in y * width..pixels.size { pixels[at] == before.pixels[at] }
+    invariant every row in 0..y {
+      every x in 0..width {
+        byte_at(pixels, row * width + x) == stamping.level(before, area.left + x, area.top + row)
+      }
+    }
+
+    from = (area.top + y) * stride + area.left
+    prove from >= y * width
+    pixels.copy_items(from, y * width, width)
   }
 
   pixels.truncate(width * height)

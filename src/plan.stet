@@ -107,7 +107,41 @@ internal fn Plan.with_origin(self, origin: Point) -> Plan {
     }),
   })
 
+  prove every p: Spot {
+    layer_has(passes, passes.size, p) == @has(p.plus(origin.x, origin.y))
+  } by {
+    moved_layer(@passes, passes, origins, passes.size, p)
+  }
+
   Plan { passes }
+}
+
+proof fn moved_layer(passes: [Pass], moved: [Pass], origins: [Point], layer: Int, p: Spot) {
+  require is_ordered(passes), moved.size == passes.size, origins.size == passes.size + 1
+  require origins[0].x == 0, origins[0].y == 0, 0 <= layer <= passes.size
+  require every i in 0..passes.size {
+    moved[i].taps.size == passes[i].taps.size and every k, tap in passes[i].taps {
+      moved[i].taps[k].layer == tap.layer
+        and moved[i].taps[k].x == tap.x + origins[tap.layer].x - origins[i + 1].x
+        and moved[i].taps[k].y == tap.y + origins[tap.layer].y - origins[i + 1].y
+    }
+  }
+
+  decreases layer
+  claim layer_has(moved, layer, p)
+    == layer_has(passes, layer, p.plus(origins[layer].x, origins[layer].y))
+
+  if layer > 0 {
+    q = p.plus(origins[layer].x, origins[layer].y)
+    prove every k, tap in passes[layer - 1].taps {
+      new = moved[layer - 1].taps[k]
+      layer_has(moved, new.layer, p.minus(new.x, new.y))
+        == layer_has(passes, tap.layer, q.minus(tap.x, tap.y))
+    } by {
+      new = moved[layer - 1].taps[k]
+      moved_layer(passes, moved, origins, tap.layer, p.minus(new.x, new.y))
+    }
+  }
 }
 
 // Costs are in taps. Starting a pass and storing its row takes about as long as this many.

@@ -166,6 +166,6 @@ fn cover_stairs(edit passes: Builder, edit tiles: TileSet, stairs: Stairs) -> Li
   (x, y) = (stairs.first.left, stairs.first.top)
   first = tiles.cover(edit passes, stairs.first.shifted(-x, -y))
   line = passes.repeat(first, stairs.line.step, stairs.line.count)
-
+  prove every p: Spot { passes.has(line, p.minus(x, y)) == stairs.has(p) }
   shifted(line, x, y)
 }

@@ -13,7 +13,7 @@ import ./plan { Plan, Tap, pass_cost, reads_up_to }
 import ./rect { Rect, nowhere, origin }
 import ./shape { Point }
 import ./spot { Spot }
-import ./stamping { level }
+import ./stamping { closed_level, level }
 
 pub type Operation = grow | shrink | open | close | inner_outline | outer_outline | outline
 
@@ -152,7 +152,20 @@ pub fn Recipe.of(operation: Operation, plan: Plan, margin: Margin = no_margin) -
 // reads it. `reach` is a rectangle around the plan's points.
 pub fn Recipe.closing_on_canvas(plan: Plan, reach: Rect) -> Recipe {
   proved require plan.can_run()
+  proved require every p: Spot {
+    if plan.has(p) { reach.has(p) }
+  }
+
   claim result.can_run()
+  claim every mask: Mask {
+    every brush: [Point] {
+      every p: Spot {
+        if is_plan_of(plan, brush) and is_on(grid_in(mask), p) {
+          result.result_at(grid_in(mask), p) == closed_level(mask, brush, brush, p.x, p.y)
+        }
+      }
+    }
+  }
 
   var recipe = Recipe { is_inverted: true }
   beyond = Inset {
@@ -162,8 +175,30 @@ pub fn Recipe.closing_on_canvas(plan: Plan, reach: Rect) -> Recipe {
     bottom: 1 - reach.bottom,
   }
 
-  grown = recipe.apply(plan.mirrored(), recipe.load(0))
-  _ = recipe.apply(plan, recipe.add(:invert(beyond), [grown]))
+  (source, offsets) = (recipe.load(0), plan.mirrored())
+  grown = recipe.apply(offsets, source)
+  prove every mask: Mask {
+    every brush: [Point] {
+      if is_plan_of(plan, brush) { recipe.grows_everywhere(grown, mask, brush) }
+    }
+  } by {
+    passes_grow_everywhere(recipe, source, offsets, mask, brush)
+  }
+
+  inverted = recipe.add(:invert(beyond), [grown])
+  _ = recipe.apply(plan, inverted)
+  prove every mask: Mask {
+    every brush: [Point] {
+      every p: Spot {
+        if is_plan_of(plan, brush) and is_on(grid_in(mask), p) {
+          recipe.result_at(grid_in(mask), p) == closed_level(mask, brush, brush, p.x, p.y)
+        }
+      }
+    }
+  } by {
+    passes_close(recipe, grown, beyond, plan, mask, brush, p)
+  }
+
   recipe
 }
 

@@ -137,12 +137,20 @@ pub spec fn Shape.reaches_sides(self, rect: Rect) -> Bool {
     and (rect.bottom <= 1 or any p: Spot { @has(p) and p.y == rect.bottom - 1 })
 }
 
+// It has a point on each side of the rectangle.
+pub spec fn Shape.touches_sides(self, rect: Rect) -> Bool {
+  (any p: Spot { @has(p) and p.x == rect.left })
+    and (any p: Spot { @has(p) and p.y == rect.top })
+    and (any p: Spot { @has(p) and p.x == rect.right - 1 })
+    and (any p: Spot { @has(p) and p.y == rect.bottom - 1 })
+}
+
 pub fn Shape.bounds(self) -> Rect {
   claim every p: Spot {
     if @has(p) { result.has(p) }
   }
 
-  claim @reaches_sides(result)
+  claim result == nowhere or @touches_sides(result)
 
   var bounds = nowhere
   for run in @runs {

@@ -17,6 +17,11 @@ pub spec fn level(mask: Mask, x: Int, y: Int) -> Int {
   if 0 <= at < mask.pixels.size { Int(mask.pixels[at]) } else { 0 }
 }
 
+// The level at any place on an endless blank canvas that the mask lies on.
+pub spec fn canvas_level(mask: Mask, x: Int, y: Int) -> Int {
+  if is_inside(mask, x, y) { level(mask, x, y) } else { 0 }
+}
+
 pub spec fn is_same_size(a: Mask, b: Mask) -> Bool { a.width == b.width and a.height == b.height }
 
 // No pixel is more selected in `part` than in `whole`.
@@ -112,6 +117,13 @@ pub spec fn span_of(places: [Int]) -> Int {
 // These do the second half from there, with the points in `rest`.
 pub spec fn opened_level(mask: Mask, brush: [Point], rest: [Point], x: Int, y: Int) -> Int {
   claim 0 <= result <= 255
+  claim every point in rest {
+    shrunk_level(mask, brush, x - point.x, y - point.y, :unselected) <= result
+  }
+
+  claim result == 0 or any point in rest {
+    shrunk_level(mask, brush, x - point.x, y - point.y, :unselected) == result
+  }
 
   point = rest.last() else return 0
   shrunk = shrunk_level(mask, brush, x - point.x, y - point.y, :unselected)
@@ -120,6 +132,13 @@ pub spec fn opened_level(mask: Mask, brush: [Point], rest: [Point], x: Int, y: I
 
 pub spec fn closed_level(mask: Mask, brush: [Point], rest: [Point], x: Int, y: Int) -> Int {
   claim 0 <= result <= 255
+  claim every point in rest {
+    highest_stamp(mask, brush, x + point.x, y + point.y) >= result
+  }
+
+  claim result == 255 or any point in rest {
+    highest_stamp(mask, brush, x + point.x, y + point.y) == result
+  }
 
   point = rest.last() else return 255
   grown = highest_stamp(mask, brush, x + point.x, y + point.y)

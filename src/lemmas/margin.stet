@@ -2,7 +2,6 @@
 
 part of margin
 
-import ../laws { closing_never_removes }
 import ../shape { Shape, in_points }
 import ../stamping { can_land, meets_outside, only_points_that_land_count }
 
@@ -133,6 +132,15 @@ pub proof fn margin_is_where_it_hangs_over(
   }
 }
 
+pub proof fn clearing_is_shrinking(margin: Margin, mask: Mask, brush: [Point], outside: Outside) {
+  require margin.is_for(mask, brush, outside)
+
+  spec cleared = margin.cleared(shrunk_by(mask, brush, :ignored))
+  claim cleared == shrunk_by(mask, brush, outside)
+
+  same_levels_are_equal(cleared, shrunk_by(mask, brush, outside))
+}
+
 pub proof fn finishing_is_stamping(
   margin: Margin,
   operation: Operation,
@@ -140,21 +148,13 @@ pub proof fn finishing_is_stamping(
   brush: [Point],
   outside: Outside,
 ) {
-  require margin.is_for(mask, brush, outside)
+  require margin.is_for(mask, brush, outside),
+    outside is :ignored or operation is not :open | :close
 
   spec done = margin.finished(operation, mask, margin.applied(operation, mask, brush))
   claim done == stamped(operation, mask, brush, outside)
 
-  same_levels_are_equal(
-    margin.cleared(shrunk_by(mask, brush, :ignored)),
-    shrunk_by(mask, brush, outside),
-  )
-  grown = grown_by(mask, brush)
-  closing_never_removes(brush, mask, grown, shrunk_by(grown, brush, :ignored))
-  if operation is :close {
-    same_levels_are_equal(done, stamped(:close, mask, brush, outside))
-  }
-
+  clearing_is_shrinking(margin, mask, brush, outside)
   if operation is :inner_outline {
     same_levels_are_equal(done, stamped(:inner_outline, mask, brush, outside))
   }

@@ -6,7 +6,7 @@ import ../gathering { found, gathering_is_stamping, is_gathered }
 import ../plan { layer_has }
 import ../shape { in_points }
 import ../spot { spot }
-import ../stamping { is_same_size }
+import ../stamping { extremes_are_reached, highest_stamp, is_same_size }
 
 // Each of the earlier recipe's layers is as it was.
 spec fn Recipe.extends(self, earlier: Recipe) -> Bool {
@@ -215,4 +215,76 @@ proof fn passes_do_half(
 
     gathering_is_stamping(recipe.level_in(grid_in(mask), last, p), input, half, brush, p)
   }
+}
+
+// The layer has the grown mask's levels, beyond its border too.
+spec fn Recipe.grows_everywhere(self, layer: Int, mask: Mask, brush: [Point]) -> Bool {
+  every p: Spot {
+    @level_in(grid_in(mask), layer, p) == highest_stamp(mask, brush, p.x, p.y)
+  }
+}
+
+proof fn passes_grow_everywhere(
+  recipe: Recipe,
+  source: Int,
+  offsets: Plan,
+  mask: Mask,
+  brush: [Point],
+) {
+  spec grid = grid_in(mask)
+
+  require every p: Spot { recipe.level_in(grid, source, p) == level_at(grid, 0, p) }
+  require every q: Spot { offsets.has(q) == in_points(brush, q.opposite()) }
+  require every p: Spot {
+    recipe.spreads(grid, source, offsets, offsets.passes.size, p)
+  }
+
+  claim recipe.grows_everywhere(source + offsets.passes.size, mask, brush)
+
+  prove every p: Spot {
+    recipe.level_in(grid, source + offsets.passes.size, p) == highest_stamp(mask, brush, p.x, p.y)
+  } by {
+    extremes_are_reached(mask, brush, p.x, p.y)
+    prove recipe.spreads(grid, source, offsets, offsets.passes.size, p)
+    prove every point in brush {
+      offsets.has(spot(-point.x, -point.y))
+        and level_at(grid, 0, p.plus(-point.x, -point.y))
+          <= recipe.level_in(grid, source + offsets.passes.size, p)
+    }
+  }
+}
+
+// The inverted layer isn't cut off anywhere that the brush reaches from p.
+proof fn passes_close(
+  recipe: Recipe,
+  grown: Int,
+  beyond: Inset,
+  plan: Plan,
+  mask: Mask,
+  brush: [Point],
+  p: Spot,
+) {
+  spec grid = grid_in(mask)
+
+  require 0 <= grown < recipe.steps.size - 1, recipe.grows_everywhere(grown, mask, brush)
+  require recipe.steps[grown + 1].action == :invert(beyond)
+  require recipe.steps[grown + 1].taps is [tap] and tap.layer == grown and tap.x == 0 and tap.y == 0
+  require is_plan_of(plan, brush), recipe.spreads(grid, grown + 1, plan, plan.passes.size, p)
+  require every q: Spot {
+    if plan.has(q) { beyond.surrounds(mask.width, mask.height, p.plus(q.x, q.y)) }
+  }
+
+  claim 255 - recipe.level_in(grid, grown + 1 + plan.passes.size, p)
+    == closed_level(mask, brush, brush, p.x, p.y)
+
+  prove every q: Spot {
+    if plan.has(q) {
+      recipe.level_in(grid, grown + 1, p.plus(q.x, q.y))
+        == 255 - highest_stamp(mask, brush, p.x + q.x, p.y + q.y)
+    }
+  } by {
+    step_levels(recipe, grid, grown + 1, p.plus(q.x, q.y))
+  }
+
+  prove every point in brush { plan.has(spot(point.x, point.y)) }
 }
