@@ -1,13 +1,7 @@
 # Notes
 
 ## Open questions
-1. With the outside unselected, may closing remove pixels along the border? The ticket says that
-   closing is still growing and then shrinking, and that shrinking gives 0 wherever the brush hangs
-   over. That would close `#####` by a rectangle of 3 by 1 into `.###.`, against rule 2, which the
-   ticket doesn't name. For now rule 2 wins: where the brush hangs over, closing leaves each pixel as
-   it was. That differs from the ticket's words only at the pixels that they would lower.
-2. Should it also fill cracks and holes there? Padding, closing and cropping would, since it lets
-   the selection grow past the border. For now it doesn't, as the ticket's growing stops at the border.
+None.
 
 ## Rules that must always hold
 1. Whichever plan is chosen, I get what stamping the whole brush at every pixel would give, even at
@@ -15,7 +9,8 @@
 2. Opening never adds a pixel, and closing never removes one.
 3. Opening twice equals opening once, and the same goes for closing.
 4. My lopsided brush is never mirrored: growing one pixel draws the brush as I drew it, and opening
-   keeps a shape that looks like it.
+   keeps a shape that looks like it. With the outside ignored, opening keeps such a copy only if its
+   origin is on the mask.
 5. No mask or brush crashes my program by being empty, thin or far larger than the other.
 6. Making a brush takes time and memory in proportion to its runs of points, and not to its width.
    `of_mask` and `of_points` also have to read all that they're given.
@@ -32,13 +27,20 @@
     type written out, as in `[morph.grow, morph.shrink]`. That takes the choice too, so it has to be
     written as `morph.grow(_, _)`.
 12. A program that imports the package as README.md shows can be released.
+13. With the outside unselected, opening and closing give what they would on an endless blank canvas.
+    The one limit, to this rule and to rule 1, is where the mask, enlarged by the brush's width and
+    height, would pass both 100 million pixels and four times its own area. There closing changes
+    nothing.
 
 ## Other rules
 - The part of a brush that hangs over the border is ignored, unless the caller chooses that the
   outside is unselected. Then shrinking gives 0 wherever any point of the brush is outside, even one
   that's too far out ever to land on the mask.
 - Opening, closing, the outlines, dropping specks and filling small holes follow that choice. Growing
-  and the outer outline accept it, and come out the same. It costs little more time and memory.
+  and the outer outline accept it, and come out the same. With a brush that's small beside the mask,
+  it costs little more time and memory.
+- In the limit on closing, a brush's width and height are those of the smallest rectangle around its
+  points, wherever its origin is.
 - A pixel is a byte. A mask of just 0 and 255 stays that way.
 - Only memory limits a brush's height. Rule 5 is about using a brush: making one with tens of
   millions of rows, such as `Brush.disc(1 << 30)`, runs out of memory and ends the program.
@@ -50,14 +52,14 @@
   shrinking gives 255. With the outside unselected, only an empty brush gives that 255.
 - An outline is a difference of levels, which stops at 0.
 - A brush that reaches farther than the mask is wide or tall is trimmed and planned again for that
-  call, so `brush.plan` isn't the plan that runs. The result is the same.
+  call, so `brush.plan` isn't the plan that runs. The result is the same. Closing a cut-out needs all
+  of the brush, so there a large one takes time even on a small mask.
 - A large, solid brush with a costly plan is usually applied by blocks, and then `brush.plan` doesn't
   run either.
 - Spreading refuses a seed and a limit of different widths or heights, even if neither has a pixel.
 - Specks and small holes are judged by opening and closing just as they are. So with the outside
-  ignored, a piece on the border can be smaller than the brush and stay. With it unselected, a hole
-  stays if the brush hangs over the border from any of its pixels. A brush with gaps can keep two
-  specks that it spans. An empty brush drops every piece, and fills every hole.
+  ignored, a piece on the border can be smaller than the brush and stay. A brush with gaps can keep
+  two specks that it spans. An empty brush drops every piece, and fills every hole.
 - The time to spread, drop or fill has a bound that doesn't depend on how far a path winds. With a
   brush of 3 by 3 on a mask of 6000 by 4000, it's well under a second for an ordinary hard
   selection, and some seconds at most for a spiral, a maze or soft noise.

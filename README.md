@@ -57,12 +57,14 @@ The argument is a `morph.Outside`, which is `:ignored` or `:unselected`. Every c
 | Call | With `:unselected` |
 |-|-|
 | `shrink` | Gives 0 wherever any point of the brush is outside the mask. An empty brush still gives 255. |
-| `open`, `drop_specks` | The brush has to fit inside the mask too, so a speck in a corner goes. |
-| `close`, `fill_small_holes` | Change nothing where the brush hangs over, so a selection isn't pulled out to the border. |
+| `open`, `drop_specks` | The brush has to fit inside the mask too, so a speck in a corner goes. Its origin needn't be on the mask. |
+| `close`, `fill_small_holes` | Mend right up to the border, but don't pull a selection out to it. |
 | `inner_outline`, `outline` | Run along the border where the selection meets it. |
 | `grow`, `outer_outline` | Come out the same. |
 
-Closing never removes a pixel, so here it isn't quite `grow` and then `shrink`, which would clear the pixels along the border. It leaves those as they were. That includes the end of a crack that runs to the border, and a hole that's too near it for the brush.
+Opening and closing then give what you'd get by laying the mask on an endless blank canvas, opening or closing there, and cropping back. So closing isn't quite `grow` and then `shrink`, which would crop in between and clear the pixels along the border. With the outside ignored, opening keeps a copy of the brush only if its origin is on the mask.
+
+There's one limit. If the mask, enlarged by the brush's width and height, would pass both 100 million pixels and four times its own area, **closing returns the mask as it is,** and so `fill_small_holes` fills nothing. That takes a brush that's wider or taller than the mask.
 
 ### Storing a call
 A call that's stored by its name alone, as in `[morph.grow, morph.shrink]` or `f = morph.open`, takes all of its arguments, including the choice. To leave the choice out, write a `_` for each of the others. Writing out the type, as in `List<fn(Mask, Brush) -> Mask>`, works too. A program from before there was a choice needs one of these changes if it stores a call in that way.
@@ -132,7 +134,7 @@ Each pass takes the maximum of some shifted rows with SIMD, and shrinking does t
 - A large, solid brush that has a costly plan, such as a disc of radius 120, is applied to blocks of 8 by 8 pixels. Its rim is stamped only where it could change the result.
 - A small mask is worked on as one long row, which takes less setting up.
 
-An unselected outside only changes shrinking in a margin, as wide as the brush reaches on each side. So the same passes run, and that margin is cleared. Nothing is padded or cropped.
+An unselected outside only changes shrinking in a margin, as wide as the brush reaches on each side. So the same passes run, and that margin is cleared. Closing instead keeps the grown rows past the border until shrinking has read them. It only pads and crops a small mask, or one that goes by blocks.
 
 Spreading floods the mask a level at a time, from the highest, and stamps the brush on runs of pixels. Each pixel is raised straight to its final level, so the time doesn't depend on how far a path winds. A brush of 64 points or more is first tried by growing, for at most about as long as the flood could take. Dropping spreads the opened mask inside the original, and filling spreads from the border through what's unselected.
 
@@ -178,8 +180,8 @@ Besides its result, filling needs one more mask's worth of memory, and spreading
 src/stamping.stet defines growing, shrinking, opening, closing and the three outlines by stamping the whole brush at every pixel. src/spreading.stet defines spreading as rounds of growing, and src/cleaned.stet defines dropping and filling by that. These are **proved for every mask and brush, borders included, and with the outside ignored or unselected:**
 - Each of the eleven operations returns exactly what its definition gives for `brush.points()`, whichever plan and shortcuts it takes. `spread` refuses just the masks whose widths or heights differ (morph.stet).
 - Opening never adds a pixel, and closing never removes one. Doing either twice equals doing it once (proved.stet).
-- A brush is never mirrored. Growing a lone pixel draws the brush as it was drawn. Shrinking leaves a pixel fully selected just where the brush, placed there as it was drawn, fits in the selection. Opening leaves fully selected just the pixels that those placings cover. The origin has to be on the mask, so a brush that lacks its origin can erase a copy of itself near the border (proved.stet).
-- With the outside unselected, shrinking leaves a pixel fully selected just where the whole brush is inside both the mask and the selection. Wherever any of the brush is outside the mask, shrinking gives 0 and closing changes nothing. Elsewhere, closing is growing and then shrinking. A call that leaves the choice out ignores the outside (proved.stet).
+- A brush is never mirrored. Growing a lone pixel draws the brush as it was drawn. Shrinking leaves a pixel fully selected just where the brush, placed there as it was drawn, fits in the selection. Opening leaves fully selected just the pixels that those placings cover. With the outside ignored, the origin has to be on the mask, so a brush that lacks its origin can erase a copy of itself near the border (proved.stet).
+- With the outside unselected, shrinking leaves a pixel fully selected just where the whole brush is inside both the mask and the selection. Wherever any of the brush is outside the mask, shrinking gives 0. Opening and closing give what they would on an endless blank canvas, except that past the limit above, closing changes nothing. A brush that's no wider and no taller than the mask is never past that limit. A call that leaves the choice out ignores the outside (proved.stet).
 - Spreading keeps what it starts from, never passes the limit, and leaves nothing inside the limit for another round to add. At each level, it selects just the pixels that the brush can step to from the seed, inside the limit (proved.stet).
 - At each level, `drop_specks` keeps just the pieces of which opening would leave a pixel. `fill_holes` fills just the holes, and `fill_small_holes` just those that closing would fill completely. A piece or a hole is never split. Dropping never adds a pixel, filling never removes one, and doing either twice equals doing it once (proved.stet).
 - However a brush is made, it has exactly the points that it was asked for, and `points()` lists those. A line has the point nearest to the true line in each column, or in each row if it's steep. An octagon has the points within a regular one. Every brush's `plan` stands for exactly its points (src/brush.stet).
@@ -215,6 +217,7 @@ Each module's claims are at the top of its functions, and its longer lemmas are 
 | Rings keep each row until it's read, and strips and bands cover the mask | layout, strip, engine |
 | The small path and the blocks give the same | small, view, patches, bulky |
 | The margin is just where the brush hangs over, and setting it right gives what stamping does | margin, shape |
+| Moving the origin, padding the mask or going a point at a time gives what the canvas does | canvas, plan, recipe |
 | The laws follow from the definition | laws |
 | Rounds of growing end at the least mask that they can't add to, and so does a flood | spreading, flood |
 | Spreading follows paths, and so keeps pieces and holes whole | joining, cleaning_laws |

@@ -57,15 +57,18 @@ pub fn shrink(mask: Mask, brush: Brush, outside: Outside = :ignored) -> Mask {
   brushes.apply(:shrink, mask, brush, outside)
 }
 
-// Shrinks and then grows, which removes the specks and spurs that the brush doesn't fit in.
+// Shrinks and then grows, which removes the specks and spurs that the brush doesn't fit in. If the
+// outside is unselected, that's done on an endless blank canvas.
 pub fn open(mask: Mask, brush: Brush, outside: Outside = :ignored) -> Mask {
   claim result == stamped(:open, mask, brush.points(), outside)
 
   brushes.apply(:open, mask, brush, outside)
 }
 
-// Grows and then shrinks, which fills cracks and holes that are smaller than the brush. It never
-// removes a pixel, so if the outside is unselected, it changes nothing where the brush hangs over.
+// Grows and then shrinks, which fills cracks and holes that are smaller than the brush. If the
+// outside is unselected, that's done on an endless blank canvas. But then nothing changes if the
+// mask, enlarged by the brush's width and height, passes both 100 million pixels and four times its
+// own area.
 pub fn close(mask: Mask, brush: Brush, outside: Outside = :ignored) -> Mask {
   claim result == stamped(:close, mask, brush.points(), outside)
 
