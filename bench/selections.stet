@@ -1,6 +1,6 @@
 // Makes the kinds of masks that an image program has to tidy.
 
-import morph { Mask }
+import morph { Brush, Mask }
 import random
 
 type Canvas { width: Size, height: Size, pixels: List<u8> }
@@ -41,6 +41,33 @@ pub fn spiral(width: Size, height: Size, pitch: Size = 2) -> Mask {
     depth = min(min(y, width - 1 - x), min(height - 1 - y, if y < x + pitch { y } else { x }))
     u8(255 * Int(depth % pitch == 0))
   })
+}
+
+// Returns one path that snakes down from the top left corner, on a grain of levels below `grain`.
+// Its laps are `pitch` apart.
+pub fn snake(width: Size, height: Size, pitch: Size, grain: Size, thickness: Size = 1) -> Mask {
+  var rng = random.new(1)
+  Mask.filled_by(width, height, (x, y) => {
+    is_bend = if y / pitch % 2 == 0 { x >= width - thickness } else { x < thickness }
+    if y % pitch < thickness or is_bend { 255 } else { u8(rng.below(grain)) }
+  })
+}
+
+// Returns a mask in which just the top left corner is selected.
+pub fn corner(width: Size, height: Size) -> Mask {
+  Mask.filled_by(width, height, (x, y) => u8(255 * Int(x + y == 0)))
+}
+
+// Returns random levels in the first row, and 0 below.
+pub fn noisy_row(width: Size, height: Size) -> Mask {
+  var rng = random.new(9)
+  Mask.filled_by(width, height, (_, y) => if y == 0 { u8(rng.below(256)) } else { 0 })
+}
+
+// Returns a brush of the points within this distance across and down whose x + y is even.
+pub fn checkered(radius: Size) -> Brush {
+  side = 2 * radius + 1
+  Brush.of_mask(Mask.filled_by(side, side, (x, y) => u8(Int((x + y) % 2 == 0))), radius, radius)
 }
 
 // Returns passages a pixel wide, with just one way between any two places. (0, 0) is in a passage.
