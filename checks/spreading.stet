@@ -1,17 +1,127 @@
-// Holds spreading by large brushes to budgets of time and memory, in an optimized build.
+// Holds spreading by large brushes to budgets of time and memory, in an optimized build. The
+// argument is how many cases of each kind to generate.
 
 import morph { Brush, Mask }
+import random { Rng }
 import tasks { Limits }
 import ../bench/selections
 
-// A call may take this many masks' worth of memory, counting its result.
-const masks_kept = 4
+// A call may take this many masks' worth of memory, counting its result. Growing by blocks can take
+// three by itself.
+const masks_kept = 5
+
+// A caller's own loop is given up after this many rounds, which take a second or two.
+const max_rounds = 150
 
 data OverBudget { label: Text }
 
 fn main() {
   check_grainy_snakes(6000, 4000)
   check_thin_and_gapped(6000, 4000)
+
+  count = Env.args().first()?.to_int() else 16
+  for number in 0..count { check_winding(number, 3000, 2000) }
+  Console.print("winding paths: ok")
+
+  var compared = 0
+  for number in 0..count { compared += Int(check_against_loop(number, 3000, 2000)) }
+  if compared < count / 3 { panic("too few of the loops ended") }
+  Console.print("{compared} loops of growing: ok")
+}
+
+// However a path winds and whatever grain is around it, spreading follows it in seconds.
+fn check_winding(number: Int, width: Size, height: Size) {
+  var rng = random.new(number)
+  radius = [4, 12, 30, 60][rng.below(4)]
+  brush = any_brush(edit rng, radius, number % 4)
+
+  // The brush can't jump from one lap to the next. A path of one pixel is too thin for checks.
+  (thickness, grain) = ([2, radius][rng.below(2)], [1, 4, 30][rng.below(3)])
+  snake = selections.snake(width, height, thickness + radius + 1, grain, thickness)
+  limit = if rng.below(2) == 0 { snake } else { transposed(snake) }
+  label = "winding path {number}"
+  found = spread_within(8s, label, selections.corner(limit.width, limit.height), limit, brush)
+  if after_round(found, limit, brush) != found { panic("{label} stopped short") }
+
+  // Checks reach half of the path. Scattered points may get stuck at the start.
+  (reached, path) =
+    (found.pixels.count(level => level == 255), limit.pixels.count(level => level == 255))
+  if number % 4 < 3 and reached < path / 3 { panic("{label} wasn't followed") }
+}
+
+// Where a caller's own loop soon ends, spreading gives the same mask in seconds. Returns whether
+// the loop did end.
+fn check_against_loop(number: Int, width: Size, height: Size) -> Bool {
+  var rng = random.new(-1 - number)
+  brush = any_brush(edit rng, [25, 50, 200][rng.below(3)], number % 7)
+  seed = if rng.below(2) == 0 {
+    selections.noisy_row(width, height)
+  } else {
+    Mask.filled_by(width, height, (_, _) => if rng.below(3000) == 0 {
+      u8(rng.below(256))
+    } else {
+      0
+    })
+  }
+
+  limit = match rng.below(4) {
+    0 => selections.noise(width, height)
+    1 => selections.softened(selections.blobs(width, height))
+    else => Mask.filled_by(width, height, (_, _) => 255)
+  }
+
+  var reached = zipped(seed, limit, (a, b) => min(a, b))
+  for _ in 0..max_rounds {
+    next = after_round(reached, limit, brush)
+    if next == reached {
+      label = "loop {number}"
+      if spread_within(8s, label, seed, limit, brush) != reached { panic("{label} differs") }
+      return true
+    }
+
+    reached = next
+  }
+
+  false
+}
+
+// The first four kinds can turn corners.
+fn any_brush(edit rng: Rng, radius: Int, kind: Int) -> Brush {
+  side = 2 * radius + 1
+  match kind {
+    0 => Brush.disc(radius)
+    1 => selections.checkered(min(radius, 50))
+    2 => Brush.of_mask(
+      Mask.filled_by(side, side, (x, y) => u8(Int(x == radius or y == radius))),
+      radius,
+      radius,
+    )
+    3 => Brush.of_points(List.filled_by(60, _ => {
+      (morph.Offset(rng.below(side) - radius), morph.Offset(rng.below(side) - radius))
+    }))
+    4 => Brush.rectangle(1, side)
+    5 => Brush.line((-radius, -radius), (radius, radius))
+    else => {
+      x = rng.below(radius)
+      Brush.line((-x, -radius), (x, radius))
+    }
+  }
+}
+
+fn after_round(reached: Mask, limit: Mask, brush: Brush) -> Mask {
+  inside = zipped(morph.grow(reached, brush), limit, (a, b) => min(a, b))
+  zipped(inside, reached, (a, b) => max(a, b))
+}
+
+inline fn zipped(take a: Mask, b: Mask, level_of: fn(u8, u8) -> u8) -> Mask {
+  var pixels = a.into_pixels()
+  others = b.pixels[..pixels.size]
+  for at, edit level in pixels { level = level_of(level, others[at]) }
+  Mask.new(b.width, b.height, pixels)
+}
+
+fn transposed(mask: Mask) -> Mask {
+  Mask.filled_by(mask.height, mask.width, (x, y) => mask.pixels[x * mask.width + y])
 }
 
 fn check_grainy_snakes(width: Size, height: Size) {
