@@ -1,5 +1,4 @@
 import ./src/engine
-import ./src/flood
 import ./src/plain { speckled }
 import ./src/recipe { Operation }
 import ./src/stamping { is_grown, is_shrunk }
@@ -294,15 +293,13 @@ test "one pixel spreads rightly by every brush of 3 by 3" {
   }
 }
 
-test "a large brush spreads along a short path by growing, and ends a long one with a flood" {
-  (length, is_flooded) = each((20, false), (400, true))
+test "a large brush spreads along a short path or a long one, up to a gap" {
+  length = each(20, 400)
   brush = Brush.of_mask(Mask.filled_by(8, 9, (_, _) => 1), 2, 4)
   seed = Mask.filled_by(410, 5, (x, y) => u8(if x == 0 { 60 * y } else { 0 }))
 
   // The brush reaches five to the right, which is just too little for the gap.
   limit = Mask.filled_by(410, 5, (x, _) => u8(if 0 <= x - length < 5 { 0 } else { 250 - x / 10 }))
-  rounds = flood.cost_in_rounds(limit, shape.Shape.of_points(brush.points()))
-  expect rounds > 0 and (rounds < length / 5) == is_flooded
   expect spread(seed, limit, brush)
     == Mask.filled_by(410, 5, (x, _) => u8(if x < length { min(240, 250 - x / 10) } else { 0 }))
 }

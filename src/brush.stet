@@ -13,6 +13,7 @@ import ./plan { Plan }
 import ./planner
 import ./recipe { Operation }
 import ./rect { Rect, origin }
+import ./rounds
 import ./shape { Point, Run, Shape, add_point, in_points, in_runs }
 import ./small
 import ./spot { Spot, spot }
@@ -24,7 +25,10 @@ import ./thin_line { is_on_line }
 const max_reach = 1 << 30
 
 // A plan that costs more than this is usually slower than working in blocks.
-const bulky_cost = 300
+pub const bulky_cost = 300
+
+// A flood takes time for each point of the brush, but with this many it takes seconds at most.
+const max_flood_points = 9
 
 pub type Offset = Int where -max_reach <= it <= max_reach
 pub type Length = Int where 0 <= it <= max_reach
@@ -234,7 +238,7 @@ pub fn apply_trimmed(operation: Operation, mask: Mask, brush: Brush, margin: Mar
   brush.apply_whole(operation, mask, margin)
 }
 
-fn Brush.apply_whole(self, operation: Operation, mask: Mask, margin: Margin) -> Mask {
+internal fn Brush.apply_whole(self, operation: Operation, mask: Mask, margin: Margin) -> Mask {
   proved require mask.pixels.size > 0
   claim is_same_size(result, mask)
   claim every points: [Point] {
@@ -268,9 +272,6 @@ pub fn spread(take seed: Mask, limit: Mask, brush: Brush) -> Mask {
   brush.spread_whole(seed, limit)
 }
 
-// A flood takes time for each point of the brush, while growing by a large one is cheap and often
-// ends in a few rounds. But a winding path can need millions, so they stop once they've cost about
-// as much as a flood may.
 fn Brush.spread_whole(self, take seed: Mask, limit: Mask) -> Mask {
   proved require is_same_size(seed, limit), limit.pixels.size > 0
   claim every points: [Point] {
@@ -278,26 +279,10 @@ fn Brush.spread_whole(self, take seed: Mask, limit: Mask) -> Mask {
   }
 
   spec start = lower_of(seed, limit)
-  var reached = seed.intersection(limit)
+  reached = seed.intersection(limit)
   prove reached == start
-  for _ in 0..flood.cost_in_rounds(limit, @shape) {
-    invariant is_same_size(reached, limit)
-    invariant every points: [Point] {
-      if @is_listed_by(points) {
-        settled(reached, limit, points) == settled(start, limit, points)
-      }
-    }
-
-    next = @apply_whole(:grow, reached, no_margin).intersection(limit).union(reached)
-    prove every points: [Point] {
-      if @is_listed_by(points) { next == after_round(reached, limit, points) }
-    }
-
-    if next == reached { return reached }
-    reached = next
-  }
-
-  flood.flooded(reached, limit, @shape)
+  if @shape.area() <= max_flood_points { return flood.flooded(reached, limit, @shape) }
+  rounds.settle(reached, limit, self)
 }
 
 // A point that's a whole mask away from the origin never lands on the mask. A brush that has such

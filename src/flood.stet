@@ -17,12 +17,20 @@ import ./stamping { is_same_size }
 const prefetch_distance = 2048
 const prefetch_size = 512
 
-// Flooding a plain mask by this many points takes about as long as growing it once. On noise, where
-// each pixel is a run of its own, so does a single point.
-const points_per_round = 64
+// About how many nanoseconds a flood takes for each pixel, and for each run of one level in the
+// limit.
+const pixel_cost = 20
+const run_cost = 120
 
 // The work on one level. If the brush has the point beside its origin, the level flows along a row.
-data Flood { limit: Grid, brush: [Run], level: u8, flows_left: Bool, flows_right: Bool }
+pub data Flood { limit: Grid, brush: [Run], level: u8, flows_left: Bool, flows_right: Bool }
+
+pub fn Flood.new(limit: Grid, brush: Shape, level: u8) -> Flood {
+  claim result.is_for(limit, brush), result.level == level
+
+  (flows_left, flows_right) = (brush.last_up_to(-1, 0) == -1, brush.last_up_to(1, 0) == 1)
+  Flood { limit, brush: brush.runs, level, flows_left, flows_right }
+}
 
 pub fn flooded(take start: Mask, limit: Mask, brush: Shape) -> Mask {
   proved require is_same_size(start, limit)
@@ -50,26 +58,22 @@ fn flood_levels(limit: Grid, brush: Shape, edit pixels: [u8]) {
   claim is_done_above(0, limit, brush.runs, pixels)
   claim is_needed_rise(limit, brush.runs, old pixels, pixels)
 
-  (flows_left, flows_right) = (brush.last_up_to(-1, 0) == -1, brush.last_up_to(1, 0) == 1)
   var level = selected
   while level > 0 {
     // The higher levels are finished, and no later scan undoes that.
     invariant is_done_above(level, limit, brush.runs, pixels)
 
-    Flood { limit, brush: brush.runs, level, flows_left, flows_right }.scan(edit pixels)
+    Flood.new(limit, brush, level).scan(edit pixels)
     level = next_level(pixels, level)
   }
 }
 
-// Returns about how many times a mask could be grown in the time that a flood may take. It's 0 for
-// a small brush.
-pub simd fn cost_in_rounds(limit: Mask, brush: Shape) -> Int {
-  if brush.area() < points_per_round { return 0 }
-
+// Returns about how many nanoseconds a flood by a few points may take.
+pub simd fn cost(limit: Mask) -> Int {
   var runs = 1
   for at in 1..limit.pixels.size { runs += Int(limit.pixels[at] != limit.pixels[at - 1]) }
 
-  brush.area() / points_per_round * (1 + points_per_round * runs / limit.pixels.size)
+  pixel_cost * limit.pixels.size + run_cost * runs
 }
 
 // Returns the highest level below this one that a pixel has, or else 0.
@@ -134,7 +138,7 @@ simd fn Flood.scan(self, edit pixels: [u8]) {
 }
 
 // Stamping alone would do this too, but a pixel at a time.
-inline fn Flood.widen(self, run: Run, edit pixels: [u8]) -> Run {
+pub inline fn Flood.widen(self, run: Run, edit pixels: [u8]) -> Run {
   proved require @is_valid(pixels), @is_full(pixels, run)
   claim result.y == run.y, result.left <= run.left, run.right <= result.right, @fits(result)
   claim every i in 0..pixels.size {
@@ -173,25 +177,29 @@ inline fn Flood.stamp(self, run: Run, scanned: Size, edit pixels: [u8], edit sta
     invariant @is_step(scanned, old pixels, pixels, old stack, stack)
     invariant every k in 0..done { @is_raised(pixels, run, @brush[k]) }
 
-    covered = Run {
-      y: run.y + part.y,
-      left: max(run.left + part.left, 0),
-      right: min(run.right - 1 + part.right, @limit.width),
+    covered = @covered_by(run, part) else continue
+    spec (before, waiting) = (pixels, stack)
+    if covered.y * @limit.width + covered.left < scanned {
+      @push_fillable(covered, pixels, edit stack)
     }
 
-    if 0 <= covered.y < @limit.height and covered.left < covered.right {
-      spec (before, waiting) = (pixels, stack)
-      if covered.y * @limit.width + covered.left < scanned {
-        @push_fillable(covered, pixels, edit stack)
-      }
-
-      @raise(covered, edit pixels)
-      proof raising_is_needed(self, run, part, before, pixels)
-      proof raising_is_a_step(self, scanned, covered, before, pixels, waiting, stack)
-    }
+    @raise(covered, edit pixels)
+    proof raising_is_needed(self, run, part, before, pixels)
+    proof raising_is_a_step(self, scanned, covered, before, pixels, waiting, stack)
   }
 
   proof raised_parts_stamp(self, run, pixels)
+}
+
+// Returns where one of the brush's runs lands on the mask, when it's stamped on all of `run`.
+pub inline fn Flood.covered_by(self, run: Run, part: Run) -> Run? {
+  covered = Run {
+    y: run.y + part.y,
+    left: max(run.left + part.left, 0),
+    right: min(run.right - 1 + part.right, @limit.width),
+  }
+
+  if 0 <= covered.y < @limit.height and covered.left < covered.right { covered } else { none }
 }
 
 // Pushes the pixels that raising this run will bring to the level.
@@ -218,7 +226,7 @@ inline fn Flood.push_fillable(self, run: Run, pixels: [u8], edit stack: List<Run
   }
 }
 
-inline fn Flood.raise(self, run: Run, edit pixels: [u8]) {
+pub inline fn Flood.raise(self, run: Run, edit pixels: [u8]) {
   proved require @is_valid(pixels), @fits(run)
   claim @is_raising(run, old pixels, pixels)
 

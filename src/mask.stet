@@ -103,6 +103,8 @@ internal fn Mask.rewritten(take self, write: fn(edit [u8])) -> Mask {
   self
 }
 
+internal inline fn Mask.edit_pixels(edit self, write: fn(edit [u8])) { write(edit @pixels[..]) }
+
 // Returns a part of the endless blank canvas that the mask lies on.
 internal fn Mask.window(self, area: Rect) -> Mask {
   proved require area.has_area()

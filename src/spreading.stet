@@ -144,6 +144,19 @@ pub proof fn rounds_stay_within(mask: Mask, limit: Mask, brush: [Point], bound: 
   }
 }
 
+// From any mask between the start and the end, spreading comes to the same end.
+pub proof fn same_goal_on_the_way(start: Mask, later: Mask, limit: Mask, brush: [Point]) {
+  require is_same_size(start, limit), is_within(start, later)
+  require is_within(later, settled(start, limit, brush))
+  claim settled(later, limit, brush) == settled(start, limit, brush)
+
+  rounds_settle(start, limit, brush)
+  rounds_settle(later, limit, brush)
+  rounds_stay_within(start, limit, brush, settled(later, limit, brush))
+  rounds_stay_within(later, limit, brush, settled(start, limit, brush))
+  same_levels_are_equal(settled(later, limit, brush), settled(start, limit, brush))
+}
+
 pub proof fn rounds_keep_to_the_limit(mask: Mask, limit: Mask, brush: [Point]) {
   require is_within(mask, limit)
   claim is_within(settled(mask, limit, brush), limit)

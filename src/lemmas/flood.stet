@@ -36,7 +36,7 @@ spec fn is_below(low: [u8], high: [u8]) -> Bool {
 }
 
 // The pixels have only risen, and not past any finished mask that was above them.
-spec fn is_needed_rise(limit: Grid, brush: [Run], before: [u8], after: [u8]) -> Bool {
+pub spec fn is_needed_rise(limit: Grid, brush: [Run], before: [u8], after: [u8]) -> Bool {
   opaque
 
   claim if result { is_below(before, after) }
@@ -47,13 +47,20 @@ spec fn is_needed_rise(limit: Grid, brush: [Run], before: [u8], after: [u8]) -> 
   }
 }
 
-spec fn Flood.is_valid(self, pixels: [u8]) -> Bool {
+pub spec fn Flood.is_valid(self, pixels: [u8]) -> Bool {
   @level > 0
     and @limit.pixels.size == @limit.width * @limit.height
     and pixels.size == @limit.pixels.size
     and (every part in @brush { part.left < part.right })
     and (not @flows_left or in_runs(@brush, spot(-1, 0)))
     and (not @flows_right or in_runs(@brush, spot(1, 0)))
+}
+
+pub spec fn Flood.is_for(self, limit: Grid, brush: Shape) -> Bool {
+  @limit == limit
+    and @brush == brush.runs
+    and (not @flows_left or brush.has(spot(-1, 0)))
+    and (not @flows_right or brush.has(spot(1, 0)))
 }
 
 spec fn Flood.fits(self, run: Run) -> Bool {
@@ -69,7 +76,7 @@ spec fn Flood.is_stacked(self, stack: [Run], i: Int) -> Bool {
 }
 
 // All of the run has reached the level.
-spec fn Flood.is_full(self, pixels: [u8], run: Run) -> Bool {
+pub spec fn Flood.is_full(self, pixels: [u8], run: Run) -> Bool {
   @fits(run) and every i in 0..pixels.size {
     if @covers(run, i) { pixels[i] >= @level }
   }
@@ -209,7 +216,7 @@ proof fn bound_is_raised(flood: Flood, run: Run, part: Run, bound: [u8], to: Int
   leads_by_place(flood.limit, flood.brush, source, target)
 }
 
-proof fn raising_is_needed(flood: Flood, run: Run, part: Run, before: [u8], after: [u8]) {
+pub proof fn raising_is_needed(flood: Flood, run: Run, part: Run, before: [u8], after: [u8]) {
   require flood.is_valid(before), flood.is_full(before, run), flood.brush.has(part)
   require is_below(before, after)
   require every i in 0..after.size {
@@ -346,6 +353,29 @@ proof fn below_is_within(low: Mask, high: Mask) {
   }
 }
 
+// The rounds' result is a finished mask above the start, so a needed rise doesn't pass it.
+pub proof fn needed_rise_is_on_the_way(
+  start: Mask,
+  done: Mask,
+  limit: Mask,
+  brush: [Run],
+  points: [Point],
+) {
+  require is_same_size(start, limit), is_same_size(done, limit)
+  require every p: Spot { in_points(points, p) == in_runs(brush, p) }
+
+  spec grid = Grid { width: limit.width, height: limit.height, pixels: limit.pixels }
+  spec goal = settled(start, limit, points)
+
+  require is_needed_rise(grid, brush, start.pixels, done.pixels)
+
+  claim is_within(start, done), is_within(done, goal)
+
+  rounds_settle(start, limit, points)
+  done_is_settled(goal, limit, brush, points)
+  below_is_within(start, goal)
+}
+
 // Each of the two is the least settled mask that has all of `start`.
 proof fn flooding_is_settling(start: Mask, done: Mask, limit: Mask, brush: [Run], points: [Point]) {
   require is_same_size(start, limit), is_same_size(done, limit)
@@ -358,14 +388,10 @@ proof fn flooding_is_settling(start: Mask, done: Mask, limit: Mask, brush: [Run]
 
   claim done == settled(start, limit, points)
 
-  // The rounds' result is a finished mask above the start, so the flood hasn't passed it.
-  goal = settled(start, limit, points)
-  rounds_settle(start, limit, points)
-  done_is_settled(goal, limit, brush, points)
-  below_is_within(start, goal)
+  needed_rise_is_on_the_way(start, done, limit, brush, points)
 
   // The flood's result is settled, so the rounds don't pass it either.
   done_is_settled(done, limit, brush, points)
   rounds_stay_within(start, limit, points, done)
-  same_levels_are_equal(done, goal)
+  same_levels_are_equal(done, settled(start, limit, points))
 }

@@ -1,0 +1,296 @@
+// Spreads by a brush that has too many points to stamp on every pixel.
+//
+// Growing the whole mask is cheap, and often ends in a few rounds. But a winding path can need
+// millions, so two shortcuts take turns with the rounds, each for about as long as those have had.
+// - Following the *front* works on just the pixels that have risen, the highest first. Where
+//   they're few the brush is stamped on them, and where they're many a window around them is grown.
+// - A flood by a few short steps fills open ground, which a thin line would cross a pixel a round.
+//
+// Neither has to finish anything, since only a round that raises nothing ends the work.
+
+part lemmas/rounds
+
+import cpu/simd512
+import ./brush as brushes { Brush }
+import ./engine
+import ./flood { Flood, is_needed_rise, raising_is_needed }
+import ./front { Front }
+import ./margin { no_margin }
+import ./mask { Grid, Mask, grid_of, selected }
+import ./rect { Rect, nowhere }
+import ./shape { Point, Run, Shape }
+import ./spreading { settled }
+import ./stamping { is_same_size }
+import ./steps { short_steps }
+
+// Costs are in nanoseconds, roughly. These are for starting a window, a row of a pass, a tile of
+// the front, and a run of the brush.
+const window_cost = 2000
+const row_cost = 10
+const tile_cost = 100
+const run_cost = 4
+
+// In a nanosecond, a pass takes this many taps, a stamp covers this many pixels, and a whole round
+// takes in this many that were grown.
+const taps_per_ns = 100
+const stamped_per_ns = 16
+const merged_per_ns = 4
+
+// A whole mask is shared among about this many cores.
+const cores = 3
+
+// The front never gets more than this many times as long as a round.
+const max_share = 8
+
+pub fn settle(take start: Mask, limit: Mask, brush: Brush) -> Mask {
+  proved require is_same_size(start, limit), limit.pixels.size > 0
+  claim every points: [Point] {
+    if brush.is_listed_by(points) { result == settled(old start, limit, points) }
+  }
+
+  whole = grid_of(limit).bounds()
+  round_cost = growing_cost(brush, whole) / cores + limit.pixels.size / merged_per_ns
+  flood_cost = flood.cost(limit)
+  var reached = start, front = Front.new(grid_of(limit), brush.reach)
+  var share = 1, since_flood = 0, floods = 0
+  loop {
+    invariant keeps_goal(brush, limit, old start, reached)
+
+    // Each flood waits longer than the last, in case they're no help.
+    if since_flood > (floods + 1) * flood_cost {
+      reached = flooded_by_steps(reached, limit, brush)
+      (since_flood, floods) = (0, floods + 1)
+    }
+
+    front.clear()
+    if not grow_window(limit, brush, whole, edit reached, edit front) { return reached }
+
+    by_round = front.added
+    follow_front(limit, brush, share * round_cost, edit reached, edit front)
+    since_flood += (1 + share) * round_cost
+
+    // The front gets more time while it raises more pixels for that time than a round does.
+    share = ((front.added - by_round) / share / by_round).clamp(1, max_share)
+  }
+}
+
+fn growing_cost(brush: Brush, area: Rect) -> Int {
+  taps = if brush.bulky is none { brush.plan.cost() } else { brushes.bulky_cost }
+
+  // Loading, storing and merging a row each take about as long to start as a pass.
+  rows = area.height() * (brush.plan.passes.size + 3)
+  window_cost
+    + rows * row_cost
+    + area.width() * area.height() / taps_per_ns * (taps + engine.mask_cost)
+}
+
+fn flooded_by_steps(take reached: Mask, limit: Mask, brush: Brush) -> Mask {
+  proved require is_same_size(reached, limit)
+  claim keeps_goal(brush, limit, old reached, result)
+
+  spec before = reached
+  steps = short_steps(brush.shape)
+  done = flood.flooded(reached, limit, Shape.of_points(steps))
+  proof fewer_points_keep_goal(brush, limit, steps, before, done)
+  done
+}
+
+// Works until the budget is spent, or until a whole round would do as well.
+fn follow_front(limit: Mask, brush: Brush, budget: Int, edit reached: Mask, edit front: Front) {
+  proved require is_same_size(reached, limit), limit.pixels.size > 0
+  claim keeps_goal(brush, limit, old reached, reached)
+
+  (parts, points) = (brush.shape.runs.size, brush.shape.area())
+  var work = Flood.new(grid_of(limit), brush.shape, selected), runs = List<Run>(), spent = 0
+  while spent < budget {
+    invariant keeps_goal(brush, limit, old reached, reached),
+      work.is_for(grid_of(limit), brush.shape)
+
+    work.level = front.take_runs(grid_of(reached), edit runs)
+    if work.level == 0 { return }
+
+    spec before = reached
+    reached.edit_pixels((edit pixels) => widen_runs(work, edit runs, edit pixels))
+    proof needed_rise_keeps_goal(brush, limit, before, reached)
+
+    window = window_for(runs, brush.reach).intersection(grid_of(limit).bounds())
+    covered = runs.size * points + runs.sum(run => run.right - run.left) * parts
+    stamping = runs.size * parts * run_cost + covered / stamped_per_ns
+    growing = growing_cost(brush, window)
+    spent += tile_cost + runs.size * row_cost + min(stamping, growing)
+    if stamping <= growing or window.is_empty() {
+      spec widened = reached
+      reached.edit_pixels((edit pixels) => stamp_runs(work, runs, edit pixels, edit front))
+      proof needed_rise_keeps_goal(brush, limit, widened, reached)
+    } else if 2 * window.width() * window.height() <= limit.pixels.size {
+      _ = grow_window(limit, brush, window, edit reached, edit front)
+    } else {
+      return
+    }
+  }
+}
+
+// Returns a rectangle around the runs and all that's stamped from them.
+fn window_for(runs: [Run], reach: Rect) -> Rect {
+  var bounds = nowhere
+  for run in runs { bounds = bounds.hull(run.rect()) }
+  if bounds.is_empty() { return nowhere }
+
+  bounds.shifted(reach.left, reach.top).hull(bounds.shifted(reach.right - 1, reach.bottom - 1))
+}
+
+simd fn widen_runs(work: Flood, edit runs: [Run], edit pixels: [u8]) {
+  proved require work.is_valid(pixels)
+  claim is_needed_rise(work.limit, work.brush, old pixels, pixels)
+  claim every run in runs { work.is_full(pixels, run) }
+
+  for done, edit run in runs {
+    invariant is_needed_rise(work.limit, work.brush, old pixels, pixels)
+    invariant every i in 0..done { work.is_full(pixels, runs[i]) }
+
+    if not has_level(work, run, pixels) { panic("the front only has pixels that are at its level") }
+    run = work.widen(run, edit pixels)
+  }
+}
+
+inline fn has_level(work: Flood, run: Run, pixels: [u8]) -> Bool {
+  proved require work.is_valid(pixels)
+  claim if result { work.is_full(pixels, run) }
+
+  (width, level) = (work.limit.width, work.level)
+  0 <= run.y < work.limit.height
+    and 0 <= run.left < run.right <= width
+    and pixels[run.y * width + run.left..run.y * width + run.right].all(pixel => pixel >= level)
+}
+
+simd fn stamp_runs(work: Flood, runs: [Run], edit pixels: [u8], edit front: Front) {
+  proved require work.is_valid(pixels), every run in runs { work.is_full(pixels, run) }
+  claim is_needed_rise(work.limit, work.brush, old pixels, pixels)
+
+  simd512.enable()
+  (width, level, limits) = (work.limit.width, work.level, work.limit.pixels)
+  for run in runs {
+    invariant is_needed_rise(work.limit, work.brush, old pixels, pixels)
+
+    for part in work.brush {
+      invariant is_needed_rise(work.limit, work.brush, old pixels, pixels)
+
+      covered = work.covered_by(run, part) else continue
+      (start, end) = (covered.y * width + covered.left, covered.y * width + covered.right)
+
+      // A thin brush spends most of its time on lone pixels that don't rise.
+      if end - start == 1 and pixels[start] >= min(level, limits[start]) { continue }
+      if front.add_rising(start, end, pixels, limits, pixels.size, _ => level) {
+        spec before = pixels
+        work.raise(covered, edit pixels)
+        proof raising_is_needed(work, run, part, before, pixels)
+      }
+    }
+  }
+}
+
+// Does a round inside the area, and returns whether that raised any pixel.
+fn grow_window(
+  limit: Mask,
+  brush: Brush,
+  area: Rect,
+  edit reached: Mask,
+  edit front: Front,
+) -> Bool {
+  spec is_whole = area == Rect { left: 0, top: 0, right: limit.width, bottom: limit.height }
+  proved require is_same_size(reached, limit), is_part_of(area, limit)
+  claim keeps_goal(brush, limit, old reached, reached)
+  claim every points: [Point] {
+    if is_whole and not result and brush.is_listed_by(points) {
+      settled(reached, limit, points) == reached
+    }
+  }
+
+  grown = if area == grid_of(limit).bounds() {
+    brush.apply_whole(:grow, reached, no_margin)
+  } else {
+    grown_window(reached, brush, area)
+  }
+
+  prove is_below_growing(brush, grown, reached, area)
+  var has_risen = false
+  reached.edit_pixels((edit pixels) => {
+    has_risen = raise_to(grown, area, limit, edit pixels, edit front)
+  })
+
+  proof raising_keeps_goal(brush, limit, grown, area, old reached, reached)
+  prove every points: [Point] {
+    if is_whole and not has_risen and brush.is_listed_by(points) {
+      settled(reached, limit, points) == reached
+    }
+  } by {
+    idle_round_settles(reached, limit, points, grown)
+  }
+
+  has_risen
+}
+
+fn grown_window(mask: Mask, brush: Brush, area: Rect) -> Mask {
+  proved require is_part_of(area, mask)
+  claim is_below_growing(brush, result, mask, area)
+
+  window = mask.window(area)
+  grown = brush.apply_whole(:grow, window, no_margin)
+  proof windows_grow_less(brush, mask, area, window, grown)
+  grown
+}
+
+// Raises the area's pixels to the grown levels, inside the limit. Returns whether any rose.
+simd fn raise_to(
+  grown: Mask,
+  area: Rect,
+  limit: Mask,
+  edit pixels: [u8],
+  edit front: Front,
+) -> Bool {
+  proved require pixels.size == limit.pixels.size, is_part_of(area, limit), has_size(grown, area)
+  claim is_raised_to(grown, area, limit, old pixels, pixels, grown.height)
+  claim result or pixels == old pixels
+
+  simd512.enable()
+  var has_risen = false
+  for y in 0..grown.height {
+    invariant is_raised_to(grown, area, limit, old pixels, pixels, y)
+    invariant has_risen or pixels == old pixels
+
+    start = (area.top + y) * limit.width + area.left
+    (end, offers) = (start + grown.width, grown.pixels[y * grown.width..])
+    (limits, row) = (limit.pixels[start..end], offers[..grown.width])
+    spec before = pixels
+    if would_rise(pixels[start..end], row, limits) {
+      _ = front.add_rising(start, end, pixels, limit.pixels, offers.size, x => offers[x])
+      raise_row(edit pixels[start..end], row, limits)
+      has_risen = true
+    }
+
+    proof one_more_row(grown, area, limit, old pixels, before, pixels, y)
+  }
+
+  has_risen
+}
+
+inline fn would_rise(row: [u8], offers: [u8], limits: [u8]) -> Bool {
+  require offers.size == row.size, limits.size == row.size
+  claim result or every x in 0..row.size { row[x] >= min(offers[x], limits[x]) }
+
+  var rise: u8 = 0
+  for x, pixel in row {
+    invariant rise > 0 or every i in 0..x { row[i] >= min(offers[i], limits[i]) }
+
+    rise = max(rise, min(offers[x], limits[x]).saturating_sub(pixel))
+  }
+
+  rise > 0
+}
+
+inline fn raise_row(edit row: [u8], offers: [u8], limits: [u8]) {
+  require offers.size == row.size, limits.size == row.size
+  claim every x in 0..row.size { row[x] == max((old row)[x], min(offers[x], limits[x])) }
+
+  for x, edit pixel in row { pixel = max(pixel, min(offers[x], limits[x])) }
+}
