@@ -42,6 +42,9 @@ const cores = 3
 // The front never gets more than this many times as long as a round.
 const max_share = 8
 
+// Each flood has this many more steps than the last.
+const spare_steps = 24
+
 pub fn settle(take start: Mask, limit: Mask, brush: Brush) -> Mask {
   proved require is_same_size(start, limit), limit.pixels.size > 0
   claim every points: [Point] {
@@ -56,9 +59,9 @@ pub fn settle(take start: Mask, limit: Mask, brush: Brush) -> Mask {
   loop {
     invariant keeps_goal(brush, limit, old start, reached)
 
-    // Each flood waits longer than the last, in case they're no help.
+    // If a flood wasn't enough, the next has more steps, and so waits longer for its turn.
     if since_flood > (floods + 1) * flood_cost {
-      reached = flooded_by_steps(reached, limit, brush)
+      reached = flooded_by_steps(reached, limit, brush, floods * spare_steps)
       (since_flood, floods) = (0, floods + 1)
     }
 
@@ -84,12 +87,12 @@ fn growing_cost(brush: Brush, area: Rect) -> Int {
     + area.width() * area.height() / taps_per_ns * (taps + engine.mask_cost)
 }
 
-fn flooded_by_steps(take reached: Mask, limit: Mask, brush: Brush) -> Mask {
+fn flooded_by_steps(take reached: Mask, limit: Mask, brush: Brush, spare: Size) -> Mask {
   proved require is_same_size(reached, limit)
   claim keeps_goal(brush, limit, old reached, result)
 
   spec before = reached
-  steps = short_steps(brush.shape)
+  steps = short_steps(brush.shape, spare)
   done = flood.flooded(reached, limit, Shape.of_points(steps))
   proof fewer_points_keep_goal(brush, limit, steps, before, done)
   done

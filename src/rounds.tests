@@ -18,7 +18,7 @@ test "any brush settles where growing again and again does" (
   start = speckled(width, height, seed / 2).intersection(limit)
   expected = plain.spread(start, limit, brush.points())
   expect settle(start, limit, brush) == expected
-  expect settle(flooded_by_steps(start, limit, brush), limit, brush) == expected
+  expect settle(flooded_by_steps(start, limit, brush, seed.floor_mod(4)), limit, brush) == expected
 }
 
 // The rounds would cover up for a front that lost pixels, at a great cost in time.

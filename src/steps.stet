@@ -6,8 +6,9 @@ import ./spot { spot }
 // A flood takes time for each of them.
 const max_steps = 8
 
-// Returns the shortest points that aren't the sum of two shorter ones.
-pub fn short_steps(brush: Shape) -> List<Point> {
+// Returns the shortest points that aren't the sum of two shorter ones. After those come `spare` of
+// the shortest of all, which get past what blocks the others.
+pub fn short_steps(brush: Shape, spare: Size) -> List<Point> {
   claim every step in result { brush.has(spot(step.x, step.y)) }
 
   var near = List<Point>()
@@ -31,6 +32,7 @@ pub fn short_steps(brush: Shape) -> List<Point> {
     if not is_sum { steps.push(point) }
   }
 
+  steps.extend(near.first_items(spare))
   steps
 }
 
