@@ -31,6 +31,7 @@ None.
     The one limit, to this rule and to rule 1, is where the mask, enlarged by the brush's width and
     height, would pass both 100 million pixels and four times its own area. There closing changes
     nothing.
+14. Spreading never takes minutes because a path winds, or where my own loop of growing takes seconds.
 
 ## Other rules
 - The part of a brush that hangs over the border is ignored, unless the caller chooses that the
@@ -60,6 +61,7 @@ None.
 - Specks and small holes are judged by opening and closing just as they are. So with the outside
   ignored, a piece on the border can be smaller than the brush and stay. A brush with gaps can keep
   two specks that it spans. An empty brush drops every piece, and fills every hole.
-- The time to spread, drop or fill has a bound that doesn't depend on how far a path winds. With a
-  brush of 3 by 3 on a mask of 6000 by 4000, it's well under a second for an ordinary hard
-  selection, and some seconds at most for a spiral, a maze or soft noise.
+- With a brush of 3 by 3 on a mask of 6000 by 4000, the time to spread, drop or fill is well under a
+  second for an ordinary hard selection, and some seconds at most for a spiral, a maze or soft noise.
+- At that size, spreading by a disc along a winding line on grain, or by a thin or gapped brush in
+  open ground, takes about ten seconds at most on four cores.

@@ -136,7 +136,11 @@ Each pass takes the maximum of some shifted rows with SIMD, and shrinking does t
 
 An unselected outside only changes shrinking in a margin, as wide as the brush reaches on each side. So the same passes run, and that margin is cleared. Closing instead keeps the grown rows past the border until shrinking has read them. It only pads and crops a small mask, or one that goes by blocks.
 
-Spreading floods the mask a level at a time, from the highest, and stamps the brush on runs of pixels. Each pixel is raised straight to its final level, so the time doesn't depend on how far a path winds. A brush of 64 points or more is first tried by growing, for at most about as long as the flood could take. Dropping spreads the opened mask inside the original, and filling spreads from the border through what's unselected.
+With a brush of up to nine points, spreading floods the mask a level at a time, from the highest, and stamps the brush on runs of pixels. Each pixel is raised straight to its final level, so the time doesn't depend on how far a path winds.
+
+With a larger brush, it grows the whole mask in rounds, as your own loop would, and gives two shortcuts a turn between them. One works on just the pixels that have risen, the highest first, by stamping the brush on them or growing a small window around them. That's what follows a winding path. The other floods by a few of the brush's shortest points, which fills open ground.
+
+Dropping spreads the opened mask inside the original, and filling spreads from the border through what's unselected.
 
 ## Speed and memory
 These are rough times for a 6000 by 4000 selection of blobs with specks and cracks, on four cores of a Xeon with AVX-512. With only AVX2 they're about a quarter longer, and on one core about three times as long. For your own, run `stet build bench/load.stet -o tmp/load && tmp/load`.
@@ -153,11 +157,15 @@ These are rough times for a 6000 by 4000 selection of blobs with specks and crac
 
 With a disc of radius 3, opening a frame of 1920 by 1080 takes under 1 ms, and a cut-out of 64 by 64 about 4 µs. In all these cases a call needs a few MB besides the mask and its result, except that the largest disc needs about one more mask's worth on soft edges.
 
-Treating the outside as unselected takes no more memory to speak of. It adds up to about a fifth to the time, or about a third with a brush that's hundreds of pixels across. To time it, run `tmp/load unselected`.
+Treating the outside as unselected adds up to about a fifth to the time, or about a third with a brush that's hundreds of pixels across, and no memory to speak of. To time it, run `tmp/load unselected`. Closing can cost more in two cases:
+- A brush that goes by blocks, such as a disc of radius 120 or more, adds about 10 ms at that size, which can double the time. It takes up to one more mask's worth of memory.
+- A brush that's larger than the mask can't be trimmed, so the time and memory go by the enlarged mask. At the limit of 100 million pixels, a solid brush takes under half a second and 100 to 750 MB. Closing 500 by 500 by a line 9000 long at an odd angle takes 20 seconds.
 
 The time depends on the mask too. On a smooth slope of levels, a large disc can take three times as long. bench/unusual.stet times such masks, and bench/main.stet times more brushes on noise. An octagon's passes grow only with the logarithm of its radius, so use one where it's round enough.
 
-A large brush that's thin or textured takes far longer. On a soft mask of that size, growing by a checkered brush of 500 by 500 takes about a second and 100 MB, and by a line 5000 long at an odd angle, 4 seconds. Each core keeps rows of the mask, usually fewer than 32 for each row of the brush. A brush with slanted lines of a hundred different slopes and thicknesses can need more than twice that.
+A large brush that's thin or textured takes far longer. On a soft mask of that size, growing by a checkered brush of 500 by 500 takes about a second and 100 MB, and by a line 5000 long at an odd angle, 4 seconds. The slowest are large textured brushes on smooth masks. With a starburst of 1000 by 1000, growing hard blobs takes 2 or 3 seconds, but growing a ramp of levels takes 15 to 35, and opening a curved slope 30 to 80. bench/slowest.stet times those.
+
+Each core keeps rows of the mask, usually fewer than 32 for each row of the brush. A brush with slanted lines of a hundred different slopes and thicknesses can need more than twice that.
 
 Making a brush takes time and memory for each unbroken run of points in its rows, whatever mask it's used on. A million runs take some seconds and up to 800 MB, so the tallest brushes that the types allow won't fit in memory.
 
@@ -172,9 +180,21 @@ These are rough times for masks of 6000 by 4000 and a square of 3 by 3. A flood 
 | A maze, a pixel wide | 0.7 s | 0.01 s, as all is dropped | 0.6 s |
 | Soft noise | 2.5 s | 2.5 s | 2.5 s |
 
-A brush of 3 by 3 that lacks some points can take half a second to spread over a hard selection. For dropping and filling, a larger brush only adds the time to open or close. Spreading by one is slower, and most of all at middling sizes. On noise, a disc of radius 12 takes 30 seconds, one of radius 50 a few, and one of radius 300 half a second. Twenty widely scattered points take 10 to 20 seconds.
+A brush of 3 by 3 that lacks some points can take half a second to spread over a hard selection, and eight widely scattered points 5 seconds on noise. For dropping and filling, a larger brush only adds the time to open or close. These are the times to spread by one, from bench/slowest.stet. In open ground, the seed is a row of random levels.
 
-Besides its result, filling needs one more mask's worth of memory, and spreading by a large brush one or two. A flood also keeps 24 bytes for each run of pixels that's waiting. That's under 2 MB in the table's cases, but about 100 MB on a checkerboard of single pixels, and 200 MB with those scattered points.
+| Brush | Open ground | Blobs, soft edges | Noise | A maze | A winding line on grain |
+|-|-:|-:|-:|-:|-:|
+| Disc of radius 12 | 0.2 s | 0.2 s | 0.8 s | 0.9 s | 0.1 s |
+| Disc of radius 50 | 0.5 s | 0.6 s | 0.5 s | 1 s | 0.1 s |
+| Rectangle, 1 by 31 | 2 s | 0.5 s | 5 s | 0.03 s | 0.03 s |
+| Rectangle, 1 by 501 | 0.6 s | 0.3 s | 1 s | 0.03 s | 0.03 s |
+| Checkered, 101 by 101 | 1 s | 2 s | 3 s | 3 s | 5 s |
+| Checkered, 301 by 301 | 1 s | 8 s | 11 s | 2 s | 15 s |
+| Line at an odd angle, 401 long | 1.5 s | 2 s | 2.5 s | 11 s | 17 s |
+
+The slowest are the last two kinds, at up to about 20 seconds for the sizes that were tried. A thin line at an odd angle only creeps sideways, so it's slow where the limit is too broken to flood. Spreading takes at least one round of growing, so a textured brush that's slow to grow by is slow here too, and can take minutes on a smooth mask.
+
+Besides its result, filling needs one more mask's worth of memory. Spreading by more than nine points needs a little over one, besides what growing takes. A flood also keeps 24 bytes for each run of pixels that's waiting. That's under 2 MB in the first table's cases, but about 100 MB on a checkerboard of single pixels, and 200 MB with scattered points.
 
 ## What's proved, and what's only tested
 src/stamping.stet defines growing, shrinking, opening, closing and the three outlines by stamping the whole brush at every pixel. src/spreading.stet defines spreading as rounds of growing, and src/cleaned.stet defines dropping and filling by that. These are **proved for every mask and brush, borders included, and with the outside ignored or unselected:**
@@ -188,17 +208,18 @@ src/stamping.stet defines growing, shrinking, opening, closing and the three out
 - A mask has width times height pixels. `Mask.new` keeps the pixels that it's given, and refuses just the lists of any other length. `get` reads the same levels that these rules speak of.
 
 **Where the proofs stop.**
-- They're about calls that return. That a call doesn't panic or run forever is only tested. Indexes, overflow and the ranges of arguments are checked at run time wherever they aren't proved, so a slip there would be a panic and not a wrong mask.
+- They're about calls that return. That a call doesn't panic or run forever is only tested. Indexes, overflow and the ranges of arguments are checked at run time wherever they aren't proved, so a slip there would be a panic and not a wrong mask. So is the level of each run that spreading stamps.
 - They take the compiler and its standard library on trust, including that vector instructions and several cores give a plain loop's result.
 - They speak of `brush.points()`, so they leave out a brush with more points than a list can hold, which is 2^48.
 - They say nothing about time or memory, or that the chosen plan is the cheapest.
-- They cover the answers of a program that leaves out the choice of outside, but not that it builds as it did before there was one.
+- They cover the answers of a program that leaves out the choice of outside, but not that it builds as it did before there was one. One that stores a call by its name alone doesn't.
 
 **These are only tested.**
+- The first example above can be released from a project of its own, and so can a program that makes every call (test/release.sh).
 - Empty, thin and oversized masks and brushes go through every operation without a panic.
 - Textured brushes grow a mask within a limit on memory. Wide and ragged ones are made within limits on memory and time (test/budgets.sh).
-- With either outside, the seven stamping operations need less than half a mask besides their result, for a few brushes at 6000 by 4000 (test/budgets.sh). The time that the choice adds is only measured, by bench/load.stet.
-- Spreading and cleaning stay within limits on time and memory at 6000 by 4000, on blobs, a spiral, a maze and noise, and so does spreading by two large discs (test/cleaning.sh). Spreading by a large brush that's thin or has gaps isn't covered, and can take minutes.
+- With either outside, the seven stamping operations need less than half a mask besides their result, for a few brushes at 6000 by 4000. Closing a cut-out by a disc of radius 300 needs less than one (test/budgets.sh). The time that the choice adds is only measured, by bench/load.stet.
+- Spreading and cleaning stay within limits on time and memory at 6000 by 4000, on blobs, a spiral, a maze and noise, and so does spreading by two large discs (test/cleaning.sh). So does spreading by discs along a winding line on grain, and by three thin or gapped brushes. At 3000 by 2000, so do generated winding paths, and cases that a plain loop of growing soon ends (test/spreading.sh).
 - `points()` lists each point once, in reading order.
 - What `Mask.parse` and `Mask.filled_by` return, how masks and plans are printed, and what some plans cost.
 - The definitions agree with plain versions that are written separately, and the operations with drawn examples.
@@ -220,4 +241,5 @@ Each module's claims are at the top of its functions, and its longer lemmas are 
 | Moving the origin, padding the mask or going a point at a time gives what the canvas does | canvas, plan, recipe |
 | The laws follow from the definition | laws |
 | Rounds of growing end at the least mask that they can't add to, and so does a flood | spreading, flood |
+| Windows, stamps and floods by fewer points don't change where the rounds end | rounds, steps |
 | Spreading follows paths, and so keeps pieces and holes whole | joining, cleaning_laws |
