@@ -251,9 +251,6 @@ fn prepare(parts: Parts, half: Half, mask: Grid) -> Prepared {
   var patches = List<Patches>()
   for kind, pieces in parts.rim {
     invariant patches.size == kind
-    invariant every i in 0..kind {
-      patches[i].view == view and patches[i].side == parts.rim[i].side
-    }
 
     patches.push(Patches.new(pieces, mask, half.flip, peaks, Grid {
       width,

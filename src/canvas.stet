@@ -39,7 +39,6 @@ pub fn opened(mask: Mask, brush: Brush) -> Mask {
     if brush.is_listed_by(points) { done == opened_on_canvas(mask, points) }
   } by {
     list = recentered(points, place, moved.reach)
-    prove moved.is_listed_by(list), done == opened_on_canvas(mask, list)
     origin_makes_no_difference(mask, points, list, spot(place.x, place.y))
   }
 
@@ -181,8 +180,8 @@ fn closed_by_points(mask: Mask, brush: Brush) -> Mask {
 
   places = brush.shape.points()
   var done = with_size_of(mask, (edit out) => out.fill(selected))
-  proof rows_fill(mask.width, mask.height)
   for i, place in places {
+    // The canvas has been shrunk by just the points so far.
     invariant is_closed_by(done, mask, places, places[..i])
 
     near = brushes.trimmed_around(brush, place, mask)

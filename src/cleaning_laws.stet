@@ -31,7 +31,6 @@ proof fn levels_keep_cuts(hard: Mask, mask: Mask, brush: [Point], threshold: Int
       == cut(shrunk_level(mask, brush, x, y, outside), threshold)
   }
 
-  extremes_are_reached(hard, brush, x, y)
   extremes_are_reached(mask, brush, x, y)
 }
 

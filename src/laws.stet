@@ -116,12 +116,9 @@ pub proof fn opening_keeps_just_the_copies(
     has_copy(mask, brush, x - point.x, y - point.y, outside)
       == ((outside is :unselected or is_inside(mask, x - point.x, y - point.y))
         and shrunk_level(mask, brush, x - point.x, y - point.y, outside) == 255)
-  } by {
-    extremes_are_reached(mask, brush, x - point.x, y - point.y)
   }
 
   extremes_are_reached(shrunk_by(mask, brush, :ignored), brush, x, y)
-  cases outside
 }
 
 // No other pixel is selected at all.

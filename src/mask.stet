@@ -114,7 +114,7 @@ internal fn Mask.window(self, area: Rect) -> Mask {
   var pixels = List.filled(width * height, unselected)
   common = area.intersection(grid_of(self).bounds())
   for y in common.top..common.bottom {
-    invariant pixels.size == width * height
+    // The rows above this one are done, and the others are still blank.
     invariant every row in 0..height {
       every x in 0..width {
         byte_at(pixels, row * width + x)
@@ -148,7 +148,7 @@ internal fn Mask.cropped(take self, area: Rect) -> Mask {
   (stride, width, height) = (@width, area.width(), area.height())
   var pixels = take @pixels
   for y in 0..height {
-    invariant pixels.size == before.pixels.size
+    // No row is written over before it has been moved.
     invariant every at in y * width..pixels.size { pixels[at] == before.pixels[at] }
     invariant every row in 0..y {
       every x in 0..width {

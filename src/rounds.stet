@@ -106,8 +106,8 @@ fn follow_front(limit: Mask, brush: Brush, budget: Int, edit reached: Mask, edit
   (parts, points) = (brush.shape.runs.size, brush.shape.area())
   var work = Flood.new(grid_of(limit), brush.shape, selected), runs = List<Run>(), spent = 0
   while spent < budget {
-    invariant keeps_goal(brush, limit, old reached, reached),
-      work.is_for(grid_of(limit), brush.shape)
+    // So it's safe to stop at any time.
+    invariant keeps_goal(brush, limit, old reached, reached)
 
     work.level = front.take_runs(grid_of(reached), edit runs)
     if work.level == 0 { return }
@@ -147,10 +147,7 @@ simd fn widen_runs(work: Flood, edit runs: [Run], edit pixels: [u8]) {
   claim is_needed_rise(work.limit, work.brush, old pixels, pixels)
   claim every run in runs { work.is_full(pixels, run) }
 
-  for done, edit run in runs {
-    invariant is_needed_rise(work.limit, work.brush, old pixels, pixels)
-    invariant every i in 0..done { work.is_full(pixels, runs[i]) }
-
+  for edit run in runs {
     if not has_level(work, run, pixels) { panic("the front only has pixels that are at its level") }
     run = work.widen(run, edit pixels)
   }
@@ -176,8 +173,6 @@ simd fn stamp_runs(work: Flood, runs: [Run], edit pixels: [u8], edit front: Fron
     invariant is_needed_rise(work.limit, work.brush, old pixels, pixels)
 
     for part in work.brush {
-      invariant is_needed_rise(work.limit, work.brush, old pixels, pixels)
-
       covered = work.covered_by(run, part) else continue
       (start, end) = (covered.y * width + covered.left, covered.y * width + covered.right)
 
@@ -215,7 +210,6 @@ fn grow_window(
     grown_window(reached, brush, area)
   }
 
-  prove is_below_growing(brush, grown, reached, area)
   var has_risen = false
   reached.edit_pixels((edit pixels) => {
     has_risen = raise_to(grown, area, limit, edit pixels, edit front)
@@ -259,19 +253,15 @@ simd fn raise_to(
   var has_risen = false
   for y in 0..grown.height {
     invariant is_raised_to(grown, area, limit, old pixels, pixels, y)
-    invariant has_risen or pixels == old pixels
 
     start = (area.top + y) * limit.width + area.left
     (end, offers) = (start + grown.width, grown.pixels[y * grown.width..])
     (limits, row) = (limit.pixels[start..end], offers[..grown.width])
-    spec before = pixels
     if would_rise(pixels[start..end], row, limits) {
       _ = front.add_rising(start, end, pixels, limit.pixels, offers.size, x => offers[x])
       raise_row(edit pixels[start..end], row, limits)
       has_risen = true
     }
-
-    proof one_more_row(grown, area, limit, old pixels, before, pixels, y)
   }
 
   has_risen
@@ -283,8 +273,6 @@ inline fn would_rise(row: [u8], offers: [u8], limits: [u8]) -> Bool {
 
   var rise: u8 = 0
   for x, pixel in row {
-    invariant rise > 0 or every i in 0..x { row[i] >= min(offers[i], limits[i]) }
-
     rise = max(rise, min(offers[x], limits[x]).saturating_sub(pixel))
   }
 

@@ -17,18 +17,13 @@ pub fn short_steps(brush: Shape, spare: Size) -> List<Point> {
 
     nearest = 0.clamp(run.left, run.right - 1)
     for x in max(nearest - 1, run.left)..min(nearest + 2, run.right) {
-      invariant every point in near { brush.has(spot(point.x, point.y)) }
-
       if (x, run.y) != (0, 0) { near.push(Point { x, y: run.y }) }
     }
   }
 
   near.sort_by_int(length_of)
-  prove every point in near { brush.has(spot(point.x, point.y)) }
   var steps = List<Point>()
   for point in near {
-    invariant every step in steps { brush.has(spot(step.x, step.y)) }
-
     if steps.size == max_steps { break }
 
     is_sum = steps.any(step => {

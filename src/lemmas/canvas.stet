@@ -41,7 +41,6 @@ proof fn origin_makes_no_difference(mask: Mask, brush: [Point], moved: [Point], 
 
   prove every a in moved { in_points(moved, spot(a.x, a.y)) }
   prove every b in brush { in_points(moved, spot(b.x - place.x, b.y - place.y)) }
-  prove is_moved(moved, brush, place)
   prove every y in 0..mask.height {
     every x in 0..mask.width {
       opened_level(mask, moved, moved, x, y) == opened_level(mask, brush, brush, x, y)
@@ -50,9 +49,6 @@ proof fn origin_makes_no_difference(mask: Mask, brush: [Point], moved: [Point], 
   } by {
     levels_stay(mask, brush, moved, place, x, y)
   }
-
-  same_levels_are_equal(opened_on_canvas(mask, moved), opened_on_canvas(mask, brush))
-  same_levels_are_equal(closed_on_canvas(mask, moved), closed_on_canvas(mask, brush))
 }
 
 proof fn levels_stay(mask: Mask, brush: [Point], moved: [Point], place: Spot, x: Int, y: Int) {
@@ -105,13 +101,7 @@ proof fn origin_stays_on_the_mask(mask: Mask, brush: [Point]) {
     }
   } by {
     extremes_are_reached(shrunk, brush, x, y)
-    prove every point in brush {
-      canvas_level(shrunk, x - point.x, y - point.y)
-        == shrunk_level(mask, brush, x - point.x, y - point.y, :unselected)
-    }
   }
-
-  same_levels_are_equal(grown_by(shrunk, brush), opened_on_canvas(mask, brush))
 }
 
 proof fn bounds_give_spans(shape: Shape, bounds: Rect, brush: [Point]) {
@@ -215,7 +205,6 @@ proof fn one_more_point(
   claim is_closed_by(after, mask, brush, brush[..i + 1])
 
   place = brush[i]
-  prove brush[..i + 1][..i] == brush[..i]
   prove every a in near { in_points(near, spot(a.x, a.y)) }
   prove every b in brush {
     in_points(near, spot(b.x - place.x, b.y - place.y))

@@ -34,8 +34,6 @@ proof fn opening_again_on_canvas(brush: [Point], mask: Mask, part: Mask) {
       shrinking_is_the_same(brush, mask, part, x - point.x, y - point.y)
     }
   }
-
-  same_levels_are_equal(opened_on_canvas(part, brush), opened_on_canvas(mask, brush))
 }
 
 proof fn shrinking_is_the_same(brush: [Point], mask: Mask, part: Mask, x: Int, y: Int) {
@@ -48,10 +46,6 @@ proof fn shrinking_is_the_same(brush: [Point], mask: Mask, part: Mask, x: Int, y
   extremes_are_reached(part, brush, x, y)
   prove every point in brush {
     shrunk <= opened_level(mask, brush, brush, x + point.x, y + point.y)
-  }
-
-  prove every point in brush {
-    if is_inside(mask, x + point.x, y + point.y) { shrunk <= level(part, x + point.x, y + point.y) }
   }
 }
 
@@ -72,8 +66,6 @@ proof fn closing_again_on_canvas(brush: [Point], mask: Mask, fuller: Mask) {
       growing_is_the_same(brush, mask, fuller, x + point.x, y + point.y)
     }
   }
-
-  same_levels_are_equal(closed_on_canvas(fuller, brush), closed_on_canvas(mask, brush))
 }
 
 proof fn growing_is_the_same(brush: [Point], mask: Mask, fuller: Mask, x: Int, y: Int) {
@@ -86,11 +78,5 @@ proof fn growing_is_the_same(brush: [Point], mask: Mask, fuller: Mask, x: Int, y
   extremes_are_reached(fuller, brush, x, y)
   prove every point in brush {
     closed_level(mask, brush, brush, x - point.x, y - point.y) <= grown
-  }
-
-  prove every point in brush {
-    if is_inside(mask, x - point.x, y - point.y) {
-      level(fuller, x - point.x, y - point.y) <= grown
-    }
   }
 }

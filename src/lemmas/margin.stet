@@ -137,8 +137,6 @@ pub proof fn clearing_is_shrinking(margin: Margin, mask: Mask, brush: [Point], o
 
   spec cleared = margin.cleared(shrunk_by(mask, brush, :ignored))
   claim cleared == shrunk_by(mask, brush, outside)
-
-  same_levels_are_equal(cleared, shrunk_by(mask, brush, outside))
 }
 
 pub proof fn finishing_is_stamping(
@@ -155,9 +153,6 @@ pub proof fn finishing_is_stamping(
   claim done == stamped(operation, mask, brush, outside)
 
   clearing_is_shrinking(margin, mask, brush, outside)
-  if operation is :inner_outline {
-    same_levels_are_equal(done, stamped(:inner_outline, mask, brush, outside))
-  }
 }
 
 pub proof fn trimming_keeps_the_result(

@@ -282,8 +282,6 @@ proof fn passes_close(
       recipe.level_in(grid, grown + 1, p.plus(q.x, q.y))
         == 255 - highest_stamp(mask, brush, p.x + q.x, p.y + q.y)
     }
-  } by {
-    step_levels(recipe, grid, grown + 1, p.plus(q.x, q.y))
   }
 
   prove every point in brush { plan.has(spot(point.x, point.y)) }

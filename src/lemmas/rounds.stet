@@ -64,35 +64,6 @@ spec fn is_raised_to(
   }
 }
 
-proof fn one_more_row(
-  grown: Mask,
-  area: Rect,
-  limit: Mask,
-  first: [u8],
-  before: [u8],
-  after: [u8],
-  row: Int,
-) {
-  spec start = (area.top + row) * limit.width + area.left
-
-  require is_part_of(area, limit), has_size(grown, area), 0 <= row < grown.height
-  require before.size == limit.pixels.size, after.size == before.size
-  require is_raised_to(grown, area, limit, first, before, row)
-  require every at in 0..after.size {
-    offer = min(byte_at(grown.pixels, row * grown.width + (at - start)), limit.pixels[at])
-    after[at] == if start <= at < start + grown.width { max(before[at], offer) } else { before[at] }
-  }
-
-  claim is_raised_to(grown, area, limit, first, after, row + 1)
-
-  prove every y in 0..limit.height {
-    every x in 0..limit.width {
-      (start <= y * limit.width + x < start + grown.width)
-        == (y == area.top + row and area.left <= x < area.right)
-    }
-  }
-}
-
 proof fn needed_rise_keeps_goal(brush: Brush, limit: Mask, before: Mask, after: Mask) {
   spec grid = Grid { width: limit.width, height: limit.height, pixels: limit.pixels }
 
@@ -128,7 +99,6 @@ proof fn fewer_points_keep_goal(
       settled(after, limit, points) == settled(before, limit, points)
     }
   } by {
-    prove every step in steps { in_points(points, spot(step.x, step.y)) }
     rounds_settle(before, limit, points)
     rounds_settle(before, limit, steps)
     rounds_stay_within(before, limit, steps, settled(before, limit, points))
@@ -196,7 +166,6 @@ proof fn raising_keeps_goal(
     }
 
     rounds_settle(next, limit, points)
-    prove settled(next, limit, points) == settled(before, limit, points)
     same_goal_on_the_way(before, after, limit, points)
   }
 }
