@@ -215,7 +215,7 @@ src/stamping.stet defines growing, shrinking, opening, closing and the three out
 - They cover the answers of a program that leaves out the choice of outside, but not that it builds as it did before there was one. One that stores a call by its name alone doesn't.
 
 **These are only tested.**
-- The first example above can be released from a project of its own, and so can a program that makes every call (test/release.sh).
+- The first example above can be released from a project of its own, and so can a program that makes every call (slow/release.sh). That takes over a minute, so `stet test --scripts` leaves it out. Run it from this folder after any change to the code or its proofs.
 - Empty, thin and oversized masks and brushes go through every operation without a panic.
 - Textured brushes grow a mask within a limit on memory. Wide and ragged ones are made within limits on memory and time (test/budgets.sh).
 - With either outside, the seven stamping operations need less than half a mask besides their result, for a few brushes at 6000 by 4000. Closing a cut-out by a disc of radius 300 needs less than one (test/budgets.sh). The time that the choice adds is only measured, by bench/load.stet.

@@ -1,4 +1,4 @@
-// Uses every call of the package. test/release.sh releases it from a project of its own.
+// Uses every call of the package. slow/release.sh releases it from a project of its own.
 
 import morph { Brush, Mask, Outside, Touch }
 
