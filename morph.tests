@@ -620,3 +620,53 @@ test "with the outside unselected, a speck in a corner doesn't survive" {
   expect drop_specks(mask, square, touch, :unselected) == drawn("....###.. ....##### ....###..")
   expect drop_specks(mask, square, touch) == mask
 }
+
+test "a brush of nine points and one of ten each jump just the gaps that they span" {
+  (seed, limit) = (drawn("#..................."), drawn("#........#.........#"))
+  expect spread(seed, limit, Brush.line((1, 0), (9, 0))) == drawn("#........#..........")
+  expect spread(seed, limit, Brush.line((1, 0), (10, 0))) == limit
+}
+
+test "a brush that never lands on the mask still opens and closes a cut-out" {
+  (mask, brush) = (Mask.new(5, 1, [200, 90, 255, 255, 40]), Brush.of_points([(5, 0), (6, 0)]))
+  expect open(mask, brush, :unselected).pixels == [90, 90, 255, 255, 40]
+  expect close(mask, brush, :unselected).pixels == [200, 200, 255, 255, 40]
+  expect open(mask, brush) == drawn(".....") and close(mask, brush) == drawn("#####")
+}
+
+test "a lone point beside the origin eats in from one side of a cut-out, but opens nothing" {
+  (mask, brush) = (drawn("#####"), Brush.of_points([(-2, 0)]))
+  expect shrink(mask, brush, :unselected) == drawn("..###")
+  expect inner_outline(mask, brush, :unselected) == drawn("##...")
+  expect outline(mask, brush, :unselected) == drawn("##...")
+  expect open(mask, brush, :unselected) == mask
+}
+
+test "past the limit on closing, no hole of a cut-out is small" {
+  (ring, full) = (drawn("### #.# ###"), drawn("### ### ###"))
+  tall = Brush.of_points([(0, 0), (1, 0), (0, 1000), (1, 1000)])
+  too_tall = Brush.of_points([(0, 0), (1, 0), (0, 1 << 30), (1, 1 << 30)])
+  expect fill_small_holes(ring, tall, :sides, :unselected) == full
+  expect fill_small_holes(ring, too_tall, :sides, :unselected) == ring
+  expect fill_small_holes(ring, too_tall, :sides) == full
+}
+
+test "an empty brush closes all of a cut-out, and opens none of it" {
+  (mask, brush) = (drawn("#. .."), Brush.of_points([]))
+  expect close(mask, brush, :unselected) == drawn("## ##")
+  expect open(mask, brush, :unselected) == drawn(".. ..")
+}
+
+fn failure_of<E: Shown>(make: fn() -> Mask fails E) -> Text? {
+  _ = make() catch e { return "{e}" }
+  none
+}
+
+test "each failure is printed in its own words" {
+  expect failure_of(() => drawn("## #")) == "row 1 of the drawing isn't as long as row 0"
+  expect failure_of(() => drawn("#x")) == "the drawing has 'x', which is neither '#' nor '.'"
+  expect failure_of(() => Mask.new(2, 2, [0, 0, 0]))
+    == "the number of pixels isn't the width times the height"
+  expect failure_of(() => spread(drawn("#####"), drawn("### ### ###"), Brush.disc(1)))
+    == "the seed and the limit differ in width or height"
+}
