@@ -2,7 +2,7 @@
 // use in place of a square of 3 by 3.
 
 import morph { Brush, Mask }
-import ./selections
+import ../samples/selections
 
 const width = 6000
 const height = 4000
@@ -12,7 +12,7 @@ fn main() {
   blobs = selections.blobs(width, height)
 
   // Spreading upward is the slower way.
-  seed = Mask.filled_by(width, height, (_, y) => u8(255 * Int(y >= height * 9 / 10)))
+  seed = selections.bottom(width, height)
   for (name, mask) in [
     ("blobs", blobs),
     ("soft blobs", selections.softened(blobs)),

@@ -4,7 +4,7 @@
 
 import morph { Brush, Mask, Outside }
 import random
-import ./selections
+import ../samples/selections
 
 type Operation = grow | shrink | open | close | outline
 

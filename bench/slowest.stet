@@ -1,7 +1,7 @@
 // Times the slowest calls that README.md gives, on masks of 6000 by 4000. It takes some minutes.
 
 import morph { Brush, Mask }
-import ./selections
+import ../samples/selections
 
 const width = 6000
 const height = 4000
@@ -26,7 +26,7 @@ fn main() {
   report("growing blobs by a starburst", () => morph.grow(blobs, starburst))
   report("growing a ramp by it", () => morph.grow(ramp, starburst))
   report("opening a bowl by it", () => morph.open(bowl, starburst))
-  full = Mask.filled_by(width, height, (_, _) => 255)
+  full = selections.full(width, height)
   report("spreading by it", () => morph.spread(selections.corner(width, height), full, starburst))
 
   (line, cut_out) = (Brush.line((0, 0), (9000, 7001)), selections.noise(500, 500))
@@ -35,9 +35,9 @@ fn main() {
 
 fn time_spreading() {
   (corner, row) = (selections.corner(width, height), selections.noisy_row(width, height))
-  bottom = Mask.filled_by(width, height, (_, y) => u8(255 * Int(y >= height * 9 / 10)))
+  bottom = selections.bottom(width, height)
   limits = [
-    ("open ground", row, Mask.filled_by(width, height, (_, _) => 255)),
+    ("open ground", row, selections.full(width, height)),
     ("soft blobs", bottom, selections.softened(selections.blobs(width, height))),
     ("noise", bottom, selections.noise(width, height)),
     ("maze", corner, selections.maze(width, height)),

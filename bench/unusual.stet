@@ -1,8 +1,7 @@
 // Times tiny and unusual inputs, which the shortcuts for ordinary selections can't help.
 
 import morph { Brush, Mask }
-import random
-import ./selections
+import ../samples/selections { noise }
 
 fn main() {
   report("1 by 1, disc 3", noise(1, 1), Brush.disc(3))
@@ -28,11 +27,6 @@ fn main() {
 
   report("noise, 1001 by 1001", large, Brush.rectangle(1001, 1001))
   report("noise, far points", large, Brush.of_points([(-2000, -1500), (0, 0), (2500, 900)]))
-}
-
-fn noise(width: Size, height: Size) -> Mask {
-  var rng = random.new(1)
-  Mask.new(width, height, rng.bytes(width * height))
 }
 
 // Prints the best time to open the mask, and the sum of the result's levels.

@@ -4,7 +4,7 @@
 import morph { Brush, Mask, Outside }
 import random
 import tasks { Limits }
-import ../bench/selections
+import ../samples/selections
 
 // A call may keep this many rows of the mask for each row of the brush.
 const rows_kept = 32
@@ -99,8 +99,7 @@ fn Pattern.has(self, x: Int, y: Int) -> Bool {
 
 // The brush fits in a square of this side. The mask is soft, so its rows aren't packed.
 fn check_use(label: Str, brush: Brush, side: Size) {
-  var rng = random.new(1)
-  mask = Mask.new(1920, side, rng.bytes(1920 * side))
+  mask = selections.noise(1920, side, seed: 1)
 
   // Limited work runs on one core, so this is what each core needs.
   limits = Limits { memory: rows_kept * side * (mask.width + side) }

@@ -3,7 +3,7 @@
 
 import morph { Brush, Mask }
 import random { Rng }
-import ../bench/selections
+import ../samples/selections
 
 pub const default_count = 300
 

@@ -4,7 +4,7 @@
 import morph { Brush, Mask, Outside, Point, Touch }
 import random
 import tasks { Limits }
-import ../bench/selections
+import ../samples/selections
 import ./cases
 
 // A call may take this many masks' worth of memory, counting its result.

@@ -4,7 +4,7 @@
 import morph { Brush, Mask }
 import random { Rng }
 import tasks { Limits }
-import ../bench/selections
+import ../samples/selections
 
 // A call may take this many masks' worth of memory, counting its result. Growing by blocks can take
 // three by itself.
@@ -67,7 +67,7 @@ fn check_against_loop(number: Int, width: Size, height: Size) -> Bool {
   limit = match rng.below(4) {
     0 => selections.noise(width, height)
     1 => selections.softened(selections.blobs(width, height))
-    else => Mask.filled_by(width, height, (_, _) => 255)
+    else => selections.full(width, height)
   }
 
   var reached = zipped(seed, limit, (a, b) => min(a, b))
@@ -139,7 +139,7 @@ fn check_grainy_snakes(width: Size, height: Size) {
 }
 
 fn check_thin_and_gapped(width: Size, height: Size) {
-  full = Mask.filled_by(width, height, (_, _) => 255)
+  full = selections.full(width, height)
   dots = Mask.filled_by(width, height, (x, y) => u8(255 * Int(y == 0 and x % 2 == 0)))
   columns = Mask.filled_by(width, height, (x, _) => u8(255 * Int(x % 2 == 0)))
   check_case("a tall bar", dots, full, Brush.rectangle(1, 501), columns)

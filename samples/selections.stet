@@ -1,4 +1,4 @@
-// Makes the kinds of masks that an image program has to tidy.
+// Makes the kinds of masks that an image program has to tidy, for checks/ and bench/.
 
 import morph { Brush, Mask }
 import random
@@ -53,6 +53,13 @@ pub fn snake(width: Size, height: Size, pitch: Size, grain: Size, thickness: Siz
   })
 }
 
+pub fn full(width: Size, height: Size) -> Mask { Mask.filled_by(width, height, (_, _) => 255) }
+
+// Returns a mask in which just the lowest tenth is selected.
+pub fn bottom(width: Size, height: Size) -> Mask {
+  Mask.filled_by(width, height, (_, y) => u8(255 * Int(y >= height * 9 / 10)))
+}
+
 // Returns a mask in which just the top left corner is selected.
 pub fn corner(width: Size, height: Size) -> Mask {
   Mask.filled_by(width, height, (x, y) => u8(255 * Int(x + y == 0)))
@@ -101,8 +108,8 @@ pub fn maze(width: Size, height: Size) -> Mask {
   Mask.new(width, height, pixels)
 }
 
-pub fn noise(width: Size, height: Size) -> Mask {
-  var rng = random.new(4)
+pub fn noise(width: Size, height: Size, seed: Int = 4) -> Mask {
+  var rng = random.new(seed)
   Mask.new(width, height, rng.bytes(width * height))
 }
 
