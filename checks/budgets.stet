@@ -3,8 +3,8 @@
 
 import morph { Brush, Mask, Outside }
 import random
-import tasks { Limits }
 import ../samples/selections
+import ./limited
 
 // A call may keep this many rows of the mask for each row of the brush.
 const rows_kept = 32
@@ -18,7 +18,6 @@ const far = 1 << 30
 
 type Edge = top | bottom | left | right
 
-data OverBudget { label: Text }
 data Pattern { cell_width: Int, cell_height: Int, slant: Int, period: Int }
 
 fn main() {
@@ -63,10 +62,8 @@ fn check_outside(label: Str, mask: Mask, brush: Brush, canvas_percent: Size = 15
   for (name, call) in calls {
     for outside in Outside.all {
       percent = if name == "close" and outside is :unselected { canvas_percent } else { 150 }
-      limits = Limits { memory: mask.pixels.size * percent / 100 }
-      _ = tasks.isolated(limits: limits, () => call(mask, brush, outside)) catch _ {
-        fail OverBudget { label: "{name} by {label}, with the outside {outside.name}" }
-      }
+      case = "{name} by {label}, with the outside {outside.name}"
+      _ = limited.run(case, mask.pixels.size * percent / 100, () => call(mask, brush, outside))
     }
   }
 }
@@ -102,11 +99,7 @@ fn check_use(label: Str, brush: Brush, side: Size) {
   mask = selections.noise(1920, side, seed: 1)
 
   // Limited work runs on one core, so this is what each core needs.
-  limits = Limits { memory: rows_kept * side * (mask.width + side) }
-  grown = tasks.isolated(limits: limits, () => morph.grow(mask, brush)) catch _ {
-    fail OverBudget { label }
-  }
-
+  grown = limited.run(label, rows_kept * side * (mask.width + side), () => morph.grow(mask, brush))
   if grown != morph.grow(mask, brush) { panic("one core and several gave different masks") }
 }
 
@@ -150,6 +143,5 @@ fn check_drawing(label: Str, drawing: Mask) {
 
 fn check_making(label: Str, runs: Size, make: concurrent fn() -> Brush) {
   allowed = runs + spare_runs
-  limits = Limits { memory: bytes_per_run * allowed, cpu: :total(time_per_run * allowed + 1s) }
-  _ = tasks.isolated(limits: limits, make) catch _ { fail OverBudget { label } }
+  _ = limited.run(label, bytes_per_run * allowed, time_per_run * allowed + 1s, make)
 }

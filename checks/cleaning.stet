@@ -3,9 +3,9 @@
 
 import morph { Brush, Mask, Outside, Point, Touch }
 import random
-import tasks { Limits }
 import ../samples/selections
 import ./cases
+import ./limited
 
 // A call may take this many masks' worth of memory, counting its result.
 const masks_kept = 4
@@ -23,8 +23,6 @@ data Case {
   outside: Outside = :ignored,
 }
 
-data OverBudget { label: Text, operation: Operation }
-
 fn main() {
   for seed in 0..200 { check_generated(seed) }
   Console.print("generated cases: ok")
@@ -36,7 +34,6 @@ fn main() {
   check_large("a spiral", selections.spiral(width, height), 5s)
   check_large("a maze", selections.maze(width, height), 6s)
   check_large("noise", selections.noise(width, height), 25s)
-  check_large_brushes(width, height)
 }
 
 fn check_generated(number: Int) {
@@ -69,28 +66,15 @@ fn check_generated(number: Int) {
 fn check_large(label: Str, mask: Mask, time: Duration, outside: Outside = :ignored) {
   seed = Mask.filled_by(mask.width, mask.height, (_, y) => u8(255 * Int(y >= mask.height - 2)))
   case = Case { label, seed, mask, brush: Brush.rectangle(3, 3), outside }
-
-  // On noise, the pieces at this level are just joining up, and so wind the most.
+  memory = masks_kept * mask.pixels.size
   for operation in Operation.all {
-    case.check_level(operation, case.run_within(operation, time), 150)
+    found = limited.run("{operation.name} on {label}", memory, time, () => case.run(operation))
+
+    // On noise, the pieces at this level are just joining up, and so wind the most.
+    case.check_level(operation, found, 150)
   }
 
   Console.print("{label}: ok")
-}
-
-// Growing alone would take minutes on the first, and flooding alone hours on the second.
-fn check_large_brushes(width: Size, height: Size) {
-  for (label, mask, brush) in [
-    ("a disc in a wide spiral", selections.spiral(width, height, pitch: 12), Brush.disc(10)),
-    ("a huge disc on noise", selections.noise(width, height), Brush.disc(2000)),
-  ] {
-    first = mask.pixels.find(255)
-    seed = Mask.filled_by(width, height, (x, y) => u8(255 * Int(first == y * width + x)))
-    found = Case { label, seed, mask, brush }.run_within(:spread, 15s)
-    if found != mask { panic("{label} didn't spread everywhere") }
-
-    Console.print("{label}: ok")
-  }
 }
 
 fn Case.run(self, operation: Operation) -> Mask {
@@ -99,13 +83,6 @@ fn Case.run(self, operation: Operation) -> Mask {
     :drop_specks => morph.drop_specks(@mask, @brush, @touch, @outside)
     :fill_holes => morph.fill_holes(@mask, @touch)
     :fill_small_holes => morph.fill_small_holes(@mask, @brush, @touch, @outside)
-  }
-}
-
-fn Case.run_within(self, operation: Operation, time: Duration) -> Mask {
-  limits = Limits { memory: masks_kept * @mask.pixels.size, cpu: :total(time) }
-  tasks.isolated(limits: limits, () => @run(operation)) catch _ {
-    fail OverBudget { label: @label, operation }
   }
 }
 

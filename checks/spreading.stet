@@ -3,8 +3,8 @@
 
 import morph { Brush, Mask }
 import random { Rng }
-import tasks { Limits }
 import ../samples/selections
+import ./limited
 
 // A call may take this many masks' worth of memory, counting its result. Growing by blocks can take
 // three by itself.
@@ -13,9 +13,8 @@ const masks_kept = 5
 // A caller's own loop is given up after this many rounds, which take a second or two.
 const max_rounds = 150
 
-data OverBudget { label: Text }
-
 fn main() {
+  check_large_discs(6000, 4000)
   check_grainy_snakes(6000, 4000)
   check_thin_and_gapped(6000, 4000)
 
@@ -124,6 +123,21 @@ fn transposed(mask: Mask) -> Mask {
   Mask.filled_by(mask.height, mask.width, (x, y) => mask.pixels[x * mask.width + y])
 }
 
+// Growing alone would take minutes on the first, and flooding alone hours on the second.
+fn check_large_discs(width: Size, height: Size) {
+  for (label, limit, brush) in [
+    ("a disc in a wide spiral", selections.spiral(width, height, pitch: 12), Brush.disc(10)),
+    ("a huge disc on noise", selections.noise(width, height), Brush.disc(2000)),
+  ] {
+    first = limit.pixels.find(255)
+    seed = Mask.filled_by(width, height, (x, y) => u8(255 * Int(first == y * width + x)))
+    found = spread_within(15s, label, seed, limit, brush, masks: 4)
+    if found != limit { panic("{label} didn't spread everywhere") }
+
+    Console.print("{label}: ok")
+  }
+}
+
 fn check_grainy_snakes(width: Size, height: Size) {
   for (radius, pitch) in [(50, 60), (30, 40)] {
     limit = selections.snake(width, height, pitch, 4)
@@ -157,10 +171,13 @@ fn check_case(label: Str, seed: Mask, limit: Mask, brush: Brush, expected: Mask)
   Console.print("{label}: ok")
 }
 
-// Limited work runs on one core, so the time is more than a caller would wait.
-fn spread_within(time: Duration, label: Str, seed: Mask, limit: Mask, brush: Brush) -> Mask {
-  limits = Limits { memory: masks_kept * limit.pixels.size, cpu: :total(time) }
-  tasks.isolated(limits: limits, () => morph.spread(seed, limit, brush)) catch _ {
-    fail OverBudget { label }
-  }
+fn spread_within(
+  time: Duration,
+  label: Str,
+  seed: Mask,
+  limit: Mask,
+  brush: Brush,
+  masks: Size = masks_kept,
+) -> Mask {
+  limited.run(label, masks * limit.pixels.size, time, () => morph.spread(seed, limit, brush))
 }
