@@ -204,7 +204,7 @@ test "thin masks and awkward brushes go through every operation" {
   expect inner_outline(mask, brush, :unselected) == plain.subtract(mask, eaten)
   expect outline(mask, brush, :unselected) == plain.subtract(grown, eaten)
 
-  // The long line's canvas takes minutes in a test's build, so checks/large.stet closes by that.
+  // The long line's canvas takes minutes in a test's build, so checks/cut_outs.stet closes by it.
   if brush.plan.cost() < 1000 { expect is_within(mask, close(mask, brush, :unselected)) }
 }
 
