@@ -3,6 +3,7 @@
 
 import morph { Brush, Mask }
 import ../samples/selections
+import ./timer { timed }
 
 const width = 6000
 const height = 4000
@@ -21,19 +22,18 @@ fn main() {
     ("noise", selections.noise(width, height)),
   ] {
     times = [
-      timed("spread", () => morph.spread(seed, mask, brush)),
-      timed("drop_specks", () => morph.drop_specks(mask, brush, :sides_and_corners)),
-      timed("fill_holes", () => morph.fill_holes(mask, :sides_and_corners)),
-      timed("fill_small_holes", () => morph.fill_small_holes(mask, brush, :sides_and_corners)),
+      report("spread", () => morph.spread(seed, mask, brush)),
+      report("drop_specks", () => morph.drop_specks(mask, brush, :sides_and_corners)),
+      report("fill_holes", () => morph.fill_holes(mask, :sides_and_corners)),
+      report("fill_small_holes", () => morph.fill_small_holes(mask, brush, :sides_and_corners)),
     ]
 
     Console.print("{name.pad_end(10)}  {times.join("  ")}")
   }
 }
 
-fn timed(name: Str, work: fn() -> Mask fails morph.DifferentSizes) -> Text {
-  start = Clock.monotonic()
-  mask = work()
-  time = "{(Clock.monotonic() - start).ms()}".pad_start(5)
+fn report(name: Str, work: fn() -> Mask fails morph.DifferentSizes) -> Text {
+  (mask, taken) = timed(work)
+  time = "{taken.ms()}".pad_start(5)
   "{name} {time} ms ({100 * mask.pixels.count(level => level > 0) / mask.pixels.size}%)"
 }

@@ -5,6 +5,7 @@
 import morph { Brush, Mask, Outside }
 import random
 import ../samples/selections
+import ./timer { timed }
 
 type Operation = grow | shrink | open | close | outline
 
@@ -40,9 +41,7 @@ fn main() {
 
 fn tidy_large(mask: Mask, outside: Outside, edit tally: Tally) {
   for name in brush_names {
-    start = Clock.monotonic()
-    brush = brush_named(name)
-    planning = Clock.monotonic() - start
+    (brush, planning) = timed(() => brush_named(name))
     tally.time += planning
     var line = "{name.pad_end(11)} planning {in_ms(planning)}"
     for operation in Operation.all {
@@ -109,9 +108,8 @@ fn brush_named(name: Str) -> Brush {
 }
 
 fn Tally.add(edit self, work: fn() -> Mask) {
-  start = Clock.monotonic()
-  mask = work()
-  @time += Clock.monotonic() - start
+  (mask, time) = timed(work)
+  @time += time
   for at in 0..mask.pixels.size / 8 {
     @checksum = (@checksum.rotate_left(5) ^ mask.pixels.load_le64(8 * at)) *% 0x9e37_79b9_7f4a_7c15
   }

@@ -2,6 +2,7 @@
 
 import morph { Brush, Mask }
 import random
+import ./timer { best_of }
 
 fn main() -> u8 {
   sizes = Env.args().map(arg => Size.of(try arg.to_int()))
@@ -30,8 +31,8 @@ fn main() -> u8 {
 }
 
 fn report(name: Str, mask: Mask, make: fn() -> Brush) {
-  (brush, planning) = best_time(make)
-  (_, growing) = best_time(() => morph.grow(mask, brush))
+  (brush, planning) = best_of(9, make)
+  (_, growing) = best_of(9, () => morph.grow(mask, brush))
   plan = brush.plan
   print_row(name, [
     "{brush.points().size}",
@@ -40,20 +41,6 @@ fn report(name: Str, mask: Mask, make: fn() -> Brush) {
     "{planning}",
     "{growing}",
   ])
-}
-
-// Comparing the answers keeps the compiler from dropping the work.
-fn best_time<T: Equal + Owned>(work: fn() -> T) -> (T, Duration) {
-  first = work()
-  var best = 24h
-  for _ in 0..9 {
-    start = Clock.monotonic()
-    again = work()
-    best = min(best, Clock.monotonic() - start)
-    if again != first { panic("the same work gave two answers") }
-  }
-
-  (first, best)
 }
 
 fn print_row(name: Str, cells: [Text]) {

@@ -2,6 +2,7 @@
 
 import morph { Brush, Mask }
 import ../samples/selections
+import ./timer { timed }
 
 const width = 6000
 const height = 4000
@@ -62,8 +63,7 @@ fn time_spreading() {
 }
 
 fn report(name: Str, work: fn() -> Mask fails morph.DifferentSizes) {
-  start = Clock.monotonic()
-  mask = work()
-  time = "{(Clock.monotonic() - start).ms()}".pad_start(6)
+  (mask, taken) = timed(work)
+  time = "{taken.ms()}".pad_start(6)
   Console.print("{name.pad_end(36)}{time} ms, sum {mask.pixels.sum(level => Int(level))}")
 }

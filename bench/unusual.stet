@@ -2,6 +2,7 @@
 
 import morph { Brush, Mask }
 import ../samples/selections { noise }
+import ./timer { best_of }
 
 fn main() {
   report("1 by 1, disc 3", noise(1, 1), Brush.disc(3))
@@ -31,13 +32,7 @@ fn main() {
 
 // Prints the best time to open the mask, and the sum of the result's levels.
 fn report(name: Str, mask: Mask, brush: Brush) {
-  var best = 24h, sum = 0
-  for _ in 0..7 {
-    start = Clock.monotonic()
-    opened = morph.open(mask, brush)
-    best = min(best, Clock.monotonic() - start)
-    sum = opened.pixels.sum(level => Int(level))
-  }
-
+  (opened, best) = best_of(7, () => morph.open(mask, brush))
+  sum = opened.pixels.sum(level => Int(level))
   Console.print("{name.pad_end(24)}{best.micros().with_commas().pad_start(10)} us, sum {sum}")
 }
