@@ -1,16 +1,12 @@
 import ./src/engine
-import ./src/plain { speckled }
+import ./src/plain { Within, brush_of, speckled }
 import ./src/recipe { Operation }
 import ./src/stamping { is_grown, is_shrunk }
 
 type Side = Int where 0 <= it <= 12
-type Near = Int where -7 <= it <= 7
+type Near = Within<7>
 
 fn drawn(rows: Str) -> Mask { Mask.parse(rows.replace(" ", "\n")) }
-
-fn brush_of(points: [(Near, Near)]) -> Brush {
-  Brush.of_points(points.map(((x, y)) => (Offset(x), Offset(y))))
-}
 
 fn expect_stamping(mask: Mask, brush: Brush) {
   expect grow(mask, brush) == plain.grow(mask, brush.points())
@@ -233,10 +229,10 @@ test "a mask with no pixels keeps its size" {
 
 test "spreading jumps gaps, and only goes the way that the brush was drawn" {
   (seed, limit) = (drawn("...#....#.."), drawn("######.#.##"))
-  expect spread(seed, limit, brush_of([(1, 0)])) == drawn("...###.....")
-  expect spread(seed, limit, brush_of([(-1, 0), (1, 0)])) == drawn("######.....")
-  expect spread(seed, limit, brush_of([(1, 0), (2, 0)])) == drawn("...###.#.##")
-  expect spread(seed, limit, brush_of([])) == drawn("...#.......")
+  expect spread(seed, limit, Brush.of_points([(1, 0)])) == drawn("...###.....")
+  expect spread(seed, limit, Brush.of_points([(-1, 0), (1, 0)])) == drawn("######.....")
+  expect spread(seed, limit, Brush.of_points([(1, 0), (2, 0)])) == drawn("...###.#.##")
+  expect spread(seed, limit, Brush.of_points([])) == drawn("...#.......")
 }
 
 test "a soft seed spreads as high as the lowest limit on its way" {
@@ -246,7 +242,7 @@ test "a soft seed spreads as high as the lowest limit on its way" {
 }
 
 test "spreading doesn't wrap from one row to the next" {
-  sideways = brush_of([(-1, 0), (1, 0)])
+  sideways = Brush.of_points([(-1, 0), (1, 0)])
   expect spread(drawn("... .#. ..."), drawn("### ### ###"), sideways) == drawn("... ### ...")
 }
 
@@ -325,11 +321,7 @@ test "a kept piece keeps its soft edge, and a bright speck on a dim piece is dro
 }
 
 // A wide brush seldom fits anywhere, so the cleaning tests use small ones.
-type Close = Int where -2 <= it <= 2
-
-fn small_brush(points: [(Close, Close)]) -> Brush {
-  Brush.of_points(points.map(((x, y)) => (Offset(x), Offset(y))))
-}
+type Close = Within<2>
 
 test "specks are dropped whole at every level, and no more the second time" (
   width: Side,
@@ -338,7 +330,7 @@ test "specks are dropped whole at every level, and no more the second time" (
   points: List<(Close, Close)>,
   touch: Touch,
 ) {
-  (mask, brush) = (plain.noise(width, height, seed), small_brush(points))
+  (mask, brush) = (plain.noise(width, height, seed), brush_of(points))
   for outside in Outside.all {
     dropped = drop_specks(mask, brush, touch, outside)
     expect dropped == plain.drop_specks(mask, brush.points(), touch, outside)
@@ -372,7 +364,7 @@ test "holes are filled whole at every level, and no more the second time" (
   points: List<(Close, Close)>,
   touch: Touch,
 ) {
-  (mask, brush) = (plain.noise(width, height, seed), small_brush(points))
+  (mask, brush) = (plain.noise(width, height, seed), brush_of(points))
   all_filled = fill_holes(mask, touch)
   expect all_filled == plain.fill_holes(mask, touch)
   expect fill_holes(all_filled, touch) == all_filled
@@ -422,7 +414,7 @@ test "the definitions of dropping and filling agree with the plain versions" (
   touch: Touch,
   outside: Outside,
 ) {
-  (mask, brush) = (plain.noise(width, height, seed), small_brush(points).points())
+  (mask, brush) = (plain.noise(width, height, seed), brush_of(points).points())
   (dropped, filled) =
     (plain.drop_specks(mask, brush, touch, outside), plain.fill_holes(mask, touch))
   small_filled = plain.fill_small_holes(mask, brush, touch, outside)
@@ -460,7 +452,7 @@ test "an unselected outside is at level 0 beside a soft mask" {
 }
 
 test "a lopsided brush only hangs over the side that it was drawn toward" {
-  brush = brush_of([(0, 0), (1, 0), (2, 0)])
+  brush = Brush.of_points([(0, 0), (1, 0), (2, 0)])
   expect shrink(drawn("#####"), brush, :unselected) == drawn("###..")
   expect grow(drawn("..#.."), brush, :unselected) == drawn("..###")
 }
@@ -536,7 +528,7 @@ test "a cut-out opens and closes as on a blank canvas, wherever the brush's orig
   x: Offset,
   y: Offset,
 ) {
-  (mask, brush) = (plain.noise(width, height, seed), small_brush(points))
+  (mask, brush) = (plain.noise(width, height, seed), brush_of(points))
   moved = Brush.of_mask(
     Mask.filled_by(5, 5, (column, row) => u8(Int(points.any(p => p == (column - 2, row - 2))))),
     x,
@@ -554,7 +546,8 @@ test "with the outside unselected, closing mends right up to the border" {
     == drawn("####### ####### ####### #######")
   expect close(Mask.new(6, 1, [200, 40, 90, 0, 120, 0]), Brush.rectangle(5, 1), :unselected).pixels
     == [200, 120, 120, 120, 120, 0]
-  expect close(drawn("###.#"), brush_of([(0, 0), (1, 0), (2, 0)]), :unselected) == drawn("#####")
+  expect close(drawn("###.#"), Brush.of_points([(0, 0), (1, 0), (2, 0)]), :unselected)
+    == drawn("#####")
 }
 
 test "a pinhole near the border is filled by a square of any size" {
@@ -582,7 +575,7 @@ test "a sparse brush closes a cut-out at once, however large a canvas it spans" 
 
 test "a brush that's drawn away from its origin keeps a copy of itself in a cut-out" {
   (mask, blank) = (drawn("###....."), drawn("........"))
-  brush = brush_of([(2, 0), (3, 0), (4, 0)])
+  brush = Brush.of_points([(2, 0), (3, 0), (4, 0)])
   expect open(mask, brush, :unselected) == mask
   expect drop_specks(mask, brush, :sides, :unselected) == mask
   expect open(mask, brush) == blank and drop_specks(mask, brush, :sides) == blank
@@ -601,7 +594,7 @@ test "with the outside unselected, each operation gives what stamping does" (
   seed: Int,
   points: List<(Close, Close)>,
 ) {
-  (mask, brush) = (speckled(width, height, seed), small_brush(points))
+  (mask, brush) = (speckled(width, height, seed), brush_of(points))
   for operation in Operation.all {
     expect brushes.apply(operation, mask, brush, :unselected)
       == plain.apply(operation, mask, brush.points(), :unselected)

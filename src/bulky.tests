@@ -1,10 +1,10 @@
 import ./brush { Brush }
-import ./plain { hard_above }
+import ./plain { UpTo, Within, hard_above, runs_of }
 import ./shape { Run }
 
 type Side = Int where 1 <= it <= 45
-type Near = Int where -20 <= it <= 20
-type Extent = Int where 1 <= it <= 30
+type Near = Within<20>
+type Extent = UpTo<30>
 
 fn plan_for(shape: Shape) -> BulkyPlan {
   BulkyPlan.of(shape, shape.area()) else panic("the shape has an inside")
@@ -18,12 +18,8 @@ test "a pile of rectangles gives what the engine does" (
   seed: Int,
   pile: [(Near, Near, Extent, Extent); 2],
 ) {
-  var runs = List.filled_by(22, y => Run { y: y - 5, left: -13, right: 9 })
-  for (left, top, across, down) in pile {
-    for y in top..top + down { runs.push(Run { y, left, right: left + across }) }
-  }
-
-  (mask, shape) = (hard_above(seed % 50, width, height, seed), Shape.new(runs))
+  square = List.filled_by(22, y => Run { y: y - 5, left: -13, right: 9 })
+  (mask, shape) = (hard_above(seed % 50, width, height, seed), Shape.new(square + runs_of(pile)))
   (by_blocks, plan) = (plan_for(shape), planner.cheapest(shape))
   for margin in plain.margins(seed) {
     expect apply(operation, by_blocks, mask, margin) == engine.apply(operation, plan, mask, margin)

@@ -1,7 +1,7 @@
-import ./plain
+import ./plain { Within, brush_of }
 
 type Side = Int where 1 <= it <= 6
-type Near = Int where -5 <= it <= 5
+type Near = Within<5>
 
 test "closing a point at a time gives what a padded mask does" (
   width: Side,
@@ -10,6 +10,6 @@ test "closing a point at a time gives what a padded mask does" (
   points: List<(Near, Near)>,
 ) {
   mask = plain.noise(width, height, seed)
-  brush = Brush.of_points(points.map(((x, y)) => (brushes.Offset(x), brushes.Offset(y))))
+  brush = brush_of(points)
   expect closed_by_points(mask, brush) == plain.apply(:close, mask, brush.points(), :unselected)
 }

@@ -1,18 +1,13 @@
 import ./brush { Brush }
-import ./plain { points_of }
+import ./plain { UpTo, Within, points_of, runs_of }
 import ./planner
 import ./shape { Run }
 
-type Near = Int where -6 <= it <= 6
-type Extent = Int where 1 <= it <= 9
+type Near = Within<6>
+type Extent = UpTo<9>
 
 test "a peeled plan is exact for a pile of rectangles" (pile: List<(Near, Near, Extent, Extent)>) {
-  var runs = [Run { y: 0, left: 0, right: 2 }].list()
-  for (left, top, width, height) in pile {
-    for y in top..top + height { runs.push(Run { y, left, right: left + width }) }
-  }
-
-  shape = Shape.new(runs)
+  shape = Shape.new(runs_of(pile) + [Run { y: 0, left: 0, right: 2 }])
   plan = peeled(shape, 1000) else panic("two points can be peeled")
   expect points_of(plan) == shape.points()
 }

@@ -1,12 +1,14 @@
-// Slow, obvious versions for the tests to compare with, and masks to try them on.
+// Slow, obvious versions for the tests to compare with, and masks, brushes and plans to try them
+// on.
 
 import random
+import ./brush { Brush, Offset }
 import ./cleaning { Touch }
 import ./margin { Margin, Outside }
 import ./mask { Mask }
 import ./plan { Pass, Plan, Tap }
 import ./recipe { Operation }
-import ./shape { Point }
+import ./shape { Point, Run }
 
 pub fn grow(mask: Mask, brush: [Point]) -> Mask {
   var pixels = List.filled(mask.pixels.size, u8(0))
@@ -230,7 +232,24 @@ pub fn hard_above(first_soft: Int, width: Size, height: Size, seed: Int) -> Mask
   })
 }
 
-pub type Shift = Int where -6 <= it <= 6
+// Each test says how far from the origin, and how large, the things that it generates may be.
+pub type Within<reach> = Int where -reach <= it <= reach
+pub type UpTo<most> = Int where 1 <= it <= most
+
+pub fn brush_of<reach>(points: [(Within<reach>, Within<reach>)]) -> Brush {
+  Brush.of_points(points.map(((x, y)) => (Offset(x), Offset(y))))
+}
+
+// Returns the runs of some rectangles, each given by its left, top, width and height.
+pub fn runs_of<reach, most>(
+  pile: [(Within<reach>, Within<reach>, UpTo<most>, UpTo<most>)],
+) -> List<Run> {
+  pile.flat_map(((left, top, width, height)) => {
+    List.filled_by(height, row => Run { y: top + row, left, right: left + width })
+  })
+}
+
+pub type Shift = Within<6>
 
 // Makes any plan of four passes, including wasteful ones that no planner would.
 pub fn plan_of(drawn: [List<(u8, Shift, Shift)>; 4]) -> Plan {

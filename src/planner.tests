@@ -1,11 +1,11 @@
 import ./brush { Brush }
 import ./engine
-import ./plain { points_of, speckled }
+import ./plain { UpTo, Within, points_of, runs_of, speckled }
 import ./plan { pass_cost }
 import ./shape { Run }
 
-type Near = Int where -6 <= it <= 6
-type Extent = Int where 1 <= it <= 12
+type Near = Within<6>
+type Extent = UpTo<12>
 type Count = Int where 1 <= it <= 5
 
 fn expect_exact_plans(shape: Shape) {
@@ -23,12 +23,7 @@ test "every plan is exact for every shape in a 3 by 3 square" {
 }
 
 test "every plan is exact for a pile of rectangles" (pile: List<(Near, Near, Extent, Extent)>) {
-  var runs = List<Run>()
-  for (left, top, width, height) in pile {
-    for y in top..top + height { runs.push(Run { y, left, right: left + width }) }
-  }
-
-  expect_exact_plans(Shape.new(runs))
+  expect_exact_plans(Shape.new(runs_of(pile)))
 }
 
 test "every plan is exact for points that were swept" (

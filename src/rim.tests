@@ -1,7 +1,8 @@
 import ./brush { Brush }
+import ./plain { UpTo, Within, runs_of }
 
-type Near = Int where -20 <= it <= 20
-type Extent = Int where 1 <= it <= 50
+type Near = Within<20>
+type Extent = UpTo<50>
 
 fn square_at(x: Int, y: Int, side: Int) -> List<Run> {
   List.filled_by(side, row => Run { y: y + row, left: x, right: x + side })
@@ -23,12 +24,7 @@ test "from any pixel of a block, a split covers exactly a pile of rectangles" (
   x: u8,
   y: u8,
 ) {
-  var runs = square_at(-3, -5, 22)
-  for (left, top, width, height) in pile {
-    for row in top..top + height { runs.push(Run { y: row, left, right: left + width }) }
-  }
-
-  shape = Shape.new(runs)
+  shape = Shape.new(square_at(-3, -5, 22) + runs_of(pile))
   parts = split(shape, shape.area()) else panic("a square of side 22 has an inside")
   expect covered_from(parts, x % block_side, y % block_side) == shape
 }

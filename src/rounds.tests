@@ -1,12 +1,8 @@
-import ./plain { noise, speckled }
+import ./plain { Within, brush_of, noise, speckled }
 
 type Side = Int where 1 <= it <= 70
 type Few = Int where 1 <= it <= 8
-type Near = Int where -4 <= it <= 4
-
-fn brush_of(points: [(Near, Near)]) -> Brush {
-  Brush.of_points(points.map(((x, y)) => (brushes.Offset(x), brushes.Offset(y))))
-}
+type Near = Within<4>
 
 test "any brush settles where growing again and again does" (
   width: Side,
