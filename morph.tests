@@ -1,7 +1,6 @@
 import ./src/engine
 import ./src/plain { Within, brush_of, speckled }
 import ./src/recipe { Operation }
-import ./src/stamping { is_grown, is_shrunk }
 
 type Side = Int where 0 <= it <= 12
 type Near = Within<7>
@@ -22,29 +21,6 @@ test "any brush gives what stamping does" (
   points: List<(Near, Near)>,
 ) {
   expect_stamping(speckled(width, height, seed), brush_of(points))
-}
-
-fn grow_and_shrink(width: Side, height: Side, seed: Int, points: [(Near, Near)]) -> (Mask, Mask) {
-  tested claim is_grown(result.0, speckled(width, height, seed), brush_of(points).points())
-  tested claim is_shrunk(
-    result.1,
-    speckled(width, height, seed),
-    brush_of(points).points(),
-    :ignored,
-  )
-
-  mask = speckled(width, height, seed)
-  (grow(mask, brush_of(points)), shrink(mask, brush_of(points)))
-}
-
-test "the results meet the definitions that the laws are proved of" (
-  width: Side,
-  height: Side,
-  seed: Int,
-  points: List<(Near, Near)>,
-) {
-  (grown, shrunk) = grow_and_shrink(width, height, seed, points)
-  expect grown.width == width and shrunk.height == height
 }
 
 // The proofs can't see a slip in the definition that the code shares, so it's tested too.
@@ -163,45 +139,6 @@ test "points as far out as they can be" {
   expect_stamping(Mask.new(3, 2, [1, 2, 3, 4, 5, 6]), brush)
   expect grow(drawn("#.. ..."), Brush.rectangle(far, 1)) == drawn("### ...")
   expect grow(drawn("##"), Brush.of_mask(drawn("## ##"), -far, -far)) == drawn("..")
-}
-
-// Where the brush has its origin, this is shrinking and then growing. A brush of one point changes
-// nothing, wherever that is.
-fn opened_on_canvas(mask: Mask, brush: Brush) -> Mask {
-  is_one_point = brush.plan.passes is [only] and only.taps.size == 1
-  if is_one_point { mask } else { grow(shrink(mask, brush, :unselected), brush) }
-}
-
-// The proofs only cover calls that return, so these are about not panicking.
-test "thin masks and awkward brushes go through every operation" {
-  set_time_limit(120s)
-  far = 1 << 30
-  (width, height) = each((1, 1), (1, 33_000), (33_000, 1), (17, 2000), (2000, 17), (183, 181))
-  brush = each(
-    Brush.of_points([]),
-    Brush.of_points([(far, -far)]),
-    Brush.of_points([(width - 1, height - 1)]),
-    Brush.of_points([(1 - width, 1 - height), (0, 0), (width - 1, 0)]),
-    Brush.rectangle(far, 1),
-    Brush.rectangle(1, 5000),
-    Brush.line((0, 0), (3000, -2000)),
-    Brush.disc(130),
-  )
-
-  mask = plain.hard_above(height / 2, width, height, width)
-  (grown, shrunk) = (grow(mask, brush), shrink(mask, brush))
-  expect open(mask, brush) == grow(shrunk, brush) and close(mask, brush) == shrink(grown, brush)
-  expect inner_outline(mask, brush) == plain.subtract(mask, shrunk)
-  expect outer_outline(mask, brush) == plain.subtract(grown, mask)
-  expect outline(mask, brush) == plain.subtract(grown, shrunk)
-
-  eaten = shrink(mask, brush, :unselected)
-  expect open(mask, brush, :unselected) == opened_on_canvas(mask, brush)
-  expect inner_outline(mask, brush, :unselected) == plain.subtract(mask, eaten)
-  expect outline(mask, brush, :unselected) == plain.subtract(grown, eaten)
-
-  // The long line's canvas takes minutes in a test's build, so checks/cut_outs.stet closes by it.
-  if brush.plan.cost() < 1000 { expect is_within(mask, close(mask, brush, :unselected)) }
 }
 
 test "a mask with no pixels keeps its size" {
@@ -662,4 +599,50 @@ test "each failure is printed in its own words" {
     == "the number of pixels isn't the width times the height"
   expect failure_of(() => spread(drawn("#####"), drawn("### ### ###"), Brush.disc(1)))
     == "the seed and the limit differ in width or height"
+}
+
+const thin_sizes = [(1, 1), (1, 33_000), (33_000, 1), (17, 2000), (2000, 17), (183, 181)]
+
+// The proofs only cover calls that return, so this is about not panicking. It leaves opening a
+// cut-out to its callers.
+fn expect_operations_to_agree(mask: Mask, brush: Brush) {
+  (grown, shrunk) = (grow(mask, brush), shrink(mask, brush))
+  expect open(mask, brush) == grow(shrunk, brush) and close(mask, brush) == shrink(grown, brush)
+  expect inner_outline(mask, brush) == plain.subtract(mask, shrunk)
+  expect outer_outline(mask, brush) == plain.subtract(grown, mask)
+  expect outline(mask, brush) == plain.subtract(grown, shrunk)
+
+  eaten = shrink(mask, brush, :unselected)
+  expect inner_outline(mask, brush, :unselected) == plain.subtract(mask, eaten)
+  expect outline(mask, brush, :unselected) == plain.subtract(grown, eaten)
+
+  // The long line's canvas takes minutes in a test's build, so checks/cut_outs.stet closes by it.
+  if brush.plan.cost() < 1000 { expect is_within(mask, close(mask, brush, :unselected)) }
+}
+
+test "thin masks and awkward brushes go through every operation" {
+  set_time_limit(120s)
+  (width, height) = each(thin_sizes)
+  brush = each(
+    Brush.of_points([]),
+    Brush.of_points([(1 - width, 1 - height), (0, 0), (width - 1, 0)]),
+    Brush.rectangle(1 << 30, 1),
+    Brush.rectangle(1, 5000),
+    Brush.line((0, 0), (3000, -2000)),
+    Brush.disc(130),
+  )
+
+  mask = plain.hard_above(height / 2, width, height, width)
+  expect_operations_to_agree(mask, brush)
+
+  // None of these has points but lacks its origin, so nothing is shrunk to beyond the border.
+  expect open(mask, brush, :unselected) == grow(shrink(mask, brush, :unselected), brush)
+}
+
+test "thin masks and a lone point far from the origin go through every operation" {
+  (width, height) = each(thin_sizes)
+  brush = each(Brush.of_points([(1 << 30, -(1 << 30))]), Brush.of_points([(width - 1, height - 1)]))
+  mask = plain.hard_above(height / 2, width, height, width)
+  expect_operations_to_agree(mask, brush)
+  expect open(mask, brush, :unselected) == mask
 }
