@@ -10,7 +10,7 @@ import ./src/cleaned {
   without_small_holes, without_specks,
 }
 import ./src/cleaning_laws
-import ./src/joining { Layer, reaches, spreading_follows_paths }
+import ./src/joining { Region, reaches, spreading_follows_paths }
 import ./src/laws { has_copy, is_only_pixel }
 import ./src/spot { Spot }
 import ./src/spreading { lower_of, no_round_is_left, rounds_keep_to_the_limit, rounds_settle }
@@ -241,12 +241,12 @@ pub proof fn spreading_reaches_just_the_paths(
 ) {
   require brush.points() returns _, brush.points() == points, 1 <= threshold <= 255
 
-  spec layer = Layer { mask: limit, threshold, steps: points }
+  spec region = Region { mask: limit, threshold, steps: points }
   claim if spread(seed, limit, brush) returns reached {
-    every p: Spot { reaches(reached, p, threshold) == layer.is_fed(seed, p) }
+    every p: Spot { reaches(reached, p, threshold) == region.is_fed(seed, p) }
   }
 
-  if is_same_size(seed, limit) { spreading_follows_paths(seed, layer) }
+  if is_same_size(seed, limit) { spreading_follows_paths(seed, region) }
 }
 
 // At each level, a pixel is kept just if opening that level would leave a pixel of its piece.

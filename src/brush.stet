@@ -48,7 +48,7 @@ pub type Brush {
     if @shape.has(p) { @reach.has(p) }
   }
 
-  claim @reach.has(spot(0, 0)), @shape.reaches_sides(@reach)
+  claim @reach.has(spot(0, 0)), @shape.touches_sides_past_origin(@reach)
 
 pub Brush is Equal
 

@@ -2,7 +2,7 @@
 // what that does to each piece and hole.
 
 import ./cleaning { Touch }
-import ./joining { Layer }
+import ./joining { Region }
 import ./margin { Outside }
 import ./mask { Mask, with_pixels }
 import ./shape { Point }
@@ -93,13 +93,13 @@ pub spec fn inverse_of(mask: Mask) -> Mask {
 pub spec fn blank_like(mask: Mask) -> Mask { with_pixels(mask, repeated_byte(0, mask.pixels.size)) }
 
 // The selected pixels at a level, and how they touch.
-pub spec fn pieces_at(mask: Mask, threshold: Int, touch: Touch) -> Layer {
-  Layer { mask, threshold, steps: neighbors(touch) }
+pub spec fn pieces_at(mask: Mask, threshold: Int, touch: Touch) -> Region {
+  Region { mask, threshold, steps: neighbors(touch) }
 }
 
 // The other pixels, which are below that level, and how they touch.
-pub spec fn gaps_at(mask: Mask, threshold: Int, touch: Touch) -> Layer {
-  Layer { mask: inverse_of(mask), threshold: 256 - threshold, steps: gap_neighbors(touch) }
+pub spec fn gaps_at(mask: Mask, threshold: Int, touch: Touch) -> Region {
+  Region { mask: inverse_of(mask), threshold: 256 - threshold, steps: gap_neighbors(touch) }
 }
 
 // The hard mask of the pixels that are at or above a level.

@@ -16,7 +16,7 @@ import ./strip { is_written, run_strip }
 // About this many taps on single pixels are worth setting up a band and handing it to a core.
 const band_work = 1 << 23
 
-// Rows this wide leave room for a brush's margins in the 4096 pixels whose flats can be tracked.
+// Rows this wide leave room for a brush's reach in the 4096 pixels whose flats can be tracked.
 const strip_width = 3500
 
 // Writing a mask and reading it back takes about as long as this many taps.
@@ -118,11 +118,12 @@ fn run(recipe: Recipe, mask: Grid, window: Rect, edit out: [u8]) {
   proved require recipe.can_run(), out.size == window.area()
   claim is_all_written(recipe, mask, window, out)
 
-  // Neighbors both work out a margin as large as the brush, which mustn't dwarf them.
+  // Neighbors both work out an overlap as large as the brush, which mustn't dwarf them.
   reach = recipe.reach()
   fewest_rows = band_work / (window.width() * (mask_cost + recipe.cost()))
   var bands = 1
-  while window.height() / (2 * bands) > max(fewest_rows, margins_per_band(bands) * reach.height()) {
+  while window.height() / (2 * bands)
+      > max(fewest_rows, overlaps_per_band(bands) * reach.height()) {
     bands *= 2
   }
 
@@ -131,7 +132,7 @@ fn run(recipe: Recipe, mask: Grid, window: Rect, edit out: [u8]) {
 }
 
 // The first few bands are worth more waste, since every computer has cores for them.
-fn margins_per_band(bands: Int) -> Int {
+fn overlaps_per_band(bands: Int) -> Int {
   if bands < 4 { 1 } else { 12 }
 }
 

@@ -15,25 +15,25 @@ pub spec fn reaches(mask: Mask, p: Spot, threshold: Int) -> Bool {
 }
 
 // The pixels of a mask that are at or above a level, and the steps that lead from one to another.
-pub spec data Layer { mask: Mask, threshold: Int, steps: [Point] }
+pub spec data Region { mask: Mask, threshold: Int, steps: [Point] }
 
-pub spec fn Layer.has(self, p: Spot) -> Bool { reaches(@mask, p, @threshold) }
+pub spec fn Region.has(self, p: Spot) -> Bool { reaches(@mask, p, @threshold) }
 
 // A record, so that claims about every path cover those of any length.
 spec data Path { spots: [Spot] }
 
-spec fn Layer.is_path(self, path: [Spot]) -> Bool {
+spec fn Region.is_path(self, path: [Spot]) -> Bool {
   (every p in path { @has(p) }) and every i in 1..path.size {
     in_points(@steps, path[i].minus(path[i - 1].x, path[i - 1].y))
   }
 }
 
-spec fn Layer.leads(self, path: Path, from: Spot, to: Spot) -> Bool {
+spec fn Region.leads(self, path: Path, from: Spot, to: Spot) -> Bool {
   path.spots.first() == from and path.spots.last() == to and @is_path(path.spots)
 }
 
 // If the steps are to a pixel's neighbors, this says that the two are in one piece.
-pub spec fn Layer.joins(self, from: Spot, to: Spot) -> Bool {
+pub spec fn Region.joins(self, from: Spot, to: Spot) -> Bool {
   opaque
 
   claim if result { @has(from) and @has(to) }
@@ -42,82 +42,84 @@ pub spec fn Layer.joins(self, from: Spot, to: Spot) -> Bool {
 }
 
 // A path leads to the pixel from one that the seed selects.
-pub spec fn Layer.is_fed(self, seed: Mask, p: Spot) -> Bool {
+pub spec fn Region.is_fed(self, seed: Mask, p: Spot) -> Bool {
   any from: Spot { @joins(from, p) and reaches(seed, from, @threshold) }
 }
 
 // At each level, spreading selects just the pixels that a path leads to from the seed.
-pub proof fn spreading_follows_paths(seed: Mask, layer: Layer) {
-  require is_same_size(seed, layer.mask), layer.threshold > 0
+pub proof fn spreading_follows_paths(seed: Mask, region: Region) {
+  require is_same_size(seed, region.mask), region.threshold > 0
 
-  spec done = spread_by(seed, layer.mask, layer.steps)
-  claim every p: Spot { reaches(done, p, layer.threshold) == layer.is_fed(seed, p) }
+  spec done = spread_by(seed, region.mask, region.steps)
+  claim every p: Spot { reaches(done, p, region.threshold) == region.is_fed(seed, p) }
 
-  start = lower_of(seed, layer.mask)
+  start = lower_of(seed, region.mask)
   prove every p: Spot {
-    if reaches(start, p, layer.threshold) { layer.is_fed(seed, p) }
+    if reaches(start, p, region.threshold) { region.is_fed(seed, p) }
   } by {
-    prove layer.leads(Path { spots: [p] }, p, p)
+    prove region.leads(Path { spots: [p] }, p, p)
   }
 
-  rounds_follow_paths(seed, layer, start)
-  rounds_settle(start, layer.mask, layer.steps)
+  rounds_follow_paths(seed, region, start)
+  rounds_settle(start, region.mask, region.steps)
   prove every from: Spot {
     every p: Spot {
-      if layer.joins(from, p) and reaches(seed, from, layer.threshold) {
-        reaches(done, p, layer.threshold)
+      if region.joins(from, p) and reaches(seed, from, region.threshold) {
+        reaches(done, p, region.threshold)
       }
     }
   } by {
-    settled_fills_paths(done, layer, from, p)
+    settled_fills_paths(done, region, from, p)
   }
 }
 
-proof fn rounds_follow_paths(seed: Mask, layer: Layer, mask: Mask) {
-  require is_same_size(mask, layer.mask), layer.threshold > 0
+proof fn rounds_follow_paths(seed: Mask, region: Region, mask: Mask) {
+  require is_same_size(mask, region.mask), region.threshold > 0
   require every p: Spot {
-    if reaches(mask, p, layer.threshold) { layer.is_fed(seed, p) }
+    if reaches(mask, p, region.threshold) { region.is_fed(seed, p) }
   }
 
   claim every p: Spot {
-    if reaches(settled(mask, layer.mask, layer.steps), p, layer.threshold) { layer.is_fed(seed, p) }
+    if reaches(settled(mask, region.mask, region.steps), p, region.threshold) {
+      region.is_fed(seed, p)
+    }
   }
 
   decreases room_in(mask.pixels)
 
-  next = after_round(mask, layer.mask, layer.steps)
+  next = after_round(mask, region.mask, region.steps)
   if next != mask {
     prove every p: Spot {
-      if reaches(next, p, layer.threshold) { layer.is_fed(seed, p) }
+      if reaches(next, p, region.threshold) { region.is_fed(seed, p) }
     } by {
-      extremes_are_reached(mask, layer.steps, p.x, p.y)
-      prove every step in layer.steps {
-        if reaches(mask, p.minus(step.x, step.y), layer.threshold) and layer.has(p) {
-          layer.is_fed(seed, p)
+      extremes_are_reached(mask, region.steps, p.x, p.y)
+      prove every step in region.steps {
+        if reaches(mask, p.minus(step.x, step.y), region.threshold) and region.has(p) {
+          region.is_fed(seed, p)
         }
       } by {
-        feeding_goes_on(seed, layer, p.minus(step.x, step.y), p)
+        feeding_goes_on(seed, region, p.minus(step.x, step.y), p)
       }
     }
 
     rising_takes_room(mask.pixels, next.pixels)
-    rounds_follow_paths(seed, layer, next)
+    rounds_follow_paths(seed, region, next)
   }
 }
 
-proof fn feeding_goes_on(seed: Mask, layer: Layer, last: Spot, next: Spot) {
-  require layer.is_fed(seed, last),
-    layer.has(next),
-    in_points(layer.steps, next.minus(last.x, last.y))
-  claim layer.is_fed(seed, next)
+proof fn feeding_goes_on(seed: Mask, region: Region, last: Spot, next: Spot) {
+  require region.is_fed(seed, last),
+    region.has(next),
+    in_points(region.steps, next.minus(last.x, last.y))
+  claim region.is_fed(seed, next)
 
   prove every from: Spot {
-    if layer.joins(from, last) { layer.joins(from, next) }
+    if region.joins(from, last) { region.joins(from, next) }
   } by {
     prove every path: Path {
-      if layer.leads(path, from, last) { layer.joins(from, next) }
+      if region.leads(path, from, last) { region.joins(from, next) }
     } by {
-      prove layer.leads(Path { spots: path.spots + [next] }, from, next)
+      prove region.leads(Path { spots: path.spots + [next] }, from, next)
     }
   }
 }
@@ -128,38 +130,38 @@ pub spec fn is_two_way(steps: [Point]) -> Bool {
 }
 
 // A settled mask that has the start of a path has its end, and with two-way steps the reverse.
-pub proof fn settled_fills_paths(done: Mask, layer: Layer, from: Spot, to: Spot) {
-  require is_settled(done, layer.mask, layer.steps), layer.joins(from, to)
+pub proof fn settled_fills_paths(done: Mask, region: Region, from: Spot, to: Spot) {
+  require is_settled(done, region.mask, region.steps), region.joins(from, to)
 
   spec (has_start, has_end) =
-    (reaches(done, from, layer.threshold), reaches(done, to, layer.threshold))
+    (reaches(done, from, region.threshold), reaches(done, to, region.threshold))
   claim has_end or not has_start
-  claim if is_two_way(layer.steps) { has_end == has_start }
+  claim if is_two_way(region.steps) { has_end == has_start }
 
   prove every path: Path {
-    if layer.leads(path, from, to) {
-      (has_end or not has_start) and (has_end == has_start or not is_two_way(layer.steps))
+    if region.leads(path, from, to) {
+      (has_end or not has_start) and (has_end == has_start or not is_two_way(region.steps))
     }
   } by {
-    path_is_filled(done, layer, path.spots, path.spots.size - 1)
+    path_is_filled(done, region, path.spots, path.spots.size - 1)
   }
 }
 
-proof fn path_is_filled(done: Mask, layer: Layer, path: [Spot], at: Int) {
-  require is_settled(done, layer.mask, layer.steps), layer.is_path(path), 0 <= at < path.size
+proof fn path_is_filled(done: Mask, region: Region, path: [Spot], at: Int) {
+  require is_settled(done, region.mask, region.steps), region.is_path(path), 0 <= at < path.size
 
-  spec has_start = reaches(done, path[0], layer.threshold)
-  claim reaches(done, path[at], layer.threshold) or not has_start
-  claim if is_two_way(layer.steps) { reaches(done, path[at], layer.threshold) == has_start }
+  spec has_start = reaches(done, path[0], region.threshold)
+  claim reaches(done, path[at], region.threshold) or not has_start
+  claim if is_two_way(region.steps) { reaches(done, path[at], region.threshold) == has_start }
 
   if at > 0 {
-    path_is_filled(done, layer, path, at - 1)
-    step_is_filled(done, layer, path[at - 1], path[at])
+    path_is_filled(done, region, path, at - 1)
+    step_is_filled(done, region, path[at - 1], path[at])
   }
 }
 
-proof fn step_is_filled(done: Mask, layer: Layer, from: Spot, to: Spot) {
-  require is_settled(done, layer.mask, layer.steps), layer.has(to)
-  require in_points(layer.steps, to.minus(from.x, from.y))
-  claim if reaches(done, from, layer.threshold) { reaches(done, to, layer.threshold) }
+proof fn step_is_filled(done: Mask, region: Region, from: Spot, to: Spot) {
+  require is_settled(done, region.mask, region.steps), region.has(to)
+  require in_points(region.steps, to.minus(from.x, from.y))
+  claim if reaches(done, from, region.threshold) { reaches(done, to, region.threshold) }
 }

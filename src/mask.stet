@@ -178,19 +178,6 @@ internal simd fn Mask.intersection(take self, other: Mask) -> Mask {
   self
 }
 
-// Takes the higher of the two levels at each pixel.
-internal simd fn Mask.union(take self, other: Mask) -> Mask {
-  require @pixels.size == other.pixels.size
-  claim result.width == old @width, result.height == old @height
-  claim every at in 0..other.pixels.size {
-    result.pixels[at] == max((old @pixels)[at], other.pixels[at])
-  }
-
-  for at, edit level in @pixels { level = max(level, other.pixels[at]) }
-
-  self
-}
-
 internal simd fn Mask.inverted(take self) -> Mask {
   claim result.width == old @width, result.height == old @height
   claim every at in 0..result.pixels.size { result.pixels[at] == 255 - (old @pixels)[at] }

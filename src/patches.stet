@@ -26,7 +26,7 @@ pub const patch_stride = (patch_columns + tile_blocks) * block_side + square_sid
 const patch_height = (patch_rows + 1) * block_side
 
 // This many blocks to each side leave room for any vector of ceilings that touches the mask.
-const margin = 3 * patch_columns
+const spare_blocks = 3 * patch_columns
 
 // The pieces whose corners are in one block, as offsets in a patch from that block's corner.
 pub data Group { block: Point, offsets: List<Size> }
@@ -99,9 +99,9 @@ pub fn Patches.new(pieces: Pieces, mask: Grid, flip: u8, peaks: Grid, floors: Gr
   claim result.view == view, result.side == pieces.side
 
   area = Rect {
-    left: -margin,
+    left: -spare_blocks,
     top: -patch_rows,
-    right: peaks.width.round_up(patch_columns) + margin,
+    right: peaks.width.round_up(patch_columns) + spare_blocks,
     bottom: peaks.height.round_up(patch_rows),
   }
 

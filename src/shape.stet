@@ -130,7 +130,7 @@ pub fn Shape.followed_by(self, x: Int, y: Int) -> Shape {
 }
 
 // The rectangle only goes past the origin as far as some point does, on each of its sides.
-pub spec fn Shape.reaches_sides(self, rect: Rect) -> Bool {
+pub spec fn Shape.touches_sides_past_origin(self, rect: Rect) -> Bool {
   (rect.left >= 0 or any p: Spot { @has(p) and p.x == rect.left })
     and (rect.top >= 0 or any p: Spot { @has(p) and p.y == rect.top })
     and (rect.right <= 1 or any p: Spot { @has(p) and p.x == rect.right - 1 })
@@ -138,7 +138,7 @@ pub spec fn Shape.reaches_sides(self, rect: Rect) -> Bool {
 }
 
 // It has a point on each side of the rectangle.
-pub spec fn Shape.touches_sides(self, rect: Rect) -> Bool {
+pub spec fn Shape.touches_all_sides(self, rect: Rect) -> Bool {
   (any p: Spot { @has(p) and p.x == rect.left })
     and (any p: Spot { @has(p) and p.y == rect.top })
     and (any p: Spot { @has(p) and p.x == rect.right - 1 })
@@ -150,7 +150,7 @@ pub fn Shape.bounds(self) -> Rect {
     if @has(p) { result.has(p) }
   }
 
-  claim result == nowhere or @touches_sides(result)
+  claim result == nowhere or @touches_all_sides(result)
 
   var bounds = nowhere
   for run in @runs {

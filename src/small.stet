@@ -17,7 +17,7 @@ import ./rect { Rect }
 import ./shape { Point }
 import ./spot { Spot, spot }
 
-// Past this many pixels, counting the brush's margins, the layers would crowd the cache.
+// Past this many pixels, counting the brush's reach, the layers would crowd the cache.
 pub const max_pixels = 1 << 15
 
 // Later passes read a layer from `before` the mask's first pixel until `after` its last.
@@ -95,8 +95,8 @@ fn Sheet.new(plan: Plan, mask: Mask, stride: Size) -> Sheet {
   for i, pass in reverse plan.passes {
     reader = spans[i + 1]
     for k, tap in pass.taps {
-      invariant have_margins(spans, plan, stride, i + 1), spans[i + 1] == reader
-      invariant every j in 0..k { has_margin(spans, reader, pass.taps[j], stride) }
+      invariant have_room(spans, plan, stride, i + 1), spans[i + 1] == reader
+      invariant every j in 0..k { has_room(spans, reader, pass.taps[j], stride) }
 
       edit span = spans[tap.layer]
       span.before = max(span.before, reader.before - (tap.y * stride + tap.x))
@@ -155,14 +155,14 @@ simd fn Sheet.run_passes(edit self, plan: Plan, half: Half, pixels: [u8]) {
   prove line.is_in(levels, @spans[0], plan, 0)
   for i, pass in plan.passes {
     span = @spans[i + 1]
-    margin = span.origin(half) - span.start
+    lead_in = span.origin(half) - span.start
     @starts.clear()
     @starts.reserve(pass.taps.size)
     for k, tap in pass.taps {
       invariant @starts.size == k
 
       distance = half.direction * (tap.y * stride + tap.x)
-      @starts.push(@spans[tap.layer].origin(half) + distance - margin)
+      @starts.push(@spans[tap.layer].origin(half) + distance - lead_in)
     }
 
     to = span.start

@@ -20,7 +20,7 @@ test "any plan gives what stamping its points does" (
   }
 }
 
-test "a mask is only small if it still is with the brush's margins" {
+test "a mask is only small if it still is with the brush's reach" {
   mask = speckled(64, 64, 1)
   expect suits(mask, Rect { left: -3, top: -3, right: 4, bottom: 4 })
   expect not suits(speckled(1, 1000, 1), Rect { left: -63, top: 0, right: 1, bottom: 1 })

@@ -4,7 +4,7 @@ import ./mask { Mask, with_pixels }
 import ./shape { Point }
 import ./spot { Spot, spot }
 import ./stamping {
-  can_land, extremes_are_reached, grown_by, higher_of, is_inside, is_same_size, is_within, level,
+  can_land, extremes_are_reached, grown_by, is_inside, is_same_size, is_within, level,
   only_points_that_land_count, rows_fill, same_levels_are_equal,
 }
 
@@ -48,6 +48,19 @@ pub spec fn lower_of(a: Mask, b: Mask) -> Mask {
   }
 
   with_pixels(a, range_list(0, a.pixels.size).map(at => min(a.pixels[at], b.pixels[at])))
+}
+
+spec fn higher_of(a: Mask, b: Mask) -> Mask {
+  opaque
+
+  require is_same_size(a, b)
+  claim is_same_size(result, a)
+  claim every at in 0..a.pixels.size { result.pixels[at] == max(a.pixels[at], b.pixels[at]) }
+  claim every p: Spot {
+    level(result, p.x, p.y) == max(level(a, p.x, p.y), level(b, p.x, p.y))
+  }
+
+  with_pixels(a, range_list(0, a.pixels.size).map(at => max(a.pixels[at], b.pixels[at])))
 }
 
 // How far all the levels are from 255. Each round takes some, so the rounds end.

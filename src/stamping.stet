@@ -5,7 +5,6 @@ import ./margin { Outside }
 import ./mask { Mask, with_pixels }
 import ./recipe { Operation }
 import ./shape { Point }
-import ./spot { Spot }
 
 pub spec fn is_inside(mask: Mask, x: Int, y: Int) -> Bool {
   0 <= x < mask.width and 0 <= y < mask.height
@@ -217,19 +216,6 @@ pub spec fn difference(mask: Mask, other: Mask) -> Mask {
 
   with_pixels(mask, range_list(0, mask.pixels.size)
     .map(at => { mask.pixels[at].saturating_sub(other.pixels[at]) }))
-}
-
-pub spec fn higher_of(a: Mask, b: Mask) -> Mask {
-  opaque
-
-  require is_same_size(a, b)
-  claim is_same_size(result, a)
-  claim every at in 0..a.pixels.size { result.pixels[at] == max(a.pixels[at], b.pixels[at]) }
-  claim every p: Spot {
-    level(result, p.x, p.y) == max(level(a, p.x, p.y), level(b, p.x, p.y))
-  }
-
-  with_pixels(a, range_list(0, a.pixels.size).map(at => max(a.pixels[at], b.pixels[at])))
 }
 
 // Each pixel has an index of its own.

@@ -106,7 +106,7 @@ proof fn origin_stays_on_the_mask(mask: Mask, brush: [Point]) {
 
 proof fn bounds_give_spans(shape: Shape, bounds: Rect, brush: [Point]) {
   require every p: Spot { in_points(brush, p) == shape.has(p) }
-  require bounds == nowhere or shape.touches_sides(bounds)
+  require bounds == nowhere or shape.touches_all_sides(bounds)
   require every p: Spot {
     if shape.has(p) { bounds.has(p) }
   }

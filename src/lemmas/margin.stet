@@ -119,7 +119,7 @@ pub proof fn margin_is_where_it_hangs_over(
   brush: [Point],
   outside: Outside,
 ) {
-  require margin.is_of(reach, outside), shape.reaches_sides(reach)
+  require margin.is_of(reach, outside), shape.touches_sides_past_origin(reach)
   require every p: Spot { in_points(brush, p) == shape.has(p) }
   require every p: Spot {
     if shape.has(p) { reach.has(p) }

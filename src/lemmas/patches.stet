@@ -59,10 +59,10 @@ pub spec fn ceiling_of(view: View, side: Int, block: Spot) -> Int {
 }
 
 spec fn surrounds(area: Rect, mask: Grid) -> Bool {
-  area.left == -margin
+  area.left == -spare_blocks
     and area.top == -patch_rows
     and (area.right - area.left) % patch_columns == 0
-    and (area.right - margin) * block_side >= mask.width
+    and (area.right - spare_blocks) * block_side >= mask.width
     and area.bottom * block_side >= mask.height
 }
 

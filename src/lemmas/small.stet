@@ -32,36 +32,36 @@ spec fn Line.gives(self, value: Int, plan: Plan, layer: Int, at: Int) -> Bool {
     })
 }
 
-spec fn Line.margin(self, span: Span) -> Int {
+spec fn Line.lead_in(self, span: Span) -> Int {
   if @half is :shrink { span.before } else { span.after }
 }
 
 // All of the layer that later passes read is in its span.
 spec fn Line.is_in(self, levels: [u8], span: Span, plan: Plan, layer: Int) -> Bool {
   every at in span.start..span.start + span.before + @length() + span.after {
-    @gives(byte_at(levels, at), plan, layer, at - span.start - @margin(span))
+    @gives(byte_at(levels, at), plan, layer, at - span.start - @lead_in(span))
   }
 }
 
 spec fn Line.start_of(self, spans: [Span], reader: Span, tap: Tap) -> Int {
   span = spans.get(tap.layer) else return 0
-  @toward(span.start + @margin(span) - @margin(reader), spot(tap.x, tap.y))
+  @toward(span.start + @lead_in(span) - @lead_in(reader), spot(tap.x, tap.y))
 }
 
-spec fn has_margin(spans: [Span], reader: Span, tap: Tap, stride: Int) -> Bool {
+spec fn has_room(spans: [Span], reader: Span, tap: Tap, stride: Int) -> Bool {
   tap.layer < spans.size
     and spans[tap.layer].before >= reader.before - (tap.y * stride + tap.x)
     and spans[tap.layer].after >= reader.after + (tap.y * stride + tap.x)
 }
 
 // The spans have room for all that's read by the passes from `first` on.
-spec fn have_margins(spans: [Span], plan: Plan, stride: Int, first: Int) -> Bool {
+spec fn have_room(spans: [Span], plan: Plan, stride: Int, first: Int) -> Bool {
   spans.size == plan.passes.size + 1
     and spans[plan.passes.size].before == 0
     and spans[plan.passes.size].after == 0
     and (every span in spans { span.before >= 0 and span.after >= 0 })
     and every i in max(first, 0)..plan.passes.size {
-      every tap in plan.passes[i].taps { has_margin(spans, spans[i + 1], tap, stride) }
+      every tap in plan.passes[i].taps { has_room(spans, spans[i + 1], tap, stride) }
     }
 }
 
@@ -79,7 +79,7 @@ spec fn Sheet.is_ready(self, plan: Plan) -> Bool {
   plan.can_run()
     and 0 < @width <= @stride
     and @height > 0
-    and have_margins(@spans, plan, @stride, 0)
+    and have_room(@spans, plan, @stride, 0)
     and are_apart(@spans, @spans.size, (@height - 1) * @stride + @width)
     and (@spans[0].before != @spans[0].after or every at in 0..@spans[0].size {
       along = at - @spans[0].before
@@ -114,7 +114,7 @@ proof fn pass_makes_layer(
   after: [u8],
 ) {
   require plan.can_run(), 0 <= i < plan.passes.size
-  require have_margins(spans, plan, line.stride, 0), are_apart(spans, spans.size, line.length())
+  require have_room(spans, plan, line.stride, 0), are_apart(spans, spans.size, line.length())
   require every layer in 0..i + 1 { line.is_in(before, spans[layer], plan, layer) }
   require starts.size == plan.passes[i].taps.size, spans[i + 1].start <= before.size
   require every k, tap in plan.passes[i].taps {
@@ -131,11 +131,11 @@ proof fn pass_makes_layer(
   span = spans[i + 1]
   from = before[..span.start]
   prove every at in span.start..span.start + span.before + line.length() + span.after {
-    line.gives(byte_at(after, at), plan, i + 1, at - span.start - line.margin(span))
+    line.gives(byte_at(after, at), plan, i + 1, at - span.start - line.lead_in(span))
   } by {
     x = at - span.start
 
-    highest_of_taps(line, plan, i, from, starts, x, x - line.margin(span))
+    highest_of_taps(line, plan, i, from, starts, x, x - line.lead_in(span))
   }
 }
 
