@@ -5,6 +5,7 @@
 
 pub module
 
+import ./src/applying
 import ./src/brush as brushes
 import ./src/cleaned { without_holes, without_small_holes, without_specks }
 import ./src/cleaning
@@ -12,6 +13,7 @@ import ./src/margin
 import ./src/mask as masks
 import ./src/plan
 import ./src/shape
+import ./src/spreader
 import ./src/spreading { spread_by }
 import ./src/stamping { stamped }
 
@@ -46,7 +48,7 @@ pub DifferentSizes is Shown {
 pub fn grow(mask: Mask, brush: Brush, outside: Outside = :ignored) -> Mask {
   claim result == stamped(:grow, mask, brush.points(), outside)
 
-  brushes.apply(:grow, mask, brush, outside)
+  applying.apply(:grow, mask, brush, outside)
 }
 
 // Keeps the pixels where the brush fits inside the selection. If the outside is unselected, it
@@ -54,7 +56,7 @@ pub fn grow(mask: Mask, brush: Brush, outside: Outside = :ignored) -> Mask {
 pub fn shrink(mask: Mask, brush: Brush, outside: Outside = :ignored) -> Mask {
   claim result == stamped(:shrink, mask, brush.points(), outside)
 
-  brushes.apply(:shrink, mask, brush, outside)
+  applying.apply(:shrink, mask, brush, outside)
 }
 
 // Shrinks and then grows, which removes the specks and spurs that the brush doesn't fit in. If the
@@ -62,7 +64,7 @@ pub fn shrink(mask: Mask, brush: Brush, outside: Outside = :ignored) -> Mask {
 pub fn open(mask: Mask, brush: Brush, outside: Outside = :ignored) -> Mask {
   claim result == stamped(:open, mask, brush.points(), outside)
 
-  brushes.apply(:open, mask, brush, outside)
+  applying.apply(:open, mask, brush, outside)
 }
 
 // Grows and then shrinks, which fills cracks and holes that are smaller than the brush. If the
@@ -72,28 +74,28 @@ pub fn open(mask: Mask, brush: Brush, outside: Outside = :ignored) -> Mask {
 pub fn close(mask: Mask, brush: Brush, outside: Outside = :ignored) -> Mask {
   claim result == stamped(:close, mask, brush.points(), outside)
 
-  brushes.apply(:close, mask, brush, outside)
+  applying.apply(:close, mask, brush, outside)
 }
 
 // Returns what shrinking would remove.
 pub fn inner_outline(mask: Mask, brush: Brush, outside: Outside = :ignored) -> Mask {
   claim result == stamped(:inner_outline, mask, brush.points(), outside)
 
-  brushes.apply(:inner_outline, mask, brush, outside)
+  applying.apply(:inner_outline, mask, brush, outside)
 }
 
 // Returns what growing would add, to which `outside` makes no difference.
 pub fn outer_outline(mask: Mask, brush: Brush, outside: Outside = :ignored) -> Mask {
   claim result == stamped(:outer_outline, mask, brush.points(), outside)
 
-  brushes.apply(:outer_outline, mask, brush, outside)
+  applying.apply(:outer_outline, mask, brush, outside)
 }
 
 // Returns a band on both sides of the selection's edge: the grown mask without the shrunk one.
 pub fn outline(mask: Mask, brush: Brush, outside: Outside = :ignored) -> Mask {
   claim result == stamped(:outline, mask, brush.points(), outside)
 
-  brushes.apply(:outline, mask, brush, outside)
+  applying.apply(:outline, mask, brush, outside)
 }
 
 // Starts from the pixels that are selected in both masks, and grows them again and again inside the
@@ -104,7 +106,7 @@ pub fn spread(seed: Mask, limit: Mask, brush: Brush) -> Mask fails DifferentSize
   claim if succeeds { result == spread_by(seed, limit, brush.points()) }
 
   if seed.width != limit.width or seed.height != limit.height { fail DifferentSizes {} }
-  brushes.spread(seed, limit, brush)
+  spreader.spread(seed, limit, brush)
 }
 
 // Keeps, whole, each selected piece of which opening would leave any pixel, and drops the others.

@@ -46,7 +46,7 @@ test "with the outside unselected, each operation gives what stamping does" (
 ) {
   (mask, brush) = (speckled(width, height, seed), brush_of(points))
   for operation in Operation.all {
-    expect brushes.apply(operation, mask, brush, :unselected)
+    expect applying.apply(operation, mask, brush, :unselected)
       == plain.apply(operation, mask, brush.points(), :unselected)
   }
 

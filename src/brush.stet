@@ -1,24 +1,13 @@
-// Brushes, the ways to make one, and the choice of how to apply one.
+// Brushes, and the ways to make one.
 
-import ./bulky as bulky_plans { BulkyPlan }
-import ./canvas
-import ./engine
-import ./flood
-import ./margin {
-  Margin, Outside, finishing_is_stamping, margin_is_where_it_hangs_over, no_margin,
-  trimming_keeps_the_result,
-}
+import ./bulky { BulkyPlan }
 import ./mask { Mask, unselected }
 import ./plan { Plan }
 import ./planner
-import ./recipe { Operation }
 import ./rect { Rect, origin }
-import ./rounds
 import ./shape { Point, Run, Shape, add_point, in_points, in_runs }
-import ./small
 import ./spot { Spot, spot }
-import ./spreading { after_round, lower_of, only_points_that_land_spread, settled, spread_by }
-import ./stamping { can_land, is_inside, is_same_size, rows_fill, stamped }
+import ./stamping { can_land, is_inside }
 import ./thin_line { is_on_line }
 
 // Within this distance of the origin, the number of points in a brush always fits in an Int.
@@ -26,9 +15,6 @@ const max_reach = 1 << 30
 
 // A plan that costs more than this is usually slower than working in blocks.
 pub const bulky_cost = 300
-
-// A flood takes time for each point of the brush, but with this many it takes seconds at most.
-const max_flood_points = 9
 
 pub type Offset = Int where -max_reach <= it <= max_reach
 pub type Length = Int where 0 <= it <= max_reach
@@ -192,97 +178,6 @@ pub fn with_origin(brush: Brush, place: Point) -> Brush {
   claim every p: Spot { result.has(p) == brush.has(p.plus(place.x, place.y)) }
 
   Brush.with_plan(brush.plan.with_origin(place), brush.shape.shifted(-place.x, -place.y))
-}
-
-pub fn apply(operation: Operation, mask: Mask, brush: Brush, outside: Outside) -> Mask {
-  claim is_same_size(result, mask)
-  claim every points: [Point] {
-    if brush.is_listed_by(points) { result == stamped(operation, mask, points, outside) }
-  }
-
-  if mask.pixels.is_empty() { return mask }
-  if outside is :unselected and operation is :open { return canvas.opened(mask, brush) }
-  if outside is :unselected and operation is :close { return canvas.closed(mask, brush) }
-
-  // This goes by the whole brush, since the points that trimming drops hang over the border too.
-  margin = Margin.of(brush.reach, outside)
-  done = margin.finish(operation, mask, apply_trimmed(operation, mask, brush, margin))
-  prove every points: [Point] {
-    if brush.is_listed_by(points) { done == stamped(operation, mask, points, outside) }
-  } by {
-    margin_is_where_it_hangs_over(margin, brush.shape, brush.reach, mask, points, outside)
-    finishing_is_stamping(margin, operation, mask, points, outside)
-  }
-
-  done
-}
-
-pub fn apply_trimmed(operation: Operation, mask: Mask, brush: Brush, margin: Margin) -> Mask {
-  proved require mask.pixels.size > 0
-  claim is_same_size(result, mask)
-  claim every points: [Point] {
-    if brush.is_listed_by(points) { result == margin.applied(operation, mask, points) }
-  }
-
-  if trimmed_for(brush, mask) is some(trimmed) {
-    done = trimmed.apply_whole(operation, mask, margin)
-    prove every points: [Point] {
-      if brush.is_listed_by(points) { done == margin.applied(operation, mask, points) }
-    } by {
-      trimming_keeps_the_result(margin, operation, mask, points)
-    }
-
-    return done
-  }
-
-  brush.apply_whole(operation, mask, margin)
-}
-
-internal fn Brush.apply_whole(self, operation: Operation, mask: Mask, margin: Margin) -> Mask {
-  proved require mask.pixels.size > 0
-  claim is_same_size(result, mask)
-  claim every points: [Point] {
-    if @is_listed_by(points) { result == margin.applied(operation, mask, points) }
-  }
-
-  if small.suits(mask, @reach) { return small.apply(operation, @plan, @reach, mask, margin) }
-  if @bulky is some(plan) { return bulky_plans.apply(operation, plan, mask, margin) }
-  engine.apply(operation, @plan, mask, margin)
-}
-
-pub fn spread(take seed: Mask, limit: Mask, brush: Brush) -> Mask {
-  proved require is_same_size(seed, limit)
-  claim every points: [Point] {
-    if brush.is_listed_by(points) { result == spread_by(old seed, limit, points) }
-  }
-
-  if limit.pixels.is_empty() { return limit }
-  if trimmed_for(brush, limit) is some(trimmed) {
-    spec start = lower_of(seed, limit)
-    done = trimmed.spread_whole(seed, limit)
-    prove every points: [Point] {
-      if brush.is_listed_by(points) { done == settled(start, limit, points) }
-    } by {
-      only_points_that_land_spread(start, limit, points)
-    }
-
-    return done
-  }
-
-  brush.spread_whole(seed, limit)
-}
-
-fn Brush.spread_whole(self, take seed: Mask, limit: Mask) -> Mask {
-  proved require is_same_size(seed, limit), limit.pixels.size > 0
-  claim every points: [Point] {
-    if @is_listed_by(points) { result == spread_by(old seed, limit, points) }
-  }
-
-  spec start = lower_of(seed, limit)
-  reached = seed.intersection(limit)
-  prove reached == start
-  if @shape.area() <= max_flood_points { return flood.flooded(reached, limit, @shape) }
-  rounds.settle(reached, limit, self)
 }
 
 // A point that's a whole mask away from the origin never lands on the mask. A brush that has such

@@ -6,7 +6,7 @@ part lemmas/canvas
 import ./brush as brushes { Brush }
 import ./bulky
 import ./engine { mask_cost }
-import ./margin { Margin, clearing_is_shrinking, margin_is_where_it_hangs_over, no_margin }
+import ./margin { Margin, clearing_is_shrinking, margin_is_where_it_hangs_over }
 import ./mask { Mask, grid_of, selected, with_size_of }
 import ./rect { Rect }
 import ./shape { Point }
@@ -16,6 +16,7 @@ import ./stamping {
   closed_by, closed_on_canvas, grown_by, is_same_size, is_too_large, opened_on_canvas, rows_fill,
   same_levels_are_equal,
 }
+import ./ways
 
 // A canvas is too large if it passes both this many pixels and this many times the mask's.
 const max_pixels = 100_000_000
@@ -66,7 +67,7 @@ fn opened_with_origin(mask: Mask, brush: Brush) -> Mask {
   }
 
   margin = Margin.of(brush.reach, :unselected)
-  done = brushes.apply_trimmed(:open, mask, brush, margin)
+  done = ways.apply(:open, mask, brush, margin)
   prove every points: [Point] {
     if brush.is_listed_by(points) { done == opened_on_canvas(mask, points) }
   } by {
@@ -153,7 +154,7 @@ fn closed_in_place(take mask: Mask, brush: Brush) -> Mask {
     if brush.is_listed_by(points) { result == closed_by(old mask, points, :ignored) }
   }
 
-  plan = brush.bulky else return brushes.apply_trimmed(:close, mask, brush, no_margin)
+  plan = brush.bulky else return ways.apply(:close, mask, brush)
   bulky.apply_in_place(:shrink, plan, bulky.apply_in_place(:grow, plan, mask))
 }
 
@@ -185,7 +186,7 @@ fn closed_by_points(mask: Mask, brush: Brush) -> Mask {
     invariant is_closed_by(done, mask, places, places[..i])
 
     near = brushes.trimmed_around(brush, place, mask)
-    grown = brushes.apply_trimmed(:grow, mask, near, no_margin)
+    grown = ways.apply(:grow, mask, near)
     spec (before, landing) = (done, recentered(places, place, near.reach))
     prove near.is_listed_by(landing), grown == grown_by(mask, landing)
     done = done.intersection(grown)

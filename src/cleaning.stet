@@ -1,6 +1,7 @@
 // Cleans a mask without reshaping it, by spreading over whole pieces.
 
-import ./brush as brushes { Brush }
+import ./applying
+import ./brush { Brush }
 import ./cleaned {
   blank_like, bordered, filled_except, gap_neighbors, inverse_of, is_on_border, neighbors,
   without_holes, without_small_holes, without_specks,
@@ -9,6 +10,7 @@ import ./kernel { byte_at }
 import ./margin { Outside }
 import ./mask { Mask, selected, with_size_of }
 import ./shape { Point }
+import ./spreader
 import ./stamping { is_same_size, level, same_levels_are_equal }
 
 // How selected pixels touch. Unselected ones touch in the other way, so a thin diagonal ring that
@@ -39,7 +41,7 @@ pub fn drop_specks(mask: Mask, brush: Brush, touch: Touch, outside: Outside) -> 
     if brush.is_listed_by(points) { result == without_specks(mask, points, touch, outside) }
   }
 
-  brushes.spread(brushes.apply(:open, mask, brush, outside), mask, touch.brush())
+  spreader.spread(applying.apply(:open, mask, brush, outside), mask, touch.brush())
 }
 
 pub fn fill_holes(mask: Mask, touch: Touch) -> Mask {
@@ -53,7 +55,7 @@ pub fn fill_small_holes(mask: Mask, brush: Brush, touch: Touch, outside: Outside
     if brush.is_listed_by(points) { result == without_small_holes(mask, points, touch, outside) }
   }
 
-  fill_except(mask, brushes.apply(:close, mask, brush, outside).inverted(), touch)
+  fill_except(mask, applying.apply(:close, mask, brush, outside).inverted(), touch)
 }
 
 // Fills each hole in which `spared` selects no pixel.
@@ -62,7 +64,7 @@ fn fill_except(mask: Mask, take spared: Mask, touch: Touch) -> Mask {
   claim result == filled_except(mask, old spared, touch)
 
   if mask.pixels.is_empty() { return mask }
-  brushes.spread(with_border(spared), mask.inverted(), touch.other().brush()).inverted()
+  spreader.spread(with_border(spared), mask.inverted(), touch.other().brush()).inverted()
 }
 
 // Selects the first and last rows and columns.

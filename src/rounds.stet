@@ -15,13 +15,13 @@ import ./brush as brushes { Brush }
 import ./engine
 import ./flood { Flood, is_needed_rise, raising_is_needed }
 import ./front { Front }
-import ./margin { no_margin }
 import ./mask { Grid, Mask, grid_of, selected }
 import ./rect { Rect, nowhere }
 import ./shape { Point, Run, Shape }
 import ./spreading { settled }
 import ./stamping { is_same_size }
 import ./steps { short_steps }
+import ./ways
 
 // Costs are in nanoseconds, roughly. These are for starting a window, a row of a pass, a tile of
 // the front, and a run of the brush.
@@ -205,7 +205,7 @@ fn grow_window(
   }
 
   grown = if area == grid_of(limit).bounds() {
-    brush.apply_whole(:grow, reached, no_margin)
+    ways.apply_untrimmed(:grow, reached, brush)
   } else {
     grown_window(reached, brush, area)
   }
@@ -232,7 +232,7 @@ fn grown_window(mask: Mask, brush: Brush, area: Rect) -> Mask {
   claim is_below_growing(brush, result, mask, area)
 
   window = mask.window(area)
-  grown = brush.apply_whole(:grow, window, no_margin)
+  grown = ways.apply_untrimmed(:grow, window, brush)
   proof windows_grow_less(brush, mask, area, window, grown)
   grown
 }
