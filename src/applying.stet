@@ -20,7 +20,7 @@ pub fn apply(operation: Operation, mask: Mask, brush: Brush, outside: Outside) -
   if outside is :unselected and operation is :close { return canvas.closed(mask, brush) }
 
   // This goes by the whole brush, since the points that trimming drops hang over the border too.
-  margin = Margin.of(brush.reach, outside)
+  margin = Margin.for_reach(brush.reach, outside)
   done = margin.finish(operation, mask, ways.apply(operation, mask, brush, margin))
   prove every points: [Point] {
     if brush.is_listed_by(points) { done == stamped(operation, mask, points, outside) }

@@ -1,4 +1,5 @@
 import ./brush { Brush }
+import ./margin { no_margin }
 import ./plain { UpTo, Within, hard_above, runs_of }
 import ./shape { Run }
 
@@ -36,6 +37,6 @@ test "a lopsided brush is stamped across the seams of stretches and patches" {
     Mask.filled_by(530, 41, (x, y) => if (x * 7 + y * 31) % 499 == 0 { u8(x % 256) } else { 0 })
   shape = Shape.of_points(points)
   operation = each(Operation.grow, :close)
-  expect apply(operation, plan_for(shape), mask, Margin {})
+  expect apply(operation, plan_for(shape), mask, no_margin)
     == engine.apply(operation, planner.cheapest(shape), mask)
 }

@@ -66,7 +66,7 @@ fn opened_with_origin(mask: Mask, brush: Brush) -> Mask {
     if brush.is_listed_by(points) { result == opened_on_canvas(mask, points) }
   }
 
-  margin = Margin.of(brush.reach, :unselected)
+  margin = Margin.for_reach(brush.reach, :unselected)
   done = ways.apply(:open, mask, brush, margin)
   prove every points: [Point] {
     if brush.is_listed_by(points) { done == opened_on_canvas(mask, points) }

@@ -16,20 +16,23 @@ import ./stamping {
 // What's beyond the mask's border. It's either left out of account, or at level 0.
 pub type Outside = ignored | unselected
 
-// How many columns or rows it has on each side. Opposite sides may overlap.
-pub data Margin { left: Size = 0, top: Size = 0, right: Size = 0, bottom: Size = 0 }
+// A distance inward from each side of a mask's border. A negative one goes outward.
+pub data Inset { left: Int = 0, top: Int = 0, right: Int = 0, bottom: Int = 0 }
 
-pub const no_margin = Margin {}
+// The columns and rows between the border and an inset. Opposite sides may overlap.
+pub type Margin = Inset where it.left >= 0 and it.top >= 0 and it.right >= 0 and it.bottom >= 0
+
+pub const no_margin: Margin = Inset {}
 
 // What a margin is overwritten with: 0, or the mask's own levels.
 type Fill = blank | original
 
 // `reach` is the smallest rectangle around a brush and its origin.
-pub fn Margin.of(reach: Rect, outside: Outside) -> Margin {
+pub fn Margin.for_reach(reach: Rect, outside: Outside) -> Margin {
   claim result.is_of(reach, outside)
 
   if outside is :ignored { return no_margin }
-  Margin { left: -reach.left, top: -reach.top, right: reach.right - 1, bottom: reach.bottom - 1 }
+  Inset { left: -reach.left, top: -reach.top, right: reach.right - 1, bottom: reach.bottom - 1 }
 }
 
 // Sets the margin right, once a brush has been applied. Shrinking gives 0 there, so the inner

@@ -4,7 +4,7 @@
 import random
 import ./brush { Brush, Offset }
 import ./cleaning { Touch }
-import ./margin { Margin, Outside }
+import ./margin { Inset, Margin, Outside, no_margin }
 import ./mask { Mask }
 import ./plan { Pass, Plan, Tap }
 import ./recipe { Operation }
@@ -92,8 +92,8 @@ pub fn with_margin(operation: Operation, mask: Mask, brush: [Point], margin: Mar
 pub fn margins(seed: Int) -> [Margin; 2] {
   var rng = random.new(seed)
   [
-    Margin {},
-    Margin { left: rng.below(4), top: rng.below(3), right: rng.below(4), bottom: rng.below(3) },
+    no_margin,
+    Inset { left: rng.below(4), top: rng.below(3), right: rng.below(4), bottom: rng.below(3) },
   ]
 }
 

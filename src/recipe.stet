@@ -7,7 +7,7 @@ part lemmas/recipe
 
 import ./gathering { flipped, grid_in, half_done, is_on, is_plan_of, level_at }
 import ./halves { Half }
-import ./margin { Margin, no_margin }
+import ./margin { Inset, Margin, no_margin }
 import ./mask { Grid, Mask }
 import ./plan { Plan, Tap, pass_cost, reads_up_to }
 import ./rect { Rect, nowhere, origin }
@@ -27,14 +27,6 @@ pub fn Operation.halves(self) -> (Operation, Operation)? {
 }
 
 pub type Flip = u8 where it is 0 | 255
-
-// How far inside each side of the mask's border a layer is cut off. If that's negative, it's
-// beyond.
-pub data Inset { left: Int, top: Int, right: Int, bottom: Int }
-
-pub spec fn Inset.surrounds(self, width: Int, height: Int, p: Spot) -> Bool {
-  @left <= p.x < width - @right and @top <= p.y < height - @bottom
-}
 
 pub type Action =
   | load  // The mask.
@@ -307,7 +299,7 @@ fn Recipe.load(edit self, flip: u8) -> Size {
 
 fn Recipe.invert(edit self, layer: Size, margin: Margin) -> Size {
   proved require layer < @steps.size
-  claim @adds_step(old self, :invert(inset_of(margin)), 1), result == @steps.size - 1
+  claim @adds_step(old self, :invert(margin), 1), result == @steps.size - 1
   claim every mask: Mask {
     every made: Mask {
       (if (old self).makes(layer, mask, made, 0) and margin == no_margin {
@@ -319,11 +311,7 @@ fn Recipe.invert(edit self, layer: Size, margin: Margin) -> Size {
     }
   }
 
-  @add(:invert(inset_of(margin)), [layer])
-}
-
-fn inset_of(margin: Margin) -> Inset {
-  Inset { left: margin.left, top: margin.top, right: margin.right, bottom: margin.bottom }
+  @add(:invert(margin), [layer])
 }
 
 fn Recipe.subtract(edit self, kept: Size, other: Size, flip: Flip) -> Size {

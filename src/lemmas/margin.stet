@@ -5,8 +5,8 @@ part of margin
 import ../shape { Shape, in_points }
 import ../stamping { can_land, meets_outside, only_points_that_land_count }
 
-// The pixel is on a mask of this size, and isn't in its margin.
-pub spec fn Margin.surrounds(self, width: Int, height: Int, p: Spot) -> Bool {
+// On a mask of this size, the place is inside all four sides.
+pub spec fn Inset.surrounds(self, width: Int, height: Int, p: Spot) -> Bool {
   @left <= p.x < width - @right and @top <= p.y < height - @bottom
 }
 
