@@ -9,8 +9,8 @@ import ./src/applying
 import ./src/brush as brushes
 import ./src/cleaned { without_holes, without_small_holes, without_specks }
 import ./src/cleaning
-import ./src/margin
 import ./src/mask as masks
+import ./src/operation
 import ./src/plan
 import ./src/shape
 import ./src/spreader
@@ -34,7 +34,7 @@ pub type Touch = cleaning.Touch
 // What's beyond the mask's border. If it's `:ignored`, so is the part of a brush that hangs over,
 // which suits a tile of a larger picture. If it's `:unselected`, it's at level 0, which suits a
 // cut-out whose border is its real edge.
-pub type Outside = margin.Outside
+pub type Outside = operation.Outside
 
 // The seed and the limit that were given to `spread` differ in width or height.
 pub data DifferentSizes {}

@@ -1,8 +1,8 @@
 // Tests the public calls, by topic. Each module in src/ has the tests of its own work beside it.
 
 import ./src/engine
+import ./src/operation { Operation }
 import ./src/plain { Within, brush_of, speckled }
-import ./src/recipe { Operation }
 
 type Side = Int where 0 <= it <= 12
 type Near = Within<7>

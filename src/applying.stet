@@ -2,9 +2,9 @@
 
 import ./brush { Brush }
 import ./canvas
-import ./margin { Margin, Outside, finishing_is_stamping, margin_is_where_it_hangs_over }
+import ./margin { Margin, finishing_is_stamping, margin_is_where_it_hangs_over }
 import ./mask { Mask }
-import ./recipe { Operation }
+import ./operation { Operation, Outside }
 import ./shape { Point }
 import ./stamping { is_same_size, stamped }
 import ./ways

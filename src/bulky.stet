@@ -14,10 +14,11 @@ import ./halves { Blend, Half, Stage, run_stages, stage_is_done }
 import ./kernel { byte_at, each_vector, lanes, prefetch, raise_vector }
 import ./margin { Margin }
 import ./mask { Grid, Mask, grid_of, with_pixels, with_size_of }
+import ./operation { Operation }
 import ./patches { Patches, Pieces, are_peaks, patch_stride, tile_blocks }
 import ./plan { Plan }
 import ./planner
-import ./recipe { Operation, Recipe }
+import ./recipe { Recipe }
 import ./rim { block_side, square_side }
 import ./shape { Point, Shape, in_points }
 import ./spot { Spot, spot }

@@ -3,8 +3,8 @@
 
 import ./cleaning { Touch }
 import ./joining { Region }
-import ./margin { Outside }
 import ./mask { Mask, with_pixels }
+import ./operation { Outside }
 import ./shape { Point }
 import ./spreading { spread_by }
 import ./stamping { is_same_size, level, rows_fill, stamped }

@@ -7,8 +7,8 @@ import ./cleaned {
   without_holes, without_small_holes, without_specks,
 }
 import ./kernel { byte_at }
-import ./margin { Outside }
 import ./mask { Mask, selected, with_size_of }
+import ./operation { Outside }
 import ./shape { Point }
 import ./spreader
 import ./stamping { is_same_size, level, same_levels_are_equal }

@@ -8,8 +8,8 @@ import ./cleaned {
 import ./cleaning { Touch }
 import ./joining { is_two_way, reaches, settled_fills_paths, spreading_follows_paths }
 import ./laws { closing_again, closing_never_removes, opening_again, opening_never_adds }
-import ./margin { Outside }
 import ./mask { Mask }
+import ./operation { Outside }
 import ./shape { Point }
 import ./spot { Spot, spot }
 import ./spreading { lower_of, rounds_keep_to_the_limit, rounds_settle, spread_by, spreading_again }

@@ -1,12 +1,14 @@
 // Runs a recipe over a mask, in bands that go to different cores, and strips that fit in the cache.
 
 import ./gathering { grid_in, is_plan_of }
+import ./halves { stages }
 import ./kernel { byte_at }
 import ./margin { Margin, no_margin }
 import ./mask { Grid, Mask, grid_of, with_size_of }
+import ./operation { Operation }
 import ./packing { Packing, parts }
 import ./plan { Plan }
-import ./recipe { Operation, Recipe }
+import ./recipe { Recipe }
 import ./rect { Rect }
 import ./shape { Point }
 import ./spot { Spot, spot }
@@ -31,13 +33,15 @@ pub fn apply(operation: Operation, plan: Plan, mask: Mask, margin: Margin = no_m
   if mask.pixels.is_empty() { return mask }
 
   // With no mask between its halves, the first half has an overlap to work out for each core.
-  if operation.halves() is some((first, second))
-      and plan.cost() * 4 * Recipe.of(first, plan).reach().height() / mask_cost > mask.height {
-    midway = apply_at_once(first, plan, mask, margin).rewritten((edit out) => {
-      if first is :shrink { margin.clear(mask, edit out) }
+  if stages(operation) is (first, some(second))
+      and second.reads_result
+      and plan.cost() * 4 * Recipe.of(first.half.operation, plan).reach().height() / mask_cost
+        > mask.height {
+    midway = apply_at_once(first.half.operation, plan, mask, margin).rewritten((edit out) => {
+      if first.half is :shrink { margin.clear(mask, edit out) }
     })
 
-    return apply_at_once(second, plan, midway, margin)
+    return apply_at_once(second.half.operation, plan, midway, margin)
   }
 
   apply_at_once(operation, plan, mask, margin)

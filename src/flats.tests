@@ -1,9 +1,10 @@
 import random
 import ./engine
 import ./mask { Mask }
+import ./operation { Operation }
 import ./plain { points_of }
 import ./plan { Pass, Plan, Tap }
-import ./recipe { Operation, Recipe }
+import ./recipe { Recipe }
 import ./rect { Rect }
 
 type Shift = Int where -70 <= it <= 70

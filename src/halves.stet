@@ -5,7 +5,7 @@ import ./gathering { flipped, gathering_is_stamping, grid_in, half_done, is_gath
 import ./kernel { byte_at, zip_rows }
 import ./margin { Margin }
 import ./mask { Mask, with_pixels }
-import ./recipe { Operation }
+import ./operation { Operation }
 import ./shape { Point }
 import ./spot { Spot, spot }
 import ./stamping { difference, level, rows_fill, same_levels_are_equal }
@@ -13,9 +13,9 @@ import ./stamping { difference, level, rows_fill, same_levels_are_equal }
 // Both halves take the highest level at some offsets. Shrinking inverts what goes in and comes out,
 // by an exclusive or with `flip`. Growing gathers from p - offset, since a stamp lands on p +
 // offset.
-pub table Half | flip: u8 | direction: Int {
-  grow         | 0        | -1
-  shrink       | 255      | 1
+pub table Half | flip: u8 | direction: Int | operation: Operation {
+  grow         | 0        | -1             | :grow
+  shrink       | 255      | 1              | :shrink
 }
 
 // How a half's levels are put together with those that the result already has.

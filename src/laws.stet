@@ -3,8 +3,8 @@
 
 part lemmas/laws
 
-import ./margin { Outside }
 import ./mask { Mask }
+import ./operation { Outside }
 import ./shape { Point }
 import ./stamping {
   closed_by, extremes_are_reached, grown_by, highest_stamp, is_grown, is_inside, is_shrunk,

@@ -5,16 +5,13 @@ part lemmas/margin
 
 import ./kernel { byte_at }
 import ./mask { Mask, with_pixels }
-import ./recipe { Operation }
+import ./operation { Operation, Outside }
 import ./rect { Rect }
 import ./shape { Point }
 import ./spot { Spot, spot }
 import ./stamping {
   difference, grown_by, is_same_size, level, rows_fill, same_levels_are_equal, shrunk_by, stamped,
 }
-
-// What's beyond the mask's border. It's either left out of account, or at level 0.
-pub type Outside = ignored | unselected
 
 // A distance inward from each side of a mask's border. A negative one goes outward.
 pub data Inset { left: Int = 0, top: Int = 0, right: Int = 0, bottom: Int = 0 }

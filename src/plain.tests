@@ -4,10 +4,10 @@
 import random
 import ./brush { Brush, Offset }
 import ./cleaning { Touch }
-import ./margin { Inset, Margin, Outside, no_margin }
+import ./margin { Inset, Margin, no_margin }
 import ./mask { Mask }
+import ./operation { Operation, Outside }
 import ./plan { Pass, Plan, Tap }
-import ./recipe { Operation }
 import ./shape { Point, Run }
 
 pub fn grow(mask: Mask, brush: [Point]) -> Mask {

@@ -9,22 +9,12 @@ import ./gathering { flipped, grid_in, half_done, is_on, is_plan_of, level_at }
 import ./halves { Half }
 import ./margin { Inset, Margin, no_margin }
 import ./mask { Grid, Mask }
+import ./operation { Operation }
 import ./plan { Plan, Tap, pass_cost, reads_up_to }
 import ./rect { Rect, nowhere, origin }
 import ./shape { Point }
 import ./spot { Spot }
 import ./stamping { closed_level, level }
-
-pub type Operation = grow | shrink | open | close | inner_outline | outer_outline | outline
-
-// Returns the two operations that opening or closing does in turn.
-pub fn Operation.halves(self) -> (Operation, Operation)? {
-  match self {
-    :open => (:shrink, :grow)
-    :close => (:grow, :shrink)
-    :grow | :shrink | :inner_outline | :outer_outline | :outline => none
-  }
-}
 
 pub type Flip = u8 where it is 0 | 255
 

@@ -11,8 +11,8 @@ import ./halves { Half, Stage, run_stages, stage_is_done }
 import ./kernel { Pick, byte_at, combine_rows, lanes, zip_rows }
 import ./margin { Margin }
 import ./mask { Grid, Mask, with_pixels, with_size_of }
+import ./operation { Operation }
 import ./plan { Plan, Tap, layer_has }
-import ./recipe { Operation }
 import ./rect { Rect }
 import ./shape { Point }
 import ./spot { Spot, spot }

@@ -1,9 +1,8 @@
 // What growing and shrinking mean: stamping the whole brush at every pixel. Nothing here is built.
 // The fast code is held to it, and proved.stet proves its laws.
 
-import ./margin { Outside }
 import ./mask { Mask, with_pixels }
-import ./recipe { Operation }
+import ./operation { Operation, Outside }
 import ./shape { Point }
 
 pub spec fn is_inside(mask: Mask, x: Int, y: Int) -> Bool {

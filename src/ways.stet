@@ -6,7 +6,7 @@ import ./bulky
 import ./engine
 import ./margin { Margin, no_margin, trimming_keeps_the_result }
 import ./mask { Mask }
-import ./recipe { Operation }
+import ./operation { Operation }
 import ./shape { Point }
 import ./small
 import ./stamping { is_same_size }
