@@ -66,13 +66,13 @@ fn opened_with_origin(mask: Mask, brush: Brush) -> Mask {
     if brush.is_listed_by(points) { result == opened_on_canvas(mask, points) }
   }
 
-  margin = Margin.for_reach(brush.reach, :unselected)
+  margin = Margin.for_reach(brush.reach)
   done = ways.apply(:open, mask, brush, margin)
   prove every points: [Point] {
     if brush.is_listed_by(points) { done == opened_on_canvas(mask, points) }
   } by {
-    margin_is_where_it_hangs_over(margin, brush.shape, brush.reach, mask, points, :unselected)
-    clearing_is_shrinking(margin, mask, points, :unselected)
+    margin_is_where_it_hangs_over(margin, brush.shape, brush.reach, mask, points)
+    clearing_is_shrinking(margin, mask, points)
     origin_stays_on_the_mask(mask, points)
   }
 

@@ -1,18 +1,18 @@
 // Runs a recipe over a mask, in bands that go to different cores, and strips that fit in the cache.
 
 import ./gathering { grid_in, is_plan_of }
-import ./halves { stages }
+import ./halves { last_stage, stages }
 import ./kernel { byte_at }
-import ./margin { Margin, no_margin }
+import ./margin { Margin, no_margin, restoring_is_clearing }
 import ./mask { Grid, Mask, grid_of, with_size_of }
 import ./operation { Operation }
 import ./packing { Packing, parts }
 import ./plan { Plan }
-import ./recipe { Recipe }
+import ./recipe { Recipe, margin_in_recipe }
 import ./rect { Rect }
 import ./shape { Point }
 import ./spot { Spot, spot }
-import ./stamping { closed_on_canvas, level, same_levels_are_equal }
+import ./stamping { closed_on_canvas, level, same_levels_are_equal, shrunk_by }
 import ./strip { is_written, run_strip }
 
 // About this many taps on single pixels are worth setting up a band and handing it to a core.
@@ -33,15 +33,12 @@ pub fn apply(operation: Operation, plan: Plan, mask: Mask, margin: Margin = no_m
   if mask.pixels.is_empty() { return mask }
 
   // With no mask between its halves, the first half has an overlap to work out for each core.
-  if stages(operation) is (first, some(second))
-      and second.reads_result
-      and plan.cost() * 4 * Recipe.of(first.half.operation, plan).reach().height() / mask_cost
-        > mask.height {
-    midway = apply_at_once(first.half.operation, plan, mask, margin).rewritten((edit out) => {
-      if first.half is :shrink { margin.clear(mask, edit out) }
-    })
-
-    return apply_at_once(second.half.operation, plan, midway, margin)
+  if stages(operation) is (first, some(second)) and second.reads_result {
+    overlap = Recipe.of(first.half.operation, plan).reach().height()
+    if plan.cost() * 4 * overlap / mask_cost > mask.height {
+      midway = apply_at_once(first.half.operation, plan, mask, margin)
+      return apply_at_once(second.half.operation, plan, midway, margin)
+    }
   }
 
   apply_at_once(operation, plan, mask, margin)
@@ -54,19 +51,21 @@ fn apply_at_once(operation: Operation, plan: Plan, mask: Mask, margin: Margin) -
   }
 
   (recipe, grid) = (Recipe.of(operation, plan, margin), grid_of(mask))
-  done = with_size_of(mask, (edit out) => run(recipe, grid, grid.bounds(), edit out))
+  var done = with_size_of(mask, (edit out) => run(recipe, grid, grid.bounds(), edit out))
+  spec made = done
+  done.edit_pixels((edit out) => last_stage(operation).correct_margin(margin, mask, edit out))
   prove every brush: [Point] {
     if is_plan_of(plan, brush) { done == margin.applied(operation, mask, brush) }
   } by {
+    expected = margin_in_recipe(operation, margin).applied(operation, mask, brush)
     prove every y in 0..mask.height {
-      every x in 0..mask.width {
-        level(done, x, y) == level(margin.applied(operation, mask, brush), x, y)
-      }
+      every x in 0..mask.width { level(made, x, y) == level(expected, x, y) }
     } by {
-      prove is_written(recipe, grid_in(mask), grid.bounds(), done.pixels, spot(x, y))
+      prove is_written(recipe, grid_in(mask), grid.bounds(), made.pixels, spot(x, y))
     }
 
-    same_levels_are_equal(done, margin.applied(operation, mask, brush))
+    same_levels_are_equal(made, expected)
+    restoring_is_clearing(margin, mask, shrunk_by(mask, brush, :ignored))
   }
 
   done

@@ -35,10 +35,10 @@ fn in_parts(
   columns: Size,
 ) -> Mask {
   (recipe, grid) = (Recipe.of(operation, plan, margin), grid_of(mask))
-  with_size_of(
-    mask,
-    (edit out) => run_in_parts(recipe, grid, grid.bounds(), rows, columns, edit out),
-  )
+  with_size_of(mask, (edit out) => {
+    run_in_parts(recipe, grid, grid.bounds(), rows, columns, edit out)
+    last_stage(operation).correct_margin(margin, mask, edit out)
+  })
 }
 
 test "bands and strips meet without a seam" (

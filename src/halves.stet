@@ -8,7 +8,7 @@ import ./mask { Mask, with_pixels }
 import ./operation { Operation }
 import ./shape { Point }
 import ./spot { Spot, spot }
-import ./stamping { difference, level, rows_fill, same_levels_are_equal }
+import ./stamping { difference, is_same_size, level, rows_fill, same_levels_are_equal }
 
 // Both halves take the highest level at some offsets. Shrinking inverts what goes in and comes out,
 // by an exclusive or with `flip`. Growing gathers from p - offset, since a stamp lands on p +
@@ -37,6 +37,11 @@ pub table stages(operation: Operation) -> (Stage, Stage?) {
   :inner_outline => (Stage { half: :shrink, blend: :old_without_new }, none)
   :outer_outline => (growing_around, none)
   :outline       => (shrinking, growing_around)
+}
+
+pub fn last_stage(operation: Operation) -> Stage {
+  (first, second) = stages(operation)
+  second else first
 }
 
 pub spec fn Blend.of(self, before: Int, new: Int) -> Int {
@@ -110,8 +115,29 @@ pub proof fn stage_is_done(stage: Stage, mask: Mask, before: [u8], after: [u8], 
   same_levels_are_equal(with_pixels(mask, after), stage.applied(mask, before, brush))
 }
 
-// Calls `run` for each of the operation's stages, and clears the margin of what's shrunk on the
-// way.
+// What a stage's result is, once its margin is as if shrinking had given 0 there.
+pub spec fn Stage.with_margin(self, margin: Margin, mask: Mask, done: Mask) -> Mask {
+  require is_same_size(done, mask)
+
+  if @half is :grow { return done }
+  if @blend is :old_without_new { margin.restored(mask, done) } else { margin.cleared(done) }
+}
+
+// Corrects what the stage has just written, as if shrinking had given 0 in the margin. If that was
+// taken away from the mask, it leaves the mask's own levels.
+pub fn Stage.correct_margin(self, margin: Margin, mask: Mask, edit out: [u8]) {
+  proved require out.size == mask.pixels.size
+  claim with_pixels(mask, out) == @with_margin(margin, mask, with_pixels(mask, old out))
+
+  if @half is :grow { return }
+  if @blend is :old_without_new {
+    margin.restore(mask, edit out)
+  } else {
+    margin.clear(mask, edit out)
+  }
+}
+
+// Calls `run` for each of the operation's stages, and corrects the margin after each.
 pub inline fn run_stages(
   operation: Operation,
   mask: Mask,
@@ -122,9 +148,10 @@ pub inline fn run_stages(
   (first, second) = stages(operation)
   if first.blend is not :replace { out.copy_from(mask.pixels) }
   run(first, edit out)
+  first.correct_margin(margin, mask, edit out)
   if second is some(stage) {
-    if first.half is :shrink { margin.clear(mask, edit out) }
     run(stage, edit out)
+    stage.correct_margin(margin, mask, edit out)
   }
 }
 

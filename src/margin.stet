@@ -5,12 +5,12 @@ part lemmas/margin
 
 import ./kernel { byte_at }
 import ./mask { Mask, with_pixels }
-import ./operation { Operation, Outside }
+import ./operation { Operation }
 import ./rect { Rect }
 import ./shape { Point }
 import ./spot { Spot, spot }
 import ./stamping {
-  difference, grown_by, is_same_size, level, rows_fill, same_levels_are_equal, shrunk_by, stamped,
+  difference, grown_by, is_same_size, level, rows_fill, same_levels_are_equal, shrunk_by,
 }
 
 // A distance inward from each side of a mask's border. A negative one goes outward.
@@ -25,24 +25,10 @@ pub const no_margin: Margin = Inset {}
 type Fill = blank | original
 
 // `reach` is the smallest rectangle around a brush and its origin.
-pub fn Margin.for_reach(reach: Rect, outside: Outside) -> Margin {
-  claim result.is_of(reach, outside)
+pub fn Margin.for_reach(reach: Rect) -> Margin {
+  claim result.is_of(reach)
 
-  if outside is :ignored { return no_margin }
   Inset { left: -reach.left, top: -reach.top, right: reach.right - 1, bottom: reach.bottom - 1 }
-}
-
-// Sets the margin right, once a brush has been applied. Shrinking gives 0 there, so the inner
-// outline is all of the mask.
-pub fn Margin.finish(self, operation: Operation, mask: Mask, take done: Mask) -> Mask {
-  proved require is_same_size(done, mask)
-  claim result == @finished(operation, mask, old done)
-
-  done.rewritten((edit out) => match operation {
-    :shrink => @clear(mask, edit out)
-    :inner_outline => @restore(mask, edit out)
-    :grow | :open | :close | :outer_outline | :outline => {}
-  })
 }
 
 // Unselects the margin of `out`, which is as large as the mask.
@@ -54,7 +40,8 @@ pub fn Margin.clear(self, mask: Mask, edit out: [u8]) {
   proof same_levels_are_equal(with_pixels(mask, out), @cleared(with_pixels(mask, old out)))
 }
 
-fn Margin.restore(self, mask: Mask, edit out: [u8]) {
+// Gives the margin of `out` the mask's own levels.
+pub fn Margin.restore(self, mask: Mask, edit out: [u8]) {
   proved require out.size == mask.pixels.size
   claim with_pixels(mask, out) == @restored(mask, with_pixels(mask, old out))
 

@@ -73,19 +73,24 @@ fn on_canvas(operation: Operation, mask: Mask, brush: [Point]) -> Mask {
   Mask.filled_by(mask.width, mask.height, (x, y) => done.pixels[(y + pad) * done.width + x + pad])
 }
 
-// What the engine and the other ways of working return, which is without the margin of what opening
-// and the outline shrink.
+// What each way of working returns: whatever it shrinks is 0 in the margin.
 pub fn with_margin(operation: Operation, mask: Mask, brush: [Point], margin: Margin) -> Mask {
-  if operation is not :open | :outline { return apply(operation, mask, brush) }
+  match operation {
+    :grow | :outer_outline => apply(operation, mask, brush)
+    :shrink => cleared(shrink(mask, brush), margin)
+    :open => grow(cleared(shrink(mask, brush), margin), brush)
+    :close => cleared(shrink(grow(mask, brush), brush), margin)
+    :inner_outline => subtract(mask, cleared(shrink(mask, brush), margin))
+    :outline => subtract(grow(mask, brush), cleared(shrink(mask, brush), margin))
+  }
+}
 
-  shrunk = shrink(mask, brush)
-  cleared = Mask.filled_by(mask.width, mask.height, (x, y) => {
+fn cleared(mask: Mask, margin: Margin) -> Mask {
+  Mask.filled_by(mask.width, mask.height, (x, y) => {
     is_kept =
       margin.left <= x < mask.width - margin.right and margin.top <= y < mask.height - margin.bottom
-    if is_kept { shrunk.pixels[y * mask.width + x] } else { 0 }
+    if is_kept { mask.pixels[y * mask.width + x] } else { 0 }
   })
-
-  if operation is :open { grow(cleared, brush) } else { subtract(grow(mask, brush), cleared) }
 }
 
 // No margin, and one that may have any sides.

@@ -6,7 +6,7 @@
 part lemmas/recipe
 
 import ./gathering { flipped, grid_in, half_done, is_on, is_plan_of, level_at }
-import ./halves { Half }
+import ./halves { Half, last_stage }
 import ./margin { Inset, Margin, no_margin }
 import ./mask { Grid, Mask }
 import ./operation { Operation }
@@ -99,6 +99,13 @@ pub spec fn Recipe.can_run(self) -> Bool {
     }
 }
 
+// If an operation ends by shrinking, a step to clear the margin would be another pass over the
+// whole mask. So its recipe leaves the margin out, and the engine corrects just those pixels
+// afterward.
+pub spec fn margin_in_recipe(operation: Operation, margin: Margin) -> Margin {
+  if last_stage(operation).half is :shrink { no_margin } else { margin }
+}
+
 pub fn Recipe.of(operation: Operation, plan: Plan, margin: Margin = no_margin) -> Recipe {
   proved require plan.can_run()
   claim result.can_run()
@@ -107,7 +114,7 @@ pub fn Recipe.of(operation: Operation, plan: Plan, margin: Margin = no_margin) -
       every p: Spot {
         if is_plan_of(plan, brush) and is_on(grid_in(mask), p) {
           result.result_at(grid_in(mask), p)
-            == level(margin.applied(operation, mask, brush), p.x, p.y)
+            == level(margin_in_recipe(operation, margin).applied(operation, mask, brush), p.x, p.y)
         }
       }
     }

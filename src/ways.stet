@@ -1,5 +1,6 @@
 // Chooses among the three ways of working: on a small mask as one long row, by blocks, or in the
-// engine. They all give the same result.
+// engine. They all give the same result: the outside is ignored, and whatever is shrunk is 0 in the
+// margin.
 
 import ./brush { Brush, trimmed_for }
 import ./bulky

@@ -1,4 +1,4 @@
-// Why clearing or restoring a margin gives what stamping does with the outside unselected.
+// Why clearing the margin of what's shrunk gives what stamping does with the outside unselected.
 
 part of margin
 
@@ -14,6 +14,7 @@ pub spec fn Margin.cleared(self, mask: Mask) -> Mask {
   opaque
 
   claim is_same_size(result, mask)
+  claim if self == no_margin { result == mask }
   claim every y in 0..mask.height {
     every x in 0..mask.width {
       level(result, x, y)
@@ -29,20 +30,23 @@ pub spec fn Margin.cleared(self, mask: Mask) -> Mask {
   }))
 }
 
-// What each way of applying a brush returns. Opening and the outline both shrink and grow, so they
-// have to clear the margin midway. For the others, it's set right afterward.
+// What each way of working returns. It ignores the outside, but whatever it shrinks is 0 in the
+// margin.
 pub spec fn Margin.applied(self, operation: Operation, mask: Mask, brush: [Point]) -> Mask {
-  shrunk = @cleared(shrunk_by(mask, brush, :ignored))
+  (grown, shrunk) = (grown_by(mask, brush), @cleared(shrunk_by(mask, brush, :ignored)))
   match operation {
+    :grow => grown
+    :shrink => shrunk
     :open => grown_by(shrunk, brush)
-    :outline => difference(grown_by(mask, brush), shrunk)
-    :grow | :shrink | :close | :inner_outline | :outer_outline =>
-      stamped(operation, mask, brush, :ignored)
+    :close => @cleared(shrunk_by(grown, brush, :ignored))
+    :inner_outline => difference(mask, shrunk)
+    :outer_outline => difference(grown, mask)
+    :outline => difference(grown, shrunk)
   }
 }
 
 // This is `done`, but with the mask's own levels in the margin.
-spec fn Margin.restored(self, mask: Mask, done: Mask) -> Mask {
+pub spec fn Margin.restored(self, mask: Mask, done: Mask) -> Mask {
   opaque
 
   require is_same_size(done, mask)
@@ -62,18 +66,7 @@ spec fn Margin.restored(self, mask: Mask, done: Mask) -> Mask {
   }))
 }
 
-pub spec fn Margin.finished(self, operation: Operation, mask: Mask, done: Mask) -> Mask {
-  require is_same_size(done, mask)
-
-  match operation {
-    :shrink => @cleared(done)
-    :inner_outline => @restored(mask, done)
-    :grow | :open | :close | :outer_outline | :outline => done
-  }
-}
-
-pub spec fn Margin.is_of(self, reach: Rect, outside: Outside) -> Bool {
-  if outside is :ignored { return self == no_margin }
+pub spec fn Margin.is_of(self, reach: Rect) -> Bool {
   @left == -reach.left
     and @top == -reach.top
     and @right == reach.right - 1
@@ -81,10 +74,11 @@ pub spec fn Margin.is_of(self, reach: Rect, outside: Outside) -> Bool {
 }
 
 // The margin has just the pixels from which the brush meets an unselected outside.
-pub spec fn Margin.is_for(self, mask: Mask, brush: [Point], outside: Outside) -> Bool {
+pub spec fn Margin.is_for(self, mask: Mask, brush: [Point]) -> Bool {
   every y in 0..mask.height {
     every x in 0..mask.width {
-      @surrounds(mask.width, mask.height, spot(x, y)) != meets_outside(mask, brush, x, y, outside)
+      @surrounds(mask.width, mask.height, spot(x, y))
+        != meets_outside(mask, brush, x, y, :unselected)
     }
   }
 }
@@ -117,42 +111,34 @@ pub proof fn margin_is_where_it_hangs_over(
   reach: Rect,
   mask: Mask,
   brush: [Point],
-  outside: Outside,
 ) {
-  require margin.is_of(reach, outside), shape.touches_sides_past_origin(reach)
+  require margin.is_of(reach), shape.touches_sides_past_origin(reach)
   require every p: Spot { in_points(brush, p) == shape.has(p) }
   require every p: Spot {
     if shape.has(p) { reach.has(p) }
   }
 
-  claim margin.is_for(mask, brush, outside)
+  claim margin.is_for(mask, brush)
 
   prove every point in brush {
     in_points(brush, spot(point.x, point.y)) and reach.has(spot(point.x, point.y))
   }
 }
 
-pub proof fn clearing_is_shrinking(margin: Margin, mask: Mask, brush: [Point], outside: Outside) {
-  require margin.is_for(mask, brush, outside)
+pub proof fn clearing_is_shrinking(margin: Margin, mask: Mask, brush: [Point]) {
+  require margin.is_for(mask, brush)
 
   spec cleared = margin.cleared(shrunk_by(mask, brush, :ignored))
-  claim cleared == shrunk_by(mask, brush, outside)
+  claim cleared == shrunk_by(mask, brush, :unselected)
 }
 
-pub proof fn finishing_is_stamping(
-  margin: Margin,
-  operation: Operation,
-  mask: Mask,
-  brush: [Point],
-  outside: Outside,
-) {
-  require margin.is_for(mask, brush, outside),
-    outside is :ignored or operation is not :open | :close
+pub proof fn restoring_is_clearing(margin: Margin, mask: Mask, shrunk: Mask) {
+  require is_same_size(shrunk, mask)
 
-  spec done = margin.finished(operation, mask, margin.applied(operation, mask, brush))
-  claim done == stamped(operation, mask, brush, outside)
+  spec restored = margin.restored(mask, difference(mask, shrunk))
+  claim restored == difference(mask, margin.cleared(shrunk))
 
-  clearing_is_shrinking(margin, mask, brush, outside)
+  same_levels_are_equal(restored, difference(mask, margin.cleared(shrunk)))
 }
 
 pub proof fn trimming_keeps_the_result(
