@@ -156,7 +156,8 @@ pub fn apply_in_place(half: Half, plan: BulkyPlan, take mask: Mask) -> Mask {
   spec (before, stage) = (mask, Stage { half })
   parts = if half is :grow { plan.growing } else { plan.shrinking }
   (width, prepared) = (mask.width, prepare(parts, half, grid_of(mask)))
-  done = mask.rewritten((edit out) => write_stage(parts.rim, prepared, width, :replace, edit out))
+  var done = mask
+  done.edit_pixels((edit out) => write_stage(parts.rim, prepared, width, :replace, edit out))
   prove every brush: [Point] {
     if plan.is_for(brush) { done == half_done(half, before, brush) }
   } by {

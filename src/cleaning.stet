@@ -73,7 +73,8 @@ fn with_border(take mask: Mask) -> Mask {
 
   spec before = mask
   (width, height) = (mask.width, mask.height)
-  done = mask.rewritten((edit pixels) => {
+  var done = mask
+  done.edit_pixels((edit pixels) => {
     for y in 0..height {
       invariant every row in 0..height {
         every x in 0..width {

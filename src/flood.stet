@@ -41,7 +41,8 @@ pub fn flooded(take start: Mask, limit: Mask, brush: Shape) -> Mask {
   }
 
   spec before = start
-  done = start.rewritten((edit pixels) => flood_levels(grid_of(limit), brush, edit pixels))
+  var done = start
+  done.edit_pixels((edit pixels) => flood_levels(grid_of(limit), brush, edit pixels))
   prove every points: [Point] {
     if every p: Spot { in_points(points, p) == brush.has(p) } {
       done == settled(before, limit, points)

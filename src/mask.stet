@@ -97,12 +97,7 @@ pub fn with_size_of(mask: Mask, write: fn(edit [u8])) -> Mask {
   Mask { width: mask.width, height: mask.height, pixels }
 }
 
-// Returns the mask after `write` has changed its pixels in place.
-internal fn Mask.rewritten(take self, write: fn(edit [u8])) -> Mask {
-  write(edit @pixels[..])
-  self
-}
-
+// Lets `write` change the pixels in place.
 internal inline fn Mask.edit_pixels(edit self, write: fn(edit [u8])) { write(edit @pixels[..]) }
 
 // Returns a part of the endless blank canvas that the mask lies on.
