@@ -6,11 +6,12 @@
 
 part lemmas/flood
 
-import ./kernel { byte_at, prefetch }
+import ./kernel { prefetch }
 import ./mask { Grid, Mask, grid_of, selected }
 import ./shape { Point, Run, Shape, in_points }
-import ./spot { Spot, spot }
+import ./spot { Spot }
 import ./spreading { settled }
+import ./stamper { Stamper, is_done_above, is_needed_rise, is_stamped, raising_is_needed }
 import ./stamping { is_same_size }
 
 // On noise, most of the time would go in waiting for the row below the scan.
@@ -21,16 +22,6 @@ const prefetch_size = 512
 // limit.
 const pixel_cost = 20
 const run_cost = 120
-
-// The work on one level. If the brush has the point beside its origin, the level flows along a row.
-pub data Flood { limit: Grid, brush: [Run], level: u8, flows_left: Bool, flows_right: Bool }
-
-pub fn Flood.new(limit: Grid, brush: Shape, level: u8) -> Flood {
-  claim result.is_for(limit, brush), result.level == level
-
-  (flows_left, flows_right) = (brush.last_up_to(-1, 0) == -1, brush.last_up_to(1, 0) == 1)
-  Flood { limit, brush: brush.runs, level, flows_left, flows_right }
-}
 
 pub fn flooded(take start: Mask, limit: Mask, brush: Shape) -> Mask {
   proved require is_same_size(start, limit)
@@ -64,7 +55,7 @@ fn flood_levels(limit: Grid, brush: Shape, edit pixels: [u8]) {
     // The higher levels are finished, and no later scan undoes that.
     invariant is_done_above(level, limit, brush.runs, pixels)
 
-    Flood.new(limit, brush, level).scan(edit pixels)
+    scan(Stamper.new(limit, brush, level), edit pixels)
     level = next_level(pixels, level)
   }
 }
@@ -92,25 +83,26 @@ simd fn next_level(pixels: [u8], level: u8) -> u8 {
   highest
 }
 
-simd fn Flood.scan(self, edit pixels: [u8]) {
-  proved require @is_valid(pixels), is_done_above(@level, @limit, @brush, pixels)
-  claim is_done_above(@level - 1, @limit, @brush, pixels)
-  claim is_needed_rise(@limit, @brush, old pixels, pixels)
+simd fn scan(stamper: Stamper, edit pixels: [u8]) {
+  proved require stamper.is_valid(pixels),
+    is_done_above(stamper.level, stamper.limit, stamper.brush, pixels)
+  claim is_done_above(stamper.level - 1, stamper.limit, stamper.brush, pixels)
+  claim is_needed_rise(stamper.limit, stamper.brush, old pixels, pixels)
 
-  width = @limit.width
+  width = stamper.limit.width
   var scanned: Size = 0, stack = List<Run>()
-  while pixels[scanned..].find(@level) is some(skipped) {
-    invariant stack.size == 0, @is_done_or_stacked(pixels, scanned, [])
+  while pixels[scanned..].find(stamper.level) is some(skipped) {
+    invariant stack.size == 0, is_done_or_stacked(stamper, pixels, scanned, [])
 
     at = scanned + skipped
     prefetch(pixels, at + width + prefetch_distance, prefetch_size)
-    prefetch(@limit.pixels, at + width + prefetch_distance, prefetch_size)
+    prefetch(stamper.limit.pixels, at + width + prefetch_distance, prefetch_size)
 
     (y, left) = (at / width, at % width)
     row = pixels.chunk(y, width)
     var right = left + 1
-    while right < width and row[right] == @level {
-      invariant left < right <= width, every x in left..right { row[x] == @level }
+    while right < width and row[right] == stamper.level {
+      invariant left < right <= width, every x in left..right { row[x] == stamper.level }
 
       right += 1
     }
@@ -118,105 +110,77 @@ simd fn Flood.scan(self, edit pixels: [u8]) {
     scanned = y * width + right
     stack.push(Run { y, left, right })
     while stack.pop() is some(last) {
-      invariant @is_done_or_stacked(pixels, scanned, stack)
+      invariant is_done_or_stacked(stamper, pixels, scanned, stack)
 
       // A brush with a gap in a row pushes a run in parts, which would multiply from row to row.
       var run = copy last
       while stack.last() is some(next) and next.y == run.y and next.right == run.left {
-        invariant @is_done_or_stacked(pixels, scanned, stack + [run])
+        invariant is_done_or_stacked(stamper, pixels, scanned, stack + [run])
 
         run.left = next.left
         stack.pop()
       }
 
       spec before = pixels
-      wide = @widen(run, edit pixels)
+      wide = stamper.widen(run, edit pixels)
       spec (widened, waiting) = (pixels, stack)
-      @stamp(wide, scanned, edit pixels, edit stack)
-      proof run_is_done(self, scanned, run, wide, waiting, stack, before, widened, pixels)
+      stamp(stamper, wide, scanned, edit pixels, edit stack)
+      proof run_is_done(stamper, scanned, run, wide, waiting, stack, before, widened, pixels)
     }
   }
-}
-
-// Stamping alone would do this too, but a pixel at a time.
-pub inline fn Flood.widen(self, run: Run, edit pixels: [u8]) -> Run {
-  proved require @is_valid(pixels), @is_full(pixels, run)
-  claim result.y == run.y, result.left <= run.left, run.right <= result.right, @fits(result)
-  claim every i in 0..pixels.size {
-    pixels[i] == if @covers(result, i) and not @covers(run, i) { @level } else { (old pixels)[i] }
-  }
-
-  claim is_needed_rise(@limit, @brush, old pixels, pixels)
-
-  edit row = pixels.chunk(run.y, @limit.width)
-  limits = @limit.pixels.chunk(run.y, @limit.width)
-  var left = run.left, right = run.right
-  while @flows_left and left > 0 and @can_fill(row[left - 1], limits[left - 1]) {
-    left -= 1
-    row[left] = @level
-  }
-
-  while @flows_right and right < row.size and @can_fill(row[right], limits[right]) {
-    row[right] = @level
-    right += 1
-  }
-
-  wide = Run { y: run.y, left, right }
-  proof widening_is_needed(self, run, wide, old pixels, pixels)
-  wide
 }
 
 // Stamps the brush on all of a run's pixels at once.
-inline fn Flood.stamp(self, run: Run, scanned: Size, edit pixels: [u8], edit stack: List<Run>) {
-  proved require @is_valid(pixels), @is_full(pixels, run)
-  claim @is_step(scanned, old pixels, pixels, old stack, stack)
+inline fn stamp(
+  stamper: Stamper,
+  run: Run,
+  scanned: Size,
+  edit pixels: [u8],
+  edit stack: List<Run>,
+) {
+  proved require stamper.is_valid(pixels), stamper.is_full(pixels, run)
+  claim is_step(stamper, scanned, old pixels, pixels, old stack, stack)
   claim every i in 0..pixels.size {
-    if @covers(run, i) { is_stamped(@limit, @brush, pixels, i, @level) }
+    if stamper.covers(run, i) {
+      is_stamped(stamper.limit, stamper.brush, pixels, i, stamper.level)
+    }
   }
 
-  for done, part in @brush {
-    invariant @is_step(scanned, old pixels, pixels, old stack, stack)
-    invariant every k in 0..done { @is_raised(pixels, run, @brush[k]) }
+  for done, part in stamper.brush {
+    invariant is_step(stamper, scanned, old pixels, pixels, old stack, stack)
+    invariant every k in 0..done { stamper.is_raised(pixels, run, stamper.brush[k]) }
 
-    covered = @covered_by(run, part) else continue
+    covered = stamper.covered_by(run, part) else continue
     spec (before, waiting) = (pixels, stack)
-    if covered.y * @limit.width + covered.left < scanned {
-      @push_fillable(covered, pixels, edit stack)
+    if covered.y * stamper.limit.width + covered.left < scanned {
+      push_fillable(stamper, covered, pixels, edit stack)
     }
 
-    @raise(covered, edit pixels)
-    proof raising_is_needed(self, run, part, before, pixels)
-    proof raising_is_a_step(self, scanned, covered, before, pixels, waiting, stack)
+    stamper.raise(covered, edit pixels)
+    proof raising_is_needed(stamper, run, part, before, pixels)
+    proof raising_is_a_step(stamper, scanned, covered, before, pixels, waiting, stack)
   }
 
-  proof raised_parts_stamp(self, run, pixels)
-}
-
-// Returns where one of the brush's runs lands on the mask, when it's stamped on all of `run`.
-pub inline fn Flood.covered_by(self, run: Run, part: Run) -> Run? {
-  covered = Run {
-    y: run.y + part.y,
-    left: max(run.left + part.left, 0),
-    right: min(run.right - 1 + part.right, @limit.width),
-  }
-
-  if 0 <= covered.y < @limit.height and covered.left < covered.right { covered } else { none }
+  proof raised_parts_stamp(stamper, run, pixels)
 }
 
 // Pushes the pixels that raising this run will bring to the level.
-inline fn Flood.push_fillable(self, run: Run, pixels: [u8], edit stack: List<Run>) {
-  proved require @is_valid(pixels), @fits(run)
-  claim @has_pushed(run, run.right, pixels, old stack, stack)
+inline fn push_fillable(stamper: Stamper, run: Run, pixels: [u8], edit stack: List<Run>) {
+  proved require stamper.is_valid(pixels), stamper.fits(run)
+  claim has_pushed(stamper, run, run.right, pixels, old stack, stack)
 
-  (row, limits) = (pixels.chunk(run.y, @limit.width), @limit.pixels.chunk(run.y, @limit.width))
+  (row, limits) = (
+    pixels.chunk(run.y, stamper.limit.width),
+    stamper.limit.pixels.chunk(run.y, stamper.limit.width),
+  )
   var x = run.left
   while x < run.right {
-    invariant run.left <= x, @has_pushed(run, min(x, run.right), pixels, old stack, stack)
+    invariant run.left <= x, has_pushed(stamper, run, min(x, run.right), pixels, old stack, stack)
 
     left = x
-    while x < run.right and @can_fill(row[x], limits[x]) {
-      invariant every i in run.y * @limit.width + left..run.y * @limit.width + x {
-        @is_fillable(pixels, i)
+    while x < run.right and stamper.can_fill(row[x], limits[x]) {
+      invariant every i in run.y * stamper.limit.width + left..run.y * stamper.limit.width + x {
+        stamper.is_fillable(pixels, i)
       }
 
       x += 1
@@ -225,18 +189,4 @@ inline fn Flood.push_fillable(self, run: Run, pixels: [u8], edit stack: List<Run
     if left < x { stack.push(Run { y: run.y, left, right: x }) }
     x += 1
   }
-}
-
-pub inline fn Flood.raise(self, run: Run, edit pixels: [u8]) {
-  proved require @is_valid(pixels), @fits(run)
-  claim @is_raising(run, old pixels, pixels)
-
-  (start, end) = (run.y * @limit.width + run.left, run.y * @limit.width + run.right)
-  limits = @limit.pixels[start..end]
-  for i, edit pixel in pixels[start..end] { pixel = max(pixel, min(@level, limits[i])) }
-}
-
-// On noise, either half alone would be a branch that can't be predicted.
-inline fn Flood.can_fill(self, pixel: u8, limit: u8) -> Bool {
-  (pixel < @level) & (@level <= limit)
 }

@@ -13,12 +13,13 @@ part lemmas/rounds
 import cpu/simd512
 import ./brush as brushes { Brush }
 import ./engine
-import ./flood { Flood, is_needed_rise, raising_is_needed }
+import ./flood
 import ./front { Front }
 import ./mask { Grid, Mask, grid_of, selected }
 import ./rect { Rect, nowhere }
 import ./shape { Point, Run, Shape }
 import ./spreading { settled }
+import ./stamper { Stamper, is_needed_rise, raising_is_needed }
 import ./stamping { is_same_size }
 import ./steps { short_steps }
 import ./ways
@@ -104,16 +105,16 @@ fn follow_front(limit: Mask, brush: Brush, budget: Int, edit reached: Mask, edit
   claim keeps_goal(brush, limit, old reached, reached)
 
   (parts, points) = (brush.shape.runs.size, brush.shape.area())
-  var work = Flood.new(grid_of(limit), brush.shape, selected), runs = List<Run>(), spent = 0
+  var stamper = Stamper.new(grid_of(limit), brush.shape, selected), runs = List<Run>(), spent = 0
   while spent < budget {
     // So it's safe to stop at any time.
     invariant keeps_goal(brush, limit, old reached, reached)
 
-    work.level = front.take_runs(grid_of(reached), edit runs)
-    if work.level == 0 { return }
+    stamper.level = front.take_runs(grid_of(reached), edit runs)
+    if stamper.level == 0 { return }
 
     spec before = reached
-    reached.edit_pixels((edit pixels) => widen_runs(work, edit runs, edit pixels))
+    reached.edit_pixels((edit pixels) => widen_runs(stamper, edit runs, edit pixels))
     proof needed_rise_keeps_goal(brush, limit, before, reached)
 
     window = window_for(runs, brush.reach).intersection(grid_of(limit).bounds())
@@ -123,7 +124,7 @@ fn follow_front(limit: Mask, brush: Brush, budget: Int, edit reached: Mask, edit
     spent += tile_cost + runs.size * row_cost + min(stamping, growing)
     if stamping <= growing or window.is_empty() {
       spec widened = reached
-      reached.edit_pixels((edit pixels) => stamp_runs(work, runs, edit pixels, edit front))
+      reached.edit_pixels((edit pixels) => stamp_runs(stamper, runs, edit pixels, edit front))
       proof needed_rise_keeps_goal(brush, limit, widened, reached)
     } else if 2 * window.width() * window.height() <= limit.pixels.size {
       _ = grow_window(limit, brush, window, edit reached, edit front)
@@ -142,46 +143,49 @@ fn window_for(runs: [Run], reach: Rect) -> Rect {
   bounds.shifted(reach.left, reach.top).hull(bounds.shifted(reach.right - 1, reach.bottom - 1))
 }
 
-simd fn widen_runs(work: Flood, edit runs: [Run], edit pixels: [u8]) {
-  proved require work.is_valid(pixels)
-  claim is_needed_rise(work.limit, work.brush, old pixels, pixels)
-  claim every run in runs { work.is_full(pixels, run) }
+simd fn widen_runs(stamper: Stamper, edit runs: [Run], edit pixels: [u8]) {
+  proved require stamper.is_valid(pixels)
+  claim is_needed_rise(stamper.limit, stamper.brush, old pixels, pixels)
+  claim every run in runs { stamper.is_full(pixels, run) }
 
   for edit run in runs {
-    if not has_level(work, run, pixels) { panic("the front only has pixels that are at its level") }
-    run = work.widen(run, edit pixels)
+    if not has_level(stamper, run, pixels) {
+      panic("the front only has pixels that are at its level")
+    }
+
+    run = stamper.widen(run, edit pixels)
   }
 }
 
-inline fn has_level(work: Flood, run: Run, pixels: [u8]) -> Bool {
-  proved require work.is_valid(pixels)
-  claim if result { work.is_full(pixels, run) }
+inline fn has_level(stamper: Stamper, run: Run, pixels: [u8]) -> Bool {
+  proved require stamper.is_valid(pixels)
+  claim if result { stamper.is_full(pixels, run) }
 
-  (width, level) = (work.limit.width, work.level)
-  0 <= run.y < work.limit.height
+  (width, level) = (stamper.limit.width, stamper.level)
+  0 <= run.y < stamper.limit.height
     and 0 <= run.left < run.right <= width
     and pixels[run.y * width + run.left..run.y * width + run.right].all(pixel => pixel >= level)
 }
 
-simd fn stamp_runs(work: Flood, runs: [Run], edit pixels: [u8], edit front: Front) {
-  proved require work.is_valid(pixels), every run in runs { work.is_full(pixels, run) }
-  claim is_needed_rise(work.limit, work.brush, old pixels, pixels)
+simd fn stamp_runs(stamper: Stamper, runs: [Run], edit pixels: [u8], edit front: Front) {
+  proved require stamper.is_valid(pixels), every run in runs { stamper.is_full(pixels, run) }
+  claim is_needed_rise(stamper.limit, stamper.brush, old pixels, pixels)
 
   simd512.enable()
-  (width, level, limits) = (work.limit.width, work.level, work.limit.pixels)
+  (width, level, limits) = (stamper.limit.width, stamper.level, stamper.limit.pixels)
   for run in runs {
-    invariant is_needed_rise(work.limit, work.brush, old pixels, pixels)
+    invariant is_needed_rise(stamper.limit, stamper.brush, old pixels, pixels)
 
-    for part in work.brush {
-      covered = work.covered_by(run, part) else continue
+    for part in stamper.brush {
+      covered = stamper.covered_by(run, part) else continue
       (start, end) = (covered.y * width + covered.left, covered.y * width + covered.right)
 
       // A thin brush spends most of its time on lone pixels that don't rise.
       if end - start == 1 and pixels[start] >= min(level, limits[start]) { continue }
       if front.add_rising(start, end, pixels, limits, pixels.size, _ => level) {
         spec before = pixels
-        work.raise(covered, edit pixels)
-        proof raising_is_needed(work, run, part, before, pixels)
+        stamper.raise(covered, edit pixels)
+        proof raising_is_needed(stamper, run, part, before, pixels)
       }
     }
   }

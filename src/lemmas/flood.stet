@@ -4,149 +4,70 @@
 part of flood
 
 import ../shape { in_runs }
-import ../spreading { is_settled, rounds_settle, rounds_stay_within }
-import ../stamping { is_inside, is_within, rows_fill, same_levels_are_equal }
+import ../spreading { rounds_stay_within }
+import ../stamper { done_is_settled, is_below, needed_rise_is_on_the_way, raised_parts_stamp }
+import ../stamping { same_levels_are_equal }
 
-// The brush, stamped on the pixel `from`, lands on the pixel `to`.
-spec fn leads(limit: Grid, brush: [Run], from: Int, to: Int) -> Bool {
-  opaque
-
-  width = limit.width
-  0 <= from < limit.pixels.size
-    and 0 <= to < limit.pixels.size
-    and width > 0
-    and in_runs(brush, spot(to % width - from % width, to / width - from / width))
-}
-
-// Stamping this level from the pixel would raise nothing.
-spec fn is_stamped(limit: Grid, brush: [Run], pixels: [u8], from: Int, level: Int) -> Bool {
-  every to in 0..pixels.size {
-    if leads(limit, brush, from, to) { pixels[to] >= min(level, byte_at(limit.pixels, to)) }
-  }
-}
-
-spec fn is_done_above(level: Int, limit: Grid, brush: [Run], pixels: [u8]) -> Bool {
-  every i in 0..pixels.size {
-    if pixels[i] > level { is_stamped(limit, brush, pixels, i, pixels[i]) }
-  }
-}
-
-spec fn is_below(low: [u8], high: [u8]) -> Bool {
-  low.size == high.size and every i in 0..low.size { low[i] <= high[i] }
-}
-
-// The pixels have only risen, and not past any finished mask that was above them.
-pub spec fn is_needed_rise(limit: Grid, brush: [Run], before: [u8], after: [u8]) -> Bool {
-  opaque
-
-  claim if result { is_below(before, after) }
-  claim if before == after { result }
-
-  is_below(before, after) and every bound: [u8] {
-    if is_below(before, bound) and is_done_above(0, limit, brush, bound) { is_below(after, bound) }
-  }
-}
-
-pub spec fn Flood.is_valid(self, pixels: [u8]) -> Bool {
-  @level > 0
-    and @limit.pixels.size == @limit.width * @limit.height
-    and pixels.size == @limit.pixels.size
-    and (every part in @brush { part.left < part.right })
-    and (not @flows_left or in_runs(@brush, spot(-1, 0)))
-    and (not @flows_right or in_runs(@brush, spot(1, 0)))
-}
-
-pub spec fn Flood.is_for(self, limit: Grid, brush: Shape) -> Bool {
-  @limit == limit
-    and @brush == brush.runs
-    and (not @flows_left or brush.has(spot(-1, 0)))
-    and (not @flows_right or brush.has(spot(1, 0)))
-}
-
-spec fn Flood.fits(self, run: Run) -> Bool {
-  0 <= run.y < @limit.height and 0 <= run.left < run.right <= @limit.width
-}
-
-spec fn Flood.covers(self, run: Run, i: Int) -> Bool {
-  run.y * @limit.width + run.left <= i < run.y * @limit.width + run.right
-}
-
-spec fn Flood.is_stacked(self, stack: [Run], i: Int) -> Bool {
-  any run in stack { @covers(run, i) }
-}
-
-// All of the run has reached the level.
-pub spec fn Flood.is_full(self, pixels: [u8], run: Run) -> Bool {
-  @fits(run) and every i in 0..pixels.size {
-    if @covers(run, i) { pixels[i] >= @level }
-  }
-}
-
-spec fn Flood.is_fillable(self, pixels: [u8], i: Int) -> Bool {
-  byte_at(pixels, i) < @level <= byte_at(@limit.pixels, i)
+spec fn is_stacked(stamper: Stamper, stack: [Run], i: Int) -> Bool {
+  any run in stack { stamper.covers(run, i) }
 }
 
 // What holds all through a scan.
-spec fn Flood.is_done_or_stacked(self, pixels: [u8], scanned: Int, stack: [Run]) -> Bool {
-  is_done_above(@level, @limit, @brush, pixels)
-    and (every run in stack { @is_full(pixels, run) })
+spec fn is_done_or_stacked(stamper: Stamper, pixels: [u8], scanned: Int, stack: [Run]) -> Bool {
+  is_done_above(stamper.level, stamper.limit, stamper.brush, pixels)
+    and (every run in stack { stamper.is_full(pixels, run) })
     and every i in 0..pixels.size {
-      if i < scanned and pixels[i] == @level {
-        is_stamped(@limit, @brush, pixels, i, @level) or @is_stacked(stack, i)
+      if i < scanned and pixels[i] == stamper.level {
+        is_stamped(stamper.limit, stamper.brush, pixels, i, stamper.level)
+          or is_stacked(stamper, stack, i)
       }
     }
 }
 
 // Pixels have risen no higher than the level, and those that reached it behind the scan are
 // stacked.
-spec fn Flood.is_step(
-  self,
+spec fn is_step(
+  stamper: Stamper,
   scanned: Int,
   before: [u8],
   after: [u8],
   waiting: [Run],
   stack: [Run],
 ) -> Bool {
-  is_needed_rise(@limit, @brush, before, after)
+  is_needed_rise(stamper.limit, stamper.brush, before, after)
     and waiting.is_prefix_of(stack)
-    and (every k in waiting.size..stack.size { @is_full(after, stack[k]) })
+    and (every k in waiting.size..stack.size { stamper.is_full(after, stack[k]) })
     and every i in 0..after.size {
       if after[i] != before[i] {
-        after[i] < @level or after[i] == @level and (i >= scanned or @is_stacked(stack, i))
+        after[i] < stamper.level
+          or after[i] == stamper.level and (i >= scanned or is_stacked(stamper, stack, i))
       }
     }
 }
 
 // The stack has gained just the run's fillable pixels, up to the column `end`.
-spec fn Flood.has_pushed(
-  self,
+spec fn has_pushed(
+  stamper: Stamper,
   run: Run,
   end: Int,
   pixels: [u8],
   waiting: [Run],
   stack: [Run],
 ) -> Bool {
-  start = run.y * @limit.width
+  start = run.y * stamper.limit.width
   waiting.is_prefix_of(stack)
     and (every k in waiting.size..stack.size {
-      @fits(stack[k]) and every i in 0..pixels.size {
-        if @covers(stack[k], i) { @covers(run, i) and @is_fillable(pixels, i) }
+      stamper.fits(stack[k]) and every i in 0..pixels.size {
+        if stamper.covers(stack[k], i) { stamper.covers(run, i) and stamper.is_fillable(pixels, i) }
       }
     })
     and every i in start + run.left..start + end {
-      if @is_fillable(pixels, i) { @is_stacked(stack, i) }
+      if stamper.is_fillable(pixels, i) { is_stacked(stamper, stack, i) }
     }
 }
 
-spec fn Flood.is_raising(self, run: Run, before: [u8], after: [u8]) -> Bool {
-  before.size == after.size and every i in 0..after.size {
-    lifted = max(before[i], min(@level, byte_at(@limit.pixels, i)))
-    after[i] == if @covers(run, i) { lifted } else { before[i] }
-  }
-}
-
 proof fn raising_is_a_step(
-  flood: Flood,
+  stamper: Stamper,
   scanned: Int,
   run: Run,
   before: [u8],
@@ -154,137 +75,17 @@ proof fn raising_is_a_step(
   waiting: [Run],
   stack: [Run],
 ) {
-  require flood.is_raising(run, before, after)
-  require is_needed_rise(flood.limit, flood.brush, before, after)
-  require flood.has_pushed(run, run.right, before, waiting, stack)
-    or stack == waiting and run.y * flood.limit.width + run.left >= scanned
+  require stamper.is_raising(run, before, after)
+  require is_needed_rise(stamper.limit, stamper.brush, before, after)
+  require has_pushed(stamper, run, run.right, before, waiting, stack)
+    or stack == waiting and run.y * stamper.limit.width + run.left >= scanned
 
-  claim flood.is_step(scanned, before, after, waiting, stack)
-}
-
-// One of the brush's runs, stamped on all of `run`, lands on the pixel `to`.
-spec fn Flood.lands(self, run: Run, part: Run, to: Int) -> Bool {
-  start = (run.y + part.y) * @limit.width
-  0 <= run.y + part.y < @limit.height
-    and start + max(run.left + part.left, 0) <= to
-    and to < start + min(run.right - 1 + part.right, @limit.width)
-}
-
-spec fn Flood.is_raised(self, pixels: [u8], run: Run, part: Run) -> Bool {
-  every to in 0..pixels.size {
-    if @lands(run, part, to) { pixels[to] >= min(@level, byte_at(@limit.pixels, to)) }
-  }
-}
-
-proof fn leads_by_place(limit: Grid, brush: [Run], from: Spot, to: Spot) {
-  require limit.pixels.size == limit.width * limit.height
-  require 0 <= from.x < limit.width, 0 <= from.y < limit.height
-  require 0 <= to.x < limit.width, 0 <= to.y < limit.height
-
-  spec (i, j) = (from.y * limit.width + from.x, to.y * limit.width + to.x)
-  claim 0 <= i < limit.pixels.size, 0 <= j < limit.pixels.size
-  claim leads(limit, brush, i, j) == in_runs(brush, to.minus(from.x, from.y))
-}
-
-// Where the pixel with this index is.
-spec fn place_of(limit: Grid, i: Int) -> Spot {
-  opaque
-
-  require limit.pixels.size == limit.width * limit.height, 0 <= i < limit.pixels.size
-  claim 0 <= result.x < limit.width, 0 <= result.y < limit.height
-  claim i == result.y * limit.width + result.x
-
-  spot(i % limit.width, i / limit.width)
-}
-
-proof fn raised_parts_stamp(flood: Flood, run: Run, pixels: [u8]) {
-  require flood.is_valid(pixels), flood.fits(run)
-  require every part in flood.brush { flood.is_raised(pixels, run, part) }
-  claim every i in 0..pixels.size {
-    if flood.covers(run, i) { is_stamped(flood.limit, flood.brush, pixels, i, flood.level) }
-  }
-}
-
-// A finished mask that has the level on a run has it wherever the run's stamp lands.
-proof fn bound_is_raised(flood: Flood, run: Run, part: Run, bound: [u8], to: Int) {
-  require flood.is_valid(bound), flood.is_full(bound, run), flood.brush.has(part)
-  require is_done_above(0, flood.limit, flood.brush, bound), flood.lands(run, part, to)
-  claim byte_at(bound, to) >= min(flood.level, byte_at(flood.limit.pixels, to))
-
-  target = spot(to - (run.y + part.y) * flood.limit.width, run.y + part.y)
-  source = spot(min(run.right - 1, target.x - part.left), run.y)
-  leads_by_place(flood.limit, flood.brush, source, target)
-}
-
-pub proof fn raising_is_needed(flood: Flood, run: Run, part: Run, before: [u8], after: [u8]) {
-  require flood.is_valid(before), flood.is_full(before, run), flood.brush.has(part)
-  require is_below(before, after)
-  require every i in 0..after.size {
-    after[i] == before[i]
-      or flood.lands(run, part, i) and after[i] <= min(flood.level, flood.limit.pixels[i])
-  }
-
-  claim is_needed_rise(flood.limit, flood.brush, before, after)
-
-  prove every bound: [u8] {
-    if is_below(before, bound) and is_done_above(0, flood.limit, flood.brush, bound) {
-      every i in 0..after.size { after[i] <= bound[i] }
-    }
-  } by {
-    prove every i in 0..after.size {
-      if flood.lands(run, part, i) { bound[i] >= min(flood.level, flood.limit.pixels[i]) }
-    } by {
-      bound_is_raised(flood, run, part, bound, i)
-    }
-  }
-}
-
-// `wide` is the run, and pixels beside it that the level can flow to.
-spec fn Flood.can_widen(self, run: Run, wide: Run) -> Bool {
-  @fits(wide)
-    and wide.y == run.y
-    and (wide.left == run.left or wide.left < run.left and @flows_left)
-    and (wide.right == run.right or wide.right > run.right and @flows_right)
-    and every i in 0..@limit.pixels.size {
-      if @covers(wide, i) and not @covers(run, i) { @limit.pixels[i] >= @level }
-    }
-}
-
-proof fn level_flows(flood: Flood, run: Run, wide: Run, bound: [u8], x: Int) {
-  require flood.is_valid(bound), flood.is_full(bound, run), flood.can_widen(run, wide)
-  require is_done_above(0, flood.limit, flood.brush, bound), wide.left <= x < wide.right
-  claim byte_at(bound, run.y * flood.limit.width + x) >= flood.level
-  decreases max(max(run.left - x, x - run.right + 1), 0)
-
-  nearer = if x < run.left { x + 1 } else if x >= run.right { x - 1 } else { x }
-  if nearer != x { level_flows(flood, run, wide, bound, nearer) }
-}
-
-proof fn widening_is_needed(flood: Flood, run: Run, wide: Run, before: [u8], after: [u8]) {
-  require flood.is_valid(before), flood.is_full(before, run), flood.can_widen(run, wide)
-  require is_below(before, after)
-  require every i in 0..after.size {
-    after[i] == before[i] or flood.covers(wide, i) and after[i] == flood.level
-  }
-
-  claim is_needed_rise(flood.limit, flood.brush, before, after)
-
-  prove every bound: [u8] {
-    if is_below(before, bound) and is_done_above(0, flood.limit, flood.brush, bound) {
-      every i in 0..after.size { after[i] <= bound[i] }
-    }
-  } by {
-    prove every i in 0..after.size {
-      if flood.covers(wide, i) { bound[i] >= flood.level }
-    } by {
-      level_flows(flood, run, wide, bound, i - run.y * flood.limit.width)
-    }
-  }
+  claim is_step(stamper, scanned, before, after, waiting, stack)
 }
 
 // A run that's taken from the stack, widened and stamped needn't wait any more.
 proof fn run_is_done(
-  flood: Flood,
+  stamper: Stamper,
   scanned: Int,
   run: Run,
   wide: Run,
@@ -294,86 +95,20 @@ proof fn run_is_done(
   widened: [u8],
   after: [u8],
 ) {
-  require flood.is_done_or_stacked(before, scanned, waiting + [run]), is_below(before, widened)
+  require is_done_or_stacked(stamper, before, scanned, waiting + [run]), is_below(before, widened)
   require wide.y == run.y, wide.left <= run.left, run.right <= wide.right
   require every i in 0..before.size {
-    widened[i] == before[i] or flood.covers(wide, i) and widened[i] == flood.level
+    widened[i] == before[i] or stamper.covers(wide, i) and widened[i] == stamper.level
   }
 
-  require flood.is_step(scanned, widened, after, waiting, stack)
+  require is_step(stamper, scanned, widened, after, waiting, stack)
   require every i in 0..after.size {
-    if flood.covers(wide, i) { is_stamped(flood.limit, flood.brush, after, i, flood.level) }
-  }
-
-  claim flood.is_done_or_stacked(after, scanned, stack)
-}
-
-proof fn done_is_settled(mask: Mask, limit: Mask, brush: [Run], points: [Point]) {
-  require is_same_size(mask, limit)
-  require every p: Spot { in_points(points, p) == in_runs(brush, p) }
-
-  spec grid = Grid { width: limit.width, height: limit.height, pixels: limit.pixels }
-  claim is_done_above(0, grid, brush, mask.pixels) == is_settled(mask, limit, points)
-
-  if is_done_above(0, grid, brush, mask.pixels) {
-    prove every p: Spot {
-      every point in points {
-        (x, y) = (p.x + point.x, p.y + point.y)
-        if is_inside(mask, p.x, p.y) and is_inside(mask, x, y) {
-          stamping.level(mask, x, y)
-            >= min(stamping.level(mask, p.x, p.y), stamping.level(limit, x, y))
-        }
-      }
-    } by {
-      leads_by_place(grid, brush, p, p.plus(point.x, point.y))
+    if stamper.covers(wide, i) {
+      is_stamped(stamper.limit, stamper.brush, after, i, stamper.level)
     }
   }
 
-  if is_settled(mask, limit, points) {
-    prove every i in 0..mask.pixels.size {
-      every j in 0..mask.pixels.size {
-        if leads(grid, brush, i, j) { mask.pixels[j] >= min(mask.pixels[i], limit.pixels[j]) }
-      }
-    } by {
-      (from, to) = (place_of(grid, i), place_of(grid, j))
-      leads_by_place(grid, brush, from, to)
-    }
-  }
-}
-
-proof fn below_is_within(low: Mask, high: Mask) {
-  require is_same_size(low, high)
-  claim is_below(low.pixels, high.pixels) == is_within(low, high)
-
-  if is_within(low, high) {
-    prove every i in 0..low.pixels.size { low.pixels[i] <= high.pixels[i] } by {
-      p = place_of(Grid { width: low.width, height: low.height, pixels: low.pixels }, i)
-      prove stamping.level(low, p.x, p.y) <= stamping.level(high, p.x, p.y)
-    }
-  }
-}
-
-// The rounds' result is a finished mask above the start, so a needed rise doesn't pass it.
-pub proof fn needed_rise_is_on_the_way(
-  start: Mask,
-  done: Mask,
-  limit: Mask,
-  brush: [Run],
-  points: [Point],
-) {
-  require is_same_size(start, limit), is_same_size(done, limit)
-  require every p: Spot { in_points(points, p) == in_runs(brush, p) }
-
-  spec grid = Grid { width: limit.width, height: limit.height, pixels: limit.pixels }
-  spec goal = settled(start, limit, points)
-
-  require is_needed_rise(grid, brush, start.pixels, done.pixels)
-
-  claim is_within(start, done), is_within(done, goal)
-
-  rounds_settle(start, limit, points)
-  done_is_settled(goal, limit, brush, points)
-  below_is_within(start, goal)
+  claim is_done_or_stacked(stamper, after, scanned, stack)
 }
 
 // Each of the two is the least settled mask that has all of `start`.

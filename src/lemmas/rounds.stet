@@ -2,12 +2,12 @@
 
 part of rounds
 
-import ../flood { needed_rise_is_on_the_way }
 import ../kernel { byte_at }
 import ../mask { is_window }
 import ../shape { in_points }
 import ../spot { Spot, spot }
 import ../spreading { after_round, rounds_settle, rounds_stay_within, same_goal_on_the_way }
+import ../stamper { needed_rise_is_on_the_way }
 import ../stamping {
   extremes_are_reached, grown_by, highest_stamp, is_within, level, same_levels_are_equal,
 }
