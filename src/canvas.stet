@@ -23,8 +23,8 @@ const max_pixels = 100_000_000
 const max_masks = 4
 
 // Starting a row takes about as long as this many pixels do, and planning a brush as this many.
-const row_cost = 256
-const planning_cost = 100_000
+const row_start_pixels = 256
+const planning_pixels = 100_000
 
 pub fn opened(mask: Mask, brush: Brush) -> Mask {
   proved require mask.pixels.size > 0
@@ -166,8 +166,9 @@ fn is_cheaper_by_points(mask: Mask, brush: Brush, bounds: Rect) -> Bool {
   taps = brush.plan.cost()
   landing_taps = taps * min(2 * mask.height, height) / height
   by_points =
-    i128(brush.shape.area()) * (mask.pixels.size + planning_cost) * (mask_cost + landing_taps)
-  by_points < i128(mask.width + width + row_cost) * (mask.height + height) * (mask_cost + taps)
+    i128(brush.shape.area()) * (mask.pixels.size + planning_pixels) * (mask_cost + landing_taps)
+  by_points
+    < i128(mask.width + width + row_start_pixels) * (mask.height + height) * (mask_cost + taps)
 }
 
 // What shrinking finds under one point is the mask grown by the brush with its origin on that

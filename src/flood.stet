@@ -18,11 +18,6 @@ import ./stamping { is_same_size }
 const prefetch_distance = 2048
 const prefetch_size = 512
 
-// About how many nanoseconds a flood takes for each pixel, and for each run of one level in the
-// limit.
-const pixel_cost = 20
-const run_cost = 120
-
 pub fn flooded(take start: Mask, limit: Mask, brush: Shape) -> Mask {
   proved require is_same_size(start, limit)
   claim every points: [Point] {
@@ -58,14 +53,6 @@ fn flood_levels(limit: Grid, brush: Shape, edit pixels: [u8]) {
     scan(Stamper.new(limit, brush, level), edit pixels)
     level = next_level(pixels, level)
   }
-}
-
-// Returns about how many nanoseconds a flood by a few points may take.
-pub simd fn cost(limit: Mask) -> Int {
-  var runs = 1
-  for at in 1..limit.pixels.size { runs += Int(limit.pixels[at] != limit.pixels[at - 1]) }
-
-  pixel_cost * limit.pixels.size + run_cost * runs
 }
 
 // Returns the highest level below this one that a pixel has, or else 0.

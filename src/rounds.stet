@@ -11,8 +11,8 @@
 part lemmas/rounds
 
 import cpu/simd512
-import ./brush as brushes { Brush }
-import ./engine
+import ./brush { Brush }
+import ./estimates { Estimates, flood_ns }
 import ./flood
 import ./front { Front }
 import ./mask { Grid, Mask, grid_of, selected }
@@ -23,22 +23,6 @@ import ./stamper { Stamper, is_needed_rise, raising_is_needed }
 import ./stamping { is_same_size }
 import ./steps { short_steps }
 import ./ways
-
-// Costs are in nanoseconds, roughly. These are for starting a window, a row of a pass, a tile of
-// the front, and a run of the brush.
-const window_cost = 2000
-const row_cost = 10
-const tile_cost = 100
-const run_cost = 4
-
-// In a nanosecond, a pass takes this many taps, a stamp covers this many pixels, and a whole round
-// takes in this many that were grown.
-const taps_per_ns = 100
-const stamped_per_ns = 16
-const merged_per_ns = 4
-
-// A whole mask is shared among about this many cores.
-const cores = 3
 
 // The front never gets more than this many times as long as a round.
 const max_share = 8
@@ -53,15 +37,14 @@ pub fn settle(take start: Mask, limit: Mask, brush: Brush) -> Mask {
   }
 
   whole = grid_of(limit).bounds()
-  round_cost = growing_cost(brush, whole) / cores + limit.pixels.size / merged_per_ns
-  flood_cost = flood.cost(limit)
+  (round_time, flood_time) = (Estimates.new(brush, limit).round_ns(), flood_ns(limit))
   var reached = start, front = Front.new(grid_of(limit), brush.reach)
   var share = 1, since_flood = 0, floods = 0
   loop {
     invariant keeps_goal(brush, limit, old start, reached)
 
     // If a flood wasn't enough, the next has more steps, and so waits longer for its turn.
-    if since_flood > (floods + 1) * flood_cost {
+    if since_flood > (floods + 1) * flood_time {
       reached = flooded_by_steps(reached, limit, brush, floods * spare_steps)
       (since_flood, floods) = (0, floods + 1)
     }
@@ -70,22 +53,12 @@ pub fn settle(take start: Mask, limit: Mask, brush: Brush) -> Mask {
     if not grow_window(limit, brush, whole, edit reached, edit front) { return reached }
 
     by_round = front.added
-    follow_front(limit, brush, share * round_cost, edit reached, edit front)
-    since_flood += (1 + share) * round_cost
+    follow_front(limit, brush, share * round_time, edit reached, edit front)
+    since_flood += (1 + share) * round_time
 
     // The front gets more time while it raises more pixels for that time than a round does.
     share = ((front.added - by_round) / share / by_round).clamp(1, max_share)
   }
-}
-
-fn growing_cost(brush: Brush, area: Rect) -> Int {
-  taps = if brush.bulky is none { brush.plan.cost() } else { brushes.bulky_cost }
-
-  // Loading, storing and merging a row each take about as long to start as a pass.
-  rows = area.height() * (brush.plan.passes.size + 3)
-  window_cost
-    + rows * row_cost
-    + area.width() * area.height() / taps_per_ns * (taps + engine.mask_cost)
 }
 
 fn flooded_by_steps(take reached: Mask, limit: Mask, brush: Brush, spare: Size) -> Mask {
@@ -99,12 +72,12 @@ fn flooded_by_steps(take reached: Mask, limit: Mask, brush: Brush, spare: Size) 
   done
 }
 
-// Works until the budget is spent, or until a whole round would do as well.
+// Works for about `budget` nanoseconds, or until a whole round would do as well.
 fn follow_front(limit: Mask, brush: Brush, budget: Int, edit reached: Mask, edit front: Front) {
   proved require is_same_size(reached, limit), limit.pixels.size > 0
   claim keeps_goal(brush, limit, old reached, reached)
 
-  (parts, points) = (brush.shape.runs.size, brush.shape.area())
+  estimates = Estimates.new(brush, limit)
   var stamper = Stamper.new(grid_of(limit), brush.shape, selected), runs = List<Run>(), spent = 0
   while spent < budget {
     // So it's safe to stop at any time.
@@ -118,18 +91,16 @@ fn follow_front(limit: Mask, brush: Brush, budget: Int, edit reached: Mask, edit
     proof needed_rise_keeps_goal(brush, limit, before, reached)
 
     window = window_for(runs, brush.reach).intersection(grid_of(limit).bounds())
-    covered = runs.size * points + runs.sum(run => run.right - run.left) * parts
-    stamping = runs.size * parts * run_cost + covered / stamped_per_ns
-    growing = growing_cost(brush, window)
-    spent += tile_cost + runs.size * row_cost + min(stamping, growing)
-    if stamping <= growing or window.is_empty() {
-      spec widened = reached
-      reached.edit_pixels((edit pixels) => stamp_runs(stamper, runs, edit pixels, edit front))
-      proof needed_rise_keeps_goal(brush, limit, widened, reached)
-    } else if 2 * window.width() * window.height() <= limit.pixels.size {
-      _ = grow_window(limit, brush, window, edit reached, edit front)
-    } else {
-      return
+    (move, time) = estimates.best_move(runs, window)
+    spent += time
+    match move {
+      :stamp_runs => {
+        spec widened = reached
+        reached.edit_pixels((edit pixels) => stamp_runs(stamper, runs, edit pixels, edit front))
+        proof needed_rise_keeps_goal(brush, limit, widened, reached)
+      }
+      :grow_window => _ = grow_window(limit, brush, window, edit reached, edit front)
+      :leave_to_round => return
     }
   }
 }
