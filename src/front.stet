@@ -31,6 +31,24 @@ pub type Front {
   pub readonly added: Int = 0,  // How many pixels have been added since it was cleared.
 }
 
+// What a stretch of pixels may rise to: one level for all, or a level for each. The list can go on
+// past the stretch, which lets its last pixels be read as a whole vector too.
+pub type Offer = level(u8) | levels([u8])
+
+inline fn Offer.at(self, x: Int) -> u8 {
+  match self {
+    :level(level) => level
+    :levels(levels) => levels[x]
+  }
+}
+
+inline fn Offer.has_vector_at(self, x: Int) -> Bool {
+  match self {
+    :level(_) => true
+    :levels(levels) => x + lanes <= levels.size
+  }
+}
+
 // `reach` is a rectangle around the brush.
 pub fn Front.new(mask: Grid, reach: Rect) -> Front {
   (tile_width, tile_height) =
@@ -54,29 +72,28 @@ pub fn Front.clear(edit self) {
 }
 
 // Adds the pixels of `start..end` that will rise to what they're offered, inside the limit. Returns
-// false if there are none. `offer` counts from `start`, and can be asked for `readable` pixels.
+// false if there are none. `offer` counts from `start`.
 pub inline fn Front.add_rising(
   edit self,
   start: Size,
   end: Size,
   pixels: [u8],
   limits: [u8],
-  readable: Int,
-  offer: fn(Int) -> u8,
+  offer: Offer,
 ) -> Bool {
   var has_any = false
   for at in start..end by lanes {
     count = min(end - at, lanes)
     var risen = [u8(0); lanes]
-    if at + lanes <= pixels.size and at - start + lanes <= readable {
+    if at + lanes <= pixels.size and offer.has_vector_at(at - start) {
       (now, caps) = (pixels[at..][..lanes], limits[at..][..lanes])
       for k in 0..lanes {
-        new = min(offer(at - start + k), caps[k])
+        new = min(offer.at(at - start + k), caps[k])
         risen[k] = if (new > now[k]) & (u8(k) < u8(count)) { new } else { 0 }
       }
     } else {
       for k in 0..count {
-        new = min(offer(at - start + k), limits[at + k])
+        new = min(offer.at(at - start + k), limits[at + k])
         risen[k] = if new > pixels[at + k] { new } else { 0 }
       }
     }

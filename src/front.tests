@@ -15,7 +15,7 @@ test "each pixel that rose comes out once, and the highest come first" (
   var front = Front.new(grid_of(mask), reach)
   for y in 0..height {
     offers = mask.pixels[y * width..]
-    has_any = front.add_rising(y * width, (y + 1) * width, blank, full, offers.size, x => offers[x])
+    has_any = front.add_rising(y * width, (y + 1) * width, blank, full, :levels(offers))
     expect has_any == offers[..width].any(level => level > 0)
   }
 

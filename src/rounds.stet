@@ -153,7 +153,7 @@ simd fn stamp_runs(stamper: Stamper, runs: [Run], edit pixels: [u8], edit front:
 
       // A thin brush spends most of its time on lone pixels that don't rise.
       if end - start == 1 and pixels[start] >= min(level, limits[start]) { continue }
-      if front.add_rising(start, end, pixels, limits, pixels.size, _ => level) {
+      if front.add_rising(start, end, pixels, limits, :level(level)) {
         spec before = pixels
         stamper.raise(covered, edit pixels)
         proof raising_is_needed(stamper, run, part, before, pixels)
@@ -233,7 +233,7 @@ simd fn raise_to(
     (end, offers) = (start + grown.width, grown.pixels[y * grown.width..])
     (limits, row) = (limit.pixels[start..end], offers[..grown.width])
     if would_rise(pixels[start..end], row, limits) {
-      _ = front.add_rising(start, end, pixels, limit.pixels, offers.size, x => offers[x])
+      _ = front.add_rising(start, end, pixels, limit.pixels, :levels(offers))
       raise_row(edit pixels[start..end], row, limits)
       has_risen = true
     }
