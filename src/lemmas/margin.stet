@@ -137,8 +137,6 @@ pub proof fn restoring_is_clearing(margin: Margin, mask: Mask, shrunk: Mask) {
 
   spec restored = margin.restored(mask, difference(mask, shrunk))
   claim restored == difference(mask, margin.cleared(shrunk))
-
-  same_levels_are_equal(restored, difference(mask, margin.cleared(shrunk)))
 }
 
 pub proof fn trimming_keeps_the_result(
